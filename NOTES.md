@@ -1,0 +1,18 @@
+# Notes
+
+## Open questions
+- **Should a missing record stop the copy?** SPEC.md says only that a reference to one is "reported
+  and never redirected". A database that is years old will have some, so the copy is still written,
+  and the exit code is 1. The old number can't stay, since it may be another record's in the copy.
+  So the reference becomes 0, which no record can have, and only the report keeps the old number.
+- **What is an object file?** SPEC.md gives no format, so README.md defines one. It has no checksum:
+  damage that leaves the structure intact, such as a flipped bit in a reference, isn't noticed.
+
+## Rules that must always hold
+1. Every record that the roots lead to is in the copy, with its payload, and no other record is.
+2. A reference or a root leads to the same record in the copy as it did before. If that record is
+   missing, it's reported, and leads to no record at all.
+3. The working buffers never add up to more than the allowance.
+4. The copy and the report are byte for byte the same at any workable allowance.
+5. Each round uses the reading plan with the lower estimated cost, and the count of blocks is true.
+6. The inputs are never changed, and a run that fails never leaves part of a copy.
