@@ -1,0 +1,78 @@
+// The text form of an object file, for people and scripts. The roots come first, and a payload is
+// percent-encoded:
+//
+//   root 10
+//   10: 20 30 | Aspirin after stroke
+//   20:
+import file_changes
+import io
+import ./object_file { Header, RecordHeader }
+
+pub table Problem | message: LogLine {
+  malformed       | "expected `root ID` or `ID: REFERENCES | PAYLOAD`"
+  bad_id          | "an id must be a whole number below 2^64"
+  bad_escape      | "a % in a payload must be followed by two hex digits"
+  too_large       | "a record must have fewer than 2^32 references and 2^32 bytes of payload"
+  out_of_order    | "the records' ids must be above 0 and ascending"
+  late_root       | "the roots must come before the records"
+}
+
+pub data BadLine { number: Int, problem: Problem }
+
+BadLine is Shown {
+  fn text(self) -> LogLine { "line {@number}: {@problem.message}" }
+}
+
+type Line = root(u64) | record(RecordHeader, body: List<u8>)
+
+fn parse_id(word: [u8]) -> u64 { word.parse_digits_u64(10) else fail Problem.bad_id }
+
+fn parse_line(line: [u8]) -> Line {
+  if line.strip_prefix("root ") is some(id) { return :root(parse_id(id.trim())) }
+
+  (links, after_bar) = line.cut('|')
+  (id, some(targets)) = links.cut(':') else fail Problem.malformed
+  escaped = after_bar else []
+  payload = (escaped.strip_prefix(" ") else escaped).percent_decode() else fail Problem.bad_escape
+
+  var body = List<u8>()
+  for target in targets.words() { body.put_le64(parse_id(target)) }
+  header = RecordHeader {
+    id: parse_id(id.trim()),
+    reference_count: u32.of(body.size / object_file.id_size) else fail Problem.too_large,
+    payload_size: u32.of(payload.size) else fail Problem.too_large,
+  }
+
+  body.extend(payload)
+  :record(header, body)
+}
+
+// Writes the object file that a listing describes. It holds one line in memory at a time.
+pub fn pack(listing: Path, output: Path) {
+  file_changes.save_by_writer(output, (edit writer) => {
+    var counts = Header { root_count: 0, record_count: 0 }
+    var number = 0, last_id = object_file.no_record
+    writer.add(counts.encode())
+    io.reader(listing).each_line(line => {
+      number += 1
+      if line.trim().is_empty() { return }
+
+      match parse_line(line) catch problem { fail BadLine { number, problem } } {
+        :root(id) => {
+          if counts.record_count > 0 { fail BadLine { number, problem: :late_root } }
+          writer.add(id.le_bytes())
+          counts.root_count += 1
+        }
+        :record(header, body) => {
+          if header.id <= last_id { fail BadLine { number, problem: :out_of_order } }
+          writer.add(header.encode())
+          writer.add(body)
+          last_id = header.id
+          counts.record_count += 1
+        }
+      }
+    })
+
+    writer.rewrite(0, counts.encode())
+  })
+}
