@@ -6,6 +6,7 @@
 //   20:
 import file_changes
 import io
+import ./blocks { Reader }
 import ./object_file { Header, RecordHeader }
 
 pub table Problem | message: LogLine {
@@ -74,5 +75,42 @@ pub fn pack(listing: Path, output: Path) {
     })
 
     writer.rewrite(0, counts.encode())
+  })
+}
+
+const dump_buffer_size = 16 * blocks.block_size
+const unescaped = ascii_set_where(c => c is ' '..='~' and c != '%')
+
+// Prints an object file as a listing that `pack` would turn back into the same bytes.
+pub fn dump(objects: Path) {
+  file = io.open(objects)
+  var reader = Reader(file, dump_buffer_size)
+  header = object_file.read_header(edit reader)
+  io.with_stdout(print => {
+    for i in 0..header.root_count { print("root {reader.word(object_file.root_offset(i))}\n") }
+
+    object_file.each_record(edit reader, header, (edit source, record) => {
+      print("{record.header.id}:")
+      for i in 0..record.header.reference_count {
+        print(" {source.word(record.reference_offset(i))}")
+      }
+
+      if record.header.payload_size > 0 { print(" | ") }
+      source.each_piece(record.payload_offset(), record.end(), piece => {
+        print(piece.percent_encode(unescaped))
+      })
+
+      print("\n")
+    })
+  })
+}
+
+// Prints the roots that an object file holds, one on each line.
+pub fn print_roots(objects: Path) {
+  file = io.open(objects)
+  var reader = Reader(file, dump_buffer_size)
+  header = object_file.read_header(edit reader)
+  io.with_stdout(print => {
+    for i in 0..header.root_count { print("{reader.word(object_file.root_offset(i))}\n") }
   })
 }

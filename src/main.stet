@@ -6,6 +6,8 @@ import ./listing
 // Removes the records that nothing leads to from an object file that's too large for memory.
 type Command =
   | pack(listing: cli.File, out: cli.File)  // make an object file from a text listing
+  | dump(objects: cli.File)                 // print an object file as a text listing
+  | roots(objects: cli.File)                // print the roots that an object file holds
 
 Command is cli.Cli
 
@@ -27,6 +29,8 @@ fn run(command: Command) -> u8 {
       refuse_overwrite(source.path(), out.path())
       listing.pack(source.path(), out.path())
     }
+    :dump(objects) => listing.dump(objects.path())
+    :roots(objects) => listing.print_roots(objects.path())
   }
 
   0

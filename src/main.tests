@@ -7,6 +7,8 @@ fn refusal(message: Str) -> CommandResult {
   CommandResult { exit_code: 2, stderr: "collector: {message}\n" }
 }
 
+fn saved(name: Str) -> List<u8> { read_file_bytes(name) else panic("{name} wasn't written") }
+
 fn pack(text: Str) -> CommandResult {
   write_file("listing", text)
   run_command("pack listing in")
@@ -37,4 +39,45 @@ test "pack names the line that it can't take, and writes nothing" with scenarios
     expect read_file("in") is none
     expect run_command("pack listing ./listing") == refusal("the output would replace an input")
   })
+}
+
+test "dump undoes pack" (root: u64, references: List<u64>, payload: List<u8>) with scenarios {
+  targets = references.map(id => " {id}").join("")
+  with_tool(() => {
+    expect pack("root {root}\n5:{targets} | {payload.percent_encode()}\n6:") == CommandResult {}
+    expect run_command("roots in") == CommandResult { stdout: "{root}\n" }
+
+    packed = saved("in")
+    expect pack(run_command("dump in").stdout) == CommandResult {}
+    expect read_file_bytes("in") == packed
+  })
+}
+
+test "each kind of damage is named" with scenarios {
+  with_tool(() => {
+    expect pack("1: 2\n2: | abc") == CommandResult {}
+    good = saved("in")
+    too_short = "the object file is too short for what byte"
+    for (bytes, message) in [
+      (copy good[..23], "the input isn't an object file"),
+      (with_byte(good, 0, 'o'), "the input isn't an object file"),
+      (with_byte(good, 15, 255), "{too_short} 8 announces"),
+      (with_byte(good, 23, 255), "{too_short} 16 announces"),
+      (copy good[..60], "{too_short} 16 announces"),
+      (copy good[..66], "{too_short} 48 announces"),
+      (with_byte(good, 24, 0), "the id of the record at byte 24 is 0 or out of order"),
+      (with_byte(good, 48, 1), "the id of the record at byte 48 is 0 or out of order"),
+      (with_byte(good, 16, 1), "there's more data after the last record, at byte 48"),
+    ] {
+      write_file("in", bytes)
+      dumped = run_command("dump in")
+      expect dumped == CommandResult { ..refusal(message), stdout: dumped.stdout }
+    }
+  })
+}
+
+fn with_byte(bytes: [u8], at: Size, byte: u8) -> List<u8> {
+  var changed = copy bytes
+  changed[at] = byte
+  changed
 }

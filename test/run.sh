@@ -26,6 +26,8 @@ cat > library.txt <<'END'
 50: 50 20 | Abandoned abstract
 END
 expect_exit 0 "$PROGRAM" pack library.txt library.obj
+expect_exit 0 "$PROGRAM" dump library.obj
+diff library.txt out
 
 expect_exit 2 "$PROGRAM" pack missing other.obj
 expect_text err 'no such file or folder'

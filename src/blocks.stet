@@ -1,0 +1,94 @@
+// Reads a file forward in whole blocks, through one fixed buffer, and counts them.
+import io
+
+pub const block_size = 4096
+
+// The number of blocks that it takes to hold this many bytes.
+pub fn blocks_in(size: Size) -> Size { size.ceil_div(block_size) }
+
+// A range of a file's bytes that isn't empty.
+pub data Extent { start: Size, end: Size } where start < end
+
+pub fn Extent.first_block(self) -> Size { @start / block_size }
+
+// The block after the last one that has any of these bytes.
+pub fn Extent.end_block(self) -> Size { blocks_in(@end) }
+
+// The blocks that it reads depend only on the requests, and never on the size of its buffer.
+pub type Reader {
+  file: read io.File,
+  pub readonly file_size: Size,
+  buffer: List<u8>,
+
+  // The buffer holds the file's bytes from `start` up to `end`.
+  start: Size = 0,
+  end: Size = 0,
+
+  // Reading ahead stops here.
+  limit: Size = 0,
+  pub readonly blocks_read: Int = 0,
+}
+
+pub fn Reader.new(file: io.File, buffer_size: Size) -> Reader {
+  require buffer_size >= block_size
+
+  buffer = List.filled(buffer_size / block_size * block_size, u8(0))
+  Reader { file, file_size: file.size(), buffer }
+}
+
+// Empties the buffer, so that the next request may go back to an earlier part of the file.
+pub fn Reader.rewind(edit self) {
+  @start = 0
+  @end = 0
+}
+
+// Seeks to an extent, whose bytes can then be read in ascending order. Every block of it is read,
+// even if its bytes are passed over, except one that the previous request left in the buffer.
+pub fn Reader.request(edit self, extent: Extent) {
+  first = extent.first_block() * block_size
+  if first >= @end {
+    @start = first
+    @end = first
+  }
+
+  @limit = min(extent.end_block() * block_size, @file_size)
+}
+
+// Reads on until the buffer has the byte at this offset.
+pub fn Reader.advance_to(edit self, offset: Size) {
+  require @start <= offset < @limit
+
+  while offset >= @end {
+    size = min(@buffer.size, @limit - @end)
+    if @file.read_at(@end, edit @buffer[..size]) < size { fail @file.error(:changed) }
+    @start = @end
+    @end += size
+    @blocks_read += blocks_in(size)
+  }
+}
+
+// Returns the little-endian number in the 8 bytes at this offset.
+pub inline fn Reader.word(edit self, offset: Size) -> u64 {
+  if offset + 8 <= @end { @buffer.load_le64(offset - @start) } else { @word_past_buffer(offset) }
+}
+
+fn Reader.word_past_buffer(edit self, offset: Size) -> u64 {
+  var bytes = [u8(0); 8]
+  for i in 0..8 {
+    @advance_to(offset + i)
+    bytes[i] = @buffer[offset + i - @start]
+  }
+
+  bytes.load_le64(0)
+}
+
+// Passes on the bytes from `start` up to `end`, in pieces that fit the buffer.
+pub fn Reader.each_piece<E>(edit self, start: Size, end: Size, visit: fn([u8]) fails E | io.Error) {
+  var offset = start
+  while offset < end {
+    @advance_to(offset)
+    piece_end = min(end, @end)
+    visit(@buffer[offset - @start..piece_end - @start])
+    offset = piece_end
+  }
+}
