@@ -1,0 +1,27 @@
+import system { FakeDisk }
+
+with Fs, Disk, FileInfo, FileControl = FakeDisk.new()
+
+test "a spool gives back each batch of words" (batches: List<List<u64>>) {
+  var spool = Spool(".", each(8, 28, 4096))
+  for batch in batches {
+    for word in batch { spool.add(word) }
+    expect spool.size() == batch.size
+
+    var drained = List<u64>()
+    spool.drain(word => drained.push(word))
+    expect drained == batch
+  }
+}
+
+test "a spool uses the disk only when its buffer is full" {
+  var spool = Spool(".", block_size)
+  for word in 0..512 { spool.add(u64(word)) }
+  spool.drain(_ => {})
+  expect spool.traffic() == Traffic {}
+
+  for word in 0..513 { spool.add(u64(word)) }
+  spool.drain(_ => {})
+  expect spool.traffic() == Traffic { blocks_read: 2, blocks_written: 2 }
+  expect io.list_names(".") == []
+}
