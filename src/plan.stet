@@ -1,0 +1,65 @@
+// Chooses how to read a set of extents of the object file. Costs are in blocks read in sequence,
+// and each seek costs as much as `seek_cost` of those.
+import ./blocks { Extent }
+
+pub type Plan =
+  | seek   // Request each extent by itself, and read only its blocks.
+  | sweep  // Read straight through from the first extent to the last.
+
+// The reading that a pass needs, added up from extents that come in ascending order.
+pub type Demand {
+  // The extents that need a block which the one before didn't.
+  pub readonly requests: Size = 0,
+
+  // The blocks that have any wanted byte.
+  pub readonly blocks: Size = 0,
+
+  // From the first wanted byte to the last.
+  pub readonly span: Extent? = none,
+}
+
+pub fn Demand.new() -> Demand { Demand {} }
+
+pub fn Demand.add(edit self, extent: Extent) {
+  require if @span is some(span) { span.end <= extent.start } else { true }
+
+  covered = @span?.end_block() else 0
+  new_blocks = extent.end_block() - max(covered, extent.first_block())
+  if new_blocks > 0 { @requests += 1 }
+  @blocks += new_blocks
+  @span = Extent { start: @span?.start else extent.start, end: extent.end }
+}
+
+pub data Estimate { seek: i128, sweep: i128 }
+
+pub fn Demand.estimate(self, seek_cost: u32) -> Estimate {
+  span = @span else return Estimate { seek: 0, sweep: 0 }
+  Estimate {
+    seek: i128(@requests) * seek_cost + @blocks,
+    sweep: i128(seek_cost) + (span.end_block() - span.first_block()),
+  }
+}
+
+pub fn Estimate.cost(self, plan: Plan) -> i128 {
+  match plan {
+    :seek => @seek
+    :sweep => @sweep
+  }
+}
+
+// A tie goes to seeking, which never reads more blocks.
+pub fn Estimate.cheaper(self) -> Plan {
+  claim every other: Plan { @cost(result) <= @cost(other) }
+
+  if @sweep < @seek { :sweep } else { :seek }
+}
+
+// Begins a pass over the file. Call `approach` before reading each of the demand's extents.
+pub fn Plan.begin(self, edit reader: blocks.Reader, demand: Demand) {
+  reader.rewind()
+  if self is :sweep and demand.span is some(span) { reader.request(span) }
+}
+
+pub fn Plan.approach(self, edit reader: blocks.Reader, extent: Extent) {
+  if self is :seek { reader.request(extent) }
+}
