@@ -1,0 +1,47 @@
+// Divides the memory allowance among the buffers, none of which ever grows.
+import ./blocks { block_size }
+import ./directory
+import ./sorter
+
+pub const min_allowance = 128 * 1024
+
+pub type Allowance = Int where it >= min_allowance
+
+// Open files, lines of the report and other small things.
+const bookkeeping = 16 * 1024
+
+// Larger reads and writes than this are no faster.
+const max_stream = 64 * block_size
+
+// The size of each buffer, in bytes.
+pub data Budget {
+  // The roots' text, the roots' ids and the report have one of these each.
+  small: Int,
+
+  // The object file and the frontier have one of these each. The copy has two, since the library
+  // that saves it holds each piece as well.
+  stream: Int,
+
+  // No more than two sorters exist at a time.
+  sorter: Int,
+}
+
+pub spec fn Budget.total(self) -> Int {
+  bookkeeping + directory.max_memory + 3 * @small + 4 * @stream + 2 * @sorter
+}
+
+pub fn divide(allowance: Allowance) -> Budget {
+  // The buffers fit in the allowance, and use all of it.
+  claim allowance - 1 <= result.total() <= allowance
+
+  // Each is large enough to do its job.
+  claim result.small >= block_size, result.stream >= block_size, result.sorter >= sorter.min_memory
+
+  small = block_size
+  stream = min(allowance / 32 / block_size * block_size, max_stream)
+  rest = allowance - bookkeeping - directory.max_memory - 3 * small - 4 * stream
+  Budget { small, stream, sorter: rest / 2 }
+}
+
+expect divide(min_allowance) == Budget { small: 4096, stream: 4096, sorter: 30_720 }
+expect divide(64 << 20) == Budget { small: 4096, stream: 262_144, sorter: 33_003_520 }
