@@ -66,19 +66,21 @@ fn Spool.spill(edit self) {
   @position = 0
 }
 
-// Passes on the words in the order that they were added, and leaves the spool empty.
-pub fn Spool.drain<E>(edit self, visit: fn(u64) fails E | io.Error) {
+// Passes on the words in the order that they were added.
+pub fn Spool.each_word<E>(edit self, visit: fn(u64) fails E | io.Error) {
   if @spilled == 0 {
     for at in 0..@position by 8 { visit(@buffer.load_le64(at)) }
   } else {
-    @spill()
+    if @position > 0 { @spill() }
     for offset in 0..@spilled by @buffer.size {
       size = min(@buffer.size, @spilled - offset)
       @file.read(offset, edit @buffer[..size])
       for at in 0..size by 8 { visit(@buffer.load_le64(at)) }
     }
   }
+}
 
+pub fn Spool.clear(edit self) {
   @position = 0
   @spilled = 0
 }

@@ -8,20 +8,25 @@ test "a spool gives back each batch of words" (batches: List<List<u64>>) {
     for word in batch { spool.add(word) }
     expect spool.size() == batch.size
 
-    var drained = List<u64>()
-    spool.drain(word => drained.push(word))
-    expect drained == batch
+    for _ in 0..2 {
+      var words = List<u64>()
+      spool.each_word(word => words.push(word))
+      expect words == batch
+    }
+
+    spool.clear()
   }
 }
 
 test "a spool uses the disk only when its buffer is full" {
   var spool = Spool(".", block_size)
   for word in 0..512 { spool.add(u64(word)) }
-  spool.drain(_ => {})
+  spool.each_word(_ => {})
   expect spool.traffic() == Traffic {}
 
+  spool.clear()
   for word in 0..513 { spool.add(u64(word)) }
-  spool.drain(_ => {})
+  spool.each_word(_ => {})
   expect spool.traffic() == Traffic { blocks_read: 2, blocks_written: 2 }
   expect io.list_names(".") == []
 }

@@ -1,0 +1,23 @@
+import system { FakeDisk }
+import ./helpers { file_with }
+
+with Fs, Disk, FileInfo, FileControl = FakeDisk.new()
+
+fn parse(text: Str, buffer_size: Size = 3) -> List<u64> {
+  var spool = scratch.Spool(".", 16), ids = List<u64>()
+  read_into(edit spool, file_with(text), buffer_size)
+  spool.each_word(id => ids.push(id))
+  ids
+}
+
+test "ids are read wherever the buffer ends" (ids: List<u64>) {
+  text = ids.map(id => "{id}").join(each("\n", " \r\n\n"))
+  expect parse(text, each(1, 7, 4096)) == ids
+}
+
+test "anything but an id is refused" {
+  expect parse("18446744073709551615\n") == [u64.max_value()]
+  expect parse("1\n\n{each("18446744073709551616", "-1", "2x", "1,2")}\n") fails BadRoot {
+    line_number: 3,
+  }
+}
