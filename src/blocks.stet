@@ -9,6 +9,10 @@ pub fn blocks_in(size: Size) -> Size { size.ceil_div(block_size) }
 // A range of a file's bytes that isn't empty.
 pub data Extent { start: Size, end: Size } where start < end
 
+pub fn Extent.between(start: Size, end: Size) -> Extent? {
+  if start < end { Extent { start, end } } else { none }
+}
+
 pub fn Extent.first_block(self) -> Size { @start / block_size }
 
 // The block after the last one that has any of these bytes.

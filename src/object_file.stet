@@ -52,6 +52,11 @@ pub fn Record.payload_offset(self) -> Size { @reference_offset(@header.reference
 
 pub fn Record.end(self) -> Size { @payload_offset() + @header.payload_size }
 
+// The bytes of its references, or none if it has none.
+pub fn Record.references(self) -> Extent? {
+  Extent.between(@reference_offset(0), @payload_offset())
+}
+
 // The offsets say where the damage was found.
 pub type Damaged = not_object_file | truncated(Size) | out_of_order(Size) | trailing_bytes(Size)
 

@@ -80,6 +80,16 @@ pub fn Spool.each_word<E>(edit self, visit: fn(u64) fails E | io.Error) {
   }
 }
 
+// Passes on the words two at a time.
+pub fn Spool.each_pair<E>(edit self, visit: fn(u64, u64) fails E | io.Error) {
+  var waiting: u64? = none
+  @each_word(word => if waiting.take() is some(first) {
+    visit(first, word)
+  } else {
+    waiting = word
+  })
+}
+
 pub fn Spool.clear(edit self) {
   @position = 0
   @spilled = 0

@@ -1,0 +1,76 @@
+import system { FakeDisk }
+import ./helpers { file_with }
+import ./model { Graph, Node, Sketch, SmallId }
+
+with Fs, Disk, FileInfo, FileControl = FakeDisk.new()
+
+data Marked { ids: List<u64> = [], targets: List<u64> = [], rounds: List<Round> = [] }
+
+// Marks with the smallest buffers that work.
+fn mark(graph: Graph, seek_cost: u32) -> Marked {
+  bytes = graph.encoded()
+  file = file_with(bytes)
+  var reader = Reader(file, blocks.block_size), marked = Marked {}
+  var records = survey(edit reader, ".").directory
+  var marker = Marker(Sorter<8>(".", sorter.min_memory), Spool(".", 24), seek_cost)
+  for root in graph.roots { marker.add_root(root) }
+  loop {
+    round = marker.next_round(edit reader, edit records, (offset, target) => {
+      expect bytes.load_le64(offset) == target
+      marked.targets.push(target)
+    }) else break
+
+    marked.rounds.push(round)
+  }
+
+  records.each_visited(record => marked.ids.push(record.header.id))
+  marked
+}
+
+test "marks just what the roots lead to" (roots: List<SmallId>, sketches: List<Sketch>) {
+  graph = model.sketched(roots, sketches)
+  seek_cost = each(u32(0), 1, 32)
+  marked = mark(graph, seek_cost)
+  survivors = graph.survivors()
+  expect marked.ids == survivors.map(node => node.id)
+  expect marked.targets.sorted() == survivors.flat_map(node => copy node.references).sorted()
+
+  for round in marked.rounds {
+    expect round.estimate.cost(round.plan) == min(round.estimate.seek, round.estimate.sweep)
+  }
+}
+
+test "the plan changes from round to round" {
+  // Each record fills a block, so the references of record n are in block n - 1.
+  nodes = List.filled_by(100, i => {
+    references: List<u64> = match i + 1 {
+      1 => [10, 12, 14, 16]
+      10 => [2, 99]
+      2 | 12 | 14 | 16 | 99 => [1, 50]
+      else => []
+    }
+
+    Node { id: u64(i + 1), references, payload: List.filled(4080 - 8 * references.size, u8(0)) }
+  })
+
+  expect mark(Graph { roots: [1], nodes }, 32).rounds == [
+    Round {
+      new_records: 1,
+      estimate: Estimate { seek: 33, sweep: 33 },
+      plan: :seek,
+      blocks_read: 1,
+    },
+    Round {
+      new_records: 4,
+      estimate: Estimate { seek: 132, sweep: 39 },
+      plan: :sweep,
+      blocks_read: 7,
+    },
+    Round {
+      new_records: 3,
+      estimate: Estimate { seek: 66, sweep: 130 },
+      plan: :seek,
+      blocks_read: 2,
+    },
+  ]
+}
