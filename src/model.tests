@@ -56,3 +56,15 @@ pub fn sketched(roots: [SmallId], sketches: [Sketch]) -> Graph {
 
   Graph { roots: roots.map(spread), nodes }
 }
+
+// The copy, in which a missing target is 0.
+pub fn Graph.collected(self) -> Graph {
+  var nodes = @survivors(), new_ids = Map<u64, u64>()
+  for i, node in nodes { new_ids[node.id] = u64(i + 1) }
+  for i, edit node in nodes {
+    node.id = u64(i + 1)
+    node.references = node.references.map(id => new_ids.get(id) else 0)
+  }
+
+  Graph { roots: @roots.map(id => new_ids.get(id) else 0), nodes }
+}

@@ -57,6 +57,9 @@ pub fn Record.references(self) -> Extent? {
   Extent.between(@reference_offset(0), @payload_offset())
 }
 
+// The bytes of its references and payload, or none if it has neither.
+pub fn Record.body(self) -> Extent? { Extent.between(@reference_offset(0), @end()) }
+
 // The offsets say where the damage was found.
 pub type Damaged = not_object_file | truncated(Size) | out_of_order(Size) | trailing_bytes(Size)
 
