@@ -1,16 +1,44 @@
 // The command line, and the exit codes.
 import cli
 import io
+import settings
+import ./budget
+import ./collector
 import ./listing
 
 // Removes the records that nothing leads to from an object file that's too large for memory.
 type Command =
+  | collect(objects: cli.File, roots: cli.File, out: cli.File, Options)  // copy what's in use
   | pack(listing: cli.File, out: cli.File)  // make an object file from a text listing
-  | dump(objects: cli.File)                 // print an object file as a text listing
-  | roots(objects: cli.File)                // print the roots that an object file holds
+  | dump(objects: cli.File)  // print an object file as a text listing
+  | roots(objects: cli.File)  // print the roots that an object file holds
+
+data Options {
+  memory: Memory = Memory { bytes: 64 << 20 },  // the allowance for working buffers
+  scratch: cli.File?,  // the folder for scratch files, in place of $TMPDIR
+  seek_cost: u32 = 32,  // how many blocks could be read in the time of one seek
+  rounds: Bool,  // print each round's estimates and plan
+}
 
 Command is cli.Cli
+Options is cli.Cli { memory as "-m --memory SIZE", scratch as "--scratch DIR" }
 
+type Memory { bytes: budget.Allowance }
+
+Memory is Shown {
+  fn text(self) -> Text { "{@bytes}" }
+}
+
+Memory is FromText {
+  misfit = "must be a size of at least 128K, such as 500K, 64M or 2G"
+
+  fn read(text: Str) -> Memory? {
+    bytes = try settings.SizeBase.binary.parse_size(text)
+    Memory { bytes: try budget.Allowance.of(bytes) }
+  }
+}
+
+const exit_missing_records: u8 = 1
 const exit_failed: u8 = 2
 
 type OutputIsInput {}
@@ -23,8 +51,31 @@ fn refuse_overwrite(input: Path, output: Path) {
   if io.is_same_file(input, output) { fail OutputIsInput {} }
 }
 
+fn collect(objects: Path, roots: Path, output: Path, options: Options) -> u8 {
+  refuse_overwrite(objects, output)
+  refuse_overwrite(roots, output)
+  job = collector.Job {
+    objects,
+    roots,
+    output,
+    scratch_folder: options.scratch?.path() else io.temp_folder(),
+    budget: budget.divide(options.memory.bytes),
+    seek_cost: options.seek_cost,
+    lists_rounds: options.rounds,
+  }
+
+  summary = collector.collect(job, io.write_stdout)
+
+  // These depend on the allowance, so they're kept out of the report.
+  traffic = summary.scratch_traffic
+  io.print_error("scratch blocks: {traffic.blocks_read} read, {traffic.blocks_written} written")
+  if summary.missing > 0 { exit_missing_records } else { 0 }
+}
+
 fn run(command: Command) -> u8 {
   match command {
+    :collect(objects, roots, out, options) =>
+      return collect(objects.path(), roots.path(), out.path(), options)
     :pack(source, out) => {
       refuse_overwrite(source.path(), out.path())
       listing.pack(source.path(), out.path())

@@ -1,5 +1,6 @@
 // These tests run the real main on a simulated machine.
 import server/scenarios { CommandResult, read_file, read_file_bytes, run_command, write_file }
+import ./model { Graph, Sketch, SmallId }
 
 fn with_tool(scene: fn()) { scenarios.run(main, autostart: false, scene) }
 
@@ -80,4 +81,33 @@ fn with_byte(bytes: [u8], at: Size, byte: u8) -> List<u8> {
   var changed = copy bytes
   changed[at] = byte
   changed
+}
+
+fn set_up(graph: Graph) {
+  write_file("in", Graph { ..graph, roots: [] }.encoded())
+  write_file("roots", graph.roots.map(id => "{id}\n").join(""))
+}
+
+test "collect writes the model's copy, and reports each missing target" (
+  roots: List<SmallId>,
+  sketches: List<Sketch>,
+) with scenarios {
+  graph = model.sketched(roots, sketches)
+  ids = Set.of(graph.nodes.map(node => node.id))
+  var lines = graph.roots.filter(id => not ids.has(id)).map(id => "missing record {id}: a root\n")
+  survivors = graph.survivors()
+  for i, node in survivors {
+    for id in node.references.filter(id => not ids.has(id)) {
+      lines.push("missing record {id}: referred to by record {node.id} (now {i + 1})\n")
+    }
+  }
+
+  counts = "records kept: {survivors.size} of {ids.size}\nmissing references: {lines.size}\n"
+  with_tool(() => {
+    set_up(graph)
+    ran = run_command("collect in roots out --scratch .")
+    expect ran.exit_code == Int(lines.size > 0)
+    expect ran.stdout.cut_text("rounds: ").0 == lines.join("") + counts
+    expect saved("out") == graph.collected().encoded()
+  })
 }

@@ -21,6 +21,9 @@ const bytes_per_run = 56
 // This is enough to merge two runs into a third, an item at a time.
 pub const min_memory = 2 * bytes_per_run + 3 * 32
 
+// This is enough to sort this many items with no spill.
+pub fn ample_memory(item_count: Size) -> Int { min_memory + 40 * item_count }
+
 // A `width` of 16 keeps each item's key and value, and 8 keeps only its key. Items that tie come
 // out in no particular order.
 pub type Sorter<width> {

@@ -40,7 +40,7 @@ test "wide merges, in more than one pass" {
 }
 
 test "a batch that fits in memory doesn't use the disk" {
-  var sorter = Sorter<8>(".", 20_000)
+  var sorter = Sorter<16>(".", ample_memory(1000))
   for key in 0..1000 { sorter.add(u64(1000 - key)) }
   expect sorter.sorted().size == 1000
   expect sorter.traffic() == scratch.Traffic {}

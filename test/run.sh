@@ -29,6 +29,25 @@ expect_exit 0 "$PROGRAM" pack library.txt library.obj
 expect_exit 0 "$PROGRAM" dump library.obj
 diff library.txt out
 
+echo 10 > roots.txt
+expect_exit 1 "$PROGRAM" collect library.obj roots.txt clean.obj --memory 128K --rounds
+diff - out <<'END'
+round 1: 1 new record; costs: seek 33, sweep 33; seek read 1 block
+round 2: 2 new records; costs: seek 33, sweep 33; seek read 1 block
+missing record 99: referred to by record 40 (now 3)
+records kept: 3 of 5
+missing references: 1
+rounds: 2
+blocks read: 4 (survey 1, marking 2, copy 1)
+END
+expect_exit 0 "$PROGRAM" dump clean.obj
+diff - out <<'END'
+root 1
+1: 2 3 | Aspirin after stroke
+2: | Okafor N, Lindqvist E
+3: 1 0 | Citations
+END
+
 expect_exit 2 "$PROGRAM" pack missing other.obj
 expect_text err 'no such file or folder'
 
