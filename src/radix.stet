@@ -8,6 +8,9 @@ const digit_count = 1 << digit_bits
 // Below this many items, clearing the counts costs more than comparing the items.
 const min_radix_items = 32
 
+// This many bytes of items, and as many spare, stay in a core's cache from one pass to the next.
+const max_cached_size = 256 * 1024
+
 // Sorts the items by key, and keeps the order of those that tie. It overwrites `spare`.
 pub fn sort<width>(edit items: [u8], edit spare: [u8]) {
   require items.size % width == 0, spare.size == items.size
@@ -19,13 +22,25 @@ pub fn sort<width>(edit items: [u8], edit spare: [u8]) {
   var varying: u64 = 0
   for at in 0..items.size by width { varying |= items.load_le64(at) ^ items.load_le64(0) }
 
+  if items.size > max_cached_size and varying.bit_width() > digit_bits {
+    // Splitting by the top digit is then the only pass that has to wait for memory.
+    var start = 0
+    for end in distribute<width>(items, edit spare, varying.bit_width() - digit_bits) {
+      sort<width>(edit spare[start..end], edit items[start..end])
+      items[start..end].copy_from(spare[start..end])
+      start = end
+    }
+
+    return
+  }
+
   var is_in_spare = false
   while varying != 0 {
     shift = varying.trailing_zeros()
     if is_in_spare {
-      distribute<width>(spare, edit items, shift)
+      _ = distribute<width>(spare, edit items, shift)
     } else {
-      distribute<width>(items, edit spare, shift)
+      _ = distribute<width>(items, edit spare, shift)
     }
 
     is_in_spare = not is_in_spare
@@ -37,8 +52,8 @@ pub fn sort<width>(edit items: [u8], edit spare: [u8]) {
 
 fn digit(key: u64, shift: Int) -> Size { Int((key >> shift) % digit_count) }
 
-// Copies the items in order of one digit of their keys.
-fn distribute<width>(source: [u8], edit target: [u8], shift: Int) {
+// Copies the items in order of one digit of their keys, and returns where each group ends.
+fn distribute<width>(source: [u8], edit target: [u8], shift: Int) -> [Int; digit_count] {
   require 0 <= shift < 64
 
   var places = [0; digit_count]
@@ -52,6 +67,8 @@ fn distribute<width>(source: [u8], edit target: [u8], shift: Int) {
     target[place..place + width].copy_from(source[at..at + width])
     place += width
   }
+
+  places
 }
 
 fn insertion_sort<width>(edit items: [u8]) {

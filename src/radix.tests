@@ -22,3 +22,14 @@ test "keys with no values" (keys: List<u64>) {
   sort<8>(edit items, edit spare)
   expect items.load_le64s(key => key) == repeated.sorted()
 }
+
+// The keys with the top bit clear are still too many after the first split.
+test "more items than the cache holds" {
+  pairs = List.filled_by(max_cached_size / 8, i => {
+    (u64(i * 7919 % 10_007) | if i % 9 == 0 { u64(1) << 63 } else { 0 }, u64(i))
+  })
+
+  var items = encoded(pairs), spare = List.filled(16 * pairs.size, u8(0))
+  sort<16>(edit items, edit spare)
+  expect items == encoded(pairs.sorted_by(pair => pair.0))
+}
