@@ -1,6 +1,10 @@
 // These tests run the real main on a simulated machine.
-import server/scenarios { CommandResult, read_file, read_file_bytes, run_command, write_file }
-import ./model { Graph, Sketch, SmallId }
+import random
+import server/scenarios {
+  check_all_or_nothing, check_concurrent, start_command, CommandResult, read_file, read_file_bytes,
+  run_command, write_file,
+}
+import ./model { Graph, Node, Sketch, SmallId }
 
 fn with_tool(scene: fn()) { scenarios.run(main, autostart: false, scene) }
 
@@ -109,5 +113,129 @@ test "collect writes the model's copy, and reports each missing target" (
     expect ran.exit_code == Int(lines.size > 0)
     expect ran.stdout.cut_text("rounds: ").0 == lines.join("") + counts
     expect saved("out") == graph.collected().encoded()
+  })
+}
+
+// At the least allowance, this has too many references for one merge, and its first record has more
+// references and more payload than the whole allowance could hold.
+fn tangled_graph() -> Graph {
+  var rng = random.new(1)
+  nodes = List.filled_by(3000, i => {
+    count = if i == 0 { 17_000 } else { rng.below(4) }
+    targets = if i == 0 { 1500 } else { 3010 }
+    Node {
+      id: u64(7 * (i + 1)),
+      references: List.filled_by(count, _ => u64(7 * (1 + rng.below(targets)))),
+      payload: List.filled(if i == 0 { 140_000 } else { rng.below(200) }, u8(i % 256)),
+    }
+  })
+
+  Graph { roots: [7, 8], nodes }
+}
+
+test "the copy and the report are the same at any allowance" with scenarios {
+  set_time_limit(120s)
+  graph = tangled_graph()
+  with_tool(() => {
+    set_up(graph)
+    var reports = Set<Text>()
+    for memory in ["128K", "131073", "200K", "1M", "1000G"] {
+      ran = run_command("collect in roots out-{memory} --scratch . --rounds --memory {memory}")
+      expect ran.exit_code == 1
+      expect saved("out-{memory}") == graph.collected().encoded()
+      reports.add(ran.stdout)
+    }
+
+    expect reports.size == 1
+  })
+}
+
+const small_graph = Graph {
+  roots: [5],
+  nodes: [
+    Node { id: 2, references: [5], payload: [1] },
+    Node { id: 5, references: [9, 5], payload: [2, 3] },
+    Node { id: 9, references: [] },
+  ],
+}
+
+test "collecting a copy changes nothing" with scenarios {
+  with_tool(() => {
+    set_up(small_graph)
+    expect run_command("collect in roots out --scratch .").exit_code == 0
+    write_file("new-roots", run_command("roots out").stdout)
+    expect run_command("collect out new-roots again --scratch .").exit_code == 0
+    expect saved("again") == saved("out")
+  })
+}
+
+test "a refused run leaves the inputs and the old output as they were" with scenarios {
+  with_tool(() => {
+    set_up(small_graph)
+    write_file("out", "old")
+    write_file("bad", "5\nfive\n")
+    before = saved("in")
+    for (arguments, message) in [
+      ("in roots ./in", "the output would replace an input"),
+      ("in roots roots", "the output would replace an input"),
+      ("in bad out", "line 2 of the roots: an id must be a whole number below 2^64"),
+      ("roots roots out", "the input isn't an object file"),
+      ("nothing roots out", "\"nothing\": no such file or folder"),
+      ("in nothing out", "\"nothing\": no such file or folder"),
+      (
+        "in roots out --memory 131071",
+        "--memory must be a size of at least 128K, such as 500K, 64M or 2G (see --help)",
+      ),
+    ] {
+      expect run_command("collect {arguments} --scratch .") == refusal(message)
+    }
+
+    expect saved("in") == before and read_file("roots") == "5\n" and read_file("out") == "old"
+  })
+}
+
+test "a damaged file is refused, or else gives a well-formed copy" (position: u8, new_byte: u8?)
+    with scenarios {
+  with_tool(() => {
+    set_up(small_graph)
+    good = saved("in")
+    at = position % good.size
+    write_file("in", if new_byte is some(byte) { with_byte(good, at, byte) } else { good[..at] })
+
+    is_well_formed = run_command("dump in").exit_code == 0
+    if new_byte is none { expect not is_well_formed }
+    ran = run_command("collect in roots out --scratch .")
+    if is_well_formed {
+      expect ran.exit_code == Int(ran.stdout.contains("missing record"))
+      expect run_command("dump out").exit_code == 0
+    } else {
+      expect ran.exit_code == 2 and read_file("out") is none
+    }
+  })
+}
+
+test "no copy appears if the report can't be printed" with scenarios {
+  with_tool(() => {
+    set_up(Graph { ..small_graph, roots: [5, 6] })
+    process = start_command("collect in roots out --scratch .")
+    process.close_output()
+    expect process.wait_for_exit(1m) == 2
+    expect read_file("out") is none
+  })
+}
+
+test "whatever fails, the output is the old one or the whole copy" with scenarios {
+  with_tool(() => {
+    set_up(small_graph)
+    write_file("out", Graph { roots: [], nodes: [] }.encoded())
+    check_all_or_nothing("collect in roots out --scratch .", reads: ["dump out", "dump in"])
+  })
+}
+
+test "two collections at once act as if one ran after the other" with scenarios {
+  with_tool(() => {
+    set_up(small_graph)
+    write_file("other-roots", "2")
+    check_concurrent("collect in roots out --scratch .", "collect in other-roots out --scratch .")
   })
 }
