@@ -1,0 +1,44 @@
+#!/bin/sh
+# Collects a file over a thousand times the size of the least allowance, and compares the copy with
+# one that's worked out by formula.
+set -e
+
+# Live record k has the id 10k, and is followed by a dead one that refers to it. The live ones make
+# a binary tree with scattered cross-references, and each 100,000th refers to a missing record.
+listing() {
+  awk -v is_copy="$1" 'BEGIN {
+    live = 500000
+    step = is_copy ? 1 : 10
+    abstract = sprintf("%0200d", 0)
+    if (is_copy) print "root 1"
+    for (k = 1; k <= live; k++) {
+      line = k * step ":"
+      for (child = 2 * k; child <= 2 * k + 1 && child <= live; child++) line = line " " child * step
+      line = line " " (k * 7919 % live + 1) * step
+      if (k % 100000 == 0) line = line " " (is_copy ? 0 : k * step + 1)
+      print line " | paper " k
+      if (!is_copy) print k * step + 5 ": " k * step " | " abstract
+    }
+  }'
+}
+
+listing 0 | "$PROGRAM" pack /dev/stdin objects
+listing 1 | "$PROGRAM" pack /dev/stdin expected
+echo 10 > roots
+mkdir scratch
+
+for memory in 128K 3M 1G; do
+  code=0
+  "$PROGRAM" collect objects roots copy --memory $memory --scratch scratch --rounds \
+    > report.$memory || code=$?
+  test $code = 1
+  cmp expected copy
+  cmp report.128K report.$memory
+done
+
+grep -qx 'records kept: 500000 of 1000000' report.128K
+grep -qx 'missing references: 5' report.128K
+grep -qx 'missing record 3000001: referred to by record 3000000 (now 300000)' report.128K
+grep -q '; seek read' report.128K
+grep -q '; sweep read' report.128K
+test -z "$(ls -A scratch)"

@@ -1,0 +1,51 @@
+// Runs collections on the real disk, with the runtime's limit on the heap set to the allowance.
+import io
+import tasks
+import /src/budget
+import /src/collector
+import /src/object_file { Header, RecordHeader }
+
+const record_count = 300_000
+
+// The first record is larger than each allowance that's tried, and so are the roots.
+fn save_inputs() {
+  io.save_with("objects", write => {
+    write(Header { root_count: 0, record_count }.encode())
+    for id in 1..=record_count {
+      (reference_count, payload_size) = if id == 1 { (600_000, 5 << 20) } else { (2, 20) }
+      write(
+        RecordHeader {
+          id: u64(id),
+          reference_count: u32(reference_count),
+          payload_size: u32(payload_size),
+        }.encode()
+      )
+
+      // The first record refers to all but the last, and to the missing record 0.
+      for i in 0..reference_count { write(u64((id * 31 + i * 7919) % record_count).le_bytes()) }
+      write(List.filled(payload_size, u8(id % 256)))
+    }
+  })
+
+  io.save_with("roots", write => for i in 0..1_500_000 { write("{i % 1000 + 1}\n") })
+}
+
+fn main() {
+  save_inputs()
+  for allowance in [budget.min_allowance, 200_001, 1 << 20, 4 << 20] {
+    tasks.isolated(limits: tasks.Limits { memory: allowance }, () => {
+      job = collector.Job {
+        objects: "objects",
+        roots: "roots",
+        output: "copy",
+        scratch_folder: ".",
+        budget: budget.divide(allowance),
+        seek_cost: 32,
+        lists_rounds: true,
+      }
+
+      summary = collector.collect(job, _ => {})
+      if summary.kept != record_count - 1 { panic("only the last record is unused") }
+    })
+  }
+}
