@@ -45,6 +45,9 @@ fn level_sizes(record_count: RecordCount) -> List<Size> {
   var sizes: List<Size> = [record_count]
   var pages = record_count.ceil_div(entries_per_page)
   while pages > 1 {
+    // Each level has 2^9 times fewer pages than the one below.
+    invariant 1 <= sizes.size <= max_levels and pages <= 1 << (9 * (max_levels - sizes.size))
+
     sizes.push(pages)
     pages = pages.ceil_div(ids_per_page)
   }
@@ -119,12 +122,28 @@ fn Directory.loaded_count(self, level: Size) -> Size {
   min(page_capacity(level), held.entry_count - held.page_number * page_capacity(level))
 }
 
+spec fn id_at(page: [u8], width: Int, slot: Int) -> Int { page.le64(slot * width) else 0 }
+
+spec fn ids_ascend(page: [u8], width: Int, count: Int) -> Bool {
+  every i in 0..count {
+    every j in i + 1..count { id_at(page, width, i) < id_at(page, width, j) }
+  }
+}
+
 // Returns the last slot whose id is at most `id`, in a page whose ids ascend.
 fn last_at_most<width>(page: [u8], count: Size, id: u64) -> Size? {
   require count * width <= page.size
+  claim if result is some(slot) { slot < count and id_at(page, width, slot) <= id }
+  claim if ids_ascend(page, width, count) {
+    every later in (result else -1) + 1..count { id_at(page, width, later) > id }
+  }
 
   var low = 0, high = count
   while low < high {
+    invariant 0 <= low <= high <= count
+    invariant low == 0 or id_at(page, width, low - 1) <= id
+    invariant high == count or id_at(page, width, high) > id
+
     middle = (low + high) / 2
     if page.load_le64(middle * width) <= id { low = middle + 1 } else { high = middle }
   }
@@ -135,6 +154,12 @@ fn last_at_most<width>(page: [u8], count: Size, id: u64) -> Size? {
 // Returns the slot that has exactly this id, in a page of level 0.
 fn find_entry(page: [u8], count: Size, id: u64) -> Size? {
   require count <= entries_per_page, page.size == block_size
+
+  // A missing id is never taken for its neighbor, and one that's there is never called missing.
+  claim if result is some(slot) { slot < count and id_at(page, entry_size, slot) == id }
+  claim if result is none and ids_ascend(page, entry_size, count) {
+    every slot in 0..count { id_at(page, entry_size, slot) != id }
+  }
 
   slot = try last_at_most<entry_size>(page, count, id)
   if page.load_le64(slot * entry_size) == id { slot } else { none }

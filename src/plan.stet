@@ -17,6 +17,13 @@ pub type Demand {
   // From the first wanted byte to the last.
   pub readonly span: Extent? = none,
 }
+  // Seeking never reads more blocks than a sweep would, and makes no request for nothing.
+  claim @requests <= @blocks <= blocks_across(@span)
+
+spec fn blocks_across(span: Extent?) -> Int {
+  extent = span else return 0
+  (extent.end - 1) / blocks.block_size - extent.start / blocks.block_size + 1
+}
 
 pub fn Demand.new() -> Demand { Demand {} }
 
@@ -33,6 +40,9 @@ pub fn Demand.add(edit self, extent: Extent) {
 pub data Estimate { seek: i128, sweep: i128 }
 
 pub fn Demand.estimate(self, seek_cost: u32) -> Estimate {
+  claim result.seek == @requests * seek_cost + @blocks
+  claim result.sweep == if @span is none { 0 } else { seek_cost + blocks_across(@span) }
+
   span = @span else return Estimate { seek: 0, sweep: 0 }
   Estimate {
     seek: i128(@requests) * seek_cost + @blocks,
