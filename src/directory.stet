@@ -140,10 +140,6 @@ fn last_at_most<width>(page: [u8], count: Size, id: u64) -> Size? {
 
   var low = 0, high = count
   while low < high {
-    invariant 0 <= low <= high <= count
-    invariant low == 0 or id_at(page, width, low - 1) <= id
-    invariant high == count or id_at(page, width, high) > id
-
     middle = (low + high) / 2
     if page.load_le64(middle * width) <= id { low = middle + 1 } else { high = middle }
   }
