@@ -16,3 +16,18 @@
 4. The copy and the report are byte for byte the same at any workable allowance.
 5. Each round uses the reading plan with the lower estimated cost, and the count of blocks is true.
 6. The inputs are never changed, and a run that fails never leaves part of a copy.
+
+## Other rules
+- `collect` uses only the roots in ROOTS. Any that the object file holds are replaced.
+- A root that's given twice is kept twice. With no roots, the copy is empty.
+- Each reference to a missing record gets its own line, in the order of the copy. One in a record
+  that's dropped isn't reported. A 0 from an earlier run is reported again, as missing record 0.
+- Damage to the file's structure stops the run, even if it's in a record that would be dropped.
+- The object file must be a regular file. ROOTS and a listing may be pipes.
+- OUT is replaced if it exists, but may not be an input. It appears only after the whole report has
+  been printed, so a report with exit code 2 describes a copy that wasn't saved.
+- A run that's killed leaves a hidden, unfinished file beside OUT, which the next run removes.
+- When the estimates tie, the round seeks. A record that has no references isn't read in marking.
+- K, M and G are powers of 1,024.
+- The allowance is for `collect`. `pack` holds one whole line of its listing in memory.
+- `dump` may print some records before it finds damage, and `roots` checks only the header.
