@@ -116,6 +116,17 @@ test "collect writes the model's copy, and reports each missing target" (
   })
 }
 
+test "the report is the model's, to the last block" (roots: List<SmallId>, sketches: List<Sketch>)
+    with scenarios {
+  graph = model.sketched(roots, sketches)
+  seek_cost = each(0, 1, 32)
+  with_tool(() => {
+    set_up(graph)
+    ran = run_command("collect in roots out --scratch . --rounds --seek-cost {seek_cost}")
+    expect ran.stdout == graph.report(seek_cost)
+  })
+}
+
 // At the least allowance, this has too many references for one merge, and its first record has more
 // references and more payload than the whole allowance could hold.
 fn tangled_graph() -> Graph {
@@ -146,7 +157,7 @@ test "the copy and the report are the same at any allowance" with scenarios {
       reports.add(ran.stdout)
     }
 
-    expect reports.size == 1
+    expect reports.keys() == [graph.report(32)]
   })
 }
 

@@ -68,3 +68,72 @@ pub fn Graph.collected(self) -> Graph {
 
   Graph { roots: @roots.map(id => new_ids.get(id) else 0), nodes }
 }
+
+// The cost of reading these ranges of bytes by each plan, and what the cheaper one reads.
+data Pass { seek: Int, sweep: Int, plan: Text, blocks: Int }
+
+fn pass_over(ranges: [(Int, Int)], seek_cost: Int) -> Pass {
+  var wanted = Set<Int>(), requests = 0
+  for (start, end) in ranges.filter(((start, end)) => start < end).sorted() {
+    size_before = wanted.size
+    for block in start / 4096..=(end - 1) / 4096 { wanted.add(block) }
+    if wanted.size > size_before { requests += 1 }
+  }
+
+  numbers = wanted.keys()
+  across = (numbers.max() else -1) + 1 - (numbers.min() else 0)
+  seek = requests * seek_cost + wanted.size
+  sweep = if across == 0 { 0 } else { seek_cost + across }
+  if sweep < seek { return Pass { seek, sweep, plan: "sweep", blocks: across } }
+  Pass { seek, sweep, plan: "seek", blocks: wanted.size }
+}
+
+// What `collect --rounds` prints, for an object file that holds no roots of its own.
+pub fn Graph.report(self, seek_cost: Int) -> Text {
+  var starts = Map<u64, Int>(), nodes = Map<u64, Int>(), size = 24
+  for i, node in @nodes {
+    nodes[node.id] = i
+    starts[node.id] = size + 16
+    size += 16 + 8 * node.references.size + node.payload.size
+  }
+
+  var text = "", reached = Set<u64>(), found = copy @roots, rounds = 0, marking = 0
+  loop {
+    var ranges = List<(Int, Int)>()
+    for id in replace(edit found, []) {
+      if reached.has(id) { continue }
+      references = @nodes[nodes.get(id) else continue].references[..]
+      start = starts.get(id) else continue
+      reached.add(id)
+      ranges.push((start, start + 8 * references.size))
+      found.extend(references)
+    }
+
+    if ranges.is_empty() { break }
+    pass = pass_over(ranges, seek_cost)
+    rounds += 1
+    marking += pass.blocks
+    text.add("round {rounds}: {ranges.size.with_noun("new record", "new records")}; ")
+    text.add("costs: seek {pass.seek}, sweep {pass.sweep}; ")
+    text.add("{pass.plan} read {pass.blocks.with_noun("block", "blocks")}\n")
+  }
+
+  var missing = @roots.filter(id => not nodes.has(id)).map(id => "missing record {id}: a root\n")
+  var bodies = List<(Int, Int)>()
+  for i, node in @survivors() {
+    start = starts.get(node.id) else panic("a survivor is in the file")
+    bodies.push((start, start + 8 * node.references.size + node.payload.size))
+    for id in node.references.filter(id => not nodes.has(id)) {
+      missing.push("missing record {id}: referred to by record {node.id} (now {i + 1})\n")
+    }
+  }
+
+  survey = size.ceil_div(4096)
+  copying = pass_over(bodies, seek_cost).blocks
+  text.add(missing.join(""))
+  text.add("records kept: {bodies.size} of {@nodes.size}\n")
+  text.add("missing references: {missing.size}\nrounds: {rounds}\n")
+  text.add("blocks read: {survey + marking + copying} ")
+  text.add("(survey {survey}, marking {marking}, copy {copying})\n")
+  text
+}
