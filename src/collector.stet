@@ -1,11 +1,11 @@
 // Runs a whole collection, and gives each part its share of the allowance.
-import file_changes
 import io
 import ./blocks { Reader }
 import ./budget { Budget }
 import ./buffering { with_buffer }
 import ./copying { Links }
 import ./marking { Marker }
+import ./output
 import ./report { Summary }
 import ./roots
 import ./scratch { Spool }
@@ -26,12 +26,16 @@ pub data Job {
 pub fn collect(job: Job, print: fn([u8]) fails io.Error) -> Summary {
   file = io.open(job.objects)
   var summary = Summary {}
-  file_changes.save_by_writer(job.output, (edit writer) => {
+  output.save(job.output, draft => {
+    var position = 0
     with_buffer(job.budget.small, print, say => {
       file.fail_if_changed(() => {
         with_buffer(
           job.budget.stream,
-          piece => write_through(edit writer, piece),
+          piece => {
+            draft.write_at(position, piece)
+            position += piece.size
+          },
           write => { summary = mark_and_copy(job, file, write, say) },
         )
       })
@@ -41,12 +45,6 @@ pub fn collect(job: Job, print: fn([u8]) fails io.Error) -> Summary {
   })
 
   summary
-}
-
-// Left to itself, the library's writer would gather more than the budget allows.
-fn write_through(edit writer: file_changes.Writer, piece: [u8]) {
-  writer.add(piece)
-  writer.flush()
 }
 
 fn mark_and_copy(

@@ -53,3 +53,14 @@ expect_text err 'no such file or folder'
 
 expect_exit 0 "$PROGRAM" --help
 expect_text out usage
+
+# A link is followed and stays, and what can't be replaced is refused.
+mkdir elsewhere
+ln -s elsewhere/copy.obj link.obj
+expect_exit 1 "$PROGRAM" collect library.obj roots.txt link.obj
+test -L link.obj
+cmp clean.obj elsewhere/copy.obj
+expect_exit 2 "$PROGRAM" collect library.obj roots.txt elsewhere
+expect_text err "it's a folder"
+expect_exit 2 "$PROGRAM" collect library.obj roots.txt /dev/null
+expect_text err "it's a pipe or a device"
