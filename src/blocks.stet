@@ -1,10 +1,20 @@
 // Reads a file forward in whole blocks, through one fixed buffer, and counts them.
 import io
+import system
 
 pub const block_size = 4096
 
 // The number of blocks that it takes to hold this many bytes.
 pub fn blocks_in(size: Size) -> Size { size.ceil_div(block_size) }
+
+// Fills `into` with bytes that the file is known to have had. Unlike the file's own `read_at`, this
+// never waits for other tasks, so a locked value can call it.
+pub fn read_fully(file: io.File, offset: Size, edit into: [u8]) {
+  match Disk.read_at(file.handle, offset, edit into) {
+    :ok(size) => if size < into.size { fail file.error(:changed) }
+    :failed(reason) => fail file.error(reason)
+  }
+}
 
 // A range of a file's bytes that isn't empty.
 pub data Extent { start: Size, end: Size } where start < end
@@ -64,7 +74,7 @@ pub fn Reader.advance_to(edit self, offset: Size) {
 
   while offset >= @end {
     size = min(@buffer.size, @limit - @end)
-    if @file.read_at(@end, edit @buffer[..size]) < size { fail @file.error(:changed) }
+    read_fully(@file, @end, edit @buffer[..size])
     @start = @end
     @end += size
     @blocks_read += blocks_in(size)

@@ -1,7 +1,24 @@
 import io
+import random
+import ./scratch
+import ./spool { Spool, Stretch }
 
 // Returns an open file that has these bytes. The test has to provide a fake disk.
 pub fn file_with(bytes: [u8]) -> io.File {
   io.save("file", bytes)
   io.open("file")
+}
+
+pub fn numbers_in(source: Spool, stretch: Stretch) -> List<u64> {
+  var numbers = List<u64>(), traffic = scratch.Traffic {}
+  source.each(stretch, 300, edit traffic, number => numbers.push(number))
+  numbers
+}
+
+// Each key differs from one of the centers only in its lowest `bits` bits.
+pub fn clustered_keys(seed: u32, count: Size, centers: [u64], bits: Int) -> List<u64> {
+  var rng = random.new(seed)
+  List.filled_by(count, _ => {
+    (rng.choice(centers) else 0) ^ if bits == 0 { 0 } else { rng.next() >> (64 - bits) }
+  })
 }

@@ -1,0 +1,107 @@
+// Sorts the references that a round has found into a run, in fixed memory, and drops the repeats.
+import ./radix
+import ./scratch { Traffic }
+import ./splitting { Goal, Group, reading_memory }
+import ./spool { Spool, Stretch }
+
+// A bitmap with this many keys stays in a core's cache.
+const max_bitmap_bits = 22
+
+// More keys than this are sorted faster by splitting them first.
+const max_listed = 16 * 1024
+
+// Adds the distinct keys to `run`, in ascending order. None may be above `largest`.
+pub fn sort_distinct(
+  edit source: Spool,
+  keys: Stretch,
+  largest: u64,
+  edit run: Spool,
+  memory: Size,
+  edit traffic: Traffic,
+) {
+  require memory >= splitting.min_memory
+
+  sort_group(
+    edit source,
+    Group { keys, most: largest },
+    source.end(),
+    edit run,
+    memory,
+    edit traffic,
+  )
+}
+
+fn sort_group(
+  edit source: Spool,
+  loose: Group,
+  free: Size,
+  edit run: Spool,
+  memory: Size,
+  edit traffic: Traffic,
+) {
+  if loose.keys.count == 0 { return }
+
+  room = memory - reading_memory(memory)
+  goal = Goal {
+    spread_bits: min((8 * room).bit_width() - 1, max_bitmap_bits),
+    count: min(room / 16, max_listed),
+  }
+
+  group = loose.tightened(source, goal, memory, edit traffic)
+  is_few = group.keys.count <= goal.count
+  is_close = group.spread().bit_width() <= goal.spread_bits
+  if is_few and not (is_close and group.spread() / 512 < u64(group.keys.count)) {
+    sort_as_list(source, group, edit run, memory - room, edit traffic)
+  } else if is_close {
+    sort_as_bitmap(source, group, edit run, memory - room, edit traffic)
+  } else {
+    split = group.split(edit source, free, 1, goal, memory, edit traffic)
+    left = memory - split.memory()
+    for place in 0..split.count() {
+      sort_group(edit source, split.subgroup(place), split.end(), edit run, left, edit traffic)
+    }
+  }
+}
+
+fn sort_as_list(
+  source: Spool,
+  group: Group,
+  edit run: Spool,
+  reading: Size,
+  edit traffic: Traffic,
+) {
+  size = 8 * group.keys.count
+  var items = List.filled(2 * size, u8(0)), filled = 0
+  source.each(group.keys, reading, edit traffic, key => {
+    items.store_le64(filled, key)
+    filled += 8
+  })
+
+  radix.sort<8>(edit items[..size], edit items[size..])
+  for at in 0..size by 8 {
+    key = items.load_le64(at)
+    if at == 0 or key != items.load_le64(at - 8) { run.add(group.base + key) }
+  }
+}
+
+simd fn sort_as_bitmap(
+  source: Spool,
+  group: Group,
+  edit run: Spool,
+  reading: Size,
+  edit traffic: Traffic,
+) {
+  least = group.least
+  var words = List.filled(Int(group.spread() / 64) + 1, u64(0))
+  source.each(group.keys, reading, edit traffic, key => {
+    words[Int((key - least) / 64)] |= u64(1) << Int((key - least) % 64)
+  })
+
+  for i, word in words {
+    var rest = word
+    while rest != 0 {
+      run.add(group.base + least + u64(64 * i + rest.trailing_zeros()))
+      rest &= rest - 1
+    }
+  }
+}

@@ -1,0 +1,213 @@
+// A scratch file of whole numbers, each stored in no more bytes than the largest needs.
+import file_changes
+import hint
+import io
+import ./blocks { block_size, blocks_in }
+import ./scratch { Traffic }
+
+// The number of bytes that each number takes.
+pub type Width = Int where 1 <= it <= 8
+
+pub fn width_for(largest: u64) -> Width { max(1, largest.bit_width().ceil_div(8)) }
+
+// A number is loaded and stored as a whole word, so a buffer has this much room beyond its last.
+pub const slack = 8
+
+// Some numbers that lie side by side in a spool, from the byte at `start`.
+pub data Stretch { start: Size, count: Size, width: Width }
+
+pub fn Stretch.size(self) -> Size { @count * @width }
+
+pub fn Stretch.end(self) -> Size { @start + @size() }
+
+pub fn Stretch.slice(self, from: Size, to: Size) -> Stretch {
+  require from <= to <= @count
+
+  Stretch { start: @start + from * @width, count: to - from, width: @width }
+}
+
+// The latest numbers stay in the buffer, so a small round never reaches the disk. The file has no
+// name, and vanishes when the spool is dropped.
+pub type Spool {
+  file: io.File,
+  pub readonly width: Width,
+  buffer: List<u8>,
+
+  // The spool is the first `spilled` bytes of the file, and then `filled` bytes of the buffer.
+  spilled: Size = 0,
+  filled: Size = 0,
+  blocks_written: Int = 0,
+}
+
+pub const min_buffer = 8 + slack
+
+pub fn Spool.new(folder: Path, width: Width, buffer_size: Size) -> Spool {
+  require buffer_size >= min_buffer
+
+  Spool {
+    file: file_changes.create_unnamed(folder),
+    width,
+    buffer: List.filled(buffer_size, u8(0)),
+  }
+}
+
+// Reading is counted by the reader, since several cores may read a spool at once.
+pub fn Spool.traffic(self) -> Traffic { Traffic { blocks_written: @blocks_written } }
+
+pub fn Spool.end(self) -> Size { @spilled + @filled }
+
+// The numbers that have been added since the spool ended at `start`.
+pub fn Spool.since(self, start: Size) -> Stretch {
+  Stretch { start, count: (@end() - start) / @width, width: @width }
+}
+
+// The number has to fit the spool's width.
+pub inline fn Spool.add(edit self, number: u64) {
+  if @filled + slack > @buffer.size { @spill() }
+  @buffer.store_le64(@filled, number)
+  @filled += @width
+}
+
+// Adds `count` numbers, faster than one at a time.
+pub inline fn Spool.add_each<E>(
+  edit self,
+  count: Size,
+  number: fn(Size) -> u64 fails E | io.Error,
+) {
+  width = @width
+  if @filled + count * width + slack > @buffer.size {
+    for i in 0..count { @add(number(i)) }
+    return
+  }
+
+  edit room = @buffer[@filled..]
+  for i in 0..count { room.store_le64(i * width, number(i)) }
+  @filled += count * width
+}
+
+fn Spool.spill(edit self) {
+  hint.no_inline()
+  if @filled == 0 { return }
+
+  @file.write_at(@spilled, @buffer[..@filled])
+  @blocks_written += blocks_in(@spilled % block_size + @filled)
+  @spilled += @filled
+  @filled = 0
+}
+
+// A spool needs a large buffer only while much is being added to it.
+pub fn Spool.resize_buffer(edit self, size: Size) {
+  require size >= min_buffer
+
+  if size == @buffer.size { return }
+  @spill()
+  @buffer = []  // The two buffers are never held at once.
+  @buffer = List.filled(size, u8(0))
+}
+
+pub fn Spool.clear(edit self) {
+  @spilled = 0
+  @filled = 0
+}
+
+// Overwrites bytes. Those past the spool's end can be read back until more is added to it.
+pub fn Spool.write(edit self, start: Size, bytes: [u8]) {
+  @spill()
+  @file.write_at(start, bytes)
+  @blocks_written += blocks_in(start % block_size + bytes.size)
+}
+
+pub fn Spool.read(self, start: Size, edit into: [u8], edit traffic: Traffic) {
+  on_disk = if @filled == 0 { into.size } else { (@spilled - start).clamp(0, into.size) }
+  if on_disk > 0 {
+    blocks.read_fully(@file, start, edit into[..on_disk])
+    traffic.blocks_read += blocks_in(start % block_size + on_disk)
+  }
+
+  if on_disk < into.size {
+    into[on_disk..].copy_from(@buffer[start + on_disk - @spilled..start + into.size - @spilled])
+  }
+}
+
+// Reads a stretch in order, a batch at a time.
+pub type Cursor {
+  // The unread numbers of the batch are from `at` up to `end`. It has slack on both sides.
+  buffer: List<u8>,
+  at: Size = slack,
+  end: Size = slack,
+  mask: u64,
+  unloaded: Stretch,
+}
+
+// The memory that a cursor takes, apart from its batch.
+const cursor_overhead = 72 + 2 * slack
+
+pub const min_cursor = cursor_overhead + 8
+
+pub fn Cursor.new(numbers: Stretch, memory: Size) -> Cursor {
+  require memory >= min_cursor
+
+  size = min(numbers.size(), memory - cursor_overhead)
+  mask = u64.max_value() >> (64 - 8 * numbers.width)
+  Cursor { buffer: List.filled(size + 2 * slack, u8(0)), mask, unloaded: numbers }
+}
+
+pub inline fn Cursor.is_done(self) -> Bool { @at == @end and @unloaded.count == 0 }
+
+// Replaces the batch with the next one, or returns false if there's none.
+pub fn Cursor.load(edit self, source: Spool, edit traffic: Traffic) -> Bool {
+  hint.no_inline()
+  count = min(@unloaded.count, (@buffer.size - 2 * slack) / @unloaded.width)
+  @at = slack
+  @end = slack + count * @unloaded.width
+  source.read(@unloaded.start, edit @buffer[@at..@end], edit traffic)
+  @unloaded = @unloaded.slice(count, @unloaded.count)
+  count > 0
+}
+
+pub inline fn Cursor.next(edit self, source: Spool, edit traffic: Traffic) -> u64 {
+  if @at == @end and not @load(source, edit traffic) { panic("read past the end of a stretch") }
+  number = @buffer.load_le64(@at) & @mask
+  @at += @unloaded.width
+  number
+}
+
+// Passes on the numbers of the batch that was just loaded.
+pub inline fn Cursor.each_loaded<E>(self, visit: fn(u64) fails E) {
+  (batch, width, mask, end) = (@buffer[..], @unloaded.width, @mask, @end)
+  var at = slack
+  while at < end {
+    visit(batch.load_le64(at) & mask)
+    at += width
+  }
+}
+
+// Changes the numbers of the batch that was just loaded. They move down into the slack as they go,
+// so that storing a whole word never touches one that's still to be read.
+pub inline fn Cursor.change_loaded<E>(edit self, change: fn(u64) -> u64 fails E) {
+  (width, mask, end) = (@unloaded.width, @mask, @end)
+  edit batch = @buffer[..]
+  var at = slack
+  while at < end {
+    batch.store_le64(at - slack, change(batch.load_le64(at) & mask))
+    at += width
+  }
+}
+
+// Writes a batch that was changed back to its place.
+pub fn Cursor.store_changed(self, edit target: Spool) {
+  size = @end - slack
+  target.write(@unloaded.start - size, @buffer[..size])
+}
+
+// Passes on the numbers in order.
+pub inline fn Spool.each<E>(
+  self,
+  numbers: Stretch,
+  memory: Size,
+  edit traffic: Traffic,
+  visit: fn(u64) fails E | io.Error,
+) {
+  var cursor = Cursor(numbers, memory)
+  while cursor.load(self, edit traffic) { cursor.each_loaded(visit) }
+}
