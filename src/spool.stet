@@ -152,6 +152,12 @@ pub fn Cursor.new(numbers: Stretch, memory: Size) -> Cursor {
   Cursor { buffer: List.filled(size + 2 * slack, u8(0)), mask, unloaded: numbers }
 }
 
+// Moves on to another stretch, without holding two buffers at once.
+pub fn Cursor.restart(edit self, numbers: Stretch, memory: Size) {
+  @buffer = []
+  self = Cursor(numbers, memory)
+}
+
 pub inline fn Cursor.is_done(self) -> Bool { @at == @end and @unloaded.count == 0 }
 
 // Replaces the batch with the next one, or returns false if there's none.

@@ -1,0 +1,193 @@
+// Replaces each id in a stretch with its new id, and leaves them in their order.
+//
+// No table of all the new ids may fit in memory, so the ids are split into groups until each has a
+// table that does. A group keeps its order, so its answers can be dealt back to where they came
+// from, and no id has to carry its position.
+import ./object_file { no_record }
+import ./radix
+import ./scratch { Traffic }
+import ./splitting { Goal, Group, Split, reading_memory }
+import ./spool { Cursor, Spool, Stretch, Width }
+
+// A table for this many ids stays in a core's cache.
+const max_table_bits = 20
+
+// More ids than this are renumbered faster by splitting them first.
+const max_listed = 16 * 1024
+
+// Reads the old ids of the survivors, which ascend through all of the lists.
+pub type Survivors {
+  lists: [Spool],
+  memory: Size,
+  cursor: Cursor,
+  started_lists: Size = 0,
+
+  // The lowest id that hasn't been passed, and the new id that it gets. It's `no_record` at the
+  // end.
+  old_id: u64 = no_record,
+  new_id: u64 = 0,
+}
+
+pub fn Survivors.new(lists: [Spool], memory: Size, edit traffic: Traffic) -> Survivors {
+  nothing = Stretch { start: 0, count: 0, width: 1 }
+  var survivors = Survivors { lists, memory, cursor: Cursor(nothing, memory) }
+  survivors.advance(edit traffic)
+  survivors
+}
+
+inline fn Survivors.advance(edit self, edit traffic: Traffic) {
+  @new_id += 1
+  @old_id = if @cursor.is_done() and not @start_next_list() {
+    no_record
+  } else {
+    @cursor.next(@lists[@started_lists - 1], edit traffic)
+  }
+}
+
+fn Survivors.start_next_list(edit self) -> Bool {
+  while @cursor.is_done() and @started_lists < @lists.size {
+    @cursor.restart(@lists[@started_lists].since(0), @memory)
+    @started_lists += 1
+  }
+
+  not @cursor.is_done()
+}
+
+// The ids that are asked for must not descend.
+inline fn Survivors.new_id_of(edit self, id: u64, edit traffic: Traffic) -> u64 {
+  while @old_id != no_record and @old_id < id { @advance(edit traffic) }
+  if @old_id == id and id != no_record { @new_id } else { no_record }
+}
+
+// The new ids for a range of old ones. Each word covers 32 ids: its low half says which of them
+// survive, and its high half counts the survivors in the words before.
+pub type Table { words: List<u64>, first_new_id: u64 }
+
+// Covers `spread` more ids after `least`.
+pub fn Survivors.table(edit self, least: u64, spread: u32, edit traffic: Traffic) -> Table {
+  _ = @new_id_of(least, edit traffic)
+  first_new_id = @new_id
+  var words = List.filled(Int(spread / 32) + 1, u64(0))
+  while @old_id != no_record and @old_id - least <= spread {
+    words[Int((@old_id - least) / 32)] |= u64(1) << Int((@old_id - least) % 32)
+    @advance(edit traffic)
+  }
+
+  count_survivors(edit words)
+  Table { words, first_new_id }
+}
+
+simd fn count_survivors(edit words: [u64]) {
+  var before: u64 = 0
+  for edit word in words {
+    count = word.count_ones()
+    word |= before << 32
+    before += u64(count)
+  }
+}
+
+// Returns the new id of the old one that's this far into the table.
+pub inline fn Table.new_id(self, distance: u64) -> u64 {
+  word = @words[Int(distance / 32)]
+  bit = u64(1) << Int(distance % 32)
+  before = (word >> 32) + u64((word & (bit - 1)).count_ones())
+  if word & bit != 0 { @first_new_id + before } else { no_record }
+}
+
+// Changes an id that isn't a survivor's to `no_record`. No id may be above `largest`.
+pub fn renumber(
+  edit source: Spool,
+  ids: Stretch,
+  largest: u64,
+  survivor_lists: [Spool],
+  memory: Size,
+  edit traffic: Traffic,
+) {
+  require memory >= min_memory
+
+  listing = min(memory / 10, splitting.max_window)
+  var job = Renumberer {
+    survivors: Survivors(survivor_lists, listing, edit traffic),
+    new_id_width: spool.width_for(u64(survivor_lists.sum(list => list.since(0).count))),
+  }
+
+  job.renumber(edit source, Group { keys: ids, most: largest }, source.end(), memory - listing)
+  traffic = traffic.plus(job.traffic)
+}
+
+pub const min_memory = splitting.min_memory * 9 / 8
+
+type Renumberer { survivors: Survivors, new_id_width: Width, traffic: Traffic = Traffic {} }
+
+fn Renumberer.renumber(edit self, edit source: Spool, loose: Group, free: Size, memory: Size) {
+  if loose.keys.count == 0 { return }
+
+  room = memory - reading_memory(memory)
+  goal = Goal {
+    spread_bits: min((4 * room).bit_width() - 1, max_table_bits),
+    count: min(room / 32, max_listed),
+  }
+
+  group = loose.tightened(source, goal, memory, edit @traffic)
+  if group.spread().bit_width() <= goal.spread_bits {
+    @renumber_by_table(edit source, group, memory - room)
+  } else if group.keys.count <= goal.count {
+    @renumber_by_sorting(edit source, group, memory - room)
+  } else {
+    split = group.split(edit source, free, @new_id_width, goal, memory, edit @traffic)
+    left = memory - split.memory()
+    for place in 0..split.count() {
+      @renumber(edit source, split.subgroup(place), split.end(), left)
+    }
+
+    @gather(edit source, group.keys, split, left)
+  }
+}
+
+simd fn Renumberer.renumber_by_table(edit self, edit source: Spool, group: Group, reading: Size) {
+  least = group.least
+  table = @survivors.table(group.base + least, u32(group.spread()), edit @traffic)
+  var cursor = Cursor(group.keys, reading)
+  while cursor.load(source, edit @traffic) {
+    cursor.change_loaded(key => table.new_id(key - least))
+    cursor.store_changed(edit source)
+  }
+}
+
+// This is for ids that are too far apart for a table. Each is sorted along with its position.
+fn Renumberer.renumber_by_sorting(edit self, edit source: Spool, group: Group, reading: Size) {
+  size = 16 * group.keys.count
+  var pairs = List.filled(2 * size, u8(0)), at = 0
+  source.each(group.keys, reading, edit @traffic, key => {
+    pairs.store_le64(at, key)
+    pairs.store_le64(at + 8, u64(size + at))
+    at += 16
+  })
+
+  radix.sort<16>(edit pairs[..size], edit pairs[size..])
+  for pair in 0..size by 16 {
+    new_id = @survivors.new_id_of(group.base + pairs.load_le64(pair), edit @traffic)
+    pairs.store_le64(Int(pairs.load_le64(pair + 8)), new_id)
+  }
+
+  var cursor = Cursor(group.keys, reading)
+  while cursor.load(source, edit @traffic) {
+    cursor.change_loaded(_ => {
+      at += 16
+      pairs.load_le64(at - 16)
+    })
+
+    cursor.store_changed(edit source)
+  }
+}
+
+// Gives each id the next answer of the subgroup that it went to.
+fn Renumberer.gather(edit self, edit source: Spool, ids: Stretch, split: Split, memory: Size) {
+  window = min((memory - reading_memory(memory)) / split.count(), splitting.max_window)
+  var answers = List.filled_by(split.count(), place => Cursor(split.subgroup(place).keys, window))
+  var cursor = Cursor(ids, reading_memory(memory))
+  while cursor.load(source, edit @traffic) {
+    cursor.change_loaded(key => answers[split.place_of(key)].next(source, edit @traffic))
+    cursor.store_changed(edit source)
+  }
+}

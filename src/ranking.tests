@@ -1,0 +1,43 @@
+import system { FakeDisk }
+import ./helpers { clustered_keys, numbers_in }
+
+with Fs, Disk, FileInfo, FileControl = FakeDisk.new()
+
+// The survivors are in several lists, some of them empty.
+fn check(ids: [u64], kept: [u64], memory: Size) {
+  survivors = Set.of(kept).keys().filter(id => id != no_record).sorted()
+  largest = max(ids.max() else 0, survivors.max() else 0)
+  width = spool.width_for(largest)
+  var lists = List.filled_by(5, _ => Spool(".", width, 500))
+  for i, id in survivors {
+    lists[if i < survivors.size / 3 { 1 } else { 3 }].add(id)
+  }
+
+  var source = Spool(".", width, 9000), traffic = Traffic {}
+  source.add(7)
+  for id in ids { source.add(id) }
+  renumber(edit source, source.since(width), largest, lists, memory, edit traffic)
+
+  var new_ids = Map<u64, u64>()
+  for i, id in survivors { new_ids[id] = u64(i + 1) }
+  expect numbers_in(source, source.since(0)) == [7] + ids.map(id => new_ids.get(id) else 0)
+}
+
+test "a few ids" (lost: List<u64>, kept: List<u64>, unused: List<u64>) {
+  check(kept + lost + kept, kept + unused, min_memory)
+}
+
+test "many ids, however they're spread" (seed: u32, centers: List<u64>, bits: u8) {
+  keys = clustered_keys(seed, 1000, centers, bits % 65)
+  check(keys[..800], keys[300..], each(min_memory, 20_000))
+}
+
+test "ids that need a split for every few bits" {
+  ids = List.filled(400, u64(1)) + List.filled_by(64, i => u64.max_value() >> i)
+  check(ids, ids[..450], min_memory)
+}
+
+test "a new id may take more bytes than an id's distance into its group" {
+  kept = List.filled_by(70_000, i => u64(i + 1))
+  check(List.filled_by(500, i => u64(70_100 - 139 * i)), kept, min_memory)
+}
