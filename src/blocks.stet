@@ -96,6 +96,27 @@ fn Reader.word_past_buffer(edit self, offset: Size) -> u64 {
   bytes.load_le64(0)
 }
 
+// Passes on the words from `start` up to `end`, in pieces that each hold a whole number of them.
+pub inline fn Reader.each_words<E>(
+  edit self,
+  start: Size,
+  end: Size,
+  visit: fn([u8]) fails E | io.Error,
+) {
+  var offset = start
+  while offset < end {
+    if offset >= @end { @advance_to(offset) }
+    size = (min(end, @end) - offset) / 8 * 8
+    if size > 0 {
+      visit(@buffer[offset - @start..offset - @start + size])
+      offset += size
+    } else {
+      visit(@word_past_buffer(offset).le_bytes())
+      offset += 8
+    }
+  }
+}
+
 // Passes on the bytes from `start` up to `end`, in pieces that fit the buffer.
 pub fn Reader.each_piece<E>(edit self, start: Size, end: Size, visit: fn([u8]) fails E | io.Error) {
   var offset = start

@@ -54,6 +54,8 @@ pub fn Spool.new(folder: Path, width: Width, buffer_size: Size) -> Spool {
 // Reading is counted by the reader, since several cores may read a spool at once.
 pub fn Spool.traffic(self) -> Traffic { Traffic { blocks_written: @blocks_written } }
 
+pub fn Spool.buffer_size(self) -> Size { @buffer.size }
+
 pub fn Spool.end(self) -> Size { @spilled + @filled }
 
 // The numbers that have been added since the spool ended at `start`.
@@ -204,6 +206,24 @@ pub inline fn Cursor.change_loaded<E>(edit self, change: fn(u64) -> u64 fails E)
 pub fn Cursor.store_changed(self, edit target: Spool) {
   size = @end - slack
   target.write(@unloaded.start - size, @buffer[..size])
+}
+
+// Adds the next `count` numbers of a cursor that reads an earlier part of this spool.
+pub inline fn Spool.repeat_from(
+  edit self,
+  edit cursor: Cursor,
+  count: Size,
+  edit traffic: Traffic,
+) {
+  size = count * @width
+  if size > cursor.end - cursor.at or @filled + size + slack > @buffer.size {
+    for _ in 0..count { @add(cursor.next(self, edit traffic)) }
+    return
+  }
+
+  @buffer[@filled..@filled + size].copy_from(cursor.buffer[cursor.at..cursor.at + size])
+  @filled += size
+  cursor.at += size
 }
 
 // Passes on the numbers in order.

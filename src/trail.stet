@@ -1,0 +1,195 @@
+// The references that marking has read, a round after another. The latest round's are what the next
+// one sorts, and the copy needs all of them, merged into the order of the file.
+import arrays
+import ./blocks
+import ./plan { Plan }
+import ./object_file { id_size, no_record }
+import ./scratch { Traffic }
+import ./splitting { max_window }
+import ./spool { Cursor, Spool, Stretch, width_for }
+
+// Some records in the order of the file, and their references.
+data Leg { places: Stretch, targets: Stretch }
+
+fn Leg.size(self) -> Size { @places.size() + @targets.size() }
+
+pub type Trail {
+  // Two numbers for each record: the offset of its references, and how many it has.
+  places: Spool,
+
+  // The target of each reference. One above `largest_id` is missing, and is kept as `no_record`.
+  pub targets: Spool,
+  largest_id: u64,
+
+  // Four numbers for each leg: the start and count of its places, and of its targets.
+  legs: Spool,
+
+  // Where the current round begins.
+  first_place: Size = 0,
+  first_target: Size = 0,
+}
+
+// No offset or count may be above `largest_place`. Each of the three spools gets a buffer.
+pub fn Trail.new(folder: Path, largest_place: Size, largest_id: u64, buffer_size: Size) -> Trail {
+  Trail {
+    places: Spool(folder, width_for(u64(largest_place)), buffer_size),
+    targets: Spool(folder, width_for(largest_id), buffer_size),
+    largest_id,
+    legs: Spool(folder, 8, buffer_size),
+  }
+}
+
+pub fn Trail.traffic(self) -> Traffic {
+  @places.traffic().plus(@targets.traffic()).plus(@legs.traffic())
+}
+
+pub fn Trail.resize_places_buffer(edit self, size: Size) { @places.resize_buffer(size) }
+
+// Adds a record whose references this round has to read. A round's offsets have to ascend.
+pub inline fn Trail.add_place(edit self, offset: Size, reference_count: Size) {
+  @places.add(u64(offset))
+  @places.add(u64(reference_count))
+}
+
+// Begins the trail with the roots, which come before every record.
+pub fn Trail.add_roots(edit self, roots: Spool, memory: Size, edit traffic: Traffic) {
+  ids = roots.since(0)
+  if ids.count > 0 { @add_place(0, ids.count) }
+  roots.each(ids, memory, edit traffic, id => {
+    @targets.add(if id <= @largest_id { id } else { no_record })
+  })
+}
+
+// Reads the references of this round's records. The plan must have begun.
+pub inline fn Trail.read_references(
+  edit self,
+  edit reader: blocks.Reader,
+  plan: Plan,
+  memory: Size,
+  edit traffic: Traffic,
+) {
+  largest_id = @largest_id
+  var places = Cursor(@places.since(@first_place), memory)
+  while not places.is_done() {
+    start = Int(places.next(@places, edit traffic))
+    end = start + id_size * Int(places.next(@places, edit traffic))
+    plan.approach(edit reader, blocks.Extent { start, end })
+    reader.each_words(start, end, words => {
+      @targets.add_each(words.size / id_size, i => {
+        id = words.load_le64(i * id_size)
+        if id <= largest_id { id } else { no_record }
+      })
+    })
+  }
+}
+
+// Returns the targets that this round has found.
+pub fn Trail.end_round(edit self) -> Stretch {
+  leg = Leg { places: @places.since(@first_place), targets: @targets.since(@first_target) }
+  if leg.places.count > 0 { @add_leg(leg) }
+  @first_place = @places.end()
+  @first_target = @targets.end()
+  leg.targets
+}
+
+fn Trail.add_leg(edit self, leg: Leg) {
+  for number in [leg.places.start, leg.places.count, leg.targets.start, leg.targets.count] {
+    @legs.add(u64(number))
+  }
+}
+
+const leg_size = 32
+
+fn Trail.leg_count(self) -> Size { @legs.end() / leg_size }
+
+fn Trail.read_legs(self, from: Size, to: Size, edit traffic: Traffic) -> List<Leg> {
+  var bytes = List.filled((to - from) * leg_size, u8(0))
+  @legs.read(from * leg_size, edit bytes, edit traffic)
+  List.filled_by(to - from, leg => {
+    numbers = arrays.map([0, 8, 16, 24], at => Int(bytes.load_le64(leg * leg_size + at)))
+    Leg {
+      places: Stretch { start: numbers[0], count: numbers[1], width: @places.width },
+      targets: Stretch { start: numbers[2], count: numbers[3], width: @targets.width },
+    }
+  })
+}
+
+// The least memory that a leg takes in a merge.
+const leg_memory = 2 * spool.min_cursor + 192
+
+const max_fan_in = 256
+
+pub const min_memory = 8 * leg_memory
+
+// Returns every target, in the order of the file. Call it once, after the last round.
+pub fn Trail.merged(edit self, memory: Size, edit traffic: Traffic) -> Stretch {
+  require memory >= min_memory
+
+  fan_in = min(memory / (2 * leg_memory), max_fan_in)
+  var first = 0
+  while @leg_count() - first > fan_in {
+    // The last rounds tend to be the smallest, so those are merged, and no more than have to be.
+    end = @leg_count()
+    var unmerged = end, excess = end - first - fan_in
+    while unmerged > first {
+      count = min(min(excess + 1, fan_in), unmerged - first)
+      legs = @read_legs(unmerged - count, unmerged, edit traffic)
+      @add_leg(@merge(legs, true, memory, edit traffic))
+      unmerged -= count
+      excess -= count - 1
+    }
+
+    first = end
+  }
+
+  @merge(@read_legs(first, @leg_count(), edit traffic), false, memory, edit traffic).targets
+}
+
+// The offset of a leg's next record.
+data Head { offset: u64, leg: Size }
+
+fn is_before(a: Head, b: Head) -> Bool { a.offset < b.offset }
+
+// The last merge needn't keep the places.
+fn Trail.merge(
+  edit self,
+  legs: [Leg],
+  keeps_places: Bool,
+  memory: Size,
+  edit traffic: Traffic,
+) -> Leg {
+  if legs is [only] { return only }
+
+  // Each stretch gets a share of the spare memory in proportion to its size.
+  spare = memory * 3 / 4 - legs.size * leg_memory
+  total = legs.sum(leg => leg.size())
+  var places = legs.map(leg => Cursor(leg.places, window(leg.places, total, spare)))
+  var targets = legs.map(leg => Cursor(leg.targets, window(leg.targets, total, spare)))
+  var heads = Heap<Head>()
+  heads.reserve(legs.size)
+  for leg, edit cursor in places {
+    heads.push(Head { offset: cursor.next(@places, edit traffic), leg }, is_before)
+  }
+
+  (first_place, first_target) = (@places.end(), @targets.end())
+  resting = @targets.buffer_size()
+  if total > max_window { @targets.resize_buffer(min(memory / 4, max_window)) }
+  while heads.peek() is some(head) {
+    Head { offset, leg } = head
+    count = places[leg].next(@places, edit traffic)
+    if keeps_places { @add_place(Int(offset), Int(count)) }
+    @targets.repeat_from(edit targets[leg], Int(count), edit traffic)
+    if places[leg].is_done() {
+      heads.pop(is_before)
+    } else {
+      heads.replace_first(Head { offset: places[leg].next(@places, edit traffic), leg }, is_before)
+    }
+  }
+
+  @targets.resize_buffer(resting)
+  Leg { places: @places.since(first_place), targets: @targets.since(first_target) }
+}
+
+fn window(stretch: Stretch, total: Size, spare: Size) -> Size {
+  spool.min_cursor + 32 + min(Int(i128(spare) * stretch.size() / total), max_window)
+}
