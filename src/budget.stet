@@ -1,7 +1,7 @@
 // Divides the memory allowance among the buffers, none of which ever grows.
 import ./blocks { block_size }
 import ./directory
-import ./sorter
+import ./ranking
 
 pub const min_allowance = 128 * 1024
 
@@ -18,16 +18,15 @@ pub data Budget {
   // The roots' text, the roots' ids and the report have one of these each.
   small: Int,
 
-  // The object file and the frontier have one of these each. The copy has two, since the library
-  // that saves it holds each piece as well.
+  // There are at most 10 of these, for the object file, the copy, the spools and their cursors.
   stream: Int,
 
-  // No more than two sorters exist at a time.
-  sorter: Int,
+  // For sorting, merging or renumbering, which take turns.
+  work: Int,
 }
 
 pub spec fn Budget.total(self) -> Int {
-  bookkeeping + directory.max_memory + 3 * @small + 4 * @stream + 2 * @sorter
+  bookkeeping + directory.max_memory + 3 * @small + 10 * @stream + @work
 }
 
 pub fn divide(allowance: Allowance) -> Budget {
@@ -35,13 +34,13 @@ pub fn divide(allowance: Allowance) -> Budget {
   claim allowance - 1 <= result.total() <= allowance
 
   // Each is large enough to do its job.
-  claim result.small >= block_size, result.stream >= block_size, result.sorter >= sorter.min_memory
+  claim result.small >= block_size, result.stream >= block_size, result.work >= ranking.min_memory
 
   small = block_size
   stream = min(allowance / 32 / block_size * block_size, max_stream)
-  rest = allowance - bookkeeping - directory.max_memory - 3 * small - 4 * stream
-  Budget { small, stream, sorter: rest / 2 }
+  rest = allowance - bookkeeping - directory.max_memory - 3 * small - 10 * stream
+  Budget { small, stream, work: rest }
 }
 
-expect divide(min_allowance) == Budget { small: 4096, stream: 4096, sorter: 30_720 }
-expect divide(64 << 20) == Budget { small: 4096, stream: 262_144, sorter: 33_003_520 }
+expect divide(min_allowance) == Budget { small: 4096, stream: 4096, work: 36_864 }
+expect divide(64 << 20) == Budget { small: 4096, stream: 262_144, work: 64_434_176 }

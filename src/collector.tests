@@ -43,7 +43,18 @@ test "a file that changes during the run gives no copy" {
 
 test "a full disk fails the run, and leaves nothing behind" {
   save_chain(2000)
-  Fs.free_bytes = each(0, 10_000, 60_000, 120_000)
-  expect collect(job(), _ => {}) fails io.Error { reason: :full, .. }
-  expect io.list_names(".") == ["in", "roots"]
+  for room in 0..200_000 by 5000 {
+    Fs.free_bytes = room
+    _ = collect(job(), _ => {}) catch e {
+      expect e is io.Error { reason: :full, .. }
+      expect io.list_names(".") == ["in", "roots"]
+      continue
+    }
+
+    // The copy has the root as well.
+    expect room > io.read("out").size and io.read("out").size == io.read("in").size + 8
+    return
+  }
+
+  panic("no amount of room was enough")
 }

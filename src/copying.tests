@@ -1,35 +1,43 @@
 import system { FakeDisk }
 import ./helpers { file_with }
-import ./marking
+import ./budget
 import ./model { Graph, Node, Sketch, SmallId }
 
 with Fs, Disk, FileInfo, FileControl = FakeDisk.new()
 
-// Copies the model's survivors, with the smallest buffers that work.
+// Marks and copies with the smallest buffers that work.
 fn copy_of(graph: Graph, seek_cost: u32) -> (List<u8>, List<Missing>) {
   file = file_with(graph.encoded())
-  var reader = Reader(file, blocks.block_size), roots = Spool(".", 16)
-  var records = marking.survey(edit reader, ".").directory
-  for root in graph.roots { roots.add(root) }
-
-  var links = Links(Sorter<16>(".", sorter.min_memory), edit roots)
-  for node in reverse graph.survivors() {
-    record = records.visit(node.id) else panic("a survivor is in the file")
-    for i, target in node.references { links.add_reference(record.reference_offset(i), target) }
+  job = collector.Job {
+    objects: "file",
+    roots: "roots",
+    output: "out",
+    scratch_folder: ".",
+    budget: budget.Budget { small: 0, stream: spool.min_cursor, work: ranking.min_memory },
+    seek_cost,
+    lists_rounds: false,
   }
 
-  var renumbering = links.renumber(edit records, Sorter<16>(".", sorter.min_memory))
-  var bytes = List<u8>(), missing = List<Missing>()
-  renumbering.write_copy(
+  var reader = Reader(file, blocks.block_size), roots = Spool(".", 8, 16)
+  var survey = marking.survey(edit reader, ".")
+  for root in graph.roots { roots.add(root) }
+
+  var marker = Marker(".", reader.file_size, survey.last_id, roots, job.budget)
+  while marker.next_round(edit reader, edit survey.directory, seek_cost) is not none {}
+
+  draft = io.open_to_write("out")
+  var missing = List<Missing>()
+  write_copy(
+    edit marker,
     edit reader,
-    edit records,
-    edit roots,
-    seek_cost,
-    piece => bytes.extend(piece),
+    edit survey.directory,
+    roots,
+    job,
+    survey.last_id,
+    draft,
     link => missing.push(link),
   )
-
-  (bytes, missing)
+  (draft.read_all(), missing)
 }
 
 test "the copy is the model's" (roots: List<SmallId>, sketches: List<Sketch>) {

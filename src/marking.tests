@@ -1,5 +1,6 @@
 import system { FakeDisk }
-import ./helpers { file_with }
+import ./helpers { file_with, numbers_in }
+import ./splitting
 import ./model { Graph, Node, Sketch, SmallId }
 
 with Fs, Disk, FileInfo, FileControl = FakeDisk.new()
@@ -12,17 +13,16 @@ fn mark(graph: Graph, seek_cost: u32) -> Marked {
   file = file_with(bytes)
   var reader = Reader(file, blocks.block_size), marked = Marked {}
   var records = survey(edit reader, ".").directory
-  var marker = Marker(Sorter<8>(".", sorter.min_memory), Spool(".", 24), seek_cost)
-  for root in graph.roots { marker.add_root(root) }
-  loop {
-    round = marker.next_round(edit reader, edit records, (offset, target) => {
-      expect bytes.load_le64(offset) == target
-      marked.targets.push(target)
-    }) else break
-
+  var roots = Spool(".", 8, 16)
+  for root in graph.roots { roots.add(root) }
+  least = Budget { small: 0, stream: spool.min_cursor, work: splitting.min_memory }
+  var marker = Marker(".", bytes.size, graph.nodes.last()?.id else 0, roots, least)
+  while marker.next_round(edit reader, edit records, seek_cost) is some(round) {
     marked.rounds.push(round)
   }
 
+  links = marker.trail.merged(trail.min_memory, edit marker.traffic)
+  marked.targets = numbers_in(marker.trail.targets, links.slice(graph.roots.size, links.count))
   records.each_visited(record => marked.ids.push(record.header.id))
   marked
 }
@@ -33,7 +33,9 @@ test "marks just what the roots lead to" (roots: List<SmallId>, sketches: List<S
   marked = mark(graph, seek_cost)
   survivors = graph.survivors()
   expect marked.ids == survivors.map(node => node.id)
-  expect marked.targets.sorted() == survivors.flat_map(node => copy node.references).sorted()
+  last_id = graph.nodes.last()?.id else 0
+  references = survivors.flat_map(node => copy node.references)
+  expect marked.targets == references.map(id => if id <= last_id { id } else { 0 })
 
   for round in marked.rounds {
     expect round.estimate.cost(round.plan) == min(round.estimate.seek, round.estimate.sweep)

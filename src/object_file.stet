@@ -37,6 +37,9 @@ pub fn RecordHeader.encode(self) -> [u8; record_header_size] {
   bytes
 }
 
+// The header's second word.
+pub fn RecordHeader.sizes(self) -> u64 { u64(@reference_count) | (u64(@payload_size) << 32) }
+
 pub fn RecordHeader.decode(id: u64, sizes: u64) -> RecordHeader {
   RecordHeader { id, reference_count: u32.wrap(sizes), payload_size: u32(sizes >> 32) }
 }

@@ -1,7 +1,9 @@
 // Saves the copy as `io.save` would, but lets its parts be written in any order.
 import file_changes
+import hint
 import io
 import system
+import ./spool { slack }
 
 // Passes `fill` an empty file, which replaces `path` once it's complete and durable.
 pub fn save<E>(path: Path, fill: fn(io.File) fails E | io.Error) {
@@ -33,4 +35,61 @@ pub fn save<E>(path: Path, fill: fn(io.File) fails E | io.Error) {
 fn refuse(path: Path) -> never {
   file_changes.save_by_writer(path, (edit _writer) => fail io.error(path, :busy))
   panic("a save whose contents failed has failed")
+}
+
+// Writes a range of a file in order. Its writes begin and end at multiples of its buffer's size
+// where they can, since the system takes those much faster.
+pub type Writer {
+  file: read io.File,
+
+  // The buffer stands for the file's bytes from `offset`, and has slack after its `size`. Those
+  // from `first` up to `filled` are waiting.
+  buffer: List<u8>,
+  size: Size,
+  offset: Size,
+  first: Size,
+  filled: Size,
+}
+
+pub fn Writer.new(file: io.File, start: Size, size: Size) -> Writer {
+  require size >= slack
+
+  first = start % size
+  buffer = List.filled(size + slack, u8(0))
+  Writer { file, buffer, size, offset: start - first, first, filled: first }
+}
+
+pub inline fn Writer.add_word(edit self, word: u64) {
+  @buffer.store_le64(@filled, word)
+  @filled += 8
+  if @filled >= @size { @move_on() }
+}
+
+pub inline fn Writer.add(edit self, bytes: [u8]) {
+  var rest = bytes
+  while rest.size >= @size - @filled {
+    room = @size - @filled
+    @buffer[@filled..@size].copy_from(rest[..room])
+    rest = rest[room..]
+    @filled = @size
+    @move_on()
+  }
+
+  @buffer[@filled..@filled + rest.size].copy_from(rest)
+  @filled += rest.size
+}
+
+fn Writer.move_on(edit self) {
+  hint.no_inline()
+  @file.write_at(@offset + @first, @buffer[@first..@size])
+  @buffer.store_le64(0, @buffer.load_le64(@size))
+  @offset += @size
+  @first = 0
+  @filled -= @size
+}
+
+// Returns the offset at which the range ends.
+pub fn Writer.finish(take self) -> Size {
+  if @filled > @first { @file.write_at(@offset + @first, @buffer[@first..@filled]) }
+  @offset + @filled
 }

@@ -19,3 +19,17 @@ test "a failure leaves the old file, and no draft" {
   expect save("out", file => fail file.error(:full)) fails io.Error { reason: :full, .. }
   expect io.read_text("out") == "old" and io.list_names(".") == ["out"]
 }
+
+test "a writer fills its range, and nothing else" (start: u8, pieces: List<(List<u8>, u64)>) {
+  file = io.open_to_write("out")
+  expected = pieces.flat_map(((bytes, word)) => concat([bytes, word.le_bytes()]))
+  file.add(List.filled(start + expected.size + 9, u8(1)))
+  var writer = Writer(file, start, each(8, 13, 100))
+  for (bytes, word) in pieces {
+    writer.add(bytes)
+    writer.add_word(word)
+  }
+
+  expect writer.finish() == start + expected.size
+  expect file.read_all() == concat([List.filled(start, u8(1)), expected, [u8(1); 9]])
+}

@@ -1,7 +1,7 @@
 // Reads the current roots, which are ids in decimal with whitespace between them. There may be more
 // of them than memory holds.
 import io
-import ./scratch
+import ./spool { Spool }
 
 pub data BadRoot { line_number: Int }
 
@@ -17,7 +17,7 @@ fn append_digit(id: u64, byte: u8) -> u64? {
 }
 
 // Adds each root to the spool, in order.
-pub fn read_into(edit ids: scratch.Spool, file: io.File, buffer_size: Size) {
+pub fn read_into(edit ids: Spool, file: io.File, buffer_size: Size) {
   require buffer_size > 0
 
   var buffer = List.filled(buffer_size, u8(0)), offset = 0, line_number = 1

@@ -1,13 +1,12 @@
 import system { FakeDisk }
-import ./helpers { file_with }
+import ./helpers { file_with, numbers_in }
 
 with Fs, Disk, FileInfo, FileControl = FakeDisk.new()
 
 fn parse(text: Str, buffer_size: Size = 3) -> List<u64> {
-  var spool = scratch.Spool(".", 16), ids = List<u64>()
-  read_into(edit spool, file_with(text), buffer_size)
-  spool.each_word(id => ids.push(id))
-  ids
+  var ids = Spool(".", 8, 16)
+  read_into(edit ids, file_with(text), buffer_size)
+  numbers_in(ids, ids.since(0))
 }
 
 test "ids are read wherever the buffer ends" (ids: List<u64>) {

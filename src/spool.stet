@@ -58,10 +58,12 @@ pub fn Spool.buffer_size(self) -> Size { @buffer.size }
 
 pub fn Spool.end(self) -> Size { @spilled + @filled }
 
-// The numbers that have been added since the spool ended at `start`.
-pub fn Spool.since(self, start: Size) -> Stretch {
-  Stretch { start, count: (@end() - start) / @width, width: @width }
+pub fn Spool.between(self, start: Size, end: Size) -> Stretch {
+  Stretch { start, count: (end - start) / @width, width: @width }
 }
+
+// The numbers that have been added since the spool ended at `start`.
+pub fn Spool.since(self, start: Size) -> Stretch { @between(start, @end()) }
 
 // The number has to fit the spool's width.
 pub inline fn Spool.add(edit self, number: u64) {

@@ -13,6 +13,9 @@ data Leg { places: Stretch, targets: Stretch }
 
 fn Leg.size(self) -> Size { @places.size() + @targets.size() }
 
+// A position in the places, and the matching one in the targets.
+data Mark { place: Size = 0, target: Size = 0 }
+
 pub type Trail {
   // Two numbers for each record: the offset of its references, and how many it has.
   places: Spool,
@@ -25,8 +28,10 @@ pub type Trail {
   legs: Spool,
 
   // Where the current round begins.
-  first_place: Size = 0,
-  first_target: Size = 0,
+  round: Mark = Mark {},
+
+  // The small rounds from here up to the current one aren't in a leg yet.
+  loose: Mark = Mark {},
 }
 
 // No offset or count may be above `largest_place`. Each of the three spools gets a buffer.
@@ -69,7 +74,7 @@ pub inline fn Trail.read_references(
   edit traffic: Traffic,
 ) {
   largest_id = @largest_id
-  var places = Cursor(@places.since(@first_place), memory)
+  var places = Cursor(@places.since(@round.place), memory)
   while not places.is_done() {
     start = Int(places.next(@places, edit traffic))
     end = start + id_size * Int(places.next(@places, edit traffic))
@@ -83,13 +88,71 @@ pub inline fn Trail.read_references(
   }
 }
 
-// Returns the targets that this round has found.
-pub fn Trail.end_round(edit self) -> Stretch {
-  leg = Leg { places: @places.since(@first_place), targets: @targets.since(@first_target) }
-  if leg.places.count > 0 { @add_leg(leg) }
-  @first_place = @places.end()
-  @first_target = @targets.end()
+fn Trail.end(self) -> Mark { Mark { place: @places.end(), target: @targets.end() } }
+
+fn Trail.between(self, from: Mark, to: Mark) -> Leg {
+  Leg {
+    places: @places.between(from.place, to.place),
+    targets: @targets.between(from.target, to.target),
+  }
+}
+
+// Sorting small rounds into one leg takes at most this much memory for each reference.
+const memory_per_loose_target = 128
+
+// Returns the targets that this round has found. A large round becomes a leg, but small ones share
+// one, or a long chain would leave as many legs to merge as it has records.
+pub fn Trail.end_round(edit self, memory: Size, edit traffic: Traffic) -> Stretch {
+  leg = @between(@round, @end())
+  max_loose = min(memory / memory_per_loose_target, 1024)
+  if @between(@loose, @end()).targets.count > max_loose { @sort_loose(edit traffic) }
+  if leg.targets.count > max_loose {
+    @add_leg(leg)
+    @loose = @end()
+  }
+
+  @round = @end()
   leg.targets
+}
+
+// A record's offset, and where its targets are among those that were loaded.
+data Loose { offset: Size, start: Size, count: Size }
+
+// Sorts the small rounds before the current one where they lie, and makes them a leg.
+fn Trail.sort_loose(edit self, edit traffic: Traffic) {
+  leg = @between(@loose, @round)
+  @loose = @round
+  if leg.places.count == 0 { return }
+
+  width = @targets.width
+  var places = Cursor(leg.places, spool.min_cursor + leg.places.size()), start = 0
+  var records = List.filled_by(leg.places.count / 2, _ => {
+    offset = Int(places.next(@places, edit traffic))
+    count = Int(places.next(@places, edit traffic))
+    start += count * width
+    Loose { offset, start: start - count * width, count }
+  })
+
+  @add_leg(leg)
+  if records.is_sorted_by(record => record.offset) { return }
+
+  records.sort_by_int(record => record.offset)
+  var unsorted = List.filled(leg.targets.size(), u8(0)), sorted = List<u8>()
+  @targets.read(leg.targets.start, edit unsorted, edit traffic)
+  sorted.reserve(max(leg.targets.size(), leg.places.size()))
+  for record in records {
+    sorted.extend(unsorted[record.start..record.start + record.count * width])
+  }
+
+  @targets.write(leg.targets.start, sorted)
+
+  sorted.clear()
+  for record in records {
+    sorted.extend(u64(record.offset).le_bytes()[..@places.width])
+    sorted.extend(u64(record.count).le_bytes()[..@places.width])
+  }
+
+  @places.write(leg.places.start, sorted)
 }
 
 fn Trail.add_leg(edit self, leg: Leg) {
@@ -125,6 +188,7 @@ pub const min_memory = 8 * leg_memory
 pub fn Trail.merged(edit self, memory: Size, edit traffic: Traffic) -> Stretch {
   require memory >= min_memory
 
+  @sort_loose(edit traffic)
   fan_in = min(memory / (2 * leg_memory), max_fan_in)
   var first = 0
   while @leg_count() - first > fan_in {
@@ -171,7 +235,7 @@ fn Trail.merge(
     heads.push(Head { offset: cursor.next(@places, edit traffic), leg }, is_before)
   }
 
-  (first_place, first_target) = (@places.end(), @targets.end())
+  start = @end()
   resting = @targets.buffer_size()
   if total > max_window { @targets.resize_buffer(min(memory / 4, max_window)) }
   while heads.peek() is some(head) {
@@ -187,7 +251,7 @@ fn Trail.merge(
   }
 
   @targets.resize_buffer(resting)
-  Leg { places: @places.since(first_place), targets: @targets.since(first_target) }
+  @between(start, @end())
 }
 
 fn window(stretch: Stretch, total: Size, spare: Size) -> Size {

@@ -6,6 +6,8 @@ with Fs, Disk, FileInfo, FileControl = FakeDisk.new()
 
 // Record i has i % 7 + 1 references, and is read in the round that's chosen for it.
 fn check(round_of_record: [Int]) {
+  // With no memory, no two rounds share a leg.
+  memory = each(0, 20 * memory_per_loose_target)
   largest_id: u64 = 900
   var bytes = List.filled(3, u8(0)), starts = List<Size>(), references = List<List<u64>>()
   for i in 0..round_of_record.size {
@@ -20,7 +22,7 @@ fn check(round_of_record: [Int]) {
   var trail = Trail(".", bytes.size, largest_id, 40), roots = Spool(".", 8, 40)
   for id in [u64(5), 1 << 40, 5] { roots.add(id) }
   trail.add_roots(roots, spool.min_cursor, edit traffic)
-  found_roots = trail.end_round()
+  found_roots = trail.end_round(memory, edit traffic)
   expect numbers_in(trail.targets, found_roots) == [5, 0, 5]
 
   for round in 0..=(round_of_record.max() else 0) {
@@ -33,7 +35,7 @@ fn check(round_of_record: [Int]) {
 
     reader.rewind()
     trail.read_references(edit reader, :seek, spool.min_cursor, edit traffic)
-    found = trail.end_round()
+    found = trail.end_round(memory, edit traffic)
     expect numbers_in(trail.targets, found) == expected
   }
 
