@@ -15,7 +15,7 @@ const max_stream = 64 * block_size
 
 // The size of each buffer, in bytes.
 pub data Budget {
-  // The roots' text, the roots' ids and the report have one of these each.
+  // The roots' text, the roots' ids, the index and the report have one of these each.
   small: Int,
 
   // There are at most 10 of these, for the object file, the copy, the spools and their cursors.
@@ -26,7 +26,7 @@ pub data Budget {
 }
 
 pub spec fn Budget.total(self) -> Int {
-  bookkeeping + directory.max_memory + 3 * @small + 10 * @stream + @work
+  bookkeeping + directory.max_memory + 4 * @small + 10 * @stream + @work
 }
 
 pub fn divide(allowance: Allowance) -> Budget {
@@ -38,9 +38,9 @@ pub fn divide(allowance: Allowance) -> Budget {
 
   small = block_size
   stream = min(allowance / 32 / block_size * block_size, max_stream)
-  rest = allowance - bookkeeping - directory.max_memory - 3 * small - 10 * stream
+  rest = allowance - bookkeeping - directory.max_memory - 4 * small - 10 * stream
   Budget { small, stream, work: rest }
 }
 
-expect divide(min_allowance) == Budget { small: 4096, stream: 4096, work: 36_864 }
-expect divide(64 << 20) == Budget { small: 4096, stream: 262_144, work: 64_434_176 }
+expect divide(min_allowance) == Budget { small: 4096, stream: 4096, work: 52_224 }
+expect divide(64 << 20) == Budget { small: 4096, stream: 262_144, work: 64_449_536 }

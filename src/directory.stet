@@ -1,217 +1,283 @@
-// A scratch file that lists every record in order of id, with its place in the object file and
-// whether it has been visited. Sorted ids are merged against it in one forward pass. An index over
+// A scratch file that lists records in order of id, with their places in the object file and
+// whether they have been visited. Sorted ids are merged against it in one forward pass. An index of
 // its pages lets that pass skip ahead, so a round that finds few references costs only a few
 // blocks, however many records have been visited.
 //
-// Level 0 has an entry for each record: its header, and then its offset and mark. Each higher level
-// has the first id of each page of the level below, and the top one has a single page.
+// A page begins with the id before its first, its last id, the offset of its first record and the
+// end of its entries. An entry gives only a record's sizes and the step from the id before.
+import hint
 import io
 import ./blocks { block_size }
-import ./object_file { Record, RecordHeader }
-import ./scratch
+import ./object_file { Record, RecordHeader, id_size, record_header_size }
+import ./scratch { Traffic }
+import ./spool { Spool }
 
-const entry_size = 24
-const entries_per_page = block_size / entry_size
-const ids_per_page = block_size / object_file.id_size
-const visited_mark: u64 = 1 << 63
+const id_before_at = 0
+const last_id_at = 8
+const first_offset_at = 16
+const entries_end_at = 24
+const first_entry_at = 32
 
-// No file can hold more than this many records.
-pub type RecordCount = Int where 0 <= it <= (1 << 56) / object_file.record_header_size
+// From its lowest bit, an entry has the visited mark, the number of references (7 bits), the size
+// of the payload (11 bits) and the step (13 bits). If they don't fit, the step is 0 and the
+// record's whole header follows.
+const entry_size = 4
+const long_entry_size = entry_size + record_header_size
+const visited_mark: u32 = 1
 
-// Each level keeps one page in memory.
-const max_levels = 6
-pub const max_memory = max_levels * block_size
+fn short_entry(id_before: u64, header: RecordHeader) -> u32? {
+  require id_before < header.id
 
-type Level {
-  // Where its pages begin in the file.
-  offset: Size,
-  entry_count: Size,
-  page: List<u8>,
-  page_number: Size = 0,
-  is_dirty: Bool = false,
-}
-
-pub type Directory {
-  file: scratch.File,
-  levels: List<Level>,
-  added: Size = 0,
-  pub readonly visited_count: Size = 0,
-}
-
-// Returns the number of entries in each level.
-fn level_sizes(record_count: RecordCount) -> List<Size> {
-  claim 1 <= result.size <= max_levels
-
-  var sizes: List<Size> = [record_count]
-  var pages = record_count.ceil_div(entries_per_page)
-  while pages > 1 {
-    // Each level has 2^9 times fewer pages than the one below.
-    invariant 1 <= sizes.size <= max_levels and pages <= 1 << (9 * (max_levels - sizes.size))
-
-    sizes.push(pages)
-    pages = pages.ceil_div(ids_per_page)
+  step = header.id - id_before
+  if step >= 1 << 13 or header.payload_size >= 1 << 11 or header.reference_count >= 1 << 7 {
+    return none
   }
 
-  sizes
+  u32(step) * (1 << 19) + header.payload_size * (1 << 8) + header.reference_count * 2
 }
 
-fn page_capacity(level: Size) -> Size {
-  if level == 0 { entries_per_page } else { ids_per_page }
+inline fn is_short(entry: u32) -> Bool { entry >= 1 << 19 }
+
+inline fn short_header(id_before: u64, entry: u32) -> RecordHeader {
+  RecordHeader {
+    id: id_before + u64(entry / (1 << 19)),
+    reference_count: entry / 2 % (1 << 7),
+    payload_size: entry / (1 << 8) % (1 << 11),
+  }
 }
 
-// Add exactly `record_count` records before any other call.
-pub fn Directory.new(folder: Path, record_count: RecordCount) -> Directory {
-  var levels = List<Level>(), offset = 0
-  for level, entry_count in level_sizes(record_count) {
-    levels.push(Level { offset, entry_count, page: List.filled(block_size, u8(0)) })
-    offset += entry_count.ceil_div(page_capacity(level)) * block_size
+// An entry in a page, and what has to be known to read it.
+data Place { at: Size, id_before: u64, offset: Size }
+
+fn first_place(page: [u8]) -> Place {
+  Place {
+    at: first_entry_at,
+    id_before: page.load_le64(id_before_at),
+    offset: Int(page.load_le64(first_offset_at)),
+  }
+}
+
+// Returns the record that an entry lists, and the place of the next entry.
+inline fn read_entry(page: [u8], place: Place) -> (Record, Place) {
+  entry = page.load_le32(place.at)
+  (header, size) = if is_short(entry) {
+    (short_header(place.id_before, entry), entry_size)
+  } else {
+    id = page.load_le64(place.at + entry_size)
+    (RecordHeader.decode(id, page.load_le64(place.at + entry_size + id_size)), long_entry_size)
   }
 
-  Directory { file: scratch.File(folder), levels }
+  record = Record { header, offset: place.offset }
+  (record, Place { at: place.at + size, id_before: header.id, offset: record.end() })
 }
 
-pub fn Directory.traffic(self) -> scratch.Traffic { @file.traffic }
+// Moves on to the first entry whose id is at least `id`, which the page must have, and returns its
+// record if it has exactly that id.
+inline fn find_entry(page: [u8], edit place: Place, id: u64) -> Record? {
+  // A missing id is never taken for its neighbor.
+  claim if result is some(record) { record.header.id == id }
 
-fn Directory.save_page(edit self, level: Size) {
-  edit held = @levels[level]
-  if held.is_dirty {
-    @file.write(held.offset + held.page_number * block_size, held.page)
-  }
-
-  held.is_dirty = false
-}
-
-fn Directory.load_page(edit self, level: Size, page_number: Size) {
-  if @levels[level].page_number == page_number { return }
-
-  @save_page(level)
-  edit held = @levels[level]
-  @file.read(held.offset + page_number * block_size, edit held.page)
-  held.page_number = page_number
-}
-
-// The records have to come in ascending order of id.
-pub fn Directory.add(edit self, record: Record) {
-  var index = @added
-  for level in 0..@levels.size {
-    slot = index % page_capacity(level)
-    index /= page_capacity(level)
-    if slot == 0 { @save_page(level) }
-
-    edit held = @levels[level]
-    held.page_number = index
-    held.is_dirty = true
-    if level == 0 {
-      edit entry = held.page[slot * entry_size..(slot + 1) * entry_size]
-      entry[..16].copy_from(record.header.encode())
-      entry.store_le64(16, u64(record.offset))
-    } else {
-      held.page.store_le64(slot * object_file.id_size, record.header.id)
+  var here = place
+  loop {
+    (record, next) = read_entry(page, here)
+    if record.header.id >= id {
+      place = here
+      return if record.header.id == id { record } else { none }
     }
 
-    // Only a page's first id goes in the level above.
-    if slot > 0 { break }
+    here = next
+  }
+}
+
+// The index is read in windows of this many pages.
+const window_pages = 127
+
+// The memory for a page and a window of the index.
+pub const max_memory = block_size + (window_pages + 1) * id_size
+
+pub type Directory {
+  pages: Spool,
+
+  // The id before each page, and then the last page's last.
+  index: Spool,
+
+  // It lists the records with ids above the first of these, up to the second.
+  pub readonly id_before: u64,
+  pub readonly last_id: u64,
+  page_count: Size = 0,
+
+  // These two are empty until they're needed.
+  page: List<u8> = [],
+  window: List<u8> = [],
+  page_number: Size = 0,
+  window_number: Size = 0,
+  is_dirty: Bool = false,
+
+  // The entry that was looked at last.
+  place: Place = Place { at: 0, id_before: 0, offset: 0 },
+  pub readonly visited_count: Size = 0,
+  reading: Traffic = Traffic {},
+}
+
+// Add the records, and call `finish`, before any other call. The index gets a buffer of this size.
+pub fn Directory.new(folder: Path, id_before: u64, buffer_size: Size) -> Directory {
+  Directory {
+    pages: Spool(folder, 1, spool.min_buffer),
+    index: Spool(folder, id_size, buffer_size),
+    id_before,
+    last_id: id_before,
+  }
+}
+
+pub fn Directory.traffic(self) -> Traffic { @reading.plus(@pages.traffic()).plus(@index.traffic()) }
+
+// Each record has to begin where the one before ended, and have a higher id.
+pub inline fn Directory.add(edit self, record: Record) {
+  if @place.at + long_entry_size > @page.size { @start_page(record.offset) }
+  at = @place.at
+  if short_entry(@last_id, record.header) is some(entry) {
+    @page.store_le32(at, entry)
+    @place.at += entry_size
+  } else {
+    @page.store_le32(at, 0)
+    @page[at + entry_size..at + long_entry_size].copy_from(record.header.encode())
+    @place.at += long_entry_size
   }
 
-  @added += 1
+  @last_id = record.header.id
 }
 
-// How many entries there are in the page of this level that's in memory.
-fn Directory.loaded_count(self, level: Size) -> Size {
-  held = @levels[level]
-  min(page_capacity(level), held.entry_count - held.page_number * page_capacity(level))
+fn Directory.start_page(edit self, offset: Size) {
+  hint.no_inline()
+  @end_page()
+  @save_page()
+  @page.grow_to(block_size, 0)
+  @page.store_le64(id_before_at, @last_id)
+  @page.store_le64(first_offset_at, u64(offset))
+  @place.at = first_entry_at
+  @page_number = @page_count
+  @page_count += 1
 }
 
-spec fn id_at(page: [u8], width: Int, slot: Int) -> Int { page.le64(slot * width) else 0 }
+fn Directory.end_page(edit self) {
+  @index.add(@last_id)
+  if @page_count == 0 { return }
 
-spec fn ids_ascend(page: [u8], width: Int, count: Int) -> Bool {
+  @page.store_le64(last_id_at, @last_id)
+  @page.store_le64(entries_end_at, u64(@place.at))
+  @place = first_place(@page)
+  @is_dirty = true
+}
+
+pub fn Directory.finish(edit self) { @end_page() }
+
+fn Directory.save_page(edit self) {
+  if @is_dirty { @pages.write(@page_number * block_size, @page) }
+  @is_dirty = false
+}
+
+// Frees the page and the window, for work that can use the memory.
+pub fn Directory.release(edit self) {
+  @save_page()
+  @page = []
+  @window = []
+}
+
+fn Directory.load_page(edit self, number: Size) {
+  if @page.is_empty() or @page_number != number {
+    @save_page()
+    @page.grow_to(block_size, 0)
+    @pages.read(number * block_size, edit @page, edit @reading)
+    @page_number = number
+  }
+
+  @place = first_place(@page)
+}
+
+// Returns how many pages the window covers. It also has the last id of the last of them.
+fn Directory.load_window(edit self, number: Size) -> Size {
+  count = min(window_pages, @page_count - number * window_pages)
+  if @window.is_empty() or @window_number != number {
+    @window.grow_to((window_pages + 1) * id_size, 0)
+    edit ids = @window[..(count + 1) * id_size]
+    @index.read(number * window_pages * id_size, edit ids, edit @reading)
+    @window_number = number
+  }
+
+  count
+}
+
+spec fn id_at(ids: [u8], slot: Int) -> Int { ids.le64(slot * id_size) else 0 }
+
+spec fn ids_ascend(ids: [u8], count: Int) -> Bool {
   every i in 0..count {
-    every j in i + 1..count { id_at(page, width, i) < id_at(page, width, j) }
+    every j in i + 1..count { id_at(ids, i) < id_at(ids, j) }
   }
 }
 
-// Returns the last slot whose id is at most `id`, in a page whose ids ascend.
-fn last_at_most<width>(page: [u8], count: Size, id: u64) -> Size? {
-  require count * width <= page.size
-  claim if result is some(slot) { slot < count and id_at(page, width, slot) <= id }
-  claim if ids_ascend(page, width, count) {
-    every later in (result else -1) + 1..count { id_at(page, width, later) > id }
+// Returns the last slot whose id is below `id`, among ids that ascend.
+fn last_below(ids: [u8], count: Size, id: u64) -> Size? {
+  require count * id_size <= ids.size
+  claim if result is some(slot) { slot < count and id_at(ids, slot) < id }
+  claim if ids_ascend(ids, count) {
+    every later in (result else -1) + 1..count { id_at(ids, later) >= id }
   }
 
   var low = 0, high = count
   while low < high {
     middle = (low + high) / 2
-    if page.load_le64(middle * width) <= id { low = middle + 1 } else { high = middle }
+    if ids.load_le64(middle * id_size) < id { low = middle + 1 } else { high = middle }
   }
 
   if low == 0 { none } else { low - 1 }
 }
 
-// Returns the slot that has exactly this id, in a page of level 0.
-fn find_entry(page: [u8], count: Size, id: u64) -> Size? {
-  require count <= entries_per_page, page.size == block_size
-
-  // A missing id is never taken for its neighbor, and one that's there is never called missing.
-  claim if result is some(slot) { slot < count and id_at(page, entry_size, slot) == id }
-  claim if result is none and ids_ascend(page, entry_size, count) {
-    every slot in 0..count { id_at(page, entry_size, slot) != id }
-  }
-
-  slot = try last_at_most<entry_size>(page, count, id)
-  if page.load_le64(slot * entry_size) == id { slot } else { none }
-}
-
-fn entry_record(page: [u8], slot: Size) -> Record {
-  at = slot * entry_size
-  Record {
-    header: RecordHeader.decode(page.load_le64(at), page.load_le64(at + 8)),
-    offset: Int(page.load_le64(at + 16) & ~visited_mark),
-  }
-}
-
-fn is_visited(page: [u8], slot: Size) -> Bool {
-  page.load_le64(slot * entry_size + 16) & visited_mark != 0
-}
-
-// Loads the page of level 0 that has this id, if any does.
+// Loads the page whose range has this id. It tries the current window first, and then the next.
 fn Directory.turn_to(edit self, id: u64) {
-  if @levels.size == 1 { return }
+  hint.no_inline()
+  first_tried = @window_number
+  var low = 0, high = @page_count.ceil_div(window_pages), tried = first_tried
+  loop {
+    count = @load_window(tried)
+    match last_below(@window, count + 1, id) {
+      none => high = tried
+      some(slot) if slot == count => low = tried + 1
+      some(slot) => return @load_page(tried * window_pages + slot)
+    }
 
-  page = @levels[0].page[..]
-  if page.load_le64(0) <= id <= page.load_le64((@loaded_count(0) - 1) * entry_size) { return }
-
-  var page_number = 0
-  for level in reverse 1..@levels.size {
-    @load_page(level, page_number)
-    slot = last_at_most<8>(@levels[level].page, @loaded_count(level), id) else return
-    page_number = page_number * ids_per_page + slot
+    if low == high { panic("the pages cover every id in the directory's range") }
+    tried = if low == first_tried + 1 { low } else { (low + high) / 2 }
   }
-
-  @load_page(0, page_number)
 }
 
 // Marks a record as visited, and returns it unless it's missing or was visited before. Ids may come
 // in any order, but while they ascend no page is read twice.
-pub fn Directory.visit(edit self, id: u64) -> Record? {
-  @turn_to(id)
-  slot = try find_entry(@levels[0].page, @loaded_count(0), id)
-  edit held = @levels[0]
-  if is_visited(held.page, slot) { return none }
+pub inline fn Directory.visit(edit self, id: u64) -> Record? {
+  if @page.is_empty() or not (@place.id_before < id <= @page.load_le64(last_id_at)) {
+    if not (@id_before < id <= @last_id) { return none }
+    @turn_to(id)
+  }
 
-  record = entry_record(held.page, slot)
-  held.page.store_le64(slot * entry_size + 16, u64(record.offset) | visited_mark)
-  held.is_dirty = true
+  record = try find_entry(@page, edit @place, id)
+  entry = @page.load_le32(@place.at)
+  if entry & visited_mark != 0 { return none }
+
+  @page.store_le32(@place.at, entry | visited_mark)
+  @is_dirty = true
   @visited_count += 1
   record
 }
 
 // Passes on the visited records in order of id.
-pub fn Directory.each_visited<E>(edit self, f: fn(Record) fails E | io.Error) {
-  for page_number in 0..@added.ceil_div(entries_per_page) {
-    @load_page(0, page_number)
-    page = @levels[0].page[..]
-    for slot in 0..@loaded_count(0) {
-      if is_visited(page, slot) { f(entry_record(page, slot)) }
+pub inline fn Directory.each_visited<E>(edit self, f: fn(Record) fails E | io.Error) {
+  for number in 0..@page_count {
+    @load_page(number)
+    page = @page[..]
+    var place = @place
+    while place.at < Int(page.load_le64(entries_end_at)) {
+      (record, next) = read_entry(page, place)
+      if page.load_le32(place.at) & visited_mark != 0 { f(record) }
+      place = next
     }
   }
 }

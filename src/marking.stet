@@ -15,12 +15,14 @@ pub type Survey { pub header: Header, pub last_id: u64, pub directory: Directory
 // any plan is chosen, and an id that isn't in the directory really is missing.
 pub fn survey(edit reader: Reader, scratch_folder: Path) -> Survey {
   header = object_file.read_header(edit reader)
-  var listed = Directory(scratch_folder, header.record_count), last_id = object_file.no_record
+  var listed = Directory(scratch_folder, object_file.no_record, blocks.block_size)
+  var last_id = object_file.no_record
   object_file.each_record(edit reader, header, (edit _reader, record) => {
     listed.add(record)
     last_id = record.header.id
   })
 
+  listed.finish()
   Survey { header, last_id, directory: listed }
 }
 
