@@ -28,6 +28,8 @@ pub fn Extent.first_block(self) -> Size { @start / block_size }
 // The block after the last one that has any of these bytes.
 pub fn Extent.end_block(self) -> Size { blocks_in(@end) }
 
+pub fn Extent.block_count(self) -> Size { @end_block() - @first_block() }
+
 // The blocks that it reads depend only on the requests, and never on the size of its buffer.
 pub type Reader {
   file: read io.File,
@@ -43,17 +45,12 @@ pub type Reader {
   pub readonly blocks_read: Int = 0,
 }
 
-pub fn Reader.new(file: io.File, buffer_size: Size) -> Reader {
+// It reads nothing past `file_size`, which is the file's size or the end of a block.
+pub fn Reader.new(file: io.File, file_size: Size, buffer_size: Size) -> Reader {
   require buffer_size >= block_size
 
   buffer = List.filled(buffer_size / block_size * block_size, u8(0))
-  Reader { file, file_size: file.size(), buffer }
-}
-
-// Empties the buffer, so that the next request may go back to an earlier part of the file.
-pub fn Reader.rewind(edit self) {
-  @start = 0
-  @end = 0
+  Reader { file, file_size, buffer }
 }
 
 // Seeks to an extent, whose bytes can then be read in ascending order. Every block of it is read,
@@ -79,6 +76,12 @@ pub fn Reader.advance_to(edit self, offset: Size) {
     @end += size
     @blocks_read += blocks_in(size)
   }
+}
+
+// Reads what's left of the last request, and returns how many blocks were read in all.
+pub fn Reader.finish(edit self) -> Int {
+  if @end < @limit { @advance_to(@limit - 1) }
+  @blocks_read
 }
 
 // Returns the little-endian number in the 8 bytes at this offset.
@@ -118,10 +121,15 @@ pub inline fn Reader.each_words<E>(
 }
 
 // Passes on the bytes from `start` up to `end`, in pieces that fit the buffer.
-pub fn Reader.each_piece<E>(edit self, start: Size, end: Size, visit: fn([u8]) fails E | io.Error) {
+pub inline fn Reader.each_piece<E>(
+  edit self,
+  start: Size,
+  end: Size,
+  visit: fn([u8]) fails E | io.Error,
+) {
   var offset = start
   while offset < end {
-    @advance_to(offset)
+    if offset >= @end { @advance_to(offset) }
     piece_end = min(end, @end)
     visit(@buffer[offset - @start..piece_end - @start])
     offset = piece_end

@@ -1,46 +1,69 @@
-// Divides the memory allowance among the buffers, none of which ever grows.
+// Divides the memory allowance among the cores. Each works on a part of the file, and divides its
+// share again for each step.
 import ./blocks { block_size }
-import ./directory
-import ./ranking
 
 pub const min_allowance = 128 * 1024
 
 pub type Allowance = Int where it >= min_allowance
 
 // Open files, lines of the report and other small things.
-const bookkeeping = 16 * 1024
+const bookkeeping = 12 * 1024
 
-// Larger reads and writes than this are no faster.
+pub const report_buffer = 1024
+
+// The buffer of a spool that little is being added to. A part has six, and the roots have one.
+pub const resting_buffer = 256
+
+// What a part holds between steps.
+const part_memory = 1024 + 6 * resting_buffer
+
+// A core that had less than this would spend its time on small reads and writes.
+pub const min_work = 25 * 1024
+
+// More cores than this would only wait for the disk and for each other.
+const max_cores = 8
+
+// Returns how many of the machine's cores there's memory for.
+pub fn cores_for(allowance: Allowance, available: Int) -> Int {
+  require available >= 1
+  claim 1 <= result <= available and has_room(allowance, result)
+
+  min(min(available, max_cores), shared(allowance) / (part_memory + min_work))
+}
+
+// A little is kept back, since the allocator rounds each buffer up.
+fn shared(allowance: Allowance) -> Int {
+  allowance - allowance / 32 - bookkeeping - report_buffer - resting_buffer
+}
+
+pub fn has_room(allowance: Allowance, cores: Int) -> Bool {
+  1 <= cores <= shared(allowance) / (part_memory + min_work)
+}
+
+// Nothing is faster with more than this.
+const max_work = 2 << 20
+
+// Returns the memory that each core has for the buffers of a step.
+pub fn work_memory(allowance: Allowance, cores: Int) -> Size {
+  require has_room(allowance, cores)
+
+  // Together they fit in the allowance, and each is large enough to do its job.
+  claim bookkeeping + report_buffer + resting_buffer + cores * (part_memory + result) <= allowance
+  claim result >= min_work
+
+  min(shared(allowance) / cores - part_memory, max_work)
+}
+
+// Larger reads and writes of the object file and the copy are no faster.
 const max_stream = 64 * block_size
 
-// The size of each buffer, in bytes.
-pub data Budget {
-  // The roots' text, the roots' ids, the index and the report have one of these each.
-  small: Int,
+// The largest buffer for the object file or the copy that fits in this memory.
+pub fn stream_size(memory: Size) -> Size {
+  require memory >= block_size
+  claim block_size <= result <= memory
 
-  // There are at most 10 of these, for the object file, the copy, the spools and their cursors.
-  stream: Int,
-
-  // For sorting, merging or renumbering, which take turns.
-  work: Int,
+  min(memory / block_size * block_size, max_stream)
 }
 
-pub spec fn Budget.total(self) -> Int {
-  bookkeeping + directory.max_memory + 4 * @small + 10 * @stream + @work
-}
-
-pub fn divide(allowance: Allowance) -> Budget {
-  // The buffers fit in the allowance, and use all of it.
-  claim allowance - 1 <= result.total() <= allowance
-
-  // Each is large enough to do its job.
-  claim result.small >= block_size, result.stream >= block_size, result.work >= ranking.min_memory
-
-  small = block_size
-  stream = min(allowance / 32 / block_size * block_size, max_stream)
-  rest = allowance - bookkeeping - directory.max_memory - 4 * small - 10 * stream
-  Budget { small, stream, work: rest }
-}
-
-expect divide(min_allowance) == Budget { small: 4096, stream: 4096, work: 52_224 }
-expect divide(64 << 20) == Budget { small: 4096, stream: 262_144, work: 64_449_536 }
+expect cores_for(min_allowance, 16) == 4 and cores_for(64 << 20, 16) == 8
+expect work_memory(min_allowance, 4) == 25_792

@@ -1,25 +1,54 @@
+import random
 import system { FakeDisk }
+import ./helpers { job_with }
 import ./model { Graph, Node }
 
 with Fs, Disk, FileInfo, FileControl = FakeDisk.new()
 
-fn job() -> Job {
-  Job {
-    objects: "in",
-    roots: "roots",
-    output: "out",
-    scratch_folder: ".",
-    budget: budget.divide(budget.min_allowance),
-    seek_cost: 32,
-    lists_rounds: true,
-  }
-}
+fn job() -> Job { Job { ..job_with(), grain: 1 << 20 } }
 
 // Each record refers to the one before, and the last is the root.
 fn save_chain(length: Size) {
   nodes = List.filled_by(length, i => Node { id: u64(i + 1), references: [u64(max(i, 1))] })
   io.save("in", Graph { roots: [], nodes }.encoded())
   io.save("roots", "{length}")
+}
+
+// Records of many sizes, some of them larger than a block or a core's share of the memory.
+fn any_graph(seed: u32, count: Size, id_bits: Int) -> Graph {
+  var rng = random.new(seed), id = u64(rng.below(2)) << (id_bits + 12)
+  ids = List.filled_by(count, _ => {
+    id += u64(1 + rng.below(1 << id_bits))
+    id
+  })
+
+  links = 1 + rng.below(5)
+  nodes = ids.map(own => Node {
+    id: own,
+    references: List.filled_by(if rng.below(300) == 0 { 700 } else { rng.below(links) }, _ => {
+      (rng.choice(ids) else 0) + u64(rng.below(40) == 0)
+    }),
+    payload: List.filled(if rng.below(300) == 0 { 30_000 } else { rng.below(40) }, u8.wrap(own)),
+  })
+
+  Graph { roots: List.filled_by(1 + rng.below(9), _ => rng.choice(ids) else 0), nodes }
+}
+
+// Returns the report.
+fn collect_graph(graph: Graph, asked: Job) -> Text {
+  io.save("in", Graph { ..graph, roots: [] }.encoded())
+  io.save("roots", graph.roots.map(id => "{id}\n").join(""))
+  var printed = List<u8>()
+  _ = collect(asked, piece => printed.extend(piece))
+  printed.utf8_lossy()
+}
+
+test "any number of cores gives the model's copy and report" (seed: u32, shape: (u8, u8, u8)) {
+  set_time_limit(120s)
+  graph = any_graph(seed, 600, [0, 2, 9, 50][shape.0 % 4])
+  seek_cost = [u32(0), 1, 32][shape.1 % 3]
+  expect collect_graph(graph, job_with(seek_cost, 1 + shape.2 % 4)) == graph.report(seek_cost)
+  expect io.read("out") == graph.collected().encoded()
 }
 
 test "a long chain costs a few blocks a round, however much has been visited" {

@@ -1,42 +1,27 @@
 import system { FakeDisk }
-import ./helpers { file_with }
+import ./helpers { file_with, job_with }
+import ./marking
+import ./survey
 import ./budget
 import ./model { Graph, Node, Sketch, SmallId }
 
 with Fs, Disk, FileInfo, FileControl = FakeDisk.new()
 
-// Marks and copies with the smallest buffers that work.
 fn copy_of(graph: Graph, seek_cost: u32) -> (List<u8>, List<Missing>) {
   file = file_with(graph.encoded())
-  job = collector.Job {
-    objects: "file",
-    roots: "roots",
-    output: "out",
-    scratch_folder: ".",
-    budget: budget.Budget { small: 0, stream: spool.min_cursor, work: ranking.min_memory },
-    seek_cost,
-    lists_rounds: false,
-  }
-
-  var reader = Reader(file, blocks.block_size), roots = Spool(".", 8, 16)
-  var survey = marking.survey(edit reader, ".")
+  job = job_with(seek_cost)
+  var roots = Spool(".", 8, 16), missing = List<Missing>()
   for root in graph.roots { roots.add(root) }
-
-  var marker = Marker(".", reader.file_size, survey.last_id, roots, job.budget)
-  while marker.next_round(edit reader, edit survey.directory, seek_cost) is not none {}
+  var all = survey.survey(job, file, graph.roots.size).parts
+  marking.begin(edit all[0], roots, budget.min_work)
+  while marking.next_round(job, file, edit all, budget.min_work) is not none {}
 
   draft = io.open_to_write("out")
-  var missing = List<Missing>()
-  write_copy(
-    edit marker,
-    edit reader,
-    edit survey.directory,
-    roots,
-    job,
-    survey.last_id,
-    draft,
-    link => missing.push(link),
-  )
+  _ = write_copy(job, file, edit all, roots, draft, budget.min_work)
+  for edit part in all {
+    each_missing(edit part, budget.min_work, link => missing.push(link))
+  }
+
   (draft.read_all(), missing)
 }
 
@@ -63,12 +48,6 @@ test "a missing target is reported, and isn't given a neighbor's id or left as i
 
   (bytes, missing) = copy_of(graph, 32)
   expect bytes == expected.encoded()
-  expect missing == [
-    :root(2),
-    :reference(1, 3, 1),
-    :reference(5, 3, 1),
-    :reference(9, 3, 1),
-    :reference(0, 3, 1),
-    :reference(5, 7, 2),
-  ]
+  expect missing.map(link => (link.target, link.source, link.new_source))
+    == [(2, 0, 0), (1, 3, 1), (5, 3, 1), (9, 3, 1), (0, 3, 1), (5, 7, 2)]
 }

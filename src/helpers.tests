@@ -1,5 +1,7 @@
 import io
 import random
+import ./budget
+import ./job { Job }
 import ./scratch
 import ./spool { Spool, Stretch }
 
@@ -7,6 +9,21 @@ import ./spool { Spool, Stretch }
 pub fn file_with(bytes: [u8]) -> io.File {
   io.save("file", bytes)
   io.open("file")
+}
+
+// Uses the least allowance, and every core that it can for any work at all.
+pub fn job_with(seek_cost: u32 = 32, cores: Int = 4) -> Job {
+  Job {
+    objects: "in",
+    roots: "roots",
+    output: "out",
+    scratch_folder: ".",
+    allowance: budget.min_allowance,
+    seek_cost,
+    lists_rounds: true,
+    cores,
+    grain: 1,
+  }
 }
 
 pub fn numbers_in(source: Spool, stretch: Stretch) -> List<u64> {

@@ -84,7 +84,7 @@ const unescaped = ascii_set_where(c => c is ' '..='~' and c != '%')
 // Prints an object file as a listing that `pack` would turn back into the same bytes.
 pub fn dump(objects: Path) {
   file = io.open(objects)
-  var reader = Reader(file, dump_buffer_size)
+  var reader = Reader(file, file.size(), dump_buffer_size)
   header = object_file.read_header(edit reader)
   io.with_stdout(print => {
     for i in 0..header.root_count { print("root {reader.word(object_file.root_offset(i))}\n") }
@@ -108,7 +108,7 @@ pub fn dump(objects: Path) {
 // Prints the roots that an object file holds, one on each line.
 pub fn print_roots(objects: Path) {
   file = io.open(objects)
-  var reader = Reader(file, dump_buffer_size)
+  var reader = Reader(file, file.size(), dump_buffer_size)
   header = object_file.read_header(edit reader)
   io.with_stdout(print => {
     for i in 0..header.root_count { print("{reader.word(object_file.root_offset(i))}\n") }

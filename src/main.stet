@@ -1,9 +1,11 @@
 // The command line, and the exit codes.
 import cli
+import cores
 import io
 import settings
 import ./budget
 import ./collector
+import ./job { Job }
 import ./listing
 
 // Removes the records that nothing leads to from an object file that's too large for memory.
@@ -54,14 +56,15 @@ fn refuse_overwrite(input: Path, output: Path) {
 fn collect(objects: Path, roots: Path, output: Path, options: Options) -> u8 {
   refuse_overwrite(objects, output)
   refuse_overwrite(roots, output)
-  job = collector.Job {
+  job = Job {
     objects,
     roots,
     output,
     scratch_folder: options.scratch?.path() else io.temp_folder(),
-    budget: budget.divide(options.memory.bytes),
+    allowance: options.memory.bytes,
     seek_cost: options.seek_cost,
     lists_rounds: options.rounds,
+    cores: cores.count(),
   }
 
   summary = collector.collect(job, io.write_stdout)

@@ -1,96 +1,141 @@
 // Finds the records that the roots lead to, breadth first, reading the object file only forward.
-import ./blocks { Reader }
-import ./budget { Budget }
-import ./directory { Directory }
-import ./object_file { Header }
+import io
+import ./blocks { Extent, Reader, block_size }
+import ./budget { resting_buffer }
+import ./job { Job }
+import ./parts { Part }
 import ./plan { Demand, Estimate, Plan }
-import ./scratch { Traffic }
+import ./runs
 import ./sorting
+import ./splitting { max_window }
 import ./spool { Spool }
-import ./trail { Trail }
-
-pub type Survey { pub header: Header, pub last_id: u64, pub directory: Directory }
-
-// Sweeps the file once, to check its structure and to list its records. So damage is found before
-// any plan is chosen, and an id that isn't in the directory really is missing.
-pub fn survey(edit reader: Reader, scratch_folder: Path) -> Survey {
-  header = object_file.read_header(edit reader)
-  var listed = Directory(scratch_folder, object_file.no_record, blocks.block_size)
-  var last_id = object_file.no_record
-  object_file.each_record(edit reader, header, (edit _reader, record) => {
-    listed.add(record)
-    last_id = record.header.id
-  })
-
-  listed.finish()
-  Survey { header, last_id, directory: listed }
-}
+import ./directory
 
 pub data Round { new_records: Size, estimate: Estimate, plan: Plan, blocks_read: Int }
 
-pub type Marker {
-  pub trail: Trail,
+// With no more ids than this, a step leaves its spools' buffers as they are.
+const few_ids = 256
 
-  // The distinct references that the last round found, or at first the roots, in ascending order.
-  pub readonly run: Spool,
-  last_id: u64,
-  budget: Budget,
-  pub traffic: Traffic = Traffic {},
+// Visiting an id or sorting a reference takes about as long as reading this many bytes.
+const bytes_per_visit = 2048
+const bytes_per_reference = 128
+
+// Sorts the roots into a run, as if a round had found them.
+pub fn begin(edit first: Part, roots: Spool, memory: Size) {
+  room = make_room(edit first, roots.since(0).count > few_ids, memory)
+  first.trail.add_roots(roots, room, edit first.reading)
+  sort_found(edit first, room)
 }
 
-pub fn Marker.new(
-  folder: Path,
-  file_size: Size,
-  last_id: u64,
-  roots: Spool,
-  budget: Budget,
-) -> Marker {
-  var marker = Marker {
-    trail: Trail(folder, max(file_size, roots.since(0).count), last_id, budget.stream),
-    run: Spool(folder, spool.width_for(last_id), budget.stream),
-    last_id,
-    budget,
-  }
-
-  marker.trail.add_roots(roots, budget.stream, edit marker.traffic)
-  marker
-}
-
-// Visits the records that the last round referred to, and reads their references. Returns none once
-// there's no new record to visit.
-pub fn Marker.next_round(
-  edit self,
-  edit reader: Reader,
-  edit records: Directory,
-  seek_cost: u32,
-) -> Round? {
-  found = @trail.end_round(@budget.work, edit @traffic)
-  @run.clear()
-  sorting.sort_distinct(
-    edit @trail.targets,
-    found,
-    @last_id,
-    edit @run,
-    @budget.work,
-    edit @traffic,
-  )
-
-  visited_before = records.visited_count
-  var demand = Demand()
-  @run.each(@run.since(0), @budget.stream, edit @traffic, id => {
-    record = records.visit(id) else return
-    references = record.references() else return
-    demand.add(references)
-    @trail.add_place(references.start, record.header.reference_count)
+// Visits the records that the last round referred to, and reads and sorts their references. Returns
+// none once there's no new record to visit.
+pub fn next_round(job: Job, file: io.File, edit all: List<Part>, memory: Size) -> Round? {
+  is_large = all.sum(part => part.run_size()) > job.grain / bytes_per_visit
+  frontiers = parts.with_runs(edit all, (edit lent, found) => {
+    parts.map(edit lent, is_large, (_, edit part) => visit(edit part, found, memory))
   })
 
-  new_records = records.visited_count - visited_before
+  new_records = frontiers.sum(frontier => frontier.new_records)
   if new_records == 0 { return none }
 
-  estimate = demand.estimate(seek_cost)
+  var demand = Demand()
+  for frontier in frontiers { demand.append(frontier.demand) }
+  estimate = demand.estimate(job.seek_cost)
   chosen = estimate.cheaper()
-  blocks_before = reader.blocks_read
-  chosen.begin(edit reader, demand)
-  @trail.read_references(edit reader, chosen, @budget.stream, edit @traffic)
-  Round { new_records, estimate, plan: chosen, blocks_read: reader.blocks_read - blocks_before }
+  work = demand.blocks_read_by(chosen) * block_size
+    + frontiers.sum(frontier => frontier.references) * bytes_per_reference
+  counts = parts.map(edit all, work > job.grain, (index, edit part) => {
+    follow(edit part, file, frontiers[index], chosen, demand, memory)
+  })
+
+  Round { new_records, estimate, plan: chosen, blocks_read: counts.sum() }
+}
+
+// The records of a part that a round visits for the first time.
+data Frontier { new_records: Size = 0, references: Size = 0, demand: Demand = Demand() }
+
+// Merges the runs against the directory, and puts the new records on the trail. One that has no
+// references needn't be read.
+fn visit(edit part: Part, found: [Spool], memory: Size) -> Frontier {
+  stretches =
+    runs.within(found, part.directory.id_before, part.directory.last_id, edit part.reading)
+  count = stretches.sum(stretch => stretch.count)
+  if count == 0 { return Frontier {} }
+
+  room = memory - directory.max_memory
+  if count > few_ids { part.trail.resize_places_buffer(min(room / 3, max_window)) }
+  visited_before = part.directory.visited_count
+  var demand = Demand(), references = 0
+  runs.merge(found, stretches, room - room / 3, edit part.reading, id => {
+    record = part.directory.visit(id) else return
+    extent = record.references() else return
+    demand.add(extent)
+    references += record.header.reference_count
+    part.trail.add_place(extent.start, record.header.reference_count)
+  })
+
+  part.trail.resize_places_buffer(resting_buffer)
+  if count > few_ids { part.directory.release() }
+  Frontier { new_records: part.directory.visited_count - visited_before, references, demand }
+}
+
+// Returns the memory that's free for a step. A small one leaves the directory's page where the next
+// round can use it.
+fn make_room(edit part: Part, is_large: Bool, memory: Size) -> Size {
+  if not is_large { return memory - directory.max_memory }
+
+  part.directory.release()
+  memory
+}
+
+// Does this part's share of a round's reading, and returns the number of blocks that it read.
+fn follow(
+  edit part: Part,
+  file: io.File,
+  frontier: Frontier,
+  chosen: Plan,
+  whole: Demand,
+  memory: Size,
+) -> Int {
+  swept = chosen.swept(whole, part.range)
+  if swept is none and frontier.references == 0 {
+    part.clear_run()
+    return 0
+  }
+
+  wanted = if swept is some(extent) { extent.block_count() } else { frontier.demand.blocks }
+  room = make_room(edit part, frontier.references > few_ids or wanted > few_ids, memory)
+  blocks_read = {
+    stream = min(budget.stream_size(room * 2 / 3), wanted * block_size)
+    var reader = Reader(file, part.range.end, stream)
+    if swept is some(extent) { reader.request(extent) }
+    part.trail.read_references(
+      edit reader,
+      chosen,
+      frontier.references,
+      room - stream,
+      edit part.reading,
+    )
+    reader.finish()
+  }
+
+  sort_found(edit part, room)
+  blocks_read
+}
+
+fn sort_found(edit part: Part, memory: Size) {
+  found = part.trail.end_round(memory, edit part.reading)
+  buffer_size = if found.count > few_ids { min(memory / 10, max_window) } else { resting_buffer }
+  part.write_run(buffer_size, (edit owner, edit run) => {
+    largest = owner.trail.largest_id
+    room = memory - buffer_size
+    sorting.sort_distinct(
+      edit owner.trail.targets,
+      found,
+      largest,
+      edit run,
+      room,
+      edit owner.reading,
+    )
+  })
 }

@@ -1,29 +1,31 @@
 import system { FakeDisk }
-import ./helpers { file_with, numbers_in }
-import ./splitting
+import ./helpers { file_with, job_with, numbers_in }
 import ./model { Graph, Node, Sketch, SmallId }
+import ./survey
+import ./trail
 
 with Fs, Disk, FileInfo, FileControl = FakeDisk.new()
 
 data Marked { ids: List<u64> = [], targets: List<u64> = [], rounds: List<Round> = [] }
 
-// Marks with the smallest buffers that work.
 fn mark(graph: Graph, seek_cost: u32) -> Marked {
-  bytes = graph.encoded()
-  file = file_with(bytes)
-  var reader = Reader(file, blocks.block_size), marked = Marked {}
-  var records = survey(edit reader, ".").directory
-  var roots = Spool(".", 8, 16)
+  file = file_with(graph.encoded())
+  job = job_with(seek_cost)
+  var roots = Spool(".", 8, 16), marked = Marked {}
   for root in graph.roots { roots.add(root) }
-  least = Budget { small: 0, stream: spool.min_cursor, work: splitting.min_memory }
-  var marker = Marker(".", bytes.size, graph.nodes.last()?.id else 0, roots, least)
-  while marker.next_round(edit reader, edit records, seek_cost) is some(round) {
+  var all = survey.survey(job, file, graph.roots.size).parts
+  begin(edit all[0], roots, budget.min_work)
+  while next_round(job, file, edit all, budget.min_work) is some(round) {
     marked.rounds.push(round)
   }
 
-  links = marker.trail.merged(trail.min_memory, edit marker.traffic)
-  marked.targets = numbers_in(marker.trail.targets, links.slice(graph.roots.size, links.count))
-  records.each_visited(record => marked.ids.push(record.header.id))
+  for edit part in all {
+    links = part.trail.merged(trail.min_memory, edit part.reading)
+    marked.targets.extend(numbers_in(part.trail.targets, links))
+    part.directory.each_visited(record => marked.ids.push(record.header.id))
+  }
+
+  marked.targets.remove_range(0, graph.roots.size)
   marked
 }
 

@@ -82,7 +82,6 @@ pub fn root_offset(index: Size) -> Size { header_size + index * id_size }
 // Begins a sweep of the whole file. The counts that it returns could fit in the file.
 pub fn read_header(edit reader: Reader) -> Header {
   if reader.file_size < header_size { fail Damaged.not_object_file }
-  reader.rewind()
   reader.request(Extent { start: 0, end: reader.file_size })
   if reader.word(0) != magic.bytes.load_le64(0) { fail Damaged.not_object_file }
 
@@ -116,5 +115,5 @@ pub fn each_record<E>(
   }
 
   if offset < reader.file_size { fail Damaged.trailing_bytes(offset) }
-  reader.advance_to(reader.file_size - 1)
+  _ = reader.finish()
 }

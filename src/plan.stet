@@ -27,7 +27,7 @@ spec fn blocks_across(span: Extent?) -> Int {
 
 pub fn Demand.new() -> Demand { Demand {} }
 
-pub fn Demand.add(edit self, extent: Extent) {
+pub inline fn Demand.add(edit self, extent: Extent) {
   require if @span is some(span) { span.end <= extent.start } else { true }
 
   covered = @span?.end_block() else 0
@@ -35,6 +35,25 @@ pub fn Demand.add(edit self, extent: Extent) {
   if new_blocks > 0 { @requests += 1 }
   @blocks += new_blocks
   @span = Extent { start: @span?.start else extent.start, end: extent.end }
+}
+
+// Adds the demand of a later part of the file, which wants none of the same blocks.
+pub fn Demand.append(edit self, later: Demand) {
+  require if @span is some(span) and later.span is some(next) {
+    span.end_block() <= next.first_block()
+  }
+
+  next = later.span else return
+  @requests += later.requests
+  @blocks += later.blocks
+  @span = Extent { start: @span?.start else next.start, end: next.end }
+}
+
+pub fn Demand.blocks_read_by(self, plan: Plan) -> Size {
+  match plan {
+    :seek => @blocks
+    :sweep => @span?.block_count() else 0
+  }
 }
 
 pub data Estimate { seek: i128, sweep: i128 }
@@ -64,12 +83,15 @@ pub fn Estimate.cheaper(self) -> Plan {
   if @sweep < @seek { :sweep } else { :seek }
 }
 
-// Begins a pass over the file. Call `approach` before reading each of the demand's extents.
-pub fn Plan.begin(self, edit reader: blocks.Reader, demand: Demand) {
-  reader.rewind()
-  if self is :sweep and demand.span is some(span) { reader.request(span) }
+// What a sweep has to request at its start, from the part of the file in this range.
+pub fn Plan.swept(self, demand: Demand, range: Extent) -> Extent? {
+  if self is :seek { return none }
+
+  span = try demand.span
+  Extent.between(max(span.start, range.start), min(span.end, range.end))
 }
 
+// Call this before reading each of the demand's extents.
 pub fn Plan.approach(self, edit reader: blocks.Reader, extent: Extent) {
   if self is :seek { reader.request(extent) }
 }

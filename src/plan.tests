@@ -38,12 +38,13 @@ test "each plan reads just the blocks that were estimated" (steps: List<(u16, u1
   expect demand.blocks == wanted.size
 
   file = file_with(List.filled(end + 5000, u8(0)))
-  var reader = blocks.Reader(file, each(block_size, 3 * block_size))
-  plan.begin(edit reader, demand)
+  var reader = blocks.Reader(file, end + 5000, each(block_size, 3 * block_size))
+  if plan.swept(demand, Extent { start: 0, end: end + 5000 }) is some(all) { reader.request(all) }
   for extent in extents {
     plan.approach(edit reader, extent)
     reader.each_piece(extent.start, extent.end, _ => {})
   }
 
-  expect reader.blocks_read == demand.estimate(0).cost(plan)
+  expect reader.finish() == demand.estimate(0).cost(plan)
+  expect reader.blocks_read == demand.blocks_read_by(plan)
 }

@@ -1,6 +1,7 @@
 // The lines that `collect` prints.
 import ./copying { Missing }
 import ./marking { Round }
+import ./object_file
 import ./scratch
 
 pub data Summary {
@@ -26,11 +27,10 @@ pub fn round_line(number: Int, round: Round) -> Text {
 }
 
 pub fn missing_line(missing: Missing) -> Text {
-  match missing {
-    :root(target) => "missing record {target}: a root\n"
-    :reference(target, source, new_source) =>
-      "missing record {target}: referred to by record {source} (now {new_source})\n"
-  }
+  Missing { target, source, new_source } = missing
+  if source == object_file.no_record { return "missing record {target}: a root\n" }
+
+  "missing record {target}: referred to by record {source} (now {new_source})\n"
 }
 
 pub fn Summary.lines(self) -> Text {

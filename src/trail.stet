@@ -22,7 +22,7 @@ pub type Trail {
 
   // The target of each reference. One above `largest_id` is missing, and is kept as `no_record`.
   pub targets: Spool,
-  largest_id: u64,
+  pub readonly largest_id: u64,
 
   // Four numbers for each leg: the start and count of its places, and of its targets.
   legs: Spool,
@@ -60,21 +60,33 @@ pub inline fn Trail.add_place(edit self, offset: Size, reference_count: Size) {
 pub fn Trail.add_roots(edit self, roots: Spool, memory: Size, edit traffic: Traffic) {
   ids = roots.since(0)
   if ids.count > 0 { @add_place(0, ids.count) }
-  roots.each(ids, memory, edit traffic, id => {
+  resting = @widen_targets(ids.count, memory / 2)
+  roots.each(ids, min(memory / 2, max_window), edit traffic, id => {
     @targets.add(if id <= @largest_id { id } else { no_record })
   })
+
+  @targets.resize_buffer(resting)
 }
 
-// Reads the references of this round's records. The plan must have begun.
-pub inline fn Trail.read_references(
+// Gives the targets a larger buffer if this many would overflow theirs, and returns its old size.
+fn Trail.widen_targets(edit self, count: Size, memory: Size) -> Size {
+  resting = @targets.buffer_size()
+  if count * @targets.width > 4 * resting { @targets.resize_buffer(min(memory, max_window)) }
+  resting
+}
+
+// Reads the `count` references of this round's records. A sweep must have been requested.
+pub fn Trail.read_references(
   edit self,
   edit reader: blocks.Reader,
   plan: Plan,
+  count: Size,
   memory: Size,
   edit traffic: Traffic,
 ) {
   largest_id = @largest_id
-  var places = Cursor(@places.since(@round.place), memory)
+  resting = @widen_targets(count, memory * 2 / 3)
+  var places = Cursor(@places.since(@round.place), min(memory / 3, max_window))
   while not places.is_done() {
     start = Int(places.next(@places, edit traffic))
     end = start + id_size * Int(places.next(@places, edit traffic))
@@ -86,6 +98,8 @@ pub inline fn Trail.read_references(
       })
     })
   }
+
+  @targets.resize_buffer(resting)
 }
 
 fn Trail.end(self) -> Mark { Mark { place: @places.end(), target: @targets.end() } }
@@ -236,8 +250,7 @@ fn Trail.merge(
   }
 
   start = @end()
-  resting = @targets.buffer_size()
-  if total > max_window { @targets.resize_buffer(min(memory / 4, max_window)) }
+  resting = @widen_targets(legs.sum(leg => leg.targets.count), memory / 4)
   while heads.peek() is some(head) {
     Head { offset, leg } = head
     count = places[leg].next(@places, edit traffic)

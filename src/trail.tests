@@ -18,10 +18,10 @@ fn check(round_of_record: [Int]) {
   }
 
   file = file_with(bytes)
-  var reader = blocks.Reader(file, blocks.block_size), traffic = Traffic {}
+  var traffic = Traffic {}
   var trail = Trail(".", bytes.size, largest_id, 40), roots = Spool(".", 8, 40)
   for id in [u64(5), 1 << 40, 5] { roots.add(id) }
-  trail.add_roots(roots, spool.min_cursor, edit traffic)
+  trail.add_roots(roots, 2 * spool.min_cursor, edit traffic)
   found_roots = trail.end_round(memory, edit traffic)
   expect numbers_in(trail.targets, found_roots) == [5, 0, 5]
 
@@ -33,8 +33,8 @@ fn check(round_of_record: [Int]) {
       expected.extend(references[i])
     }
 
-    reader.rewind()
-    trail.read_references(edit reader, :seek, spool.min_cursor, edit traffic)
+    var reader = blocks.Reader(file, bytes.size, blocks.block_size)
+    trail.read_references(edit reader, :seek, expected.size, 3 * spool.min_cursor, edit traffic)
     found = trail.end_round(memory, edit traffic)
     expect numbers_in(trail.targets, found) == expected
   }

@@ -3,6 +3,8 @@ import io
 import tasks
 import /src/budget
 import /src/collector
+import /src/directory
+import /src/job { Job }
 import /src/object_file { Header, RecordHeader }
 
 const record_count = 300_000
@@ -33,19 +35,27 @@ fn save_inputs() {
 fn main() {
   save_inputs()
   for allowance in [budget.min_allowance, 200_001, 1 << 20, 4 << 20] {
-    tasks.isolated(limits: tasks.Limits { memory: allowance }, () => {
-      job = collector.Job {
-        objects: "objects",
-        roots: "roots",
-        output: "copy",
-        scratch_folder: ".",
-        budget: budget.divide(allowance),
-        seek_cost: 32,
-        lists_rounds: true,
-      }
-
-      summary = collector.collect(job, _ => {})
-      if summary.kept != record_count - 1 { panic("only the last record is unused") }
-    })
+    for cores in [1, 4] { collect_within(allowance, cores) }
   }
+}
+
+// Under a limit, the cores' steps run one after another. So the memory that the other cores would
+// have at the same time is taken off it, apart from the directories' pages, which they keep anyway.
+fn collect_within(allowance: budget.Allowance, cores: Int) {
+  memory = allowance - (cores - 1) * (budget.work_memory(allowance, cores) - directory.max_memory)
+  tasks.isolated(limits: tasks.Limits { memory }, () => {
+    job = Job {
+      objects: "objects",
+      roots: "roots",
+      output: "copy",
+      scratch_folder: ".",
+      allowance,
+      seek_cost: 32,
+      lists_rounds: true,
+      cores,
+    }
+
+    summary = collector.collect(job, _ => {})
+    if summary.kept != record_count - 1 { panic("only the last record is unused") }
+  })
 }

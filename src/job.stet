@@ -1,0 +1,18 @@
+// What a collection has been asked to do.
+import ./budget { Allowance }
+
+pub data Job {
+  objects: Path,
+  roots: Path,
+  output: Path,
+  scratch_folder: Path,
+  allowance: Allowance,
+  seek_cost: u32,
+  lists_rounds: Bool,
+
+  // The most cores to use.
+  cores: Int where it >= 1,
+
+  // Work that takes less time than reading this many bytes isn't shared among them.
+  grain: Int where it >= 1 = 1 << 20,
+}
