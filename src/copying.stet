@@ -52,14 +52,16 @@ pub fn write_copy(
   for census in censuses { demand.append(census.demand) }
   chosen = demand.estimate(job.seek_cost).cheaper()
   layout = Layout { file, draft, roots, censuses, demand, plan: chosen }
-  parts.with_runs(edit all, (edit lent, survivors) => {
-    parts
-      .map(edit lent, true, (index, edit part) => {
+  counts = output.streaming(draft, layout.offset_of(censuses.size), () => {
+    parts.with_runs(edit all, (edit lent, survivors) => {
+      parts.map(edit lent, true, (index, edit part) => {
         new_targets = renumber(edit part, survivors, memory)
         write_share(edit part, layout, index, new_targets, memory)
       })
-      .sum()
+    })
   })
+
+  counts.sum()
 }
 
 // Makes the survivors' old ids the part's run.

@@ -1,8 +1,10 @@
-// Saves the copy as `io.save` would, but lets its parts be written in any order.
+// Saves the copy as `io.save` would, but lets its parts be written in any order, and lets the disk
+// take them while the rest are still being made.
 import file_changes
 import hint
 import io
 import system
+import tasks
 import ./spool { slack }
 
 // Passes `fill` an empty file, which replaces `path` once it's complete and durable.
@@ -79,10 +81,14 @@ pub inline fn Writer.add(edit self, bytes: [u8]) {
   @filled += rest.size
 }
 
+// After each this many bytes, a writer gives `streaming` the chance to begin a sync.
+const yield_interval = 1 << 20
+
 fn Writer.move_on(edit self) {
   hint.no_inline()
   @file.write_at(@offset + @first, @buffer[@first..@size])
   @buffer.store_le64(0, @buffer.load_le64(@size))
+  if (@offset + @size) / yield_interval > @offset / yield_interval { _ = tasks.yield_now() }
   @offset += @size
   @first = 0
   @filled -= @size
@@ -92,4 +98,34 @@ fn Writer.move_on(edit self) {
 pub fn Writer.finish(take self) -> Size {
   if @filled > @first { @file.write_at(@offset + @first, @buffer[@first..@filled]) }
   @offset + @filled
+}
+
+// A smaller file isn't worth syncing before it's complete.
+const min_streamed_size = 8 << 20
+
+type Progress { is_done: Bool = false }
+
+fn Progress.finish(edit self) { @is_done = true }
+
+fn Progress.is_finished(self) -> Bool { @is_done }
+
+shared port Writing = Progress { finish, is_finished }
+
+// Calls `write`, which fills the file to this size, and syncs it again and again meanwhile. So
+// little is left for the last sync. A sync can only begin while `write` waits or yields.
+pub fn streaming<R: Owned>(file: io.File, size: Size, write: fn() -> R fails io.Error) -> R {
+  if size < min_streamed_size { return write() }
+
+  // Space that's set aside is quicker to write and to sync. A write will say if there's none.
+  _ = Disk.reserve(file.handle, 0, size)
+  with Writing = Progress {} {
+    tasks.all(
+      () => {
+        result = write()
+        Writing.finish()
+        result
+      },
+      () => while tasks.sleep(1ms) is :woke and not Writing.is_finished() { file.sync() },
+    ).0
+  }
 }

@@ -33,3 +33,16 @@ test "a writer fills its range, and nothing else" (start: u8, pieces: List<(List
   expect writer.finish() == start + expected.size
   expect file.read_all() == concat([List.filled(start, u8(1)), expected, [u8(1); 9]])
 }
+
+test "a large file is synced while it's written, and a sync that fails is a failure" {
+  file = io.open_to_write("out")
+  syncs = Disk.sync_yielding.calls.size
+  streaming(file, min_streamed_size, () => { _ = tasks.sleep(10ms) })
+  expect Disk.sync_yielding.calls.size > syncs
+
+  Disk.sync_yielding.answer_next(:failed(:full))
+  expect streaming(file, min_streamed_size, () => { _ = tasks.sleep(10ms) }) fails io.Error {
+    reason: :full,
+    ..,
+  }
+}
