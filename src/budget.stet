@@ -7,7 +7,7 @@ pub const min_allowance = 128 * 1024
 pub type Allowance = Int where it >= min_allowance
 
 // Open files, lines of the report and other small things.
-const bookkeeping = 12 * 1024
+const bookkeeping = 16 * 1024
 
 pub const report_buffer = 1024
 
@@ -18,7 +18,7 @@ pub const resting_buffer = 256
 const part_memory = 1024 + 6 * resting_buffer
 
 // A core that had less than this would spend its time on small reads and writes.
-pub const min_work = 25 * 1024
+pub const min_work = 24 * 1024
 
 // More cores than this would only wait for the disk and for each other.
 const max_cores = 8
@@ -66,4 +66,4 @@ pub fn stream_size(memory: Size) -> Size {
 }
 
 expect cores_for(min_allowance, 16) == 4 and cores_for(64 << 20, 16) == 8
-expect work_memory(min_allowance, 4) == 25_792
+expect work_memory(min_allowance, 4) == 24_768

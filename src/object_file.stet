@@ -79,41 +79,77 @@ Damaged is Shown {
 
 pub fn root_offset(index: Size) -> Size { header_size + index * id_size }
 
-// Begins a sweep of the whole file. The counts that it returns could fit in the file.
-pub fn read_header(edit reader: Reader) -> Header {
-  if reader.file_size < header_size { fail Damaged.not_object_file }
-  reader.request(Extent { start: 0, end: reader.file_size })
-  if reader.word(0) != magic.bytes.load_le64(0) { fail Damaged.not_object_file }
+// Reads the start of a file. The counts that it returns could fit in the file.
+pub fn Header.decode(bytes: [u8], file_size: Size) -> Header {
+  if bytes.size < header_size or not bytes.starts_with(magic) { fail Damaged.not_object_file }
 
-  root_count = reader.word(8)
-  if root_count > u64((reader.file_size - header_size) / id_size) { fail Damaged.truncated(8) }
+  root_count = bytes.load_le64(8)
+  if root_count > u64((file_size - header_size) / id_size) { fail Damaged.truncated(8) }
 
-  record_count = reader.word(16)
-  room = reader.file_size - root_offset(Int(root_count))
+  record_count = bytes.load_le64(16)
+  room = file_size - root_offset(Int(root_count))
   if record_count > u64(room / record_header_size) { fail Damaged.truncated(16) }
   Header { root_count: Int(root_count), record_count: Int(record_count) }
 }
 
-// Finishes the sweep that `read_header` began. Each record that it passes on lies inside the file,
-// and has a higher id than the one before. `visit` may read its references and payload.
+// Goes from one record to the next, and checks that each lies inside the file, and has a higher id
+// than the one before.
+pub type Walk {
+  file_size: Size,
+  pub readonly records_left: Size,
+
+  // Where the next record's header is.
+  pub readonly offset: Size,
+  last_id: u64 = no_record,
+}
+
+pub fn Walk.new(header: Header, file_size: Size) -> Walk {
+  Walk { file_size, records_left: header.record_count, offset: root_offset(header.root_count) }
+}
+
+// Whether another record is due, and its header ends by this offset.
+pub inline fn Walk.has_header_before(self, end: Size) -> Bool {
+  @records_left > 0 and @offset + record_header_size <= end
+}
+
+// Takes the two words of the next record's header.
+pub inline fn Walk.step(edit self, id: u64, sizes: u64) -> Record {
+  record = Record { header: RecordHeader.decode(id, sizes), offset: @offset }
+  if id <= @last_id { fail Damaged.out_of_order(@offset) }
+  if record.end() > @file_size { fail Damaged.truncated(@offset) }
+
+  @records_left -= 1
+  @last_id = id
+  @offset = record.end()
+  record
+}
+
+// Call this when the file has no more headers.
+pub fn Walk.finish(self) {
+  if @records_left > 0 { fail Damaged.truncated(16) }
+  if @offset < @file_size { fail Damaged.trailing_bytes(@offset) }
+}
+
+// Begins a sweep of the whole file.
+pub fn read_header(edit reader: Reader) -> Header {
+  var bytes = List<u8>()
+  if Extent.between(0, reader.file_size) is some(whole) { reader.request(whole) }
+  reader.each_piece(0, min(header_size, reader.file_size), piece => bytes.extend(piece))
+  Header.decode(bytes, reader.file_size)
+}
+
+// Finishes the sweep that `read_header` began. `visit` may read a record's references and payload.
 pub fn each_record<E>(
   edit reader: Reader,
   file_header: Header,
   visit: fn(edit Reader, Record) fails E | io.Error,
 ) {
-  var offset = root_offset(file_header.root_count), last_id = no_record
-  for _ in 0..file_header.record_count {
-    if reader.file_size - offset < record_header_size { fail Damaged.truncated(16) }
-    id = reader.word(offset)
-    record = Record { header: RecordHeader.decode(id, reader.word(offset + 8)), offset }
-    if id <= last_id { fail Damaged.out_of_order(offset) }
-    if record.end() > reader.file_size { fail Damaged.truncated(offset) }
-
+  var walk = Walk(file_header, reader.file_size)
+  while walk.has_header_before(reader.file_size) {
+    id = reader.word(walk.offset)
+    record = walk.step(id, reader.word(walk.offset + id_size))
     visit(edit reader, record)
-    last_id = id
-    offset = record.end()
   }
 
-  if offset < reader.file_size { fail Damaged.trailing_bytes(offset) }
-  _ = reader.finish()
+  walk.finish()
 }

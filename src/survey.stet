@@ -1,27 +1,26 @@
 // Sweeps the file once, to check its structure and to list its records. So damage is found before
 // any plan is chosen, and an id that isn't in a directory really is missing.
 import io
-import ./blocks { Extent, Reader, block_size }
+import ./blocks { Extent, block_size }
 import ./budget { resting_buffer }
 import ./directory { Directory }
 import ./job { Job }
-import ./object_file { Record, no_record, record_header_size }
+import ./object_file { Damaged, Header, Record, Walk, no_record, record_header_size }
 import ./parts { Part }
 import ./trail { Trail }
+import ./turns
 
-pub type Survey {
-  pub file_size: Size,
-  pub record_count: Size,
-  pub last_id: u64,
-  pub blocks_read: Int,
-  pub parts: List<Part>,
-}
+pub type Survey { pub record_count: Size, pub blocks_read: Int, pub parts: List<Part> }
 
 // Lists the records, in a directory for each part.
 type Lister {
   folder: Path,
   file_size: Size,
   part_count: Int,
+  walk: Walk,
+
+  // The last bytes of the piece before, in which a header may have begun.
+  tail: [u8; record_header_size] = [0; record_header_size],
 
   // The parts that are complete, and where each begins.
   finished: List<(Size, Directory)> = [],
@@ -32,9 +31,16 @@ type Lister {
   next_start: Size,
 }
 
-fn Lister.new(folder: Path, file_size: Size, part_count: Int) -> Lister {
+fn Lister.new(folder: Path, file_size: Size, part_count: Int, walk: Walk) -> Lister {
   directory = Directory(folder, no_record, resting_buffer)
-  Lister { folder, file_size, part_count, directory, next_start: file_size.ceil_div(part_count) }
+  Lister {
+    folder,
+    file_size,
+    part_count,
+    walk,
+    directory,
+    next_start: file_size.ceil_div(part_count),
+  }
 }
 
 // Returns the edge of a block that lies in or beside this record's header. Headers aren't read
@@ -46,6 +52,28 @@ fn seam_at(offset: Size) -> Size? {
 
   edge = offset.round_up(block_size)
   if edge <= offset + record_header_size { edge } else { none }
+}
+
+// Takes the next piece of the file, which begins at `start`.
+fn Lister.scan(edit self, start: Size, piece: [u8]) fails Damaged | io.Error {
+  end = start + piece.size
+  var walk = @walk
+  if walk.offset < start and walk.has_header_before(end) {
+    var header = [u8(0); record_header_size]
+    begun = start - walk.offset
+    header[..begun].copy_from(@tail[record_header_size - begun..])
+    header[begun..].copy_from(piece[..record_header_size - begun])
+    @add(walk.step(header.load_le64(0), header.load_le64(8)))
+  }
+
+  while walk.has_header_before(end) {
+    at = walk.offset - start
+    @add(walk.step(piece.load_le64(at), piece.load_le64(at + 8)))
+  }
+
+  @walk = walk
+  if end == @file_size { return walk.finish() }
+  @tail.copy_from(piece[piece.size - record_header_size..])
 }
 
 inline fn Lister.add(edit self, record: Record) {
@@ -81,19 +109,62 @@ fn Lister.into_parts(take self, root_count: Size) -> List<Part> {
   made
 }
 
+type Desk { lister: Lister? }
+
+fn Desk.scan(edit self, start: Size, piece: [u8]) fails Damaged | io.Error {
+  edit lister = @lister else panic("the lister stays until the survey ends")
+  lister.scan(start, piece)
+}
+
+fn Desk.clear(edit self) -> Lister? { @lister.take() }
+
+locked port Listing = Desk { scan, clear }
+
+// Only the header before can say where a header is, so the pieces are scanned in order. Most of the
+// time goes to reading them, which the cores do side by side.
 pub fn survey(job: Job, file: io.File, root_count: Size) -> Survey {
   file_size = file.size()
   core_count = budget.cores_for(job.allowance, min(job.cores, file_size / job.grain + 1))
-  memory = budget.work_memory(job.allowance, core_count) - directory.max_memory
-  var reader = Reader(file, file_size, budget.stream_size(memory))
-  header = object_file.read_header(edit reader)
-  var lister = Lister(job.scratch_folder, file_size, core_count)
-  object_file.each_record(edit reader, header, (edit _reader, record) => lister.add(record))
+  (header, first) = scan_first_block(job.scratch_folder, file, file_size, core_count)
+
+  memory = budget.work_memory(job.allowance, core_count) - block_size / core_count
+  rest = max(file_size - block_size, 0)
+  piece_size = budget.stream_size(min(memory, rest + block_size))
+  lister = with Listing = Desk { lister: first } {
+    turns.in_order(
+      rest.ceil_div(piece_size),
+      core_count,
+      piece_size,
+      (piece, edit buffer) => {
+        start = block_size + piece * piece_size
+        blocks.read_fully(file, start, edit buffer[..min(piece_size, file_size - start)])
+      },
+      (piece, buffer) => {
+        start = block_size + piece * piece_size
+        Listing.scan(start, buffer[..min(piece_size, file_size - start)])
+      },
+    )
+
+    Listing.clear() else panic("the lister stays until the survey ends")
+  }
+
   Survey {
-    file_size,
     record_count: header.record_count,
-    last_id: lister.directory.last_id,
-    blocks_read: reader.blocks_read,
+    blocks_read: blocks.blocks_in(file_size),
     parts: lister.into_parts(root_count),
   }
+}
+
+fn scan_first_block(
+  folder: Path,
+  file: io.File,
+  file_size: Size,
+  part_count: Int,
+) -> (Header, Lister) {
+  var block = List.filled(min(block_size, file_size), u8(0))
+  blocks.read_fully(file, 0, edit block)
+  header = Header.decode(block, file_size)
+  var lister = Lister(folder, file_size, part_count, Walk(header, file_size))
+  lister.scan(0, block)
+  (header, lister)
 }
