@@ -19,31 +19,30 @@ const entries_end_at = 24
 const first_entry_at = 32
 
 // From its lowest bit, an entry has the visited mark, the number of references (7 bits), the size
-// of the payload (11 bits) and the step (13 bits). If they don't fit, the step is 0 and the
-// record's whole header follows.
+// of the references and payload together (11 bits) and the step (13 bits). If they don't fit, the
+// step is 0 and the record's whole header follows.
 const entry_size = 4
 const long_entry_size = entry_size + record_header_size
 const visited_mark: u32 = 1
 
-fn short_entry(id_before: u64, header: RecordHeader) -> u32? {
+inline fn short_entry(id_before: u64, header: RecordHeader) -> u32? {
   require id_before < header.id
 
   step = header.id - id_before
-  if step >= 1 << 13 or header.payload_size >= 1 << 11 or header.reference_count >= 1 << 7 {
-    return none
-  }
+  body_size = Int(header.reference_count) * id_size + header.payload_size
+  if step >= 1 << 13 or body_size >= 1 << 11 or header.reference_count >= 1 << 7 { return none }
 
-  u32(step) * (1 << 19) + header.payload_size * (1 << 8) + header.reference_count * 2
+  u32(step) * (1 << 19) + u32(body_size) * (1 << 8) + header.reference_count * 2
 }
 
-inline fn is_short(entry: u32) -> Bool { entry >= 1 << 19 }
+inline fn step_of(entry: u32) -> u32 { entry / (1 << 19) }
+
+inline fn body_size_of(entry: u32) -> u32 { entry / (1 << 8) % (1 << 11) }
 
 inline fn short_header(id_before: u64, entry: u32) -> RecordHeader {
-  RecordHeader {
-    id: id_before + u64(entry / (1 << 19)),
-    reference_count: entry / 2 % (1 << 7),
-    payload_size: entry / (1 << 8) % (1 << 11),
-  }
+  reference_count = entry / 2 % (1 << 7)
+  payload_size = body_size_of(entry) - reference_count * id_size
+  RecordHeader { id: id_before + u64(step_of(entry)), reference_count, payload_size }
 }
 
 // An entry in a page, and what has to be known to read it.
@@ -60,7 +59,7 @@ fn first_place(page: [u8]) -> Place {
 // Returns the record that an entry lists, and the place of the next entry.
 inline fn read_entry(page: [u8], place: Place) -> (Record, Place) {
   entry = page.load_le32(place.at)
-  (header, size) = if is_short(entry) {
+  (header, size) = if step_of(entry) > 0 {
     (short_header(place.id_before, entry), entry_size)
   } else {
     id = page.load_le64(place.at + entry_size)
@@ -71,6 +70,50 @@ inline fn read_entry(page: [u8], place: Place) -> (Record, Place) {
   (record, Place { at: place.at + size, id_before: header.id, offset: record.end() })
 }
 
+// Entries are passed over this many at a time, if the id that's wanted is far enough ahead.
+const stride = 16
+const far_ahead = 8 * stride
+
+simd fn pass_strides(page: [u8], place: Place, id: u64) -> Place {
+  var here = place
+  while here.at + stride * entry_size <= page.size {
+    entries = page[here.at..here.at + stride * entry_size]
+    var steps: u32 = 0, bodies: u32 = 0, least_step = u32.max_value()
+    for k in 0..stride {
+      entry = entries.load_le32(k * entry_size)
+      steps += step_of(entry)
+      bodies += body_size_of(entry)
+      least_step = min(least_step, step_of(entry))
+    }
+
+    // What's past the page's last entry is never passed, since the page has an id that's as high.
+    if least_step == 0 or steps >= id - here.id_before { break }
+    here = Place {
+      at: here.at + stride * entry_size,
+      id_before: here.id_before + steps,
+      offset: here.offset + stride * record_header_size + bodies,
+    }
+  }
+
+  here
+}
+
+// Passes over the short entries whose ids are below `id`, up to the next long one.
+inline fn pass_short_entries(page: [u8], place: Place, id: u64) -> Place {
+  var at = place.at, distance = id - place.id_before, bodies = 0
+  loop {
+    entry = page.load_le32(at)
+    step = u64(step_of(entry))
+    if step == 0 or step >= distance { break }
+    distance -= step
+    bodies += body_size_of(entry)
+    at += entry_size
+  }
+
+  headers = (at - place.at) * (record_header_size / entry_size)
+  Place { at, id_before: id - distance, offset: place.offset + headers + bodies }
+}
+
 // Moves on to the first entry whose id is at least `id`, which the page must have, and returns its
 // record if it has exactly that id.
 inline fn find_entry(page: [u8], edit place: Place, id: u64) -> Record? {
@@ -79,6 +122,11 @@ inline fn find_entry(page: [u8], edit place: Place, id: u64) -> Record? {
 
   var here = place
   loop {
+    if id - here.id_before > far_ahead and step_of(page.load_le32(here.at)) > 0 {
+      here = pass_strides(page, here, id)
+    }
+
+    here = pass_short_entries(page, here, id)
     (record, next) = read_entry(page, here)
     if record.header.id >= id {
       place = here
@@ -273,8 +321,9 @@ pub inline fn Directory.each_visited<E>(edit self, f: fn(Record) fails E | io.Er
   for number in 0..@page_count {
     @load_page(number)
     page = @page[..]
+    end = Int(page.load_le64(entries_end_at))
     var place = @place
-    while place.at < Int(page.load_le64(entries_end_at)) {
+    while place.at < end {
       (record, next) = read_entry(page, place)
       if page.load_le32(place.at) & visited_mark != 0 { f(record) }
       place = next

@@ -87,7 +87,7 @@ test "an entry holds any header" (header: RecordHeader, step: u16) {
   limits = RecordHeader {
     id: each(u64(8191), 8192),
     reference_count: each(u32(127), 128),
-    payload_size: each(u32(2047), 2048),
+    payload_size: each(u32(1023), 1024, 1031, 1032),
   }
 
   first = Record { header: limits, offset: 24 }

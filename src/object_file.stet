@@ -47,21 +47,21 @@ pub fn RecordHeader.decode(id: u64, sizes: u64) -> RecordHeader {
 // A record's header, and where it is in the file.
 pub data Record { header: RecordHeader, offset: Size }
 
-pub fn Record.reference_offset(self, index: Size) -> Size {
+pub inline fn Record.reference_offset(self, index: Size) -> Size {
   @offset + record_header_size + index * id_size
 }
 
-pub fn Record.payload_offset(self) -> Size { @reference_offset(@header.reference_count) }
+pub inline fn Record.payload_offset(self) -> Size { @reference_offset(@header.reference_count) }
 
-pub fn Record.end(self) -> Size { @payload_offset() + @header.payload_size }
+pub inline fn Record.end(self) -> Size { @payload_offset() + @header.payload_size }
 
 // The bytes of its references, or none if it has none.
-pub fn Record.references(self) -> Extent? {
+pub inline fn Record.references(self) -> Extent? {
   Extent.between(@reference_offset(0), @payload_offset())
 }
 
 // The bytes of its references and payload, or none if it has neither.
-pub fn Record.body(self) -> Extent? { Extent.between(@reference_offset(0), @end()) }
+pub inline fn Record.body(self) -> Extent? { Extent.between(@reference_offset(0), @end()) }
 
 // The offsets say where the damage was found.
 pub type Damaged = not_object_file | truncated(Size) | out_of_order(Size) | trailing_bytes(Size)
