@@ -94,6 +94,10 @@ pub inline fn Table.new_id(self, distance: u64) -> u64 {
   if word & bit != 0 { @first_new_id + before } else { no_record }
 }
 
+simd fn Table.look_up_batch(self, edit cursor: Cursor, least: u64) {
+  cursor.change_loaded(key => @new_id(key - least))
+}
+
 // Changes an id that isn't a survivor's to `no_record`. No id may be above `largest`.
 pub fn renumber(
   edit source: Spool,
@@ -144,12 +148,12 @@ fn Renumberer.renumber(edit self, edit source: Spool, loose: Group, free: Size, 
   }
 }
 
-simd fn Renumberer.renumber_by_table(edit self, edit source: Spool, group: Group, reading: Size) {
+fn Renumberer.renumber_by_table(edit self, edit source: Spool, group: Group, reading: Size) {
   least = group.least
   table = @survivors.table(group.base + least, u32(group.spread()), edit @traffic)
   var cursor = Cursor(group.keys, reading)
   while cursor.load(source, edit @traffic) {
-    cursor.change_loaded(key => table.new_id(key - least))
+    table.look_up_batch(edit cursor, least)
     cursor.store_changed(edit source)
   }
 }
@@ -182,12 +186,13 @@ fn Renumberer.renumber_by_sorting(edit self, edit source: Spool, group: Group, r
 }
 
 // Gives each id the next answer of the subgroup that it went to.
-fn Renumberer.gather(edit self, edit source: Spool, ids: Stretch, split: Split, memory: Size) {
+simd fn Renumberer.gather(edit self, edit source: Spool, ids: Stretch, split: Split, memory: Size) {
   window = min((memory - reading_memory(memory)) / split.count(), splitting.max_window)
   var answers = List.filled_by(split.count(), place => Cursor(split.subgroup(place).keys, window))
+  digit = split.digit
   var cursor = Cursor(ids, reading_memory(memory))
   while cursor.load(source, edit @traffic) {
-    cursor.change_loaded(key => answers[split.place_of(key)].next(source, edit @traffic))
+    cursor.change_loaded(key => answers[digit.of(key)].next(source, edit @traffic))
     cursor.store_changed(edit source)
   }
 }

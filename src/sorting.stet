@@ -2,7 +2,7 @@
 import ./radix
 import ./scratch { Traffic }
 import ./splitting { Goal, Group, reading_memory }
-import ./spool { Spool, Stretch }
+import ./spool { Batch, Cursor, Spool, Stretch }
 
 // A bitmap with this many keys stays in a core's cache.
 const max_bitmap_bits = 22
@@ -84,7 +84,7 @@ fn sort_as_list(
   }
 }
 
-simd fn sort_as_bitmap(
+fn sort_as_bitmap(
   source: Spool,
   group: Group,
   edit run: Spool,
@@ -93,9 +93,8 @@ simd fn sort_as_bitmap(
 ) {
   least = group.least
   var words = List.filled(Int(group.spread() / 64) + 1, u64(0))
-  source.each(group.keys, reading, edit traffic, key => {
-    words[Int((key - least) / 64)] |= u64(1) << Int((key - least) % 64)
-  })
+  var cursor = Cursor(group.keys, reading)
+  while cursor.load(source, edit traffic) { set_bits(cursor.batch(), least, edit words) }
 
   for i, word in words {
     var rest = word
@@ -104,4 +103,10 @@ simd fn sort_as_bitmap(
       rest &= rest - 1
     }
   }
+}
+
+simd fn set_bits(batch: Batch, least: u64, edit words: [u64]) {
+  batch.each(key => {
+    words[Int((key - least) / 64)] |= u64(1) << Int((key - least) % 64)
+  })
 }

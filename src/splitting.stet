@@ -1,8 +1,7 @@
 // Splits keys that are too many and too spread out for memory into groups by their top bits. Each
 // group keeps the order in which its keys came. Repeated, this is a radix sort from the top down.
-import hint
 import ./scratch { Traffic }
-import ./spool { Cursor, Spool, Stretch, Width, slack, width_for }
+import ./spool { Batch, Cursor, Spool, Stretch, Width, slack, width_for }
 
 // Some keys in a spool, each stored as its distance from `base`. None of those distances is below
 // `least` or above `most`.
@@ -54,14 +53,19 @@ pub fn Group.tightened(
   Group { ..self, least, most }
 }
 
+// The bits of a key that choose its subgroup.
+pub data Digit { least: u64, shift: Int where 1 <= it < 64 }
+
+pub inline fn Digit.of(self, key: u64) -> Int { Int((key - @least) >> @shift) }
+
 // The subgroups lie side by side in the same spool as their parent.
 pub type Split {
   parent: Group,
-  shift: Int where 0 <= it < 64,
+  pub readonly digit: Digit,
   width: Width,
 
   // Where each subgroup starts, and then where the last one ends.
-  starts: List<Size>,
+  starts: List<Int>,
 }
 
 pub fn Split.count(self) -> Size { @starts.size - 1 }
@@ -71,15 +75,13 @@ pub fn Split.end(self) -> Size { @starts[@count()] }
 // The memory that this holds while its subgroups are worked on.
 pub fn Split.memory(self) -> Size { 8 * @starts.size + 32 }
 
-pub inline fn Split.place_of(self, key: u64) -> Size { Int((key - @parent.least) >> @shift) }
-
 pub fn Split.subgroup(self, place: Size) -> Group {
-  skipped = u64(place) << @shift
+  skipped = u64(place) << @digit.shift
   start = @starts[place]
   Group {
     keys: Stretch { start, count: (@starts[place + 1] - start) / @width, width: @width },
     base: @parent.base + @parent.least + skipped,
-    most: min(@parent.spread() - skipped, (u64(1) << @shift) - 1),
+    most: min(@parent.spread() - skipped, (u64(1) << @digit.shift) - 1),
   }
 }
 
@@ -104,51 +106,91 @@ pub fn Group.split(
 
   shift = @shift_toward(goal, memory)
   width = max(min_width, width_for((u64(1) << shift) - 1))
-  least = @least
-  var starts = List.filled(Int(@spread() >> shift) + 2, Size(0))
-  source.each(@keys, min(memory / 2, max_window), edit traffic, key => {
-    starts[Int((key - least) >> shift)] += width
-  })
-
+  digit = Digit { least: @least, shift }
+  var starts = List.filled(digit.of(@most) + 2, 0)
+  @count_subgroups(source, digit, edit starts, min(memory / 2, max_window), edit traffic)
   var total = free
-  for edit start in starts { total += replace(edit start, total) }
+  for edit start in starts { total += width * replace(edit start, total) }
 
-  made = Split { parent: self, shift, width, starts }
+  made = Split { parent: self, digit, width, starts }
   made.scatter(edit source, memory - made.memory(), edit traffic)
   made
 }
 
-// A subgroup's window of the buffer, whose next key goes at `at`, and its place in the spool.
-data Outlet { start: Size, at: Size, limit: Size, written: Size }
+fn Group.count_subgroups(
+  self,
+  source: Spool,
+  digit: Digit,
+  edit counts: [Int],
+  memory: Size,
+  edit traffic: Traffic,
+) {
+  var cursor = Cursor(@keys, memory)
+  while cursor.load(source, edit traffic) { count_batch(cursor.batch(), digit, edit counts) }
+}
 
-const outlet_size = 32
+simd fn count_batch(batch: Batch, digit: Digit, edit counts: [Int]) {
+  batch.each(key => { counts[digit.of(key)] += 1 })
+}
+
+// A subgroup's window of the buffer. Its next key goes at `at`, and it's full once that's past
+// `limit`.
+data Outlet { at: u32, limit: u32 }
+
+// The memory for an outlet, and for where its subgroup has been written up to.
+const outlet_size = 16
 
 fn Split.scatter(self, edit source: Spool, memory: Size, edit traffic: Traffic) {
-  (least, shift, width) = (@parent.least, @shift, @width)
-  low_bits = (u64(1) << shift) - 1
   window = min((memory - reading_memory(memory)) / @count() - outlet_size, max_window)
-  var buffer = List.filled(window * @count(), u8(0))
+  var buffer = List.filled(window * @count(), u8(0)), written = copy @starts
   var outlets = List.filled_by(@count(), place => {
-    start = place * window
-    Outlet { start, at: start, limit: start + window - slack, written: @starts[place] }
+    Outlet { at: u32(place * window), limit: u32((place + 1) * window - slack) }
   })
 
   var cursor = Cursor(@parent.keys, reading_memory(memory))
   while cursor.load(source, edit traffic) {
-    cursor.each_loaded(key => {
-      edit outlet = outlets[Int((key - least) >> shift)]
-      buffer.store_le64(outlet.at, (key - least) & low_bits)
-      outlet.at += width
-      if outlet.at > outlet.limit { outlet.flush(buffer, edit source) }
-    })
+    var at = 0
+    while scatter_batch(cursor.batch(), edit at, @digit, @width, edit outlets, edit buffer)
+        is some(full) {
+      outlets[full].flush(buffer, full * window, edit written[full], edit source)
+    }
   }
 
-  for edit outlet in outlets { outlet.flush(buffer, edit source) }
+  for place, edit outlet in outlets {
+    outlet.flush(buffer, place * window, edit written[place], edit source)
+  }
 }
 
-fn Outlet.flush(edit self, buffer: [u8], edit target: Spool) {
-  hint.no_inline()
-  if @at > @start { target.write(@written, buffer[@start..@at]) }
-  @written += @at - @start
-  @at = @start
+// Goes on from the byte at `from` until the batch ends, or else returns an outlet that has filled.
+simd fn scatter_batch(
+  batch: Batch,
+  edit from: Int,
+  digit: Digit,
+  key_width: Width,
+  edit outlets: [Outlet],
+  edit buffer: [u8],
+) -> Size? {
+  Batch { bytes, width, mask } = batch
+  low_bits = (u64(1) << digit.shift) - 1
+  var at = Size(from)
+  while at + 8 <= bytes.size {
+    key = bytes.load_le64(at) & mask
+    at += width
+    place = digit.of(key)
+    Outlet { at: slot, limit } = outlets[place]
+    buffer.store_le64(slot, (key - digit.least) & low_bits)
+    outlets[place].at = slot + u32(key_width)
+    if slot + u32(key_width) > limit {
+      from = at
+      return place
+    }
+  }
+
+  none
+}
+
+fn Outlet.flush(edit self, buffer: [u8], start: Size, edit written: Int, edit target: Spool) {
+  if @at > start { target.write(written, buffer[start..@at]) }
+  written += @at - start
+  @at = u32(start)
 }

@@ -182,12 +182,21 @@ pub inline fn Cursor.next(edit self, source: Spool, edit traffic: Traffic) -> u6
   number
 }
 
-// Passes on the numbers of the batch that was just loaded.
-pub inline fn Cursor.each_loaded<E>(self, visit: fn(u64) fails E) {
-  (batch, width, mask, end) = (@buffer[..], @unloaded.width, @mask, @end)
-  var at = slack
-  while at < end {
-    visit(batch.load_le64(at) & mask)
+// The numbers that a cursor has just loaded. A hot loop over them goes in a small function of its
+// own, where everything fits in registers.
+pub data Batch { bytes: [u8], width: Width, mask: u64 }
+
+// Its bytes end just where a word that's loaded at its last number does.
+pub inline fn Cursor.batch(self) -> Batch {
+  width = @unloaded.width
+  Batch { bytes: @buffer[slack..@end + 8 - width], width, mask: @mask }
+}
+
+pub inline fn Batch.each<E>(self, visit: fn(u64) fails E) {
+  Batch { bytes, width, mask } = self
+  var at: Size = 0
+  while at + 8 <= bytes.size {
+    visit(bytes.load_le64(at) & mask)
     at += width
   }
 }
@@ -195,11 +204,11 @@ pub inline fn Cursor.each_loaded<E>(self, visit: fn(u64) fails E) {
 // Changes the numbers of the batch that was just loaded. They move down into the slack as they go,
 // so that storing a whole word never touches one that's still to be read.
 pub inline fn Cursor.change_loaded<E>(edit self, change: fn(u64) -> u64 fails E) {
-  (width, mask, end) = (@unloaded.width, @mask, @end)
-  edit batch = @buffer[..]
-  var at = slack
-  while at < end {
-    batch.store_le64(at - slack, change(batch.load_le64(at) & mask))
+  (width, mask) = (@unloaded.width, @mask)
+  edit bytes = @buffer[..@end + 8 - width]
+  var at: Size = 0
+  while at + slack + 8 <= bytes.size {
+    bytes.store_le64(at, change(bytes.load_le64(at + slack) & mask))
     at += width
   }
 }
@@ -237,5 +246,5 @@ pub inline fn Spool.each<E>(
   visit: fn(u64) fails E | io.Error,
 ) {
   var cursor = Cursor(numbers, memory)
-  while cursor.load(self, edit traffic) { cursor.each_loaded(visit) }
+  while cursor.load(self, edit traffic) { cursor.batch().each(visit) }
 }
