@@ -36,22 +36,24 @@ fn shared(allowance: Allowance) -> Int {
   allowance - allowance / 32 - bookkeeping - report_buffer - resting_buffer
 }
 
-pub fn has_room(allowance: Allowance, cores: Int) -> Bool {
-  1 <= cores <= shared(allowance) / (part_memory + min_work)
+pub fn has_room(allowance: Allowance, cores: Int, table: Size = 0) -> Bool {
+  1 <= cores <= (shared(allowance) - table) / (part_memory + min_work)
 }
 
 // Nothing is faster with more than this.
 const max_work = 2 << 20
 
-// Returns the memory that each core has for the buffers of a step.
-pub fn work_memory(allowance: Allowance, cores: Int) -> Size {
-  require has_room(allowance, cores)
+// Returns the memory that each core has for the buffers of a step, while they share a table of the
+// given size.
+pub fn work_memory(allowance: Allowance, cores: Int, table: Size = 0) -> Size {
+  require has_room(allowance, cores, table)
 
   // Together they fit in the allowance, and each is large enough to do its job.
-  claim bookkeeping + report_buffer + resting_buffer + cores * (part_memory + result) <= allowance
+  claim bookkeeping + report_buffer + resting_buffer + table + cores * (part_memory + result)
+    <= allowance
   claim result >= min_work
 
-  min(shared(allowance) / cores - part_memory, max_work)
+  min((shared(allowance) - table) / cores - part_memory, max_work)
 }
 
 // Larger reads and writes of the object file and the copy are no faster.

@@ -38,7 +38,9 @@ fn mark_and_copy(job: Job, file: io.File, draft: io.File, say: fn([u8]) fails io
   root_ids = read_roots(job)
   var found = survey.survey(job, file, root_ids.since(0).count)
   var summary = Summary { record_count: found.record_count, survey_blocks: found.blocks_read }
+  method = copying.choose_method(job, found)
   edit parts = found.parts
+  for edit part in parts { part.keeps_trail = method is :trails }
   memory = budget.work_memory(job.allowance, parts.size)
 
   marking.begin(edit parts[0], root_ids, memory)
@@ -48,7 +50,7 @@ fn mark_and_copy(job: Job, file: io.File, draft: io.File, say: fn([u8]) fails io
     if job.lists_rounds { say(report.round_line(summary.rounds, round)) }
   }
 
-  summary.copy_blocks = copying.write_copy(job, file, edit parts, root_ids, draft, memory)
+  summary.copy_blocks = copying.write_copy(job, file, edit parts, root_ids, method, draft)
   summary.scratch_traffic = root_ids.traffic()
   for edit part in parts {
     copying.each_missing(edit part, memory, link => {

@@ -2,20 +2,39 @@
 // survivors, each knows its own place in the copy.
 import hint
 import io
-import ./blocks { Reader, block_size }
+import ./blocks { Extent, Reader, block_size }
 import ./job { Job }
 import ./object_file { Header, Record, id_size, no_record }
 import ./output { Writer }
 import ./parts { Part }
 import ./plan { Demand, Plan }
-import ./ranking
+import ./ranking { Survivors }
+import ./scratch { Traffic }
 import ./splitting { max_window }
-import ./spool { Cursor, Spool, Stretch }
-import ./directory
+import ./spool { Cursor, Spool }
+import ./survey { Survey }
+import ./directory { Directory }
 import ./budget
 
 // A reference whose target isn't in the object file. For a root, the other two are `no_record`.
 pub data Missing { target: u64, source: u64, new_source: u64 }
+
+// How the references get their new ids.
+pub type Method =
+  | table(least: u64, spread: u32)  // The cores share one table, which covers every id.
+  | trails                          // Each part renumbers its trail on disk before it's copied.
+
+// If ids are further apart than this on average, a table of them is mostly waste.
+const max_table_spacing = 128
+
+// A table is faster, if it leaves the cores a fair share of the allowance.
+pub fn choose_method(job: Job, found: Survey) -> Method {
+  spread = u32.of(found.last_id - found.first_id) else return :trails
+  size = ranking.table_size(spread)
+  is_dense = spread / max_table_spacing <= found.record_count
+  fits = size <= job.allowance / 4 * 3 and budget.has_room(job.allowance, found.parts.size, size)
+  if is_dense and fits { :table(found.first_id, spread) } else { :trails }
+}
 
 // What survives in a part.
 data Census { kept: Size, bytes: Size, demand: Demand }
@@ -44,19 +63,26 @@ pub fn write_copy(
   file: io.File,
   edit all: List<Part>,
   roots: Spool,
+  method: Method,
   draft: io.File,
-  memory: Size,
 ) -> Int {
+  memory = budget.work_memory(job.allowance, all.size)
   censuses = parts.map(edit all, true, (_, edit part) => list_survivors(edit part, memory))
   var demand = Demand()
   for census in censuses { demand.append(census.demand) }
   chosen = demand.estimate(job.seek_cost).cheaper()
   layout = Layout { file, draft, roots, censuses, demand, plan: chosen }
   counts = output.streaming(draft, layout.offset_of(censuses.size), () => {
-    parts.with_runs(edit all, (edit lent, survivors) => {
-      parts.map(edit lent, true, (index, edit part) => {
-        new_targets = renumber(edit part, survivors, memory)
-        write_share(edit part, layout, index, new_targets, memory)
+    parts.with_runs(edit all, (edit lent, survivors) => match method {
+      :table(least, spread) => {
+        beside = budget.work_memory(job.allowance, lent.size, ranking.table_size(spread))
+        table = whole_table(survivors, least, spread, beside / 2, edit lent[0].reading)
+        parts.map(edit lent, true, (index, edit part) => {
+          copy_by_table(edit part, layout, index, table, beside)
+        })
+      }
+      :trails => parts.map(edit lent, true, (index, edit part) => {
+        copy_by_trail(edit part, layout, index, survivors, memory)
       })
     })
   })
@@ -79,85 +105,109 @@ fn list_survivors(edit part: Part, memory: Size) -> Census {
   Census { kept: part.directory.visited_count, bytes, demand }
 }
 
-// Returns the new id for each reference of this part, in order.
-fn renumber(edit part: Part, survivors: [Spool], memory: Size) -> Stretch {
+fn whole_table(
+  survivors: [Spool],
+  least: u64,
+  spread: u32,
+  memory: Size,
+  edit traffic: Traffic,
+) -> ranking.Table {
+  var reader = Survivors(survivors, min(memory, max_window), edit traffic)
+  reader.table(least, spread, edit traffic)
+}
+
+simd fn copy_by_table(
+  edit part: Part,
+  layout: Layout,
+  index: Size,
+  table: ranking.Table,
+  memory: Size,
+) -> Int {
+  share = Share { layout, index, range: part.range, memory }
+  share.write(edit part.directory, edit part.missing, edit part.reading, id => table.new_id_of(id))
+}
+
+fn copy_by_trail(
+  edit part: Part,
+  layout: Layout,
+  index: Size,
+  survivors: [Spool],
+  memory: Size,
+) -> Int {
   targets = part.trail.merged(memory, edit part.reading)
+  largest_id = part.trail.largest_id
   ranking.renumber(
     edit part.trail.targets,
     targets,
-    part.trail.largest_id,
+    largest_id,
     survivors,
     memory,
     edit part.reading,
   )
-  targets
+
+  cursor_size = min(memory / 8, max_window)
+  var answers = Cursor(targets, cursor_size), answering = Traffic {}
+  share = Share { layout, index, range: part.range, memory: memory - cursor_size }
+  blocks_read = share.write(edit part.directory, edit part.missing, edit part.reading, _ => {
+    answers.next(part.trail.targets, edit answering)
+  })
+
+  if not answers.is_done() { panic("the trail has just the references that are copied") }
+  part.reading = part.reading.plus(answering)
+  blocks_read
 }
 
-// Returns the number of blocks that it read. The first part also writes the header and the roots.
-fn write_share(
-  edit part: Part,
-  layout: Layout,
-  index: Size,
-  new_targets: Stretch,
-  memory: Size,
+// One part's share of the copy. The first part's also has the header and the roots.
+type Share { layout: read Layout, index: Size, range: Extent, memory: Size }
+
+// Returns the number of blocks that it read. `new_id_of` gets the references in order.
+inline fn Share.write(
+  self,
+  edit records: Directory,
+  edit missing: Spool,
+  edit traffic: Traffic,
+  new_id_of: fn(u64) -> u64 fails io.Error,
 ) -> Int {
+  Share { layout, index, range, memory } = self
+  end = layout.offset_of(index + 1)
   room = memory - directory.max_memory
-  write_size = budget.stream_size(min(room / 2, max(layout.offset_of(index + 1), block_size)))
-  read_size = budget.stream_size(min(room / 2 - 1024, max(part.range.end, block_size)))
-  cursor_size = min(room - write_size - read_size - spool.slack, max_window)
+  write_size = budget.stream_size(min(room / 2, max(end, block_size)))
+  read_size = budget.stream_size(min(room - write_size - spool.slack, max(range.end, block_size)))
   var writer =
     Writer(layout.draft, if index == 0 { 0 } else { layout.offset_of(index) }, write_size)
-  var answers = Cursor(new_targets, cursor_size)
   if index == 0 {
     roots = layout.roots.since(0)
-    writer.add(
-      Header {
-        root_count: roots.count,
-        record_count: layout.kept_before(layout.censuses.size),
-      }.encode()
-    )
-
-    var targets = Cursor(roots, read_size)
-    while not targets.is_done() {
-      target = targets.next(layout.roots, edit part.reading)
-      new_target = answers.next(part.trail.targets, edit part.reading)
-      if new_target == no_record {
-        note_missing(edit part.missing, target, no_record, no_record)
-      }
-
+    kept = layout.kept_before(layout.censuses.size)
+    writer.add(Header { root_count: roots.count, record_count: kept }.encode())
+    layout.roots.each(roots, read_size, edit traffic, target => {
+      new_target = new_id_of(target)
+      if new_target == no_record { note_missing(edit missing, target, no_record, no_record) }
       writer.add_word(new_target)
-    }
+    })
   }
 
-  var reader = Reader(layout.file, part.range.end, read_size)
-  var new_id = u64(layout.kept_before(index))
+  var reader = Reader(layout.file, range.end, read_size), new_id = u64(layout.kept_before(index))
   chosen = layout.plan
-  if chosen.swept(layout.demand, part.range) is some(extent) { reader.request(extent) }
-  part.directory.each_visited(record => {
+  if chosen.swept(layout.demand, range) is some(extent) { reader.request(extent) }
+  records.each_visited(record => {
     new_id += 1
     writer.add_word(new_id)
     writer.add_word(record.header.sizes())
     body = record.body() else return
     chosen.approach(edit reader, body)
     reader.each_words(body.start, record.payload_offset(), words => {
-      for at in 0..words.size by id_size {
-        new_target = answers.next(part.trail.targets, edit part.reading)
-        if new_target == no_record {
-          note_missing(edit part.missing, words.load_le64(at), record.header.id, new_id)
-        }
-
-        writer.add_word(new_target)
-      }
+      writer.add_changed_words(words, target => {
+        new_target = new_id_of(target)
+        if new_target == no_record { note_missing(edit missing, target, record.header.id, new_id) }
+        new_target
+      })
     })
 
     reader.each_piece(record.payload_offset(), body.end, piece => writer.add(piece))
   })
 
-  if writer.finish() != layout.offset_of(index + 1) or not answers.is_done() {
-    panic("a part writes what it counted, and uses every new id")
-  }
-
-  part.directory.release()
+  if writer.finish() != end { panic("a part writes just what it counted") }
+  records.release()
   reader.finish()
 }
 

@@ -12,12 +12,14 @@ fn copy_of(graph: Graph, seek_cost: u32) -> (List<u8>, List<Missing>) {
   job = job_with(seek_cost)
   var roots = Spool(".", 8, 16), missing = List<Missing>()
   for root in graph.roots { roots.add(root) }
-  var all = survey.survey(job, file, graph.roots.size).parts
+  var found = survey.survey(job, file, graph.roots.size)
+  method = each(:trails, choose_method(job, found))
+  edit all = found.parts
   marking.begin(edit all[0], roots, budget.min_work)
   while marking.next_round(job, file, edit all, budget.min_work) is not none {}
 
   draft = io.open_to_write("out")
-  _ = write_copy(job, file, edit all, roots, draft, budget.min_work)
+  _ = write_copy(job, file, edit all, roots, method, draft)
   for edit part in all {
     each_missing(edit part, budget.min_work, link => missing.push(link))
   }

@@ -124,7 +124,12 @@ fn follow(
 }
 
 fn sort_found(edit part: Part, memory: Size) {
-  found = part.trail.end_round(memory, edit part.reading)
+  found = if part.keeps_trail {
+    part.trail.end_round(memory, edit part.reading)
+  } else {
+    part.trail.targets.since(0)
+  }
+
   buffer_size = if found.count > few_ids { min(memory / 10, max_window) } else { resting_buffer }
   part.write_run(buffer_size, (edit owner, edit run) => {
     largest = owner.trail.largest_id
@@ -138,4 +143,6 @@ fn sort_found(edit part: Part, memory: Size) {
       edit owner.reading,
     )
   })
+
+  if not part.keeps_trail { part.trail.forget_round() }
 }

@@ -67,6 +67,29 @@ pub inline fn Writer.add_word(edit self, word: u64) {
   if @filled >= @size { @move_on() }
 }
 
+// Adds what `change` makes of each word in these bytes.
+pub inline fn Writer.add_changed_words<E>(
+  edit self,
+  words: [u8],
+  change: fn(u64) -> u64 fails E | io.Error,
+) {
+  var rest = words
+  while rest.size >= 8 {
+    size = min(rest.size, (@size - @filled).round_up(8))
+    source = rest[..size]
+    edit room = @buffer[@filled..@filled + size]
+    var at: Size = 0
+    while at + 8 <= size {
+      room.store_le64(at, change(source.load_le64(at)))
+      at += 8
+    }
+
+    rest = rest[size..]
+    @filled += size
+    if @filled >= @size { @move_on() }
+  }
+}
+
 pub inline fn Writer.add(edit self, bytes: [u8]) {
   var rest = bytes
   while rest.size >= @size - @filled {

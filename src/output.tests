@@ -22,12 +22,13 @@ test "a failure leaves the old file, and no draft" {
 
 test "a writer fills its range, and nothing else" (start: u8, pieces: List<(List<u8>, u64)>) {
   file = io.open_to_write("out")
-  expected = pieces.flat_map(((bytes, word)) => concat([bytes, word.le_bytes()]))
+  expected = pieces.flat_map(((bytes, word)) => concat([bytes, word.le_bytes(), [255; 24]]))
   file.add(List.filled(start + expected.size + 9, u8(1)))
   var writer = Writer(file, start, each(8, 13, 100))
   for (bytes, word) in pieces {
     writer.add(bytes)
     writer.add_word(word)
+    writer.add_changed_words([0; 24], zero => ~zero)
   }
 
   expect writer.finish() == start + expected.size

@@ -16,6 +16,9 @@ pub type Part {
   pub directory: Directory,
   pub trail: Trail,
 
+  // Whether the trail has to be kept for the copy.
+  pub keeps_trail: Bool = true,
+
   // Ascending ids that the other parts will read. It's none while they do.
   run: Spool?,
 

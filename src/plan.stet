@@ -92,6 +92,6 @@ pub fn Plan.swept(self, demand: Demand, range: Extent) -> Extent? {
 }
 
 // Call this before reading each of the demand's extents.
-pub fn Plan.approach(self, edit reader: blocks.Reader, extent: Extent) {
+pub inline fn Plan.approach(self, edit reader: blocks.Reader, extent: Extent) {
   if self is :seek { reader.request(extent) }
 }

@@ -61,23 +61,33 @@ inline fn Survivors.new_id_of(edit self, id: u64, edit traffic: Traffic) -> u64 
 
 // The new ids for a range of old ones. Each word covers 32 ids: its low half says which of them
 // survive, and its high half counts the survivors in the words before.
-pub type Table { words: List<u64>, first_new_id: u64 }
+pub type Table { words: List<u64>, least: u64, first_new_id: u64 }
 
-// Covers `spread` more ids after `least`.
-pub fn Survivors.table(edit self, least: u64, spread: u32, edit traffic: Traffic) -> Table {
+// The memory for a table that covers `spread` more ids after its least.
+pub fn table_size(spread: u32) -> Size { 8 * (Int(spread / 32) + 1) }
+
+pub simd fn Survivors.table(edit self, least: u64, spread: u32, edit traffic: Traffic) -> Table {
   _ = @new_id_of(least, edit traffic)
   first_new_id = @new_id
-  var words = List.filled(Int(spread / 32) + 1, u64(0))
-  while @old_id != no_record and @old_id - least <= spread {
-    words[Int((@old_id - least) / 32)] |= u64(1) << Int((@old_id - least) % 32)
+  var words = List.filled(table_size(spread) / 8, u64(0))
+  while @old_id != no_record and add_survivor(edit words, @old_id - least, spread) {
+    @new_id += u64(@cursor.pass_while(id => add_survivor(edit words, id - least, spread)))
     @advance(edit traffic)
   }
 
   count_survivors(edit words)
-  Table { words, first_new_id }
+  Table { words, least, first_new_id }
 }
 
-simd fn count_survivors(edit words: [u64]) {
+// Returns false if it's past the table's end.
+inline fn add_survivor(edit words: [u64], distance: u64, spread: u32) -> Bool {
+  if distance > spread { return false }
+
+  words[Int(distance / 32)] |= u64(1) << Int(distance % 32)
+  true
+}
+
+inline fn count_survivors(edit words: [u64]) {
   var before: u64 = 0
   for edit word in words {
     count = word.count_ones()
@@ -87,15 +97,22 @@ simd fn count_survivors(edit words: [u64]) {
 }
 
 // Returns the new id of the old one that's this far into the table.
-pub inline fn Table.new_id(self, distance: u64) -> u64 {
+inline fn Table.new_id_at(self, distance: u64) -> u64 {
   word = @words[Int(distance / 32)]
   bit = u64(1) << Int(distance % 32)
   before = (word >> 32) + u64((word & (bit - 1)).count_ones())
   if word & bit != 0 { @first_new_id + before } else { no_record }
 }
 
+// An id that the table doesn't cover is taken to be missing.
+pub inline fn Table.new_id_of(self, id: u64) -> u64 {
+  if id < @least or (id - @least) / 32 >= u64(@words.size) { return no_record }
+
+  @new_id_at(id - @least)
+}
+
 simd fn Table.look_up_batch(self, edit cursor: Cursor, least: u64) {
-  cursor.change_loaded(key => @new_id(key - least))
+  cursor.change_loaded(key => @new_id_at(key - least))
 }
 
 // Changes an id that isn't a survivor's to `no_record`. No id may be above `largest`.

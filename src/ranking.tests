@@ -21,6 +21,15 @@ fn check(ids: [u64], kept: [u64], memory: Size) {
   var new_ids = Map<u64, u64>()
   for i, id in survivors { new_ids[id] = u64(i + 1) }
   expect numbers_in(source, source.since(0)) == [7] + ids.map(id => new_ids.get(id) else 0)
+
+  least = survivors.first() else return
+  if largest - least < 1 << 20 {
+    var reader = Survivors(lists, 200, edit traffic)
+    table = reader.table(least, u32(largest - least), edit traffic)
+    for id in ids + [0, least - 1, u64.max_value()] {
+      expect table.new_id_of(id) == (new_ids.get(id) else 0)
+    }
+  }
 }
 
 test "a few ids" (lost: List<u64>, kept: List<u64>, unused: List<u64>) {

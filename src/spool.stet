@@ -182,6 +182,20 @@ pub inline fn Cursor.next(edit self, source: Spool, edit traffic: Traffic) -> u6
   number
 }
 
+// Moves past the numbers that are already loaded for as long as `accept` returns true, and returns
+// how many it moved past.
+pub inline fn Cursor.pass_while(edit self, accept: fn(u64) -> Bool) -> Size {
+  Batch { bytes, width, mask } = @batch()
+  var at = Size(@at - slack), count = 0
+  while at + 8 <= bytes.size and accept(bytes.load_le64(at) & mask) {
+    at += width
+    count += 1
+  }
+
+  @at = at + slack
+  count
+}
+
 // The numbers that a cursor has just loaded. A hot loop over them goes in a small function of its
 // own, where everything fits in registers.
 pub data Batch { bytes: [u8], width: Width, mask: u64 }

@@ -10,7 +10,13 @@ import ./parts { Part }
 import ./trail { Trail }
 import ./turns
 
-pub type Survey { pub record_count: Size, pub blocks_read: Int, pub parts: List<Part> }
+pub type Survey {
+  pub record_count: Size,
+  pub first_id: u64,
+  pub last_id: u64,
+  pub blocks_read: Int,
+  pub parts: List<Part>,
+}
 
 // Lists the records, in a directory for each part.
 type Lister {
@@ -18,6 +24,7 @@ type Lister {
   file_size: Size,
   part_count: Int,
   walk: Walk,
+  first_id: u64 = no_record,
 
   // The last bytes of the piece before, in which a header may have begun.
   tail: [u8; record_header_size] = [0; record_header_size],
@@ -78,6 +85,7 @@ fn Lister.scan(edit self, start: Size, piece: [u8]) fails Damaged | io.Error {
 
 inline fn Lister.add(edit self, record: Record) {
   if record.offset >= @next_start and seam_at(record.offset) is some(seam) { @start_part(seam) }
+  if @first_id == no_record { @first_id = record.header.id }
   @directory.add(record)
 }
 
@@ -150,6 +158,8 @@ pub fn survey(job: Job, file: io.File, root_count: Size) -> Survey {
 
   Survey {
     record_count: header.record_count,
+    first_id: lister.first_id,
+    last_id: lister.directory.last_id,
     blocks_read: blocks.blocks_in(file_size),
     parts: lister.into_parts(root_count),
   }

@@ -111,6 +111,12 @@ fn Trail.between(self, from: Mark, to: Mark) -> Leg {
   }
 }
 
+// Call this in place of `end_round` if the copy won't need the trail.
+pub fn Trail.forget_round(edit self) {
+  @places.clear()
+  @targets.clear()
+}
+
 // Sorting small rounds into one leg takes at most this much memory for each reference.
 const memory_per_loose_target = 128
 
