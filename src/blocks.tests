@@ -34,7 +34,7 @@ test "a seek reads only its own blocks, and none twice" {
 test "a file that has become shorter is refused" {
   file = file_with(pattern(100))
   var reader = Reader(file, 100, block_size)
-  io.open_to_write("file").resize(50)
+  io.open_to_write("in").resize(50)
   reader.request(Extent { start: 0, end: 8 })
   expect reader.word(0) fails io.Error { reason: :changed, .. }
 }

@@ -44,13 +44,13 @@ fn mark_and_copy(job: Job, file: io.File, draft: io.File, say: fn([u8]) fails io
   memory = budget.work_memory(job.allowance, parts.size)
 
   marking.begin(edit parts[0], root_ids, memory)
-  while marking.next_round(job, file, edit parts, memory) is some(round) {
+  while marking.next_round(job, edit parts, memory) is some(round) {
     summary.rounds += 1
     summary.marking_blocks += round.blocks_read
     if job.lists_rounds { say(report.round_line(summary.rounds, round)) }
   }
 
-  summary.copy_blocks = copying.write_copy(job, file, edit parts, root_ids, method, draft)
+  summary.copy_blocks = copying.write_copy(job, edit parts, root_ids, method, draft)
   summary.scratch_traffic = root_ids.traffic()
   for edit part in parts {
     copying.each_missing(edit part, memory, link => {

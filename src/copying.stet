@@ -41,7 +41,6 @@ data Census { kept: Size, bytes: Size, demand: Demand }
 
 // What every part needs to know to write its share.
 type Layout {
-  file: read io.File,
   draft: read io.File,
   roots: read Spool,
   censuses: [Census],
@@ -60,7 +59,6 @@ fn Layout.offset_of(self, index: Size) -> Size {
 // Returns the number of blocks that it read from the object file.
 pub fn write_copy(
   job: Job,
-  file: io.File,
   edit all: List<Part>,
   roots: Spool,
   method: Method,
@@ -71,7 +69,7 @@ pub fn write_copy(
   var demand = Demand()
   for census in censuses { demand.append(census.demand) }
   chosen = demand.estimate(job.seek_cost).cheaper()
-  layout = Layout { file, draft, roots, censuses, demand, plan: chosen }
+  layout = Layout { draft, roots, censuses, demand, plan: chosen }
   counts = output.streaming(draft, layout.offset_of(censuses.size), () => {
     parts.with_runs(edit all, (edit lent, survivors) => match method {
       :table(least, spread) => {
@@ -123,7 +121,7 @@ simd fn copy_by_table(
   table: ranking.Table,
   memory: Size,
 ) -> Int {
-  share = Share { layout, index, range: part.range, memory }
+  share = Share { layout, index, file: part.file, range: part.range, memory }
   share.write(edit part.directory, edit part.missing, edit part.reading, id => table.new_id_of(id))
 }
 
@@ -147,7 +145,7 @@ fn copy_by_trail(
 
   cursor_size = min(memory / 8, max_window)
   var answers = Cursor(targets, cursor_size), answering = Traffic {}
-  share = Share { layout, index, range: part.range, memory: memory - cursor_size }
+  share = Share { layout, index, file: part.file, range: part.range, memory: memory - cursor_size }
   blocks_read = share.write(edit part.directory, edit part.missing, edit part.reading, _ => {
     answers.next(part.trail.targets, edit answering)
   })
@@ -158,7 +156,7 @@ fn copy_by_trail(
 }
 
 // One part's share of the copy. The first part's also has the header and the roots.
-type Share { layout: read Layout, index: Size, range: Extent, memory: Size }
+type Share { layout: read Layout, index: Size, file: read io.File, range: Extent, memory: Size }
 
 // Returns the number of blocks that it read. `new_id_of` gets the references in order.
 inline fn Share.write(
@@ -168,7 +166,7 @@ inline fn Share.write(
   edit traffic: Traffic,
   new_id_of: fn(u64) -> u64 fails io.Error,
 ) -> Int {
-  Share { layout, index, range, memory } = self
+  Share { layout, index, file, range, memory } = self
   end = layout.offset_of(index + 1)
   room = memory - directory.max_memory
   write_size = budget.stream_size(min(room / 2, max(end, block_size)))
@@ -186,7 +184,7 @@ inline fn Share.write(
     })
   }
 
-  var reader = Reader(layout.file, range.end, read_size), new_id = u64(layout.kept_before(index))
+  var reader = Reader(file, range.end, read_size), new_id = u64(layout.kept_before(index))
   chosen = layout.plan
   if chosen.swept(layout.demand, range) is some(extent) { reader.request(extent) }
   records.each_visited(record => {

@@ -16,10 +16,10 @@ fn copy_of(graph: Graph, seek_cost: u32) -> (List<u8>, List<Missing>) {
   method = each(:trails, choose_method(job, found))
   edit all = found.parts
   marking.begin(edit all[0], roots, budget.min_work)
-  while marking.next_round(job, file, edit all, budget.min_work) is not none {}
+  while marking.next_round(job, edit all, budget.min_work) is not none {}
 
   draft = io.open_to_write("out")
-  _ = write_copy(job, file, edit all, roots, method, draft)
+  _ = write_copy(job, edit all, roots, method, draft)
   for edit part in all {
     each_missing(edit part, budget.min_work, link => missing.push(link))
   }

@@ -7,8 +7,8 @@ import ./spool { Spool, Stretch }
 
 // Returns an open file that has these bytes. The test has to provide a fake disk.
 pub fn file_with(bytes: [u8]) -> io.File {
-  io.save("file", bytes)
-  io.open("file")
+  io.save("in", bytes)
+  io.open("in")
 }
 
 // Uses the least allowance, and every core that it can for any work at all.

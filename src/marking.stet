@@ -1,5 +1,4 @@
 // Finds the records that the roots lead to, breadth first, reading the object file only forward.
-import io
 import ./blocks { Extent, Reader, block_size }
 import ./budget { resting_buffer }
 import ./job { Job }
@@ -29,7 +28,7 @@ pub fn begin(edit first: Part, roots: Spool, memory: Size) {
 
 // Visits the records that the last round referred to, and reads and sorts their references. Returns
 // none once there's no new record to visit.
-pub fn next_round(job: Job, file: io.File, edit all: List<Part>, memory: Size) -> Round? {
+pub fn next_round(job: Job, edit all: List<Part>, memory: Size) -> Round? {
   is_large = all.sum(part => part.run_size()) > job.grain / bytes_per_visit
   frontiers = parts.with_runs(edit all, (edit lent, found) => {
     parts.map(edit lent, is_large, (_, edit part) => visit(edit part, found, memory))
@@ -45,7 +44,7 @@ pub fn next_round(job: Job, file: io.File, edit all: List<Part>, memory: Size) -
   work = demand.blocks_read_by(chosen) * block_size
     + frontiers.sum(frontier => frontier.references) * bytes_per_reference
   counts = parts.map(edit all, work > job.grain, (index, edit part) => {
-    follow(edit part, file, frontiers[index], chosen, demand, memory)
+    follow(edit part, frontiers[index], chosen, demand, memory)
   })
 
   Round { new_records, estimate, plan: chosen, blocks_read: counts.sum() }
@@ -89,14 +88,7 @@ fn make_room(edit part: Part, is_large: Bool, memory: Size) -> Size {
 }
 
 // Does this part's share of a round's reading, and returns the number of blocks that it read.
-fn follow(
-  edit part: Part,
-  file: io.File,
-  frontier: Frontier,
-  chosen: Plan,
-  whole: Demand,
-  memory: Size,
-) -> Int {
+fn follow(edit part: Part, frontier: Frontier, chosen: Plan, whole: Demand, memory: Size) -> Int {
   swept = chosen.swept(whole, part.range)
   if swept is none and frontier.references == 0 {
     part.clear_run()
@@ -107,7 +99,7 @@ fn follow(
   room = make_room(edit part, frontier.references > few_ids or wanted > few_ids, memory)
   blocks_read = {
     stream = min(budget.stream_size(room * 2 / 3), wanted * block_size)
-    var reader = Reader(file, part.range.end, stream)
+    var reader = Reader(part.file, part.range.end, stream)
     if swept is some(extent) { reader.request(extent) }
     part.trail.read_references(
       edit reader,

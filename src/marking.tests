@@ -15,9 +15,7 @@ fn mark(graph: Graph, seek_cost: u32) -> Marked {
   for root in graph.roots { roots.add(root) }
   var all = survey.survey(job, file, graph.roots.size).parts
   begin(edit all[0], roots, budget.min_work)
-  while next_round(job, file, edit all, budget.min_work) is some(round) {
-    marked.rounds.push(round)
-  }
+  while next_round(job, edit all, budget.min_work) is some(round) { marked.rounds.push(round) }
 
   for edit part in all {
     links = part.trail.merged(trail.min_memory, edit part.reading)

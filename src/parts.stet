@@ -11,6 +11,9 @@ import ./spool { Spool }
 import ./trail { Trail }
 
 pub type Part {
+  // A handle of its own on the object file, since cores that share one slow each other down.
+  pub readonly file: io.File,
+
   // The whole blocks that have its records' references and payloads.
   pub readonly range: Extent,
   pub directory: Directory,
@@ -29,9 +32,15 @@ pub type Part {
   pub reading: Traffic = Traffic {},
 }
 
-pub fn Part.new(folder: Path, range: Extent, take directory: Directory, take trail: Trail) -> Part {
+pub fn Part.new(
+  take file: io.File,
+  folder: Path,
+  range: Extent,
+  take directory: Directory,
+  take trail: Trail,
+) -> Part {
   run = Spool(folder, trail.targets.width, resting_buffer)
-  Part { range, directory, trail, run, missing: Spool(folder, 8, resting_buffer) }
+  Part { file, range, directory, trail, run, missing: Spool(folder, 8, resting_buffer) }
 }
 
 pub fn Part.traffic(self) -> Traffic {

@@ -1,5 +1,6 @@
 // Sweeps the file once, to check its structure and to list its records. So damage is found before
 // any plan is chosen, and an id that isn't in a directory really is missing.
+import file_details { metadata_of }
 import io
 import ./blocks { Extent, block_size }
 import ./budget { resting_buffer }
@@ -100,7 +101,7 @@ fn Lister.start_part(edit self, seam: Size) {
   @next_start = seam + (@file_size - seam).ceil_div(@part_count - @finished.size)
 }
 
-fn Lister.into_parts(take self, root_count: Size) -> List<Part> {
+fn Lister.into_parts(take self, job: Job, file: io.File, root_count: Size) -> List<Part> {
   Lister { folder, file_size, start, finished, directory, .. } = take self
   var listed = finished, made = List<Part>(), last = directory
   last.finish()
@@ -111,10 +112,18 @@ fn Lister.into_parts(take self, root_count: Size) -> List<Part> {
   made.reserve(listed.size)
   for (first, records) in take listed {
     trail = Trail(folder, max(file_size, root_count), last_id, resting_buffer)
-    made.push(Part(folder, Extent { start: first, end: ends[made.size] }, records, trail))
+    range = Extent { start: first, end: ends[made.size] }
+    made.push(Part(reopen(job, file), folder, range, records, trail))
   }
 
   made
+}
+
+// Returns another handle on the object file, unless another file has taken its name.
+fn reopen(job: Job, file: io.File) -> io.File {
+  again = io.open(job.objects)
+  if not metadata_of(again).is_same_file(metadata_of(file)) { fail file.error(:changed) }
+  again
 }
 
 type Desk { lister: Lister? }
@@ -161,7 +170,7 @@ pub fn survey(job: Job, file: io.File, root_count: Size) -> Survey {
     first_id: lister.first_id,
     last_id: lister.directory.last_id,
     blocks_read: blocks.blocks_in(file_size),
-    parts: lister.into_parts(root_count),
+    parts: lister.into_parts(job, file, root_count),
   }
 }
 

@@ -48,3 +48,9 @@ test "damage is named, whichever core reads it" {
   expect survey(job_with(), file_with(good[..offset + 15]), 0) fails Damaged.truncated(16)
   expect survey(job_with(), file_with(good + [0]), 0) fails Damaged.trailing_bytes(good.size)
 }
+
+test "a file that another has replaced is refused" {
+  file = file_with(odd_records(3))
+  io.save("in", odd_records(3))
+  expect survey(job_with(), file, 0) fails io.Error { reason: :changed, .. }
+}
