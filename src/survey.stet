@@ -137,6 +137,9 @@ fn Desk.clear(edit self) -> Lister? { @lister.take() }
 
 locked port Listing = Desk { scan, clear }
 
+// A smaller piece takes less time to read than to wait for, so fewer cores share the memory.
+const min_piece = 28 * 1024
+
 // Only the header before can say where a header is, so the pieces are scanned in order. Most of the
 // time goes to reading them, which the cores do side by side.
 pub fn survey(job: Job, file: io.File, root_count: Size) -> Survey {
@@ -144,13 +147,15 @@ pub fn survey(job: Job, file: io.File, root_count: Size) -> Survey {
   core_count = budget.cores_for(job.allowance, min(job.cores, file_size / job.grain + 1))
   (header, first) = scan_first_block(job.scratch_folder, file, file_size, core_count)
 
-  memory = budget.work_memory(job.allowance, core_count) - block_size / core_count
+  all_memory = core_count * budget.work_memory(job.allowance, core_count) - block_size
+  readers = (all_memory / min_piece).clamp(1, core_count)
+  memory = all_memory / readers
   rest = max(file_size - block_size, 0)
   piece_size = budget.stream_size(min(memory, rest + block_size))
   lister = with Listing = Desk { lister: first } {
     turns.in_order(
       rest.ceil_div(piece_size),
-      core_count,
+      readers,
       piece_size,
       (piece, edit buffer) => {
         start = block_size + piece * piece_size
