@@ -41,7 +41,7 @@ pub fn has_room(allowance: Allowance, cores: Int, table: Size = 0) -> Bool {
 }
 
 // Nothing is faster with more than this.
-const max_work = 2 << 20
+const max_work = 16 << 20
 
 // Returns the memory that each core has for the buffers of a step, while they share a table of the
 // given size.

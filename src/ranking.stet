@@ -204,7 +204,7 @@ fn Renumberer.renumber_by_sorting(edit self, edit source: Spool, group: Group, r
 
 // Gives each id the next answer of the subgroup that it went to.
 simd fn Renumberer.gather(edit self, edit source: Spool, ids: Stretch, split: Split, memory: Size) {
-  window = min((memory - reading_memory(memory)) / split.count(), splitting.max_window)
+  window = split.window_memory(memory)
   var answers = List.filled_by(split.count(), place => Cursor(split.subgroup(place).keys, window))
   digit = split.digit
   var cursor = Cursor(ids, reading_memory(memory))

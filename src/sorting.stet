@@ -5,7 +5,10 @@ import ./splitting { Goal, Group, reading_memory }
 import ./spool { Batch, Cursor, Spool, Stretch }
 
 // A bitmap with this many keys stays in a core's cache.
-const max_bitmap_bits = 22
+const cached_bitmap_bits = 21
+
+// One with this many doesn't, but it's still faster than a split if it gets enough keys.
+const max_bitmap_bits = 26
 
 // More keys than this are sorted faster by splitting them first.
 const max_listed = 16 * 1024
@@ -43,16 +46,19 @@ fn sort_group(
 
   room = memory - reading_memory(memory)
   goal = Goal {
-    spread_bits: min((8 * room).bit_width() - 1, max_bitmap_bits),
+    spread_bits: min((8 * room).bit_width() - 1, cached_bitmap_bits),
     count: min(room / 16, max_listed),
   }
 
   group = loose.tightened(source, goal, memory, edit traffic)
   is_few = group.keys.count <= goal.count
   is_close = group.spread().bit_width() <= goal.spread_bits
-  if is_few and not (is_close and group.spread() / 512 < u64(group.keys.count)) {
+  words = group.spread() / 64 + 1
+  is_crowded =
+    words <= u64(min(room / 8, group.keys.count)) and group.spread() < 1 << max_bitmap_bits
+  if is_few and not (is_close and words / 8 < u64(group.keys.count)) {
     sort_as_list(source, group, edit run, memory - room, edit traffic)
-  } else if is_close {
+  } else if is_close or is_crowded {
     sort_as_bitmap(source, group, edit run, memory - room, edit traffic)
   } else {
     split = group.split(edit source, free, 1, goal, memory, edit traffic)

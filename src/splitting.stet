@@ -27,6 +27,15 @@ fn fan_bits(memory: Size) -> Int {
 // The memory for reading a group, beside a table or the windows of its subgroups.
 pub fn reading_memory(memory: Size) -> Size { min(memory / 5, max_window) }
 
+// The memory for each subgroup's window, and for the state that goes with it.
+pub fn Split.window_memory(self, memory: Size) -> Size {
+  min((memory - reading_memory(memory)) / @count(), max(ample_windows / @count(), ample_window))
+}
+
+// More memory than both of these doesn't make a split faster.
+const ample_windows = 256 * 1024
+const ample_window = 6 * 1024
+
 // What the caller can finish without another split: a group whose spread is below 2^`spread_bits`,
 // or one that has no more than `count` keys.
 pub data Goal { spread_bits: Int, count: Size }
@@ -141,7 +150,7 @@ data Outlet { at: u32, limit: u32 }
 const outlet_size = 16
 
 fn Split.scatter(self, edit source: Spool, memory: Size, edit traffic: Traffic) {
-  window = min((memory - reading_memory(memory)) / @count() - outlet_size, max_window)
+  window = @window_memory(memory) - outlet_size
   var buffer = List.filled(window * @count(), u8(0)), written = copy @starts
   var outlets = List.filled_by(@count(), place => {
     Outlet { at: u32(place * window), limit: u32((place + 1) * window - slack) }

@@ -245,7 +245,7 @@ fn Trail.merge(
   if legs is [only] { return only }
 
   // Each stretch gets a share of the spare memory in proportion to its size.
-  spare = memory * 3 / 4 - legs.size * leg_memory
+  spare = min(memory * 3 / 4 - legs.size * leg_memory, max(4 * max_window, legs.size * 8192))
   total = legs.sum(leg => leg.size())
   var places = legs.map(leg => Cursor(leg.places, window(leg.places, total, spare)))
   var targets = legs.map(leg => Cursor(leg.targets, window(leg.targets, total, spare)))
