@@ -55,7 +55,7 @@ data Frontier { new_records: Size = 0, references: Size = 0, demand: Demand = De
 
 // Merges the runs against the directory, and puts the new records on the trail. One that has no
 // references needn't be read.
-fn visit(edit part: Part, found: [Spool], memory: Size) -> Frontier {
+simd fn visit(edit part: Part, found: [Spool], memory: Size) -> Frontier {
   stretches =
     runs.within(found, part.directory.id_before, part.directory.last_id, edit part.reading)
   count = stretches.sum(stretch => stretch.count)

@@ -105,7 +105,7 @@ pub inline fn Writer.add(edit self, bytes: [u8]) {
 }
 
 // After each this many bytes, a writer gives `streaming` the chance to begin a sync.
-const yield_interval = 1 << 20
+const yield_interval = 256 * 1024
 
 fn Writer.move_on(edit self) {
   hint.no_inline()
@@ -148,7 +148,7 @@ pub fn streaming<R: Owned>(file: io.File, size: Size, write: fn() -> R fails io.
         Writing.finish()
         result
       },
-      () => while tasks.sleep(1ms) is :woke and not Writing.is_finished() { file.sync() },
+      () => while tasks.sleep(100us) is :woke and not Writing.is_finished() { file.sync() },
     ).0
   }
 }

@@ -85,15 +85,20 @@ inline fn Source.take_step(
   edit used_words: u64,
   edit traffic: Traffic,
 ) -> Bool {
-  var id = @id
-  while id - lowest < step_size {
-    distance = Int(id - lowest)
-    words[distance / 64] |= u64(1) << (distance % 64)
-    used_words |= u64(1) << (distance / 64)
+  while set_bit(@id - lowest, edit words, edit used_words) {
+    _ = @cursor.pass_while(id => set_bit(id - lowest, edit words, edit used_words))
     if @cursor.is_done() { return false }
-    id = @cursor.next(run, edit traffic)
+    @id = @cursor.next(run, edit traffic)
   }
 
-  @id = id
+  true
+}
+
+// Returns false if it's past this step.
+inline fn set_bit(distance: u64, edit words: [u64; 64], edit used_words: u64) -> Bool {
+  if distance >= step_size { return false }
+
+  words[Int(distance / 64)] |= u64(1) << Int(distance % 64)
+  used_words |= u64(1) << Int(distance / 64)
   true
 }

@@ -76,6 +76,9 @@ fn Lister.scan(edit self, start: Size, piece: [u8]) fails Damaged | io.Error {
 
   while walk.has_header_before(end) {
     at = walk.offset - start
+
+    // Each header's place depends on the one before, so don't wait for that to fetch what's near.
+    for ahead in [64, 128, 192, 256] { piece.prefetch(at + ahead) }
     @add(walk.step(piece.load_le64(at), piece.load_le64(at + 8)))
   }
 
