@@ -18,7 +18,7 @@ pub const resting_buffer = 256
 const part_memory = 1024 + 6 * resting_buffer
 
 // A core that had less than this would spend its time on small reads and writes.
-pub const min_work = 24 * 1024
+pub const min_work = 23 * 1024
 
 // More cores than this would only wait for the disk and for each other.
 const max_cores = 8
@@ -31,9 +31,9 @@ pub fn cores_for(allowance: Allowance, available: Int) -> Int {
   min(min(available, max_cores), shared(allowance) / (part_memory + min_work))
 }
 
-// A little is kept back, since the allocator rounds each buffer up.
+// A little is kept back, since the allocator rounds each buffer up, and holds on to small ones.
 fn shared(allowance: Allowance) -> Int {
-  allowance - allowance / 32 - bookkeeping - report_buffer - resting_buffer
+  allowance - allowance / 16 - bookkeeping - report_buffer - resting_buffer
 }
 
 pub fn has_room(allowance: Allowance, cores: Int, table: Size = 0) -> Bool {
@@ -68,4 +68,4 @@ pub fn stream_size(memory: Size) -> Size {
 }
 
 expect cores_for(min_allowance, 16) == 4 and cores_for(64 << 20, 16) == 8
-expect work_memory(min_allowance, 4) == 24_768
+expect work_memory(min_allowance, 4) == 23_744

@@ -43,11 +43,16 @@ fn collect_graph(graph: Graph, asked: Job) -> Text {
   printed.utf8_lossy()
 }
 
-test "any number of cores gives the model's copy and report" (seed: u32, shape: (u8, u8, u8)) {
+test "any allowance and cores give the model's copy and report" (
+  seed: u32,
+  shape: (u8, u8, u8, u8),
+) {
   set_time_limit(120s)
   graph = any_graph(seed, 600, [0, 2, 9, 50][shape.0 % 4])
   seek_cost = [u32(0), 1, 32][shape.1 % 3]
-  expect collect_graph(graph, job_with(seek_cost, 1 + shape.2 % 4)) == graph.report(seek_cost)
+  allowance: budget.Allowance = if shape.3 % 2 == 0 { budget.min_allowance } else { 4 << 20 }
+  expect collect_graph(graph, Job { ..job_with(seek_cost, 1 + shape.2 % 4), allowance })
+    == graph.report(seek_cost)
   expect io.read("out") == graph.collected().encoded()
 }
 

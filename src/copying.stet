@@ -11,8 +11,9 @@ import ./plan { Demand, Plan }
 import ./ranking { Survivors }
 import ./scratch { Traffic }
 import ./splitting { max_window }
-import ./spool { Cursor, Spool }
+import ./spool { Cursor, Spool, Stretch }
 import ./survey { Survey }
+import ./trail { Trail }
 import ./directory { Directory }
 import ./budget
 
@@ -46,6 +47,7 @@ type Layout {
   censuses: [Census],
   demand: Demand,
   plan: Plan,
+  grain: Size,
 }
 
 // How many records the parts before this one keep.
@@ -69,7 +71,7 @@ pub fn write_copy(
   var demand = Demand()
   for census in censuses { demand.append(census.demand) }
   chosen = demand.estimate(job.seek_cost).cheaper()
-  layout = Layout { draft, roots, censuses, demand, plan: chosen }
+  layout = Layout { draft, roots, censuses, demand, plan: chosen, grain: job.grain }
   counts = output.streaming(draft, layout.offset_of(censuses.size), () => {
     parts.with_runs(edit all, (edit lent, survivors) => match method {
       :table(least, spread) => {
@@ -125,6 +127,11 @@ simd fn copy_by_table(
   share.write(edit part.directory, edit part.missing, edit part.reading, id => table.new_id_of(id))
 }
 
+// With this much memory, a part renumbers its trail a slice at a time as it's copied. Each slice
+// has to read all the survivors again, but the disk can take one while the next is worked out.
+const min_slicing_memory = 768 * 1024
+const slice_count = 6
+
 fn copy_by_trail(
   edit part: Part,
   layout: Layout,
@@ -133,26 +140,53 @@ fn copy_by_trail(
   memory: Size,
 ) -> Int {
   targets = part.trail.merged(memory, edit part.reading)
-  largest_id = part.trail.largest_id
-  ranking.renumber(
-    edit part.trail.targets,
-    targets,
-    largest_id,
-    survivors,
-    memory,
-    edit part.reading,
-  )
+  (slice_size, renumbering) = if memory < min_slicing_memory or targets.count <= layout.grain {
+    (targets.count, 0)
+  } else {
+    (max(targets.count.ceil_div(slice_count), layout.grain), memory * 2 / 5)
+  }
 
-  cursor_size = min(memory / 8, max_window)
-  var answers = Cursor(targets, cursor_size), answering = Traffic {}
-  share = Share { layout, index, file: part.file, range: part.range, memory: memory - cursor_size }
+  cursor_size = min(memory / 12, max_window)
+  var new_ids = NewIds {
+    survivors,
+    rest: targets,
+    slice_size,
+    cursor: Cursor(targets.slice(0, 0), cursor_size),
+    cursor_size,
+  }
+
+  new_ids.renumber_slice(edit part.trail, memory - spool.min_cursor)
+  writing = memory - cursor_size - renumbering
+  share = Share { layout, index, file: part.file, range: part.range, memory: writing }
   blocks_read = share.write(edit part.directory, edit part.missing, edit part.reading, _ => {
-    answers.next(part.trail.targets, edit answering)
+    if new_ids.cursor.is_done() { new_ids.renumber_slice(edit part.trail, renumbering) }
+    new_ids.cursor.next(part.trail.targets, edit new_ids.traffic)
   })
 
-  if not answers.is_done() { panic("the trail has just the references that are copied") }
-  part.reading = part.reading.plus(answering)
+  if not new_ids.cursor.is_done() or new_ids.rest.count > 0 {
+    panic("the trail has just the references that are copied")
+  }
+
+  part.reading = part.reading.plus(new_ids.traffic)
   blocks_read
+}
+
+// The slice of a trail that has its new ids, and the rest of it.
+type NewIds {
+  survivors: [Spool],
+  rest: Stretch,
+  slice_size: Size,
+  cursor: Cursor,
+  cursor_size: Size,
+  traffic: Traffic = Traffic {},
+}
+
+fn NewIds.renumber_slice(edit self, edit trail: Trail, memory: Size) {
+  hint.no_inline()
+  slice = @rest.slice(0, min(@slice_size, @rest.count))
+  @rest = @rest.slice(slice.count, @rest.count)
+  ranking.renumber(edit trail.targets, slice, trail.largest_id, @survivors, memory, edit @traffic)
+  @cursor.restart(slice, @cursor_size)
 }
 
 // One part's share of the copy. The first part's also has the header and the roots.

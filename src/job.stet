@@ -14,5 +14,5 @@ pub data Job {
   cores: Int where it >= 1,
 
   // Work that takes less time than reading this many bytes isn't shared among them.
-  grain: Int where it >= 1 = 1 << 20,
+  grain: Size where it >= 1 = 1 << 20,
 }

@@ -98,7 +98,7 @@ fn follow(edit part: Part, frontier: Frontier, chosen: Plan, whole: Demand, memo
   wanted = if swept is some(extent) { extent.block_count() } else { frontier.demand.blocks }
   room = make_room(edit part, frontier.references > few_ids or wanted > few_ids, memory)
   blocks_read = {
-    stream = min(budget.stream_size(room * 2 / 3), wanted * block_size)
+    stream = min(budget.stream_size(room / 4 * 3), spool.common_size(wanted * block_size))
     var reader = Reader(part.file, part.range.end, stream)
     if swept is some(extent) { reader.request(extent) }
     part.trail.read_references(

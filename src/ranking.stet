@@ -3,6 +3,7 @@
 // No table of all the new ids may fit in memory, so the ids are split into groups until each has a
 // table that does. A group keeps its order, so its answers can be dealt back to where they came
 // from, and no id has to carry its position.
+import tasks
 import ./object_file { no_record }
 import ./radix
 import ./scratch { Traffic }
@@ -13,7 +14,7 @@ import ./spool { Cursor, Spool, Stretch, Width }
 const max_table_bits = 20
 
 // More ids than this are renumbered faster by splitting them first.
-const max_listed = 16 * 1024
+const max_listed = 8 * 1024
 
 // Reads the old ids of the survivors, which ascend through all of the lists.
 pub type Survivors {
@@ -143,10 +144,13 @@ type Renumberer { survivors: Survivors, new_id_width: Width, traffic: Traffic = 
 fn Renumberer.renumber(edit self, edit source: Spool, loose: Group, free: Size, memory: Size) {
   if loose.keys.count == 0 { return }
 
+  // This lets a sync of the copy begin.
+  _ = tasks.yield_now()
+
   room = memory - reading_memory(memory)
   goal = Goal {
     spread_bits: min((4 * room).bit_width() - 1, max_table_bits),
-    count: min(room / 32, max_listed),
+    count: min(spool.common_size(room + 1) / 64, max_listed),
   }
 
   group = loose.tightened(source, goal, memory, edit @traffic)
@@ -178,14 +182,14 @@ fn Renumberer.renumber_by_table(edit self, edit source: Spool, group: Group, rea
 // This is for ids that are too far apart for a table. Each is sorted along with its position.
 fn Renumberer.renumber_by_sorting(edit self, edit source: Spool, group: Group, reading: Size) {
   size = 16 * group.keys.count
-  var pairs = List.filled(2 * size, u8(0)), at = 0
+  var pairs = List.filled(spool.common_size(2 * size), u8(0)), at = 0
   source.each(group.keys, reading, edit @traffic, key => {
     pairs.store_le64(at, key)
     pairs.store_le64(at + 8, u64(size + at))
     at += 16
   })
 
-  radix.sort<16>(edit pairs[..size], edit pairs[size..])
+  radix.sort<16>(edit pairs[..size], edit pairs[size..2 * size])
   for pair in 0..size by 16 {
     new_id = @survivors.new_id_of(group.base + pairs.load_le64(pair), edit @traffic)
     pairs.store_le64(Int(pairs.load_le64(pair + 8)), new_id)
@@ -204,7 +208,8 @@ fn Renumberer.renumber_by_sorting(edit self, edit source: Spool, group: Group, r
 
 // Gives each id the next answer of the subgroup that it went to.
 simd fn Renumberer.gather(edit self, edit source: Spool, ids: Stretch, split: Split, memory: Size) {
-  window = split.window_memory(memory)
+  // The allocator rounds up small buffers the most.
+  window = split.window_memory(memory) / 8 * 7
   var answers = List.filled_by(split.count(), place => Cursor(split.subgroup(place).keys, window))
   digit = split.digit
   var cursor = Cursor(ids, reading_memory(memory))

@@ -47,7 +47,7 @@ fn sort_group(
   room = memory - reading_memory(memory)
   goal = Goal {
     spread_bits: min((8 * room).bit_width() - 1, cached_bitmap_bits),
-    count: min(room / 16, max_listed),
+    count: min(spool.common_size(room + 1) / 32, max_listed),
   }
 
   group = loose.tightened(source, goal, memory, edit traffic)
@@ -77,13 +77,13 @@ fn sort_as_list(
   edit traffic: Traffic,
 ) {
   size = 8 * group.keys.count
-  var items = List.filled(2 * size, u8(0)), filled = 0
+  var items = List.filled(spool.common_size(2 * size), u8(0)), filled = 0
   source.each(group.keys, reading, edit traffic, key => {
     items.store_le64(filled, key)
     filled += 8
   })
 
-  radix.sort<8>(edit items[..size], edit items[size..])
+  radix.sort<8>(edit items[..size], edit items[size..2 * size])
   for at in 0..size by 8 {
     key = items.load_le64(at)
     if at == 0 or key != items.load_le64(at - 8) { run.add(group.base + key) }

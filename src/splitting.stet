@@ -13,7 +13,7 @@ pub fn Group.spread(self) -> u64 { @most - @least }
 pub const min_memory = 6 * 1024
 
 // Smaller writes than this cost more than another split would.
-const min_window = 512
+const min_window = 480
 
 const max_fan_bits = 8
 

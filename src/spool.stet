@@ -148,12 +148,16 @@ const cursor_overhead = 72 + 2 * slack
 
 pub const min_cursor = cursor_overhead + 8
 
+// Rounds a buffer's size up to a power of two. The allocator keeps freed memory for each size that
+// it has seen, so buffers of all sizes would take far more than is in use at any time.
+pub fn common_size(size: Size) -> Int { 1 << max(size - 1, 63).bit_width() }
+
 pub fn Cursor.new(numbers: Stretch, memory: Size) -> Cursor {
   require memory >= min_cursor
 
-  size = min(numbers.size(), memory - cursor_overhead)
+  size = min(common_size(numbers.size() + 2 * slack), memory - cursor_overhead + 2 * slack)
   mask = u64.max_value() >> (64 - 8 * numbers.width)
-  Cursor { buffer: List.filled(size + 2 * slack, u8(0)), mask, unloaded: numbers }
+  Cursor { buffer: List.filled(size, u8(0)), mask, unloaded: numbers }
 }
 
 // Moves on to another stretch, without holding two buffers at once.

@@ -6,44 +6,54 @@ import /src/collector
 import /src/directory
 import /src/job { Job }
 import /src/object_file { Header, RecordHeader }
+import /src/ranking
 
 const record_count = 300_000
 
-// The first record is larger than each allowance that's tried, and so are the roots.
-fn save_inputs() {
+// The first record is larger than each allowance that's tried, and so are the roots. The ids are
+// `spacing` apart.
+fn save_inputs(spacing: Int) {
   io.save_with("objects", write => {
     write(Header { root_count: 0, record_count }.encode())
-    for id in 1..=record_count {
-      (reference_count, payload_size) = if id == 1 { (600_000, 5 << 20) } else { (2, 20) }
+    for number in 1..=record_count {
+      (reference_count, payload_size) = if number == 1 { (600_000, 5 << 20) } else { (2, 20) }
       write(
         RecordHeader {
-          id: u64(id),
+          id: u64(number * spacing),
           reference_count: u32(reference_count),
           payload_size: u32(payload_size),
         }.encode()
       )
 
       // The first record refers to all but the last, and to the missing record 0.
-      for i in 0..reference_count { write(u64((id * 31 + i * 7919) % record_count).le_bytes()) }
-      write(List.filled(payload_size, u8(id % 256)))
+      for i in 0..reference_count {
+        write(u64((number * 31 + i * 7919) % record_count * spacing).le_bytes())
+      }
+
+      write(List.filled(payload_size, u8(number % 256)))
     }
   })
 
-  io.save_with("roots", write => for i in 0..1_500_000 { write("{i % 1000 + 1}\n") })
+  io.save_with("roots", write => for i in 0..1_500_000 { write("{(i % 1000 + 1) * spacing}\n") })
 }
 
 fn main() {
-  save_inputs()
-  for allowance in [budget.min_allowance, 200_001, 1 << 20, 4 << 20] {
-    for cores in [1, 4] { collect_within(allowance, cores) }
+  for spacing in [1, 1 << 30] {
+    save_inputs(spacing)
+    table = if spacing == 1 { ranking.table_size(record_count - 1) } else { 0 }
+    for allowance in [budget.min_allowance, 200_001, 1 << 20, 4 << 20] {
+      for cores in [1, 4] { collect_within(allowance, cores, table) }
+    }
   }
 }
 
 // Under a limit, the cores' steps run one after another. So the memory that the other cores would
 // have at the same time is taken off it, apart from the directories' pages, which they keep anyway.
-fn collect_within(allowance: budget.Allowance, cores: Int) {
-  memory = allowance - (cores - 1) * (budget.work_memory(allowance, cores) - directory.max_memory)
-  tasks.isolated(limits: tasks.Limits { memory }, () => {
+// They have less while they share a table of new ids, if there's room for one.
+fn collect_within(allowance: budget.Allowance, cores: Int, table: Size) {
+  shared = if budget.has_room(allowance, cores, table) { table } else { 0 }
+  elsewhere = (cores - 1) * (budget.work_memory(allowance, cores, shared) - directory.max_memory)
+  tasks.isolated(limits: tasks.Limits { memory: allowance - elsewhere }, () => {
     job = Job {
       objects: "objects",
       roots: "roots",
