@@ -29,9 +29,13 @@ pub fn begin(edit first: Part, roots: Spool, memory: Size) {
 // Visits the records that the last round referred to, and reads and sorts their references. Returns
 // none once there's no new record to visit.
 pub fn next_round(job: Job, edit all: List<Part>, memory: Size) -> Round? {
-  is_large = all.sum(part => part.run_size()) > job.grain / bytes_per_visit
+  is_large = all.sum(part => part.run_size()) * bytes_per_visit > job.grain
   frontiers = parts.with_runs(edit all, (edit lent, found) => {
-    parts.map(edit lent, is_large, (_, edit part) => visit(edit part, found, memory))
+    parts.map(edit lent, is_large, (_, edit part) => {
+      (before, last) = (part.directory.id_before, part.directory.last_id)
+      if not runs.overlap(found, before, last, edit part.reading) { return Frontier {} }
+      visit(edit part, found, memory)
+    })
   })
 
   new_records = frontiers.sum(frontier => frontier.new_records)
@@ -44,7 +48,10 @@ pub fn next_round(job: Job, edit all: List<Part>, memory: Size) -> Round? {
   work = demand.blocks_read_by(chosen) * block_size
     + frontiers.sum(frontier => frontier.references) * bytes_per_reference
   counts = parts.map(edit all, work > job.grain, (index, edit part) => {
-    follow(edit part, frontiers[index], chosen, demand, memory)
+    part.clear_run()
+    swept = chosen.swept(demand, part.range)
+    if swept is none and frontiers[index].references == 0 { return 0 }
+    follow(edit part, frontiers[index], chosen, swept, memory)
   })
 
   Round { new_records, estimate, plan: chosen, blocks_read: counts.sum() }
@@ -59,8 +66,6 @@ simd fn visit(edit part: Part, found: [Spool], memory: Size) -> Frontier {
   stretches =
     runs.within(found, part.directory.id_before, part.directory.last_id, edit part.reading)
   count = stretches.sum(stretch => stretch.count)
-  if count == 0 { return Frontier {} }
-
   room = memory - directory.max_memory
   if count > few_ids { part.trail.resize_places_buffer(min(room / 3, max_window)) }
   visited_before = part.directory.visited_count
@@ -88,13 +93,7 @@ fn make_room(edit part: Part, is_large: Bool, memory: Size) -> Size {
 }
 
 // Does this part's share of a round's reading, and returns the number of blocks that it read.
-fn follow(edit part: Part, frontier: Frontier, chosen: Plan, whole: Demand, memory: Size) -> Int {
-  swept = chosen.swept(whole, part.range)
-  if swept is none and frontier.references == 0 {
-    part.clear_run()
-    return 0
-  }
-
+fn follow(edit part: Part, frontier: Frontier, chosen: Plan, swept: Extent?, memory: Size) -> Int {
   wanted = if swept is some(extent) { extent.block_count() } else { frontier.demand.blocks }
   room = make_room(edit part, frontier.references > few_ids or wanted > few_ids, memory)
   blocks_read = {

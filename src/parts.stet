@@ -66,7 +66,9 @@ pub fn Part.clear_run(edit self) {
   if edit @run is some(run) { run.clear() }
 }
 
-pub fn Part.run_size(self) -> Size { @run?.since(0).count else 0 }
+pub fn Part.run_size(self) -> Size {
+  if @run is some(run) and not run.is_empty() { run.since(0).count } else { 0 }
+}
 
 // Lends every part's run to `f`, which can then share them among the cores.
 pub inline fn with_runs<R: Owned, E>(

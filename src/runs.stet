@@ -4,9 +4,19 @@ import ./scratch { Traffic }
 import ./splitting { max_window }
 import ./spool { Cursor, Spool, Stretch }
 
+// Whether a run begins at or below `last` and ends above `before`. It's quicker than `within`.
+pub inline fn overlap(runs: [Spool], before: u64, last: u64, edit traffic: Traffic) -> Bool {
+  runs.any(run => {
+    not run.is_empty()
+      and run.number_at(0, edit traffic) <= last
+      and run.number_at(run.end() - run.width, edit traffic) > before
+  })
+}
+
 // Returns the stretch of each run whose ids are above `before`, up to `last`.
 pub fn within(runs: [Spool], before: u64, last: u64, edit traffic: Traffic) -> List<Stretch> {
   runs.map(run => {
+    if run.is_empty() { return Stretch { start: 0, count: 0, width: run.width } }
     run.since(0).slice(count_up_to(run, before, edit traffic), count_up_to(run, last, edit traffic))
   })
 }
@@ -15,9 +25,11 @@ fn count_up_to(run: Spool, id: u64, edit traffic: Traffic) -> Size {
   var low = 0, high = run.since(0).count
   while low < high {
     middle = (low + high) / 2
-    var bytes = [u8(0); 8]
-    run.read(middle * run.width, edit bytes[..run.width], edit traffic)
-    if bytes.load_le64(0) <= id { low = middle + 1 } else { high = middle }
+    if run.number_at(middle * run.width, edit traffic) <= id {
+      low = middle + 1
+    } else {
+      high = middle
+    }
   }
 
   low

@@ -14,6 +14,7 @@ test "the ids in a range come out once each, in order" (seed: u32, centers: List
 
   (before, last) = each((u64(0), u64.max_value()), (min(keys[0], keys[1]), max(keys[0], keys[1])))
   stretches = within(spools, before, last, edit traffic)
+  expect overlap(spools, before, last, edit traffic) or stretches.all(stretch => stretch.count == 0)
   merge(spools, stretches, 4 * (spool.min_cursor + 50), edit traffic, id => merged.push(id))
   expect merged == Set.of(keys).keys().filter(id => before < id <= last).sorted()
 }

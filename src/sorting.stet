@@ -24,6 +24,9 @@ pub fn sort_distinct(
 ) {
   require memory >= splitting.min_memory
 
+  // In a long chain, every round finds one.
+  if keys.count == 1 { return run.add(source.number_at(keys.start, edit traffic)) }
+
   sort_group(
     edit source,
     Group { keys, most: largest },

@@ -10,6 +10,8 @@ pub type Width = Int where 1 <= it <= 8
 
 pub fn width_for(largest: u64) -> Width { max(1, largest.bit_width().ceil_div(8)) }
 
+fn mask_for(width: Width) -> u64 { u64.max_value() >> (64 - 8 * width) }
+
 // A number is loaded and stored as a whole word, so a buffer has this much room beyond its last.
 pub const slack = 8
 
@@ -57,6 +59,8 @@ pub fn Spool.traffic(self) -> Traffic { Traffic { blocks_written: @blocks_writte
 pub fn Spool.buffer_size(self) -> Size { @buffer.size }
 
 pub fn Spool.end(self) -> Size { @spilled + @filled }
+
+pub fn Spool.is_empty(self) -> Bool { @end() == 0 }
 
 pub fn Spool.between(self, start: Size, end: Size) -> Stretch {
   Stretch { start, count: (end - start) / @width, width: @width }
@@ -133,6 +137,17 @@ pub fn Spool.read(self, start: Size, edit into: [u8], edit traffic: Traffic) {
   }
 }
 
+// Returns the one number that begins at this byte.
+pub inline fn Spool.number_at(self, start: Size, edit traffic: Traffic) -> u64 {
+  if start >= @spilled {
+    return @buffer.load_le64(start - @spilled) & mask_for(@width)
+  }
+
+  var bytes = [u8(0); 8]
+  @read(start, edit bytes[..@width], edit traffic)
+  bytes.load_le64(0)
+}
+
 // Reads a stretch in order, a batch at a time.
 pub type Cursor {
   // The unread numbers of the batch are from `at` up to `end`. It has slack on both sides.
@@ -156,8 +171,7 @@ pub fn Cursor.new(numbers: Stretch, memory: Size) -> Cursor {
   require memory >= min_cursor
 
   size = min(common_size(numbers.size() + 2 * slack), memory - cursor_overhead + 2 * slack)
-  mask = u64.max_value() >> (64 - 8 * numbers.width)
-  Cursor { buffer: List.filled(size, u8(0)), mask, unloaded: numbers }
+  Cursor { buffer: List.filled(size, u8(0)), mask: mask_for(numbers.width), unloaded: numbers }
 }
 
 // Moves on to another stretch, without holding two buffers at once.
