@@ -167,6 +167,7 @@ fn copy_by_trail(
     panic("the trail has just the references that are copied")
   }
 
+  part.trail.discard()
   part.reading = part.reading.plus(new_ids.traffic)
   blocks_read
 }

@@ -118,6 +118,12 @@ pub fn Spool.clear(edit self) {
   @filled = 0
 }
 
+// Clears it, and gives its space back to the disk.
+pub fn Spool.discard(edit self) {
+  @clear()
+  if @blocks_written > 0 { @file.resize(0) }
+}
+
 // Overwrites bytes. Those past the spool's end can be read back until more is added to it.
 pub fn Spool.write(edit self, start: Size, bytes: [u8]) {
   @spill()

@@ -117,6 +117,12 @@ pub fn Trail.forget_round(edit self) {
   @targets.clear()
 }
 
+// Freeing a large file takes a while, so each core does this for its own trail.
+pub fn Trail.discard(edit self) {
+  @places.discard()
+  @targets.discard()
+}
+
 // Sorting small rounds into one leg takes at most this much memory for each reference.
 const memory_per_loose_target = 128
 
