@@ -1,10 +1,11 @@
 // Writes the visited records in their old order, numbered from 1. Once each part has counted its
 // survivors, each knows its own place in the copy.
-import hint
 import io
 import ./blocks { Extent, Reader, block_size }
+import ./budget
+import ./directory { Directory }
 import ./job { Job }
-import ./object_file { Header, Record, id_size, no_record }
+import ./object_file { Header, no_record }
 import ./output { Writer }
 import ./parts { Part }
 import ./plan { Demand, Plan }
@@ -14,8 +15,6 @@ import ./splitting { max_window }
 import ./spool { Cursor, Spool, Stretch }
 import ./survey { Survey }
 import ./trail { Trail }
-import ./directory { Directory }
-import ./budget
 
 // A reference whose target isn't in the object file. For a root, the other two are `no_record`.
 pub data Missing { target: u64, source: u64, new_source: u64 }
@@ -183,7 +182,6 @@ type NewIds {
 }
 
 fn NewIds.renumber_slice(edit self, edit trail: Trail, memory: Size) {
-  hint.no_inline()
   slice = @rest.slice(0, min(@slice_size, @rest.count))
   @rest = @rest.slice(slice.count, @rest.count)
   ranking.renumber(edit trail.targets, slice, trail.largest_id, @survivors, memory, edit @traffic)
@@ -245,7 +243,6 @@ inline fn Share.write(
 }
 
 fn note_missing(edit missing: Spool, target: u64, source: u64, new_source: u64) {
-  hint.no_inline()
   for number in [target, source, new_source] { missing.add(number) }
 }
 

@@ -5,7 +5,6 @@
 //
 // A page begins with the id before its first, its last id, the offset of its first record and the
 // end of its entries. An entry gives only a record's sizes and the step from the id before.
-import hint
 import io
 import ./blocks { block_size }
 import ./object_file { Record, RecordHeader, id_size, record_header_size }
@@ -196,7 +195,6 @@ pub inline fn Directory.add(edit self, record: Record) {
 }
 
 fn Directory.start_page(edit self, offset: Size) {
-  hint.no_inline()
   @end_page()
   @save_page()
   @page.grow_to(block_size, 0)
@@ -282,7 +280,6 @@ fn last_below(ids: [u8], count: Size, id: u64) -> Size? {
 
 // Loads the page whose range has this id. It tries the current window first, and then the next.
 fn Directory.turn_to(edit self, id: u64) {
-  hint.no_inline()
   first_tried = @window_number
   var low = 0, high = @page_count.ceil_div(window_pages), tried = first_tried
   loop {

@@ -1,6 +1,7 @@
 // Finds the records that the roots lead to, breadth first, reading the object file only forward.
 import ./blocks { Extent, Reader, block_size }
 import ./budget { resting_buffer }
+import ./directory
 import ./job { Job }
 import ./parts { Part }
 import ./plan { Demand, Estimate, Plan }
@@ -8,7 +9,6 @@ import ./runs
 import ./sorting
 import ./splitting { max_window }
 import ./spool { Spool }
-import ./directory
 
 pub data Round { new_records: Size, estimate: Estimate, plan: Plan, blocks_read: Int }
 

@@ -1,7 +1,6 @@
 // Saves the copy as `io.save` would, but lets its parts be written in any order, and lets the disk
 // take them while the rest are still being made.
 import file_changes
-import hint
 import io
 import system
 import tasks
@@ -108,7 +107,6 @@ pub inline fn Writer.add(edit self, bytes: [u8]) {
 const yield_interval = 256 * 1024
 
 fn Writer.move_on(edit self) {
-  hint.no_inline()
   @file.write_at(@offset + @first, @buffer[@first..@size])
   @buffer.store_le64(0, @buffer.load_le64(@size))
   if (@offset + @size) / yield_interval > @offset / yield_interval { _ = tasks.yield_now() }

@@ -1,6 +1,5 @@
 // A scratch file of whole numbers, each stored in no more bytes than the largest needs.
 import file_changes
-import hint
 import io
 import ./blocks { block_size, blocks_in }
 import ./scratch { Traffic }
@@ -94,7 +93,6 @@ pub inline fn Spool.add_each<E>(
 }
 
 fn Spool.spill(edit self) {
-  hint.no_inline()
   if @filled == 0 { return }
 
   @file.write_at(@spilled, @buffer[..@filled])
@@ -190,7 +188,6 @@ pub inline fn Cursor.is_done(self) -> Bool { @at == @end and @unloaded.count == 
 
 // Replaces the batch with the next one, or returns false if there's none.
 pub fn Cursor.load(edit self, source: Spool, edit traffic: Traffic) -> Bool {
-  hint.no_inline()
   count = min(@unloaded.count, (@buffer.size - 2 * slack) / @unloaded.width)
   @at = slack
   @end = slack + count * @unloaded.width

@@ -1,6 +1,5 @@
 // The references that marking has read, a round after another. The latest round's are what the next
 // one sorts, and the copy needs all of them, merged into the order of the file.
-import arrays
 import ./blocks
 import ./plan { Plan }
 import ./object_file { id_size, no_record }
@@ -195,7 +194,7 @@ fn Trail.read_legs(self, from: Size, to: Size, edit traffic: Traffic) -> List<Le
   var bytes = List.filled((to - from) * leg_size, u8(0))
   @legs.read(from * leg_size, edit bytes, edit traffic)
   List.filled_by(to - from, leg => {
-    numbers = arrays.map([0, 8, 16, 24], at => Int(bytes.load_le64(leg * leg_size + at)))
+    numbers = bytes.chunk(leg, leg_size).load_le64s(number => Int(number))
     Leg {
       places: Stretch { start: numbers[0], count: numbers[1], width: @places.width },
       targets: Stretch { start: numbers[2], count: numbers[3], width: @targets.width },
