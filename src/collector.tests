@@ -92,3 +92,12 @@ test "a full disk fails the run, and leaves nothing behind" {
 
   panic("no amount of room was enough")
 }
+
+// With 1,021 roots of its own, the file's first record begins a block, and so may begin a part.
+test "a part may have no records" {
+  graph = any_graph(1, 20, 2)
+  io.save("in", Graph { ..graph, roots: List.filled(each(1021, 4093), u64(7)) }.encoded())
+  io.save("roots", graph.roots.map(id => "{id}\n").join(""))
+  _ = collect(job_with(), _ => {})
+  expect io.read("out") == graph.collected().encoded()
+}

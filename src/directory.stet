@@ -27,6 +27,11 @@ const visited_mark: u32 = 1
 inline fn short_entry(id_before: u64, header: RecordHeader) -> u32? {
   require id_before < header.id
 
+  // It reads back as the same header, isn't taken for a long entry, and isn't yet visited.
+  claim if result is some(entry) {
+    short_header(id_before, entry) == header and step_of(entry) > 0 and entry % 2 == 0
+  }
+
   step = header.id - id_before
   body_size = Int(header.reference_count) * id_size + header.payload_size
   if step >= 1 << 13 or body_size >= 1 << 11 or header.reference_count >= 1 << 7 { return none }

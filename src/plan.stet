@@ -43,6 +43,8 @@ pub fn Demand.append(edit self, later: Demand) {
     span.end_block() <= next.first_block()
   }
 
+  claim @requests == old @requests + later.requests, @blocks == old @blocks + later.blocks
+
   next = later.span else return
   @requests += later.requests
   @blocks += later.blocks

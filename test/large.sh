@@ -27,10 +27,12 @@ listing 1 | "$PROGRAM" pack /dev/stdin expected
 echo 10 > roots
 mkdir scratch
 
-for memory in 128K 3M 1G; do
+# At 1500K one core has no room for a table of new ids, but enough to renumber in slices.
+for run in 128K:4 1500K:1 3M:3 1G:8; do
+  memory=${run%:*}
   code=0
-  "$PROGRAM" collect objects roots copy --memory $memory --scratch scratch --rounds \
-    > report.$memory || code=$?
+  STET_CORES=${run#*:} "$PROGRAM" collect objects roots copy --memory $memory \
+    --scratch scratch --rounds > report.$memory || code=$?
   test $code = 1
   cmp expected copy
   cmp report.128K report.$memory
