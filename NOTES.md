@@ -7,13 +7,17 @@
   So the reference becomes 0, which no record can have, and only the report keeps the old number.
 - **What is an object file?** SPEC.md gives no format, so README.md defines one. It has no checksum:
   damage that leaves the structure intact, such as a flipped bit in a reference, isn't noticed.
+- **Does the allowance cover memory that has been freed?** SPEC.md limits "working buffers", and
+  those in use never exceed it. But the allocator keeps some that each core has freed, so with several
+  cores the process can be some megabytes larger. README.md has the figures.
 
 ## Rules that must always hold
 1. Every record that the roots lead to is in the copy, with its payload, and no other record is.
 2. A reference or a root leads to the same record in the copy as it did before. If that record is
    missing, it's reported, and leads to no record at all.
 3. The working buffers never add up to more than the allowance.
-4. The copy and the report are byte for byte the same at any workable allowance.
+4. The copy and the report are byte for byte the same at any workable allowance, on any number
+   of cores.
 5. Each round uses the reading plan with the lower estimated cost, and the count of blocks is true.
 6. The inputs are never changed, and a run that fails never leaves part of a copy.
 
@@ -28,6 +32,7 @@
   been printed, so a report with exit code 2 describes a copy that wasn't saved.
 - A run that's killed leaves a hidden, unfinished file beside OUT, which the next run removes.
 - When the estimates tie, the round seeks. A record that has no references isn't read in marking.
+- An object file that another replaces during the survey is refused, as one that changes is.
 - K, M and G are powers of 1,024.
 - The allowance is for `collect`. `pack` holds one whole line of its listing in memory.
 - `dump` may print some records before it finds damage, and `roots` checks only the header.

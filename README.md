@@ -43,14 +43,17 @@ they were given, and `roots OUT` prints them ready for the next run.
 
 | Option | Default | |
 |-|-|-|
-| `-m`, `--memory SIZE` | 64M | The allowance for working buffers, from 128K up. The program itself takes about 1 MB more. |
-| `--scratch DIR` | $TMPDIR, or /tmp | Choose a real disk, with room for 40 bytes a record and 48 a live reference. |
+| `-m`, `--memory SIZE` | 64M | The allowance for working buffers, from 128K up. The process is larger: see the times below. |
+| `--scratch DIR` | $TMPDIR, or /tmp | Choose a real disk, with room for about 40 bytes a record and 48 a live reference. |
 | `--seek-cost N` | 32 | How many blocks could be read in the time of one seek. Try 300 for a spinning disk. |
 | `--rounds` | | Print each round's estimates and plan. |
 
 The exit code is 0 for a clean copy, 1 for a copy that has missing references, and 2 for a failure.
 A block is 4,096 bytes. The report counts those read from the object file. Scratch blocks depend on
-the allowance, so they're counted on standard error.
+the allowance and the cores, so they're counted on standard error.
+
+It uses up to 8 cores, or 4 at the least allowance, and each reads its own part of the file. Set
+`STET_CORES=1` for a disk that's slow to seek between them, or for the smallest process.
 
 `pack LISTING OUT` and `dump OBJECTS` convert from and to the text above, in which a payload is
 percent-encoded.
@@ -69,38 +72,47 @@ The records' ids ascend, may have gaps, and are never 0.
 
 ## How it works
 
-1. **Survey.** One sweep checks the file's structure, and lists its records in a sorted directory on
-   disk, which also holds the visited marks.
-2. **Marking.** Each round spills the references that it finds into sorted runs. The next merges
-   them against the directory, and reads the references of the records that are new. Seeking is
-   estimated at `requests × seek cost + blocks wanted`, and a sweep at `seek cost + all the blocks
-   from the first wanted to the last`.
-3. **Copy.** The references are sorted by target, renumbered in one pass over the directory, sorted
-   back, and written with their records.
+1. **Survey.** One sweep checks the file's structure, divides it into a part for each core, and
+   lists each part's records in a sorted directory on disk, which also holds the visited marks.
+2. **Marking.** In each round, every part spills the references that it finds, and sorts them into a
+   run. The next merges the runs against the directories, and reads the references of the records
+   that are new. Seeking is estimated at `requests × seek cost + blocks wanted`, and a sweep at
+   `seek cost + all the blocks from the first wanted to the last`.
+3. **Copy.** If a table of the new ids fits in the allowance, the cores share one. If not, each part
+   splits its references by target until a table for each group fits, and deals the answers back
+   in order. The parts are written side by side, and synced as they go.
 
-A random graph of 50 million records in 7.6 GB, with the files in the system's cache, took:
+## Times
 
-| Allowance | Time | Peak memory of the process |
-|-|-|-|
-| 128K | 105 s | 0.9 MB |
-| 4M | 64 s | 4.6 MB |
-| 64M | 56 s | 65.1 MB |
+`bench/make_load.stet` writes a literature database of 13.5 million records in 4.6 GB, and
+`bench/time.sh` times it. With the input in the system's cache, it took:
 
-A chain of a million records, which takes a million rounds, took 4 s.
+| Allowance | Time on 4 cores | Peak memory of the process | Time on 1 core | Peak memory |
+|-|-|-|-|-|
+| 128K | 4.8 s | 4.3 MB | 11.9 s | 3.0 MB |
+| 4M | 3.4 s | 8.8 MB | 9.5 s | 4.2 MB |
+| 64M | 3.3 s | 25.7 MB | 8.5 s | 13.4 MB |
+
+On 4 cores, about 1.4 s of that is the eight sweeps that the report counts, and 1.1 s is the disk
+taking the copy. The program's code is 2.3 MB of the peak, and the allocator keeps some memory that
+each core has freed. The most that was seen at 4M, on other files, was 13 MB.
+
+A chain of a million records, which takes a million rounds, took 2 to 6 s, depending on its order.
 
 ## What's proved, and what's tested
 
 Proved, for every input:
-- The shares that the allowance is divided into add up to no more than it, and the layouts of a
-  sorter and of the directory's pages fit their shares. That each buffer is then made at the size of
-  its share is only tested, by running with the heap limited to the allowance.
+- The cores' shares of the allowance, with a table if there is one, add up to no more than it. That
+  each step keeps its buffers within its share is only tested, by running the steps one at a time
+  with the heap limited.
 - The estimates follow the formulas above, and the plan that's chosen from them never has the higher
   one. That the counts in them are right, and that a round reads just those blocks, is only tested.
-- A search of a directory page never answers with another id's record, and never misses an id in a
-  sorted page. Finding the right page, and the renumbering, are only tested.
+- A search of a directory page never answers with another id's record, and an entry that's packed
+  into 4 bytes reads back as the header that it was made from. That every id is found, and the
+  renumbering, are only tested.
 
 Only tested:
-- The copy and the list of missing records match a plain version's, on generated graphs.
+- The copy and the whole report match a plain version's, on generated graphs and 1 to 4 cores.
 - The copy and the report are the same at allowances from 128K to 1000G, even with a record that's
   larger than the allowance.
 - After a kill, a power cut or a failing disk, the output is the old file or the whole copy, and the
