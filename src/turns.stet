@@ -34,6 +34,7 @@ pub fn in_order<E: Copy>(
   piece_count: Size,
   core_count: Size,
   buffer_size: Size,
+  looks: Size = max_looks,
   prepare: concurrent fn(Size, edit [u8]) fails E,
   finish: concurrent fn(Size, [u8]) fails E,
 ) {
@@ -55,7 +56,7 @@ pub fn in_order<E: Copy>(
         prepare(piece, edit buffer)
 
         // The wait is canceled only when another core has failed.
-        if not wait_for_turn(piece, moved_on) { return }
+        if not wait_for_turn(piece, looks, moved_on) { return }
         finish(piece, buffer)
         (next, has_sleepers) = Turns.finish()
         if has_sleepers { moved_on.wake_all() }
@@ -65,8 +66,8 @@ pub fn in_order<E: Copy>(
   }
 }
 
-fn wait_for_turn(piece: Size, moved_on: tasks.Notify) -> Bool {
-  for _ in 0..max_looks {
+fn wait_for_turn(piece: Size, looks: Size, moved_on: tasks.Notify) -> Bool {
+  for _ in 0..looks {
     if Turns.is_turn_of(piece) { return true }
   }
 

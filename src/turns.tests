@@ -16,6 +16,7 @@ fn run(core_count: Size, failing: Size) {
     7,
     core_count,
     1,
+    looks: 2,
     (piece, edit buffer) => {
       if piece % 3 == 0 { _ = tasks.sleep(5ms) }
       if piece == failing { fail Unreadable { piece } }
