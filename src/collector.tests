@@ -1,5 +1,5 @@
 import random
-import system { FakeDisk }
+import system { FakeDisk, OpenFile }
 import ./helpers { job_with }
 import ./model { Graph, Node }
 
@@ -34,10 +34,14 @@ fn any_graph(seed: u32, count: Size, id_bits: Int) -> Graph {
   Graph { roots: List.filled_by(1 + rng.below(9), _ => rng.choice(ids) else 0), nodes }
 }
 
-// Returns the report.
-fn collect_graph(graph: Graph, asked: Job) -> Text {
+fn save_graph(graph: Graph) {
   io.save("in", Graph { ..graph, roots: [] }.encoded())
   io.save("roots", graph.roots.map(id => "{id}\n").join(""))
+}
+
+// Returns the report.
+fn collect_graph(graph: Graph, asked: Job) -> Text {
+  save_graph(graph)
   var printed = List<u8>()
   _ = collect(asked, piece => printed.extend(piece))
   printed.utf8_lossy()
@@ -54,6 +58,49 @@ test "any allowance and cores give the model's copy and report" (
   expect collect_graph(graph, Job { ..job_with(seek_cost, 1 + shape.2 % 4), allowance })
     == graph.report(seek_cost)
   expect io.read("out") == graph.collected().encoded()
+}
+
+type BlockList { blocks: List<Int> = [] }
+
+fn BlockList.add(edit self, block: Int) { @blocks.push(block) }
+
+fn BlockList.all(self) -> List<Int> { @blocks }
+
+locked port BlocksRead = BlockList { add, all }
+
+// Notes each block that a read of the object file touches, whichever handle and core it's on.
+type Spy { inode: Int }
+
+Spy is Disk {
+  fn read_at(self, file: OpenFile, at: Int, edit into: [u8]) -> Disk.read_at {
+    answer = Disk.read_at(file, at, edit into)
+    if answer is :ok(size) and Disk.stat_file(file) is :ok(stat) and stat.inode == @inode {
+      for block in at / 4096..(at + size).ceil_div(4096) { BlocksRead.add(block) }
+    }
+
+    answer
+  }
+
+  forward open, open_like, open_to_change, open_above, save_target, draft, draft_in_turn, draft_like
+  forward create_to_replace, publish, copy_range, read_at_yielding, write_at, sync, sync_yielding
+  forward resize, reserve, truncate_and_reopen, size, stat_file, lock, is_locked, sync_parent
+  forward unlink, keep_open, free_space, close, real_path
+}
+
+test "the report counts just the blocks that the object file is asked for" (seed: u32, shape: u8) {
+  set_time_limit(120s)
+  save_graph(any_graph(seed, 600, [0, 50][shape % 2]))
+  stat = io.stat("in") else panic("it was just saved")
+  asked = Job { ..job_with([u32(0), 1, 32][shape % 3], each(1, 3, 8)), allowance: 256 * 1024 }
+  (summary, read) = with BlocksRead = BlockList {}, Disk = Spy { inode: stat.inode } {
+    (collect(asked, _ => {}), BlocksRead.all())
+  }
+
+  expect read.size == summary.survey_blocks + summary.marking_blocks + summary.copy_blocks
+
+  // The survey reads each block once, and the copy reads none twice.
+  expect read[..summary.survey_blocks].sorted() == List.filled_by(stat.size.ceil_div(4096), i => i)
+  expect Set.of(read.last_items(summary.copy_blocks)).size == summary.copy_blocks
 }
 
 test "a long chain costs a few blocks a round, however much has been visited" {

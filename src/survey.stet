@@ -26,6 +26,7 @@ type Lister {
   part_count: Int,
   walk: Walk,
   first_id: u64 = no_record,
+  blocks_read: Int = 0,
 
   // The last bytes of the piece before, in which a header may have begun.
   tail: [u8; record_header_size] = [0; record_header_size],
@@ -64,6 +65,7 @@ fn seam_at(offset: Size) -> Size? {
 
 // Takes the next piece of the file, which begins at `start`.
 fn Lister.scan(edit self, start: Size, piece: [u8]) fails Damaged | io.Error {
+  @blocks_read += blocks.blocks_in(piece.size)
   end = start + piece.size
   var walk = @walk
   if walk.offset < start and walk.has_header_before(end) {
@@ -177,7 +179,7 @@ pub fn survey(job: Job, file: io.File, root_count: Size) -> Survey {
     record_count: header.record_count,
     first_id: lister.first_id,
     last_id: lister.directory.last_id,
-    blocks_read: blocks.blocks_in(file_size),
+    blocks_read: lister.blocks_read,
     parts: lister.into_parts(job, file, root_count),
   }
 }
