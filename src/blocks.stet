@@ -1,6 +1,7 @@
 // Reads a file forward in whole blocks, through one fixed buffer, and counts them.
 import io
 import system
+import ./gauge { Gauge }
 
 pub const block_size = 4096
 
@@ -10,6 +11,7 @@ pub fn blocks_in(size: Size) -> Size { size.ceil_div(block_size) }
 // Fills `into` with bytes that the file is known to have had. Unlike the file's own `read_at`, this
 // never waits for other tasks, so a locked value can call it.
 pub fn read_fully(file: io.File, offset: Size, edit into: [u8]) {
+  Gauge.look()
   match Disk.read_at(file.handle, offset, edit into) {
     :ok(size) => if size < into.size { fail file.error(:changed) }
     :failed(reason) => fail file.error(reason)

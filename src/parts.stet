@@ -6,6 +6,7 @@ import io
 import ./blocks { Extent }
 import ./budget { resting_buffer }
 import ./directory { Directory }
+import ./gauge { Gauge }
 import ./scratch { Traffic }
 import ./spool { Spool }
 import ./trail { Trail }
@@ -114,12 +115,14 @@ pub fn map<R: Copy + Owned>(
   for part in take replace(edit parts, []) { slots.parts.push(part) }
   with Shelf = take slots {
     results = cores.map(indexes, index => {
+      Gauge.core_begins()
       var part = Shelf.take_out(index) else panic("each part goes to one core")
       result = f(index, edit part)
       Shelf.put_back(index, part)
       result
     })
 
+    Gauge.cores_end()
     for index in indexes {
       parts.push(Shelf.take_out(index) else panic("each part came back"))
     }

@@ -7,7 +7,7 @@ import tasks
 import ./object_file { no_record }
 import ./radix
 import ./scratch { Traffic }
-import ./splitting { Goal, Group, Split, reading_memory }
+import ./splitting { Goal, Group, reading_memory }
 import ./spool { Cursor, Spool, Stretch, Width }
 
 // A table for this many ids stays in a core's cache.
@@ -165,7 +165,7 @@ fn Renumberer.renumber(edit self, edit source: Spool, loose: Group, free: Size, 
       @renumber(edit source, split.subgroup(place), split.end(), left)
     }
 
-    @gather(edit source, group.keys, split, left)
+    split.gather(edit source, left, edit @traffic)
   }
 }
 
@@ -202,19 +202,6 @@ fn Renumberer.renumber_by_sorting(edit self, edit source: Spool, group: Group, r
       pairs.load_le64(at - 16)
     })
 
-    cursor.store_changed(edit source)
-  }
-}
-
-// Gives each id the next answer of the subgroup that it went to.
-simd fn Renumberer.gather(edit self, edit source: Spool, ids: Stretch, split: Split, memory: Size) {
-  // The allocator rounds up small buffers the most.
-  window = split.window_memory(memory) / 8 * 7
-  var answers = List.filled_by(split.count(), place => Cursor(split.subgroup(place).keys, window))
-  digit = split.digit
-  var cursor = Cursor(ids, reading_memory(memory))
-  while cursor.load(source, edit @traffic) {
-    cursor.change_loaded(key => answers[digit.of(key)].next(source, edit @traffic))
     cursor.store_changed(edit source)
   }
 }

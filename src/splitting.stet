@@ -1,7 +1,7 @@
 // Splits keys that are too many and too spread out for memory into groups by their top bits. Each
 // group keeps the order in which its keys came. Repeated, this is a radix sort from the top down.
 import ./scratch { Traffic }
-import ./spool { Batch, Cursor, Spool, Stretch, Width, slack, width_for }
+import ./spool { Batch, Cursor, Spool, Stretch, Width, mask_for, slack, width_for }
 
 // Some keys in a spool, each stored as its distance from `base`. None of those distances is below
 // `least` or above `most`.
@@ -28,7 +28,7 @@ fn fan_bits(memory: Size) -> Int {
 pub fn reading_memory(memory: Size) -> Size { min(memory / 5, max_window) }
 
 // The memory for each subgroup's window, and for the state that goes with it.
-pub fn Split.window_memory(self, memory: Size) -> Size {
+fn Split.window_memory(self, memory: Size) -> Size {
   min((memory - reading_memory(memory)) / @count(), max(ample_windows / @count(), ample_window))
 }
 
@@ -63,14 +63,14 @@ pub fn Group.tightened(
 }
 
 // The bits of a key that choose its subgroup.
-pub data Digit { least: u64, shift: Int where 1 <= it < 64 }
+data Digit { least: u64, shift: Int where 1 <= it < 64 }
 
-pub inline fn Digit.of(self, key: u64) -> Int { Int((key - @least) >> @shift) }
+inline fn Digit.of(self, key: u64) -> Int { Int((key - @least) >> @shift) }
 
 // The subgroups lie side by side in the same spool as their parent.
 pub type Split {
   parent: Group,
-  pub readonly digit: Digit,
+  digit: Digit,
   width: Width,
 
   // Where each subgroup starts, and then where the last one ends.
@@ -146,7 +146,7 @@ simd fn count_batch(batch: Batch, digit: Digit, edit counts: [Int]) {
 // `limit`.
 data Outlet { at: u32, limit: u32 }
 
-// The memory for an outlet, and for where its subgroup has been written up to.
+// The memory for an outlet or an inlet, and for how far its subgroup has been written or read.
 const outlet_size = 16
 
 fn Split.scatter(self, edit source: Spool, memory: Size, edit traffic: Traffic) {
@@ -202,4 +202,53 @@ fn Outlet.flush(edit self, buffer: [u8], start: Size, edit written: Int, edit ta
   if @at > start { target.write(written, buffer[start..@at]) }
   written += @at - start
   @at = u32(start)
+}
+
+// A subgroup's window of the buffer. Its unread answers are from `at` up to `end`.
+data Inlet { at: u32 = 0, end: u32 = 0 }
+
+// Once each subgroup's keys have been replaced by answers, gives each of the parent's keys the next
+// answer of the subgroup that it went to. The windows share one buffer, since the allocator would
+// round up small ones by as much as a third.
+pub simd fn Split.gather(self, edit source: Spool, memory: Size, edit traffic: Traffic) {
+  window = @window_memory(memory) - outlet_size
+  var buffer = List.filled(window * @count(), u8(0)), unread = copy @starts
+  var inlets = List.filled(@count(), Inlet {})
+  (digit, width, mask) = (@digit, u32(@width), mask_for(@width))
+  var cursor = Cursor(@parent.keys, reading_memory(memory))
+  while cursor.load(source, edit traffic) {
+    cursor.change_loaded(key => {
+      place = digit.of(key)
+      edit inlet = inlets[place]
+      if inlet.at == inlet.end {
+        inlet = @refill(place, window, edit unread[place], edit buffer, source, edit traffic)
+      }
+
+      inlet.at += width
+      buffer.load_le64(inlet.at - width) & mask
+    })
+
+    cursor.store_changed(edit source)
+  }
+}
+
+// Reads the next answers of a subgroup into its window.
+fn Split.refill(
+  self,
+  place: Size,
+  window: Size,
+  edit unread: Int,
+  edit buffer: [u8],
+  source: Spool,
+  edit traffic: Traffic,
+) -> Inlet {
+  size = min(@starts[place + 1] - unread, (window - slack) / @width * @width)
+  if size == 0 {
+    panic("a subgroup has an answer for each key that went to it")
+  }
+
+  at = place * window
+  source.read(unread, edit buffer[at..at + size], edit traffic)
+  unread += size
+  Inlet { at: u32(at), end: u32(at + size) }
 }

@@ -2,6 +2,7 @@
 import file_changes
 import io
 import ./blocks { block_size, blocks_in }
+import ./gauge { Gauge }
 import ./scratch { Traffic }
 
 // The number of bytes that each number takes.
@@ -9,7 +10,7 @@ pub type Width = Int where 1 <= it <= 8
 
 pub fn width_for(largest: u64) -> Width { max(1, largest.bit_width().ceil_div(8)) }
 
-fn mask_for(width: Width) -> u64 { u64.max_value() >> (64 - 8 * width) }
+pub fn mask_for(width: Width) -> u64 { u64.max_value() >> (64 - 8 * width) }
 
 // A number is loaded and stored as a whole word, so a buffer has this much room beyond its last.
 pub const slack = 8
@@ -130,6 +131,7 @@ pub fn Spool.write(edit self, start: Size, bytes: [u8]) {
 }
 
 pub fn Spool.read(self, start: Size, edit into: [u8], edit traffic: Traffic) {
+  Gauge.look()
   on_disk = if @filled == 0 { into.size } else { (@spilled - start).clamp(0, into.size) }
   if on_disk > 0 {
     blocks.read_fully(@file, start, edit into[..on_disk])
@@ -167,6 +169,9 @@ const cursor_overhead = 72 + 2 * slack
 
 pub const min_cursor = cursor_overhead + 8
 
+// The allocator sets a page aside for each size of block below this, so few sizes are used.
+const max_small_block = 1024
+
 // Rounds a buffer's size up to a power of two. The allocator keeps freed memory for each size that
 // it has seen, so buffers of all sizes would take far more than is in use at any time.
 pub fn common_size(size: Size) -> Int { 1 << max(size - 1, 63).bit_width() }
@@ -174,7 +179,9 @@ pub fn common_size(size: Size) -> Int { 1 << max(size - 1, 63).bit_width() }
 pub fn Cursor.new(numbers: Stretch, memory: Size) -> Cursor {
   require memory >= min_cursor
 
-  size = min(common_size(numbers.size() + 2 * slack), memory - cursor_overhead + 2 * slack)
+  room = memory - cursor_overhead + 2 * slack
+  most = if 32 < room < max_small_block { 1 << (room.bit_width() - 1) } else { room }
+  size = min(common_size(numbers.size() + 2 * slack), most)
   Cursor { buffer: List.filled(size, u8(0)), mask: mask_for(numbers.width), unloaded: numbers }
 }
 

@@ -1,6 +1,7 @@
 // Lets several cores each prepare a piece of work, and then finish the pieces in order.
 import cores
 import tasks
+import ./gauge { Gauge }
 
 // Pieces are numbered from 0.
 type Counts { given: Size = 0, finished: Size = 0, has_sleepers: Bool = false }
@@ -51,7 +52,9 @@ pub fn in_order<E: Copy>(
   moved_on = tasks.Notify.new()
   with Turns = Counts {} {
     _ = cores.map(List.filled(core_count, 0), _ => {
+      Gauge.core_begins()
       var buffer = List.filled(buffer_size, u8(0)), piece = Turns.next_piece()
+      Gauge.look()
       while piece < piece_count {
         prepare(piece, edit buffer)
 
@@ -64,6 +67,8 @@ pub fn in_order<E: Copy>(
       }
     })
   }
+
+  Gauge.cores_end()
 }
 
 fn wait_for_turn(piece: Size, looks: Size, moved_on: tasks.Notify) -> Bool {
