@@ -1,7 +1,7 @@
 import random
 import system { FakeDisk, OpenFile }
 import ./helpers { job_with }
-import ./model { Graph, Node }
+import /test/model { Graph, Node }
 
 with Fs, Disk, FileInfo, FileControl = FakeDisk.new()
 
@@ -54,8 +54,8 @@ test "any allowance and cores give the model's copy and report" (
   set_time_limit(120s)
   graph = any_graph(seed, 600, [0, 2, 9, 50][shape.0 % 4])
   seek_cost = [u32(0), 1, 32][shape.1 % 3]
-  allowance: budget.Allowance = if shape.3 % 2 == 0 { budget.min_allowance } else { 4 << 20 }
-  expect collect_graph(graph, Job { ..job_with(seek_cost, 1 + shape.2 % 4), allowance })
+  allowance: budget.Allowance = [budget.min_allowance, 4 << 20, 250_000][shape.3 % 3]
+  expect collect_graph(graph, Job { ..job_with(seek_cost, 1 + shape.2 % 8), allowance })
     == graph.report(seek_cost)
   expect io.read("out") == graph.collected().encoded()
 }

@@ -4,6 +4,7 @@ import io
 import ./blocks { Extent, Reader, block_size }
 import ./budget
 import ./directory { Directory }
+import ./gauge { Gauge }
 import ./job { Job }
 import ./object_file { Header, no_record }
 import ./output { Writer }
@@ -74,6 +75,7 @@ pub fn write_copy(
   counts = output.streaming(draft, layout.offset_of(censuses.size), () => {
     parts.with_runs(edit all, (edit lent, survivors) => match method {
       :table(least, spread) => {
+        Gauge.took(:share_a_table)
         beside = budget.work_memory(job.allowance, lent.size, ranking.table_size(spread))
         table = whole_table(survivors, least, spread, beside / 2, edit lent[0].reading)
         parts.map(edit lent, true, (index, edit part) => {
@@ -140,8 +142,10 @@ fn copy_by_trail(
 ) -> Int {
   targets = part.trail.merged(memory, edit part.reading)
   (slice_size, renumbering) = if memory < min_slicing_memory or targets.count <= layout.grain {
+    Gauge.took(:renumber_whole_trail)
     (targets.count, 0)
   } else {
+    Gauge.took(:renumber_trail_in_slices)
     (max(targets.count.ceil_div(slice_count), layout.grain), memory * 2 / 5)
   }
 

@@ -3,7 +3,7 @@ import ./helpers { file_with, job_with }
 import ./marking
 import ./survey
 import ./budget
-import ./model { Graph, Node, Sketch, SmallId }
+import /test/model { Graph, Node, Sketch, SmallId }
 
 with Fs, Disk, FileInfo, FileControl = FakeDisk.new()
 

@@ -1,6 +1,7 @@
 import io
 import random
 import ./budget
+import ./gauge { Way }
 import ./job { Job }
 import ./scratch
 import ./spool { Spool, Stretch }
@@ -38,4 +39,24 @@ pub fn clustered_keys(seed: u32, count: Size, centers: [u64], bits: Int) -> List
   List.filled_by(count, _ => {
     (rng.choice(centers) else 0) ^ if bits == 0 { 0 } else { rng.next() >> (64 - bits) }
   })
+}
+
+// `way_at` checks a step with this much memory, and returns the way that it took first. This tries
+// the two sizes, a byte apart, at which that stops being the way for `least`, and returns both
+// ways.
+pub fn ways_at_edge<E>(least: Size, most: Size, way_at: fn(Size) -> Way fails E) -> (Way, Way) {
+  var low = least, high = most, above = way_at(most)
+  below = way_at(least)
+  while high - low > 1 {
+    middle = (low + high) / 2
+    way = way_at(middle)
+    if way == below { low = middle } else { (high, above) = (middle, way) }
+  }
+
+  (below, above)
+}
+
+// They include 0 and `largest`, so that the first and last bits of a bitmap or a table are used.
+pub fn keys_up_to(largest: u64, count: Size) -> List<u64> {
+  List.filled_by(count, i => u64(i * 7919 % count) * (largest / u64(count))) + [largest]
 }

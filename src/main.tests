@@ -4,7 +4,7 @@ import server/scenarios {
   check_all_or_nothing, check_concurrent, start_command, CommandResult, read_file, read_file_bytes,
   run_command, write_file,
 }
-import ./model { Graph, Node, Sketch, SmallId }
+import /test/model { Graph, Node, Sketch, SmallId }
 
 fn with_tool(scene: fn()) { scenarios.run(main, autostart: false, scene) }
 

@@ -1,6 +1,6 @@
 import system { FakeDisk }
 import ./helpers { file_with, job_with, numbers_in }
-import ./model { Graph, Node, Sketch, SmallId }
+import /test/model { Graph, Node, Sketch, SmallId }
 import ./survey
 import ./trail
 

@@ -4,6 +4,7 @@
 // table that does. A group keeps its order, so its answers can be dealt back to where they came
 // from, and no id has to carry its position.
 import tasks
+import ./gauge { Gauge }
 import ./object_file { no_record }
 import ./radix
 import ./scratch { Traffic }
@@ -155,10 +156,13 @@ fn Renumberer.renumber(edit self, edit source: Spool, loose: Group, free: Size, 
 
   group = loose.tightened(source, goal, memory, edit @traffic)
   if group.spread().bit_width() <= goal.spread_bits {
+    Gauge.took(:renumber_by_table)
     @renumber_by_table(edit source, group, memory - room)
   } else if group.keys.count <= goal.count {
+    Gauge.took(:renumber_by_sorting)
     @renumber_by_sorting(edit source, group, memory - room)
   } else {
+    Gauge.took(:renumber_by_splitting)
     split = group.split(edit source, free, @new_id_width, goal, memory, edit @traffic)
     left = memory - split.memory()
     for place in 0..split.count() {

@@ -1,5 +1,6 @@
 import system { FakeDisk }
-import ./helpers { clustered_keys, numbers_in }
+import ./gauge { Way }
+import ./helpers { clustered_keys, keys_up_to, numbers_in, ways_at_edge }
 
 with Fs, Disk, FileInfo, FileControl = FakeDisk.new()
 
@@ -49,4 +50,25 @@ test "ids that need a split for every few bits" {
 test "a new id may take more bytes than an id's distance into its group" {
   kept = List.filled_by(70_000, i => u64(i + 1))
   check(List.filled_by(500, i => u64(70_100 - 139 * i)), kept, min_memory)
+}
+
+// Returns the ways that are taken on each side of an edge. The first few ids are missing.
+fn check_edge(ids: [u64], most: Size) -> (Way, Way) {
+  ways_at_edge(min_memory, most, memory => {
+    earlier = Gauge.took.calls.size
+    check(ids, ids[9..], memory)
+    Gauge.took.calls[earlier].args.way
+  })
+}
+
+test "a byte more of memory may change the way, but not the new ids" {
+  set_time_limit(120s)
+  expect check_edge(keys_up_to((1 << 15) - 1, 300), 20_000)
+    == (:renumber_by_splitting, :renumber_by_table)
+  expect check_edge(keys_up_to((1 << 20) - 1, 255), 20_000)
+    == (:renumber_by_splitting, :renumber_by_sorting)
+  expect check_edge(keys_up_to((1 << 15) - 1, 100), 20_000)
+    == (:renumber_by_sorting, :renumber_by_table)
+  expect check_edge(keys_up_to(u64.max_value(), 255), 20_000)
+    == (:tighten_bounds, :renumber_by_sorting)
 }

@@ -1,4 +1,5 @@
 // Sorts the references that a round has found into a run, in fixed memory, and drops the repeats.
+import ./gauge { Gauge }
 import ./radix
 import ./scratch { Traffic }
 import ./splitting { Goal, Group, reading_memory }
@@ -60,10 +61,13 @@ fn sort_group(
   is_crowded =
     words <= u64(min(room / 8, group.keys.count)) and group.spread() < 1 << max_bitmap_bits
   if is_few and not (is_close and words / 8 < u64(group.keys.count)) {
+    Gauge.took(:sort_by_list)
     sort_as_list(source, group, edit run, memory - room, edit traffic)
   } else if is_close or is_crowded {
+    Gauge.took(if is_close { :sort_by_bitmap } else { :sort_by_crowded_bitmap })
     sort_as_bitmap(source, group, edit run, memory - room, edit traffic)
   } else {
+    Gauge.took(:sort_by_splitting)
     split = group.split(edit source, free, 1, goal, memory, edit traffic)
     left = memory - split.memory()
     for place in 0..split.count() {

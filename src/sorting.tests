@@ -1,5 +1,6 @@
 import system { FakeDisk }
-import ./helpers { clustered_keys, numbers_in }
+import ./gauge { Way }
+import ./helpers { clustered_keys, keys_up_to, numbers_in, ways_at_edge }
 
 with Fs, Disk, FileInfo, FileControl = FakeDisk.new()
 
@@ -31,4 +32,25 @@ test "many keys, however they're spread" (seed: u32, centers: List<u64>, bits: u
 test "keys that need a split for every few bits" {
   keys = List.filled(400, u64(0)) + List.filled_by(64, i => u64.max_value() >> i)
   expect sorted_run(keys, splitting.min_memory).0 == distinct(keys)
+}
+
+// Returns the ways that are taken on each side of an edge.
+fn check_edge(keys: [u64], most: Size) -> (Way, Way) {
+  expected = distinct(keys)
+  ways_at_edge(splitting.min_memory, most, memory => {
+    earlier = Gauge.took.calls.size
+    expect sorted_run(keys, memory).0 == expected
+    Gauge.took.calls[earlier].args.way
+  })
+}
+
+test "a byte more of memory may change the way, but not the run" {
+  set_time_limit(120s)
+  expect check_edge(keys_up_to((1 << 20) - 1, 511), 20_000) == (:sort_by_splitting, :sort_by_list)
+  expect check_edge(keys_up_to((1 << 16) - 1, 600), 20_000) == (:sort_by_splitting, :sort_by_bitmap)
+  expect check_edge(keys_up_to(50_047, 900), 10_000)
+    == (:sort_by_splitting, :sort_by_crowded_bitmap)
+  expect check_edge(keys_up_to(33_023, 900), 20_000) == (:sort_by_crowded_bitmap, :sort_by_bitmap)
+  expect check_edge(keys_up_to((1 << 16) - 1, 200), 20_000) == (:sort_by_list, :sort_by_bitmap)
+  expect check_edge(keys_up_to(u64.max_value(), 511), 20_000) == (:tighten_bounds, :sort_by_list)
 }

@@ -1,5 +1,6 @@
 // Splits keys that are too many and too spread out for memory into groups by their top bits. Each
 // group keeps the order in which its keys came. Repeated, this is a radix sort from the top down.
+import ./gauge { Gauge }
 import ./scratch { Traffic }
 import ./spool { Batch, Cursor, Spool, Stretch, Width, mask_for, slack, width_for }
 
@@ -53,6 +54,7 @@ pub fn Group.tightened(
     return self
   }
 
+  Gauge.took(:tighten_bounds)
   var least = u64.max_value(), most: u64 = 0
   source.each(@keys, min(memory, max_window), edit traffic, key => {
     least = min(least, key)

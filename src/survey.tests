@@ -1,6 +1,6 @@
 import system { FakeDisk }
 import ./helpers { file_with, job_with }
-import ./model { Graph, Node }
+import /test/model { Graph, Node }
 
 with Fs, Disk, FileInfo, FileControl = FakeDisk.new()
 

@@ -1,6 +1,7 @@
 // The references that marking has read, a round after another. The latest round's are what the next
 // one sorts, and the copy needs all of them, merged into the order of the file.
 import ./blocks
+import ./gauge { Gauge }
 import ./plan { Plan }
 import ./object_file { id_size, no_record }
 import ./scratch { Traffic }
@@ -217,6 +218,8 @@ pub fn Trail.merged(edit self, memory: Size, edit traffic: Traffic) -> Stretch {
   fan_in = min(memory / (2 * leg_memory), max_fan_in)
   var first = 0
   while @leg_count() - first > fan_in {
+    Gauge.took(:merge_trail_in_passes)
+
     // The last rounds tend to be the smallest, so those are merged, and no more than have to be.
     end = @leg_count()
     var unmerged = end, excess = end - first - fan_in

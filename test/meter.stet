@@ -6,7 +6,7 @@
 import runtime
 import tasks
 import /src/collector
-import /src/gauge { Gauge }
+import /src/gauge { Gauge, Way }
 import /src/job { Job }
 
 const limit = 1 << 30
@@ -37,6 +37,8 @@ fn Meter.measure(edit self) -> Int {
 }
 
 Meter is Gauge {
+  fn took(self, _way: Way) {}
+
   fn core_begins(edit self) {
     @core_start = @measure()
     @others = if @others is some(others) { others + @core_most } else { @core_start }
