@@ -62,6 +62,9 @@ fn first_place(page: [u8]) -> Place {
 
 // Returns the record that an entry lists, and the place of the next entry.
 inline fn read_entry(page: [u8], place: Place) -> (Record, Place) {
+  claim entry_at(place).lists(page, result.0), entry_at(result.1) == entry_at(place).next(page)
+  claim place.at < page.size
+
   entry = page.load_le32(place.at)
   (header, size) = if step_of(entry) > 0 {
     (short_header(place.id_before, entry), entry_size)
@@ -74,17 +77,127 @@ inline fn read_entry(page: [u8], place: Place) -> (Record, Place) {
   (record, Place { at: place.at + size, id_before: header.id, offset: record.end() })
 }
 
+// How the claims read a page: one entry at a time, with no shortcuts and none of the code above.
+spec data Entry { at: Int, id_before: Int, offset: Int }
+
+spec fn entry_at(place: Place) -> Entry {
+  Entry { at: place.at, id_before: place.id_before, offset: place.offset }
+}
+
+spec fn number_at(page: [u8], at: Int) -> Int {
+  claim 0 <= result < 1 << 32
+
+  if 0 <= at <= page.size - 4 { page.load_le32(at) } else { 0 }
+}
+
+spec fn Entry.step(self, page: [u8]) -> Int { number_at(page, @at) / (1 << 19) }
+
+spec fn Entry.id(self, page: [u8]) -> Int {
+  if @step(page) > 0 { return @id_before + @step(page) }
+  number_at(page, @at + 4) + (1 << 32) * number_at(page, @at + 8)
+}
+
+spec fn Entry.reference_count(self, page: [u8]) -> Int {
+  if @step(page) > 0 { number_at(page, @at) / 2 % (1 << 7) } else { number_at(page, @at + 12) }
+}
+
+spec fn Entry.body_size(self, page: [u8]) -> Int {
+  if @step(page) > 0 { return number_at(page, @at) / (1 << 8) % (1 << 11) }
+  8 * number_at(page, @at + 12) + number_at(page, @at + 16)
+}
+
+spec fn Entry.is_visited(self, page: [u8]) -> Bool { number_at(page, @at) % 2 == 1 }
+
+spec fn Entry.next(self, page: [u8]) -> Entry {
+  Entry {
+    at: @at + if @step(page) > 0 { 4 } else { 20 },
+    id_before: @id(page),
+    offset: @offset + 16 + @body_size(page),
+  }
+}
+
+spec fn Entry.lists(self, page: [u8], record: Record) -> Bool {
+  header = record.header
+  header.id == @id(page)
+    and record.offset == @offset
+    and header.reference_count == @reference_count(page)
+    and 8 * header.reference_count + header.payload_size == @body_size(page)
+}
+
+// Whether `later` is this entry or one after it, and the ids ascend as far as its own.
+spec fn Entry.leads_to(self, page: [u8], later: Entry) -> Bool {
+  decreases max(later.at - @at, 0)
+  claim if result {
+    @id_before < later.id(page) and (self == later or @id(page) < later.id(page))
+  }
+
+  @id_before < @id(page) and (self == later or @at < later.at and @next(page).leads_to(page, later))
+}
+
+// Whether the page holds this id, in `wanted`, which is this entry or a later one.
+spec fn Entry.reaches_id(self, page: [u8], wanted: Entry, id: Int) -> Bool {
+  @leads_to(page, wanted) and wanted.at < page.size and wanted.id(page) == id
+}
+
+// The first entry from this one on whose id is at least `id`.
+spec fn Entry.search(self, page: [u8], id: Int) -> Entry {
+  decreases max(page.size - @at, 0)
+
+  if @at >= page.size or @id(page) >= id { self } else { @next(page).search(page, id) }
+}
+
+proof fn search_finds(page: [u8], start: Entry, wanted: Entry) {
+  require start.leads_to(page, wanted), wanted.at < page.size
+  decreases max(wanted.at - start.at, 0)
+  claim start.search(page, wanted.id(page)) == wanted
+
+  if start != wanted { search_finds(page, start.next(page), wanted) }
+}
+
+// Returns where the next entry goes.
+inline fn write_entry(edit page: [u8], at: Size, id_before: u64, record: Record) -> Size {
+  spec entry = Entry { at, id_before, offset: record.offset }
+
+  // It reads back as the record, which isn't yet visited, and the earlier entries are left alone.
+  claim entry.lists(page, record) and not entry.is_visited(page) and result == entry.next(page).at
+  claim every i in 0..at { page[i] == (old page)[i] }
+
+  if short_entry(id_before, record.header) is some(short) {
+    page.store_le32(at, short)
+    return at + entry_size
+  }
+
+  page.store_le32(at, 0)
+  page[at + entry_size..at + long_entry_size].copy_from(record.header.encode())
+  at + long_entry_size
+}
+
 // Entries are passed over this many at a time, if the id that's wanted is far enough ahead.
 const stride = 16
 const far_ahead = 8 * stride
 
 simd fn pass_strides(page: [u8], place: Place, id: u64) -> Place {
+  claim entry_at(result).search(page, id) == entry_at(place).search(page, id)
+
   var here = place
   while here.at + stride * entry_size <= page.size {
+    invariant entry_at(here).search(page, id) == entry_at(place).search(page, id)
+
     entries = page[here.at..here.at + stride * entry_size]
     var steps: u32 = 0, bodies: u32 = 0, least_step = u32.max_value()
     for k in 0..stride {
+      spec reached = Entry {
+        at: here.at + k * entry_size,
+        id_before: here.id_before + steps,
+        offset: here.offset + k * record_header_size + bodies,
+      }
+
+      invariant if least_step > 0 and here.id_before + steps < id {
+        reached.search(page, id) == entry_at(here).search(page, id)
+      }
+
       entry = entries.load_le32(k * entry_size)
+      prove entry == number_at(page, reached.at)
       steps += step_of(entry)
       bodies += body_size_of(entry)
       least_step = min(least_step, step_of(entry))
@@ -104,8 +217,15 @@ simd fn pass_strides(page: [u8], place: Place, id: u64) -> Place {
 
 // Passes over the short entries whose ids are below `id`, up to the next long one.
 inline fn pass_short_entries(page: [u8], place: Place, id: u64) -> Place {
+  claim entry_at(result).search(page, id) == entry_at(place).search(page, id)
+
   var at = place.at, distance = id - place.id_before, bodies = 0
   loop {
+    spec offset = place.offset + 4 * (at - place.at) + bodies
+
+    invariant Entry { at, id_before: id - distance, offset }.search(page, id)
+      == entry_at(place).search(page, id)
+
     entry = page.load_le32(at)
     step = u64(step_of(entry))
     if step == 0 or step >= distance { break }
@@ -122,10 +242,26 @@ inline fn pass_short_entries(page: [u8], place: Place, id: u64) -> Place {
 // record if it has exactly that id.
 inline fn find_entry(page: [u8], edit place: Place, id: u64) -> Record? {
   // A missing id is never taken for its neighbor.
-  claim if result is some(record) { record.header.id == id }
+  claim if result is some(record) {
+    record.header.id == id and entry_at(place).lists(page, record)
+  }
+
+  // An id that the page holds, at this place or after it, is never missed.
+  claim every wanted: Entry {
+    if entry_at(old place).reaches_id(page, wanted, id) {
+      result is not none and entry_at(place) == wanted
+    }
+  } by {
+    search_finds(page, entry_at(old place), wanted)
+  }
+
+  // The shortcuts stop just where a plain search does.
+  claim entry_at(place) == entry_at(old place).search(page, id)
 
   var here = place
   loop {
+    invariant entry_at(here).search(page, id) == entry_at(old place).search(page, id)
+
     if id - here.id_before > far_ahead and step_of(page.load_le32(here.at)) > 0 {
       here = pass_strides(page, here, id)
     }
@@ -139,6 +275,34 @@ inline fn find_entry(page: [u8], edit place: Place, id: u64) -> Record? {
 
     here = next
   }
+}
+
+// Marks the entry for this id, and returns its record unless there's none or it was marked before.
+inline fn visit_entry(edit page: [u8], edit place: Place, id: u64) -> Record? {
+  // A record that the page holds is returned on its first visit, and never again.
+  claim every wanted: Entry {
+    if entry_at(old place).reaches_id(old page, wanted, id) {
+      entry_at(place) == wanted
+        and wanted.is_visited(page)
+        and (result is none) == wanted.is_visited(old page)
+    }
+  }
+
+  claim if result is some(record) {
+    record.header.id == id and entry_at(place).lists(old page, record)
+  }
+
+  // Nothing changes but that one mark.
+  claim every i in 0..page.size {
+    page[i] == (old page)[i] + Int(result is not none and i == place.at)
+  }
+
+  record = try find_entry(page, edit place, id)
+  entry = page.load_le32(place.at)
+  if entry & visited_mark != 0 { return none }
+
+  page.store_le32(place.at, entry | visited_mark)
+  record
 }
 
 // The index is read in windows of this many pages.
@@ -186,16 +350,7 @@ pub fn Directory.traffic(self) -> Traffic { @reading.plus(@pages.traffic()).plus
 // Each record has to begin where the one before ended, and have a higher id.
 pub inline fn Directory.add(edit self, record: Record) {
   if @place.at + long_entry_size > @page.size { @start_page(record.offset) }
-  at = @place.at
-  if short_entry(@last_id, record.header) is some(entry) {
-    @page.store_le32(at, entry)
-    @place.at += entry_size
-  } else {
-    @page.store_le32(at, 0)
-    @page[at + entry_size..at + long_entry_size].copy_from(record.header.encode())
-    @place.at += long_entry_size
-  }
-
+  @place.at = write_entry(edit @page, @place.at, @last_id, record)
   @last_id = record.header.id
 }
 
@@ -308,11 +463,7 @@ pub inline fn Directory.visit(edit self, id: u64) -> Record? {
     @turn_to(id)
   }
 
-  record = try find_entry(@page, edit @place, id)
-  entry = @page.load_le32(@place.at)
-  if entry & visited_mark != 0 { return none }
-
-  @page.store_le32(@place.at, entry | visited_mark)
+  record = try visit_entry(edit @page, edit @place, id)
   @is_dirty = true
   @visited_count += 1
   record
