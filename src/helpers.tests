@@ -27,7 +27,7 @@ pub fn job_with(seek_cost: u32 = 32, cores: Int = 4) -> Job {
   }
 }
 
-pub fn numbers_in(source: Spool, stretch: Stretch) -> List<u64> {
+pub fn read_numbers(source: Spool, stretch: Stretch) -> List<u64> {
   var numbers = List<u64>(), traffic = scratch.Traffic {}
   source.each(stretch, 300, edit traffic, number => numbers.push(number))
   numbers
@@ -59,4 +59,10 @@ pub fn ways_at_edge<E>(least: Size, most: Size, way_at: fn(Size) -> Way fails E)
 // They include 0 and `largest`, so that the first and last bits of a bitmap or a table are used.
 pub fn keys_up_to(largest: u64, count: Size) -> List<u64> {
   List.filled_by(count, i => u64(i * 7919 % count) * (largest / u64(count))) + [largest]
+}
+
+// The scratch blocks that were read from a spool and written to it.
+pub fn blocks_moved(source: Spool, reading: scratch.Traffic) -> (Int, Int) {
+  total = reading.plus(source.traffic())
+  (total.blocks_read, total.blocks_written)
 }

@@ -1,5 +1,5 @@
 import system { FakeDisk }
-import ./helpers { file_with, job_with, numbers_in }
+import ./helpers { file_with, job_with, read_numbers }
 import /test/model { Graph, Node, Sketch, SmallId }
 import ./survey
 import ./trail
@@ -19,7 +19,7 @@ fn mark(graph: Graph, seek_cost: u32) -> Marked {
 
   for edit part in all {
     links = part.trail.merged(trail.min_memory, edit part.reading)
-    marked.targets.extend(numbers_in(part.trail.targets, links))
+    marked.targets.extend(read_numbers(part.trail.targets, links))
     part.directory.each_visited(record => marked.ids.push(record.header.id))
   }
 

@@ -114,6 +114,9 @@ pub inline fn Table.new_id_of(self, id: u64) -> u64 {
 }
 
 simd fn Table.look_up_batch(self, edit cursor: Cursor, least: u64) {
+  proved require cursor.is_fresh()
+  claim cursor.holds_changed()
+
   cursor.change_loaded(key => @new_id_at(key - least))
 }
 

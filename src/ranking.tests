@@ -1,6 +1,6 @@
 import system { FakeDisk }
 import ./gauge { Way }
-import ./helpers { clustered_keys, keys_up_to, numbers_in, ways_at_edge }
+import ./helpers { clustered_keys, keys_up_to, read_numbers, ways_at_edge }
 
 with Fs, Disk, FileInfo, FileControl = FakeDisk.new()
 
@@ -21,7 +21,7 @@ fn check(ids: [u64], kept: [u64], memory: Size) {
 
   var new_ids = Map<u64, u64>()
   for i, id in survivors { new_ids[id] = u64(i + 1) }
-  expect numbers_in(source, source.since(0)) == [7] + ids.map(id => new_ids.get(id) else 0)
+  expect read_numbers(source, source.since(0)) == [7] + ids.map(id => new_ids.get(id) else 0)
 
   least = survivors.first() else return
   if largest - least < 1 << 20 {

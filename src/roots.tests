@@ -1,12 +1,12 @@
 import system { FakeDisk }
-import ./helpers { file_with, numbers_in }
+import ./helpers { file_with, read_numbers }
 
 with Fs, Disk, FileInfo, FileControl = FakeDisk.new()
 
 fn parse(text: Str, buffer_size: Size = 3) -> List<u64> {
   var ids = Spool(".", 8, 16)
   read_into(edit ids, file_with(text), buffer_size)
-  numbers_in(ids, ids.since(0))
+  read_numbers(ids, ids.since(0))
 }
 
 test "ids are read wherever the buffer ends" (ids: List<u64>) {

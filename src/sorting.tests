@@ -1,11 +1,11 @@
 import system { FakeDisk }
 import ./gauge { Way }
-import ./helpers { clustered_keys, keys_up_to, numbers_in, ways_at_edge }
+import ./helpers { blocks_moved, clustered_keys, keys_up_to, read_numbers, ways_at_edge }
 
 with Fs, Disk, FileInfo, FileControl = FakeDisk.new()
 
 // Also checks that the keys, and the number before them, are left as they were.
-fn sorted_run(keys: [u64], memory: Size) -> (List<u64>, Traffic) {
+fn sorted_run(keys: [u64], memory: Size) -> (List<u64>, (Int, Int)) {
   largest = keys.max() else 0
   var source = Spool(".", spool.width_for(largest), 9000), run = Spool(".", source.width, 9000)
   var traffic = Traffic {}
@@ -13,15 +13,15 @@ fn sorted_run(keys: [u64], memory: Size) -> (List<u64>, Traffic) {
   for key in keys { source.add(key) }
   stretch = source.since(source.width)
   sort_distinct(edit source, stretch, largest, edit run, memory, edit traffic)
-  expect numbers_in(source, source.since(0)) == [7] + keys
-  (numbers_in(run, run.since(0)), traffic.plus(source.traffic()))
+  expect read_numbers(source, source.since(0)) == [7] + keys
+  (read_numbers(run, run.since(0)), blocks_moved(source, traffic))
 }
 
 fn distinct(keys: [u64]) -> List<u64> { Set.of(keys).keys().sorted() }
 
 test "a few keys are sorted without the disk" (keys: List<u64>) {
   few = keys.first_items(200)
-  expect sorted_run(few, splitting.min_memory) == (distinct(few), Traffic {})
+  expect sorted_run(few, splitting.min_memory) == (distinct(few), (0, 0))
 }
 
 test "many keys, however they're spread" (seed: u32, centers: List<u64>, bits: u8) {

@@ -181,7 +181,7 @@ simd fn scatter_batch(
   edit outlets: [Outlet],
   edit buffer: [u8],
 ) -> Size? {
-  Batch { bytes, width, mask } = batch
+  Batch { bytes, width, mask, .. } = batch
   low_bits = (u64(1) << digit.shift) - 1
   var at = Size(from)
   while at + 8 <= bytes.size {

@@ -1,5 +1,5 @@
 import system { FakeDisk }
-import ./helpers { numbers_in }
+import ./helpers { blocks_moved, read_numbers }
 
 with Fs, Disk, FileInfo, FileControl = FakeDisk.new()
 
@@ -15,7 +15,7 @@ test "a spool gives back each batch of numbers" (batches: List<List<u64>>, width
       spool.add_each(batch.size, at => batch[at])
     }
 
-    expect numbers_in(spool, spool.since(start)) == batch
+    expect read_numbers(spool, spool.since(start)) == batch
     if i % 4 == 2 { spool.resize_buffer(min_buffer + i) }
     var cursor = Cursor(spool.since(start), min_cursor + 11), traffic = Traffic {}
     for number in batch { expect cursor.next(spool, edit traffic) == number }
@@ -33,17 +33,17 @@ test "numbers are changed in place, and their neighbors aren't" (width: Width) {
   }
 
   expected = List.filled_by(50, i => u64(if 10 <= i < 47 { i + 200 } else { i }))
-  expect numbers_in(spool, spool.since(0)) == expected
+  expect read_numbers(spool, spool.since(0)) == expected
 }
 
 test "a spool uses the disk only when its buffer is full" {
   var spool = Spool(".", 8, block_size), traffic = Traffic {}
   for word in 0..512 { spool.add(u64(word)) }
   spool.each(spool.since(0), 2 * block_size, edit traffic, _ => {})
-  expect traffic.plus(spool.traffic()) == Traffic {}
+  expect blocks_moved(spool, traffic) == (0, 0)
 
   spool.add(512)
   spool.each(spool.since(0), 2 * block_size, edit traffic, _ => {})
-  expect traffic.plus(spool.traffic()) == Traffic { blocks_read: 1, blocks_written: 1 }
+  expect blocks_moved(spool, traffic) == (1, 1)
   expect io.list_names(".") == []
 }

@@ -1,6 +1,6 @@
 import random
 import system { FakeDisk }
-import ./helpers { file_with, numbers_in }
+import ./helpers { file_with, read_numbers }
 
 with Fs, Disk, FileInfo, FileControl = FakeDisk.new()
 
@@ -23,7 +23,7 @@ fn check(round_of_record: [Int]) {
   for id in [u64(5), 1 << 40, 5] { roots.add(id) }
   trail.add_roots(roots, 2 * spool.min_cursor, edit traffic)
   found_roots = trail.end_round(memory, edit traffic)
-  expect numbers_in(trail.targets, found_roots) == [5, 0, 5]
+  expect read_numbers(trail.targets, found_roots) == [5, 0, 5]
 
   for round in 0..=(round_of_record.max() else 0) {
     var expected = List<u64>()
@@ -36,11 +36,11 @@ fn check(round_of_record: [Int]) {
     var reader = blocks.Reader(file, bytes.size, blocks.block_size)
     trail.read_references(edit reader, :seek, expected.size, 3 * spool.min_cursor, edit traffic)
     found = trail.end_round(memory, edit traffic)
-    expect numbers_in(trail.targets, found) == expected
+    expect read_numbers(trail.targets, found) == expected
   }
 
   merged = trail.merged(min_memory, edit traffic)
-  expect numbers_in(trail.targets, merged) == [5, 0, 5] + references.flatten()
+  expect read_numbers(trail.targets, merged) == [5, 0, 5] + references.flatten()
 }
 
 // The least memory merges four legs at once.
