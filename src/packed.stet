@@ -11,6 +11,13 @@ pub spec fn all_fit(numbers: [u64], width: Int) -> Bool {
   every number in numbers { number < limit_for(width) }
 }
 
+// Whether each is above all those before it.
+pub spec fn ascend(numbers: [u64]) -> Bool {
+  every j in 0..numbers.size {
+    every i in 0..j { numbers[i] < numbers[j] }
+  }
+}
+
 pub spec fn number_in(bytes: [u8], at: Int, width: Int) -> u64 {
   opaque
 
@@ -147,4 +154,13 @@ pub proof fn first_number(bytes: [u8], at: Int, count: Int, width: Int, mask: u6
   numbers_join(bytes, at, 1, count - 1, width)
   masked_load(bytes, at, width, mask)
   unfold numbers_in(bytes, at, 1, width) 2
+}
+
+pub proof fn numbers_slice(bytes: [u8], start: Int, count: Int, width: Int, from: Int, to: Int) {
+  require 0 <= from <= to <= count
+  claim numbers_in(bytes, start, count, width)[from..to]
+    == numbers_in(bytes, start + from * width, to - from, width)
+
+  numbers_join(bytes, start, to, count - to, width)
+  numbers_join(bytes, start, from, to - from, width)
 }
