@@ -1,6 +1,5 @@
-// Sorts items where they lie in a buffer of bytes, so that a run is written with no encoding and
-// the same buffer can later be used for merging. An item is `width` bytes, which is 8 or 16, and
-// begins with its little-endian key.
+// Sorts items in place by their keys. An item is an array of words, the first of which is its key.
+part proofs/radix
 
 const digit_bits = 8
 const digit_count = 1 << digit_bits
@@ -8,73 +7,139 @@ const digit_count = 1 << digit_bits
 // Below this many items, clearing the counts costs more than comparing the items.
 const min_radix_items = 32
 
-// This many bytes of items, and as many spare, stay in a core's cache from one pass to the next.
-const max_cached_size = 256 * 1024
+pub spec fn same_items<words>(a: [[u64; words]], b: [[u64; words]]) -> Bool {
+  (every item in a { b.has(item) }) and every item in b { a.has(item) }
+}
 
-// Sorts the items by key, and keeps the order of those that tie. It overwrites `spare`.
-pub fn sort<width>(edit items: [u8], edit spare: [u8]) {
-  require items.size % width == 0, spare.size == items.size
+// Whether they're in order of the bits of their keys that the mask has.
+pub spec fn is_sorted<words>(items: [[u64; words]], mask: u64) -> Bool {
+  every j in 0..items.size {
+    every i in 0..j { key_of(items[i]) & mask <= key_of(items[j]) & mask }
+  }
+}
+
+pub spec fn key_of<words>(item: [u64; words]) -> u64 {
+  if words > 0 { item[0] } else { 0 }
+}
+
+// Sorts the items by key, and keeps the order of those that tie. It overwrites `spare`. It's for
+// lists that stay in a core's cache.
+pub fn sort<words>(edit items: [[u64; words]], edit spare: [[u64; words]]) {
+  require spare.size == items.size
+  claim same_items(items, old items) and is_sorted(items, u64.max_value())
   claim never allocates
 
-  if items.size < min_radix_items * width { return insertion_sort<width>(edit items) }
+  if items.size < min_radix_items { return insertion_sort(edit items) }
 
-  // Ids and offsets have many bits that are the same in all of them, and those need no pass.
-  var varying: u64 = 0
-  for at in 0..items.size by width { varying |= items.load_le64(at) ^ items.load_le64(0) }
-
-  if items.size > max_cached_size and varying.bit_width() > digit_bits {
-    // Splitting by the top digit is then the only pass that has to wait for memory.
-    var start = 0
-    for end in distribute<width>(items, edit spare, varying.bit_width() - digit_bits) {
-      sort<width>(edit spare[start..end], edit items[start..end])
-      items[start..end].copy_from(spare[start..end])
-      start = end
-    }
-
-    return
-  }
-
-  var is_in_spare = false
+  // Ids have many bits that are the same in all of them, and those need no pass.
+  first = items[0][0]
+  var varying = varying_bits(items, first), is_in_spare = false
+  spec var done: u64 = 0
   while varying != 0 {
+    spec current = if is_in_spare { spare } else { items }
+
+    invariant same_items(current, old items) and is_sorted(current, done)
+    invariant every item in old items { (key_of(item) ^ first) & ~(done | varying) == 0 }
+    invariant varying == 0 or done >> varying.trailing_zeros() == 0
+
     shift = varying.trailing_zeros()
     if is_in_spare {
-      _ = distribute<width>(spare, edit items, shift)
+      distribute(spare, edit items, shift, proof_only(done))
     } else {
-      _ = distribute<width>(items, edit spare, shift)
+      distribute(items, edit spare, shift, proof_only(done))
     }
 
     is_in_spare = not is_in_spare
+    proof next_digit(done, varying, shift)
+    spec done = done | digit_mask(shift)
     varying &= ~(u64(digit_count - 1) <<% shift)
   }
 
   if is_in_spare { items.copy_from(spare) }
+  proof sorted_by_all_bits(items, first, done)
+}
+
+inline fn varying_bits<words>(items: [[u64; words]], first: u64) -> u64 {
+  claim every item in items { (key_of(item) ^ first) & ~result == 0 }
+
+  var varying: u64 = 0
+  for at, item in items {
+    invariant every earlier in items[..at] { (key_of(earlier) ^ first) & ~varying == 0 }
+
+    proof more_bits(varying, key_of(item) ^ first)
+    varying |= item[0] ^ first
+  }
+
+  varying
 }
 
 fn digit(key: u64, shift: Int) -> Size { Int((key >> shift) % digit_count) }
 
-// Copies the items in order of one digit of their keys, and returns where each group ends.
-fn distribute<width>(source: [u8], edit target: [u8], shift: Int) -> [Int; digit_count] {
-  require 0 <= shift < 64
+// Copies the items in order of one digit of their keys. They're already in order of the bits in
+// `done`, which are below that digit.
+fn distribute<words>(
+  source: [[u64; words]],
+  edit target: [[u64; words]],
+  shift: Int,
+  done: ProofOnly<u64>,
+) {
+  require 0 <= shift < 64, target.size == source.size
+  proved require is_sorted(source, done) and done >> shift == 0
+  claim same_items(target, source) and is_sorted(target, done | digit_mask(shift))
 
   var places = [0; digit_count]
-  for at in 0..source.size by width { places[digit(source.load_le64(at), shift)] += width }
+  for at, item in source {
+    invariant every d in 0..digit_count { places[d] == with_digit(source[..at], shift, d).size }
 
-  var total = 0
-  for edit place in places { total += replace(edit place, total) }
-
-  for at in 0..source.size by width {
-    edit place = places[digit(source.load_le64(at), shift)]
-    target[place..place + width].copy_from(source[at..at + width])
-    place += width
+    proof one_more_item(source, at, shift)
+    places[digit(item[0], shift)] += 1
   }
 
-  places
+  proof starts_ascend(source, shift)
+  var total = 0
+  for next, edit place in places {
+    invariant total == start_of(source, shift, next)
+    invariant every d in 0..next { places[d] == start_of(source, shift, d) }
+    invariant every d in next..digit_count { places[d] == with_digit(source, shift, d).size }
+
+    total += replace(edit place, total)
+  }
+
+  for at, item in source {
+    invariant every d in 0..digit_count {
+      places[d] == start_of(source, shift, d) + with_digit(source[..at], shift, d).size
+        and holds_at(target, start_of(source, shift, d), with_digit(source[..at], shift, d))
+    }
+
+    proof one_more_item(source, at, shift)
+    edit place = places[digit(item[0], shift)]
+    target[place] = item
+    place += 1
+  }
+
+  proof distributed(source, target, shift, done, digit_count)
 }
 
-fn insertion_sort<width>(edit items: [u8]) {
-  for next in width..items.size by width {
+fn insertion_sort<words>(edit items: [[u64; words]]) {
+  claim same_items(items, old items) and is_sorted(items, u64.max_value())
+
+  for next in 0..items.size {
+    invariant is_permutation(items, old items)
+    invariant every j in 0..next {
+      every i in 0..j { key_of(items[i]) <= key_of(items[j]) }
+    }
+
     var at = next
-    while at > 0 and items.load_le64(at - width) > items.load_le64(next) { at -= width }
-    items[at..next + width].rotate_right(width)
+    while at > 0 and items[at - 1][0] > items[at][0] {
+      invariant 0 <= at <= next and is_permutation(items, old items)
+      invariant every j in 0..next + 1 {
+        every i in 0..j { j == at or key_of(items[i]) <= key_of(items[j]) }
+      }
+
+      items.swap(at - 1, at)
+      at -= 1
+    }
   }
+
+  proof permutation_has_same_items(items, old items)
 }

@@ -188,25 +188,24 @@ fn Renumberer.renumber_by_table(edit self, edit source: Spool, group: Group, rea
 
 // This is for ids that are too far apart for a table. Each is sorted along with its position.
 fn Renumberer.renumber_by_sorting(edit self, edit source: Spool, group: Group, reading: Size) {
-  size = 16 * group.keys.count
-  var pairs = List.filled(spool.common_size(2 * size), u8(0)), at = 0
+  count = group.keys.count
+  var pairs = List.filled(spool.common_size(32 * count) / 16, [u64(0), 0]), at = 0
   source.each(group.keys, reading, edit @traffic, key => {
-    pairs.store_le64(at, key)
-    pairs.store_le64(at + 8, u64(size + at))
-    at += 16
+    pairs[at] = [key, u64(at)]
+    at += 1
   })
 
-  radix.sort<16>(edit pairs[..size], edit pairs[size..2 * size])
-  for pair in 0..size by 16 {
-    new_id = @survivors.new_id_of(group.base + pairs.load_le64(pair), edit @traffic)
-    pairs.store_le64(Int(pairs.load_le64(pair + 8)), new_id)
+  radix.sort(edit pairs[..count], edit pairs[count..2 * count])
+  for sorted in 0..count {
+    [key, position] = pairs[sorted]
+    pairs[count + Int(position)][0] = @survivors.new_id_of(group.base + key, edit @traffic)
   }
 
   var cursor = Cursor(group.keys, reading)
   while cursor.load(source, edit @traffic) {
     cursor.change_loaded(_ => {
-      at += 16
-      pairs.load_le64(at - 16)
+      at += 1
+      pairs[at - 1][0]
     })
 
     cursor.store_changed(edit source)

@@ -83,17 +83,17 @@ fn sort_as_list(
   reading: Size,
   edit traffic: Traffic,
 ) {
-  size = 8 * group.keys.count
-  var items = List.filled(spool.common_size(2 * size), u8(0)), filled = 0
+  count = group.keys.count
+  var items = List.filled(spool.common_size(16 * count) / 8, [u64(0)]), filled = 0
   source.each(group.keys, reading, edit traffic, key => {
-    items.store_le64(filled, key)
-    filled += 8
+    items[filled] = [key]
+    filled += 1
   })
 
-  radix.sort<8>(edit items[..size], edit items[size..2 * size])
-  for at in 0..size by 8 {
-    key = items.load_le64(at)
-    if at == 0 or key != items.load_le64(at - 8) { run.add(group.base + key) }
+  radix.sort(edit items[..count], edit items[count..2 * count])
+  for at in 0..count {
+    key = items[at][0]
+    if at == 0 or key != items[at - 1][0] { run.add(group.base + key) }
   }
 }
 
