@@ -164,3 +164,52 @@ pub proof fn numbers_slice(bytes: [u8], start: Int, count: Int, width: Int, from
   numbers_join(bytes, start, to, count - to, width)
   numbers_join(bytes, start, from, to - from, width)
 }
+
+pub proof fn numbers_replaced(
+  after: [u8],
+  before: [u8],
+  start: Int,
+  count: Int,
+  width: Int,
+  from: Int,
+  to: Int,
+) {
+  require 1 <= width <= 8, 0 <= from <= to <= count, start >= 0
+  require same_outside(after, before, start + from * width, start + to * width)
+
+  spec was = numbers_in(before, start, count, width)
+  claim numbers_in(after, start, count, width)
+    == was[..from] + numbers_in(after, start + from * width, to - from, width) + was[to..]
+
+  numbers_slice(before, start, count, width, 0, from)
+  numbers_slice(before, start, count, width, to, count)
+  numbers_join(after, start, to, count - to, width)
+  numbers_join(after, start, from, to - from, width)
+  same_numbers(after, start, before, start, from, width)
+  same_numbers(after, start + to * width, before, start + to * width, count - to, width)
+}
+
+// Whether these numbers lie side by side from `start`.
+pub spec fn holds(bytes: [u8], start: Int, width: Int, numbers: [u64]) -> Bool {
+  numbers_in(bytes, start, numbers.size, width) == numbers
+}
+
+// Numbers stay as they are when other bytes change.
+pub proof fn untouched(
+  after: [u8],
+  before: [u8],
+  from: Int,
+  to: Int,
+  start: Int,
+  count: Int,
+  width: Int,
+) {
+  require 1 <= width <= 8, start >= 0, same_outside(after, before, from, to)
+  claim if start + count * width <= from or to <= start {
+    numbers_in(after, start, count, width) == numbers_in(before, start, count, width)
+  }
+
+  if start + count * width <= from or to <= start {
+    same_numbers(after, start, before, start, count, width)
+  }
+}

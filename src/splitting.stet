@@ -1,14 +1,23 @@
 // Splits keys that are too many and too spread out for memory into groups by their top bits. Each
 // group keeps the order in which its keys came. Repeated, this is a radix sort from the top down.
+part proofs/splitting
+
 import ./gauge { Gauge }
+import ./packed {
+  all_fit, holds, limit_for, number_in, numbers_in, same_below, same_bytes, same_outside,
+}
 import ./scratch { Traffic }
-import ./spool { Batch, Cursor, Spool, Stretch, Width, mask_for, slack, width_for }
+import ./spool { Batch, Cursor, Spool, Stretch, Width, end_of, mask_for, slack, width_for }
 
 // Some keys in a spool, each stored as its distance from `base`. None of those distances is below
 // `least` or above `most`.
 pub data Group { keys: Stretch, base: u64 = 0, least: u64 = 0, most: u64 } where least <= most
 
 pub fn Group.spread(self) -> u64 { @most - @least }
+
+pub spec fn Group.bounds(self, keys: [u64]) -> Bool {
+  every key in keys { @least <= key <= @most }
+}
 
 // This is enough for the deepest series of splits, each of which holds a little of it.
 pub const min_memory = 6 * 1024
@@ -50,33 +59,114 @@ pub fn Group.tightened(
   memory: Size,
   edit traffic: Traffic,
 ) -> Group {
+  spec keys = source.numbers(@keys)
+  claim if succeeds { result.keys == @keys and result.base == @base }
+  claim if succeeds and traffic.is_intact { old traffic.is_intact }
+  claim if succeeds and traffic.is_intact and @bounds(keys) {
+    result.bounds(keys) and @least <= result.least and result.most <= @most
+  }
+
   if @keys.count <= goal.count or @spread().bit_width() - goal.spread_bits <= 2 * fan_bits(memory) {
     return self
   }
 
   Gauge.took(:tighten_bounds)
   var least = u64.max_value(), most: u64 = 0
-  source.each(@keys, min(memory, max_window), edit traffic, key => {
-    least = min(least, key)
-    most = max(most, key)
-  })
+  var cursor = Cursor(@keys, min(memory, max_window))
+  while cursor.load(source, edit traffic) {
+    invariant cursor.whole == @keys and (not traffic.is_intact or old traffic.is_intact)
+    invariant if traffic.is_intact and @bounds(keys) {
+      @least <= least and most <= @most and every i in 0..cursor.done() { least <= keys[i] <= most }
+    }
+
+    widen(cursor.batch(), edit least, edit most)
+  }
 
   Group { ..self, least, most }
 }
 
-// The bits of a key that choose its subgroup.
-data Digit { least: u64, shift: Int where 1 <= it < 64 }
+inline fn widen(batch: Batch, edit least: u64, edit most: u64) {
+  spec keys = batch.numbers()
+  claim least <= old least and most >= old most and every key in keys { least <= key <= most }
+  claim (least == old least or keys.has(least)) and (most == old most or keys.has(most))
 
-inline fn Digit.of(self, key: u64) -> Int { Int((key - @least) >> @shift) }
+  spec var seen = 0
+  batch.each(key => {
+    invariant 0 <= seen <= keys.size and least <= old least and most >= old most
+    invariant every i in 0..seen { least <= keys[i] <= most }
+    invariant (least == old least or keys.has(least)) and (most == old most or keys.has(most))
+
+    prove key == keys[seen]
+    least = min(least, key)
+    most = max(most, key)
+    spec seen += 1
+  })
+}
+
+// The bits of a key that choose its subgroup.
+pub data Digit { least: u64, shift: Int where 1 <= it < 64 }
+
+// The first key of the subgroup at this place.
+pub spec fn Digit.first(self, place: Int) -> Int {
+  opaque
+
+  @least + (place << @shift)
+}
+
+// The subgroup that a key goes to, and what's stored there for it.
+pub spec fn Digit.place(self, key: u64) -> Int {
+  opaque
+
+  claim result >= 0
+
+  if key < @least { 0 } else { (key - @least) / (1 << @shift) }
+}
+
+pub spec fn Digit.low(self, key: u64) -> u64 {
+  opaque
+
+  if key < @least { 0 } else { u64((key - @least) % (1 << @shift)) }
+}
+
+// What the subgroup at this place gets of these keys.
+pub spec fn Digit.dealt(self, keys: [u64], place: Int) -> [u64] {
+  opaque
+
+  keys.filter(key => @place(key) == place).map(key => @low(key))
+}
+
+inline fn Digit.of(self, key: u64) -> Int {
+  claim key >= @least and result == @place(key)
+
+  proof unfold @place(key)
+  Int((key - @least) >> @shift)
+}
 
 // The subgroups lie side by side in the same spool as their parent.
 pub type Split {
-  parent: Group,
-  digit: Digit,
-  width: Width,
+  pub readonly parent: Group,
+  pub readonly digit: Digit,
+  pub readonly width: Width,
 
   // Where each subgroup starts, and then where the last one ends.
-  starts: List<Int>,
+  pub readonly starts: List<Int>,
+
+  // How many keys each subgroup has.
+  pub readonly counts: ProofOnly<List<Int>>,
+}
+  claim @digit.least == @parent.least and 1 << @digit.shift <= limit_for(@width)
+  claim @counts.size == @digit.place(@parent.most) + 1 and lie_apart(@starts, @counts, @width)
+  claim end_of(@parent.keys) <= @starts[0]
+
+// Whether each start leaves just enough room for the count before it.
+pub spec fn lie_apart(starts: [Int], counts: [Int], width: Int) -> Bool {
+  starts.size == counts.size + 1
+    and (every i in 0..counts.size {
+      counts[i] >= 0 and starts[i + 1] == starts[i] + counts[i] * width
+    })
+    and every j in 0..starts.size {
+      every i in 0..j { starts[i] <= starts[j] }
+    }
 }
 
 pub fn Split.count(self) -> Size { @starts.size - 1 }
@@ -86,7 +176,27 @@ pub fn Split.end(self) -> Size { @starts[@count()] }
 // The memory that this holds while its subgroups are worked on.
 pub fn Split.memory(self) -> Size { 8 * @starts.size + 32 }
 
+// What these bytes have in the place of a subgroup.
+pub spec fn Split.numbers(self, bytes: [u8], place: Int) -> [u64] {
+  if 0 <= place < @counts.size {
+    numbers_in(bytes, @starts[place], @counts[place], @width)
+  } else {
+    []
+  }
+}
+
 pub fn Split.subgroup(self, place: Size) -> Group {
+  require place < @count()
+  claim result.keys.start == @starts[place]
+    and result.keys.count == @counts[place]
+    and result.keys.width == @width
+
+  // The subgroups' ranges follow one another, and stay inside their parent's.
+  claim result.base == @parent.base + @digit.first(place) and result.least == 0
+  claim @digit.first(place) + result.most == min(@parent.most, @digit.first(place + 1) - 1)
+
+  proof unfold @digit.first(place)
+  proof unfold @digit.first(place + 1)
   skipped = u64(place) << @digit.shift
   start = @starts[place]
   Group {
@@ -113,19 +223,71 @@ pub fn Group.split(
   memory: Size,
   edit traffic: Traffic,
 ) -> Split {
-  require @spread().bit_width() > goal.spread_bits
+  require @spread().bit_width() > goal.spread_bits, @keys.start + @keys.size() <= free
+  spec keys = (old source).numbers(@keys)
+  claim if succeeds {
+    result.parent == self
+      and result.starts[0] == free
+      and result.width >= min_width
+      and source.is_on_disk()
+  }
+
+  // Each key goes to its subgroup, in its order, and nothing before `free` changes.
+  claim if succeeds and traffic.is_intact and old source.has(@keys) {
+    old traffic.is_intact and every place in 0..result.counts.size {
+      result.numbers(source.bytes(), place) == result.digit.dealt(keys, place)
+    }
+  }
+
+  claim if succeeds and traffic.is_intact { old traffic.is_intact }
+  claim if succeeds and old source.is_on_disk() {
+    same_below(source.bytes(), old source.bytes(), free)
+  }
+
+  source.spill()
+  proof if old source.has(@keys) {
+    packed.same_numbers(
+      source.bytes(),
+      @keys.start,
+      old source.bytes(),
+      @keys.start,
+      @keys.count,
+      @keys.width,
+    )
+  }
 
   shift = @shift_toward(goal, memory)
   width = max(min_width, width_for((u64(1) << shift) - 1))
   digit = Digit { least: @least, shift }
   var starts = List.filled(digit.of(@most) + 2, 0)
   @count_subgroups(source, digit, edit starts, min(memory / 2, max_window), edit traffic)
-  var total = free
-  for edit start in starts { total += width * replace(edit start, total) }
-
-  made = Split { parent: self, digit, width, starts }
+  spec counts = starts[..starts.size - 1]
+  counts_to_starts(edit starts, free, width)
+  made = Split { parent: self, digit, width, starts, counts: proof_only(counts) }
   made.scatter(edit source, memory - made.memory(), edit traffic)
   made
+}
+
+fn counts_to_starts(edit starts: [Int], first: Size, width: Width) {
+  proved require starts.size > 0 and every count in starts { count >= 0 }
+  claim starts[0] == first and lie_apart(starts, (old starts)[..starts.size - 1], width)
+
+  var total = first
+  for next, edit start in starts {
+    invariant every i in next..starts.size { starts[i] == (old starts)[i] }
+    invariant if next == 0 {
+      total == first
+    } else {
+      starts[0] == first and total == starts[next - 1] + (old starts)[next - 1] * width
+    }
+
+    invariant every i in 0..next - 1 { starts[i + 1] == starts[i] + (old starts)[i] * width }
+    invariant every j in 0..next {
+      starts[j] <= total and every i in 0..j { starts[i] <= starts[j] }
+    }
+
+    total += width * replace(edit start, total)
+  }
 }
 
 fn Group.count_subgroups(
@@ -136,43 +298,173 @@ fn Group.count_subgroups(
   memory: Size,
   edit traffic: Traffic,
 ) {
+  spec keys = source.numbers(@keys)
+  proved require every count in counts { count == 0 }
+  claim every count in counts { count >= 0 }
+  claim if succeeds and traffic.is_intact {
+    old traffic.is_intact
+      and every place, count in counts { count == digit.dealt(keys, place).size }
+  }
+
   var cursor = Cursor(@keys, memory)
-  while cursor.load(source, edit traffic) { count_batch(cursor.batch(), digit, edit counts) }
+  spec var seen = List<u64>()
+  proof digit.deals_nothing()
+  while cursor.load(source, edit traffic) {
+    invariant cursor.whole == @keys
+      and every place, count in counts { count == digit.dealt(seen, place).size }
+    invariant if traffic.is_intact { old traffic.is_intact and seen == keys[..cursor.done()] }
+
+    count_batch(cursor.batch(), digit, edit counts, proof_only(seen))
+    spec seen = seen + cursor.loaded()
+  }
 }
 
-simd fn count_batch(batch: Batch, digit: Digit, edit counts: [Int]) {
-  batch.each(key => { counts[digit.of(key)] += 1 })
+simd fn count_batch(batch: Batch, digit: Digit, edit counts: [Int], earlier: ProofOnly<List<u64>>) {
+  spec keys = batch.numbers()
+  proved require every place, count in counts { count == digit.dealt(earlier, place).size }
+  claim every place, count in counts { count == digit.dealt(earlier + keys, place).size }
+
+  spec var seen = 0
+  batch.each(key => {
+    invariant 0 <= seen <= keys.size
+    invariant every place, count in counts {
+      count == digit.dealt(earlier + keys[..seen], place).size
+    }
+
+    prove seen < keys.size and key == keys[seen]
+    prove earlier + keys[..seen + 1] == earlier + keys[..seen] + [key]
+    proof digit.deals_one_more(earlier + keys[..seen], key)
+    counts[digit.of(key)] += 1
+    spec seen += 1
+  })
 }
 
 // A subgroup's window of the buffer. Its next key goes at `at`, and it's full once that's past
 // `limit`.
-data Outlet { at: u32, limit: u32 }
+data Outlet {
+  at: u32,
+  limit: u32,
+
+  // Where the window begins, and the keys that are in it and that have left it.
+  start: ProofOnly<Int>,
+  waiting: ProofOnly<List<u64>> = proof_only([]),
+  flushed: ProofOnly<List<u64>> = proof_only([]),
+}
 
 // The memory for an outlet or an inlet, and for how far its subgroup has been written or read.
 const outlet_size = 16
 
 fn Split.scatter(self, edit source: Spool, memory: Size, edit traffic: Traffic) {
-  window = @window_memory(memory) - outlet_size
-  var buffer = List.filled(window * @count(), u8(0)), written = copy @starts
-  var outlets = List.filled_by(@count(), place => {
-    Outlet { at: u32(place * window), limit: u32((place + 1) * window - slack) }
-  })
+  spec keys = (old source).numbers(@parent.keys)
+  proved require source.is_on_disk()
+  proved require if traffic.is_intact { @has_counts_of(keys) }
+  claim if succeeds {
+    source.is_on_disk() and same_below(source.bytes(), old source.bytes(), @starts[0])
+  }
 
-  var cursor = Cursor(@parent.keys, reading_memory(memory))
-  while cursor.load(source, edit traffic) {
-    var at = 0
-    while scatter_batch(cursor.batch(), edit at, @digit, @width, edit outlets, edit buffer)
-        is some(full) {
-      outlets[full].flush(buffer, full * window, edit written[full], edit source)
+  claim if succeeds and traffic.is_intact {
+    old traffic.is_intact and every place in 0..@counts.size {
+      @numbers(source.bytes(), place) == @digit.dealt(keys, place)
     }
   }
 
-  for place, edit outlet in outlets {
-    outlet.flush(buffer, place * window, edit written[place], edit source)
+  window = @window_memory(memory) - outlet_size
+  var buffer = List.filled(window * @count(), u8(0)), written = copy @starts
+  var outlets = @new_outlets(window, buffer)
+  var cursor = Cursor(@parent.keys, reading_memory(memory))
+  spec var seen = List<u64>()
+  while cursor.load(source, edit traffic) {
+    invariant cursor.whole == @parent.keys and source.is_on_disk()
+    invariant same_below(source.bytes(), old source.bytes(), @starts[0])
+    invariant @is_dealing(seen, outlets, buffer, window)
+      and have_room(outlets)
+      and @tracks(outlets, written)
+    invariant if traffic.is_intact {
+      old traffic.is_intact
+        and seen == keys[..cursor.done()]
+        and @has_written(outlets, source.bytes())
+    }
+
+    proof @keeps_parent(source.bytes(), old source.bytes())
+    spec batch = cursor.loaded()
+    prove if traffic.is_intact { seen + batch == keys[..cursor.done()] }
+    var at = 0, taken: ProofOnly<Int> = proof_only(0)
+    while scatter_batch(
+      cursor.batch(),
+      edit at,
+      @digit,
+      @width,
+      edit outlets,
+      edit buffer,
+      proof_only(seen),
+      edit taken,
+    ) is some(full) {
+      invariant 0 <= taken <= batch.size
+        and at == taken * @parent.keys.width
+        and source.is_on_disk()
+      invariant same_below(source.bytes(), old source.bytes(), @starts[0])
+      invariant @is_dealing(seen + batch[..taken], outlets, buffer, window)
+        and have_room(outlets)
+        and @tracks(outlets, written)
+      invariant if traffic.is_intact { @has_written(outlets, source.bytes()) }
+
+      prove if traffic.is_intact { seen + batch[..taken] == keys[..seen.size + taken] }
+      proof @digit.deals_a_prefix(keys, min(seen.size + taken, keys.size), full)
+      @flush(
+        full,
+        window,
+        edit outlets,
+        buffer,
+        edit written,
+        edit source,
+        proof_only(seen + batch[..taken]),
+      )
+    }
+
+    spec seen = seen + batch
+  }
+
+  prove if traffic.is_intact { seen == keys }
+  for place in 0..@count() {
+    invariant source.is_on_disk() and same_below(source.bytes(), old source.bytes(), @starts[0])
+    invariant @is_dealing(seen, outlets, buffer, window) and @tracks(outlets, written)
+    invariant if traffic.is_intact { @has_written(outlets, source.bytes()) }
+    invariant every earlier in 0..place { outlets[earlier].waiting.size == 0 }
+
+    @flush(place, window, edit outlets, buffer, edit written, edit source, proof_only(seen))
   }
 }
 
+inline fn Split.new_outlets(self, window: Size, _buffer: [u8]) -> List<Outlet> {
+  require window >= slack
+  claim @is_dealing([], result, _buffer, window) and have_room(result)
+  claim every outlet in result { outlet.flushed.size == 0 }
+
+  proof @digit.deals_nothing()
+  var outlets = List<Outlet>()
+  outlets.reserve_exact(@count())
+  for place in 0..@count() {
+    invariant outlets.size == place and every i, outlet in outlets {
+      outlet.start == i * window
+        and outlet.at == outlet.start
+        and outlet.limit == outlet.start + window - slack
+        and outlet.waiting.size == 0
+        and outlet.flushed.size == 0
+    }
+
+    start = place * window
+    outlets.push(Outlet {
+      at: u32(start),
+      limit: u32(start + window - slack),
+      start: proof_only(start),
+    })
+  }
+
+  outlets
+}
+
 // Goes on from the byte at `from` until the batch ends, or else returns an outlet that has filled.
+// `taken` counts the keys before `from`, and the `earlier` ones were in other batches.
 simd fn scatter_batch(
   batch: Batch,
   edit from: Int,
@@ -180,30 +472,127 @@ simd fn scatter_batch(
   key_width: Width,
   edit outlets: [Outlet],
   edit buffer: [u8],
+  earlier: ProofOnly<List<u64>>,
+  edit taken: ProofOnly<Int>,
 ) -> Size? {
+  spec keys = batch.numbers()
+  proved require 0 <= taken <= keys.size
+    and from == taken * batch.width
+    and 1 << digit.shift <= limit_for(key_width)
+  proved require hold_dealt(outlets, buffer, digit, key_width, earlier + keys[..taken])
+    and have_room(outlets)
+  claim 0 <= taken <= keys.size and same_windows(outlets, old outlets)
+  claim hold_dealt(outlets, buffer, digit, key_width, earlier + keys[..taken])
+  claim if result is some(full) {
+    from == taken * batch.width and full < outlets.size and have_room_but(outlets, full)
+  } else {
+    taken == keys.size and have_room(outlets)
+  }
+
   Batch { bytes, width, mask, .. } = batch
   low_bits = (u64(1) << digit.shift) - 1
   var at = Size(from)
   while at + 8 <= bytes.size {
+    invariant 0 <= taken <= keys.size and at == taken * width and same_windows(outlets, old outlets)
+    invariant hold_dealt(outlets, buffer, digit, key_width, earlier + keys[..taken])
+      and have_room(outlets)
+
+    proof batch.reads_at(taken)
     key = bytes.load_le64(at) & mask
+    prove earlier + keys[..taken + 1] == earlier + keys[..taken] + [key]
     at += width
-    place = digit.of(key)
-    Outlet { at: slot, limit } = outlets[place]
-    buffer.store_le64(slot, (key - digit.least) & low_bits)
-    outlets[place].at = slot + u32(key_width)
-    if slot + u32(key_width) > limit {
+    full = put_key(
+      key,
+      digit,
+      low_bits,
+      key_width,
+      edit outlets,
+      edit buffer,
+      proof_only(earlier + keys[..taken]),
+    )
+    taken = proof_only(taken + 1)
+    if full is not none {
       from = at
-      return place
+      return full
     }
   }
 
+  proof batch.reads_at(taken)
   none
 }
 
-fn Outlet.flush(edit self, buffer: [u8], start: Size, edit written: Int, edit target: Spool) {
-  if @at > start { target.write(written, buffer[start..@at]) }
-  written += @at - start
-  @at = u32(start)
+// Returns the key's outlet if that has filled.
+inline fn put_key(
+  key: u64,
+  digit: Digit,
+  low_bits: u64,
+  key_width: Width,
+  edit outlets: [Outlet],
+  edit buffer: [u8],
+  earlier: ProofOnly<List<u64>>,
+) -> Size? {
+  proved require low_bits == (1 << digit.shift) - 1 and 1 << digit.shift <= limit_for(key_width)
+  proved require hold_dealt(outlets, buffer, digit, key_width, earlier) and have_room(outlets)
+  claim hold_dealt(outlets, buffer, digit, key_width, earlier + [key])
+    and same_windows(outlets, old outlets)
+  claim if result is some(full) {
+    full < outlets.size and have_room_but(outlets, full)
+  } else {
+    have_room(outlets)
+  }
+
+  place = digit.of(key)
+  Outlet { at: slot, limit, .. } = outlets[place]
+  low = (key - digit.least) & low_bits
+  proof digit.masks(key, low_bits)
+  buffer.store_le64(slot, low)
+  outlets[place].at = slot + u32(key_width)
+  outlets[place].waiting = proof_only(outlets[place].waiting + [low])
+  proof one_more_waiting(outlets, old outlets, buffer, old buffer, digit, key_width, earlier, key)
+  if slot + u32(key_width) > limit { place } else { none }
+}
+
+// Writes the keys that are waiting in one outlet.
+fn Split.flush(
+  self,
+  place: Size,
+  window: Size,
+  edit outlets: [Outlet],
+  buffer: [u8],
+  edit written: [Int],
+  edit target: Spool,
+  seen: ProofOnly<List<u64>>,
+) {
+  proved require place < outlets.size and target.is_on_disk()
+  proved require @is_dealing(seen, outlets, buffer, window) and @tracks(outlets, written)
+  claim if succeeds {
+    target.is_on_disk()
+      and same_below(target.bytes(), old target.bytes(), @starts[0])
+      and @is_dealing(seen, outlets, buffer, window)
+      and @tracks(outlets, written)
+      and outlets[place].waiting.size == 0
+      and outlets[place].at <= outlets[place].limit
+      and every other in 0..outlets.size {
+        other == place or outlets[other] == (old outlets)[other]
+      }
+  }
+
+  claim if succeeds
+      and @has_written(old outlets, old target.bytes())
+      and @digit.dealt(seen, place).size <= @counts[place] {
+    @has_written(outlets, target.bytes())
+  }
+
+  start = place * window
+  edit outlet = outlets[place]
+  if outlet.at > start { target.write(written[place], buffer[start..outlet.at]) }
+  written[place] += outlet.at - start
+  outlet.at = u32(start)
+  (outlet.flushed, outlet.waiting) = (proof_only(outlet.flushed + outlet.waiting), proof_only([]))
+  proof if @has_written(old outlets, old target.bytes())
+      and @digit.dealt(seen, place).size <= @counts[place] {
+    @flushed_one(place, outlets, old outlets, target.bytes(), old target.bytes(), buffer)
+  }
 }
 
 // A subgroup's window of the buffer. Its unread answers are from `at` up to `end`.

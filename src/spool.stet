@@ -31,7 +31,7 @@ pub data Stretch { start: Size, count: Size, width: Width }
 
 pub fn Stretch.size(self) -> Size { @count * @width }
 
-pub fn Stretch.end(self) -> Size { @start + @size() }
+pub spec fn end_of(stretch: Stretch) -> Int { stretch.start + stretch.count * stretch.width }
 
 pub fn Stretch.slice(self, from: Size, to: Size) -> Stretch {
   require from <= to <= @count
@@ -72,6 +72,15 @@ pub spec fn Spool.added(self) -> [u64] {
 
 // Whether the buffer is empty, so that bytes past the end can be written and read back.
 pub spec fn Spool.is_on_disk(self) -> Bool { @filled == 0 }
+
+// Whether the stretch stays as it is when the buffer is spilled.
+pub spec fn Spool.has(self, stretch: Stretch) -> Bool {
+  @filled == 0 or end_of(stretch) <= @spilled + @filled
+}
+
+pub spec fn Spool.changed_only(self, before: Spool, stretch: Stretch) -> Bool {
+  @is_on_disk() and same_outside(@bytes(), before.bytes(), stretch.start, end_of(stretch))
+}
 
 pub const min_buffer = 8 + slack
 
@@ -245,6 +254,9 @@ pub type Cursor {
   mask: u64,
   pub readonly unloaded: Stretch,
 
+  // The stretch that it was made for.
+  pub readonly whole: ProofOnly<Stretch>,
+
   // How many numbers the batch has, and how many of them are unread.
   batch_count: ProofOnly<Int> = proof_only(0),
   unread_count: ProofOnly<Int> = proof_only(0),
@@ -255,7 +267,13 @@ pub type Cursor {
   claim @mask == limit_for(@unloaded.width) - 1 and 0 <= @unread_count <= @batch_count
   claim @end == slack + @batch_count * @unloaded.width
     and @at + @unread_count * @unloaded.width == @end
+  claim @unloaded.width == @whole.width
+    and @batch_count <= @done()
+    and @unloaded.start == @whole.start + @done() * @whole.width
   claim max(@end, 2 * slack) + slack <= @buffer.size
+
+// How many numbers it has loaded in all.
+pub spec fn Cursor.done(self) -> Int { @whole.count - @unloaded.count }
 
 // The unread numbers of the batch.
 pub spec fn Cursor.loaded(self) -> [u64] {
@@ -279,17 +297,22 @@ pub fn common_size(size: Size) -> Int { 1 << max(size - 1, 63).bit_width() }
 
 pub fn Cursor.new(numbers: Stretch, memory: Size) -> Cursor {
   require memory >= min_cursor
-  claim result.unloaded == numbers and result.loaded().size == 0
+  claim result.whole == numbers and result.unloaded == numbers and result.loaded().size == 0
 
   room = memory - cursor_overhead + 2 * slack
   most = if 32 < room < max_small_block { 1 << (room.bit_width() - 1) } else { room }
   size = min(common_size(numbers.size() + 2 * slack), most)
-  Cursor { buffer: List.filled(size, u8(0)), mask: mask_for(numbers.width), unloaded: numbers }
+  Cursor {
+    buffer: List.filled(size, u8(0)),
+    mask: mask_for(numbers.width),
+    unloaded: numbers,
+    whole: proof_only(numbers),
+  }
 }
 
 // Moves on to another stretch, without holding two buffers at once.
 pub fn Cursor.restart(edit self, numbers: Stretch, memory: Size) {
-  claim @unloaded == numbers and @loaded().size == 0
+  claim @whole == numbers and @unloaded == numbers and @loaded().size == 0
 
   @buffer = []
   self = Cursor(numbers, memory)
@@ -303,18 +326,18 @@ pub inline fn Cursor.is_done(self) -> Bool {
 
 // Replaces the batch with the next one, or returns false if there's none.
 pub fn Cursor.load(edit self, source: Spool, edit traffic: Traffic) -> Bool {
-  spec before = old @unloaded
+  claim @whole == old @whole
   claim if succeeds and traffic.is_intact {
-    old traffic.is_intact and source.numbers(before) == @rest(source)
+    old traffic.is_intact
+      and source.numbers(old @unloaded) == @rest(source)
+      and @loaded() == source.numbers(@whole)[old @done()..@done()]
   }
 
   claim if succeeds {
-    result == (before.count > 0)
+    result == (old @unloaded.count > 0)
       and result == (@loaded().size > 0)
       and @is_fresh()
-      and @unloaded.width == before.width
-      and @unloaded.count == before.count - @loaded().size
-      and @unloaded.start == before.start + @loaded().size * before.width
+      and @done() == old @done() + @loaded().size
   }
 
   (start, width) = (@unloaded.start, @unloaded.width)
@@ -323,6 +346,14 @@ pub fn Cursor.load(edit self, source: Spool, edit traffic: Traffic) -> Bool {
   proof if traffic.is_intact {
     packed.same_numbers(@buffer, slack, source.bytes(), start, count, width)
     packed.numbers_join(source.bytes(), start, count, @unloaded.count - count, width)
+    packed.numbers_slice(
+      source.bytes(),
+      @whole.start,
+      @whole.count,
+      width,
+      @done(),
+      @done() + count,
+    )
   }
 
   @at = slack
@@ -352,7 +383,7 @@ pub inline fn Cursor.next(edit self, source: Spool, edit traffic: Traffic) -> u6
 // how many it moved past.
 pub inline fn Cursor.pass_while(edit self, accept: fn(u64) -> Bool) -> Size {
   claim result <= (old self).loaded().size and @loaded() == (old self).loaded()[result..]
-  claim @unloaded == old @unloaded
+  claim @unloaded == old @unloaded and @whole == old @whole
 
   batch = @batch()
   Batch { bytes, width, mask, .. } = batch
@@ -440,7 +471,7 @@ pub inline fn Cursor.change_loaded<E>(edit self, change: fn(u64) -> u64 fails E)
     @holds_changed() and @changed.size == (old self).loaded().size
   }
 
-  claim @unloaded == old @unloaded
+  claim @unloaded == old @unloaded and @whole == old @whole
 
   (width, mask) = (@unloaded.width, @mask)
   spec (loaded, count) = (@buffer, @batch_count)
@@ -478,19 +509,30 @@ pub inline fn Cursor.change_loaded<E>(edit self, change: fn(u64) -> u64 fails E)
 // Writes a batch that was changed back to its place.
 pub fn Cursor.store_changed(self, edit target: Spool) {
   proved require @holds_changed()
-  spec width = @unloaded.width
-  spec start = @unloaded.start - @changed.size * width
-  claim if succeeds and all_fit(@changed, width) {
-    numbers_in(target.bytes(), start, @changed.size, width) == @changed
-  }
-
-  claim if succeeds and old target.is_on_disk() {
-    target.is_on_disk() and same_outside(target.bytes(), old target.bytes(), start, @unloaded.start)
+  claim if succeeds and old target.is_on_disk() { target.changed_only(old target, @whole) }
+  claim if succeeds and old target.is_on_disk() and all_fit(@changed, @whole.width) {
+    target.numbers(@whole)
+      == (old target).numbers(@whole)[..@done() - @changed.size]
+        + @changed
+        + (old target).numbers(@whole)[@done()..]
   }
 
   size = @end - slack
+  spec before = target.bytes()
+  spec (first, width) = (@done() - @batch_count, @whole.width)
   target.write(@unloaded.start - size, @buffer[..size])
-  proof packed.same_numbers(target.bytes(), start, @buffer, 0, @batch_count, width)
+  proof if old target.is_on_disk() {
+    packed.same_numbers(target.bytes(), @unloaded.start - size, @buffer, 0, @batch_count, width)
+    packed.numbers_replaced(
+      target.bytes(),
+      before,
+      @whole.start,
+      @whole.count,
+      width,
+      first,
+      @done(),
+    )
+  }
 }
 
 // Adds the next `count` numbers of a cursor that reads an earlier part of this spool.

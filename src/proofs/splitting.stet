@@ -1,0 +1,182 @@
+part of splitting
+
+// A key is its subgroup's first one plus what's stored for it.
+pub proof fn Digit.divides(self, key: u64) {
+  require key >= @least
+  claim @first(@place(key)) + @low(key) == key and key < @first(@place(key) + 1)
+  claim @low(key) < 1 << @shift
+
+  unfold @first(@place(key))
+  unfold @first(@place(key) + 1)
+  unfold @place(key)
+  unfold @low(key)
+}
+
+proof fn Digit.masks(self, key: u64, low_bits: u64) {
+  require key >= @least, low_bits == (1 << @shift) - 1
+  claim u64(key - @least) & low_bits == @low(key) and @low(key) < 1 << @shift
+
+  unfold @low(key)
+}
+
+proof fn Digit.deals_nothing(self) {
+  claim every place: Int { @dealt([], place).size == 0 } by { unfold @dealt([], place) }
+}
+
+proof fn Digit.deals_one_more(self, keys: [u64], key: u64) {
+  claim every place: Int {
+    @dealt(keys + [key], place)
+      == if place == @place(key) { @dealt(keys, place) + [@low(key)] } else { @dealt(keys, place) }
+  } by {
+    unfold @dealt(keys + [key], place)
+    unfold @dealt(keys, place)
+  }
+}
+
+proof fn Digit.deals_a_prefix(self, keys: [u64], count: Int, place: Int) {
+  require 0 <= count <= keys.size
+  claim @dealt(keys[..count], place).is_prefix_of(@dealt(keys, place))
+
+  unfold @dealt(keys[..count], place)
+  unfold @dealt(keys, place)
+  prove keys == keys[..count] + keys[count..]
+}
+
+spec fn Split.has_counts_of(self, keys: [u64]) -> Bool {
+  every place, count in @counts { count == @digit.dealt(keys, place).size }
+}
+
+proof fn Split.keeps_parent(self, after: [u8], before: [u8]) {
+  require same_below(after, before, @starts[0])
+
+  spec keys = @parent.keys
+  claim numbers_in(after, keys.start, keys.count, keys.width)
+    == numbers_in(before, keys.start, keys.count, keys.width)
+
+  packed.same_numbers(after, keys.start, before, keys.start, keys.count, keys.width)
+}
+
+spec fn have_room(outlets: [Outlet]) -> Bool {
+  every outlet in outlets { outlet.at <= outlet.limit }
+}
+
+spec fn have_room_but(outlets: [Outlet], full: Int) -> Bool {
+  every place, outlet in outlets { place == full or outlet.at <= outlet.limit }
+}
+
+spec fn same_windows(a: [Outlet], b: [Outlet]) -> Bool {
+  a.size == b.size and every i in 0..a.size {
+    a[i].start == b[i].start and a[i].limit == b[i].limit and a[i].flushed == b[i].flushed
+  }
+}
+
+spec fn Outlet.is_filled(self, buffer: [u8], width: Int) -> Bool {
+  0 <= @start <= @limit
+    and @at == @start + @waiting.size * width
+    and @at <= @limit + slack
+    and holds(buffer, @start, width, @waiting)
+}
+
+// Whether each outlet has had its share of the keys, and its own window holds those that are
+// waiting.
+spec fn hold_dealt(outlets: [Outlet], buffer: [u8], digit: Digit, width: Int, keys: [u64]) -> Bool {
+  (every place, outlet in outlets {
+    outlet.is_filled(buffer, width) and outlet.flushed + outlet.waiting == digit.dealt(keys, place)
+  })
+    and every j in 0..outlets.size {
+      every i in 0..j { outlets[i].limit + slack <= outlets[j].start }
+    }
+}
+
+spec fn Split.is_dealing(self, keys: [u64], outlets: [Outlet], buffer: [u8], window: Int) -> Bool {
+  outlets.size == @counts.size
+    and hold_dealt(outlets, buffer, @digit, @width, keys)
+    and every place, outlet in outlets { outlet.start == place * window }
+}
+
+spec fn Split.tracks(self, outlets: [Outlet], written: [Int]) -> Bool {
+  written.size == @starts.size and outlets.size == @counts.size and every place, outlet in outlets {
+    written[place] == @starts[place] + outlet.flushed.size * @width
+  }
+}
+
+spec fn Split.has_written(self, outlets: [Outlet], bytes: [u8]) -> Bool {
+  outlets.size == @counts.size and every place, outlet in outlets {
+    outlet.flushed.size <= @counts[place] and holds(bytes, @starts[place], @width, outlet.flushed)
+  }
+}
+
+proof fn one_more_waiting(
+  outlets: [Outlet],
+  were: [Outlet],
+  buffer: [u8],
+  was: [u8],
+  digit: Digit,
+  width: Width,
+  keys: [u64],
+  key: u64,
+) {
+  spec own = digit.place(key)
+
+  require hold_dealt(were, was, digit, width, keys), own < were.size, same_windows(outlets, were)
+
+  spec at = Int(were[own].at)
+
+  require at <= were[own].limit, at + 8 <= buffer.size, same_outside(buffer, was, at, at + 8)
+  require buffer.load_le64(at) == digit.low(key), digit.low(key) < limit_for(width)
+  require outlets[own].at == at + width,
+    outlets[own].waiting == were[own].waiting + [digit.low(key)]
+  require every place in 0..were.size { place == own or outlets[place] == were[place] }
+
+  claim hold_dealt(outlets, buffer, digit, width, keys + [key])
+
+  digit.deals_one_more(keys, key)
+  packed.stored_after(was, buffer, were[own].start, were[own].waiting.size, width)
+  prove outlets[own].is_filled(buffer, width)
+  prove every place in 0..outlets.size { outlets[place].is_filled(buffer, width) } by {
+    packed.untouched(buffer, was, at, at + 8, were[place].start, were[place].waiting.size, width)
+  }
+}
+
+proof fn Split.flushed_one(
+  self,
+  own: Int,
+  outlets: [Outlet],
+  were: [Outlet],
+  bytes: [u8],
+  was: [u8],
+  buffer: [u8],
+) {
+  require 0 <= own < were.size, outlets.size == were.size, @has_written(were, was)
+
+  spec outlet = were[own]
+  spec (from, size) = (@starts[own] + outlet.flushed.size * @width, outlet.waiting.size * @width)
+
+  require outlet.is_filled(buffer, @width),
+    outlet.flushed.size + outlet.waiting.size <= @counts[own]
+  require same_outside(bytes, was, from, from + size),
+    same_bytes(bytes, from, buffer, outlet.start, size)
+  require outlets[own].flushed == outlet.flushed + outlet.waiting
+  require every place in 0..were.size { place == own or outlets[place] == were[place] }
+
+  claim @has_written(outlets, bytes)
+
+  packed.untouched(bytes, was, from, from + size, @starts[own], outlet.flushed.size, @width)
+  packed.same_numbers(bytes, from, buffer, outlet.start, outlet.waiting.size, @width)
+  packed.numbers_join(bytes, @starts[own], outlet.flushed.size, outlet.waiting.size, @width)
+  prove from + size <= @starts[own + 1]
+  prove every place in 0..outlets.size {
+    holds(bytes, @starts[place], @width, outlets[place].flushed)
+  } by {
+    packed.untouched(
+      bytes,
+      was,
+      from,
+      from + size,
+      @starts[place],
+      were[place].flushed.size,
+      @width,
+    )
+    prove @starts[place] + were[place].flushed.size * @width <= @starts[place + 1]
+  }
+}
