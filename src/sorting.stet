@@ -1,8 +1,12 @@
 // Sorts the references that a round has found into a run, in fixed memory, and drops the repeats.
+part proofs/sorting
+
+import ./bitmap
 import ./gauge { Gauge }
+import ./packed { ascend, limit_for, same_below }
 import ./radix
 import ./scratch { Traffic }
-import ./splitting { Goal, Group, reading_memory }
+import ./splitting { Goal, Group, Split, reading_memory }
 import ./spool { Batch, Cursor, Spool, Stretch }
 
 // A bitmap with this many keys stays in a core's cache.
@@ -14,6 +18,19 @@ const max_bitmap_bits = 26
 // More keys than this are sorted faster by splitting them first.
 const max_listed = 16 * 1024
 
+// Whether `after` is `before` and then the ids of these keys, each once and in ascending order. An
+// id is `base` plus a key.
+pub spec fn adds_sorted(after: [u64], before: [u64], keys: [u64], base: Int) -> Bool {
+  adds_below(after, before, keys, base, 1 << 64)
+}
+
+// The same, but the keys from `end` up are left out.
+spec fn adds_below(after: [u64], before: [u64], keys: [u64], base: Int, end: Int) -> Bool {
+  before.is_prefix_of(after) and ascend(after[before.size..]) and every id: u64 {
+    after[before.size..].has(id) == any key in keys { key < end and base + key == id }
+  }
+}
+
 // Adds the distinct keys to `run`, in ascending order. None may be above `largest`.
 pub fn sort_distinct(
   edit source: Spool,
@@ -24,9 +41,20 @@ pub fn sort_distinct(
   edit traffic: Traffic,
 ) {
   require memory >= splitting.min_memory
+  require keys.width == source.width, keys.start + keys.size() <= source.end()
+  require spool.width_for(largest) <= run.width
+
+  // No id is lost or made up, whichever ways are taken.
+  spec ids = (old source).numbers(keys)
+  claim if succeeds and traffic.is_intact and (every id in ids { id <= largest }) {
+    adds_sorted(run.added(), old run.added(), ids, 0)
+  }
 
   // In a long chain, every round finds one.
-  if keys.count == 1 { return run.add(source.number_at(keys.start, edit traffic)) }
+  if keys.count == 1 {
+    proof packed.number_at_index(source.bytes(), keys.start, 1, keys.width, 0)
+    return run.add(source.number_at(keys.start, edit traffic))
+  }
 
   sort_group(
     edit source,
@@ -38,6 +66,11 @@ pub fn sort_distinct(
   )
 }
 
+// Whether the group's bounds are true, and the run has room for its ids.
+spec fn can_sort(group: Group, keys: [u64], run_width: Int) -> Bool {
+  group.bounds(keys) and group.base + group.most < limit_for(run_width)
+}
+
 fn sort_group(
   edit source: Spool,
   loose: Group,
@@ -46,6 +79,20 @@ fn sort_group(
   memory: Size,
   edit traffic: Traffic,
 ) {
+  spec keys = (old source).numbers(loose.keys)
+  claim run.width == old run.width
+  claim if succeeds and traffic.is_intact { old traffic.is_intact }
+  claim if succeeds and old source.is_on_disk() {
+    source.is_on_disk() and same_below(source.bytes(), old source.bytes(), free)
+  }
+
+  claim if succeeds
+      and traffic.is_intact
+      and old source.has(loose.keys)
+      and can_sort(loose, keys, run.width) {
+    adds_sorted(run.added(), old run.added(), keys, loose.base)
+  }
+
   if loose.keys.count == 0 { return }
 
   room = memory - reading_memory(memory)
@@ -69,9 +116,63 @@ fn sort_group(
   } else {
     Gauge.took(:sort_by_splitting)
     split = group.split(edit source, free, 1, goal, memory, edit traffic)
-    left = memory - split.memory()
-    for place in 0..split.count() {
-      sort_group(edit source, split.subgroup(place), split.end(), edit run, left, edit traffic)
+    sort_subgroups(
+      edit source,
+      split,
+      edit run,
+      memory - split.memory(),
+      edit traffic,
+      proof_only(keys),
+    )
+  }
+}
+
+fn sort_subgroups(
+  edit source: Spool,
+  split: Split,
+  edit run: Spool,
+  memory: Size,
+  edit traffic: Traffic,
+  keys: ProofOnly<List<u64>>,
+) {
+  spec is_dealt =
+    split.has_dealt(old source.bytes(), keys) and can_sort(split.parent, keys, old run.width)
+  proved require source.is_on_disk()
+  claim run.width == old run.width
+  claim if succeeds and traffic.is_intact { old traffic.is_intact }
+  claim if succeeds {
+    source.is_on_disk() and same_below(source.bytes(), old source.bytes(), split.starts[0])
+  }
+
+  claim if succeeds and traffic.is_intact and is_dealt {
+    adds_sorted(run.added(), old run.added(), keys, split.parent.base)
+  }
+
+  proof split.digit.spans(split.parent.most)
+  for place in 0..split.count() {
+    invariant source.is_on_disk()
+      and same_below(source.bytes(), old source.bytes(), split.starts[split.counts.size])
+    invariant run.width == old run.width and (not traffic.is_intact or old traffic.is_intact)
+    invariant if traffic.is_intact and is_dealt {
+      adds_below(run.added(), old run.added(), keys, split.parent.base, split.digit.first(place))
+    }
+
+    subgroup = split.subgroup(place)
+    proof split.keeps_subgroup(source.bytes(), old source.bytes(), place)
+    proof if is_dealt { split.digit.deals_a_range(keys, place) }
+    spec earlier = run.added()
+    sort_group(edit source, subgroup, split.end(), edit run, memory, edit traffic)
+    proof if traffic.is_intact and is_dealt {
+      next_range(
+        run.added(),
+        earlier,
+        old run.added(),
+        keys,
+        split.digit.dealt(keys, place),
+        split.parent.base,
+        split.digit.first(place),
+        split.digit.first(place + 1),
+      )
     }
   }
 }
@@ -83,17 +184,74 @@ fn sort_as_list(
   reading: Size,
   edit traffic: Traffic,
 ) {
+  spec keys = source.numbers(group.keys)
+  claim if succeeds and traffic.is_intact { old traffic.is_intact }
+  claim if succeeds and traffic.is_intact and can_sort(group, keys, run.width) {
+    adds_sorted(run.added(), old run.added(), keys, group.base)
+  }
+
   count = group.keys.count
-  var items = List.filled(spool.common_size(16 * count) / 8, [u64(0)]), filled = 0
-  source.each(group.keys, reading, edit traffic, key => {
+  var items = List.filled(spool.common_size(16 * count) / 8, [u64(0)])
+  var cursor = Cursor(group.keys, reading), filled = 0
+  while cursor.load(source, edit traffic) {
+    invariant cursor.whole == group.keys and filled == cursor.done() and filled <= items.size
+    invariant if traffic.is_intact {
+      old traffic.is_intact and every i in 0..filled { items[i][0] == keys[i] }
+    }
+
+    list_batch(cursor.batch(), edit items, edit filled)
+  }
+
+  spec unsorted = items[..count]
+  radix.sort(edit items[..count], edit items[count..2 * count])
+  add_distinct(items[..count], group.base, edit run)
+  proof if traffic.is_intact and can_sort(group, keys, run.width) {
+    same_keys(items[..count], unsorted, keys)
+  }
+}
+
+inline fn list_batch(batch: Batch, edit items: [[u64; 1]], edit filled: Int) {
+  spec keys = batch.numbers()
+  proved require 0 <= filled <= items.size
+  claim filled == old filled + keys.size and filled <= items.size
+  claim every i in 0..filled {
+    items[i][0] == if i < old filled { (old items)[i][0] } else { keys[i - old filled] }
+  }
+
+  spec var seen = 0
+  batch.each(key => {
+    invariant 0 <= seen <= keys.size and filled == old filled + seen and filled <= items.size
+    invariant every i in 0..filled {
+      items[i][0] == if i < old filled { (old items)[i][0] } else { keys[i - old filled] }
+    }
+
+    prove seen < keys.size and key == keys[seen]
     items[filled] = [key]
     filled += 1
+    spec seen += 1
   })
+}
 
-  radix.sort(edit items[..count], edit items[count..2 * count])
-  for at in 0..count {
-    key = items[at][0]
-    if at == 0 or key != items[at - 1][0] { run.add(group.base + key) }
+inline fn add_distinct(items: [[u64; 1]], base: u64, edit run: Spool) {
+  spec keys = items.map(item => item[0])
+  spec have_room = every key in keys { base + key < limit_for(old run.width) }
+  proved require radix.is_sorted(items, u64.max_value())
+  claim if succeeds and have_room { adds_sorted(run.added(), old run.added(), keys, base) }
+
+  spec var added = List<u64>()
+  for at, [key] in items {
+    invariant if have_room { run.added() == old run.added() + added }
+    invariant ascend(added) and every id: u64 {
+      added.has(id) == any i in 0..at { base + keys[i] == id }
+    }
+
+    prove every i in 0..at { keys[i] <= keys[at - 1] and keys[at - 1] <= key }
+    if at == 0 or key != items[at - 1][0] {
+      id = base + key
+      prove every earlier in added { earlier < id }
+      run.add(id)
+      spec added = added + [id]
+    }
   }
 }
 
@@ -104,22 +262,86 @@ fn sort_as_bitmap(
   reading: Size,
   edit traffic: Traffic,
 ) {
+  spec keys = source.numbers(group.keys)
+  claim if succeeds and traffic.is_intact { old traffic.is_intact }
+  claim if succeeds and traffic.is_intact and can_sort(group, keys, run.width) {
+    adds_sorted(run.added(), old run.added(), keys, group.base)
+  }
+
   least = group.least
   var words = List.filled(Int(group.spread() / 64) + 1, u64(0))
   var cursor = Cursor(group.keys, reading)
-  while cursor.load(source, edit traffic) { set_bits(cursor.batch(), least, edit words) }
-
-  for i, word in words {
-    var rest = word
-    while rest != 0 {
-      run.add(group.base + least + u64(64 * i + rest.trailing_zeros()))
-      rest &= rest - 1
+  while cursor.load(source, edit traffic) {
+    invariant cursor.whole == group.keys and words.size == (group.most - least) / 64 + 1
+    invariant if traffic.is_intact {
+      old traffic.is_intact and every key: u64 {
+        bitmap.has(words, key - least) == keys[..cursor.done()].has(key)
+      }
     }
+
+    set_bits(cursor.batch(), least, edit words)
+    prove if traffic.is_intact {
+      keys[..cursor.done()] == keys[..cursor.done() - cursor.loaded().size] + cursor.loaded()
+    }
+  }
+
+  prove if traffic.is_intact { keys[..cursor.done()] == keys }
+  ids = add_bits(words, group.base + least, edit run)
+  proof if traffic.is_intact and can_sort(group, keys, run.width) {
+    listed_keys(ids, words, keys, group)
   }
 }
 
 simd fn set_bits(batch: Batch, least: u64, edit words: [u64]) {
-  batch.each(key => {
-    words[Int((key - least) / 64)] |= u64(1) << Int((key - least) % 64)
+  spec keys = batch.numbers()
+  claim every key: u64 {
+    bitmap.has(words, key - least) == (bitmap.has(old words, key - least) or keys.has(key))
+  }
+
+  spec var seen = 0
+  batch.each(next => {
+    invariant 0 <= seen <= keys.size and every key: u64 {
+      bitmap.has(words, key - least)
+        == (bitmap.has(old words, key - least) or keys[..seen].has(key))
+    }
+
+    prove seen < keys.size and next == keys[seen]
+    bitmap.add(edit words, next - least)
+    spec seen += 1
+  })
+}
+
+// For the claims, it returns the ids that it added.
+inline fn add_bits(words: [u64], base: u64, edit run: Spool) -> ProofOnly<List<u64>> {
+  claim if succeeds { bitmap.lists(result, words, base, 64 * words.size) }
+  claim if succeeds and packed.all_fit(result, run.width) {
+    run.added() == old run.added() + result
+  }
+
+  spec var added = List<u64>()
+  for index, word in words {
+    invariant bitmap.lists(added, words, base, 64 * index)
+    invariant if packed.all_fit(added, run.width) { run.added() == old run.added() + added }
+
+    in_word = add_word(word, base, index, edit run)
+    proof bitmap.next_word(added, in_word, words, base, index)
+    spec added = added + in_word
+  }
+
+  proof_only(added)
+}
+
+inline fn add_word(word: u64, base: u64, index: Size, edit run: Spool) -> ProofOnly<List<u64>> {
+  claim if succeeds { bitmap.lists_word(result, word, base + 64 * index) }
+  claim if succeeds and packed.all_fit(result, run.width) {
+    run.added() == old run.added() + result
+  }
+
+  spec var added = List<u64>()
+  bitmap.each_bit(word, base, index, id => {
+    invariant if packed.all_fit(added, run.width) { run.added() == old run.added() + added }
+
+    run.add(id)
+    spec added = added + [id]
   })
 }

@@ -185,6 +185,11 @@ pub spec fn Split.numbers(self, bytes: [u8], place: Int) -> [u64] {
   }
 }
 
+// Whether each subgroup has its share of these keys.
+pub spec fn Split.has_dealt(self, bytes: [u8], keys: [u64]) -> Bool {
+  every place in 0..@counts.size { @numbers(bytes, place) == @digit.dealt(keys, place) }
+}
+
 pub fn Split.subgroup(self, place: Size) -> Group {
   require place < @count()
   claim result.keys.start == @starts[place]
@@ -234,9 +239,7 @@ pub fn Group.split(
 
   // Each key goes to its subgroup, in its order, and nothing before `free` changes.
   claim if succeeds and traffic.is_intact and old source.has(@keys) {
-    old traffic.is_intact and every place in 0..result.counts.size {
-      result.numbers(source.bytes(), place) == result.digit.dealt(keys, place)
-    }
+    result.has_dealt(source.bytes(), keys)
   }
 
   claim if succeeds and traffic.is_intact { old traffic.is_intact }
@@ -363,9 +366,7 @@ fn Split.scatter(self, edit source: Spool, memory: Size, edit traffic: Traffic) 
   }
 
   claim if succeeds and traffic.is_intact {
-    old traffic.is_intact and every place in 0..@counts.size {
-      @numbers(source.bytes(), place) == @digit.dealt(keys, place)
-    }
+    old traffic.is_intact and @has_dealt(source.bytes(), keys)
   }
 
   window = @window_memory(memory) - outlet_size

@@ -180,3 +180,70 @@ proof fn Split.flushed_one(
     prove @starts[place] + were[place].flushed.size * @width <= @starts[place + 1]
   }
 }
+
+// The subgroups reach from the least key to past this one.
+pub proof fn Digit.spans(self, most: u64) {
+  require most >= @least
+  claim @first(0) == @least and most < @first(@place(most) + 1)
+
+  unfold @first(0)
+  @divides(most)
+}
+
+proof fn Digit.firsts_ascend(self, earlier: Int, later: Int) {
+  require 0 <= earlier <= later
+  claim @least <= @first(earlier) <= @first(later)
+
+  unfold @first(earlier)
+  unfold @first(later)
+}
+
+pub proof fn Digit.places(self, key: u64, place: Int) {
+  require key >= @least, place >= 0
+  claim (@place(key) == place) == (@first(place) <= key < @first(place + 1))
+  claim (@place(key) < place) == (key < @first(place))
+  claim @first(@place(key)) + @low(key) == key
+
+  @divides(key)
+  if @place(key) < place {
+    @firsts_ascend(@place(key) + 1, place)
+  } else {
+    @firsts_ascend(place, @place(key))
+  }
+
+  if @place(key) > place { @firsts_ascend(place + 1, @place(key)) }
+}
+
+// Whether `lows` are the keys from `first` up to `end`, less `first`.
+pub spec fn is_range_of(lows: [u64], keys: [u64], first: Int, end: Int) -> Bool {
+  (every low in lows {
+    first + low < end and any key in keys { key == first + low }
+  })
+    and every key in keys {
+      not (first <= key < end) or any low in lows { key == first + low }
+    }
+}
+
+pub proof fn Digit.deals_a_range(self, keys: [u64], place: Int) {
+  require place >= 0, every key in keys { key >= @least }
+  claim is_range_of(@dealt(keys, place), keys, @first(place), @first(place + 1))
+  claim @first(place) <= @first(place + 1)
+
+  unfold @dealt(keys, place)
+  @firsts_ascend(place, place + 1)
+  prove every key in keys {
+    (@place(key) == place) == (@first(place) <= key < @first(place + 1))
+      and @first(@place(key)) + @low(key) == key
+  } by {
+    @places(key, place)
+  }
+}
+
+pub proof fn Split.keeps_subgroup(self, after: [u8], before: [u8], place: Int) {
+  require 0 <= place < @counts.size, same_below(after, before, @starts[@counts.size])
+  claim @numbers(after, place) == @numbers(before, place)
+
+  prove @starts[place] + @counts[place] * @width == @starts[place + 1] <= @starts[@counts.size]
+
+  packed.same_numbers(after, @starts[place], before, @starts[place], @counts[place], @width)
+}
