@@ -10,11 +10,12 @@ import ./object_file { Header, no_record }
 import ./output { Writer }
 import ./parts { Part }
 import ./plan { Demand, Plan }
-import ./ranking { Survivors }
+import ./ranking
 import ./scratch { Traffic }
 import ./splitting { max_window }
 import ./spool { Cursor, Spool, Stretch }
 import ./survey { Survey }
+import ./survivors { Survivors, Table, are_old_ids, ids_in, is_new_id, table_size }
 import ./trail { Trail }
 
 // A reference whose target isn't in the object file. For a root, the other two are `no_record`.
@@ -31,7 +32,7 @@ const max_table_spacing = 128
 // A table is faster, if it leaves the cores a fair share of the allowance.
 pub fn choose_method(job: Job, found: Survey) -> Method {
   spread = u32.of(found.last_id - found.first_id) else return :trails
-  size = ranking.table_size(spread)
+  size = table_size(spread)
   is_dense = spread / max_table_spacing <= found.record_count
   fits = size <= job.allowance / 4 * 3 and budget.has_room(job.allowance, found.parts.size, size)
   if is_dense and fits { :table(found.first_id, spread) } else { :trails }
@@ -76,7 +77,7 @@ pub fn write_copy(
     parts.with_runs(edit all, (edit lent, survivors) => match method {
       :table(least, spread) => {
         Gauge.took(:share_a_table)
-        beside = budget.work_memory(job.allowance, lent.size, ranking.table_size(spread))
+        beside = budget.work_memory(job.allowance, lent.size, table_size(spread))
         table = whole_table(survivors, least, spread, beside / 2, edit lent[0].reading)
         parts.map(edit lent, true, (index, edit part) => {
           copy_by_table(edit part, layout, index, table, beside)
@@ -112,7 +113,17 @@ fn whole_table(
   spread: u32,
   memory: Size,
   edit traffic: Traffic,
-) -> ranking.Table {
+) -> Table {
+  spec ids = ids_in(survivors)
+
+  // Every id gets its rank, and 0 just if it's missing, as long as the table covers the survivors.
+  claim if succeeds
+      and traffic.is_intact
+      and are_old_ids(ids)
+      and (every id in ids { least <= id <= least + spread }) {
+    every id: u64 { is_new_id(ids, id, result.answer(id - result.least)) }
+  }
+
   var reader = Survivors(survivors, min(memory, max_window), edit traffic)
   reader.table(least, spread, edit traffic)
 }
@@ -121,7 +132,7 @@ simd fn copy_by_table(
   edit part: Part,
   layout: Layout,
   index: Size,
-  table: ranking.Table,
+  table: Table,
   memory: Size,
 ) -> Int {
   share = Share { layout, index, file: part.file, range: part.range, memory }

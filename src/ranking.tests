@@ -1,5 +1,6 @@
 import system { FakeDisk }
 import ./gauge { Way }
+import ./object_file { no_record }
 import ./helpers { clustered_keys, keys_up_to, read_numbers, ways_at_edge }
 
 with Fs, Disk, FileInfo, FileControl = FakeDisk.new()

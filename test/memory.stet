@@ -8,7 +8,7 @@ import /src/collector
 import /src/directory
 import /src/job { Job }
 import /src/object_file { Header, RecordHeader }
-import /src/ranking
+import /src/survivors
 import ./meter
 
 const record_count = 300_000
@@ -72,7 +72,7 @@ fn main() {
 
   for spacing in [1, 1 << 30] {
     save_inputs(spacing)
-    table = if spacing == 1 { ranking.table_size(record_count - 1) } else { 0 }
+    table = if spacing == 1 { survivors.table_size(record_count - 1) } else { 0 }
     for allowance in [budget.min_allowance, 200_001, 1 << 20, 4 << 20] {
       for cores in [1, 4] { collect_within(allowance, cores, table) }
     }
