@@ -54,6 +54,11 @@ pub spec fn same_outside(a: [u8], b: [u8], start: Int, end: Int) -> Bool {
   every at in 0..max(a.size, b.size) { start <= at < end or byte_in(a, at) == byte_in(b, at) }
 }
 
+// Whether the two are the same below `limit`, apart from `start` up to `end`.
+pub spec fn same_around(a: [u8], b: [u8], start: Int, end: Int, limit: Int) -> Bool {
+  every at in 0..limit { start <= at < end or byte_in(a, at) == byte_in(b, at) }
+}
+
 pub spec fn same_below(a: [u8], b: [u8], end: Int) -> Bool {
   every at in 0..end { byte_in(a, at) == byte_in(b, at) }
 }

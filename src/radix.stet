@@ -1,6 +1,9 @@
 // Sorts items in place by their keys. An item is an array of words, the first of which is its key.
 part proofs/radix
 
+import ./scratch { Traffic }
+import ./spool { Batch, Cursor, Spool, Stretch }
+
 const digit_bits = 8
 const digit_count = 1 << digit_bits
 
@@ -20,6 +23,56 @@ pub spec fn is_sorted<words>(items: [[u64; words]], mask: u64) -> Bool {
 
 pub spec fn key_of<words>(item: [u64; words]) -> u64 {
   if words > 0 { item[0] } else { 0 }
+}
+
+// Whether the item has this key, and this position in any other words.
+pub spec fn is_item_for<words>(item: [u64; words], key: u64, position: Int) -> Bool {
+  key_of(item) == key and every word in 1..words { item[word] == position }
+}
+
+// Fills `items` with the keys in a stretch.
+pub fn load<words>(
+  edit items: [[u64; words]],
+  source: Spool,
+  stretch: Stretch,
+  memory: Size,
+  edit traffic: Traffic,
+) {
+  require items.size == stretch.count
+  spec keys = source.numbers(stretch)
+  claim if succeeds and traffic.is_intact {
+    old traffic.is_intact and every i, item in items { is_item_for(item, keys[i], i) }
+  }
+
+  var cursor = Cursor(stretch, memory), filled: Size = 0
+  while cursor.load(source, edit traffic) {
+    invariant cursor.whole == stretch and filled == cursor.done()
+    invariant if traffic.is_intact {
+      old traffic.is_intact and every i in 0..filled { is_item_for(items[i], keys[i], i) }
+    }
+
+    load_batch(cursor.batch(), edit items, edit filled)
+  }
+}
+
+inline fn load_batch<words>(batch: Batch, edit items: [[u64; words]], edit filled: Size) {
+  spec keys = batch.numbers()
+  proved require filled + keys.size <= items.size
+  claim filled == old filled + keys.size and every i in 0..old filled { items[i] == (old items)[i] }
+  claim every i in old filled..filled { is_item_for(items[i], keys[i - old filled], i) }
+
+  spec var seen = 0
+  batch.each(key => {
+    invariant 0 <= seen <= keys.size and filled == old filled + seen
+    invariant every i in 0..old filled { items[i] == (old items)[i] }
+    invariant every i in old filled..filled { is_item_for(items[i], keys[i - old filled], i) }
+
+    prove seen < keys.size and key == keys[seen]
+    items[filled] = [u64(filled); words]
+    items[filled][0] = key
+    filled += 1
+    spec seen += 1
+  })
 }
 
 // Sorts the items by key, and keeps the order of those that tie. It overwrites `spare`. It's for

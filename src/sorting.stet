@@ -192,44 +192,13 @@ fn sort_as_list(
 
   count = group.keys.count
   var items = List.filled(spool.common_size(16 * count) / 8, [u64(0)])
-  var cursor = Cursor(group.keys, reading), filled = 0
-  while cursor.load(source, edit traffic) {
-    invariant cursor.whole == group.keys and filled == cursor.done() and filled <= items.size
-    invariant if traffic.is_intact {
-      old traffic.is_intact and every i in 0..filled { items[i][0] == keys[i] }
-    }
-
-    list_batch(cursor.batch(), edit items, edit filled)
-  }
-
+  radix.load(edit items[..count], source, group.keys, reading, edit traffic)
   spec unsorted = items[..count]
   radix.sort(edit items[..count], edit items[count..2 * count])
   add_distinct(items[..count], group.base, edit run)
   proof if traffic.is_intact and can_sort(group, keys, run.width) {
     same_keys(items[..count], unsorted, keys)
   }
-}
-
-inline fn list_batch(batch: Batch, edit items: [[u64; 1]], edit filled: Int) {
-  spec keys = batch.numbers()
-  proved require 0 <= filled <= items.size
-  claim filled == old filled + keys.size and filled <= items.size
-  claim every i in 0..filled {
-    items[i][0] == if i < old filled { (old items)[i][0] } else { keys[i - old filled] }
-  }
-
-  spec var seen = 0
-  batch.each(key => {
-    invariant 0 <= seen <= keys.size and filled == old filled + seen and filled <= items.size
-    invariant every i in 0..filled {
-      items[i][0] == if i < old filled { (old items)[i][0] } else { keys[i - old filled] }
-    }
-
-    prove seen < keys.size and key == keys[seen]
-    items[filled] = [key]
-    filled += 1
-    spec seen += 1
-  })
 }
 
 inline fn add_distinct(items: [[u64; 1]], base: u64, edit run: Spool) {

@@ -599,48 +599,212 @@ fn Split.flush(
 // A subgroup's window of the buffer. Its unread answers are from `at` up to `end`.
 data Inlet { at: u32 = 0, end: u32 = 0 }
 
+// What the key at this index gets from its subgroup: the number in the place that it went to.
+pub spec fn Split.answer(self, bytes: [u8], keys: [u64], index: Int) -> u64 {
+  require 0 <= index < keys.size
+
+  place = @digit.place(keys[index])
+  if place >= @counts.size { return 0 }
+  number_in(bytes, @starts[place] + @digit.dealt(keys[..index], place).size * @width, @width)
+}
+
 // Once each subgroup's keys have been replaced by answers, gives each of the parent's keys the next
 // answer of the subgroup that it went to. The windows share one buffer, since the allocator would
 // round up small ones by as much as a third.
 pub simd fn Split.gather(self, edit source: Spool, memory: Size, edit traffic: Traffic) {
+  spec keys = (old source).numbers(@parent.keys)
+  spec bytes = old source.bytes()
+  spec answers_fit = every i in 0..keys.size {
+    @answer(bytes, keys, i) < limit_for(@parent.keys.width)
+  }
+
+  proved require source.is_on_disk()
+  claim if succeeds {
+    source.changed_only(old source, @parent.keys)
+      and (not traffic.is_intact or old traffic.is_intact)
+  }
+
+  claim if succeeds and traffic.is_intact and answers_fit {
+    every i, answer in source.numbers(@parent.keys) { answer == @answer(bytes, keys, i) }
+  }
+
   window = @window_memory(memory) - outlet_size
-  var buffer = List.filled(window * @count(), u8(0)), unread = copy @starts
-  var inlets = List.filled(@count(), Inlet {})
-  (digit, width, mask) = (@digit, u32(@width), mask_for(@width))
-  var cursor = Cursor(@parent.keys, reading_memory(memory))
+  proof @digit.deals_nothing()
+  var inlets = @new_inlets(window), cursor = Cursor(@parent.keys, reading_memory(memory))
   while cursor.load(source, edit traffic) {
-    cursor.change_loaded(key => {
-      place = digit.of(key)
-      edit inlet = inlets[place]
-      if inlet.at == inlet.end {
-        inlet = @refill(place, window, edit unread[place], edit buffer, source, edit traffic)
-      }
+    invariant cursor.whole == @parent.keys and source.changed_only(old source, @parent.keys)
+    invariant not traffic.is_intact or old traffic.is_intact
+    invariant if traffic.is_intact and answers_fit {
+      inlets.answered == keys[..cursor.done()]
+        and @is_gathering(inlets, bytes)
+        and every i, number in source.numbers(@parent.keys) {
+          number == if i < cursor.done() { @answer(bytes, keys, i) } else { keys[i] }
+        }
+    }
 
-      inlet.at += width
-      buffer.load_le64(inlet.at - width) & mask
-    })
-
+    spec first = cursor.done() - cursor.loaded().size
+    prove if traffic.is_intact and answers_fit { cursor.loaded() == keys[first..cursor.done()] }
+    @gather_batch(
+      edit cursor,
+      edit inlets,
+      source,
+      edit traffic,
+      proof_only(bytes),
+      proof_only(keys),
+    )
+    prove if traffic.is_intact and answers_fit { all_fit(cursor.changed, @parent.keys.width) }
     cursor.store_changed(edit source)
   }
+}
+
+// An inlet for each subgroup, the buffer that their windows divide, and how far each has been read.
+type Inlets {
+  each: List<Inlet>,
+  buffer: List<u8>,
+  window: Size,
+  unread: List<Int>,
+
+  // The keys that have had their answers.
+  answered: ProofOnly<List<u64>> = proof_only([]),
+}
+
+inline fn Split.new_inlets(self, window: Size) -> Inlets {
+  claim result.unread == @starts and result.each.size == @counts.size and result.answered.size == 0
+  claim every inlet in result.each { inlet.at == 0 and inlet.end == 0 }
+
+  buffer = List.filled(window * @count(), u8(0))
+  Inlets { each: List.filled(@count(), Inlet {}), buffer, window, unread: copy @starts }
+}
+
+inline fn Split.gather_batch(
+  self,
+  edit cursor: Cursor,
+  edit inlets: Inlets,
+  source: Spool,
+  edit traffic: Traffic,
+  bytes: ProofOnly<List<u8>>,
+  keys: ProofOnly<List<u64>>,
+) {
+  spec loaded = old cursor.loaded()
+  spec end = old cursor.done()
+  spec first = end - loaded.size
+  spec was_right = 0 <= first
+    and end <= keys.size
+    and loaded == keys[first..end]
+    and old inlets.answered == keys[..first]
+    and @is_gathering(old inlets, bytes)
+  proved require cursor.is_fresh() and same_outside(source.bytes(), bytes, 0, @starts[0])
+  claim cursor.whole == old cursor.whole and cursor.unloaded == old cursor.unloaded
+  claim if succeeds {
+    cursor.holds_changed()
+      and cursor.changed.size == loaded.size
+      and (not traffic.is_intact or old traffic.is_intact)
+  }
+
+  claim if succeeds and traffic.is_intact and was_right {
+    inlets.answered == keys[..end]
+      and @is_gathering(inlets, bytes)
+      and every i, answer in cursor.changed { answer == @answer(bytes, keys, first + i) }
+  }
+
+  mask = mask_for(@width)
+  spec var answers = List<u64>()
+  cursor.change_loaded(key => {
+    invariant answers.size <= loaded.size and (not traffic.is_intact or old traffic.is_intact)
+    invariant if traffic.is_intact and was_right {
+      inlets.answered == keys[..first + answers.size]
+        and @is_gathering(inlets, bytes)
+        and every i, answer in answers { answer == @answer(bytes, keys, first + i) }
+    }
+
+    prove answers.size < loaded.size and key == loaded[answers.size]
+    spec index = first + answers.size
+    prove if was_right {
+      key == keys[index] and keys[..index + 1] == keys[..index] + [key]
+    }
+
+    next = @next_answer(key, mask, edit inlets, source, edit traffic, bytes)
+    prove if traffic.is_intact and was_right { next == @answer(bytes, keys, index) }
+    spec answers = answers + [next]
+    next
+  })
+
+  prove cursor.changed == answers
+}
+
+inline fn Split.next_answer(
+  self,
+  key: u64,
+  mask: u64,
+  edit inlets: Inlets,
+  source: Spool,
+  edit traffic: Traffic,
+  bytes: ProofOnly<List<u8>>,
+) -> u64 {
+  spec own = @digit.place(key)
+  spec was_right = @is_gathering(old inlets, bytes)
+    and mask == limit_for(@width) - 1
+    and same_outside(source.bytes(), bytes, 0, @starts[0])
+  claim if succeeds {
+    inlets.answered == old inlets.answered + [key]
+      and (not traffic.is_intact or old traffic.is_intact)
+  }
+
+  claim if succeeds and traffic.is_intact and was_right {
+    own < @counts.size
+      and @is_gathering(inlets, bytes)
+      and result == number_in(
+        bytes,
+        @starts[own] + @digit.dealt(old inlets.answered, own).size * @width,
+        @width,
+      )
+  }
+
+  place = @digit.of(key)
+  if inlets.each[place].at == inlets.each[place].end {
+    @refill(place, edit inlets, source, edit traffic, bytes)
+  }
+
+  spec filled = inlets
+  at = inlets.each[place].at
+  inlets.each[place].at = at + u32(@width)
+  inlets.answered = proof_only(inlets.answered + [key])
+  answer = inlets.buffer.load_le64(at) & mask
+  proof if traffic.is_intact and was_right { @one_more_answer(inlets, filled, bytes, key, mask) }
+  answer
 }
 
 // Reads the next answers of a subgroup into its window.
 fn Split.refill(
   self,
   place: Size,
-  window: Size,
-  edit unread: Int,
-  edit buffer: [u8],
+  edit inlets: Inlets,
   source: Spool,
   edit traffic: Traffic,
-) -> Inlet {
-  size = min(@starts[place + 1] - unread, (window - slack) / @width * @width)
-  if size == 0 {
+  bytes: ProofOnly<List<u8>>,
+) {
+  proved require place < inlets.each.size and inlets.each[place].at == inlets.each[place].end
+  spec was_right =
+    @is_gathering(old inlets, bytes) and same_outside(source.bytes(), bytes, 0, @starts[0])
+  claim if succeeds {
+    inlets.each.size == old inlets.each.size and inlets.each[place].at < inlets.each[place].end
+  }
+
+  claim if succeeds {
+    inlets.answered == old inlets.answered and (not traffic.is_intact or old traffic.is_intact)
+  }
+
+  claim if succeeds and traffic.is_intact and was_right { @is_gathering(inlets, bytes) }
+
+  (start, at) = (inlets.unread[place], place * inlets.window)
+  count = min(@starts[place + 1] - start, inlets.window - slack) / @width
+  if count <= 0 {
     panic("a subgroup has an answer for each key that went to it")
   }
 
-  at = place * window
-  source.read(unread, edit buffer[at..at + size], edit traffic)
-  unread += size
-  Inlet { at: u32(at), end: u32(at + size) }
+  size = count * @width
+  source.read(start, edit inlets.buffer[at..at + size], edit traffic)
+  inlets.unread[place] += size
+  inlets.each[place] = Inlet { at: u32(at), end: u32(at + size) }
+  proof if traffic.is_intact and was_right { @refilled(inlets, old inlets, bytes, place, count) }
 }

@@ -46,7 +46,7 @@ spec fn Split.has_counts_of(self, keys: [u64]) -> Bool {
   every place, count in @counts { count == @digit.dealt(keys, place).size }
 }
 
-proof fn Split.keeps_parent(self, after: [u8], before: [u8]) {
+pub proof fn Split.keeps_parent(self, after: [u8], before: [u8]) {
   require same_below(after, before, @starts[0])
 
   spec keys = @parent.keys
@@ -246,4 +246,128 @@ pub proof fn Split.keeps_subgroup(self, after: [u8], before: [u8], place: Int) {
   prove @starts[place] + @counts[place] * @width == @starts[place + 1] <= @starts[@counts.size]
 
   packed.same_numbers(after, @starts[place], before, @starts[place], @counts[place], @width)
+}
+
+// Whether the inlet's window holds its subgroup's next answers, after `taken` of them.
+spec fn Split.is_fed(self, inlets: Inlets, bytes: [u8], place: Int, taken: Int) -> Bool {
+  if not (0 <= place < min(min(inlets.each.size, inlets.unread.size), @counts.size)) {
+    return false
+  }
+
+  (at, end) = (Int(inlets.each[place].at), Int(inlets.each[place].end))
+  next = inlets.unread[place] - (end - at)
+  next == @starts[place] + taken * @width
+    and (at == end
+      or (place * inlets.window <= at < end <= (place + 1) * inlets.window
+        and (end - at) % @width == 0
+        and same_bytes(inlets.buffer, at, bytes, next, end - at)))
+}
+
+spec fn Split.is_gathering(self, inlets: Inlets, bytes: [u8]) -> Bool {
+  inlets.each.size == @counts.size and every place in 0..@counts.size {
+    @is_fed(inlets, bytes, place, @digit.dealt(inlets.answered, place).size)
+  }
+}
+
+proof fn Split.one_more_answer(
+  self,
+  inlets: Inlets,
+  were: Inlets,
+  bytes: [u8],
+  key: u64,
+  mask: u64,
+) {
+  spec earlier = were.answered
+
+  require inlets.answered == earlier + [key]
+
+  spec own = @digit.place(key)
+
+  require @is_gathering(were, bytes), own < @counts.size, mask == limit_for(@width) - 1
+
+  spec inlet = were.each[own]
+
+  require inlet.at != inlet.end, inlet.at + 8 <= were.buffer.size
+  require inlets.buffer == were.buffer, inlets.window == were.window, inlets.unread == were.unread
+  require inlets.each.size == were.each.size,
+    inlets.each[own].at == inlet.at + @width,
+    inlets.each[own].end == inlet.end
+  require every place in 0..@counts.size { place == own or inlets.each[place] == were.each[place] }
+
+  spec next = @starts[own] + @digit.dealt(earlier, own).size * @width
+  claim @is_gathering(inlets, bytes)
+  claim were.buffer.load_le64(inlet.at) & mask == number_in(bytes, next, @width)
+
+  @digit.deals_one_more(earlier, key)
+  prove @is_fed(were, bytes, own, @digit.dealt(earlier, own).size)
+  prove inlet.at + @width <= inlet.end and (inlet.end - inlet.at - @width) % @width == 0
+  packed.masked_load(were.buffer, inlet.at, @width, mask)
+  packed.same_number(were.buffer, inlet.at, bytes, next, @width)
+  prove @is_fed(inlets, bytes, own, @digit.dealt(earlier, own).size + 1)
+}
+
+proof fn Split.refilled(self, inlets: Inlets, were: Inlets, bytes: [u8], own: Int, count: Int) {
+  spec earlier = were.answered
+
+  require inlets.answered == earlier
+  require @is_gathering(were, bytes), 0 <= own < @counts.size, own < were.unread.size
+
+  spec (at, size) = (own * were.window, count * @width)
+
+  require were.each[own].at == were.each[own].end, count > 0, size <= were.window
+  require inlets.window == were.window,
+    inlets.each.size == were.each.size,
+    inlets.unread.size == were.unread.size
+  require inlets.each[own].at == at,
+    inlets.each[own].end == at + size,
+    inlets.unread[own] == were.unread[own] + size
+  require every place in 0..@counts.size { place == own or inlets.each[place] == were.each[place] }
+  require every place in 0..were.unread.size {
+    place == own or inlets.unread[place] == were.unread[place]
+  }
+
+  require same_outside(inlets.buffer, were.buffer, at, at + size),
+    same_bytes(inlets.buffer, at, bytes, were.unread[own], size)
+
+  claim @is_gathering(inlets, bytes)
+
+  prove every place in 0..@counts.size {
+    @is_fed(inlets, bytes, place, @digit.dealt(earlier, place).size)
+  } by {
+    prove @is_fed(were, bytes, place, @digit.dealt(earlier, place).size)
+    prove place == own or (place + 1) * were.window <= at or at + size <= place * were.window
+  }
+}
+
+// A key's place in its subgroup comes after those of the earlier keys that went there.
+pub proof fn Split.answers_from(self, bytes: [u8], keys: [u64], index: Int) {
+  require 0 <= index < keys.size, @parent.bounds(keys)
+
+  spec place = @digit.place(keys[index])
+  spec slot = @digit.dealt(keys[..index], place).size
+  claim place < @counts.size and slot < @digit.dealt(keys, place).size
+  claim @digit.first(place) + @digit.dealt(keys, place)[slot] == keys[index]
+  claim if slot < @counts[place] { @answer(bytes, keys, index) == @numbers(bytes, place)[slot] }
+
+  @digit.spans(@parent.most)
+  @digit.places(keys[index], @counts.size)
+  prove keys[..index + 1] == keys[..index] + [keys[index]]
+  @digit.deals_one_more(keys[..index], keys[index])
+  @digit.deals_a_prefix(keys, index + 1, place)
+  if slot < @counts[place] {
+    packed.number_at_index(bytes, @starts[place], @counts[place], @width, slot)
+  }
+}
+
+// Work on one subgroup leaves the others as they are.
+pub proof fn Split.keeps_others(self, after: [u8], before: [u8], own: Int) {
+  require 0 <= own < @counts.size
+  require packed.same_around(after, before, @starts[own], @starts[own + 1], @starts[@counts.size])
+  claim every place in 0..@counts.size {
+    place == own or @numbers(after, place) == @numbers(before, place)
+  } by {
+    prove @starts[place] + @counts[place] * @width == @starts[place + 1] <= @starts[@counts.size]
+    prove @starts[place + 1] <= @starts[own] or @starts[own + 1] <= @starts[place]
+    packed.same_numbers(after, @starts[place], before, @starts[place], @counts[place], @width)
+  }
 }
