@@ -41,7 +41,7 @@ pub fn has_room(allowance: Allowance, cores: Int, table: Size = 0) -> Bool {
 }
 
 // Nothing is faster with more than this.
-const max_work = 16 << 20
+pub const max_work = 16 << 20
 
 // Returns the memory that each core has for the buffers of a step, while they share a table of the
 // given size.
@@ -54,6 +54,12 @@ pub fn work_memory(allowance: Allowance, cores: Int, table: Size = 0) -> Size {
   claim result >= min_work
 
   min((shared(allowance) - table) / cores - part_memory, max_work)
+}
+
+// A step calls this once it has made its buffers. `held` is their real sizes, and the memory that
+// it passes on to other steps meanwhile. It does nothing when it runs, but each call is proved.
+pub inline fn must_fit(_held: Int, _memory: Int) {
+  proved require _held <= _memory
 }
 
 // Larger reads and writes of the object file and the copy are no faster.

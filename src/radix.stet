@@ -1,6 +1,7 @@
 // Sorts items in place by their keys. An item is an array of words, the first of which is its key.
 part proofs/radix
 
+import ./budget { must_fit }
 import ./scratch { Traffic }
 import ./spool { Batch, Cursor, Spool, Stretch }
 
@@ -45,6 +46,7 @@ pub fn load<words>(
   }
 
   var cursor = Cursor(stretch, memory), filled: Size = 0
+  must_fit(cursor.memory(), memory)
   while cursor.load(source, edit traffic) {
     invariant cursor.whole == stretch and filled == cursor.done()
     invariant if traffic.is_intact {

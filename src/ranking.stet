@@ -6,6 +6,7 @@
 part proofs/ranking
 
 import tasks
+import ./budget { must_fit }
 import ./gauge { Gauge }
 import ./packed { all_fit, limit_for, same_around, same_below }
 import ./radix
@@ -69,7 +70,9 @@ pub fn renumber(
     new_id_width: spool.width_for(u64(count_of(survivor_lists))),
   }
 
-  job.renumber(edit source, Group { keys: ids, most: largest }, source.end(), memory - listing)
+  left = memory - listing
+  must_fit(job.survivors.memory + left, memory)
+  job.renumber(edit source, Group { keys: ids, most: largest }, source.end(), left)
   traffic = traffic.plus(job.traffic)
 }
 
@@ -120,6 +123,7 @@ spec fn keeps_the_rest(source: Spool, before: Spool, keys: Stretch, free: Int) -
 }
 
 fn Renumberer.renumber(edit self, edit source: Spool, loose: Group, free: Size, memory: Size) {
+  require splitting.min_group_memory <= memory <= budget.max_work
   spec keys = (old source).numbers(loose.keys)
   proved require source.is_on_disk()
   claim if succeeds {
@@ -144,10 +148,11 @@ fn Renumberer.renumber(edit self, edit source: Spool, loose: Group, free: Size, 
   group = loose.tightened(source, goal, memory, edit @traffic)
   if group.spread().bit_width() <= goal.spread_bits {
     Gauge.took(:renumber_by_table)
-    @renumber_by_table(edit source, group, memory - room)
+    @renumber_by_table(edit source, group, memory)
   } else if group.keys.count <= goal.count {
     Gauge.took(:renumber_by_sorting)
-    @renumber_by_sorting(edit source, group, memory - room)
+    proof spool.rounds_within(32 * group.keys.count, room)
+    @renumber_by_sorting(edit source, group, memory)
   } else {
     Gauge.took(:renumber_by_splitting)
     @renumber_by_splitting(edit source, group, free, goal, memory)
@@ -174,6 +179,7 @@ fn Renumberer.renumber_by_splitting(
 
   split = group.split(edit source, free, @new_id_width, goal, memory, edit @traffic)
   left = memory - split.memory()
+  must_fit(split.memory() + left, memory)
   spec is_ready = (old self).is_ready(group, keys)
   spec ids = @survivors.ids
   proof split.digit.spans(group.most)
@@ -203,7 +209,8 @@ fn Renumberer.renumber_by_splitting(
   split.gather(edit source, left, edit @traffic)
 }
 
-fn Renumberer.renumber_by_table(edit self, edit source: Spool, group: Group, reading: Size) {
+fn Renumberer.renumber_by_table(edit self, edit source: Spool, group: Group, memory: Size) {
+  proved require 8 * (group.spread() / 32 + 1) <= memory - reading_memory(memory)
   spec keys = (old source).numbers(group.keys)
   proved require source.is_on_disk()
   claim if succeeds {
@@ -222,7 +229,8 @@ fn Renumberer.renumber_by_table(edit self, edit source: Spool, group: Group, rea
     every i, key in keys { is_new_id(@survivors.ids, group.base + key, answers[i]) }
   }
 
-  var cursor = Cursor(group.keys, reading)
+  var cursor = Cursor(group.keys, reading_memory(memory))
+  must_fit(table.memory() + cursor.memory(), memory)
   while cursor.load(source, edit @traffic) {
     invariant @follows(old self)
       and cursor.whole == group.keys
@@ -270,7 +278,8 @@ simd fn look_up_batch(table: Table, edit cursor: Cursor, least: u64) {
 type Pair = [u64; 2]
 
 // This is for ids that are too far apart for a table. Each is sorted along with its position.
-fn Renumberer.renumber_by_sorting(edit self, edit source: Spool, group: Group, reading: Size) {
+fn Renumberer.renumber_by_sorting(edit self, edit source: Spool, group: Group, memory: Size) {
+  proved require spool.common_size(32 * group.keys.count) <= memory - reading_memory(memory)
   spec keys = (old source).numbers(group.keys)
   proved require source.is_on_disk()
   claim if succeeds {
@@ -283,6 +292,8 @@ fn Renumberer.renumber_by_sorting(edit self, edit source: Spool, group: Group, r
 
   count = group.keys.count
   var pairs = List.filled(spool.common_size(32 * count) / 16, [u64(0), 0])
+  reading = reading_memory(memory)
+  must_fit(16 * pairs.size + reading, memory)
   radix.load(edit pairs[..count], source, group.keys, reading, edit @traffic)
   spec unsorted = pairs[..count]
   radix.sort(edit pairs[..count], edit pairs[count..2 * count])
@@ -337,6 +348,7 @@ inline fn store_answers(
   claim if succeeds and all_fit(firsts, keys.width) { source.numbers(keys) == firsts }
 
   var cursor = Cursor(keys, reading), done: Size = 0
+  must_fit(cursor.memory(), reading)
   while cursor.load(source, edit traffic) {
     invariant cursor.whole == keys
       and done == cursor.done()

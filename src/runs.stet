@@ -1,6 +1,7 @@
 // Merges the sorted runs of ids that the parts have written.
 import io
 import ./bitmap
+import ./budget { must_fit }
 import ./packed { ascend }
 import ./scratch { Traffic }
 import ./splitting { max_window }
@@ -101,6 +102,9 @@ fn count_up_to(run: Spool, id: u64, edit traffic: Traffic) -> Size {
 // A run that isn't used up, and its next id.
 type Source { run: Size, cursor: Cursor, id: u64 }
 
+// The memory for one, apart from its cursor.
+const source_overhead = 16
+
 // Whether this id is still to come from it.
 spec fn Source.has(self, run: Spool, id: u64) -> Bool { @id == id or @cursor.rest(run).has(id) }
 
@@ -173,9 +177,10 @@ inline fn open_sources(
     }
   }
 
-  var sources = List<Source>()
+  var sources = List<Source>(), held = 0
   sources.reserve(runs.size)
   for run, stretch in stretches {
+    invariant held <= min(run, runs.size) * (memory / max(runs.size, 1))
     invariant if traffic.is_intact {
       every id: u64 {
         is_pending(sources, runs, id) == is_in_runs(runs, stretches[..run], id)
@@ -183,11 +188,13 @@ inline fn open_sources(
     }
 
     if stretch.count == 0 { continue }
-    var cursor = Cursor(stretch, min(memory / runs.size - 16, max_window))
+    var cursor = Cursor(stretch, min(memory / runs.size - source_overhead, max_window))
+    held += cursor.memory() + source_overhead
     first = cursor.next(runs[run], edit traffic)
     sources.push(Source { run, cursor, id: first })
   }
 
+  must_fit(held, memory)
   sources
 }
 

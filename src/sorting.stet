@@ -2,6 +2,7 @@
 part proofs/sorting
 
 import ./bitmap
+import ./budget { must_fit }
 import ./gauge { Gauge }
 import ./packed { ascend, limit_for, same_below }
 import ./radix
@@ -79,6 +80,7 @@ fn sort_group(
   memory: Size,
   edit traffic: Traffic,
 ) {
+  require splitting.min_group_memory <= memory <= budget.max_work
   spec keys = (old source).numbers(loose.keys)
   claim run.width == old run.width
   claim if succeeds and traffic.is_intact { old traffic.is_intact }
@@ -109,21 +111,17 @@ fn sort_group(
     words <= u64(min(room / 8, group.keys.count)) and group.spread() < 1 << max_bitmap_bits
   if is_few and not (is_close and words / 8 < u64(group.keys.count)) {
     Gauge.took(:sort_by_list)
-    sort_as_list(source, group, edit run, memory - room, edit traffic)
+    proof spool.rounds_within(16 * group.keys.count, room)
+    sort_as_list(source, group, edit run, memory, edit traffic)
   } else if is_close or is_crowded {
     Gauge.took(if is_close { :sort_by_bitmap } else { :sort_by_crowded_bitmap })
-    sort_as_bitmap(source, group, edit run, memory - room, edit traffic)
+    sort_as_bitmap(source, group, edit run, memory, edit traffic)
   } else {
     Gauge.took(:sort_by_splitting)
     split = group.split(edit source, free, 1, goal, memory, edit traffic)
-    sort_subgroups(
-      edit source,
-      split,
-      edit run,
-      memory - split.memory(),
-      edit traffic,
-      proof_only(keys),
-    )
+    left = memory - split.memory()
+    must_fit(split.memory() + left, memory)
+    sort_subgroups(edit source, split, edit run, left, edit traffic, proof_only(keys))
   }
 }
 
@@ -177,13 +175,8 @@ fn sort_subgroups(
   }
 }
 
-fn sort_as_list(
-  source: Spool,
-  group: Group,
-  edit run: Spool,
-  reading: Size,
-  edit traffic: Traffic,
-) {
+fn sort_as_list(source: Spool, group: Group, edit run: Spool, memory: Size, edit traffic: Traffic) {
+  proved require spool.common_size(16 * group.keys.count) <= memory - reading_memory(memory)
   spec keys = source.numbers(group.keys)
   claim if succeeds and traffic.is_intact { old traffic.is_intact }
   claim if succeeds and traffic.is_intact and can_sort(group, keys, run.width) {
@@ -192,6 +185,8 @@ fn sort_as_list(
 
   count = group.keys.count
   var items = List.filled(spool.common_size(16 * count) / 8, [u64(0)])
+  reading = reading_memory(memory)
+  must_fit(8 * items.size + reading, memory)
   radix.load(edit items[..count], source, group.keys, reading, edit traffic)
   spec unsorted = items[..count]
   radix.sort(edit items[..count], edit items[count..2 * count])
@@ -228,9 +223,10 @@ fn sort_as_bitmap(
   source: Spool,
   group: Group,
   edit run: Spool,
-  reading: Size,
+  memory: Size,
   edit traffic: Traffic,
 ) {
+  proved require 8 * (group.spread() / 64 + 1) <= memory - reading_memory(memory)
   spec keys = source.numbers(group.keys)
   claim if succeeds and traffic.is_intact { old traffic.is_intact }
   claim if succeeds and traffic.is_intact and can_sort(group, keys, run.width) {
@@ -239,7 +235,8 @@ fn sort_as_bitmap(
 
   least = group.least
   var words = List.filled(Int(group.spread() / 64) + 1, u64(0))
-  var cursor = Cursor(group.keys, reading)
+  var cursor = Cursor(group.keys, reading_memory(memory))
+  must_fit(8 * words.size + cursor.memory(), memory)
   while cursor.load(source, edit traffic) {
     invariant cursor.whole == group.keys and words.size == (group.most - least) / 64 + 1
     invariant if traffic.is_intact {

@@ -2,6 +2,7 @@
 // group keeps the order in which its keys came. Repeated, this is a radix sort from the top down.
 part proofs/splitting
 
+import ./budget { must_fit }
 import ./gauge { Gauge }
 import ./packed {
   all_fit, holds, limit_for, number_in, numbers_in, same_below, same_bytes, same_outside,
@@ -22,6 +23,9 @@ pub spec fn Group.bounds(self, keys: [u64]) -> Bool {
 // This is enough for the deepest series of splits, each of which holds a little of it.
 pub const min_memory = 6 * 1024
 
+// Less than this has no room for a cursor.
+pub const min_group_memory = 5 * spool.min_cursor
+
 // Smaller writes than this cost more than another split would.
 const min_window = 480
 
@@ -31,6 +35,8 @@ const max_fan_bits = 8
 pub const max_window = 64 * 1024
 
 fn fan_bits(memory: Size) -> Int {
+  claim 2 <= result <= max_fan_bits and 1 << result <= max(4, memory / min_window)
+
   ((memory * 3 / 4 / min_window).bit_width() - 1).clamp(2, max_fan_bits)
 }
 
@@ -39,6 +45,8 @@ pub fn reading_memory(memory: Size) -> Size { min(memory / 5, max_window) }
 
 // The memory for each subgroup's window, and for the state that goes with it.
 fn Split.window_memory(self, memory: Size) -> Size {
+  claim result * @counts.size + reading_memory(memory) <= memory
+
   min((memory - reading_memory(memory)) / @count(), max(ample_windows / @count(), ample_window))
 }
 
@@ -73,6 +81,7 @@ pub fn Group.tightened(
   Gauge.took(:tighten_bounds)
   var least = u64.max_value(), most: u64 = 0
   var cursor = Cursor(@keys, min(memory, max_window))
+  must_fit(cursor.memory(), memory)
   while cursor.load(source, edit traffic) {
     invariant cursor.whole == @keys and (not traffic.is_intact or old traffic.is_intact)
     invariant if traffic.is_intact and @bounds(keys) {
@@ -213,6 +222,9 @@ pub fn Split.subgroup(self, place: Size) -> Group {
 
 // Shares the bits that stand between a group and the goal evenly among the fewest splits.
 fn Group.shift_toward(self, goal: Goal, memory: Size) -> Int {
+  require @spread().bit_width() > goal.spread_bits
+  claim @spread().bit_width() - result <= fan_bits(memory)
+
   spread_bits = @spread().bit_width()
   excess = min(spread_bits - goal.spread_bits, (@keys.count / goal.count).bit_width() + 1)
   spread_bits - excess.ceil_div(excess.ceil_div(fan_bits(memory)))
@@ -228,6 +240,7 @@ pub fn Group.split(
   memory: Size,
   edit traffic: Traffic,
 ) -> Split {
+  require memory >= min_group_memory
   require @spread().bit_width() > goal.spread_bits, @keys.start + @keys.size() <= free
   spec keys = (old source).numbers(@keys)
   claim if succeeds {
@@ -263,11 +276,16 @@ pub fn Group.split(
   width = max(min_width, width_for((u64(1) << shift) - 1))
   digit = Digit { least: @least, shift }
   var starts = List.filled(digit.of(@most) + 2, 0)
-  @count_subgroups(source, digit, edit starts, min(memory / 2, max_window), edit traffic)
+  proof digit.few_places(@most, fan_bits(memory))
+  counting = min(memory / 2, max_window)
+  must_fit(8 * starts.size + counting, memory)
+  @count_subgroups(source, digit, edit starts, counting, edit traffic)
   spec counts = starts[..starts.size - 1]
   counts_to_starts(edit starts, free, width)
   made = Split { parent: self, digit, width, starts, counts: proof_only(counts) }
-  made.scatter(edit source, memory - made.memory(), edit traffic)
+  left = memory - made.memory()
+  must_fit(8 * made.starts.size + left, memory)
+  made.scatter(edit source, left, edit traffic)
   made
 }
 
@@ -310,6 +328,7 @@ fn Group.count_subgroups(
   }
 
   var cursor = Cursor(@keys, memory)
+  must_fit(cursor.memory(), memory)
   spec var seen = List<u64>()
   proof digit.deals_nothing()
   while cursor.load(source, edit traffic) {
@@ -370,9 +389,10 @@ fn Split.scatter(self, edit source: Spool, memory: Size, edit traffic: Traffic) 
   }
 
   window = @window_memory(memory) - outlet_size
-  var buffer = List.filled(window * @count(), u8(0)), written = copy @starts
+  var buffer = List.filled(window * @count(), u8(0)), written = copy @starts[..@count()]
   var outlets = @new_outlets(window, buffer)
   var cursor = Cursor(@parent.keys, reading_memory(memory))
+  must_fit(buffer.size + 8 * outlets.size + 8 * written.size + cursor.memory(), memory)
   spec var seen = List<u64>()
   while cursor.load(source, edit traffic) {
     invariant cursor.whole == @parent.keys and source.is_on_disk()
@@ -631,6 +651,10 @@ pub simd fn Split.gather(self, edit source: Spool, memory: Size, edit traffic: T
   window = @window_memory(memory) - outlet_size
   proof @digit.deals_nothing()
   var inlets = @new_inlets(window), cursor = Cursor(@parent.keys, reading_memory(memory))
+  must_fit(
+    inlets.buffer.size + 8 * inlets.each.size + 8 * inlets.unread.size + cursor.memory(),
+    memory,
+  )
   while cursor.load(source, edit traffic) {
     invariant cursor.whole == @parent.keys and source.changed_only(old source, @parent.keys)
     invariant not traffic.is_intact or old traffic.is_intact
@@ -669,11 +693,14 @@ type Inlets {
 }
 
 inline fn Split.new_inlets(self, window: Size) -> Inlets {
-  claim result.unread == @starts and result.each.size == @counts.size and result.answered.size == 0
+  claim result.buffer.size == window * @counts.size
+  claim result.unread == @starts[..@counts.size]
+    and result.each.size == @counts.size
+    and result.answered.size == 0
   claim every inlet in result.each { inlet.at == 0 and inlet.end == 0 }
 
   buffer = List.filled(window * @count(), u8(0))
-  Inlets { each: List.filled(@count(), Inlet {}), buffer, window, unread: copy @starts }
+  Inlets { each: List.filled(@count(), Inlet {}), buffer, window, unread: copy @starts[..@count()] }
 }
 
 inline fn Split.gather_batch(

@@ -283,8 +283,11 @@ pub spec fn Cursor.loaded(self) -> [u64] {
 // All the numbers that it has still to give.
 pub spec fn Cursor.rest(self, source: Spool) -> [u64] { @loaded() + source.numbers(@unloaded) }
 
-// The memory that a cursor takes, apart from its batch.
-const cursor_overhead = 72 + 2 * slack
+// The memory that a cursor takes apart from its buffer, and apart from its batch.
+const cursor_size = 72
+const cursor_overhead = cursor_size + 2 * slack
+
+pub fn Cursor.memory(self) -> Int { cursor_size + @buffer.size }
 
 pub const min_cursor = cursor_overhead + 8
 
@@ -295,8 +298,15 @@ const max_small_block = 1024
 // it has seen, so buffers of all sizes would take far more than is in use at any time.
 pub fn common_size(size: Size) -> Int { 1 << max(size - 1, 63).bit_width() }
 
+// Rounding up keeps a buffer within `room`, if it's no more than half of what that rounds up to.
+pub proof fn rounds_within(size: Size, room: Int) {
+  require 64 <= room < 1 << 55, size <= common_size(room + 1) / 2
+  claim common_size(size) <= room
+}
+
 pub fn Cursor.new(numbers: Stretch, memory: Size) -> Cursor {
   require memory >= min_cursor
+  claim result.memory() <= memory
   claim result.whole == numbers and result.unloaded == numbers and result.loaded().size == 0
 
   room = memory - cursor_overhead + 2 * slack
@@ -312,6 +322,7 @@ pub fn Cursor.new(numbers: Stretch, memory: Size) -> Cursor {
 
 // Moves on to another stretch, without holding two buffers at once.
 pub fn Cursor.restart(edit self, numbers: Stretch, memory: Size) {
+  claim @memory() <= memory
   claim @whole == numbers and @unloaded == numbers and @loaded().size == 0
 
   @buffer = []
@@ -326,7 +337,7 @@ pub inline fn Cursor.is_done(self) -> Bool {
 
 // Replaces the batch with the next one, or returns false if there's none.
 pub fn Cursor.load(edit self, source: Spool, edit traffic: Traffic) -> Bool {
-  claim @whole == old @whole
+  claim @whole == old @whole and @memory() == old @memory()
   claim if succeeds and traffic.is_intact {
     old traffic.is_intact
       and source.numbers(old @unloaded) == @rest(source)

@@ -26,7 +26,7 @@ pub spec fn is_new_id(ids: [u64], id: Int, new_id: Int) -> Bool {
 // Reads the old ids of the survivors, which ascend through all of the lists.
 pub type Survivors {
   lists: [Spool],
-  memory: Size,
+  pub readonly memory: Size,
   cursor: Cursor,
   started_lists: Size = 0,
 
@@ -36,6 +36,7 @@ pub type Survivors {
   new_id: u64 = 0,
   pub readonly ids: ProofOnly<List<u64>>,
 }
+  claim @cursor.memory() <= @memory
 
 // Whether it has kept its place, and has passed no id from this one up.
 pub spec fn Survivors.can_answer(self, id: Int) -> Bool {
@@ -43,7 +44,7 @@ pub spec fn Survivors.can_answer(self, id: Int) -> Bool {
 }
 
 pub fn Survivors.new(lists: [Spool], memory: Size, edit traffic: Traffic) -> Survivors {
-  claim if succeeds { result.ids == ids_in(lists) }
+  claim if succeeds { result.ids == ids_in(lists) and result.memory == memory }
   claim if succeeds and traffic.is_intact { old traffic.is_intact }
   claim if succeeds and traffic.is_intact and are_old_ids(result.ids) { result.can_answer(0) }
 
@@ -142,10 +143,14 @@ pub spec fn Table.ranks(self, ids: [u64], spread: Int) -> Bool {
 // The memory for a table that covers `spread` more ids after its least.
 pub fn table_size(spread: u32) -> Size { 8 * (Int(spread / 32) + 1) }
 
+pub fn Table.memory(self) -> Int { 8 * @words.size }
+
 pub simd fn Survivors.table(edit self, least: u64, spread: u32, edit traffic: Traffic) -> Table {
   claim @ids == old @ids
   claim if succeeds {
-    result.least == least and (not traffic.is_intact or old traffic.is_intact)
+    result.least == least
+      and result.memory() == table_size(spread)
+      and (not traffic.is_intact or old traffic.is_intact)
   }
 
   claim if succeeds and traffic.is_intact and (old self).can_answer(least) {

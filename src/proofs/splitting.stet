@@ -95,7 +95,7 @@ spec fn Split.is_dealing(self, keys: [u64], outlets: [Outlet], buffer: [u8], win
 }
 
 spec fn Split.tracks(self, outlets: [Outlet], written: [Int]) -> Bool {
-  written.size == @starts.size and outlets.size == @counts.size and every place, outlet in outlets {
+  written.size == @counts.size and outlets.size == @counts.size and every place, outlet in outlets {
     written[place] == @starts[place] + outlet.flushed.size * @width
   }
 }
@@ -370,4 +370,12 @@ pub proof fn Split.keeps_others(self, after: [u8], before: [u8], own: Int) {
     prove @starts[place + 1] <= @starts[own] or @starts[own + 1] <= @starts[place]
     packed.same_numbers(after, @starts[place], before, @starts[place], @counts[place], @width)
   }
+}
+
+proof fn Digit.few_places(self, most: u64, fan_bits: Int) {
+  require most >= @least, 0 <= fan_bits <= 8, u64(most - @least).bit_width() - @shift <= fan_bits
+  claim @place(most) < 1 << fan_bits
+
+  unfold @place(most)
+  cases fan_bits
 }
