@@ -55,6 +55,8 @@ pub fn Reader.new(file: io.File, file_size: Size, buffer_size: Size) -> Reader {
   Reader { file, file_size, buffer }
 }
 
+pub fn Reader.memory(self) -> Int { @buffer.size }
+
 // Seeks to an extent, whose bytes can then be read in ascending order. Every block of it is read,
 // even if its bytes are passed over, except one that the previous request left in the buffer.
 pub fn Reader.request(edit self, extent: Extent) {

@@ -2,7 +2,7 @@
 // survivors, each knows its own place in the copy.
 import io
 import ./blocks { Extent, Reader, block_size }
-import ./budget
+import ./budget { must_fit }
 import ./directory { Directory }
 import ./gauge { Gauge }
 import ./job { Job }
@@ -95,7 +95,9 @@ pub fn write_copy(
 // Makes the survivors' old ids the part's run.
 fn list_survivors(edit part: Part, memory: Size) -> Census {
   var bytes = 0, demand = Demand()
-  part.write_run(min(memory - directory.max_memory, max_window), (edit owner, edit run) => {
+  buffer_size = min(memory - directory.max_memory, max_window)
+  must_fit(directory.max_memory + buffer_size, memory)
+  part.write_run(buffer_size, (edit owner, edit run) => {
     owner.directory.each_visited(record => {
       run.add(record.header.id)
       bytes += record.end() - record.offset
@@ -124,7 +126,10 @@ fn whole_table(
     every id: u64 { is_new_id(ids, id, result.answer(id - result.least)) }
   }
 
+  claim if succeeds { result.memory() == table_size(spread) }
+
   var reader = Survivors(survivors, min(memory, max_window), edit traffic)
+  must_fit(reader.memory, memory)
   reader.table(least, spread, edit traffic)
 }
 
@@ -165,12 +170,15 @@ fn copy_by_trail(
     survivors,
     rest: targets,
     slice_size,
-    cursor: Cursor(targets.slice(0, 0), cursor_size),
+    cursor: Cursor(targets.slice(0, 0), spool.min_cursor),
     cursor_size,
   }
 
-  new_ids.renumber_slice(edit part.trail, memory - spool.min_cursor)
+  first_renumbering = memory - spool.min_cursor
+  must_fit(new_ids.cursor.memory() + first_renumbering, memory)
+  new_ids.renumber_slice(edit part.trail, first_renumbering)
   writing = memory - cursor_size - renumbering
+  must_fit(cursor_size + renumbering + writing, memory)
   share = Share { layout, index, file: part.file, range: part.range, memory: writing }
   blocks_read = share.write(edit part.directory, edit part.missing, edit part.reading, _ => {
     if new_ids.cursor.is_done() { new_ids.renumber_slice(edit part.trail, renumbering) }
@@ -221,6 +229,7 @@ inline fn Share.write(
   read_size = budget.stream_size(min(room - write_size - spool.slack, max(range.end, block_size)))
   var writer =
     Writer(layout.draft, if index == 0 { 0 } else { layout.offset_of(index) }, write_size)
+  must_fit(directory.max_memory + writer.memory() + read_size, memory)
   if index == 0 {
     roots = layout.roots.since(0)
     kept = layout.kept_before(layout.censuses.size)
@@ -233,6 +242,7 @@ inline fn Share.write(
   }
 
   var reader = Reader(file, range.end, read_size), new_id = u64(layout.kept_before(index))
+  must_fit(reader.memory(), read_size)
   chosen = layout.plan
   if chosen.swept(layout.demand, range) is some(extent) { reader.request(extent) }
   records.each_visited(record => {
@@ -264,6 +274,7 @@ fn note_missing(edit missing: Spool, target: u64, source: u64, new_source: u64) 
 // Passes on the references to missing records that `write_copy` met in this part, in order.
 pub fn each_missing<E>(edit part: Part, memory: Size, visit: fn(Missing) fails E | io.Error) {
   var cursor = Cursor(part.missing.since(0), min(memory, max_window))
+  must_fit(cursor.memory(), memory)
   while not cursor.is_done() {
     target = cursor.next(part.missing, edit part.reading)
     source = cursor.next(part.missing, edit part.reading)

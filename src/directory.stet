@@ -334,6 +334,13 @@ pub type Directory {
   pub readonly visited_count: Size = 0,
   reading: Traffic = Traffic {},
 }
+  claim @page.size <= block_size and @window.size <= (window_pages + 1) * id_size
+
+pub fn Directory.memory(self) -> Int {
+  claim result <= max_memory
+
+  @page.size + @window.size
+}
 
 // Add the records, and call `finish`, before any other call. The index gets a buffer of this size.
 pub fn Directory.new(folder: Path, id_before: u64, buffer_size: Size) -> Directory {
@@ -384,6 +391,8 @@ fn Directory.save_page(edit self) {
 
 // Frees the page and the window, for work that can use the memory.
 pub fn Directory.release(edit self) {
+  claim if succeeds { @memory() == 0 }
+
   @save_page()
   @page = []
   @window = []

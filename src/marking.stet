@@ -1,6 +1,6 @@
 // Finds the records that the roots lead to, breadth first, reading the object file only forward.
 import ./blocks { Extent, Reader, block_size }
-import ./budget { resting_buffer }
+import ./budget { must_fit, resting_buffer }
 import ./directory
 import ./job { Job }
 import ./parts { Part }
@@ -22,6 +22,7 @@ const bytes_per_reference = 128
 // Sorts the roots into a run, as if a round had found them.
 pub fn begin(edit first: Part, roots: Spool, memory: Size) {
   room = make_room(edit first, roots.since(0).count > few_ids, memory)
+  must_fit(first.directory.memory() + room, memory)
   first.trail.add_roots(roots, room, edit first.reading)
   sort_found(edit first, room)
 }
@@ -67,10 +68,12 @@ simd fn visit(edit part: Part, found: [Spool], memory: Size) -> Frontier {
     runs.within(found, part.directory.id_before, part.directory.last_id, edit part.reading)
   count = stretches.sum(stretch => stretch.count)
   room = memory - directory.max_memory
-  if count > few_ids { part.trail.resize_places_buffer(min(room / 3, max_window)) }
+  (placing, merging) = (min(room / 3, max_window), room - room / 3)
+  must_fit(directory.max_memory + placing + merging, memory)
+  if count > few_ids { part.trail.resize_places_buffer(placing) }
   visited_before = part.directory.visited_count
   var demand = Demand(), references = 0
-  runs.merge(found, stretches, room - room / 3, edit part.reading, id => {
+  runs.merge(found, stretches, merging, edit part.reading, id => {
     record = part.directory.visit(id) else return
     extent = record.references() else return
     demand.add(extent)
@@ -99,17 +102,14 @@ fn follow(edit part: Part, frontier: Frontier, chosen: Plan, swept: Extent?, mem
   blocks_read = {
     stream = min(budget.stream_size(room / 4 * 3), spool.common_size(wanted * block_size))
     var reader = Reader(part.file, part.range.end, stream)
+    left = room - stream
+    must_fit(part.directory.memory() + reader.memory() + left, memory)
     if swept is some(extent) { reader.request(extent) }
-    part.trail.read_references(
-      edit reader,
-      chosen,
-      frontier.references,
-      room - stream,
-      edit part.reading,
-    )
+    part.trail.read_references(edit reader, chosen, frontier.references, left, edit part.reading)
     reader.finish()
   }
 
+  must_fit(part.directory.memory() + room, memory)
   sort_found(edit part, room)
   blocks_read
 }
@@ -122,9 +122,10 @@ fn sort_found(edit part: Part, memory: Size) {
   }
 
   buffer_size = if found.count > few_ids { min(memory / 10, max_window) } else { resting_buffer }
+  room = memory - buffer_size
+  must_fit(buffer_size + room, memory)
   part.write_run(buffer_size, (edit owner, edit run) => {
     largest = owner.trail.largest_id
-    room = memory - buffer_size
     sorting.sort_distinct(
       edit owner.trail.targets,
       found,

@@ -60,6 +60,8 @@ pub fn Writer.new(file: io.File, start: Size, size: Size) -> Writer {
   Writer { file, buffer, size, offset: start - first, first, filled: first }
 }
 
+pub fn Writer.memory(self) -> Int { @buffer.size }
+
 pub inline fn Writer.add_word(edit self, word: u64) {
   @buffer.store_le64(@filled, word)
   @filled += 8

@@ -2,6 +2,7 @@
 import file_changes
 import io
 import ./blocks { block_size, blocks_in }
+import ./budget { must_fit }
 import ./gauge { Gauge }
 import ./packed {
   all_fit, limit_for, number_in, numbers_in, overwritten, same_below, same_bytes, same_outside,
@@ -165,6 +166,7 @@ pub fn Spool.spill(edit self) {
 // A spool needs a large buffer only while much is being added to it.
 pub fn Spool.resize_buffer(edit self, size: Size) {
   require size >= min_buffer
+  claim if succeeds { @buffer_size() == size }
 
   if size == @buffer.size { return }
   @spill()
@@ -576,5 +578,6 @@ pub inline fn Spool.each<E>(
   visit: fn(u64) fails E | io.Error,
 ) {
   var cursor = Cursor(numbers, memory)
+  must_fit(cursor.memory(), memory)
   while cursor.load(self, edit traffic) { cursor.batch().each(visit) }
 }

@@ -3,7 +3,7 @@
 import file_details { metadata_of }
 import io
 import ./blocks { Extent, block_size }
-import ./budget { resting_buffer }
+import ./budget { must_fit, resting_buffer }
 import ./directory { Directory }
 import ./job { Job }
 import ./object_file { Damaged, Header, Record, Walk, no_record, record_header_size }
@@ -152,11 +152,13 @@ pub fn survey(job: Job, file: io.File, root_count: Size) -> Survey {
   core_count = budget.cores_for(job.allowance, min(job.cores, file_size / job.grain + 1))
   (header, first) = scan_first_block(job.scratch_folder, file, file_size, core_count)
 
-  all_memory = core_count * budget.work_memory(job.allowance, core_count) - block_size
+  shares = core_count * budget.work_memory(job.allowance, core_count)
+  all_memory = shares - block_size
   readers = (all_memory / min_piece).clamp(1, core_count)
   memory = all_memory / readers
   rest = max(file_size - block_size, 0)
   piece_size = budget.stream_size(min(memory, rest + block_size))
+  must_fit(readers * piece_size + block_size, shares)
   lister = with Listing = Desk { lister: first } {
     turns.in_order(
       rest.ceil_div(piece_size),

@@ -1,6 +1,7 @@
 // The references that marking has read, a round after another. The latest round's are what the next
 // one sorts, and the copy needs all of them, merged into the order of the file.
 import ./blocks
+import ./budget { must_fit }
 import ./gauge { Gauge }
 import ./plan { Plan }
 import ./object_file { id_size, no_record }
@@ -61,7 +62,9 @@ pub fn Trail.add_roots(edit self, roots: Spool, memory: Size, edit traffic: Traf
   ids = roots.since(0)
   if ids.count > 0 { @add_place(0, ids.count) }
   resting = @widen_targets(ids.count, memory / 2)
-  roots.each(ids, min(memory / 2, max_window), edit traffic, id => {
+  reading = min(memory / 2, max_window)
+  must_fit(@targets.buffer_size() - resting + reading, memory)
+  roots.each(ids, reading, edit traffic, id => {
     @targets.add(if id <= @largest_id { id } else { no_record })
   })
 
@@ -70,6 +73,8 @@ pub fn Trail.add_roots(edit self, roots: Spool, memory: Size, edit traffic: Traf
 
 // Gives the targets a larger buffer if this many would overflow theirs, and returns its old size.
 fn Trail.widen_targets(edit self, count: Size, memory: Size) -> Size {
+  claim if succeeds { @targets.buffer_size() <= max(result, memory) }
+
   resting = @targets.buffer_size()
   if count * @targets.width > 4 * resting { @targets.resize_buffer(min(memory, max_window)) }
   resting
@@ -87,6 +92,7 @@ pub fn Trail.read_references(
   largest_id = @largest_id
   resting = @widen_targets(count, memory * 2 / 3)
   var places = Cursor(@places.since(@round.place), min(memory / 3, max_window))
+  must_fit(@targets.buffer_size() - resting + places.memory(), memory)
   while not places.is_done() {
     start = Int(places.next(@places, edit traffic))
     end = start + id_size * Int(places.next(@places, edit traffic))
@@ -204,7 +210,12 @@ fn Trail.read_legs(self, from: Size, to: Size, edit traffic: Traffic) -> List<Le
 }
 
 // The least memory that a leg takes in a merge.
-const leg_memory = 2 * spool.min_cursor + 192
+const leg_memory = 2 * min_window + head_memory
+
+const min_window = spool.min_cursor + 32
+
+// What a leg takes apart from its two cursors.
+const head_memory = 128
 
 const max_fan_in = 256
 
@@ -252,11 +263,9 @@ fn Trail.merge(
 ) -> Leg {
   if legs is [only] { return only }
 
-  // Each stretch gets a share of the spare memory in proportion to its size.
   spare = min(memory * 3 / 4 - legs.size * leg_memory, max(4 * max_window, legs.size * 8192))
-  total = legs.sum(leg => leg.size())
-  var places = legs.map(leg => Cursor(leg.places, window(leg.places, total, spare)))
-  var targets = legs.map(leg => Cursor(leg.targets, window(leg.targets, total, spare)))
+  var places = List<Cursor>(), targets = List<Cursor>()
+  cursors = open_legs(legs, spare, edit places, edit targets)
   var heads = Heap<Head>()
   heads.reserve(legs.size)
   for leg, edit cursor in places {
@@ -265,6 +274,7 @@ fn Trail.merge(
 
   start = @end()
   resting = @widen_targets(legs.sum(leg => leg.targets.count), memory / 4)
+  must_fit(cursors + legs.size * head_memory + @targets.buffer_size() - resting, memory)
   while heads.peek() is some(head) {
     Head { offset, leg } = head
     count = places[leg].next(@places, edit traffic)
@@ -281,6 +291,43 @@ fn Trail.merge(
   @between(start, @end())
 }
 
-fn window(stretch: Stretch, total: Size, spare: Size) -> Size {
-  spool.min_cursor + 32 + min(Int(i128(spare) * stretch.size() / total), max_window)
+// Gives each leg its two cursors, and returns the memory that they take.
+fn open_legs(
+  legs: [Leg],
+  spare: Size,
+  edit places: List<Cursor>,
+  edit targets: List<Cursor>,
+) -> Int {
+  claim result <= legs.size * 2 * min_window + spare
+
+  total = legs.sum(leg => leg.size())
+  places.reserve(legs.size)
+  targets.reserve(legs.size)
+  var held = 0
+  spec var shared = 0
+  for at, leg in legs {
+    invariant held <= at * 2 * min_window + shared
+    invariant shared == 0 or total > 0
+    invariant shared * total <= spare * legs[..at].sum(leg => leg.size())
+
+    (for_places, for_targets) = (share(leg.places, total, spare), share(leg.targets, total, spare))
+    place = Cursor(leg.places, min_window + for_places)
+    target = Cursor(leg.targets, min_window + for_targets)
+    held += place.memory() + target.memory()
+    spec shared += for_places + for_targets
+    places.push(place)
+    targets.push(target)
+  }
+
+  prove legs[..legs.size] == legs
+  prove shared * total <= spare * total
+  prove shared <= spare
+  held
+}
+
+// Each stretch gets a share of the spare memory in proportion to its size.
+fn share(stretch: Stretch, total: Size, spare: Size) -> Size {
+  claim total > 0 and result * total <= spare * stretch.size()
+
+  min(Int(i128(spare) * stretch.size() / total), max_window)
 }
