@@ -76,7 +76,4 @@ pub proof fn next_word(ids: [u64], more: [u64], words: [u64], base: Int, index: 
   require 0 <= index < words.size, lists(ids, words, base, 64 * index)
   require lists_word(more, words[index], base + 64 * index)
   claim lists(ids + more, words, base, 64 * (index + 1))
-
-  prove every id in ids { id < base + 64 * index }
-  prove every id in more { id >= base + 64 * index }
 }

@@ -181,6 +181,7 @@ simd fn pass_strides(page: [u8], place: Place, id: u64) -> Place {
 
   var here = place
   while here.at + stride * entry_size <= page.size {
+    // No stride that has been passed holds the id.
     invariant entry_at(here).search(page, id) == entry_at(place).search(page, id)
 
     entries = page[here.at..here.at + stride * entry_size]
@@ -197,7 +198,6 @@ simd fn pass_strides(page: [u8], place: Place, id: u64) -> Place {
       }
 
       entry = entries.load_le32(k * entry_size)
-      prove entry == number_at(page, reached.at)
       steps += step_of(entry)
       bodies += body_size_of(entry)
       least_step = min(least_step, step_of(entry))

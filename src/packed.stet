@@ -79,17 +79,11 @@ pub spec fn overwritten(bytes: [u8], start: Int, data: [u8]) -> [u8] {
 pub proof fn masked_load(bytes: [u8], at: Int, width: Int, mask: u64) {
   require 0 <= at <= bytes.size - 8, 1 <= width <= 8, mask == limit_for(width) - 1
   claim bytes.load_le64(at) & mask == number_in(bytes, at, width)
-
-  unfold number_in(bytes, at, width)
-  cases width
 }
 
 pub proof fn small_load(bytes: [u8], at: Int, width: Int) {
   require 0 <= at <= bytes.size - 8, 1 <= width <= 8, bytes.load_le64(at) < limit_for(width)
   claim bytes.load_le64(at) == number_in(bytes, at, width)
-
-  unfold number_in(bytes, at, width)
-  cases width
 }
 
 pub proof fn same_numbers(a: [u8], a_start: Int, b: [u8], b_start: Int, count: Int, width: Int) {
@@ -97,20 +91,12 @@ pub proof fn same_numbers(a: [u8], a_start: Int, b: [u8], b_start: Int, count: I
   decreases max(count, 0)
   claim numbers_in(a, a_start, count, width) == numbers_in(b, b_start, count, width)
 
-  unfold numbers_in(a, a_start, count, width)
-  unfold numbers_in(b, b_start, count, width)
-  if count > 0 {
-    same_numbers(a, a_start, b, b_start, count - 1, width)
-    same_number(a, a_start + (count - 1) * width, b, b_start + (count - 1) * width, width)
-  }
+  if count > 0 { same_numbers(a, a_start, b, b_start, count - 1, width) }
 }
 
 pub proof fn same_number(a: [u8], a_start: Int, b: [u8], b_start: Int, width: Int) {
   require 1 <= width <= 8, same_bytes(a, a_start, b, b_start, width)
   claim number_in(a, a_start, width) == number_in(b, b_start, width)
-
-  unfold number_in(a, a_start, width)
-  unfold number_in(b, b_start, width)
 }
 
 pub proof fn numbers_join(bytes: [u8], start: Int, first: Int, second: Int, width: Int) {
@@ -120,8 +106,6 @@ pub proof fn numbers_join(bytes: [u8], start: Int, first: Int, second: Int, widt
     == numbers_in(bytes, start, first, width)
       + numbers_in(bytes, start + first * width, second, width)
 
-  unfold numbers_in(bytes, start, first + second, width)
-  unfold numbers_in(bytes, start + first * width, second, width)
   if second > 0 { numbers_join(bytes, start, first, second - 1, width) }
 }
 
@@ -131,7 +115,6 @@ pub proof fn number_at_index(bytes: [u8], start: Int, count: Int, width: Int, in
   claim numbers_in(bytes, start, count, width)[index]
     == number_in(bytes, start + index * width, width)
 
-  unfold numbers_in(bytes, start, count, width)
   if index < count - 1 { number_at_index(bytes, start, count - 1, width, index) }
 }
 
@@ -146,9 +129,7 @@ pub proof fn stored_after(before: [u8], after: [u8], start: Int, count: Int, wid
   claim numbers_in(after, start, count + 1, width)
     == numbers_in(before, start, count, width) + [after.load_le64(at)]
 
-  unfold numbers_in(after, start, count + 1, width)
   same_numbers(after, start, before, start, count, width)
-  small_load(after, at, width)
 }
 
 pub proof fn first_number(bytes: [u8], at: Int, count: Int, width: Int, mask: u64) {
@@ -156,9 +137,7 @@ pub proof fn first_number(bytes: [u8], at: Int, count: Int, width: Int, mask: u6
   claim numbers_in(bytes, at, count, width)
     == [bytes.load_le64(at) & mask] + numbers_in(bytes, at + width, count - 1, width)
 
-  numbers_join(bytes, at, 1, count - 1, width)
   masked_load(bytes, at, width, mask)
-  unfold numbers_in(bytes, at, 1, width) 2
 }
 
 pub proof fn numbers_slice(bytes: [u8], start: Int, count: Int, width: Int, from: Int, to: Int) {
@@ -166,7 +145,6 @@ pub proof fn numbers_slice(bytes: [u8], start: Int, count: Int, width: Int, from
   claim numbers_in(bytes, start, count, width)[from..to]
     == numbers_in(bytes, start + from * width, to - from, width)
 
-  numbers_join(bytes, start, to, count - to, width)
   numbers_join(bytes, start, from, to - from, width)
 }
 
@@ -187,8 +165,6 @@ pub proof fn numbers_replaced(
     == was[..from] + numbers_in(after, start + from * width, to - from, width) + was[to..]
 
   numbers_slice(before, start, count, width, 0, from)
-  numbers_slice(before, start, count, width, to, count)
-  numbers_join(after, start, to, count - to, width)
   numbers_join(after, start, from, to - from, width)
   same_numbers(after, start, before, start, from, width)
   same_numbers(after, start + to * width, before, start + to * width, count - to, width)
@@ -212,9 +188,5 @@ pub proof fn untouched(
   require 1 <= width <= 8, start >= 0, same_outside(after, before, from, to)
   claim if start + count * width <= from or to <= start {
     numbers_in(after, start, count, width) == numbers_in(before, start, count, width)
-  }
-
-  if start + count * width <= from or to <= start {
-    same_numbers(after, start, before, start, count, width)
   }
 }

@@ -65,11 +65,10 @@ inline fn load_batch<words>(batch: Batch, edit items: [[u64; words]], edit fille
 
   spec var seen = 0
   batch.each(key => {
-    invariant 0 <= seen <= keys.size and filled == old filled + seen
-    invariant every i in 0..old filled { items[i] == (old items)[i] }
+    // Each key that has been seen has its item.
+    invariant filled == old filled + seen
     invariant every i in old filled..filled { is_item_for(items[i], keys[i - old filled], i) }
 
-    prove seen < keys.size and key == keys[seen]
     items[filled] = [u64(filled); words]
     items[filled][0] = key
     filled += 1
@@ -118,12 +117,7 @@ inline fn varying_bits<words>(items: [[u64; words]], first: u64) -> u64 {
   claim every item in items { (key_of(item) ^ first) & ~result == 0 }
 
   var varying: u64 = 0
-  for at, item in items {
-    invariant every earlier in items[..at] { (key_of(earlier) ^ first) & ~varying == 0 }
-
-    proof more_bits(varying, key_of(item) ^ first)
-    varying |= item[0] ^ first
-  }
+  for item in items { varying |= item[0] ^ first }
 
   varying
 }
@@ -146,7 +140,6 @@ fn distribute<words>(
   for at, item in source {
     invariant every d in 0..digit_count { places[d] == with_digit(source[..at], shift, d).size }
 
-    proof one_more_item(source, at, shift)
     places[digit(item[0], shift)] += 1
   }
 
@@ -179,14 +172,9 @@ fn insertion_sort<words>(edit items: [[u64; words]]) {
   claim same_items(items, old items) and is_sorted(items, u64.max_value())
 
   for next in 0..items.size {
-    invariant is_permutation(items, old items)
-    invariant every j in 0..next {
-      every i in 0..j { key_of(items[i]) <= key_of(items[j]) }
-    }
-
     var at = next
     while at > 0 and items[at - 1][0] > items[at][0] {
-      invariant 0 <= at <= next and is_permutation(items, old items)
+      // Only the item that's being moved can be out of order.
       invariant every j in 0..next + 1 {
         every i in 0..j { j == at or key_of(items[i]) <= key_of(items[j]) }
       }
@@ -195,6 +183,4 @@ fn insertion_sort<words>(edit items: [[u64; words]]) {
       at -= 1
     }
   }
-
-  proof permutation_has_same_items(items, old items)
 }

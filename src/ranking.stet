@@ -84,11 +84,7 @@ fn count_of(lists: [Spool]) -> Size {
   claim result == ids_in(lists).size
 
   var count = 0
-  for at, list in lists {
-    invariant count == ids_in(lists[..at]).size
-
-    count += list.since(0).count
-  }
+  for list in lists { count += list.since(0).count }
 
   count
 }
@@ -151,7 +147,6 @@ fn Renumberer.renumber(edit self, edit source: Spool, loose: Group, free: Size, 
     @renumber_by_table(edit source, group, memory)
   } else if group.keys.count <= goal.count {
     Gauge.took(:renumber_by_sorting)
-    proof spool.rounds_within(32 * group.keys.count, room)
     @renumber_by_sorting(edit source, group, memory)
   } else {
     Gauge.took(:renumber_by_splitting)
@@ -225,16 +220,10 @@ fn Renumberer.renumber_by_table(edit self, edit source: Spool, group: Group, mem
   table = @survivors.table(group.base + least, u32(group.spread()), edit @traffic)
   spec answers = keys.map(key => table.answer(key - least))
   spec is_ready = @traffic.is_intact and (old self).is_ready(group, keys)
-  prove if is_ready {
-    every i, key in keys { is_new_id(@survivors.ids, group.base + key, answers[i]) }
-  }
 
   var cursor = Cursor(group.keys, reading_memory(memory))
   must_fit(table.memory() + cursor.memory(), memory)
   while cursor.load(source, edit @traffic) {
-    invariant @follows(old self)
-      and cursor.whole == group.keys
-      and source.changed_only(old source, group.keys)
     invariant if @traffic.is_intact and (old self).is_ready(group, keys) {
       is_ready and is_partly_replaced(source.numbers(group.keys), keys, answers, cursor.done())
     }
@@ -318,7 +307,6 @@ inline fn Renumberer.look_up_pairs(
   }
 
   for at, [key, position] in sorted {
-    invariant @follows(old self)
     invariant if @traffic.is_intact and is_ready {
       @survivors.can_answer(group.base + if at == 0 { group.least } else { sorted[at - 1][0] })
         and every i in 0..at {
@@ -353,7 +341,6 @@ inline fn store_answers(
     invariant cursor.whole == keys
       and done == cursor.done()
       and source.changed_only(old source, keys)
-    invariant not traffic.is_intact or old traffic.is_intact
     invariant if all_fit(firsts, keys.width) {
       every i in 0..done { source.numbers(keys)[i] == firsts[i] }
     }
@@ -374,14 +361,12 @@ inline fn copy_answers(answers: [Pair], edit done: Size, edit cursor: Cursor) {
 
   spec var copied = List<u64>()
   cursor.change_loaded(_ => {
-    invariant done == old done + copied.size and copied.size <= count
+    // The answers are copied in order, from the first that wasn't done.
+    invariant done == old done + copied.size
     invariant every i, answer in copied { answer == answers[old done + i][0] }
 
-    prove copied.size < count
     spec copied = copied + [answers[done][0]]
     done += 1
     answers[done - 1][0]
   })
-
-  prove cursor.changed == copied
 }

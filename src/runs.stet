@@ -20,13 +20,7 @@ pub inline fn overlap(runs: [Spool], before: u64, last: u64, edit traffic: Traff
     }
   }
 
-  for index, run in runs {
-    invariant if traffic.is_intact {
-      every earlier in runs[..index] {
-        not (ascend(earlier.added()) and has_id_between(earlier, before, last))
-      }
-    }
-
+  for run in runs {
     if not run.is_empty()
         and id_at(run, 0, edit traffic) <= last
         and id_at(run, run.since(0).count - 1, edit traffic) > before {
@@ -41,7 +35,6 @@ inline fn id_at(run: Spool, index: Size, edit traffic: Traffic) -> u64 {
   proved require index < run.added().size
   claim if succeeds and traffic.is_intact { old traffic.is_intact and result == run.added()[index] }
 
-  proof packed.number_at_index(run.bytes(), 0, run.added().size, run.width, index)
   run.number_at(index * run.width, edit traffic)
 }
 
@@ -72,7 +65,6 @@ fn stretch_within(run: Spool, before: u64, last: u64, edit traffic: Traffic) -> 
   (from, to) = (count_up_to(run, before, edit traffic), count_up_to(run, last, edit traffic))
   stretch = run.since(0).slice(from, to)
   proof packed.numbers_slice(run.bytes(), 0, run.added().size, run.width, from, to)
-  prove run.numbers(stretch) == run.added()[from..to]
   stretch
 }
 
@@ -87,7 +79,6 @@ fn count_up_to(run: Spool, id: u64, edit traffic: Traffic) -> Size {
   var low = 0, high = run.since(0).count
   while low < high {
     invariant 0 <= low <= high <= ids.size
-    invariant if traffic.is_intact { old traffic.is_intact }
     invariant if traffic.is_intact and ascend(ids) {
       (every i in 0..low { ids[i] <= id }) and every i in high..ids.size { ids[i] > id }
     }
@@ -145,7 +136,6 @@ pub inline fn merge<E>(
   var words = [u64(0); 64]
   spec var passed = List<u64>()
   while sources.min_by(source => source.id)?.id is some(lowest) {
-    invariant covers(0, words) and ascend(passed)
     invariant every id in passed {
       every source in sources { id < source.id }
     }
@@ -156,7 +146,6 @@ pub inline fn merge<E>(
       }
     }
 
-    prove every id in passed { id < lowest }
     used_words = take_steps(edit sources, runs, lowest, edit words, edit traffic)
     step = drain(edit words, used_words, lowest, visit)
     spec passed = passed + step
@@ -220,8 +209,7 @@ inline fn take_steps(
 
   var used_words: u64 = 0
   for index in reverse 0..sources.size {
-    invariant index <= sources.size and covers(used_words, words)
-    invariant every i in index..sources.size { sources[i].id >= lowest + step_size }
+    // An id leaves the sources only by getting its bit.
     invariant if traffic.is_intact {
       old traffic.is_intact and every id: u64 {
         is_pending(old sources, runs, id)
@@ -261,7 +249,6 @@ inline fn Source.take_step(
   }
 
   loop {
-    invariant covers(used_words, words)
     invariant if traffic.is_intact {
       old traffic.is_intact and every id: u64 {
         ((old self).has(run, id) or bitmap.has(old words, id - lowest))
@@ -353,7 +340,6 @@ inline fn drain<E>(
     invariant every i in done..64 { words[i] == (old words)[i] }
 
     index = bitmap.take_lowest(edit unread)
-    prove bitmap.lists(passed, old words, lowest, 64 * index)
     in_word = bitmap.each_bit(replace(edit words[index], 0), lowest, index, visit)
     proof bitmap.next_word(passed, in_word, old words, lowest, index)
     spec passed = passed + in_word

@@ -52,10 +52,7 @@ pub fn sort_distinct(
   }
 
   // In a long chain, every round finds one.
-  if keys.count == 1 {
-    proof packed.number_at_index(source.bytes(), keys.start, 1, keys.width, 0)
-    return run.add(source.number_at(keys.start, edit traffic))
-  }
+  if keys.count == 1 { return run.add(source.number_at(keys.start, edit traffic)) }
 
   sort_group(
     edit source,
@@ -111,7 +108,6 @@ fn sort_group(
     words <= u64(min(room / 8, group.keys.count)) and group.spread() < 1 << max_bitmap_bits
   if is_few and not (is_close and words / 8 < u64(group.keys.count)) {
     Gauge.took(:sort_by_list)
-    proof spool.rounds_within(16 * group.keys.count, room)
     sort_as_list(source, group, edit run, memory, edit traffic)
   } else if is_close or is_crowded {
     Gauge.took(if is_close { :sort_by_bitmap } else { :sort_by_crowded_bitmap })
@@ -150,7 +146,6 @@ fn sort_subgroups(
   for place in 0..split.count() {
     invariant source.is_on_disk()
       and same_below(source.bytes(), old source.bytes(), split.starts[split.counts.size])
-    invariant run.width == old run.width and (not traffic.is_intact or old traffic.is_intact)
     invariant if traffic.is_intact and is_dealt {
       adds_below(run.added(), old run.added(), keys, split.parent.base, split.digit.first(place))
     }
@@ -209,10 +204,8 @@ inline fn add_distinct(items: [[u64; 1]], base: u64, edit run: Spool) {
       added.has(id) == any i in 0..at { base + keys[i] == id }
     }
 
-    prove every i in 0..at { keys[i] <= keys[at - 1] and keys[at - 1] <= key }
     if at == 0 or key != items[at - 1][0] {
       id = base + key
-      prove every earlier in added { earlier < id }
       run.add(id)
       spec added = added + [id]
     }
@@ -238,7 +231,6 @@ fn sort_as_bitmap(
   var cursor = Cursor(group.keys, reading_memory(memory))
   must_fit(8 * words.size + cursor.memory(), memory)
   while cursor.load(source, edit traffic) {
-    invariant cursor.whole == group.keys and words.size == (group.most - least) / 64 + 1
     invariant if traffic.is_intact {
       old traffic.is_intact and every key: u64 {
         bitmap.has(words, key - least) == keys[..cursor.done()].has(key)
@@ -246,12 +238,8 @@ fn sort_as_bitmap(
     }
 
     set_bits(cursor.batch(), least, edit words)
-    prove if traffic.is_intact {
-      keys[..cursor.done()] == keys[..cursor.done() - cursor.loaded().size] + cursor.loaded()
-    }
   }
 
-  prove if traffic.is_intact { keys[..cursor.done()] == keys }
   ids = add_bits(words, group.base + least, edit run)
   proof if traffic.is_intact and can_sort(group, keys, run.width) {
     listed_keys(ids, words, keys, group)
@@ -287,10 +275,8 @@ inline fn add_bits(words: [u64], base: u64, edit run: Spool) -> ProofOnly<List<u
   spec var added = List<u64>()
   for index, word in words {
     invariant bitmap.lists(added, words, base, 64 * index)
-    invariant if packed.all_fit(added, run.width) { run.added() == old run.added() + added }
 
     in_word = add_word(word, base, index, edit run)
-    proof bitmap.next_word(added, in_word, words, base, index)
     spec added = added + in_word
   }
 
@@ -305,6 +291,7 @@ inline fn add_word(word: u64, base: u64, index: Size, edit run: Spool) -> ProofO
 
   spec var added = List<u64>()
   bitmap.each_bit(word, base, index, id => {
+    // The run has gained just the ids that were passed on.
     invariant if packed.all_fit(added, run.width) { run.added() == old run.added() + added }
 
     run.add(id)

@@ -83,7 +83,6 @@ pub fn Group.tightened(
   var cursor = Cursor(@keys, min(memory, max_window))
   must_fit(cursor.memory(), memory)
   while cursor.load(source, edit traffic) {
-    invariant cursor.whole == @keys and (not traffic.is_intact or old traffic.is_intact)
     invariant if traffic.is_intact and @bounds(keys) {
       @least <= least and most <= @most and every i in 0..cursor.done() { least <= keys[i] <= most }
     }
@@ -101,9 +100,7 @@ inline fn widen(batch: Batch, edit least: u64, edit most: u64) {
 
   spec var seen = 0
   batch.each(key => {
-    invariant 0 <= seen <= keys.size and least <= old least and most >= old most
     invariant every i in 0..seen { least <= keys[i] <= most }
-    invariant (least == old least or keys.has(least)) and (most == old most or keys.has(most))
 
     prove key == keys[seen]
     least = min(least, key)
@@ -147,7 +144,6 @@ pub spec fn Digit.dealt(self, keys: [u64], place: Int) -> [u64] {
 inline fn Digit.of(self, key: u64) -> Int {
   claim key >= @least and result == @place(key)
 
-  proof unfold @place(key)
   Int((key - @least) >> @shift)
 }
 
@@ -209,8 +205,6 @@ pub fn Split.subgroup(self, place: Size) -> Group {
   claim result.base == @parent.base + @digit.first(place) and result.least == 0
   claim @digit.first(place) + result.most == min(@parent.most, @digit.first(place + 1) - 1)
 
-  proof unfold @digit.first(place)
-  proof unfold @digit.first(place + 1)
   skipped = u64(place) << @digit.shift
   start = @starts[place]
   Group {
@@ -276,7 +270,6 @@ pub fn Group.split(
   width = max(min_width, width_for((u64(1) << shift) - 1))
   digit = Digit { least: @least, shift }
   var starts = List.filled(digit.of(@most) + 2, 0)
-  proof digit.few_places(@most, fan_bits(memory))
   counting = min(memory / 2, max_window)
   must_fit(8 * starts.size + counting, memory)
   @count_subgroups(source, digit, edit starts, counting, edit traffic)
@@ -295,16 +288,10 @@ fn counts_to_starts(edit starts: [Int], first: Size, width: Width) {
 
   var total = first
   for next, edit start in starts {
-    invariant every i in next..starts.size { starts[i] == (old starts)[i] }
     invariant if next == 0 {
       total == first
     } else {
       starts[0] == first and total == starts[next - 1] + (old starts)[next - 1] * width
-    }
-
-    invariant every i in 0..next - 1 { starts[i + 1] == starts[i] + (old starts)[i] * width }
-    invariant every j in 0..next {
-      starts[j] <= total and every i in 0..j { starts[i] <= starts[j] }
     }
 
     total += width * replace(edit start, total)
@@ -330,7 +317,6 @@ fn Group.count_subgroups(
   var cursor = Cursor(@keys, memory)
   must_fit(cursor.memory(), memory)
   spec var seen = List<u64>()
-  proof digit.deals_nothing()
   while cursor.load(source, edit traffic) {
     invariant cursor.whole == @keys
       and every place, count in counts { count == digit.dealt(seen, place).size }
@@ -348,13 +334,11 @@ simd fn count_batch(batch: Batch, digit: Digit, edit counts: [Int], earlier: Pro
 
   spec var seen = 0
   batch.each(key => {
-    invariant 0 <= seen <= keys.size
     invariant every place, count in counts {
       count == digit.dealt(earlier + keys[..seen], place).size
     }
 
     prove seen < keys.size and key == keys[seen]
-    prove earlier + keys[..seen + 1] == earlier + keys[..seen] + [key]
     proof digit.deals_one_more(earlier + keys[..seen], key)
     counts[digit.of(key)] += 1
     spec seen += 1
@@ -395,7 +379,6 @@ fn Split.scatter(self, edit source: Spool, memory: Size, edit traffic: Traffic) 
   must_fit(buffer.size + 8 * outlets.size + 8 * written.size + cursor.memory(), memory)
   spec var seen = List<u64>()
   while cursor.load(source, edit traffic) {
-    invariant cursor.whole == @parent.keys and source.is_on_disk()
     invariant same_below(source.bytes(), old source.bytes(), @starts[0])
     invariant @is_dealing(seen, outlets, buffer, window)
       and have_room(outlets)
@@ -408,7 +391,6 @@ fn Split.scatter(self, edit source: Spool, memory: Size, edit traffic: Traffic) 
 
     proof @keeps_parent(source.bytes(), old source.bytes())
     spec batch = cursor.loaded()
-    prove if traffic.is_intact { seen + batch == keys[..cursor.done()] }
     var at = 0, taken: ProofOnly<Int> = proof_only(0)
     while scatter_batch(
       cursor.batch(),
@@ -423,13 +405,11 @@ fn Split.scatter(self, edit source: Spool, memory: Size, edit traffic: Traffic) 
       invariant 0 <= taken <= batch.size
         and at == taken * @parent.keys.width
         and source.is_on_disk()
-      invariant same_below(source.bytes(), old source.bytes(), @starts[0])
       invariant @is_dealing(seen + batch[..taken], outlets, buffer, window)
         and have_room(outlets)
         and @tracks(outlets, written)
       invariant if traffic.is_intact { @has_written(outlets, source.bytes()) }
 
-      prove if traffic.is_intact { seen + batch[..taken] == keys[..seen.size + taken] }
       proof @digit.deals_a_prefix(keys, min(seen.size + taken, keys.size), full)
       @flush(
         full,
@@ -447,8 +427,6 @@ fn Split.scatter(self, edit source: Spool, memory: Size, edit traffic: Traffic) 
 
   prove if traffic.is_intact { seen == keys }
   for place in 0..@count() {
-    invariant source.is_on_disk() and same_below(source.bytes(), old source.bytes(), @starts[0])
-    invariant @is_dealing(seen, outlets, buffer, window) and @tracks(outlets, written)
     invariant if traffic.is_intact { @has_written(outlets, source.bytes()) }
     invariant every earlier in 0..place { outlets[earlier].waiting.size == 0 }
 
@@ -461,7 +439,6 @@ inline fn Split.new_outlets(self, window: Size, _buffer: [u8]) -> List<Outlet> {
   claim @is_dealing([], result, _buffer, window) and have_room(result)
   claim every outlet in result { outlet.flushed.size == 0 }
 
-  proof @digit.deals_nothing()
   var outlets = List<Outlet>()
   outlets.reserve_exact(@count())
   for place in 0..@count() {
@@ -515,12 +492,9 @@ simd fn scatter_batch(
   var at = Size(from)
   while at + 8 <= bytes.size {
     invariant 0 <= taken <= keys.size and at == taken * width and same_windows(outlets, old outlets)
-    invariant hold_dealt(outlets, buffer, digit, key_width, earlier + keys[..taken])
-      and have_room(outlets)
 
     proof batch.reads_at(taken)
     key = bytes.load_le64(at) & mask
-    prove earlier + keys[..taken + 1] == earlier + keys[..taken] + [key]
     at += width
     full = put_key(
       key,
@@ -538,7 +512,6 @@ simd fn scatter_batch(
     }
   }
 
-  proof batch.reads_at(taken)
   none
 }
 
@@ -657,7 +630,6 @@ pub simd fn Split.gather(self, edit source: Spool, memory: Size, edit traffic: T
   )
   while cursor.load(source, edit traffic) {
     invariant cursor.whole == @parent.keys and source.changed_only(old source, @parent.keys)
-    invariant not traffic.is_intact or old traffic.is_intact
     invariant if traffic.is_intact and answers_fit {
       inlets.answered == keys[..cursor.done()]
         and @is_gathering(inlets, bytes)
@@ -666,8 +638,6 @@ pub simd fn Split.gather(self, edit source: Spool, memory: Size, edit traffic: T
         }
     }
 
-    spec first = cursor.done() - cursor.loaded().size
-    prove if traffic.is_intact and answers_fit { cursor.loaded() == keys[first..cursor.done()] }
     @gather_batch(
       edit cursor,
       edit inlets,
@@ -676,7 +646,6 @@ pub simd fn Split.gather(self, edit source: Spool, memory: Size, edit traffic: T
       proof_only(bytes),
       proof_only(keys),
     )
-    prove if traffic.is_intact and answers_fit { all_fit(cursor.changed, @parent.keys.width) }
     cursor.store_changed(edit source)
   }
 }
@@ -833,5 +802,4 @@ fn Split.refill(
   source.read(start, edit inlets.buffer[at..at + size], edit traffic)
   inlets.unread[place] += size
   inlets.each[place] = Inlet { at: u32(at), end: u32(at + size) }
-  proof if traffic.is_intact and was_right { @refilled(inlets, old inlets, bytes, place, count) }
 }

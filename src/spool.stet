@@ -124,7 +124,6 @@ pub inline fn Spool.add(edit self, number: u64) {
   proof {
     packed.same_number(@bytes(), count * @width, @buffer, @filled - @width, @width)
     packed.same_numbers(@bytes(), 0, before, 0, count, @width)
-    prove (@spilled + @filled) / @width == count + 1
     unfold numbers_in(@bytes(), 0, count + 1, @width)
   }
 }
@@ -230,7 +229,6 @@ pub inline fn Spool.number_at(self, start: Size, edit traffic: Traffic) -> u64 {
     number = @buffer.load_le64(start - @spilled) & mask_for(@width)
     proof if start < @end() {
       packed.masked_load(@buffer, start - @spilled, @width, mask_for(@width))
-      packed.same_number(@bytes(), start, @buffer, start - @spilled, @width)
     }
 
     return number
@@ -238,11 +236,6 @@ pub inline fn Spool.number_at(self, start: Size, edit traffic: Traffic) -> u64 {
 
   var bytes = [u8(0); 8]
   @read(start, edit bytes[..@width], edit traffic)
-  proof if traffic.is_intact {
-    prove bytes.load_le64(0) < limit_for(@width) by { cases @width }
-    packed.small_load(bytes, 0, @width)
-    packed.same_number(bytes, 0, @bytes(), start, @width)
-  }
 
   bytes.load_le64(0)
 }
@@ -299,12 +292,6 @@ const max_small_block = 1024
 // Rounds a buffer's size up to a power of two. The allocator keeps freed memory for each size that
 // it has seen, so buffers of all sizes would take far more than is in use at any time.
 pub fn common_size(size: Size) -> Int { 1 << max(size - 1, 63).bit_width() }
-
-// Rounding up keeps a buffer within `room`, if it's no more than half of what that rounds up to.
-pub proof fn rounds_within(size: Size, room: Int) {
-  require 64 <= room < 1 << 55, size <= common_size(room + 1) / 2
-  claim common_size(size) <= room
-}
 
 pub fn Cursor.new(numbers: Stretch, memory: Size) -> Cursor {
   require memory >= min_cursor
@@ -438,10 +425,7 @@ pub proof fn Batch.reads_at(self, index: Int) {
     @bytes.load_le64(index * @width) & @mask == @numbers()[index]
   }
 
-  if index < @count {
-    packed.number_at_index(@bytes, 0, @count, @width, index)
-    packed.masked_load(@bytes, index * @width, @width, @mask)
-  }
+  if index < @count { packed.number_at_index(@bytes, 0, @count, @width, index) }
 }
 
 pub inline fn Cursor.batch(self) -> Batch {

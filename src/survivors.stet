@@ -51,7 +51,6 @@ pub fn Survivors.new(lists: [Spool], memory: Size, edit traffic: Traffic) -> Sur
   nothing = Stretch { start: 0, count: 0, width: 1 }
   cursor = Cursor(nothing, memory)
   var survivors = Survivors { lists, memory, cursor, ids: proof_only(ids_in(lists)) }
-  prove survivors.has_read(0)
   survivors.advance(edit traffic)
   survivors
 }
@@ -84,8 +83,6 @@ fn Survivors.start_next_list(edit self) -> Bool {
     and (old @started_lists > @lists.size or @started_lists <= @lists.size)
 
   while @cursor.is_done() and @started_lists < @lists.size {
-    invariant @upcoming() == (old self).upcoming()
-
     prove @lists[@started_lists..] == [@lists[@started_lists]] + @lists[@started_lists + 1..]
     @cursor.restart(@lists[@started_lists].since(0), @memory)
     @started_lists += 1
@@ -105,12 +102,7 @@ pub inline fn Survivors.new_id_of(edit self, id: u64, edit traffic: Traffic) -> 
     is_new_id(@ids, id, result) and @can_answer(id)
   }
 
-  while @old_id != no_record and @old_id < id {
-    invariant @ids == old @ids and (not traffic.is_intact or old traffic.is_intact)
-    invariant if traffic.is_intact and (old self).can_answer(id) { @can_answer(id) }
-
-    @advance(edit traffic)
-  }
+  while @old_id != no_record and @old_id < id { @advance(edit traffic) }
 
   if @old_id == id and id != no_record { @new_id } else { no_record }
 }
@@ -160,10 +152,7 @@ pub simd fn Survivors.table(edit self, least: u64, spread: u32, edit traffic: Tr
   _ = @new_id_of(least, edit traffic)
   first_new_id = @new_id
   var words = List.filled(table_size(spread) / 8, u64(0))
-  proof nothing_is_marked(words)
   while @old_id != no_record and @old_id - least <= spread {
-    invariant @ids == old @ids and (not traffic.is_intact or old traffic.is_intact)
-    invariant are_uncounted(words) and words.size == spread / 32 + 1
     invariant if traffic.is_intact and (old self).can_answer(least) {
       @can_answer(least + spread + 1)
         and 1 <= first_new_id <= @new_id
@@ -252,7 +241,6 @@ inline fn count_survivors(edit words: [u64]) {
   var before: u64 = 0
   for next, edit word in words {
     invariant before == marked_below(old words, 32 * next)
-    invariant every i in next..words.size { words[i] == (old words)[i] }
     invariant every i in 0..next {
       words[i] == (old words)[i] + (marked_below(old words, 32 * i) << 32)
     }

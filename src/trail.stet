@@ -319,9 +319,6 @@ fn open_legs(
     targets.push(target)
   }
 
-  prove legs[..legs.size] == legs
-  prove shared * total <= spare * total
-  prove shared <= spare
   held
 }
 

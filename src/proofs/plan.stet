@@ -8,20 +8,6 @@ spec fn covered_by(span: Extent?) -> Int {
   if span is some(whole) { end_block(whole) } else { 0 }
 }
 
-proof fn joined_wants(first: [Extent], second: [Extent], block: Int) {
-  claim wants(first + second, block) == (wants(first, block) or wants(second, block))
-}
-
-// The blocks that are wanted end with the span's last.
-proof fn wants_within(extents: [Extent], span: Extent?) {
-  require is_span_of(span, extents)
-  claim every block: Int {
-    if wants(extents, block) { block < covered_by(span) }
-  }
-
-  claim if span is some(whole) { wants(extents, end_block(whole) - 1) }
-}
-
 proof fn counted_with_one_more(extents: [Extent], span: Extent?, extent: Extent, end: Int) {
   require is_span_of(span, extents), end <= end_block(extent)
   require if span is some(whole) { whole.end <= extent.start }
@@ -30,11 +16,7 @@ proof fn counted_with_one_more(extents: [Extent], span: Extent?, extent: Extent,
     == wanted_below(extents, min(end, covered_by(span)))
       + max(end - max(covered_by(span), extent.start / block_size), 0)
 
-  if end > 0 {
-    counted_with_one_more(extents, span, extent, end - 1)
-    joined_wants(extents, [extent], end - 1)
-    wants_within(extents, span)
-  }
+  if end > 0 { counted_with_one_more(extents, span, extent, end - 1) }
 }
 
 proof fn one_more_extent(extents: [Extent], span: Extent?, extent: Extent) {
@@ -47,10 +29,6 @@ proof fn one_more_extent(extents: [Extent], span: Extent?, extent: Extent) {
   claim requests_for(extents + [extent]) == requests_for(extents) + Int(new_blocks > 0)
 
   counted_with_one_more(extents, span, extent, end_block(extent))
-  wants_within(extents, span)
-  prove touches(extent, end_block(extent) - 1)
-  prove needs_request(extents, extent) == (new_blocks > 0)
-  prove (extents + [extent])[..extents.size] == extents
 }
 
 spec fn lies_from(extents: [Extent], block: Int) -> Bool {
@@ -63,11 +41,7 @@ proof fn counted_apart(first: [Extent], span: Extent?, second: [Extent], end: In
   claim wanted_below(first + second, end)
     == wanted_below(first, min(end, covered_by(span))) + wanted_below(second, end)
 
-  if end > 0 {
-    counted_apart(first, span, second, end - 1)
-    joined_wants(first, second, end - 1)
-    wants_within(first, span)
-  }
+  if end > 0 { counted_apart(first, span, second, end - 1) }
 }
 
 proof fn requested_apart(first: [Extent], span: Extent?, second: [Extent]) {
@@ -78,17 +52,6 @@ proof fn requested_apart(first: [Extent], span: Extent?, second: [Extent]) {
   if second.last() is some(last) {
     earlier = second[..second.size - 1]
     requested_apart(first, span, earlier)
-    wants_within(first, span)
-    prove every block in 0..end_block(last) {
-      if touches(last, block) { wants(first + earlier, block) == wants(earlier, block) }
-    } by {
-      joined_wants(first, earlier, block)
-    }
-
-    prove needs_request(first + earlier, last) == needs_request(earlier, last)
-    prove (first + second)[..first.size + second.size - 1] == first + earlier
-  } else {
-    prove first + second == first
   }
 }
 

@@ -124,13 +124,6 @@ proof fn sorted_groups<words>(
   }
 }
 
-proof fn more_bits(varying: u64, more: u64) {
-  claim more & ~(varying | more) == 0
-  claim every bits: u64 {
-    if bits & ~varying == 0 { bits & ~(varying | more) == 0 }
-  }
-}
-
 proof fn next_digit(done: u64, varying: u64, shift: Int) {
   require varying != 0, shift == varying.trailing_zeros(), done >> shift == 0
 
@@ -141,18 +134,7 @@ proof fn next_digit(done: u64, varying: u64, shift: Int) {
   }
 }
 
-proof fn other_bits_tie(a: u64, b: u64, first: u64, done: u64) {
-  require (a ^ first) & ~done == 0, (b ^ first) & ~done == 0, a & done <= b & done
-  claim a <= b by bits
-}
-
 proof fn sorted_by_all_bits<words>(items: [[u64; words]], first: u64, done: u64) {
   require is_sorted(items, done), every item in items { (key_of(item) ^ first) & ~done == 0 }
   claim is_sorted(items, u64.max_value())
-
-  prove every j in 0..items.size {
-    every i in 0..j { key_of(items[i]) <= key_of(items[j]) }
-  } by {
-    other_bits_tie(key_of(items[i]), key_of(items[j]), first, done)
-  }
 }

@@ -5,7 +5,6 @@ proof fn few_enough(ids: [u64], largest: u64) {
   claim ids.size <= largest
 
   prove every i in 0..ids.size { ids[i] > i }
-  prove ids.size == 0 or ids[ids.size - 1] >= ids.size
 }
 
 spec fn is_partly_replaced(now: [u64], keys: [u64], answers: [Int], done: Int) -> Bool {
@@ -57,6 +56,4 @@ proof fn sorted_pairs(pairs: [Pair], unsorted: [Pair], keys: [u64]) {
     unsorted.size == keys.size
   require every i, pair in unsorted { pair[0] == keys[i] and pair[1] == i }
   claim are_sorted_pairs(pairs, keys)
-
-  prove every i in 0..keys.size { pairs.has(unsorted[i]) }
 }

@@ -16,10 +16,8 @@ proof fn next_range(
   claim adds_below(after, before, keys, base, end)
 
   (had, more) = (earlier[before.size..], after[earlier.size..])
-  prove after[before.size..] == had + more
   prove every id in had { id < base + first } by { prove had.has(id) }
   prove every id in more { id >= base + first } by { prove more.has(id) }
-  prove ascend(had + more)
 }
 
 proof fn same_keys(sorted: [[u64; 1]], unsorted: [[u64; 1]], keys: [u64]) {
@@ -33,9 +31,5 @@ proof fn listed_keys(ids: [u64], words: [u64], keys: [u64], group: Group) {
   require every key: u64 { bitmap.has(words, key - group.least) == keys.has(key) }
   claim every id: u64 {
     ids.has(id) == any key in keys { group.base + key == id }
-  } by {
-    if id >= group.base {
-      prove bitmap.has(words, id - group.base - group.least) == keys.has(u64(id - group.base))
-    }
   }
 }

@@ -5,41 +5,27 @@ pub proof fn Digit.divides(self, key: u64) {
   require key >= @least
   claim @first(@place(key)) + @low(key) == key and key < @first(@place(key) + 1)
   claim @low(key) < 1 << @shift
-
-  unfold @first(@place(key))
-  unfold @first(@place(key) + 1)
-  unfold @place(key)
-  unfold @low(key)
 }
 
 proof fn Digit.masks(self, key: u64, low_bits: u64) {
   require key >= @least, low_bits == (1 << @shift) - 1
   claim u64(key - @least) & low_bits == @low(key) and @low(key) < 1 << @shift
-
-  unfold @low(key)
 }
 
 proof fn Digit.deals_nothing(self) {
-  claim every place: Int { @dealt([], place).size == 0 } by { unfold @dealt([], place) }
+  claim every place: Int { @dealt([], place).size == 0 }
 }
 
 proof fn Digit.deals_one_more(self, keys: [u64], key: u64) {
   claim every place: Int {
     @dealt(keys + [key], place)
       == if place == @place(key) { @dealt(keys, place) + [@low(key)] } else { @dealt(keys, place) }
-  } by {
-    unfold @dealt(keys + [key], place)
-    unfold @dealt(keys, place)
   }
 }
 
 proof fn Digit.deals_a_prefix(self, keys: [u64], count: Int, place: Int) {
   require 0 <= count <= keys.size
   claim @dealt(keys[..count], place).is_prefix_of(@dealt(keys, place))
-
-  unfold @dealt(keys[..count], place)
-  unfold @dealt(keys, place)
-  prove keys == keys[..count] + keys[count..]
 }
 
 spec fn Split.has_counts_of(self, keys: [u64]) -> Bool {
@@ -130,7 +116,6 @@ proof fn one_more_waiting(
 
   claim hold_dealt(outlets, buffer, digit, width, keys + [key])
 
-  digit.deals_one_more(keys, key)
   packed.stored_after(was, buffer, were[own].start, were[own].waiting.size, width)
   prove outlets[own].is_filled(buffer, width)
   prove every place in 0..outlets.size { outlets[place].is_filled(buffer, width) } by {
@@ -161,7 +146,6 @@ proof fn Split.flushed_one(
 
   claim @has_written(outlets, bytes)
 
-  packed.untouched(bytes, was, from, from + size, @starts[own], outlet.flushed.size, @width)
   packed.same_numbers(bytes, from, buffer, outlet.start, outlet.waiting.size, @width)
   packed.numbers_join(bytes, @starts[own], outlet.flushed.size, outlet.waiting.size, @width)
   prove from + size <= @starts[own + 1]
@@ -177,7 +161,6 @@ proof fn Split.flushed_one(
       were[place].flushed.size,
       @width,
     )
-    prove @starts[place] + were[place].flushed.size * @width <= @starts[place + 1]
   }
 }
 
@@ -185,17 +168,6 @@ proof fn Split.flushed_one(
 pub proof fn Digit.spans(self, most: u64) {
   require most >= @least
   claim @first(0) == @least and most < @first(@place(most) + 1)
-
-  unfold @first(0)
-  @divides(most)
-}
-
-proof fn Digit.firsts_ascend(self, earlier: Int, later: Int) {
-  require 0 <= earlier <= later
-  claim @least <= @first(earlier) <= @first(later)
-
-  unfold @first(earlier)
-  unfold @first(later)
 }
 
 pub proof fn Digit.places(self, key: u64, place: Int) {
@@ -203,15 +175,6 @@ pub proof fn Digit.places(self, key: u64, place: Int) {
   claim (@place(key) == place) == (@first(place) <= key < @first(place + 1))
   claim (@place(key) < place) == (key < @first(place))
   claim @first(@place(key)) + @low(key) == key
-
-  @divides(key)
-  if @place(key) < place {
-    @firsts_ascend(@place(key) + 1, place)
-  } else {
-    @firsts_ascend(place, @place(key))
-  }
-
-  if @place(key) > place { @firsts_ascend(place + 1, @place(key)) }
 }
 
 // Whether `lows` are the keys from `first` up to `end`, less `first`.
@@ -230,13 +193,6 @@ pub proof fn Digit.deals_a_range(self, keys: [u64], place: Int) {
   claim @first(place) <= @first(place + 1)
 
   unfold @dealt(keys, place)
-  @firsts_ascend(place, place + 1)
-  prove every key in keys {
-    (@place(key) == place) == (@first(place) <= key < @first(place + 1))
-      and @first(@place(key)) + @low(key) == key
-  } by {
-    @places(key, place)
-  }
 }
 
 pub proof fn Split.keeps_subgroup(self, after: [u8], before: [u8], place: Int) {
@@ -244,8 +200,6 @@ pub proof fn Split.keeps_subgroup(self, after: [u8], before: [u8], place: Int) {
   claim @numbers(after, place) == @numbers(before, place)
 
   prove @starts[place] + @counts[place] * @width == @starts[place + 1] <= @starts[@counts.size]
-
-  packed.same_numbers(after, @starts[place], before, @starts[place], @counts[place], @width)
 }
 
 // Whether the inlet's window holds its subgroup's next answers, after `taken` of them.
@@ -298,45 +252,9 @@ proof fn Split.one_more_answer(
   claim @is_gathering(inlets, bytes)
   claim were.buffer.load_le64(inlet.at) & mask == number_in(bytes, next, @width)
 
-  @digit.deals_one_more(earlier, key)
   prove @is_fed(were, bytes, own, @digit.dealt(earlier, own).size)
   prove inlet.at + @width <= inlet.end and (inlet.end - inlet.at - @width) % @width == 0
   packed.masked_load(were.buffer, inlet.at, @width, mask)
-  packed.same_number(were.buffer, inlet.at, bytes, next, @width)
-  prove @is_fed(inlets, bytes, own, @digit.dealt(earlier, own).size + 1)
-}
-
-proof fn Split.refilled(self, inlets: Inlets, were: Inlets, bytes: [u8], own: Int, count: Int) {
-  spec earlier = were.answered
-
-  require inlets.answered == earlier
-  require @is_gathering(were, bytes), 0 <= own < @counts.size, own < were.unread.size
-
-  spec (at, size) = (own * were.window, count * @width)
-
-  require were.each[own].at == were.each[own].end, count > 0, size <= were.window
-  require inlets.window == were.window,
-    inlets.each.size == were.each.size,
-    inlets.unread.size == were.unread.size
-  require inlets.each[own].at == at,
-    inlets.each[own].end == at + size,
-    inlets.unread[own] == were.unread[own] + size
-  require every place in 0..@counts.size { place == own or inlets.each[place] == were.each[place] }
-  require every place in 0..were.unread.size {
-    place == own or inlets.unread[place] == were.unread[place]
-  }
-
-  require same_outside(inlets.buffer, were.buffer, at, at + size),
-    same_bytes(inlets.buffer, at, bytes, were.unread[own], size)
-
-  claim @is_gathering(inlets, bytes)
-
-  prove every place in 0..@counts.size {
-    @is_fed(inlets, bytes, place, @digit.dealt(earlier, place).size)
-  } by {
-    prove @is_fed(were, bytes, place, @digit.dealt(earlier, place).size)
-    prove place == own or (place + 1) * were.window <= at or at + size <= place * were.window
-  }
 }
 
 // A key's place in its subgroup comes after those of the earlier keys that went there.
@@ -349,10 +267,7 @@ pub proof fn Split.answers_from(self, bytes: [u8], keys: [u64], index: Int) {
   claim @digit.first(place) + @digit.dealt(keys, place)[slot] == keys[index]
   claim if slot < @counts[place] { @answer(bytes, keys, index) == @numbers(bytes, place)[slot] }
 
-  @digit.spans(@parent.most)
   @digit.places(keys[index], @counts.size)
-  prove keys[..index + 1] == keys[..index] + [keys[index]]
-  @digit.deals_one_more(keys[..index], keys[index])
   @digit.deals_a_prefix(keys, index + 1, place)
   if slot < @counts[place] {
     packed.number_at_index(bytes, @starts[place], @counts[place], @width, slot)
@@ -367,15 +282,5 @@ pub proof fn Split.keeps_others(self, after: [u8], before: [u8], own: Int) {
     place == own or @numbers(after, place) == @numbers(before, place)
   } by {
     prove @starts[place] + @counts[place] * @width == @starts[place + 1] <= @starts[@counts.size]
-    prove @starts[place + 1] <= @starts[own] or @starts[own + 1] <= @starts[place]
-    packed.same_numbers(after, @starts[place], before, @starts[place], @counts[place], @width)
   }
-}
-
-proof fn Digit.few_places(self, most: u64, fan_bits: Int) {
-  require most >= @least, 0 <= fan_bits <= 8, u64(most - @least).bit_width() - @shift <= fan_bits
-  claim @place(most) < 1 << fan_bits
-
-  unfold @place(most)
-  cases fan_bits
 }

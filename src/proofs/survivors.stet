@@ -49,17 +49,10 @@ spec fn marks_just(words: [u64], ids: [u64], from: Int, to: Int, least: Int) -> 
     }
 }
 
-proof fn nothing_is_marked(words: [u64]) {
-  require every word in words { word == 0 }
-  claim every n in 0..32 * words.size { not is_marked(words, n) }
-}
-
 proof fn one_more_bit(word: u64, bit: Int) {
   require 0 <= bit < 32
   claim (word & ((u64(1) << (bit + 1)) - 1)).count_ones()
-      == (word & ((u64(1) << bit) - 1)).count_ones() + Int(has_bit(word, bit)) by {
-    cases bit
-  }
+    == (word & ((u64(1) << bit) - 1)).count_ones() + Int(has_bit(word, bit))
 }
 
 proof fn counted_bits(words: [u64], index: Int, bits: Int) {
@@ -87,14 +80,6 @@ proof fn same_low_bits(word: u64, low: u64, bit: Int) {
   claim has_bit(word, bit) == has_bit(low, bit) by bits
 }
 
-proof fn same_counts(a: [u64], b: [u64], end: Int) {
-  require every n in 0..end { is_marked(a, n) == is_marked(b, n) }
-  decreases max(end, 0)
-  claim marked_below(a, end) == marked_below(b, end)
-
-  if end > 0 { same_counts(a, b, end - 1) }
-}
-
 proof fn same_marks(counted: [u64], uncounted: [u64]) {
   require counted.size == uncounted.size,
     every i, word in counted { word % (1 << 32) == uncounted[i] }
@@ -105,12 +90,6 @@ proof fn same_marks(counted: [u64], uncounted: [u64]) {
 
   prove every n in 0..32 * counted.size { is_marked(counted, n) == is_marked(uncounted, n) } by {
     same_low_bits(counted[n / 32], uncounted[n / 32], n % 32)
-  }
-
-  prove every i in 0..counted.size {
-    marked_below(counted, 32 * i) == marked_below(uncounted, 32 * i)
-  } by {
-    same_counts(counted, uncounted, 32 * i)
   }
 }
 
