@@ -7,9 +7,11 @@
   So the reference becomes 0, which no record can have, and only the report keeps the old number.
 - **What is an object file?** SPEC.md gives no format, so README.md defines one. It has no checksum:
   damage that leaves the structure intact, such as a flipped bit in a reference, isn't noticed.
-- **Does the allowance cover memory that has been freed?** SPEC.md limits "working buffers", and
-  those in use never exceed it. But the allocator keeps some that each core has freed, so with several
-  cores the process can be some megabytes larger. README.md has the figures.
+- **Does the allowance cover memory that has been freed?** SPEC.md limits "working buffers", so it's
+  taken to cover only those in use. The allocator keeps memory that each core has freed, so with
+  several cores the process can be some megabytes larger. It also keeps small buffers in pages that
+  are partly empty, which can put the heap a few kilobytes a core above a small allowance.
+  README.md has the figures.
 
 ## Rules that must always hold
 1. Every record that the roots lead to is in the copy, with its payload, and no other record is.

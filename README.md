@@ -43,7 +43,7 @@ they were given, and `roots OUT` prints them ready for the next run.
 
 | Option | Default | |
 |-|-|-|
-| `-m`, `--memory SIZE` | 64M | The allowance for working buffers, from 128K up. The process is larger: see the times below. |
+| `-m`, `--memory SIZE` | 64M | The allowance for working buffers, from 128K up. The process is larger: see Memory, below. |
 | `--scratch DIR` | $TMPDIR, or /tmp | Choose a real disk, with room for about 40 bytes a record and 48 a live reference. |
 | `--seek-cost N` | 32 | How many blocks could be read in the time of one seek. Try 300 for a spinning disk. |
 | `--rounds` | | Print each round's estimates and plan. |
@@ -94,29 +94,83 @@ The records' ids ascend, may have gaps, and are never 0.
 | 64M | 3.3 s | 25.7 MB | 8.5 s | 13.4 MB |
 
 On 4 cores, about 1.4 s of that is the eight sweeps that the report counts, and 1.1 s is the disk
-taking the copy. The program's code is 2.3 MB of the peak, and the allocator keeps some memory that
-each core has freed. The most that was seen at 4M, on other files, was 13 MB.
+taking the copy.
 
 A chain of a million records, which takes a million rounds, took 2 to 6 s, depending on its order.
 
+## Memory
+
+The program's code is 2.3 MB of those peaks. The rest can be above the allowance too, because each
+core's allocator keeps memory that the core has freed. For the same file at 4M, which is 4.2 MB:
+
+| Cores | In use, if every core peaks at once | The process's anonymous memory, at its peak |
+|-|-|-|
+| 1 | 1.0 MB | 1.6 MB |
+| 4 | 3.8 MB | 6.0 MB |
+| 8 | 3.9 MB | 9.4 MB |
+
+Stacks and the runtime are at most 0.6 MB of the difference, and the rest is freed heap. A build
+with `--debug heap`, which counts what's in use on real threads, peaked at 3.7 MB on 8 cores. The
+largest process that was seen at 4M, on other files, was 13 MB.
+
+To measure what's in use for other files, name them `objects` and `roots`, build
+`test/memory.stet`, and run it beside them with a number of bytes and a number of cores.
+
 ## What's proved, and what's tested
 
-Proved, for every input:
-- The cores' shares of the allowance, with a table if there is one, add up to no more than it. That
-  each step keeps its buffers within its share is only tested, by running the steps one at a time
-  with the heap limited.
-- The estimates follow the formulas above, and the plan that's chosen from them never has the higher
-  one. That the counts in them are right, and that a round reads just those blocks, is only tested.
-- A search of a directory page never answers with another id's record, and an entry that's packed
-  into 4 bytes reads back as the header that it was made from. That every id is found, and the
-  renumbering, are only tested.
+The steps below are proved one by one, for every input and on every run of a step that ends without
+a failure. They aren't joined into one proof about the copy. Those that use scratch files suppose
+that the disk gives back what was written to it.
 
-Only tested:
-- The copy and the whole report match a plain version's, on generated graphs and 1 to 4 cores.
+**No live record is lost.**
+- A search of a directory page finds every id that the page holds from where the search starts, and
+  never answers with another id's record. It returns a record on its first visit only, and marks no
+  other. An entry reads back as the record that it was written for. Choosing the page and the place
+  to start, and saving and loading pages, are only tested.
+- Sorting a round's references gives each of their ids once, in order, and no other, by a list, a
+  bitmap or any series of splits. Reading those references from the object file, and keeping them
+  within the largest id that the sort is told of, are only tested.
+- Merging the sorted runs passes on each id in a part's range once, in order, and no other, and a
+  part is skipped only if no run has an id in its range. That the parts' ranges cover every record,
+  that each id is then visited, and that the rounds go on until nothing is new, are only tested.
+
+**No reference is redirected.**
+- Given the survivors' ids in ascending order, a new id is the rank of the old one among them, and
+  is 0 just if the old one isn't among them. That holds for the table that the cores share, if its
+  range covers the survivors, and for a trail that's renumbered on disk by tables, by sorting or
+  after any series of splits.
+- Listing the survivors, choosing the table's range, merging a trail into the order of the file,
+  pairing its answers with the references, and writing the copy are only tested.
+
+**The buffers fit in the allowance.**
+- The cores' shares, with a table if there is one, add up to no more than the allowance.
+- In the survey, marking, sorting, merging, renumbering and the copy, the buffers that a step
+  declares, and the memory that it passes on to other steps, fit in what it was given.
+- That a step declares all its buffers is only tested. So are the sorting of a trail's small rounds,
+  the reading of the roots file, and the small things for which a fixed amount is set aside. That a
+  share is large enough for each step is checked at run time.
+
+**The cheaper plan is chosen.**
+- An estimate counts each block that the wanted extents touch once, and a request for each extent
+  that needs a block which those before it didn't. Its sweep runs from the first of them to the
+  last.
+- The estimates follow the formulas above, and the chosen plan never has the higher one.
+- That a round wants the right extents, and reads just the blocks of its plan, is only tested.
+
+**Only tested:**
+- The copy and the whole report match a plain version's, on generated graphs and 1 to 8 cores. The
+  tests fail unless they reach every way of sorting and renumbering. They also try both sides of the
+  edges between the ways, and between the numbers of cores.
 - The copy and the report are the same at allowances from 128K to 1000G, even with a record that's
   larger than the allowance.
+- The report's count of blocks is what was really read from the object file, on 1 to 8 cores. That's
+  seen by watching the disk's calls, and by `strace` where it can run.
+- What 1 to 8 cores could hold at the same time fits in the allowance, from 128K to 64M. Below 4M,
+  this test lets each core have 8 KB more, since it also counts the empty part of the allocator's
+  pages. Another runs the cores in turn with the heap limited, and allows nothing more.
 - After a kill, a power cut or a failing disk, the output is the old file or the whole copy, and the
   input is unchanged.
 - A file whose structure is damaged, or that changes during the run, is refused.
 
-Indexes and arithmetic that aren't proved safe are checked at run time.
+Indexes and arithmetic that aren't proved safe are checked at run time. So is that each part writes
+just the bytes that it counted, and uses up just its trail.
