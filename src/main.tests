@@ -205,6 +205,16 @@ test "a refused run leaves the inputs and the old output as they were" with scen
   })
 }
 
+test "an input's name with a slash after it isn't taken for a new file" with scenarios {
+  with_tool(() => {
+    set_up(small_graph)
+    before = saved("in")
+    ran = run_command("collect in roots in/ --scratch .")
+    expect saved("in") == before
+    expect ran == refusal("\"in/\": the path or the operation is invalid")
+  })
+}
+
 test "a damaged file is refused, or else gives a well-formed copy" (position: u8, new_byte: u8?)
     with scenarios {
   with_tool(() => {
