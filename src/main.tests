@@ -1,4 +1,6 @@
 // These tests run the real main on a simulated machine.
+import file_details
+import io
 import random
 import server/scenarios {
   check_all_or_nothing, check_concurrent, start_command, CommandResult, read_file, read_file_bytes,
@@ -212,6 +214,58 @@ test "an input's name with a slash after it isn't taken for a new file" with sce
     ran = run_command("collect in roots in/ --scratch .")
     expect saved("in") == before
     expect ran == refusal("\"in/\": the path or the operation is invalid")
+  })
+}
+
+// The commands that save a file, apart from their last operand, which is OUT.
+const collect_command = "collect --scratch . in roots"
+const pack_command = "pack in"
+
+fn set_up_for(command: Str) {
+  set_up(small_graph)
+  if command == pack_command { write_file("in", "root 1\n1: 1\n") }
+  write_file("old", "old")
+}
+
+fn make_links() {
+  io.make_folders("folder")
+  file_details.make_hard_link("in", "hard-link")
+  file_details.make_symlink("in", "to-in")
+  file_details.make_symlink("in/", "to-in-slash")
+  file_details.make_symlink("new", "to-new")
+  file_details.make_symlink("new/", "to-new-slash")
+}
+
+test "however OUT is spelled, a run changes the file that it opens as, and never an input"
+    with scenarios {
+  command = each(collect_command, pack_command)
+  (prefix, suffix) = (each("", "folder/../", "in/../"), each("", "/", "//", "/."))
+
+  // With each name is the file that a run may save by it.
+  (name, file) = each(
+    ("old", "old"),
+    ("new", "new"),
+    ("to-new", "new"),
+    ("roots", if command == pack_command { "roots" } else { "" }),
+    ("in", ""),
+    ("hard-link", ""),
+    ("to-in", ""),
+    ("to-in-slash", ""),
+    ("to-new-slash", ""),
+    ("folder", ""),
+  )
+
+  is_saved = file != "" and prefix != "in/../" and suffix == ""
+  with_tool(() => {
+    set_up_for(command)
+    make_links()
+    expect run_command("{command} expected").exit_code == 0
+    var files = Map.of(["in", "roots", "old", "new"], path => (copy path, read_file_bytes(path)))
+    if is_saved { files[file] = saved("expected") }
+
+    ran = run_command("{command} {prefix}{name}{suffix}")
+    for path, bytes in files { expect read_file_bytes(path) == bytes }
+    expect ran.exit_code == if is_saved { 0 } else { 2 }
   })
 }
 
