@@ -13,6 +13,9 @@ pub fn save<E>(path: Path, fill: fn(io.File) fails E | io.Error) {
     :other(linked) => system.any_path(linked)
   }
 
+  // Only a folder can be opened by such a path, but its `name` would be that of a file.
+  if target.display().ends_with("/") { refuse(path) }
+
   :ok(folder) = Disk.open_to_change(:path(target)) else refuse(path)
   name = target.name() else refuse(path)
   :ok(handle) = Disk.draft(folder, name.bytes, :writable, none) else refuse(path)
