@@ -122,6 +122,17 @@ test "a file that changes during the run gives no copy" {
   expect io.list_names(".") == ["in", "roots"]
 }
 
+test "roots that are still being written give no copy" {
+  save_chain(200)
+  io.save("roots", "150\n")
+  expect collect(job(), _ => io.open_to_write("roots").add("200\n")) fails io.Error {
+    reason: :changed,
+    ..,
+  }
+
+  expect io.list_names(".") == ["in", "roots"]
+}
+
 test "a full disk fails the run, and leaves nothing behind" {
   save_chain(2000)
   for room in 0..200_000 by 5000 {
