@@ -2,6 +2,7 @@
 import file_details
 import io
 import random
+import sim
 import server/scenarios {
   check_all_or_nothing, check_concurrent, start_command, CommandResult, read_file, read_file_bytes,
   run_command, write_file,
@@ -286,6 +287,73 @@ test "a damaged file is refused, or else gives a well-formed copy" (position: u8
     } else {
       expect ran.exit_code == 2 and read_file("out") is none
     }
+  })
+}
+
+// An input that takes several reads, and in which each of them shows the root.
+fn long_input(name: Str, root: u64, extra: Size) -> List<u8> {
+  match name {
+    "in" => Graph { ..small_graph, roots: List.filled(8200 + extra, root) }.encoded()
+    "roots" => concat(["{root}{" ".repeat(99)}".repeat(100 + extra)])
+    else => concat(["root {root}{" ".repeat(94)}\n".repeat(100 + extra)])
+  }
+}
+
+// The exit code, what's printed, and what's saved.
+fn outcome_of(command: Str) -> (CommandResult, List<u8>) {
+  write_file("out", "old")
+  (run_command(command), saved("out"))
+}
+
+test "whenever an input is rewritten, the run is refused or is right for one version"
+    with scenarios {
+  set_time_limit(120s)
+  (command, name) = each(
+    ("collect in roots out --scratch .", "in"),
+    ("collect in roots out --scratch .", "roots"),
+    ("pack listing out", "listing"),
+    ("dump in", "in"),
+    ("roots in", "in"),
+  )
+
+  // The second version is shorter, as long, or longer.
+  (first, second) = (long_input(name, 5, 1), long_input(name, 2, each(0, 1, 2)))
+  with_tool(() => {
+    set_up(small_graph)
+    right = [first, second].map(version => {
+      write_file(name, version)
+      outcome_of(command)
+    })
+
+    expect right.all(((ran, _)) => ran.exit_code == 0)
+    var operation = 0, refusals = 0
+    loop {
+      operation += 1
+      write_file(name, first)
+      write_file("out", "old")
+      (ran, rewrite) = sim.pause_at_file_operation(
+        operation,
+        1m,
+        () => run_command(command),
+        _ => {
+          file = io.open_to_write("./{name}")
+          file.write_at(0, second)
+          file.resize(second.size)
+        },
+      )
+
+      if ran.exit_code == 2 {
+        refusals += 1
+        expect ran.stderr == "collector: \"{name}\": it has changed since it was read\n"
+        expect read_file("out") == "old"
+      } else {
+        expect right.has((ran, saved("out")))
+      }
+
+      if rewrite is none { break }
+    }
+
+    expect 0 < refusals < operation
   })
 }
 
