@@ -30,11 +30,14 @@
   that's dropped isn't reported. A 0 from an earlier run is reported again, as missing record 0.
 - Damage to the file's structure stops the run, even if it's in a record that would be dropped.
 - The object file must be a regular file. ROOTS and a listing may be pipes.
-- OUT is replaced if it exists, but may not be an input. It appears only after the whole report has
-  been printed, so a report with exit code 2 describes a copy that wasn't saved.
+- OUT is replaced if it exists, but may not be an input or end in a slash. It appears only after the
+  whole report has been printed. After exit code 2 it's as it was, unless the disk failed while the
+  whole copy was being given its name.
 - A run that's killed leaves a hidden, unfinished file beside OUT, which the next run removes.
 - When the estimates tie, the round seeks. A record that has no references isn't read in marking.
-- An object file that another replaces during the survey is refused, as one that changes is.
+- Every command refuses an input that changes while it runs, even ROOTS after it has been read. A
+  change is seen by the file's size and time, so one that keeps both isn't.
+- An object file that another replaces during the survey is refused too.
 - K, M and G are powers of 1,024.
 - The allowance is for `collect`. `pack` holds one whole line of its listing in memory.
-- `dump` may print some records before it finds damage, and `roots` checks only the header.
+- `dump` may print some records before it finds damage or a change, and `roots` checks only the header.

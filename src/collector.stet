@@ -4,6 +4,7 @@ import ./blocks { block_size }
 import ./budget
 import ./buffering { with_buffer }
 import ./copying
+import ./input
 import ./job { Job }
 import ./marking
 import ./output
@@ -15,11 +16,13 @@ import ./survey
 // The copy gets its name only once it's complete, and the whole report has been printed. So a copy
 // never appears whose missing references went unreported.
 pub fn collect(job: Job, print: fn([u8]) fails io.Error) -> Summary {
-  file = io.open(job.objects)
   var summary = Summary {}
   output.save(job.output, draft => {
     with_buffer(budget.report_buffer, print, say => {
-      file.fail_if_changed(() => { summary = mark_and_copy(job, file, draft, say) })
+      input.with_file(job.objects, objects => input.with_file(job.roots, listed => {
+        summary = mark_and_copy(job, objects, read_roots(job, listed), draft, say)
+      }))
+
       say(summary.lines())
     })
   })
@@ -27,15 +30,20 @@ pub fn collect(job: Job, print: fn([u8]) fails io.Error) -> Summary {
   summary
 }
 
-fn read_roots(job: Job) -> Spool {
+fn read_roots(job: Job, file: io.File) -> Spool {
   var ids = Spool(job.scratch_folder, 8, 2 * block_size)
-  roots.read_into(edit ids, io.open(job.roots), 2 * block_size)
+  roots.read_into(edit ids, file, 2 * block_size)
   ids.resize_buffer(budget.resting_buffer)
   ids
 }
 
-fn mark_and_copy(job: Job, file: io.File, draft: io.File, say: fn([u8]) fails io.Error) -> Summary {
-  root_ids = read_roots(job)
+fn mark_and_copy(
+  job: Job,
+  file: io.File,
+  root_ids: Spool,
+  draft: io.File,
+  say: fn([u8]) fails io.Error,
+) -> Summary {
   var found = survey.survey(job, file, root_ids.since(0).count)
   var summary = Summary { record_count: found.record_count, survey_blocks: found.blocks_read }
   method = copying.choose_method(job, found)

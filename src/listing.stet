@@ -7,6 +7,7 @@
 import file_changes
 import io
 import ./blocks { Reader }
+import ./input
 import ./object_file { Header, RecordHeader }
 
 pub table Problem | message: LogLine {
@@ -51,39 +52,42 @@ fn parse_line(line: [u8]) -> Line {
 // Writes the object file that a listing describes. It holds one line in memory at a time.
 pub fn pack(listing: Path, output: Path) {
   file_changes.save_by_writer(output, (edit writer) => {
-    var counts = Header { root_count: 0, record_count: 0 }
-    var number = 0, last_id = object_file.no_record
-    writer.add(counts.encode())
-    io.reader(listing).each_line(line => {
-      number += 1
-      if line.trim().is_empty() { return }
-
-      match parse_line(line) catch problem { fail BadLine { number, problem } } {
-        :root(id) => {
-          if counts.record_count > 0 { fail BadLine { number, problem: :late_root } }
-          writer.add(id.le_bytes())
-          counts.root_count += 1
-        }
-        :record(header, body) => {
-          if header.id <= last_id { fail BadLine { number, problem: :out_of_order } }
-          writer.add(header.encode())
-          writer.add(body)
-          last_id = header.id
-          counts.record_count += 1
-        }
-      }
-    })
-
-    writer.rewrite(0, counts.encode())
+    input.with_file(listing, file => pack_lines(file, edit writer))
   })
+}
+
+fn pack_lines(listing: io.File, edit writer: file_changes.Writer) {
+  var counts = Header { root_count: 0, record_count: 0 }
+  var number = 0, last_id = object_file.no_record
+  writer.add(counts.encode())
+  listing.reader().each_line(line => {
+    number += 1
+    if line.trim().is_empty() { return }
+
+    match parse_line(line) catch problem { fail BadLine { number, problem } } {
+      :root(id) => {
+        if counts.record_count > 0 { fail BadLine { number, problem: :late_root } }
+        writer.add(id.le_bytes())
+        counts.root_count += 1
+      }
+      :record(header, body) => {
+        if header.id <= last_id { fail BadLine { number, problem: :out_of_order } }
+        writer.add(header.encode())
+        writer.add(body)
+        last_id = header.id
+        counts.record_count += 1
+      }
+    }
+  })
+
+  writer.rewrite(0, counts.encode())
 }
 
 const dump_buffer_size = 16 * blocks.block_size
 const unescaped = ascii_set_where(c => c is ' '..='~' and c != '%')
 
 // Prints an object file as a listing that `pack` would turn back into the same bytes.
-pub fn dump(objects: Path) {
-  file = io.open(objects)
+pub fn dump(file: io.File) {
   var reader = Reader(file, file.size(), dump_buffer_size)
   header = object_file.read_header(edit reader)
   io.with_stdout(print => {
@@ -106,8 +110,7 @@ pub fn dump(objects: Path) {
 }
 
 // Prints the roots that an object file holds, one on each line.
-pub fn print_roots(objects: Path) {
-  file = io.open(objects)
+pub fn print_roots(file: io.File) {
   var reader = Reader(file, file.size(), dump_buffer_size)
   header = object_file.read_header(edit reader)
   io.with_stdout(print => {

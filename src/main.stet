@@ -5,6 +5,7 @@ import io
 import settings
 import ./budget
 import ./collector
+import ./input
 import ./job { Job }
 import ./listing
 
@@ -49,8 +50,8 @@ OutputIsInput is Shown {
   fn text(self) -> LogLine { "the output would replace an input" }
 }
 
-fn refuse_overwrite(input: Path, output: Path) {
-  if io.is_same_file(input, output) { fail OutputIsInput {} }
+fn refuse_overwrite(source: Path, output: Path) {
+  if io.is_same_file(source, output) { fail OutputIsInput {} }
 }
 
 fn collect(objects: Path, roots: Path, output: Path, options: Options) -> u8 {
@@ -83,8 +84,8 @@ fn run(command: Command) -> u8 {
       refuse_overwrite(source.path(), out.path())
       listing.pack(source.path(), out.path())
     }
-    :dump(objects) => listing.dump(objects.path())
-    :roots(objects) => listing.print_roots(objects.path())
+    :dump(objects) => input.with_file(objects.path(), listing.dump)
+    :roots(objects) => input.with_file(objects.path(), listing.print_roots)
   }
 
   0
