@@ -1,17 +1,22 @@
 # Notes
 
 ## Open questions
+- **Should a run with no roots be refused?** Today it saves an empty copy over OUT, and exits with 0.
+  So does `export-roots | collector collect db /dev/stdin out` if the export fails, and roots that
+  were cut short before the run lose records in the same way. Refusing an empty list unless an
+  option allows it would catch the first. Only a count or an end mark in ROOTS would catch both.
 - **Should a missing record stop the copy?** SPEC.md says only that a reference to one is "reported
   and never redirected". A database that is years old will have some, so the copy is still written,
   and the exit code is 1. The old number can't stay, since it may be another record's in the copy.
   So the reference becomes 0, which no record can have, and only the report keeps the old number.
 - **What is an object file?** SPEC.md gives no format, so README.md defines one. It has no checksum:
   damage that leaves the structure intact, such as a flipped bit in a reference, isn't noticed.
+  The copy then keeps the record that the reference now names, and may drop the one that it did.
 - **Does the allowance cover memory that has been freed?** SPEC.md limits "working buffers", so it's
   taken to cover only those in use. The allocator keeps memory that each core has freed, so with
-  several cores the process can be some megabytes larger. It also keeps small buffers in pages that
-  are partly empty, which can put the heap a few kilobytes a core above a small allowance.
-  README.md has the figures.
+  several cores the process can be 10 to 15 MB larger. It also keeps small buffers in pages that are
+  partly empty, which can put the heap 13 KB a core above a small allowance, or 40% in all. Counting
+  either would mean using fewer cores at small allowances. README.md has the figures.
 
 ## Rules that must always hold
 1. Every record that the roots lead to is in the copy, with its payload, and no other record is.
@@ -39,5 +44,6 @@
   change is seen by the file's size and time, so one that keeps both isn't.
 - An object file that another replaces during the survey is refused too.
 - K, M and G are powers of 1,024.
-- The allowance is for `collect`. `pack` holds one whole line of its listing in memory.
+- The allowance is for `collect`. `pack` holds one whole line of its listing in memory, and needs
+  about three times that line's size.
 - `dump` may print some records before it finds damage or a change, and `roots` checks only the header.

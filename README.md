@@ -44,7 +44,7 @@ they were given, and `roots OUT` prints them ready for the next run.
 | Option | Default | |
 |-|-|-|
 | `-m`, `--memory SIZE` | 64M | The allowance for working buffers, from 128K up. The process is larger: see Memory, below. |
-| `--scratch DIR` | $TMPDIR, or /tmp | Choose a real disk, with room for about 40 bytes a record and 48 a live reference. |
+| `--scratch DIR` | $TMPDIR, or /tmp | Choose a real disk, with room for about 40 bytes a record and 48 a live reference or a root. Very unevenly spread ids have taken 75 a reference. |
 | `--seek-cost N` | 32 | How many blocks could be read in the time of one seek. Try 300 for a spinning disk. |
 | `--rounds` | | Print each round's estimates and plan. |
 
@@ -110,8 +110,12 @@ core's allocator keeps memory that the core has freed. For the same file at 4M, 
 | 8 | 3.9 MB | 9.4 MB |
 
 Stacks and the runtime are at most 0.6 MB of the difference, and the rest is freed heap. A build
-with `--debug heap`, which counts what's in use on real threads, peaked at 3.7 MB on 8 cores. The
-largest process that was seen at 4M, on other files, was 13 MB.
+with `--debug heap`, which counts what's in use on real threads, peaked at 3.7 MB on 8 cores. On
+other files and 8 cores, anonymous memory has reached 14 MB at 4M, and 31 MB at 16M.
+
+Below 4M, even the heap that's in use can be above the allowance, since small buffers lie in pages
+that are partly empty. The most that was measured is 89 KB above 215 KB, on 7 cores, and 5 KB above
+128K on one.
 
 To measure what's in use for other files, name them `objects` and `roots`, build
 `test/memory.stet`, and run it beside them with a number of bytes and a number of cores.
@@ -120,7 +124,8 @@ To measure what's in use for other files, name them `objects` and `roots`, build
 
 The steps below are proved one by one, for every input and on every run of a step that ends without
 a failure. They aren't joined into one proof about the copy. Those that use scratch files suppose
-that the disk gives back what was written to it.
+that a read gives back what was written. That rests on the disk, and on the program asking it for
+the right places, which is only tested.
 
 **No live record is lost.**
 - A search of a directory page finds every id that the page holds from where the search starts, and
@@ -167,10 +172,13 @@ that the disk gives back what was written to it.
   seen by watching the disk's calls, and by `strace` where it can run.
 - What 1 to 8 cores could hold at the same time fits in the allowance, from 128K to 64M. Below 4M,
   this test lets each core have 8 KB more, since it also counts the empty part of the allocator's
-  pages. Another runs the cores in turn with the heap limited, and allows nothing more.
+  pages, and other files have taken 13 KB. Another runs the cores in turn with the heap limited, and
+  allows nothing more.
 - After a kill, a power cut or a failing disk, the output is the old file or the whole copy, and the
   input is unchanged.
-- A file whose structure is damaged, or that changes during the run, is refused.
+- However OUT is spelled or linked, it never replaces an input.
+- An object file whose structure is damaged is refused. So is any input whose size or time changes
+  during the run.
 
 Indexes and arithmetic that aren't proved safe are checked at run time. So is that each part writes
 just the bytes that it counted, and uses up just its trail.
