@@ -14,7 +14,7 @@
   The copy then keeps the record that the reference now names, and may drop the one that it did.
 - **Does the allowance cover memory that has been freed?** SPEC.md limits "working buffers", so it's
   taken to cover only those in use. The allocator keeps memory that each core has freed, so with
-  several cores the process can be 10 to 15 MB larger. It also keeps small buffers in pages that are
+  several cores the process can be about 15 MB larger. It also keeps small buffers in pages that are
   partly empty, which can put the heap 13 KB a core above a small allowance, or 40% in all. Counting
   either would mean using fewer cores at small allowances. README.md has the figures.
 
@@ -46,4 +46,5 @@
 - K, M and G are powers of 1,024.
 - The allowance is for `collect`. `pack` holds one whole line of its listing in memory, and needs
   about three times that line's size.
-- `dump` may print some records before it finds damage or a change, and `roots` checks only the header.
+- `dump` may print some records before it finds damage or a change, and `roots` checks only the
+  header.

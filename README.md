@@ -44,7 +44,7 @@ they were given, and `roots OUT` prints them ready for the next run.
 | Option | Default | |
 |-|-|-|
 | `-m`, `--memory SIZE` | 64M | The allowance for working buffers, from 128K up. The process is larger: see Memory, below. |
-| `--scratch DIR` | $TMPDIR, or /tmp | Choose a real disk, with room for about 40 bytes a record and 48 a live reference or a root. Very unevenly spread ids have taken 75 a reference. |
+| `--scratch DIR` | $TMPDIR, or /tmp | Choose a real disk, with room for about 40 bytes a record and 48 a live reference. Very unevenly spread ids have taken 75 a reference. |
 | `--seek-cost N` | 32 | How many blocks could be read in the time of one seek. Try 300 for a spinning disk. |
 | `--rounds` | | Print each round's estimates and plan. |
 
