@@ -208,6 +208,21 @@ test "a refused run leaves the inputs and the old output as they were" with scen
   })
 }
 
+fn nothing_kept() -> CommandResult {
+  refusal("no root names a record, so no record would be kept (--allow-empty saves an empty copy)")
+}
+
+test "roots that are empty, blank or another database's don't wipe the last copy" with scenarios {
+  with_tool(() => {
+    set_up(small_graph)
+    write_file("roots", each("", " \n\n", "7 0 99\n"))
+    write_file("out", "old")
+    ran = run_command("collect in roots out --scratch . --rounds")
+    expect read_file("out") == "old"
+    expect ran == nothing_kept()
+  })
+}
+
 test "an input's name with a slash after it isn't taken for a new file" with scenarios {
   with_tool(() => {
     set_up(small_graph)
