@@ -223,6 +223,31 @@ test "roots that are empty, blank or another database's don't wipe the last copy
   })
 }
 
+fn folder_contents() -> List<(Text, List<u8>?)> {
+  io.list_names(".").map(name => (copy name, read_file_bytes(name)))
+}
+
+test "a database that has records gives a copy that has some, or else nothing changes" (
+  roots: List<SmallId>,
+  sketches: List<Sketch>,
+  has_old_copy: Bool,
+) with scenarios {
+  graph = model.sketched(roots, sketches)
+  with_tool(() => {
+    set_up(graph)
+    if has_old_copy { write_file("out", small_graph.encoded()) }
+    before = folder_contents()
+    ran = run_command("collect in roots out --scratch . --rounds")
+    if ran.exit_code == 2 {
+      expect ran == nothing_kept() and folder_contents() == before
+      expect not graph.nodes.is_empty() and graph.nodes.all(node => not graph.roots.has(node.id))
+    } else {
+      has_records = run_command("dump out").stdout.contains(":")
+      expect has_records == not graph.nodes.is_empty()
+    }
+  })
+}
+
 test "an input's name with a slash after it isn't taken for a new file" with scenarios {
   with_tool(() => {
     set_up(small_graph)
