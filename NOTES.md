@@ -1,10 +1,6 @@
 # Notes
 
 ## Open questions
-- **Should a run with no roots be refused?** Today it saves an empty copy over OUT, and exits with 0.
-  So does `export-roots | collector collect db /dev/stdin out` if the export fails, and roots that
-  were cut short before the run lose records in the same way. Refusing an empty list unless an
-  option allows it would catch the first. Only a count or an end mark in ROOTS would catch both.
 - **Should a missing record stop the copy?** SPEC.md says only that a reference to one is "reported
   and never redirected". A database that is years old will have some, so the copy is still written,
   and the exit code is 1. The old number can't stay, since it may be another record's in the copy.
@@ -27,10 +23,11 @@
    of cores.
 5. Each round uses the reading plan with the lower estimated cost, and the count of blocks is true.
 6. The inputs are never changed, and a run that fails never leaves part of a copy.
+7. Without `--allow-empty`, an object file that has records never gives a copy that has none.
 
 ## Other rules
 - `collect` uses only the roots in ROOTS. Any that the object file holds are replaced.
-- A root that's given twice is kept twice. With no roots, the copy is empty.
+- A root that's given twice is kept twice.
 - Each reference to a missing record gets its own line, in the order of the copy. One in a record
   that's dropped isn't reported. A 0 from an earlier run is reported again, as missing record 0.
 - Damage to the file's structure stops the run, even if it's in a record that would be dropped.

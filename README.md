@@ -47,6 +47,13 @@ they were given, and `roots OUT` prints them ready for the next run.
 | `--scratch DIR` | $TMPDIR, or /tmp | Choose a real disk, with room for about 40 bytes a record and 48 a live reference. Very unevenly spread ids have taken 75 a reference. |
 | `--seek-cost N` | 32 | How many blocks could be read in the time of one seek. Try 300 for a spinning disk. |
 | `--rounds` | | Print each round's estimates and plan. |
+| `--allow-empty` | | Save the copy even if no record would be kept. |
+
+If the object file has records and no root names one, as after a failed export or with another
+database's roots, the run is refused unless you pass `--allow-empty`. It exits with 2, prints no
+report, and leaves OUT as it was. One root that names a record is enough to go ahead. So roots that
+were cut short before the run can't be told from a true list, and the records that only the lost
+ones lead to are dropped. Check that the export succeeded before you collect.
 
 The exit code is 0 for a clean copy, 1 for a copy that has missing references, and 2 for a failure.
 A block is 4,096 bytes. The report counts those read from the object file. Scratch blocks depend on
@@ -176,6 +183,8 @@ the right places, which is only tested.
   allows nothing more.
 - After a kill, a power cut or a failing disk, the output is the old file or the whole copy, and the
   input is unchanged.
+- Without `--allow-empty`, an object file that has records never gives a copy that has none. That's
+  also checked on every run. Only a run that would keep nothing is refused for it.
 - However OUT is spelled or linked, it never replaces an input.
 - An object file whose structure is damaged is refused. So is any input whose size or time changes
   during the run.

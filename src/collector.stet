@@ -13,6 +13,14 @@ import ./roots
 import ./spool { Spool }
 import ./survey
 
+pub data NothingKept {}
+
+NothingKept is Shown {
+  fn text(self) -> LogLine {
+    "no root names a record, so no record would be kept (--allow-empty saves an empty copy)"
+  }
+}
+
 // The copy gets its name only once it's complete, and the whole report has been printed. So a copy
 // never appears whose missing references went unreported.
 pub fn collect(job: Job, print: fn([u8]) fails io.Error) -> Summary {
@@ -58,6 +66,10 @@ fn mark_and_copy(
     if job.lists_rounds { say(report.round_line(summary.rounds, round)) }
   }
 
+  // If nothing is kept, there was no round, so nothing has been printed.
+  summary.kept = parts.sum(part => part.directory.visited_count)
+  if summary.kept == 0 and summary.record_count > 0 and not job.allows_empty { fail NothingKept {} }
+
   summary.copy_blocks = copying.write_copy(job, edit parts, root_ids, method, draft)
   summary.scratch_traffic = root_ids.traffic()
   for edit part in parts {
@@ -66,7 +78,6 @@ fn mark_and_copy(
       say(report.missing_line(link))
     })
 
-    summary.kept += part.directory.visited_count
     summary.scratch_traffic = summary.scratch_traffic.plus(part.traffic())
   }
 

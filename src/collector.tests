@@ -110,6 +110,18 @@ test "a long chain costs a few blocks a round, however much has been visited" {
   expect summary.scratch_traffic.blocks_read < 200
 }
 
+test "one root that names a record is enough, whichever core has it" {
+  nodes = List.filled_by(2000, i => Node { id: u64(2 * i + 2), references: [] })
+  strays = List.filled_by(2001, i => u64(2 * i + 1))
+  save_graph(Graph { roots: strays, nodes })
+  expect collect(job_with(), _ => panic("a refused run prints nothing")) fails NothingKept {}
+  expect io.list_names(".") == ["in", "roots"]
+
+  graph = Graph { roots: strays + [each(u64(2), 1500, 2500, 4000)], nodes }
+  expect collect_graph(graph, job_with()) == graph.report(32)
+  expect io.read("out") == graph.collected().encoded()
+}
+
 test "a file that changes during the run gives no copy" {
   save_chain(200)
 

@@ -10,6 +10,9 @@ pub data Job {
   seek_cost: u32,
   lists_rounds: Bool,
 
+  // Whether an object file that has records may give a copy that has none.
+  allows_empty: Bool = false,
+
   // The most cores to use.
   cores: Int where it >= 1,
 

@@ -21,6 +21,7 @@ data Options {
   scratch: cli.File?,  // the folder for scratch files, in place of $TMPDIR
   seek_cost: u32 = 32,  // how many blocks could be read in the time of one seek
   rounds: Bool,  // print each round's estimates and plan
+  allow_empty: Bool,  // save the copy even if no record would be kept
 }
 
 Command is cli.Cli
@@ -65,6 +66,7 @@ fn collect(objects: Path, roots: Path, output: Path, options: Options) -> u8 {
     allowance: options.memory.bytes,
     seek_cost: options.seek_cost,
     lists_rounds: options.rounds,
+    allows_empty: options.allow_empty,
     cores: cores.count(),
   }
 

@@ -112,7 +112,7 @@ test "collect writes the model's copy, and reports each missing target" (
   counts = "records kept: {survivors.size} of {ids.size}\nmissing references: {lines.size}\n"
   with_tool(() => {
     set_up(graph)
-    ran = run_command("collect in roots out --scratch .")
+    ran = run_command("collect in roots out --scratch . --allow-empty")
     expect ran.exit_code == Int(lines.size > 0)
     expect ran.stdout.cut_text("rounds: ").0 == lines.join("") + counts
     expect saved("out") == graph.collected().encoded()
@@ -125,7 +125,9 @@ test "the report is the model's, to the last block" (roots: List<SmallId>, sketc
   seek_cost = each(0, 1, 32)
   with_tool(() => {
     set_up(graph)
-    ran = run_command("collect in roots out --scratch . --rounds --seek-cost {seek_cost}")
+    ran = run_command(
+      "collect in roots out --scratch . --allow-empty --rounds --seek-cost {seek_cost}"
+    )
     expect ran.stdout == graph.report(seek_cost)
   })
 }
@@ -244,7 +246,49 @@ test "a database that has records gives a copy that has some, or else nothing ch
     } else {
       has_records = run_command("dump out").stdout.contains(":")
       expect has_records == not graph.nodes.is_empty()
+
+      // The option changes no run that goes ahead without it.
+      expect run_command("collect in roots allowed --scratch . --rounds --allow-empty") == ran
+      expect saved("allowed") == saved("out")
     }
+  })
+}
+
+// Record 10 refers to a thousand others, and nothing refers to record 20.
+fn pack_index() {
+  ids = List.filled_by(1000, i => "{1001 + i}")
+  listed = "10: {ids.join(" ")} | Index\n20: | Abandoned\n{ids.map(id => "{id}: |\n").join("")}"
+  expect pack(listed) == CommandResult {}
+}
+
+// The exit code, and what's printed on standard output.
+fn collected(arguments: Str) -> (Int, Text) {
+  ran = run_command("collect {arguments} --scratch .")
+  (ran.exit_code, ran.stdout)
+}
+
+test "an empty copy is saved only if it's allowed, or if the database is empty" with scenarios {
+  with_tool(() => {
+    pack_index()
+    write_file("roots", "99 10\n")
+    write_file("blank", " \n\n")
+    write_file("stray", "7 0 99\n")
+    write_file("nothing", "")
+    expect collected("in roots out").0 == 1
+    expect run_command("collect in blank out --scratch .") == nothing_kept()
+    expect run_command("collect in stray out --scratch . --rounds --memory 128K") == nothing_kept()
+    expect run_command("roots out") == CommandResult { stdout: "0\n1\n" }
+
+    missing = "missing record 7: a root\nmissing record 0: a root\nmissing record 99: a root\n"
+    blocks = "rounds: 0\nblocks read: 6 (survey 6, marking 0, copy 0)\n"
+    expect collected("in stray out --allow-empty")
+      == (1, "{missing}records kept: 0 of 1002\nmissing references: 3\n{blocks}")
+
+    one_block = "rounds: 0\nblocks read: 1 (survey 1, marking 0, copy 0)\n"
+    expect collected("out nothing again")
+      == (0, "records kept: 0 of 0\nmissing references: 0\n{one_block}")
+    expect collected("in nothing out --allow-empty")
+      == (0, "records kept: 0 of 1002\nmissing references: 0\n{blocks}")
   })
 }
 
@@ -320,7 +364,7 @@ test "a damaged file is refused, or else gives a well-formed copy" (position: u8
 
     is_well_formed = run_command("dump in").exit_code == 0
     if new_byte is none { expect not is_well_formed }
-    ran = run_command("collect in roots out --scratch .")
+    ran = run_command("collect in roots out --scratch . --allow-empty")
     if is_well_formed {
       expect ran.exit_code == Int(ran.stdout.contains("missing record"))
       expect run_command("dump out").exit_code == 0

@@ -48,6 +48,15 @@ root 1
 3: 1 0 | Citations
 END
 
+# A failed export of the roots leaves the last copy, and nothing beside it.
+cp clean.obj last.obj
+names=$(ls -A)
+false | expect_exit 2 "$PROGRAM" collect library.obj /dev/stdin clean.obj --rounds
+expect_text err --allow-empty
+test ! -s out
+cmp last.obj clean.obj
+test "$(ls -A)" = "$names"
+
 expect_exit 2 "$PROGRAM" pack missing other.obj
 expect_text err 'no such file or folder'
 
