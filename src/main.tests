@@ -354,6 +354,17 @@ test "however OUT is spelled, a run changes the file that it opens as, and never
   })
 }
 
+fn mode_of(path: Path) -> Int? { file_details.metadata(path, true)?.mode }
+
+test "the copy of a private database is private" with scenarios {
+  with_tool(() => {
+    set_up(small_graph)
+    file_details.chmod("in", 0o600)
+    expect collected("in roots out").0 == 0
+    expect mode_of("out") == 0o600
+  })
+}
+
 test "a damaged file is refused, or else gives a well-formed copy" (position: u8, new_byte: u8?)
     with scenarios {
   with_tool(() => {
