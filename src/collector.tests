@@ -1,3 +1,4 @@
+import file_details
 import random
 import system { FakeDisk, OpenFile }
 import ./helpers { job_with }
@@ -170,4 +171,51 @@ test "a part may have no records" {
   io.save("roots", graph.roots.map(id => "{id}\n").join(""))
   _ = collect(job_with(), _ => {})
   expect io.read("out") == graph.collected().encoded()
+}
+
+type Mode = Int where 0 <= it <= 0o777
+
+fn mode_of(path: Path) -> Int {
+  file_details.metadata(path, true)?.mode else panic("it exists")
+}
+
+// What any new file gets, less each permission for the group or others that the object file lacks.
+fn expected_mode(objects: Int) -> Int {
+  io.save("plain", "")
+  var mode = mode_of("plain")
+  io.remove("plain")
+  for permission in [0o40, 0o20, 0o10, 0o4, 0o2, 0o1] {
+    if objects & permission == 0 { mode &= ~permission }
+  }
+
+  mode
+}
+
+test "a new copy gives others no more than the object file does, and an old one keeps its mode" (
+  objects: Mode,
+  umask: Mode,
+  old_copy: Mode?,
+) {
+  // The owner has to be able to read the inputs, and to read and write the output.
+  save_chain(3)
+  file_details.chmod("in", objects | 0o400)
+  file_details.make_symlink("in", "to-in")
+  file_details.make_symlink("made/out", "to-out")
+  io.make_folders("made")
+  Fs.default_umask = umask & 0o177
+  var expected = expected_mode(objects)
+  if old_copy is some(mode) {
+    expected = mode | 0o600
+    io.save("made/out", "old")
+    file_details.chmod("made/out", expected)
+  }
+
+  asked = Job {
+    ..job(),
+    objects: if each(false, true) { "to-in" } else { "in" },
+    output: if each(false, true) { "to-out" } else { "made/out" },
+  }
+
+  _ = collect(asked, _ => {})
+  expect mode_of("made/out") == expected
 }

@@ -365,6 +365,76 @@ test "the copy of a private database is private" with scenarios {
   })
 }
 
+test "no file that a run makes is at any moment more open than the finished copy" with scenarios {
+  (objects, old_copy, finished) =
+    each((0o600, none, 0o600), (0o751, none, 0o640), (0o644, some(0o600), 0o600))
+  with_tool(() => {
+    set_up(small_graph)
+    file_details.chmod("in", objects)
+    io.make_folders("made")
+    var operation = 0, has_seen_draft = false
+    loop {
+      operation += 1
+      io.remove("made/out")
+      if old_copy is some(mode) {
+        write_file("made/out", "old")
+        file_details.chmod("made/out", mode)
+      }
+
+      (ran, seen) = sim.pause_at_file_operation(
+        operation,
+        1m,
+        () => run_command("collect in roots made/out --scratch made"),
+        _ => io.list_names("made").map(name => (copy name, mode_of("made/{name}"))),
+      )
+
+      for (name, mode) in seen else break {
+        expect mode is some(bits) and bits & ~finished == 0
+        if name.starts_with(".out") { has_seen_draft = true }
+      }
+
+      expect ran.exit_code == 0 and mode_of("made/out") == finished
+    }
+
+    expect has_seen_draft
+  })
+}
+
+test "whenever a private database takes a public one's name, its records stay private"
+    with scenarios {
+  secret = Graph {
+    roots: [],
+    nodes: [Node { id: 5, references: [], payload: copy "secret".bytes }],
+  }
+
+  with_tool(() => {
+    var operation = 0, private_copies = 0
+    loop {
+      operation += 1
+      for name in ["in", "out"] { io.remove("./{name}") }
+      set_up(small_graph)
+      write_file("private", secret.encoded())
+      file_details.chmod("private", 0o600)
+      (_, swap) = sim.pause_at_file_operation(
+        operation,
+        1m,
+        () => collected("in roots out"),
+        _ => io.rename("private", "in"),
+      )
+
+      if read_file_bytes("out") is some(bytes) {
+        is_secret = bytes.contains("secret")
+        private_copies += Int(is_secret)
+        expect mode_of("out") == if is_secret { 0o600 } else { 0o644 }
+      }
+
+      if swap is none { break }
+    }
+
+    expect 0 < private_copies < operation
+  })
+}
+
 test "a damaged file is refused, or else gives a well-formed copy" (position: u8, new_byte: u8?)
     with scenarios {
   with_tool(() => {
