@@ -24,6 +24,8 @@
 5. Each round uses the reading plan with the lower estimated cost, and the count of blocks is true.
 6. The inputs are never changed, and a run that fails never leaves part of a copy.
 7. Without `--allow-empty`, an object file that has records never gives a copy that has none.
+8. A new copy's mode gives the group and others no permission that the object file's denies them.
+   The unfinished file beside OUT is never more open than the finished one will be.
 
 ## Other rules
 - `collect` uses only the roots in ROOTS. Any that the object file holds are replaced.
@@ -35,6 +37,8 @@
 - OUT is replaced if it exists, but may not be an input or end in a slash. It appears only after the
   whole report has been printed. After exit code 2 it's as it was, unless the disk failed while the
   whole copy was being given its name.
+- A new copy's mode follows the one that the object file has when the run opens it. A `chmod` during
+  the run doesn't reach the copy.
 - A run that's killed leaves a hidden, unfinished file beside OUT, which the next run removes.
 - When the estimates tie, the round seeks. A record that has no references isn't read in marking.
 - Every command refuses an input that changes while it runs, even ROOTS after it has been read. A

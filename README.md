@@ -55,6 +55,11 @@ report, and leaves OUT as it was. One root that names a record is enough to go a
 were cut short before the run can't be told from a true list, and the records that only the lost
 ones lead to are dropped. Check that the export succeeded before you collect.
 
+A new OUT gets the mode of any new file, less each permission for the group or for others that the
+object file lacks. So under umask 022, 600 gives 600, 640 gives 640 and 444 gives 644. If OBJECTS is
+a link, the mode is that of the file it leads to. The object file's group and ACL aren't copied. An
+OUT that exists keeps its own mode.
+
 The exit code is 0 for a clean copy, 1 for a copy that has missing references, and 2 for a failure.
 A block is 4,096 bytes. The report counts those read from the object file. Scratch blocks depend on
 the allowance and the cores, so they're counted on standard error.
@@ -168,6 +173,12 @@ the right places, which is only tested.
   last.
 - The estimates follow the formulas above, and the chosen plan never has the higher one.
 - That a round wants the right extents, and reads just the blocks of its plan, is only tested.
+
+**A private database stays private.**
+- The mode that's worked out for a new copy is 666, less just the permissions for the group and
+  others that the object file's mode lacks.
+- Reading that mode from the right file, creating the copy with it less the umask, and keeping an
+  old copy's mode are only tested. So is that no file on the way is more open than the copy.
 
 **Only tested:**
 - The copy and the whole report match a plain version's, on generated graphs and 1 to 8 cores. The

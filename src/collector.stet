@@ -1,4 +1,5 @@
 // Runs a whole collection.
+import file_details { metadata_of }
 import io
 import ./blocks { block_size }
 import ./budget
@@ -25,9 +26,12 @@ NothingKept is Shown {
 // never appears whose missing references went unreported.
 pub fn collect(job: Job, print: fn([u8]) fails io.Error) -> Summary {
   var summary = Summary {}
-  output.save(job.output, draft => {
+
+  // The mode comes from the file that's read, since another could take its name.
+  objects = io.open(job.objects)
+  output.save(job.output, output.mode_for_copy(metadata_of(objects).mode), draft => {
     with_buffer(budget.report_buffer, print, say => {
-      input.with_file(job.objects, objects => input.with_file(job.roots, listed => {
+      input.watch(objects, () => input.with_file(job.roots, listed => {
         summary = mark_and_copy(job, objects, read_roots(job, listed), draft, say)
       }))
 

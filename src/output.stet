@@ -6,8 +6,20 @@ import system
 import tasks
 import ./spool { slack }
 
-// Passes `fill` an empty file, which replaces `path` once it's complete and durable.
-pub fn save<E>(path: Path, fill: fn(io.File) fails E | io.Error) {
+// The mode for a new copy of a file that has this one, before the umask is taken off.
+pub fn mode_for_copy(original: Int) -> Int {
+  // The group and others get no permission that the original denies them.
+  claim result & 0o077 & ~original == 0
+
+  // Nothing else is taken from the mode of any new file, and nothing is added.
+  claim result | (0o066 & ~original) == 0o666
+
+  0o600 | (original & 0o066)
+}
+
+// Passes `fill` an empty file, which replaces `path` once it's complete and durable. From the
+// start, it has the mode of the file that it replaces, or else `new_mode` less the umask.
+pub fn save<E>(path: Path, new_mode: Int, fill: fn(io.File) fails E | io.Error) {
   target = match Disk.save_target(path) {
     :same => copy path
     :other(linked) => system.any_path(linked)
@@ -18,7 +30,7 @@ pub fn save<E>(path: Path, fill: fn(io.File) fails E | io.Error) {
 
   :ok(folder) = Disk.open_to_change(:path(target)) else refuse(path)
   name = target.name() else refuse(path)
-  :ok(handle) = Disk.draft(folder, name.bytes, :writable, none) else refuse(path)
+  :ok(handle) = Disk.draft(folder, name.bytes, :writable, new_mode) else refuse(path)
   draft = io.File.of(handle, path.display())
   {
     fill(draft)

@@ -73,3 +73,29 @@ expect_exit 2 "$PROGRAM" collect library.obj roots.txt elsewhere
 expect_text err "it's a folder"
 expect_exit 2 "$PROGRAM" collect library.obj roots.txt /dev/null
 expect_text err "it's a pipe or a device"
+
+# The umask, the object file's mode, and the mode of a new copy, which an old one doesn't take.
+ln -s library.obj to-library.obj
+chmod 664 clean.obj
+while read -r mask objects expected; do
+  umask "$mask"
+  chmod "$objects" library.obj
+  rm -f new.obj
+  expect_exit 1 "$PROGRAM" collect to-library.obj roots.txt new.obj
+  expect_exit 1 "$PROGRAM" collect library.obj roots.txt clean.obj
+  modes="$(stat -c %a new.obj) $(stat -c %a clean.obj)"
+  test "$modes" = "$expected 664" || { echo "$objects under umask $mask gave $modes"; exit 1; }
+done <<'END'
+022 600 600
+022 640 640
+022 444 644
+022 400 600
+022 777 644
+077 644 600
+END
+
+# The listing's mode doesn't matter to `pack`.
+umask 022
+chmod 600 library.txt
+expect_exit 0 "$PROGRAM" pack library.txt packed.obj
+test "$(stat -c %a packed.obj)" = 644
