@@ -292,6 +292,24 @@ test "an empty copy is saved only if it's allowed, or if the database is empty" 
   })
 }
 
+test "a round of a thousand records is printed without a comma" with scenarios {
+  with_tool(() => {
+    pack_index()
+    write_file("roots", "99 10\n")
+    report = """
+      round 1: 1 new record; costs: seek 34, sweep 34; seek read 2 blocks
+      round 2: 1000 new records; costs: seek 0, sweep 0; seek read 0 blocks
+      missing record 99: a root
+      records kept: 1001 of 1002
+      missing references: 1
+      rounds: 2
+      blocks read: 10 (survey 6, marking 2, copy 2)
+
+      """
+    expect collected("in roots out --rounds") == (1, report)
+  })
+}
+
 test "an input's name with a slash after it isn't taken for a new file" with scenarios {
   with_tool(() => {
     set_up(small_graph)
