@@ -88,6 +88,10 @@ fn pass_over(ranges: [(Int, Int)], seek_cost: Int) -> Pass {
   Pass { seek, sweep, plan: "seek", blocks: wanted.size }
 }
 
+fn plural(count: Int) -> Str {
+  if count == 1 { "" } else { "s" }
+}
+
 // What `collect --rounds` prints, for an object file that holds no roots of its own.
 pub fn Graph.report(self, seek_cost: Int) -> Text {
   var starts = Map<u64, Int>(), nodes = Map<u64, Int>(), size = 24
@@ -113,9 +117,9 @@ pub fn Graph.report(self, seek_cost: Int) -> Text {
     pass = pass_over(ranges, seek_cost)
     rounds += 1
     marking += pass.blocks
-    text.add("round {rounds}: {ranges.size.with_noun("new record", "new records")}; ")
+    text.add("round {rounds}: {ranges.size} new record{plural(ranges.size)}; ")
     text.add("costs: seek {pass.seek}, sweep {pass.sweep}; ")
-    text.add("{pass.plan} read {pass.blocks.with_noun("block", "blocks")}\n")
+    text.add("{pass.plan} read {pass.blocks} block{plural(pass.blocks)}\n")
   }
 
   var missing = @roots.filter(id => not nodes.has(id)).map(id => "missing record {id}: a root\n")
