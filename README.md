@@ -62,7 +62,7 @@ OUT that exists keeps its own mode.
 
 The exit code is 0 for a clean copy, 1 for a copy that has missing references, and 2 for a failure.
 A block is 4,096 bytes. The report counts those read from the object file. Scratch blocks depend on
-the allowance and the cores, so they're counted on standard error.
+the allowance and the cores, so they're counted on standard error. Every number is plain digits.
 
 It uses up to 8 cores, or 4 at the least allowance, and each reads its own part of the file. Set
 `STET_CORES=1` for a disk that's slow to seek between them, or for the smallest process.
@@ -186,6 +186,7 @@ the right places, which is only tested.
   edges between the ways, and between the numbers of cores.
 - The copy and the report are the same at allowances from 128K to 1000G, even with a record that's
   larger than the allowance.
+- Every number in the report is plain digits, whatever its size.
 - The report's count of blocks is what was really read from the object file, on 1 to 8 cores. That's
   seen by watching the disk's calls, and by `strace` where it can run.
 - What 1 to 8 cores could hold at the same time fits in the allowance, from 128K to 64M. Below 4M,

@@ -19,10 +19,15 @@ pub data Summary {
   scratch_traffic: scratch.Traffic = scratch.Traffic {},
 }
 
+// Scripts read the report, so its numbers are plain digits. `with_noun` would put in commas.
+fn counted(count: Int, noun: Str) -> Text {
+  if count == 1 { "1 {noun}" } else { "{count} {noun}s" }
+}
+
 pub fn round_line(number: Int, round: Round) -> Text {
   costs = "seek {round.estimate.seek}, sweep {round.estimate.sweep}"
-  records = round.new_records.with_noun("new record", "new records")
-  blocks = round.blocks_read.with_noun("block", "blocks")
+  records = counted(round.new_records, "new record")
+  blocks = counted(round.blocks_read, "block")
   "round {number}: {records}; costs: {costs}; {round.plan} read {blocks}\n"
 }
 
