@@ -1,24 +1,18 @@
 # Notes
 
 ## Open questions
-- **Should a missing record stop the copy?** SPEC.md says only that a reference to one is "reported
-  and never redirected". A database that is years old will have some, so the copy is still written,
-  and the exit code is 1. The old number can't stay, since it may be another record's in the copy.
-  So the reference becomes 0, which no record can have, and only the report keeps the old number.
-- **What is an object file?** SPEC.md gives no format, so README.md defines one. It has no checksum:
-  damage that leaves the structure intact, such as a flipped bit in a reference, isn't noticed.
-  The copy then keeps the record that the reference now names, and may drop the one that it did.
-- **Does the allowance cover memory that has been freed?** SPEC.md limits "working buffers", so it's
-  taken to cover only those in use. The allocator keeps memory that each core has freed, so with
-  several cores the process can be about 15 MB larger. It also keeps small buffers in pages that are
-  partly empty, which can put the heap 13 KB a core above a small allowance, or 40% in all. Counting
-  either would mean using fewer cores at small allowances. README.md has the figures.
+- **Should a new copy take the object file's group and ACL too?** The owner's rule is about modes,
+  so the copy has the group of any new file there. An object file of 640 in the group `lab` can so
+  give a copy of 640 in `users`, whose members can't read the original. And if an ACL lets one more
+  user read a file of 600, its mode shows as 640, so the copy's whole group can read it. Until that's
+  decided, use umask 077, or make OUT beforehand with the group and mode that it should keep.
 
 ## Rules that must always hold
 1. Every record that the roots lead to is in the copy, with its payload, and no other record is.
 2. A reference or a root leads to the same record in the copy as it did before. If that record is
    missing, it's reported, and leads to no record at all.
-3. The working buffers never add up to more than the allowance.
+3. The working buffers that are in use never add up to more than the allowance. The owner has
+   settled that it doesn't cover freed memory, or the empty part of the allocator's pages.
 4. The copy and the report are byte for byte the same at any workable allowance, on any number
    of cores.
 5. Each round uses the reading plan with the lower estimated cost, and the count of blocks is true.
@@ -28,6 +22,9 @@
    The unfinished file beside OUT is never more open than the finished one will be.
 
 ## Other rules
+- The owner has settled that a missing record doesn't stop the copy: the reference becomes 0, and
+  the exit code is 1.
+- The owner has settled that the format stays as README.md gives it, with no checksum.
 - `collect` uses only the roots in ROOTS. Any that the object file holds are replaced.
 - A root that's given twice is kept twice.
 - Each reference to a missing record gets its own line, in the order of the copy. One in a record

@@ -82,6 +82,16 @@ Every number is unsigned and little-endian, and there's no padding.
 
 The records' ids ascend, may have gaps, and are never 0.
 
+There's no checksum, so only damage to the structure is noticed: a wrong header, a file that's too
+short or too long for its counts and sizes, or ids that are 0 or out of order. Other damage goes
+into the copy unnoticed:
+- A changed payload is copied as it is.
+- A reference that's changed to another record's id keeps that record, and may drop the right one.
+  If it's changed to an id that no record has, it's reported, but only as a missing record.
+- A record whose id is changed, and is still in order, is dropped unless something names its new id.
+  References to its old id are reported as missing.
+- Counts and sizes that are changed, but still add up, turn references into payload or the reverse.
+
 ## How it works
 
 1. **Survey.** One sweep checks the file's structure, divides it into a part for each core, and
@@ -112,8 +122,11 @@ A chain of a million records, which takes a million rounds, took 2 to 6 s, depen
 
 ## Memory
 
-The program's code is 2.3 MB of those peaks. The rest can be above the allowance too, because each
-core's allocator keeps memory that the core has freed. For the same file at 4M, which is 4.2 MB:
+The allowance covers the working buffers that are in use. It doesn't cover freed memory, or the
+empty part of the allocator's pages.
+
+The program's code is 2.3 MB of the peaks above. The rest can be over the allowance too, because
+each core's allocator keeps memory that the core has freed. For the same file at 4M, which is 4.2 MB:
 
 | Cores | In use, if every core peaks at once | The process's anonymous memory, at its peak |
 |-|-|-|
