@@ -187,7 +187,7 @@ the right places, which is only tested.
 - The estimates follow the formulas above, and the chosen plan never has the higher one.
 - That a round wants the right extents, and reads just the blocks of its plan, is only tested.
 
-**A private database stays private.**
+**A new copy's mode is no more open to others than the object file's.**
 - The mode that's worked out for a new copy is 666, less just the permissions for the group and
   others that the object file's mode lacks.
 - Reading that mode from the right file, creating the copy with it less the umask, and keeping an
