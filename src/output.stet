@@ -20,6 +20,20 @@ pub fn mode_for_copy(original: Int) -> Int {
 // Passes `fill` an empty file, which replaces `path` once it's complete and durable. From the
 // start, it has the mode of the file that it replaces, or else `new_mode` less the umask.
 pub fn save<E>(path: Path, new_mode: Int, fill: fn(io.File) fails E | io.Error) {
+  place = Place(path)
+  draft = place.draft(new_mode)
+  discard_on_failure(draft, () => {
+    fill(draft)
+    draft.sync()
+  })
+
+  place.publish(draft)
+}
+
+// Where a path is saved, once any link has been followed. The file needn't exist.
+type Place { path: Path, target: Path, folder: system.OpenFile, name: system.FileName }
+
+fn Place.new(path: Path) -> Place {
   target = match Disk.save_target(path) {
     :same => copy path
     :other(linked) => system.any_path(linked)
@@ -30,20 +44,27 @@ pub fn save<E>(path: Path, new_mode: Int, fill: fn(io.File) fails E | io.Error) 
 
   :ok(folder) = Disk.open_to_change(:path(target)) else refuse(path)
   name = target.name() else refuse(path)
-  :ok(handle) = Disk.draft(folder, name.bytes, :writable, new_mode) else refuse(path)
-  draft = io.File.of(handle, path.display())
-  {
-    fill(draft)
-    draft.sync()
-  } catch e {
-    _ = Disk.unlink(draft.handle)
-    fail e
-  }
+  Place { path, target, folder, name }
+}
 
+fn Place.draft(self, new_mode: Int) -> io.File {
+  :ok(handle) = Disk.draft(@folder, @name.bytes, :writable, new_mode) else refuse(@path)
+  io.File.of(handle, @path.display())
+}
+
+// Gives the draft its name, durably.
+fn Place.publish(self, draft: io.File) {
   match Disk.publish(draft.handle, false, false) {
-    :done => io.sync_parent(target)
+    :done => io.sync_parent(@target)
     :failed(reason) => fail draft.error(reason)
     else => fail draft.error(:busy)
+  }
+}
+
+fn discard_on_failure<E>(draft: io.File, work: fn() fails E) {
+  work() catch e {
+    _ = Disk.unlink(draft.handle)
+    fail e
   }
 }
 
