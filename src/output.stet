@@ -1,6 +1,7 @@
 // Saves the copy as `io.save` would, but lets its parts be written in any order, and lets the disk
 // take them while the rest are still being made.
 import file_changes
+import file_details { metadata_of }
 import io
 import system
 import tasks
@@ -30,6 +31,42 @@ pub fn save<E>(path: Path, new_mode: Int, fill: fn(io.File) fails E | io.Error) 
   place.publish(draft)
 }
 
+pub data MapIsCopy {}
+
+MapIsCopy is Shown {
+  fn text(self) -> LogLine { "the map and the copy would be the same file" }
+}
+
+// Saves a copy and its map, each as `save` would, and neither until both are complete. Two names
+// can't change in one step, so the old map is removed first, and the new one is named last. Each of
+// those steps is durable before the next. So wherever this stops, a map that's there is the copy's.
+pub fn save_with_map<E>(
+  copy_path: Path,
+  map_path: Path,
+  new_mode: Int,
+  fill: fn(io.File, io.File) fails E | io.Error,
+) {
+  (copy_place, map_place) = (Place(copy_path), Place(map_path))
+  if copy_place.is_same_file(map_place) { fail MapIsCopy {} }
+
+  // The turn lasts until the map is named, so another run's steps can't come between these. It's
+  // taken first: on a disk that ignores case, a copy by the same name is then refused as busy.
+  map_draft = map_place.draft_in_turn(new_mode)
+  discard_on_failure(map_draft, () => {
+    copy_draft = copy_place.draft(new_mode)
+    discard_on_failure(copy_draft, () => {
+      fill(copy_draft, map_draft)
+      copy_draft.sync()
+      map_draft.sync()
+      io.remove(map_place.target)
+    })
+
+    copy_place.publish(copy_draft)
+  })
+
+  map_place.publish(map_draft)
+}
+
 // Where a path is saved, once any link has been followed. The file needn't exist.
 type Place { path: Path, target: Path, folder: system.OpenFile, name: system.FileName }
 
@@ -47,9 +84,33 @@ fn Place.new(path: Path) -> Place {
   Place { path, target, folder, name }
 }
 
+fn Place.is_same_file(self, other: Place) -> Bool {
+  io.is_same_file(@target, other.target)
+    or @name == other.name and metadata_of(@folder).is_same_file(metadata_of(other.folder))
+}
+
 fn Place.draft(self, new_mode: Int) -> io.File {
   :ok(handle) = Disk.draft(@folder, @name.bytes, :writable, new_mode) else refuse(@path)
   io.File.of(handle, @path.display())
+}
+
+// Waits until no other run has a draft for this place.
+fn Place.draft_in_turn(self, new_mode: Int) -> io.File {
+  var has_waited = false
+  loop {
+    match Disk.draft_in_turn(@folder, @name.bytes, :writable, new_mode) {
+      :ok(handle) => return io.File.of(handle, @path.display())
+      :failed(:busy) => {}
+      :failed(_) => refuse(@path)
+    }
+
+    if not has_waited {
+      Log.line("collector: waiting for another run that's saving {@path}")
+    }
+
+    has_waited = true
+    if tasks.sleep(50ms) is not :woke { fail io.error(@path, :canceled) }
+  }
 }
 
 // Gives the draft its name, durably.

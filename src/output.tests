@@ -20,6 +20,83 @@ test "a failure leaves the old file, and no draft" {
   expect io.read_text("out") == "old" and io.list_names(".") == ["out"]
 }
 
+// The two are in different folders, so syncing one's name does nothing for the other's.
+fn save_pair(version: Str) {
+  save_with_map("copies/out", "maps/out", 0o666, (copied, map) => {
+    copied.write_at(0, "{version} copy")
+    map.write_at(0, "{version} map")
+  })
+}
+
+fn save_old_pair() {
+  for folder in ["copies", "maps"] { io.make_folders("./{folder}") }
+  save_pair("old")
+}
+
+fn saved_pair() -> (Text, Text) {
+  map = io.read_text("maps/out") catch io.Error { reason: :missing, .. } { "no map" }
+  (io.read_text("copies/out"), map)
+}
+
+// What the two files hold after each step of naming them.
+const stages: List<(Text, Text)> = [
+  ("old copy", "old map"),
+  ("old copy", "no map"),
+  ("new copy", "no map"),
+  ("new copy", "new map"),
+]
+
+test "wherever the power is cut, a map that's there is the copy's" {
+  save_old_pair()
+  loss = each(0..10)
+  var seen = Set<(Text, Text)>()
+  for changes in 0..20 {
+    Disk.power_loss_after = changes
+    is_saved = {
+      save_pair("new")
+      true
+    } catch _ {
+      false
+    }
+
+    Disk.restart(loss)
+    Disk.power_loss_after = -1
+    seen.add(saved_pair())
+    if is_saved { expect saved_pair() == ("new copy", "new map") }
+    save_pair("old")
+  }
+
+  expect seen == Set.of(stages)
+}
+
+test "whichever change fails, a map that's there is the copy's, and no draft is left" {
+  save_old_pair()
+  var seen = Set<(Text, Text)>()
+  for changes in 0..20 {
+    Fs.failing_changes = [changes]
+    is_saved = {
+      save_pair("new")
+      true
+    } catch _ {
+      false
+    }
+
+    Fs.failing_changes = []
+    seen.add(saved_pair())
+    if is_saved { expect saved_pair() == ("new copy", "new map") }
+    expect (io.list_names("copies") + io.list_names("maps")).all(name => name == "out")
+    save_pair("old")
+  }
+
+  expect seen == Set.of(stages)
+}
+
+test "on a disk that ignores case, a map can't take the copy's name in capitals" {
+  Fs.ignores_case = true
+  expect save_with_map("out", "OUT", 0o666, (_, _) => {}) fails io.Error { reason: :busy, .. }
+  expect io.list_names(".").is_empty()
+}
+
 test "a writer fills its range, and nothing else" (start: u8, pieces: List<(List<u8>, u64)>) {
   file = io.open_to_write("out")
   expected = pieces.flat_map(((bytes, word)) => concat([bytes, word.le_bytes(), [255; 24]]))
