@@ -7,6 +7,7 @@ import ./buffering { with_buffer }
 import ./copying
 import ./input
 import ./job { Job }
+import ./map_file
 import ./marking
 import ./output
 import ./report { Summary }
@@ -22,17 +23,17 @@ NothingKept is Shown {
   }
 }
 
-// The copy gets its name only once it's complete, and the whole report has been printed. So a copy
-// never appears whose missing references went unreported.
+// The copy and any map get their names only once they're complete, and the whole report has been
+// printed. So a copy never appears whose missing references went unreported.
 pub fn collect(job: Job, print: fn([u8]) fails io.Error) -> Summary {
   var summary = Summary {}
 
   // The mode comes from the file that's read, since another could take its name.
   objects = io.open(job.objects)
-  output.save(job.output, output.mode_for_copy(metadata_of(objects).mode), draft => {
+  save(job, output.mode_for_copy(metadata_of(objects).mode), drafts => {
     with_buffer(budget.report_buffer, print, say => {
       input.watch(objects, () => input.with_file(job.roots, listed => {
-        summary = mark_and_copy(job, objects, read_roots(job, listed), draft, say)
+        summary = mark_and_copy(job, objects, read_roots(job, listed), drafts, say)
       }))
 
       say(summary.lines())
@@ -40,6 +41,17 @@ pub fn collect(job: Job, print: fn([u8]) fails io.Error) -> Summary {
   })
 
   summary
+}
+
+// The unfinished files that will become OUT and MAP.
+type Drafts { out: read io.File, map: read io.File? }
+
+fn save<E>(job: Job, new_mode: Int, fill: fn(Drafts) fails E | io.Error) {
+  match job.map {
+    none => output.save(job.output, new_mode, out => fill(Drafts { out, map: none }))
+    some(path) =>
+      output.save_with_map(job.output, path, new_mode, (out, map) => fill(Drafts { out, map }))
+  }
 }
 
 fn read_roots(job: Job, file: io.File) -> Spool {
@@ -53,7 +65,7 @@ fn mark_and_copy(
   job: Job,
   file: io.File,
   root_ids: Spool,
-  draft: io.File,
+  drafts: Drafts,
   say: fn([u8]) fails io.Error,
 ) -> Summary {
   var found = survey.survey(job, file, root_ids.since(0).count)
@@ -74,7 +86,8 @@ fn mark_and_copy(
   summary.kept = parts.sum(part => part.directory.visited_count)
   if summary.kept == 0 and summary.record_count > 0 and not job.allows_empty { fail NothingKept {} }
 
-  summary.copy_blocks = copying.write_copy(job, edit parts, root_ids, method, draft)
+  summary.copy_blocks = copying.write_copy(job, edit parts, root_ids, method, drafts.out)
+  if drafts.map is some(draft) { map_file.write(edit parts, summary, draft, memory) }
   summary.scratch_traffic = root_ids.traffic()
   for edit part in parts {
     copying.each_missing(edit part, memory, link => {

@@ -61,6 +61,19 @@ test "any allowance and cores give the model's copy and report" (
   expect io.read("out") == graph.collected().encoded()
 }
 
+test "any allowance and cores give the model's map, with the same copy and report" (
+  seed: u32,
+  shape: (u8, u8, u8),
+) {
+  set_time_limit(120s)
+  graph = any_graph(seed, 600, [0, 2, 9, 50][shape.0 % 4])
+  allowance: budget.Allowance = [budget.min_allowance, 4 << 20, 250_000][shape.1 % 3]
+  expect collect_graph(graph, Job { ..job_with(cores: 1 + shape.2 % 8), allowance, map: "map" })
+    == graph.report(32)
+  expect io.read("out") == graph.collected().encoded()
+  expect io.read_text("map") == graph.map_text()
+}
+
 type BlockList { blocks: List<Int> = [] }
 
 fn BlockList.add(edit self, block: Int) { @blocks.push(block) }
@@ -173,6 +186,26 @@ test "a part may have no records" {
   expect io.read("out") == graph.collected().encoded()
 }
 
+test "a disk that fills leaves the old copy and the old map, and nothing else" {
+  save_chain(2000)
+  for name in ["out", "map"] { io.save("./{name}", "old") }
+  for room in 0..200_000 by 5000 {
+    Fs.free_bytes = room
+    _ = collect(Job { ..job(), map: "map" }, _ => {}) catch e {
+      expect e is io.Error { reason: :full, .. }
+      expect io.list_names(".") == ["in", "map", "out", "roots"]
+      expect io.read_text("out") == "old" and io.read_text("map") == "old"
+      continue
+    }
+
+    expect room > io.read("out").size + io.read("map").size
+    expect io.read_text("map").ends_with("\n2000 2000\n")
+    return
+  }
+
+  panic("no amount of room was enough")
+}
+
 type Mode = Int where 0 <= it <= 0o777
 
 fn mode_of(path: Path) -> Int {
@@ -218,4 +251,27 @@ test "a new copy gives others no more than the object file does, and an old one 
 
   _ = collect(asked, _ => {})
   expect mode_of("made/out") == expected
+}
+
+test "a map's mode follows the copy's rules, whatever mode the old copy has" (
+  objects: Mode,
+  umask: Mode,
+  old_map: Mode?,
+) {
+  save_chain(3)
+  file_details.chmod("in", objects | 0o400)
+  io.save("out", "old")
+  file_details.chmod("out", 0o666)
+  file_details.make_symlink("map", "to-map")
+  Fs.default_umask = umask & 0o177
+  var expected = expected_mode(objects)
+  if old_map is some(mode) {
+    expected = mode | 0o600
+    io.save("map", "old")
+    file_details.chmod("map", expected)
+  }
+
+  path: Path = if each(false, true) { "to-map" } else { "map" }
+  _ = collect(Job { ..job(), map: path }, _ => {})
+  expect mode_of("map") == expected and mode_of("out") == 0o666
 }

@@ -480,6 +480,11 @@ pub inline fn Directory.visit(edit self, id: u64) -> Record? {
 
 // Passes on the visited records in order of id.
 pub inline fn Directory.each_visited<E>(edit self, f: fn(Record) fails E | io.Error) {
+  @each((record, is_visited) => if is_visited { f(record) })
+}
+
+// Passes on every record in order of id, and whether it has been visited.
+pub inline fn Directory.each<E>(edit self, f: fn(Record, Bool) fails E | io.Error) {
   for number in 0..@page_count {
     @load_page(number)
     page = @page[..]
@@ -487,7 +492,7 @@ pub inline fn Directory.each_visited<E>(edit self, f: fn(Record) fails E | io.Er
     var place = @place
     while place.at < end {
       (record, next) = read_entry(page, place)
-      if page.load_le32(place.at) & visited_mark != 0 { f(record) }
+      f(record, page.load_le32(place.at) & visited_mark != 0)
       place = next
     }
   }

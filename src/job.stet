@@ -5,6 +5,9 @@ pub data Job {
   objects: Path,
   roots: Path,
   output: Path,
+
+  // Where to save the map from old ids to new ones, if anywhere.
+  map: Path? = none,
   scratch_folder: Path,
   allowance: Allowance,
   seek_cost: u32,

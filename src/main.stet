@@ -22,10 +22,14 @@ data Options {
   seek_cost: u32 = 32,  // how many blocks could be read in the time of one seek
   rounds: Bool,  // print each round's estimates and plan
   allow_empty: Bool,  // save the copy even if no record would be kept
+  map: cli.File?,  // also save each record's old and new id, for `translate`
 }
 
 Command is cli.Cli
-Options is cli.Cli { memory as "-m --memory SIZE", scratch as "--scratch DIR" }
+
+Options is cli.Cli {
+  memory as "-m --memory SIZE", scratch as "--scratch DIR", map as "--map MAP"
+}
 
 type Memory { bytes: budget.Allowance }
 
@@ -58,10 +62,17 @@ fn refuse_overwrite(source: Path, output: Path) {
 fn collect(objects: Path, roots: Path, output: Path, options: Options) -> u8 {
   refuse_overwrite(objects, output)
   refuse_overwrite(roots, output)
+  map = options.map?.path()
+  if map is some(path) {
+    refuse_overwrite(objects, path)
+    refuse_overwrite(roots, path)
+  }
+
   job = Job {
     objects,
     roots,
     output,
+    map,
     scratch_folder: options.scratch?.path() else io.temp_folder(),
     allowance: options.memory.bytes,
     seek_cost: options.seek_cost,

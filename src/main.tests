@@ -565,3 +565,38 @@ test "two collections at once act as if one ran after the other" with scenarios 
     check_concurrent("collect in roots out --scratch .", "collect in other-roots out --scratch .")
   })
 }
+
+// README.md's example.
+fn pack_library() {
+  listed = """
+    10: 30 40 | Aspirin after stroke
+    20: | Abandoned author list
+    30: | Okafor N, Lindqvist E
+    40: 10 99 | Citations
+    50: 50 20 | Abandoned abstract
+    """
+  expect pack(listed) == CommandResult {}
+  write_file("roots", "10\n")
+}
+
+const library_map = "records kept: 3 of 5\n10 1\n20 0\n30 2\n40 3\n50 0\n"
+
+test "a map lists every record, and changes nothing else about the run" with scenarios {
+  with_tool(() => {
+    pack_library()
+    report = """
+      round 1: 1 new record; costs: seek 33, sweep 33; seek read 1 block
+      round 2: 2 new records; costs: seek 33, sweep 33; seek read 1 block
+      missing record 99: referred to by record 40 (now 3)
+      records kept: 3 of 5
+      missing references: 1
+      rounds: 2
+      blocks read: 4 (survey 1, marking 2, copy 1)
+
+      """
+    expect collected("in roots out --map map --rounds") == (1, report)
+    expect read_file("map") == library_map
+    expect collected("in roots plain --rounds") == (1, report)
+    expect saved("plain") == saved("out")
+  })
+}

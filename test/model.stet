@@ -69,6 +69,15 @@ pub fn Graph.collected(self) -> Graph {
   Graph { roots: @roots.map(id => new_ids.get(id) else 0), nodes }
 }
 
+// What `collect --map` saves.
+pub fn Graph.map_text(self) -> Text {
+  kept = @survivors()
+  var new_ids = Map<u64, Int>(), text = "records kept: {kept.size} of {@nodes.size}\n"
+  for i, node in kept { new_ids[node.id] = i + 1 }
+  for node in @nodes { text.add("{node.id} {new_ids.get(node.id) else 0}\n") }
+  text
+}
+
 // The cost of reading these ranges of bytes by each plan, and what the cheaper one reads.
 data Pass { seek: Int, sweep: Int, plan: Text, blocks: Int }
 
