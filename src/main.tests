@@ -600,3 +600,158 @@ test "a map lists every record, and changes nothing else about the run" with sce
     expect saved("plain") == saved("out")
   })
 }
+
+test "however MAP is spelled, a run changes the file that it opens as, and never an input"
+    with scenarios {
+  (prefix, suffix) = (each("", "folder/../", "in/../"), each("", "/", "/."))
+
+  // With each name is the file that a run may save by it.
+  (name, file) = each(
+    ("old", "old"),
+    ("new", "new"),
+    ("to-new", "new"),
+    ("folder/out", "folder/out"),
+    ("roots", ""),
+    ("in", ""),
+    ("hard-link", ""),
+    ("to-in", ""),
+    ("to-in-slash", ""),
+    ("to-new-slash", ""),
+    ("folder", ""),
+  )
+
+  is_saved = file != "" and prefix != "in/../" and suffix == ""
+  with_tool(() => {
+    set_up_for(collect_command)
+    make_links()
+    watched = ["in", "roots", "old", "new", "out", "folder/out"]
+    var files = Map.of(watched, path => (copy path, read_file_bytes(path)))
+    if is_saved {
+      files["out"] = small_graph.collected().encoded()
+      files[file] = copy small_graph.map_text().bytes
+    }
+
+    ran = run_command("{collect_command} out --map {prefix}{name}{suffix}")
+    for path, bytes in files { expect read_file_bytes(path) == bytes }
+    expect ran.exit_code == if is_saved { 0 } else { 2 }
+  })
+}
+
+test "MAP may not be OUT, however they're spelled or linked, and whether or not it exists"
+    with scenarios {
+  spellings = ["new", "./new", "/here/new", "folder/../new", "to-new", "to-to-new", "to-here/new"]
+  (out, map, exists) = (each(spellings), each(spellings), each(false, true))
+  with_tool(() => {
+    set_up(small_graph)
+    make_links()
+    file_details.make_symlink("to-new", "to-to-new")
+    file_details.make_symlink(".", "to-here")
+    if exists { write_file("new", "old") }
+    before = folder_contents()
+    expect run_command("{collect_command} {out} --map {map}")
+      == refusal("the map and the copy would be the same file")
+    expect folder_contents() == before
+  })
+}
+
+test "a refused run leaves the old copy and the old map as they were" with scenarios {
+  with_tool(() => {
+    pack_library()
+    expect collected("in roots out --map map").0 == 1
+    file_details.make_hard_link("out", "hard-link")
+    write_file("other", "50\n")
+    write_file("blank", "\n")
+    write_file("bad", "fifty\n")
+    before = folder_contents()
+    for (arguments, message) in [
+      ("in other next --map ./next", "the map and the copy would be the same file"),
+      ("in other out --map hard-link", "the map and the copy would be the same file"),
+      ("in other out --map other", "the output would replace an input"),
+      ("in other out --map nowhere/map", "\"nowhere/map\": no such file or folder"),
+      ("in other nowhere/out --map map", "\"nowhere/out\": no such file or folder"),
+      ("in bad out --map map", "line 1 of the roots: an id must be a whole number below 2^64"),
+      ("bad other out --map map", "the input isn't an object file"),
+    ] {
+      expect run_command("collect {arguments} --scratch .") == refusal(message)
+    }
+
+    expect run_command("collect in blank out --map map --scratch .") == nothing_kept()
+    process = start_command("collect in other out --map map --scratch .")
+    process.close_output()
+    expect process.wait_for_exit(1m) == 2
+    expect folder_contents() == before
+  })
+}
+
+// The copy and the map that a run saves for this root.
+fn pair_for(root: u64) -> (List<u8>?, Text?) {
+  graph = Graph { ..small_graph, roots: [root] }
+  (graph.collected().encoded(), graph.map_text())
+}
+
+fn saved_pair() -> (List<u8>?, Text?) { (read_file_bytes("out"), read_file("maps/map")) }
+
+// The saved pair is for the root 9, and ROOTS holds 5.
+fn set_up_old_pair() {
+  io.make_folders("maps")
+  set_up(small_graph)
+  write_file("old-roots", "9")
+  expect collected("in old-roots out --map maps/map").0 == 0
+}
+
+test "whatever fails, a map that's there is the copy's, and the next run cleans up" with scenarios {
+  with_tool(() => {
+    set_up_old_pair()
+    (before, after) = (pair_for(9), pair_for(5))
+    names = io.list_names(".")
+
+    // A scratch file stays if the disk fails to unlink it, so those go in another folder.
+    ran = simulate(() => run_command("collect in roots out --map maps/map --scratch /tmp"))
+    expect [before, (before.0, none), (after.0, none), after].has(saved_pair())
+    if ran.exit_code == 0 {
+      scenarios.power_loss()
+      expect saved_pair() == after
+    }
+
+    expect collected("in roots out --map maps/map").0 == 0
+    expect saved_pair() == after and io.list_names("maps") == ["map"]
+    expect io.list_names(".") == names
+  })
+}
+
+test "two collections that save one map act as if one ran after the other" with scenarios {
+  with_tool(() => {
+    set_up_old_pair()
+    write_file("other-roots", "2")
+    check_concurrent(
+      "collect in roots out --map maps/map --scratch .",
+      "collect in other-roots out --map maps/map --scratch .",
+    )
+  })
+}
+
+test "a private database's map is private at every moment" with scenarios {
+  with_tool(() => {
+    set_up(small_graph)
+    file_details.chmod("in", 0o600)
+    io.make_folders("maps")
+    var operation = 0, has_seen_draft = false
+    loop {
+      operation += 1
+      io.remove("maps/map")
+      (_, seen) = sim.pause_at_file_operation(
+        operation,
+        1m,
+        () => collected("in roots out --map maps/map"),
+        _ => io.list_names("maps").map(name => (copy name, mode_of("maps/{name}"))),
+      )
+
+      for (name, mode) in seen else break {
+        expect mode == 0o600
+        if name.starts_with(".map") { has_seen_draft = true }
+      }
+    }
+
+    expect has_seen_draft and mode_of("maps/map") == 0o600
+  })
+}
