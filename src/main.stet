@@ -3,35 +3,46 @@ import cli
 import cores
 import io
 import settings
+import unix
 import ./budget
 import ./collector
 import ./input
 import ./job { Job }
 import ./listing
+import ./translator
 
 // Removes the records that nothing leads to from an object file that's too large for memory.
 type Command =
   | collect(objects: cli.File, roots: cli.File, out: cli.File, Options)  // copy what's in use
+  | translate(map: cli.File, ids: cli.File, TranslateOptions)  // print the new id for each old one
   | pack(listing: cli.File, out: cli.File)  // make an object file from a text listing
   | dump(objects: cli.File)  // print an object file as a text listing
   | roots(objects: cli.File)  // print the roots that an object file holds
 
 data Options {
-  memory: Memory = Memory { bytes: 64 << 20 },  // the allowance for working buffers
-  scratch: cli.File?,  // the folder for scratch files, in place of $TMPDIR
-  seek_cost: u32 = 32,  // how many blocks could be read in the time of one seek
-  rounds: Bool,  // print each round's estimates and plan
-  allow_empty: Bool,  // save the copy even if no record would be kept
-  map: cli.File?,  // also save each record's old and new id, for `translate`
+  memory: Memory = default_memory,  // the allowance for working buffers
+  scratch: cli.File?,               // the folder for scratch files, in place of $TMPDIR
+  seek_cost: u32 = 32,              // how many blocks could be read in the time of one seek
+  rounds: Bool,                     // print each round's estimates and plan
+  allow_empty: Bool,                // save the copy even if no record would be kept
+  map: cli.File?,                   // also save each record's old and new id, for `translate`
+}
+
+data TranslateOptions {
+  memory: Memory = default_memory,  // the allowance for working buffers
+  scratch: cli.File?,               // the folder for scratch files, in place of $TMPDIR
 }
 
 Command is cli.Cli
+TranslateOptions is cli.Cli { memory as "-m --memory SIZE", scratch as "--scratch DIR" }
 
 Options is cli.Cli {
   memory as "-m --memory SIZE", scratch as "--scratch DIR", map as "--map MAP"
 }
 
 type Memory { bytes: budget.Allowance }
+
+const default_memory = Memory { bytes: 64 << 20 }
 
 Memory is Shown {
   fn text(self) -> Text { "{@bytes}" }
@@ -59,6 +70,8 @@ fn refuse_overwrite(source: Path, output: Path) {
   if io.is_same_file(source, output) { fail OutputIsInput {} }
 }
 
+fn scratch_folder(chosen: cli.File?) -> Path { chosen?.path() else io.temp_folder() }
+
 fn collect(objects: Path, roots: Path, output: Path, options: Options) -> u8 {
   refuse_overwrite(objects, output)
   refuse_overwrite(roots, output)
@@ -73,7 +86,7 @@ fn collect(objects: Path, roots: Path, output: Path, options: Options) -> u8 {
     roots,
     output,
     map,
-    scratch_folder: options.scratch?.path() else io.temp_folder(),
+    scratch_folder: scratch_folder(options.scratch),
     allowance: options.memory.bytes,
     seek_cost: options.seek_cost,
     lists_rounds: options.rounds,
@@ -89,10 +102,28 @@ fn collect(objects: Path, roots: Path, output: Path, options: Options) -> u8 {
   if summary.missing > 0 { exit_missing_records } else { 0 }
 }
 
+fn translate(map: Path, ids: Path, options: TranslateOptions) -> u8 {
+  request = translator.Request {
+    map,
+    ids,
+    scratch_folder: scratch_folder(options.scratch),
+    allowance: options.memory.bytes,
+  }
+
+  missing = translator.translate(request, io.write_stdout, write_stderr)
+  if missing > 0 { exit_missing_records } else { 0 }
+}
+
+// Unlike `io.print_error`, this takes part of a line, and fails if it's lost.
+fn write_stderr(bytes: [u8]) {
+  if Stderr.write(bytes) is :failed(reason) { fail io.Error { path: "standard error", reason } }
+}
+
 fn run(command: Command) -> u8 {
   match command {
     :collect(objects, roots, out, options) =>
       return collect(objects.path(), roots.path(), out.path(), options)
+    :translate(map, ids, options) => return translate(map.path(), ids.path(), options)
     :pack(source, out) => {
       refuse_overwrite(source.path(), out.path())
       listing.pack(source.path(), out.path())

@@ -54,8 +54,9 @@ BadMap is Shown {
 
 // The old ids that a map lists. A kept record's new id is its rank, so that isn't stored.
 pub type Listed {
-  pub readonly kept: Spool,
-  pub readonly dropped: Spool,
+  // Renumbering takes its ids as a list of spools.
+  pub readonly kept: [Spool; 1],
+  pub readonly dropped: [Spool; 1],
   pub readonly last_id: u64 = no_record,
   kept_count: u64 = 0,
 }
@@ -63,10 +64,10 @@ pub type Listed {
 fn Listed.add(edit self, old_id: u64, new_id: u64) {
   if old_id <= @last_id { fail Problem.out_of_order }
   @last_id = old_id
-  if new_id == no_record { return @dropped.add(old_id) }
+  if new_id == no_record { return @dropped[0].add(old_id) }
 
   if new_id - 1 != @kept_count { fail Problem.wrong_new_id }
-  @kept.add(old_id)
+  @kept[0].add(old_id)
   @kept_count = new_id
 }
 
@@ -74,12 +75,15 @@ fn Listed.add(edit self, old_id: u64, new_id: u64) {
 pub fn read(file: io.File, scratch_folder: Path, memory: Size) -> Listed {
   size = min(memory / 3, max_window)
   var listed = Listed {
-    kept: Spool(scratch_folder, 8, size),
-    dropped: Spool(scratch_folder, 8, size),
+    kept: [Spool(scratch_folder, 8, size)],
+    dropped: [Spool(scratch_folder, 8, size)],
   }
 
   var lines = Lines { file, buffer: List.filled(size, u8(0)) }
-  must_fit(listed.kept.buffer_size() + listed.dropped.buffer_size() + lines.buffer.size, memory)
+  must_fit(
+    listed.kept[0].buffer_size() + listed.dropped[0].buffer_size() + lines.buffer.size,
+    memory,
+  )
   read_lines(edit lines, edit listed) catch Problem(problem) {
     fail BadMap {
       name: file.name,
@@ -88,8 +92,8 @@ pub fn read(file: io.File, scratch_folder: Path, memory: Size) -> Listed {
     }
   }
 
-  listed.kept.resize_buffer(resting_buffer)
-  listed.dropped.resize_buffer(resting_buffer)
+  listed.kept[0].resize_buffer(resting_buffer)
+  listed.dropped[0].resize_buffer(resting_buffer)
   listed
 }
 

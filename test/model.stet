@@ -78,6 +78,18 @@ pub fn Graph.map_text(self) -> Text {
   text
 }
 
+// What `translate` prints for these ids, on standard output and on standard error.
+pub fn Graph.translation(self, ids: [u64]) -> (Text, Text) {
+  var new_ids = Map.of(@nodes, node => (node.id, 0)), answers = "", missing = ""
+  for i, node in @survivors() { new_ids[node.id] = i + 1 }
+  for id in ids {
+    answers.add("{new_ids.get(id) else 0}\n")
+    if id != 0 and not new_ids.has(id) { missing.add("missing record {id}\n") }
+  }
+
+  (answers, missing)
+}
+
 // The cost of reading these ranges of bytes by each plan, and what the cheaper one reads.
 data Pass { seek: Int, sweep: Int, plan: Text, blocks: Int }
 

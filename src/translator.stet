@@ -1,0 +1,120 @@
+// Looks up a list of old ids in a map. Both may be far larger than memory, so the ids are
+// renumbered on disk, just as a trail of references is.
+import io
+import ./budget { Allowance, must_fit, resting_buffer }
+import ./buffering { with_buffer }
+import ./input
+import ./map_file { Listed }
+import ./object_file { no_record }
+import ./ranking
+import ./roots
+import ./scratch { Traffic }
+import ./splitting { max_window }
+import ./spool { Cursor, Spool }
+
+pub data Request { map: Path, ids: Path, scratch_folder: Path, allowance: Allowance }
+
+pub data BadId { name: Text, line_number: Int }
+
+BadId is Shown {
+  fn text(self) -> LogLine {
+    "line {@line_number} of the ids {@name}: an id must be a whole number below 2^64"
+  }
+}
+
+// Prints a line for each id, and then passes `warn` a line for each that the map doesn't list.
+// Returns how many of those there were.
+pub fn translate(
+  request: Request,
+  print: fn([u8]) fails io.Error,
+  warn: fn([u8]) fails io.Error,
+) -> Size {
+  var translator = Translator {
+    folder: request.scratch_folder,
+    memory: budget.work_memory(request.allowance, 1),
+  }
+
+  // The map is read before the ids are opened, since one program may be filling two pipes in turn.
+  var missing_count = 0
+  input.with_checked_file(request.map, (map, check_map) => {
+    listed = map_file.read(map, translator.folder, translator.memory)
+    input.with_checked_file(request.ids, (file, check_ids) => {
+      ids = translator.read_ids(file)
+      new_ids = translator.ranks(ids, listed.kept, listed.last_id)
+      missing = translator.missing(ids, new_ids, listed)
+      check_map()
+      check_ids()
+      translator.print_each("", new_ids, print)
+      translator.print_each("missing record ", missing, warn)
+      missing_count = missing.since(0).count
+    })
+  })
+
+  missing_count
+}
+
+// It works on one core. Between its steps, it has no more spools than a part does.
+type Translator { folder: Path, memory: Size, traffic: Traffic = Traffic {} }
+
+// No step has more than three buffers of this size.
+fn Translator.window(self) -> Size { min(@memory / 3, max_window) }
+
+fn Translator.read_ids(self, file: io.File) -> Spool {
+  var ids = Spool(@folder, 8, @window())
+  must_fit(ids.buffer_size() + @window(), @memory)
+  roots.read_into(edit ids, file, @window()) catch roots.BadRoot { line_number } {
+    fail BadId { name: file.name, line_number }
+  }
+
+  ids.resize_buffer(resting_buffer)
+  ids
+}
+
+// Returns each id's rank in the list, or 0 if it isn't there. The list has none above `largest`.
+fn Translator.ranks(edit self, ids: Spool, list: [Spool], largest: u64) -> Spool {
+  var ranks = Spool(@folder, spool.width_for(largest), @window())
+  must_fit(ranks.buffer_size() + @window(), @memory)
+  ids.each(ids.since(0), @window(), edit @traffic, id => {
+    ranks.add(if id <= largest { id } else { no_record })
+  })
+
+  ranks.resize_buffer(resting_buffer)
+  ranking.renumber(edit ranks, ranks.since(0), largest, list, @memory, edit @traffic)
+  ranks
+}
+
+// Returns the ids, other than 0, that are neither kept nor dropped.
+fn Translator.missing(edit self, ids: Spool, new_ids: Spool, listed: Listed) -> Spool {
+  not_kept = @unranked(ids, new_ids)
+  @unranked(not_kept, @ranks(not_kept, listed.dropped, listed.last_id))
+}
+
+// Returns the ids, other than 0, whose rank is 0.
+fn Translator.unranked(edit self, ids: Spool, ranks: Spool) -> Spool {
+  var left = Spool(@folder, 8, @window())
+  var id_cursor = Cursor(ids.since(0), @window()), rank_cursor = Cursor(ranks.since(0), @window())
+  must_fit(left.buffer_size() + id_cursor.memory() + rank_cursor.memory(), @memory)
+  while not id_cursor.is_done() {
+    id = id_cursor.next(ids, edit @traffic)
+    if rank_cursor.next(ranks, edit @traffic) == 0 and id != no_record { left.add(id) }
+  }
+
+  left.resize_buffer(resting_buffer)
+  left
+}
+
+// Prints a line for each number, which is the prefix and then its digits.
+fn Translator.print_each(edit self, prefix: Str, numbers: Spool, print: fn([u8]) fails io.Error) {
+  window = @window()
+  must_fit(2 * window, @memory)
+  var line = ""
+  with_buffer(
+    window,
+    print,
+    say => numbers.each(numbers.since(0), window, edit @traffic, number => {
+      line.clear()
+      line.add("{prefix}{number}\n")
+      say(line)
+    }),
+  )
+}
