@@ -10,10 +10,11 @@ pub fn with_file<E>(path: Path, use: fn(io.File) fails E | io.Error) {
 // The same, but also passes a function that fails if the file has changed so far. So a change can
 // be refused before anything is printed.
 pub fn with_checked_file<E>(path: Path, use: fn(io.File, fn() fails io.Error) fails E | io.Error) {
-  with_file(path, file => {
-    opened = file.stat()
-    use(file, () => if opened.kind is :file and file.stat() != opened { fail file.error(:changed) })
-  })
+  file = io.open(path)
+  opened = file.stat()
+  watch(file, () => use(file, () => {
+    if opened.kind is :file and file.stat() != opened { fail file.error(:changed) }
+  }))
 }
 
 // Calls `use`, and fails if the file has changed by the time it ends. A change is reported in place

@@ -834,3 +834,67 @@ test "a translated id names the same record in the copy, and is 0 just if the co
     expect ran.exit_code == Int(ran.stderr != "")
   })
 }
+
+test "whenever MAP or IDS is rewritten, translate is refused or is right for one version"
+    with scenarios {
+  (name, first, second) = each(
+    ("map", library_map, "records kept: 1 of 1\n30 1\n"),
+    ("map", library_map, library_map.replace("30 2\n40 3", "30 0\n40 2").replace("50 0", "50 3")),
+    ("ids", "10 30", "40 30 99"),
+  )
+
+  with_tool(() => {
+    write_file("map", library_map)
+    write_file("ids", "10 30")
+    right = [first, second].map(version => {
+      write_file(name, version)
+      run_command("translate map ids")
+    })
+
+    var operation = 0, refused_outputs = List<Text>()
+    loop {
+      operation += 1
+      write_file(name, first)
+      (ran, rewrite) = sim.pause_at_file_operation(
+        operation,
+        1m,
+        () => run_command("translate map ids"),
+        _ => {
+          file = io.open_to_write("./{name}")
+          file.write_at(0, second)
+          file.resize(second.size)
+        },
+      )
+
+      if ran.exit_code == 2 {
+        refused_outputs.push(ran.stdout)
+        expect ran.stderr == "collector: \"{name}\": it has changed since it was read\n"
+      } else {
+        expect right.has(ran)
+      }
+
+      if rewrite is none { break }
+    }
+
+    // An early change is refused with nothing printed, and a late one after the first's answers.
+    refused_outputs.dedup()
+    expect refused_outputs == ["", right[0].stdout]
+  })
+}
+
+test "if the disk or the output fails, translate gives every answer or exits with 2"
+    with scenarios {
+  with_tool(() => {
+    write_file("map", library_map)
+    write_file("ids", "40 20 99")
+    ran = simulate(only: [:error], () => run_command("translate map ids"))
+    if ran.exit_code != 2 {
+      expect ran
+        == CommandResult { exit_code: 1, stdout: "3\n0\n0\n", stderr: "missing record 99\n" }
+    }
+
+    process = start_command("translate map ids")
+    process.close_output()
+    expect process.wait_for_exit(1m) == 2
+  })
+}
