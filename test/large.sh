@@ -26,6 +26,10 @@ listing 0 | "$PROGRAM" pack /dev/stdin objects
 listing 1 | "$PROGRAM" pack /dev/stdin expected
 echo 10 > roots
 mkdir scratch
+awk 'BEGIN {
+  print "records kept: 500000 of 1000000"
+  for (k = 1; k <= 500000; k++) print k * 10, k "\n" k * 10 + 5, 0
+}' > expected.map
 
 # At 1500K one core has no room for a table of new ids, but enough to renumber in slices.
 for run in 128K:4 1500K:1 3M:3 1G:8; do
@@ -36,6 +40,14 @@ for run in 128K:4 1500K:1 3M:3 1G:8; do
   test $code = 1
   cmp expected copy
   cmp report.128K report.$memory
+
+  code=0
+  STET_CORES=${run#*:} "$PROGRAM" collect objects roots mapped --memory $memory \
+    --scratch scratch --rounds --map map > report.mapped || code=$?
+  test $code = 1
+  cmp expected mapped
+  cmp report.128K report.mapped
+  cmp expected.map map
 done
 
 grep -qx 'records kept: 500000 of 1000000' report.128K

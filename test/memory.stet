@@ -1,6 +1,6 @@
-// Runs collections on the real disk, and checks that what the cores could hold at the same time
-// fits in the allowance. Given a number of bytes and of cores, it measures the files `objects` and
-// `roots` in the current folder instead.
+// Runs collections and translations on the real disk, and checks that what the cores could hold at
+// the same time fits in the allowance. Given a number of bytes and of cores, it measures the files
+// `objects` and `roots` in the current folder instead.
 import io
 import tasks
 import /src/budget
@@ -9,6 +9,7 @@ import /src/directory
 import /src/job { Job }
 import /src/object_file { Header, RecordHeader }
 import /src/survivors
+import /src/translator
 import ./meter
 
 const record_count = 300_000
@@ -78,6 +79,7 @@ fn main() {
     }
 
     check_small_peaks()
+    check_maps(spacing)
   }
 
   save_layers()
@@ -102,6 +104,30 @@ fn check_small_peaks() {
 
   check_peak(job_with(budget.min_allowance, 1), allocator_page)
   check_peak(job_with(4 << 20, 8), 0)
+}
+
+// The ids ask for every record in no order, for 0, and for some that the map doesn't list.
+fn check_maps(spacing: Int) {
+  io.save_with("ids", write => {
+    for i in 0..1_000_000 { write("{i * 7919 % (record_count + 50_000) * spacing}\n") }
+  })
+
+  for allowance in [budget.min_allowance, 200_001, 1 << 20, 4 << 20] {
+    job = Job { ..job_with(allowance, 8), map: "map" }
+    check_peak(
+      job,
+      if allowance < 4 << 20 { allocator_page * budget.cores_for(allowance, 8) } else { 0 },
+    )
+    limits = tasks.Limits { memory: allowance }
+    tasks.isolated(limits: limits, () => collect(Job { ..job, cores: 1 }))
+
+    request = translator.Request { map: "map", ids: "ids", scratch_folder: ".", allowance }
+    peak = meter.peak_of_translation(request)
+    Console.print("{allowance} bytes, to translate: {peak} bytes at once")
+    if peak > allowance { panic("that's more than the allowance") }
+    if peak < budget.min_allowance / 2 { panic("the meter has missed most of the buffers") }
+    _ = tasks.isolated(limits: limits, () => translator.translate(request, _ => {}, _ => {}))
+  }
 }
 
 fn check_peak(job: Job, unused: Size) {

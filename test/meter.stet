@@ -1,4 +1,4 @@
-// Measures the most heap that a collection could hold at once, with freed memory left out.
+// Measures the most heap that a run could hold at once, with freed memory left out.
 //
 // The runtime counts a task's heap only under a limit, where the cores run one after another. So
 // this notes the most that each core adds to the heap in a step, and supposes the worst: that on
@@ -8,6 +8,7 @@ import tasks
 import /src/collector
 import /src/gauge { Gauge, Way }
 import /src/job { Job }
+import /src/translator
 
 const limit = 1 << 30
 
@@ -59,6 +60,15 @@ port Peak {
 
 Meter is Peak {
   fn highest(self) -> Int { @most }
+}
+
+pub fn peak_of_translation(request: translator.Request) -> Int {
+  tasks.isolated(limits: tasks.Limits { memory: limit }, () => {
+    with Gauge, Peak = Meter {} {
+      _ = translator.translate(request, _ => {}, _ => {})
+      Peak.highest()
+    }
+  })
 }
 
 pub fn peak_of(job: Job) -> Int {
