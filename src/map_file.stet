@@ -12,9 +12,11 @@ import ./directory
 import ./object_file { no_record }
 import ./output { Writer }
 import ./parts { Part }
+import ./ranking { none_above }
 import ./report { Summary }
 import ./splitting { max_window }
 import ./spool { Spool }
+import ./survivors { are_old_ids }
 
 // Call this once marking has ended, and the directories have been released.
 pub fn write(edit parts: List<Part>, summary: Summary, draft: io.File, memory: Size) {
@@ -61,7 +63,35 @@ pub type Listed {
   kept_count: u64 = 0,
 }
 
+// Whether both lists are fit to be renumbered against.
+pub spec fn Listed.is_sound(self) -> Bool {
+  @kept_count == @kept[0].added().size
+    and is_list_up_to(@kept[0], @last_id)
+    and is_list_up_to(@dropped[0], @last_id)
+}
+
+spec fn is_list_up_to(list: Spool, last_id: u64) -> Bool {
+  list.width == 8 and are_old_ids(list.added()) and none_above(list.added(), last_id)
+}
+
 fn Listed.add(edit self, old_id: u64, new_id: u64) {
+  spec kept = (old self).kept[0].added()
+  spec dropped = (old self).dropped[0].added()
+  proved require @is_sound()
+
+  // A line is taken just as it's written: the old id joins the dropped ones if its new id is 0, and
+  // otherwise joins the kept ones with its new id as its rank.
+  claim if succeeds {
+    @is_sound()
+      and if new_id == no_record {
+        @kept[0].added() == kept and @dropped[0].added() == dropped + [old_id]
+      } else {
+        @kept[0].added() == kept + [old_id]
+          and new_id == kept.size + 1
+          and @dropped[0].added() == dropped
+      }
+  }
+
   if old_id <= @last_id { fail Problem.out_of_order }
   @last_id = old_id
   if new_id == no_record { return @dropped[0].add(old_id) }
@@ -73,6 +103,8 @@ fn Listed.add(edit self, old_id: u64, new_id: u64) {
 
 // Checks all of a map, and fails unless `write` could have written it.
 pub fn read(file: io.File, scratch_folder: Path, memory: Size) -> Listed {
+  claim if succeeds { result.is_sound() }
+
   size = min(memory / 3, max_window)
   var listed = Listed {
     kept: [Spool(scratch_folder, 8, size)],
@@ -98,6 +130,9 @@ pub fn read(file: io.File, scratch_folder: Path, memory: Size) -> Listed {
 }
 
 fn read_lines(edit lines: Lines, edit listed: Listed) {
+  proved require listed.is_sound()
+  claim if succeeds { listed.is_sound() }
+
   (kept, record_count) = parse_counts(lines.next()) else fail Problem.bad_counts
   for _ in 0..record_count {
     (old_id, new_id) = parse_pair(lines.next(), " ") else fail Problem.malformed

@@ -46,6 +46,22 @@ pub fn save_with_map<E>(
   new_mode: Int,
   fill: fn(io.File, io.File) fails E | io.Error,
 ) {
+  // The old map is removed only once both drafts have been filled and synced.
+  claim before io.remove(_, _) {
+    io.File.sync.calls.size == 2 and io.File.sync never failed
+  } except [fill]
+
+  // Nothing is named until that removal is durable. The copy is named first, and the map only once
+  // that has succeeded.
+  claim before Place.publish(place, _) {
+    io.remove(_, true) returned _
+      and Place.publish never failed
+      and place.path.bytes
+        == if Place.publish.calls.size == 0 { copy_path.bytes } else { map_path.bytes }
+  } except [fill]
+
+  claim if succeeds { Place.publish.calls.size == 2 and Place.publish never failed } except [fill]
+
   (copy_place, map_place) = (Place(copy_path), Place(map_path))
   if copy_place.is_same_file(map_place) { fail MapIsCopy {} }
 

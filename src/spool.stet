@@ -165,12 +165,13 @@ pub fn Spool.spill(edit self) {
 // A spool needs a large buffer only while much is being added to it.
 pub fn Spool.resize_buffer(edit self, size: Size) {
   require size >= min_buffer
-  claim if succeeds { @buffer_size() == size }
+  claim if succeeds { @buffer_size() == size and @added() == old @added() }
 
   if size == @buffer.size { return }
   @spill()
   @buffer = []  // The two buffers are never held at once.
   @buffer = List.filled(size, u8(0))
+  proof packed.same_numbers(@bytes(), 0, old @bytes(), 0, @spilled / @width, @width)
 }
 
 pub fn Spool.clear(edit self) {

@@ -6,11 +6,13 @@ import ./buffering { with_buffer }
 import ./input
 import ./map_file { Listed }
 import ./object_file { no_record }
-import ./ranking
+import ./packed { numbers_in }
+import ./ranking { is_renumbered, none_above }
 import ./roots
 import ./scratch { Traffic }
 import ./splitting { max_window }
 import ./spool { Cursor, Spool }
+import ./survivors { are_old_ids, ids_in }
 
 pub data Request { map: Path, ids: Path, scratch_folder: Path, allowance: Allowance }
 
@@ -72,11 +74,32 @@ fn Translator.read_ids(self, file: io.File) -> Spool {
 
 // Returns each id's rank in the list, or 0 if it isn't there. The list has none above `largest`.
 fn Translator.ranks(edit self, ids: Spool, list: [Spool], largest: u64) -> Spool {
+  spec asked = ids.added()
+  spec listed = ids_in(list)
+
+  // That holds for every id, even one that's too wide for the spool that's renumbered.
+  claim if succeeds and @traffic.is_intact and are_old_ids(listed) and none_above(listed, largest) {
+    is_renumbered(numbers_in(result.bytes(), 0, asked.size, result.width), asked, 0, listed)
+  }
+
   var ranks = Spool(@folder, spool.width_for(largest), @window())
-  must_fit(ranks.buffer_size() + @window(), @memory)
-  ids.each(ids.since(0), @window(), edit @traffic, id => {
-    ranks.add(if id <= largest { id } else { no_record })
-  })
+  {
+    var cursor = Cursor(ids.since(0), @window())
+    must_fit(ranks.buffer_size() + cursor.memory(), @memory)
+    while not cursor.is_done() {
+      spec done = ranks.added().size
+
+      invariant ranks.width == spool.width_for(largest)
+      invariant if @traffic.is_intact {
+        done <= asked.size and cursor.rest(ids) == asked[done..] and every i, key in ranks.added() {
+          key == if asked[i] <= largest { asked[i] } else { no_record }
+        }
+      }
+
+      id = cursor.next(ids, edit @traffic)
+      ranks.add(if id <= largest { id } else { no_record })
+    }
+  }
 
   ranks.resize_buffer(resting_buffer)
   ranking.renumber(edit ranks, ranks.since(0), largest, list, @memory, edit @traffic)
