@@ -89,7 +89,6 @@ fn Translator.ranks(edit self, ids: Spool, list: [Spool], largest: u64) -> Spool
     while not cursor.is_done() {
       spec done = ranks.added().size
 
-      invariant ranks.width == spool.width_for(largest)
       invariant if @traffic.is_intact {
         done <= asked.size and cursor.rest(ids) == asked[done..] and every i, key in ranks.added() {
           key == if asked[i] <= largest { asked[i] } else { no_record }
