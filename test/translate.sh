@@ -41,6 +41,10 @@ timeout 60 sh -c 'cat clean.map > map-pipe; cat old-ids > ids-pipe' &
 timeout 60 "$PROGRAM" translate map-pipe ids-pipe | cmp - new-ids
 wait
 
+# A pipe may deliver a line in pieces.
+{ head -c 24 clean.map; sleep 0.3; tail -c +25 clean.map; } |
+  "$PROGRAM" translate /dev/stdin old-ids | cmp - new-ids
+
 # A map whose writer died, and a report of missing ids that's lost, are failures.
 code=0
 head -n 5 clean.map | "$PROGRAM" translate /dev/stdin old-ids > out 2> err || code=$?
