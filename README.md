@@ -48,6 +48,7 @@ they were given, and `roots OUT` prints them ready for the next run.
 | `--seek-cost N` | 32 | How many blocks could be read in the time of one seek. Try 300 for a spinning disk. |
 | `--rounds` | | Print each round's estimates and plan. |
 | `--allow-empty` | | Save the copy even if no record would be kept. |
+| `--map MAP` | | Also save each record's old and new id. See Keeping outside ids working, below. |
 
 If the object file has records and no root names one, as after a failed export or with another
 database's roots, the run is refused unless you pass `--allow-empty`. It exits with 2, prints no
@@ -69,6 +70,60 @@ It uses up to 8 cores, or 4 at the least allowance, and each reads its own part 
 
 `pack LISTING OUT` and `dump OBJECTS` convert from and to the text above, in which a payload is
 percent-encoded.
+
+## Keeping outside ids working
+
+A collection changes nearly every id. To follow those that other tables hold, without keeping their
+records alive, save a map and translate them:
+
+    collector collect library.obj roots.txt clean.obj --map clean.map
+    echo 40 20 10 | collector translate clean.map /dev/stdin
+
+That prints 3, 0 and 1, each on its own line. After its counts, the map has a line for each record
+of the object file, with its old id and its new one, or 0 if it was dropped:
+
+    records kept: 3 of 5
+    10 1
+    20 0
+    30 2
+    40 3
+    50 0
+
+The copy, the report and the exit code are the same as without `--map`. MAP follows OUT's rules for
+its mode and its name, and may not be OUT or an input. Neither file is replaced until both are
+complete and the report has been printed. Then the old map is removed, the copy is named, and the
+new map is named last. So after a kill, a power cut or a disk failure, MAP may be absent, beside
+either copy, but a map that's there belongs to the copy. Collect again to get both. A second run
+that saves the same MAP waits for the first. A run without `--map` leaves any old map where it is,
+and that no longer belongs to the copy.
+
+`translate MAP IDS` reads ids as `collect` reads ROOTS, and prints a line for each, in order and with
+repeats. Either input may be a pipe, and both may be far larger than memory. It takes `--memory` and
+`--scratch` as `collect` does, and uses one core.
+
+| The id | Gives | |
+|-|-|-|
+| A kept record's | its new id | |
+| A dropped record's | 0 | |
+| 0 | 0 | So one translation can be piped into the next. |
+| Any other | 0 | Each is reported on standard error, as `missing record 99`, and the exit code is 1. |
+
+Both inputs are checked in full before anything is printed. A bad id, or a map that `collect`
+couldn't have written, is refused with exit code 2.
+
+**Ids that were already translated, or that belong to another collection's map, can't be told from
+the right ones.** They give another record's id or 0, and are reported only if the map doesn't list
+them. So translate each table just once for each collection, in order, with that collection's map.
+
+This updates the second column of a table that has tabs between its columns, and no heading:
+
+    cut -f2 index.tsv > old-ids
+    collector translate clean.map old-ids > new-ids &&
+      test "$(wc -l < old-ids)" = "$(wc -l < new-ids)" &&
+      awk -F'\t' -v OFS='\t' '{ getline $2 < "new-ids"; print }' index.tsv > new-index.tsv
+
+Each row needs exactly one id there, so write 0 for none. A blank would get no answer and shift all
+those after it, which is why the lines are counted.
 
 ## The object file
 
@@ -103,6 +158,10 @@ into the copy unnoticed:
 3. **Copy.** If a table of the new ids fits in the allowance, the cores share one. If not, each part
    splits its references by target until a table for each group fits, and deals the answers back
    in order. The parts are written side by side, and synced as they go.
+4. **Map.** If one is asked for, it's written from the directories.
+
+`translate` divides the map's old ids into a list of the kept and a list of the dropped. It renumbers
+the ids against the first, as the copy does its references, and looks for the rest in the second.
 
 ## Times
 
@@ -119,6 +178,10 @@ On 4 cores, about 1.4 s of that is the eight sweeps that the report counts, and 
 taking the copy.
 
 A chain of a million records, which takes a million rounds, took 2 to 6 s, depending on its order.
+
+`--map` added about 0.7 s on that database, for a map of 183 MB. Translating ten million ids in no
+order, against a map of as many records, took 2.4 s at 128K if the ids were close together, and 5.3 s
+if they were spread over 64 bits. At 64M it took 2.1 s and 4.2 s.
 
 ## Memory
 
@@ -172,10 +235,25 @@ the right places, which is only tested.
 - Listing the survivors, choosing the table's range, merging a trail into the order of the file,
   pairing its answers with the references, and writing the copy are only tested.
 
+**A translated id is the map's.**
+- Each line of a map that's accepted puts its old id among the dropped if its new id is 0, and
+  otherwise among the kept, with its new id as its rank there. Both lists ascend.
+- Against such a list, every id gets its rank, and 0 just if it isn't in the list.
+- Writing the map, parsing the two inputs, checking the map's counts, accepting every good map,
+  picking out the missing ids and printing are only tested.
+
+**A copy and its map are saved in a safe order.**
+- The removal comes only after two syncs have succeeded, and neither file is named until it has
+  succeeded and is durable. The map is named only after naming the copy has succeeded, and a save
+  that succeeds has named both.
+- That those are the syncs of the two new files and the removal of the old map, that each name is
+  durable before the next, and that runs take turns, are only tested.
+
 **The buffers fit in the allowance.**
 - The cores' shares, with a table if there is one, add up to no more than the allowance.
-- In the survey, marking, sorting, merging, renumbering and the copy, the buffers that a step
-  declares, and the memory that it passes on to other steps, fit in what it was given.
+- In the survey, marking, sorting, merging, renumbering, the copy, the map and `translate`, the
+  buffers that a step declares, and the memory that it passes on to other steps, fit in what it was
+  given.
 - That a step declares all its buffers is only tested. So are the sorting of a trail's small rounds,
   the reading of the roots file, and the small things for which a fixed amount is set aside. That a
   share is large enough for each step is checked at run time.
@@ -199,6 +277,8 @@ the right places, which is only tested.
   edges between the ways, and between the numbers of cores.
 - The copy and the report are the same at allowances from 128K to 1000G, even with a record that's
   larger than the allowance.
+- The map and translations match the plain version's, at several allowances and on 1 to 8 cores. A
+  translated id names the record in the copy that has the old one's payload.
 - Every number in the report is plain digits, whatever its size.
 - The report's count of blocks is what was really read from the object file, on 1 to 8 cores. That's
   seen by watching the disk's calls, and by `strace` where it can run.
@@ -207,10 +287,11 @@ the right places, which is only tested.
   pages, and other files have taken 13 KB. Another runs the cores in turn with the heap limited, and
   allows nothing more.
 - After a kill, a power cut or a failing disk, the output is the old file or the whole copy, and the
-  input is unchanged.
+  input is unchanged. A map that's there is that copy's, even if two runs save it at once. After a
+  power cut, that needs a disk that can sync its folders.
 - Without `--allow-empty`, an object file that has records never gives a copy that has none. That's
   also checked on every run. Only a run that would keep nothing is refused for it.
-- However OUT is spelled or linked, it never replaces an input.
+- However OUT and MAP are spelled or linked, they never replace an input or each other.
 - An object file whose structure is damaged is refused. So is any input whose size or time changes
   during the run.
 
