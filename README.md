@@ -97,9 +97,10 @@ either copy, but a map that's there belongs to the copy. Collect again to get bo
 that saves the same MAP waits for the first. A run without `--map` leaves any old map where it is,
 and that no longer belongs to the copy.
 
-`translate MAP IDS` reads ids as `collect` reads ROOTS, and prints a line for each, in order and with
-repeats. Either input may be a pipe, and both may be far larger than memory. It takes `--memory` and
-`--scratch` as `collect` does, and uses one core.
+`translate MAP IDS` reads ids as `collect` reads ROOTS, and prints a line for each, in order and
+with repeats. Either input may be a pipe, and both may be far larger than memory. It takes
+`--memory` and `--scratch` as `collect` does, and uses one core. Ten million ids and as many records
+have taken 300 to 600 MB of scratch room.
 
 | The id | Gives | |
 |-|-|-|
@@ -180,8 +181,8 @@ taking the copy.
 A chain of a million records, which takes a million rounds, took 2 to 6 s, depending on its order.
 
 `--map` added about 0.7 s on that database, for a map of 183 MB. Translating ten million ids in no
-order, against a map of as many records, took 2.4 s at 128K if the ids were close together, and 5.3 s
-if they were spread over 64 bits. At 64M it took 2.1 s and 4.2 s.
+order, against a map of as many records, took 2.4 s at 128K if the ids were close together, and
+5.3 s if they were spread over 64 bits. At 64M it took 2.1 s and 4.2 s.
 
 ## Memory
 
