@@ -1,12 +1,16 @@
 # Notes
 
 ## Open questions
-None.
+- Is 0 right for a missing id that the copy has given to another record? The ticket for
+  `--keep-missing` says that any id is kept, but the copy's records are numbered from 1. So in a copy
+  of 3 records, a missing 2 that was kept would lead to an unrelated record, and no later run could
+  tell. SPEC.md and rule 2 forbid that, so such an id still becomes 0. Keeping those too would take
+  other new ids, or a new format.
 
 ## Rules that must always hold
 1. Every record that the roots lead to is in the copy, with its payload, and no other record is.
 2. A reference or a root leads to the same record in the copy as it did before. If that record is
-   missing, it's reported, and leads to no record at all.
+   missing, it's reported, and leads to no record at all, with or without `--keep-missing`.
 3. In `collect` and `translate`, the working buffers that are in use never add up to more than the
    allowance. The owner has settled that it doesn't cover freed memory, or the empty part of the
    allocator's pages.
@@ -22,10 +26,13 @@ None.
    file. It's 0 just if the copy has no such record.
 10. However a run with `--map` ends, it never leaves its new map with the old copy, or the old map
     with its new copy.
+11. A copy made with `--keep-missing` differs from one made without it only in references and roots
+    whose records are missing. The report, the map and the exit code don't differ.
 
 ## Other rules
-- The owner has settled that a missing record doesn't stop the copy: the reference becomes 0, and
-  the exit code is 1.
+- The owner has settled that a missing record doesn't stop the copy, and the exit code is 1. The
+  reference or root becomes 0. With `--keep-missing` it keeps its old id, if that's above the number
+  of records kept. Standard error counts those that couldn't, apart from any that were 0 already.
 - The owner has settled that the format stays as README.md gives it, with no checksum.
 - The owner has settled that the rule on permissions covers modes alone. A group or an ACL isn't
   copied.
