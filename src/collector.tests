@@ -74,6 +74,19 @@ test "any allowance and cores give the model's map, with the same copy and repor
   expect io.read_text("map") == graph.map_text()
 }
 
+test "any allowance and cores keep the model's missing ids, with the same report and map" (
+  seed: u32,
+  shape: (u8, u8, u8),
+) {
+  set_time_limit(120s)
+  graph = any_graph(seed, 600, [0, 2, 9, 50][shape.0 % 4])
+  allowance: budget.Allowance = [budget.min_allowance, 4 << 20, 250_000][shape.1 % 3]
+  asked = Job { ..job_with(cores: 1 + shape.2 % 8), allowance, map: "map", keeps_missing: true }
+  expect collect_graph(graph, asked) == graph.report(32)
+  expect io.read("out") == graph.collected_keeping_missing().encoded()
+  expect io.read_text("map") == graph.map_text()
+}
+
 type BlockList { blocks: List<Int> = [] }
 
 fn BlockList.add(edit self, block: Int) { @blocks.push(block) }

@@ -21,6 +21,12 @@ import ./trail { Trail }
 // A reference whose target isn't in the object file. For a root, the other two are `no_record`.
 pub data Missing { target: u64, source: u64, new_source: u64 }
 
+// What the copy holds for a reference or a root whose record is missing. The copy's records have
+// the ids from 1 to `kept`, so an old id among those would lead to an unrelated record.
+pub fn id_for_missing(old_id: u64, kept: Size, keeps_missing: Bool) -> u64 {
+  if keeps_missing and old_id > u64(kept) { old_id } else { no_record }
+}
+
 // How the references get their new ids.
 pub type Method =
   | table(least: u64, spread: u32)  // The cores share one table, which covers every id.
@@ -49,6 +55,7 @@ type Layout {
   demand: Demand,
   plan: Plan,
   grain: Size,
+  keeps_missing: Bool,
 }
 
 // How many records the parts before this one keep.
@@ -72,7 +79,16 @@ pub fn write_copy(
   var demand = Demand()
   for census in censuses { demand.append(census.demand) }
   chosen = demand.estimate(job.seek_cost).cheaper()
-  layout = Layout { draft, roots, censuses, demand, plan: chosen, grain: job.grain }
+  layout = Layout {
+    draft,
+    roots,
+    censuses,
+    demand,
+    plan: chosen,
+    grain: job.grain,
+    keeps_missing: job.keeps_missing,
+  }
+
   counts = output.streaming(draft, layout.offset_of(censuses.size), () => {
     parts.with_runs(edit all, (edit lent, survivors) => match method {
       :table(least, spread) => {
@@ -230,14 +246,15 @@ inline fn Share.write(
   var writer =
     Writer(layout.draft, if index == 0 { 0 } else { layout.offset_of(index) }, write_size)
   must_fit(directory.max_memory + writer.memory() + read_size, memory)
+  kept = layout.kept_before(layout.censuses.size)
   if index == 0 {
     roots = layout.roots.since(0)
-    kept = layout.kept_before(layout.censuses.size)
     writer.add(Header { root_count: roots.count, record_count: kept }.encode())
     layout.roots.each(roots, read_size, edit traffic, target => {
       new_target = new_id_of(target)
-      if new_target == no_record { note_missing(edit missing, target, no_record, no_record) }
-      writer.add_word(new_target)
+      if new_target != no_record { return writer.add_word(new_target) }
+      note_missing(edit missing, target, no_record, no_record)
+      writer.add_word(id_for_missing(target, kept, layout.keeps_missing))
     })
   }
 
@@ -254,8 +271,9 @@ inline fn Share.write(
     reader.each_words(body.start, record.payload_offset(), words => {
       writer.add_changed_words(words, target => {
         new_target = new_id_of(target)
-        if new_target == no_record { note_missing(edit missing, target, record.header.id, new_id) }
-        new_target
+        if new_target != no_record { return new_target }
+        note_missing(edit missing, target, record.header.id, new_id)
+        id_for_missing(target, kept, layout.keeps_missing)
       })
     })
 

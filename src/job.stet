@@ -16,6 +16,9 @@ pub data Job {
   // Whether an object file that has records may give a copy that has none.
   allows_empty: Bool = false,
 
+  // Whether a reference or a root whose record is missing keeps its old id, where that's safe.
+  keeps_missing: Bool = false,
+
   // The most cores to use.
   cores: Int where it >= 1,
 

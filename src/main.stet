@@ -25,6 +25,7 @@ data Options {
   seek_cost: u32 = 32,              // how many blocks could be read in the time of one seek
   rounds: Bool,                     // print each round's estimates and plan
   allow_empty: Bool,                // save the copy even if no record would be kept
+  keep_missing: Bool,               // keep a missing record's id, unless the copy reuses it
   map: cli.File?,                   // also save each record's old and new id, for `translate`
 }
 
@@ -91,6 +92,7 @@ fn collect(objects: Path, roots: Path, output: Path, options: Options) -> u8 {
     seek_cost: options.seek_cost,
     lists_rounds: options.rounds,
     allows_empty: options.allow_empty,
+    keeps_missing: options.keep_missing,
     cores: cores.count(),
   }
 

@@ -69,6 +69,24 @@ pub fn Graph.collected(self) -> Graph {
   Graph { roots: @roots.map(id => new_ids.get(id) else 0), nodes }
 }
 
+// The copy with `--keep-missing`. A missing target stays, unless a record of the copy has its id.
+pub fn Graph.collected_keeping_missing(self) -> Graph {
+  var copied = @collected()
+  taken = Set.of(copied.nodes.map(node => node.id))
+  restore_missing(edit copied.roots, @roots, taken)
+  for i, node in @survivors() {
+    restore_missing(edit copied.nodes[i].references, node.references, taken)
+  }
+
+  copied
+}
+
+fn restore_missing(edit targets: [u64], old_targets: [u64], taken: Set<u64>) {
+  for i, id in old_targets {
+    if targets[i] == 0 and not taken.has(id) { targets[i] = id }
+  }
+}
+
 // What `collect --map` saves.
 pub fn Graph.map_text(self) -> Text {
   kept = @survivors()
