@@ -92,6 +92,11 @@ fn mark_and_copy(
   for edit part in parts {
     copying.each_missing(edit part, memory, link => {
       summary.missing += 1
+      if job.keeps_missing
+          and copying.id_for_missing(link.target, summary.kept, true) != link.target {
+        summary.lost_ids += 1
+      }
+
       say(report.missing_line(link))
     })
 

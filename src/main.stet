@@ -98,6 +98,11 @@ fn collect(objects: Path, roots: Path, output: Path, options: Options) -> u8 {
 
   summary = collector.collect(job, io.write_stdout)
 
+  // The report is the same with --keep-missing as without it, so this isn't part of it.
+  if summary.lost_ids > 0 {
+    io.print_error("missing references made 0, since the copy reuses their ids: {summary.lost_ids}")
+  }
+
   // These depend on the allowance, so they're kept out of the report.
   traffic = summary.scratch_traffic
   io.print_error("scratch blocks: {traffic.blocks_read} read, {traffic.blocks_written} written")

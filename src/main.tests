@@ -976,6 +976,20 @@ test "--keep-missing doesn't keep an id that the copy gives to another record" w
     expect (ran.exit_code, ran.stdout) == collected("in roots plain")
     expect run_command("dump out").stdout
       == "root 0\nroot 1\nroot 4\n1: 0 0 0 4 2 | a\n2: 3 0 | b\n3: | c\n"
+
+    // The 0 isn't counted, and neither is the reference in the record that's dropped.
+    expect ran.stderr.lines()[0] == "missing references made 0, since the copy reuses their ids: 4"
+  })
+}
+
+test "a run that loses no id that it was asked to keep says nothing about that" with scenarios {
+  with_tool(() => {
+    (references, option) = each(("0 2", "--keep-missing"), ("0 1 2", ""))
+    expect pack("10: {references}") == CommandResult {}
+    write_file("roots", "10")
+    ran = run_command("collect in roots out --scratch . {option}")
+    expect ran.exit_code == 1 and ran.stderr.lines().size == 1
+    expect ran.stderr.starts_with("scratch blocks: ")
   })
 }
 

@@ -10,6 +10,9 @@ pub data Summary {
   rounds: Int = 0,
   missing: Int = 0,
 
+  // Those of them whose ids were to be kept, but are other records' in the copy.
+  lost_ids: Int = 0,
+
   // Blocks read from the object file.
   survey_blocks: Int = 0,
   marking_blocks: Int = 0,
