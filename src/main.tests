@@ -1004,3 +1004,38 @@ test "--keep-missing saves a copy that has only missing roots just if that's all
     expect run_command("dump out") == CommandResult { stdout: "root 1\nroot 0\nroot 99\n" }
   })
 }
+
+// Each root and reference of the object file that has this name, in order.
+fn targets_in(name: Str) -> List<u64> {
+  run_command("dump {name}").stdout
+    .lines()
+    .flat_map(line => { line.cut('|').0.words().filter_map(word => word.to_u64()) })
+}
+
+// The ids are as small as the new ones, so a missing one is often in use in the copy.
+test "no id that's kept leads to a record, in this collection or the next" (
+  roots: List<SmallId>,
+  sketches: List<Sketch>,
+) with scenarios {
+  graph = model.sketched_with(roots, sketches, id => u64(id))
+  with_tool(() => {
+    set_up(graph)
+    first = collected("in roots out --allow-empty --keep-missing")
+    expect collected("in roots plain --allow-empty") == first
+    expect saved("out") == graph.collected_keeping_missing().encoded()
+
+    // Where the copies differ, the plain one has 0, and the other names none of its own records.
+    (kept, plain) = (targets_in("out"), targets_in("plain"))
+    dumped = run_command("dump out").stdout.lines().map(line => copy line)
+    expect kept.size == plain.size
+    for i, id in kept {
+      expect id == plain[i] or (plain[i] == 0 and not dumped.any(line => line.starts_with("{id}:")))
+    }
+
+    // So the next run finds the same ones missing, and can keep them or make them 0.
+    write_file("next", run_command("roots out").stdout)
+    expect collected("out next again --keep-missing").0 == first.0
+    expect collected("out next zeroed").0 == first.0
+    expect saved("again") == saved("out") and saved("zeroed") == saved("plain")
+  })
+}

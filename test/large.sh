@@ -6,7 +6,7 @@ set -e
 # Live record k has the id 10k, and is followed by a dead one that refers to it. The live ones make
 # a binary tree with scattered cross-references, and each 100,000th refers to a missing record.
 listing() {
-  awk -v is_copy="$1" 'BEGIN {
+  awk -v is_copy="$1" -v keeps_missing="${2:-0}" 'BEGIN {
     live = 500000
     step = is_copy ? 1 : 10
     abstract = sprintf("%0200d", 0)
@@ -15,7 +15,7 @@ listing() {
       line = k * step ":"
       for (child = 2 * k; child <= 2 * k + 1 && child <= live; child++) line = line " " child * step
       line = line " " (k * 7919 % live + 1) * step
-      if (k % 100000 == 0) line = line " " (is_copy ? 0 : k * step + 1)
+      if (k % 100000 == 0) line = line " " (is_copy && !keeps_missing ? 0 : k * 10 + 1)
       print line " | paper " k
       if (!is_copy) print k * step + 5 ": " k * step " | " abstract
     }
@@ -24,6 +24,7 @@ listing() {
 
 listing 0 | "$PROGRAM" pack /dev/stdin objects
 listing 1 | "$PROGRAM" pack /dev/stdin expected
+listing 1 1 | "$PROGRAM" pack /dev/stdin expected.kept
 echo 10 > roots
 mkdir scratch
 awk 'BEGIN {
@@ -48,6 +49,13 @@ for run in 128K:4 1500K:1 3M:3 1G:8; do
   cmp expected mapped
   cmp report.128K report.mapped
   cmp expected.map map
+
+  code=0
+  STET_CORES=${run#*:} "$PROGRAM" collect objects roots kept --memory $memory \
+    --scratch scratch --rounds --keep-missing > report.kept || code=$?
+  test $code = 1
+  cmp expected.kept kept
+  cmp report.128K report.kept
 done
 
 grep -qx 'records kept: 500000 of 1000000' report.128K

@@ -45,16 +45,20 @@ fn spread(id: SmallId) -> u64 {
 }
 
 pub fn sketched(roots: [SmallId], sketches: [Sketch]) -> Graph {
+  sketched_with(roots, sketches, spread)
+}
+
+pub fn sketched_with(roots: [SmallId], sketches: [Sketch], id_of: fn(SmallId) -> u64) -> Graph {
   nodes = List.filled_by(11, i => i + 1).filter_map(id => {
     sketch = try sketches.first_where(each => each.id == id)
     Node {
-      id: spread(sketch.id),
-      references: sketch.references.map(spread),
+      id: id_of(sketch.id),
+      references: sketch.references.map(id_of),
       payload: List.filled_by(Int(sketch.payload_size) % 9000, i => u8((i + id) % 251)),
     }
   })
 
-  Graph { roots: roots.map(spread), nodes }
+  Graph { roots: roots.map(id_of), nodes }
 }
 
 // The copy, in which a missing target is 0.

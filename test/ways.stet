@@ -55,7 +55,7 @@ fn graph_with(count: Size, spacing: Int) -> Graph {
 }
 
 // One graph on some cores, with what the model expects of it.
-data Trial { cores: Int, report: Text, copied: List<u8> }
+data Trial { cores: Int, report: Text, copied: List<u8>, keeps_missing: Bool = false }
 
 fn Trial.run(self, allowance: budget.Allowance) -> Route {
   job = Job {
@@ -66,6 +66,7 @@ fn Trial.run(self, allowance: budget.Allowance) -> Route {
     allowance,
     seek_cost: 3,
     lists_rounds: true,
+    keeps_missing: @keeps_missing,
     cores: @cores,
     grain: 1 << 14,
   }
@@ -106,10 +107,20 @@ fn main() {
     io.save("objects", Graph { ..graph, roots: [] }.encoded())
     io.save("roots", graph.roots.map(id => "{id}\n").join(""))
     var trial = Trial { cores: 1, report: graph.report(3), copied: graph.collected().encoded() }
+    var keeping = Trial {
+      ..trial,
+      copied: graph.collected_keeping_missing().encoded(),
+      keeps_missing: true,
+    }
+
     for cores in 1..=8 {
-      trial.cores = cores
+      (trial.cores, keeping.cores) = (cores, cores)
       routes = [budget.min_allowance, 1 << 20, 1 << 30].map(size => (size, trial.run(size)))
-      for (_, route) in routes { taken.add_all(route.ways) }
+      for (size, route) in routes {
+        taken.add_all(route.ways)
+        if keeping.run(size) != route { panic("keeping missing ids changes no way") }
+      }
+
       if routes[1].1.cores != cores { panic("1M has room for every core") }
       if cores == edge_cores {
         trial.find_edges(routes[0], routes[1], edit edges)
