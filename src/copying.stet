@@ -24,6 +24,14 @@ pub data Missing { target: u64, source: u64, new_source: u64 }
 // What the copy holds for a reference or a root whose record is missing. The copy's records have
 // the ids from 1 to `kept`, so an old id among those would lead to an unrelated record.
 pub fn id_for_missing(old_id: u64, kept: Size, keeps_missing: Bool) -> u64 {
+  // It never leads to a record of the copy, and never names another missing record.
+  claim not (1 <= result <= kept)
+  claim result == old_id or result == no_record
+
+  // Without the option it's 0, and with it an id is lost only if a record of the copy has it.
+  claim keeps_missing or result == no_record
+  claim if keeps_missing { result == old_id or 1 <= old_id <= kept }
+
   if keeps_missing and old_id > u64(kept) { old_id } else { no_record }
 }
 
