@@ -38,8 +38,8 @@ Try it in an empty folder:
 
 `collect OBJECTS ROOTS OUT` takes the roots as decimal ids with whitespace between them. The
 survivors keep their order, and are numbered from 1. A root or a reference whose record is missing is
-reported and becomes 0, which no record can have. The copy holds the renumbered roots, in the order
-they were given, and `roots OUT` prints them ready for the next run.
+reported, and by default becomes 0, which no record can have. The copy holds the renumbered roots,
+in the order they were given, and `roots OUT` prints them ready for the next run.
 
 | Option | Default | |
 |-|-|-|
@@ -48,6 +48,7 @@ they were given, and `roots OUT` prints them ready for the next run.
 | `--seek-cost N` | 32 | How many blocks could be read in the time of one seek. Try 300 for a spinning disk. |
 | `--rounds` | | Print each round's estimates and plan. |
 | `--allow-empty` | | Save the copy even if no record would be kept. |
+| `--keep-missing` | | Keep a missing record's id in place of 0, unless the copy reuses it. See Keeping missing ids, below. |
 | `--map MAP` | | Also save each record's old and new id. See Keeping outside ids working, below. |
 
 If the object file has records and no root names one, as after a failed export or with another
@@ -70,6 +71,26 @@ It uses up to 8 cores, or 4 at the least allowance, and each reads its own part 
 
 `pack LISTING OUT` and `dump OBJECTS` convert from and to the text above, in which a payload is
 percent-encoded.
+
+## Keeping missing ids
+
+With `--keep-missing`, a reference or a root whose record is missing keeps its old id, so the copy
+still says which record was meant. In the example above, the last line of the dump becomes:
+
+    3: 1 99 | Citations
+
+Nothing else in the copy changes, and the report, the map and the exit code are the same as without
+the option. A 0 stays 0. A later collection reports a kept id like any other that's missing, and
+keeps it again only if that run has the option too.
+
+**An id that's no larger than the number of records kept still becomes 0.** The copy has given it to
+another record, and the reference would lead there. In the example, that goes for a missing 1, 2
+or 3. The report gives each old id as usual, so save it if standard error has a line like this:
+
+    missing references made 0, since the copy reuses their ids: 161
+
+A kept id leads to whichever record is later added to the copy under that id. So don't give it to
+any record but the one that was meant.
 
 ## Keeping outside ids working
 
@@ -178,6 +199,8 @@ the ids against the first, as the copy does its references, and looks for the re
 On 4 cores, about 1.4 s of that is the eight sweeps that the report counts, and 1.1 s is the disk
 taking the copy.
 
+`--keep-missing` made no difference that could be told from noise.
+
 A chain of a million records, which takes a million rounds, took 2 to 6 s, depending on its order.
 
 `--map` added about 0.7 s on that database, for a map of 183 MB. Translating ten million ids in no
@@ -233,8 +256,11 @@ the right places, which is only tested.
   is 0 just if the old one isn't among them. That holds for the table that the cores share, if its
   range covers the survivors, and for a trail that's renumbered on disk by tables, by sorting or
   after any series of splits.
-- Listing the survivors, choosing the table's range, merging a trail into the order of the file,
-  pairing its answers with the references, and writing the copy are only tested.
+- Given the number of records kept, the id that's chosen for a missing record is none of their new
+  ids. It's 0 without `--keep-missing`. With it, it's the old id, or 0 if that's one of theirs.
+- Listing and counting the survivors, choosing the table's range, merging a trail into the order of
+  the file, pairing its answers with the references, and writing the copy, with the chosen id for
+  just the missing records, are only tested.
 
 **A translated id is the map's.**
 - Each line of a map that's accepted puts its old id among the dropped if its new id is 0, and
@@ -280,6 +306,9 @@ the right places, which is only tested.
   larger than the allowance.
 - The map and translations match the plain version's, at several allowances and on 1 to 8 cores. A
   translated id names the record in the copy that has the old one's payload.
+- With `--keep-missing`, the copy matches the plain version's in every way of renumbering, and the
+  report and the map don't change. Collecting that copy again gives the same copy with the option,
+  and the usual one without it. The count of ids that couldn't be kept is tested by examples.
 - Every number in the report is plain digits, whatever its size.
 - The report's count of blocks is what was really read from the object file, on 1 to 8 cores. That's
   seen by watching the disk's calls, and by `strace` where it can run.
