@@ -234,71 +234,72 @@ To measure what's in use for other files, name them `objects` and `roots`, build
 
 ## What's proved, and what's tested
 
-The steps below are proved one by one, for every input and on every run of a step that ends without
-a failure. They aren't joined into one proof about the copy. Those that use scratch files suppose
-that a read gives back what was written. That rests on the disk, and on the program asking it for
-the right places, which is only tested.
+No rule below is proved from end to end. Under each are the steps that are proved, for every input
+on which the step ends without a failure. Two gaps are common to them:
+- That the program takes each step, hands it the right input and uses its answer is only tested.
+- The proofs suppose that a scratch file gives back what was written. That rests on the disk, and on
+  the program reading the right places, which is only tested.
 
 **No live record is lost.**
-- A search of a directory page finds every id that the page holds from where the search starts, and
-  never answers with another id's record. It returns a record on its first visit only, and marks no
-  other. An entry reads back as the record that it was written for. Choosing the page and the place
-  to start, and saving and loading pages, are only tested.
-- Sorting a round's references gives each of their ids once, in order, and no other, by a list, a
-  bitmap or any series of splits. Reading those references from the object file, and keeping them
-  within the largest id that the sort is told of, are only tested.
-- Merging the sorted runs passes on each id in a part's range once, in order, and no other, and a
-  part is skipped only if no run has an id in its range. That the parts' ranges cover every record,
-  that each id is then visited, and that the rounds go on until nothing is new, are only tested.
+- Proved: a record reads back from its directory page as it was written. A search of the page finds
+  any id from its starting place on, and never another id's record. It returns a record on the first
+  visit only, and marks no other.
+- Proved: sorting a round's references gives each id once, in order, and no other, if none is above
+  the file's last id. Merging the sorted runs does the same for the ids in a part's range. The check
+  for skipping a part never misses an id in its range.
+- Only tested: reading the roots and the references, listing every record in a directory, choosing
+  the page and the starting place, saving and loading pages, visiting each merged id, and going on
+  until nothing is new.
 
 **No reference is redirected.**
-- Given the survivors' ids in ascending order, a new id is the rank of the old one among them, and
-  is 0 just if the old one isn't among them. That holds for the table that the cores share, if its
-  range covers the survivors, and for a trail that's renumbered on disk by tables, by sorting or
-  after any series of splits.
-- Given the number of records kept, the id that's chosen for a missing record is none of their new
-  ids. It's 0 without `--keep-missing`. With it, it's the old id, or 0 if that's one of theirs.
-- Listing and counting the survivors, choosing the table's range, merging a trail into the order of
-  the file, pairing its answers with the references, and writing the copy, with the chosen id for
-  just the missing records, are only tested.
+- Proved: given the survivors' ids in order, the first becomes 1, the second 2, and so on, and any
+  other id becomes 0. That holds for the shared table, if its range covers the survivors, and for
+  renumbering on disk, if no id is above the file's last.
+- Proved: given the number of records kept, the id that's chosen for a missing record is none of
+  their new ids. Without `--keep-missing` it's 0. With it, it's the old id, or 0 if the copy reuses
+  that.
+- Only tested: listing and counting the survivors, choosing the table's range, treating an id above
+  the file's last as missing, matching each new id to its reference, writing the copy, and reporting
+  the missing records.
 
 **A translated id is the map's.**
-- Each line of a map that's accepted puts its old id among the dropped if its new id is 0, and
-  otherwise among the kept, with its new id as its rank there. Both lists ascend.
-- Against such a list, every id gets its rank, and 0 just if it isn't in the list.
-- Writing the map, parsing the two inputs, checking the map's counts, accepting every good map,
-  picking out the missing ids and printing are only tested.
+- Proved: a map's line that's taken in puts its old id in a list of the dropped if its new id is 0.
+  Otherwise it goes in a list of the kept, at the position of its new id. Both lists stay in order.
+- Proved: looking an id up in such a list gives its position, or 0 just if it isn't there.
+- Only tested: writing the map, reading both inputs, taking in every line, checking the map's counts,
+  accepting every good map, looking in the right list, picking out the missing ids, and printing.
 
 **A copy and its map are saved in a safe order.**
-- The removal comes only after two syncs have succeeded, and neither file is named until it has
-  succeeded and is durable. The map is named only after naming the copy has succeeded, and a save
-  that succeeds has named both.
-- That those are the syncs of the two new files and the removal of the old map, that each name is
-  durable before the next, and that runs take turns, are only tested.
+- Proved: a save syncs twice, then removes a file durably, and then takes two steps to name files.
+  Neither the removal nor a naming begins unless the steps before it have succeeded.
+- Only tested: which file each step acts on. That is, the two new files are synced, the old map is
+  removed, and the copy is named before the new map. It's also only tested that each name is durable
+  before the next, and that runs take turns.
 
 **The buffers fit in the allowance.**
-- The cores' shares, with a table if there is one, add up to no more than the allowance.
-- In the survey, marking, sorting, merging, renumbering, the copy, the map and `translate`, the
-  buffers that a step declares, and the memory that it passes on to other steps, fit in what it was
-  given.
-- That a step declares all its buffers is only tested. So are the sorting of a trail's small rounds,
-  the reading of the roots file, and the small things for which a fixed amount is set aside. That a
-  share is large enough for each step is checked at run time.
+- Proved: the shares that are worked out for a number of cores, with any shared table, add up to no
+  more than the allowance.
+- Proved: in the survey, marking, sorting, merging, renumbering, the copy, the map and `translate`,
+  the buffers that a step counts, and the memory that it passes on, fit in what it was given.
+- Only tested: that each core is given just its share, and that a step counts all its buffers. So is
+  the memory for putting small rounds in the file's order, for reading ROOTS, and for small things
+  such as open files. That a share is large enough for each step is checked at run time.
 
 **The cheaper plan is chosen.**
-- An estimate counts each block that the wanted extents touch once, and a request for each extent
-  that needs a block which those before it didn't. Its sweep runs from the first of them to the
-  last.
-- The estimates follow the formulas above, and the chosen plan never has the higher one.
-- That a round wants the right extents, and reads just the blocks of its plan, is only tested.
+- Proved: given the ranges of bytes that a round wants, an estimate counts each block that they touch
+  once, and a request for each range that needs a new block. Its sweep runs from the first range to
+  the last.
+- Proved: the costs follow the formulas above, and the plan picked from them is never the dearer.
+- Only tested: that a round wants the right bytes, follows the plan picked from its estimate, and
+  reads just that plan's blocks.
 
 **A new copy's mode is no more open to others than the object file's.**
-- The mode that's worked out for a new copy is 666, less just the permissions for the group and
-  others that the object file's mode lacks.
-- Reading that mode from the right file, creating the copy with it less the umask, and keeping an
-  old copy's mode are only tested. So is that no file on the way is more open than the copy.
+- Proved: the mode that's worked out for a new copy is 666, less just the permissions for the group
+  and others that the object file's mode lacks.
+- Only tested: reading that mode from the right file, creating the copy with it less the umask,
+  keeping an old copy's mode, and that no file on the way is more open than the copy.
 
-**Only tested:**
+**Also tested, and not proved:**
 - The copy and the whole report match a plain version's, on generated graphs and 1 to 8 cores. The
   tests fail unless they reach every way of sorting and renumbering. They also try both sides of the
   edges between the ways, and between the numbers of cores.
