@@ -40,3 +40,81 @@ Each of these was seen, and could hurt a user. None breaks SPEC.md, README.md or
 
 The owner has already settled that there's no checksum. In README.md's example, one byte changed
 from 30 to 20 drops the authors and keeps the abandoned list, with the same report.
+
+## 2027-01-07, at b8ac4eb
+
+**Two bugs were found, both in saving files.** None was found in what's kept or how it's renumbered.
+
+### Bugs
+Both begin with:
+
+    printf '1:\n2: | a\n3: | b\n' > l.txt && collector pack l.txt l.obj
+    echo 2 3 > roots
+
+**1. If MAP's folder is moved during a run, the run deletes another collection's map, or can leave
+the old map with its new copy.** Here a nightly job rotates its folder while the last run is still
+going. The pipe only stands in for a long run.
+
+    mkfifo slow && mkdir today
+    collector collect l.obj slow today/o.obj --map today/o.map &
+    sleep 1; mv today yesterday; mkdir today
+    collector collect l.obj roots today/o.obj --map today/o.map
+    echo 3 > slow; wait
+
+- Right: the first run saves its pair in `yesterday`, so the second run's pair in `today` stays
+  whole. Or the first run fails and changes nothing. README.md lets a map be absent only after a
+  kill, a power cut or a disk failure.
+- Seen: both runs exit with 0, with no warning, and **`today/o.map` is gone**. `yesterday` has the
+  first run's pair. Turning a link `current` from `v1` to `v2`, during a run that saves in
+  `current/`, deletes `v2/o.map` in the same way.
+
+The same move breaks rule 10 of NOTES.md. Begin with the whole pair from `roots` in `today`, and
+fail the second rename:
+
+    strace -f -o /dev/null -e inject=renameat:error=EIO:when=2 \
+      collector collect l.obj slow today/o.obj --map today/o.map &
+    sleep 1; mv today old; echo 3 > slow; wait
+
+- Right: `old` has no map, as when nothing is moved, or a map that belongs to its copy.
+- Seen: exit code 2, and `old` has **the new copy beside the old map**. `translate` turns 2, which
+  was `a`, into 1, which is `b`. A kill there, by `signal=KILL` in place of `error=EIO`, does the same.
+
+**2. `collect` deletes its own object file, if that's what a killed run left beside OUT.** This is
+minor, since the first run's input is still there. A run that's killed in its last sync leaves a
+complete copy, which a user may try to check and save:
+
+    strace -f -o /dev/null -e inject=fsync:signal=KILL collector collect l.obj roots o.obj
+    collector roots .o.obj.*.saving~ > new-roots
+    collector collect .o.obj.*.saving~ new-roots o.obj
+
+- Right: it's collected or refused, and is still there. NOTES.md has the next run remove such a file,
+  but its rule 6 says that the inputs are never changed.
+- Seen: exit code 2, with "it has changed since it was read". **The input is gone**, and there's no
+  `o.obj`.
+
+### Tried
+- Ten files of up to 20 million records, each at 128K to 64M on 1 to 8 cores. The copy, the map and
+  the missing references matched a model written for this review. They had over 2^24 survivors, ids
+  that were skewed or had one far outlier, a grid, chains with links back, and 20 million missing
+  references. No run took over 30 s.
+- A record with 540 million references, which is over 4 GB of them, at 128K. Ten million roots, and
+  a translation of as many skewed ids.
+- 844 runs with `--map`, with a failing system call, a low limit on files or memory, or an odd count
+  of cores. With the folders left in place, none gave a wrong file or a mixed pair. Reads, syncs and
+  renames that took 35 to 40 s were waited for.
+- 400 files with awkward payloads through `dump | pack`, and odd lines in a listing.
+- A terminal, a socket and non-blocking pipes as input, and non-blocking output. Names that are 255
+  bytes long or aren't UTF-8, and odd values of `--memory`, `--scratch` and $TMPDIR.
+
+### For the owner to decide
+The five above are still open. These were seen too:
+
+1. **A `chmod` of OUT during a run is undone.** An OUT of 644 that's made 600 while the run goes on
+   is 644 again afterwards, with no warning. NOTES.md says so only of the object file's mode.
+2. **Not every failure gives exit code 2.** A run that can't get memory or start a thread gives 101
+   or 102, and can leave its unfinished files, as a kill does. So a script that tests just for 2
+   goes on with the old copy. A 64 MB limit on address space did that at 128K, on 4 cores.
+3. **README.md's figure for scratch room leaves out the roots.** Ten million records with skewed ids
+   and no references, all of them roots, took 833 MB where it gives 400.
+4. **A report that's redirected to OUT or MAP is lost.** `collect … --map m > m` exits as usual, and
+   the map replaces the report, which had the only list of the missing ids.
