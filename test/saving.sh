@@ -1,0 +1,54 @@
+#!/bin/sh
+# Changes real files and folders around a run, which a named pipe holds up meanwhile.
+set -eu
+
+printf '1:\n2: | a\n3: | b\n' > l.txt
+"$PROGRAM" pack l.txt l.obj
+echo 2 3 > roots
+echo 3 > few-roots
+"$PROGRAM" collect l.obj roots both.obj --map both.map > /dev/null
+"$PROGRAM" collect l.obj few-roots one.obj --map one.map > /dev/null
+mkfifo slow
+
+# Starts a command that reads `slow`, and returns once it has begun to save the given file.
+start() {
+  saved=$1
+  shift
+  timeout 60 "$PROGRAM" "$@" > /dev/null &
+  run=$!
+  until ls -A "$(dirname "$saved")" | grep -q "^\.$(basename "$saved")\."; do
+    kill -0 $run
+    sleep 0.05
+  done
+}
+
+# Gives that command its input, and expects it to succeed.
+finish() {
+  timeout 60 sh -c "echo '$1' > slow"
+  wait $run
+}
+
+# The folder has just this pair.
+expect_pair() {
+  cmp "$2.obj" "$1/o.obj"
+  cmp "$2.map" "$1/o.map"
+  test "$(ls -A "$1" | wc -l)" = 2
+}
+
+# A folder is rotated during a run, and another collection is saved under its old name.
+mkdir today
+start today/o.obj collect l.obj slow today/o.obj --map today/o.map
+mv today yesterday
+mkdir today
+"$PROGRAM" collect l.obj roots today/o.obj --map today/o.map > /dev/null
+finish 3
+expect_pair yesterday one
+expect_pair today both
+
+# A link is turned to another collection's folder.
+ln -s today current
+start today/o.obj collect l.obj slow current/o.obj --map current/o.map
+ln -sfn yesterday current
+finish '2 3'
+expect_pair today both
+expect_pair yesterday one
