@@ -730,6 +730,65 @@ test "two collections that save one map act as if one ran after the other" with 
   })
 }
 
+fn contents_of(folder: Str) -> List<(Text, List<u8>?)> {
+  io.list_names("./{folder}").map(name => (copy name, read_file_bytes("{folder}/{name}")))
+}
+
+// Leaves the folder with just the pair for this root, and returns its contents.
+fn save_pair_in(folder: Str, root: u64) -> List<(Text, List<u8>?)> {
+  io.remove_tree("./{folder}")
+  io.make_folders("./{folder}")
+  write_file("pair-roots", "{root}")
+  expect collected("in pair-roots {folder}/out --map {folder}/map").0 == 0
+  contents_of(folder)
+}
+
+test "whenever another folder takes its folder's name, a run saves durably in just one of them"
+    with scenarios {
+  set_time_limit(120s)
+  is_link = each(false, true)
+  folder = if is_link { "current" } else { "ours" }
+  with_tool(() => {
+    set_up(small_graph)
+    new_pair = save_pair_in("ours", 5)
+    var operation = 0, late_moves = 0
+    loop {
+      operation += 1
+      (ours, theirs) = (save_pair_in("ours", 9), save_pair_in("theirs", 2))
+      io.remove("current")
+      file_details.make_symlink("ours", "current")
+      (ran, move) = sim.pause_at_file_operation(
+        operation,
+        1m,
+        () => collected("in roots {folder}/out --map {folder}/map"),
+        _ => {
+          has_begun = contents_of("ours") != ours
+          if is_link {
+            io.remove("current")
+            file_details.make_symlink("theirs", "current")
+          } else {
+            _ = io.swap("ours", "theirs")
+          }
+
+          has_begun
+        },
+      )
+
+      has_begun = move else break
+      if not is_link { _ = io.swap("ours", "theirs") }
+      if ran.0 == 0 { scenarios.power_loss() }
+      left = (ran.0, contents_of("ours"), contents_of("theirs"))
+      late_moves += Int(has_begun)
+
+      // Until the run has begun to save, the name may still mean either folder.
+      expect left == (0, new_pair, theirs)
+        or (not has_begun and [(0, ours, new_pair), (2, ours, theirs)].has(left))
+    }
+
+    expect late_moves > 0
+  })
+}
+
 test "a private database's map is private at every moment" with scenarios {
   with_tool(() => {
     set_up(small_graph)

@@ -91,6 +91,39 @@ test "whichever change fails, a map that's there is the copy's, and no draft is 
   expect seen == Set.of(stages)
 }
 
+test "if the folders move, a failure or a power cut still leaves a map only with its copy" {
+  loss = each(0..10)
+  is_power_cut = each(false, true)
+  var seen = Set<(Text, Text)>()
+  for changes in 0..20 {
+    save_old_pair()
+    is_saved = {
+      save_with_map("copies/out", "maps/out", 0o666, (copied, map) => {
+        copied.write_at(0, "new copy")
+        map.write_at(0, "new map")
+        for folder in ["copies", "maps"] { io.rename("./{folder}", "./moved-{folder}") }
+        if is_power_cut { Disk.power_loss_after = changes } else { Fs.failing_changes = [changes] }
+      })
+
+      true
+    } catch _ {
+      false
+    }
+
+    Fs.failing_changes = []
+    if is_power_cut { Disk.restart(loss) }
+    Disk.power_loss_after = -1
+    for folder in ["copies", "maps"] { io.rename("./moved-{folder}", "./{folder}") }
+    seen.add(saved_pair())
+    if is_saved { expect saved_pair() == ("new copy", "new map") }
+    if not is_power_cut {
+      expect (io.list_names("copies") + io.list_names("maps")).all(name => name == "out")
+    }
+  }
+
+  expect seen == Set.of(stages)
+}
+
 test "on a disk that ignores case, a map can't take the copy's name in capitals" {
   Fs.ignores_case = true
   expect save_with_map("out", "OUT", 0o666, (_, _) => {}) fails io.Error { reason: :busy, .. }
