@@ -17,7 +17,8 @@
 4. The copy, the report, the map and translations are byte for byte the same at any workable
    allowance, on any number of cores.
 5. Each round uses the reading plan with the lower estimated cost, and the count of blocks is true.
-6. The inputs are never changed, and a run that fails never leaves part of a copy or a map.
+6. A run never changes or removes its inputs, or another collection's files. One that fails never
+   leaves part of a copy or a map.
 7. Without `--allow-empty`, an object file that has records never gives a copy that has none.
 8. A new copy's mode gives the group and others no permission that the object file's denies them.
    The unfinished file beside OUT is never more open than the finished one will be. The same goes
@@ -25,7 +26,7 @@
 9. An id that `translate` prints names the same record in the copy as the old id did in the object
    file. It's 0 just if the copy has no such record.
 10. However a run with `--map` ends, it never leaves its new map with the old copy, or the old map
-    with its new copy.
+    with its new copy, even if its folders move.
 11. A copy made with `--keep-missing` differs from one made without it only in references and roots
     whose records are missing. The report, the map and the exit code don't differ.
 
@@ -49,6 +50,7 @@
 - MAP follows OUT's rules for its mode, its unfinished file and its names, and may not be OUT.
   Neither is replaced until both are complete and the report has been printed. After a kill, a power
   cut or a disk failure while they're being named, MAP may be absent.
+- A run with `--map` is refused if OUT's folder moves just as the run is opening it and MAP's.
 - Runs that save the same MAP take turns, or one's map could end up with the other's copy. The later
   one says on standard error that it's waiting.
 - `translate` checks all of MAP, and then all of IDS, before it prints anything. It takes only a map

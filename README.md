@@ -62,6 +62,9 @@ object file lacks. So under umask 022, 600 gives 600, 640 gives 640 and 444 give
 a link, the mode is that of the file it leads to. The object file's group and ACL aren't copied. An
 OUT that exists keeps its own mode.
 
+A run saves in the folders where it began. If one is renamed meanwhile, or a link to it is turned,
+the files still appear there, and nothing is saved in whichever folder now has its name.
+
 The exit code is 0 for a clean copy, 1 for a copy that has missing references, and 2 for a failure.
 A block is 4,096 bytes. The report counts those read from the object file. Scratch blocks depend on
 the allowance and the cores, so they're counted on standard error. Every number is plain digits.
@@ -322,6 +325,8 @@ on which the step ends without a failure. Two gaps are common to them:
   power cut, that needs a disk that can sync its folders.
 - Without `--allow-empty`, an object file that has records never gives a copy that has none. That's
   also checked on every run. Only a run that would keep nothing is refused for it.
+- Whenever a folder is moved or a link is turned, a run saves durably where it began, and leaves the
+  other folder's files as they were.
 - However OUT and MAP are spelled or linked, they never replace an input or each other.
 - An object file whose structure is damaged is refused. So is any input whose size or time changes
   during the run.

@@ -5,6 +5,7 @@ import file_details { metadata_of }
 import io
 import system
 import tasks
+import unix
 import ./spool { slack }
 
 // The mode for a new copy of a file that has this one, before the umask is taken off.
@@ -47,14 +48,14 @@ pub fn save_with_map<E>(
   fill: fn(io.File, io.File) fails E | io.Error,
 ) {
   // The old map is removed only once both drafts have been filled and synced.
-  claim before io.remove(_, _) {
+  claim before Place.clear(_) {
     io.File.sync.calls.size == 2 and io.File.sync never failed
   } except [fill]
 
   // Nothing is named until that removal is durable. The copy is named first, and the map only once
   // that has succeeded.
   claim before Place.publish(place, _) {
-    io.remove(_, true) returned _
+    Place.clear returned _
       and Place.publish never failed
       and place.path.bytes
         == if Place.publish.calls.size == 0 { copy_path.bytes } else { map_path.bytes }
@@ -63,6 +64,9 @@ pub fn save_with_map<E>(
   claim if succeeds { Place.publish.calls.size == 2 and Place.publish never failed } except [fill]
 
   (copy_place, map_place) = (Place(copy_path), Place(map_path))
+
+  // If a folder moved between those two steps, they could belong to different collections.
+  if copy_place.has_moved() { fail io.error(copy_path, :changed) }
   if copy_place.is_same_file(map_place) { fail MapIsCopy {} }
 
   // The turn lasts until the map is named, so another run's steps can't come between these. It's
@@ -74,7 +78,7 @@ pub fn save_with_map<E>(
       fill(copy_draft, map_draft)
       copy_draft.sync()
       map_draft.sync()
-      io.remove(map_place.target)
+      map_place.clear()
     })
 
     copy_place.publish(copy_draft)
@@ -83,8 +87,9 @@ pub fn save_with_map<E>(
   map_place.publish(map_draft)
 }
 
-// Where a path is saved, once any link has been followed. The file needn't exist.
-type Place { path: Path, target: Path, folder: system.OpenFile, name: system.FileName }
+// Where a path is saved, once any link has been followed. The file needn't exist. Every step goes
+// through the open folder, since the path may come to lead to another.
+type Place { path: Path, folder: system.OpenFile, name: system.FileName }
 
 fn Place.new(path: Path) -> Place {
   target = match Disk.save_target(path) {
@@ -93,21 +98,53 @@ fn Place.new(path: Path) -> Place {
   }
 
   // Only a folder can be opened by such a path, but its `name` would be that of a file.
-  if target.display().ends_with("/") { refuse(path) }
+  if target.display().ends_with("/") { fail io.error(path, :invalid) }
 
-  :ok(folder) = Disk.open_to_change(:path(target)) else refuse(path)
-  name = target.name() else refuse(path)
-  Place { path, target, folder, name }
+  folder = match Disk.open_to_change(:path(target)) {
+    :ok(opened) => opened
+    :failed(reason) => fail io.error(path, reason)
+  }
+
+  place = Place { path, folder, name: target.name() else fail io.error(path, :invalid) }
+  if place.file()?.kind is some(:char_device | :block_device | :link) { refuse_special(path) }
+  place
+}
+
+// Fails with the library's reason for not saving to a device, or by a link that it won't follow.
+fn refuse_special(path: Path) -> never {
+  file_changes.save_by_writer(path, (edit _writer) => fail io.error(path, :busy))
+  panic("a save whose contents failed has failed")
+}
+
+// Whatever has the name now.
+fn Place.file(self) -> unix.Metadata? {
+  match FileInfo.stat(@folder.entry(@name.bytes), false) {
+    :ok(found) => found
+    :failed(:missing) => none
+    :failed(reason) => fail io.error(@path, reason)
+  }
+}
+
+fn Place.has_same_name(self, other: Place) -> Bool {
+  @name == other.name and metadata_of(@folder).is_same_file(metadata_of(other.folder))
 }
 
 fn Place.is_same_file(self, other: Place) -> Bool {
-  io.is_same_file(@target, other.target)
-    or @name == other.name and metadata_of(@folder).is_same_file(metadata_of(other.folder))
+  @has_same_name(other)
+    or @file() is some(ours) and other.file() is some(theirs) and ours.is_same_file(theirs)
+}
+
+// Whether the path has stopped leading here.
+fn Place.has_moved(self) -> Bool {
+  now = Place(@path) catch io.Error { reason: :missing | :not_folder | :denied, .. } { return true }
+  not @has_same_name(now)
 }
 
 fn Place.draft(self, new_mode: Int) -> io.File {
-  :ok(handle) = Disk.draft(@folder, @name.bytes, :writable, new_mode) else refuse(@path)
-  io.File.of(handle, @path.display())
+  match Disk.draft(@folder, @name.bytes, :writable, new_mode) {
+    :ok(handle) => io.File.of(handle, @path.display())
+    :failed(reason) => fail io.error(@path, reason)
+  }
 }
 
 // Waits until no other run has a draft for this place.
@@ -117,7 +154,7 @@ fn Place.draft_in_turn(self, new_mode: Int) -> io.File {
     match Disk.draft_in_turn(@folder, @name.bytes, :writable, new_mode) {
       :ok(handle) => return io.File.of(handle, @path.display())
       :failed(:busy) => {}
-      :failed(_) => refuse(@path)
+      :failed(reason) => fail io.error(@path, reason)
     }
 
     if not has_waited {
@@ -129,12 +166,33 @@ fn Place.draft_in_turn(self, new_mode: Int) -> io.File {
   }
 }
 
+// Removes any file that has the name, durably.
+fn Place.clear(self) {
+  claim if succeeds { Place.sync_names returned _ }
+  claim before Place.sync_names(_) {
+    FileControl.remove_in returned :done or FileControl.remove_in returned :failed(:missing)
+  }
+
+  match FileControl.remove_in(@folder, @name.bytes) {
+    :done | :failed(:missing) => @sync_names()
+    :failed(reason) => fail io.error(@path, reason)
+  }
+}
+
 // Gives the draft its name, durably.
 fn Place.publish(self, draft: io.File) {
   match Disk.publish(draft.handle, false, false) {
-    :done => io.sync_parent(@target)
+    :done => @sync_names()
     :failed(reason) => fail draft.error(reason)
     else => fail draft.error(:busy)
+  }
+}
+
+// Like `io.sync_parent`, this does nothing if the disk or this user can't sync the folder.
+fn Place.sync_names(self) {
+  match Disk.sync(@folder, true) {
+    :done | :failed(:invalid | :unsupported) => {}
+    :failed(reason) => fail io.error(@path, reason)
   }
 }
 
@@ -143,12 +201,6 @@ fn discard_on_failure<E>(draft: io.File, work: fn() fails E) {
     _ = Disk.unlink(draft.handle)
     fail e
   }
-}
-
-// Fails with the reason that the library gives for not saving here.
-fn refuse(path: Path) -> never {
-  file_changes.save_by_writer(path, (edit _writer) => fail io.error(path, :busy))
-  panic("a save whose contents failed has failed")
 }
 
 // Writes a range of a file in order. Its writes begin and end at multiples of its buffer's size

@@ -1,3 +1,4 @@
+import file_details
 import system { FakeDisk }
 
 with Fs, Disk, FileInfo, FileControl = FakeDisk.new()
@@ -122,6 +123,13 @@ test "if the folders move, a failure or a power cut still leaves a map only with
   }
 
   expect seen == Set.of(stages)
+}
+
+test "a pair is saved even where the folder can't be synced" {
+  save_old_pair()
+  if each(false, true) { Fs.can_sync_folders = false } else { file_details.chmod("maps", 0o300) }
+  save_pair("new")
+  expect saved_pair() == ("new copy", "new map")
 }
 
 test "on a disk that ignores case, a map can't take the copy's name in capitals" {
