@@ -22,10 +22,18 @@ start() {
   done
 }
 
-# Gives that command its input, and expects it to succeed.
+# Gives that command its input, and returns its exit code.
 finish() {
   timeout 60 sh -c "echo '$1' > slow"
   wait $run
+}
+
+expect_exit() {
+  expected=$1
+  shift
+  code=0
+  "$@" || code=$?
+  test $code = "$expected" || { echo "$*: expected exit code $expected, but got $code" >&2; exit 1; }
 }
 
 # The folder has just this pair.
@@ -52,3 +60,14 @@ ln -sfn yesterday current
 finish '2 3'
 expect_pair today both
 expect_pair yesterday one
+
+# Only the map's folder is rotated, so a second run to the same names doesn't wait for its turn.
+mkdir copies maps
+start copies/o.obj collect l.obj slow copies/o.obj --map maps/o.map
+mv maps old-maps
+mkdir maps
+"$PROGRAM" collect l.obj roots copies/o.obj --map maps/o.map > /dev/null
+expect_exit 2 finish 3
+cmp both.obj copies/o.obj
+cmp both.map maps/o.map
+test -z "$(ls -A old-maps)"
