@@ -125,6 +125,35 @@ test "if the folders move, a failure or a power cut still leaves a map only with
   expect seen == Set.of(stages)
 }
 
+test "whichever folders move, a pair that's saved by the same names meanwhile stays a pair" {
+  moved: List<Text> = each(["maps"], ["copies", "maps"])
+  has_second_run = each(false, true)
+  if each(false, true) { save_old_pair() }
+  for folder in ["copies", "maps"] { io.make_folders("./{folder}") }
+  is_saved = {
+    save_with_map("copies/out", "maps/out", 0o666, (copied, map) => {
+      copied.write_at(0, "slow copy")
+      map.write_at(0, "slow map")
+      for folder in moved {
+        io.rename("./{folder}", "./moved-{folder}")
+        io.make_folders("./{folder}")
+      }
+
+      if has_second_run { save_pair("new") }
+    })
+
+    true
+  } catch _ {
+    false
+  }
+
+  if has_second_run { expect saved_pair() == ("new copy", "new map") }
+
+  // The slow run is refused only if the two would have had one file for their copies.
+  expect is_saved == (moved.has("copies") or not has_second_run)
+  if is_saved { expect io.read_text("moved-maps/out") == "slow map" }
+}
+
 test "a pair is saved even where the folder can't be synced" {
   save_old_pair()
   if each(false, true) { Fs.can_sync_folders = false } else { file_details.chmod("maps", 0o300) }
