@@ -50,7 +50,8 @@
 - MAP follows OUT's rules for its mode, its unfinished file and its names, and may not be OUT.
   Neither is replaced until both are complete and the report has been printed. After a kill, a power
   cut or a disk failure while they're being named, MAP may be absent.
-- A run with `--map` is refused if OUT's folder moves just as the run is opening it and MAP's.
+- A run with `--map` is refused if OUT's folder moves just as the run is opening it and MAP's. So is
+  one whose OUT has been saved by another run, if MAP's folder has moved and OUT's hasn't.
 - Runs that save the same MAP take turns, or one's map could end up with the other's copy. The later
   one says on standard error that it's waiting.
 - `translate` checks all of MAP, and then all of IDS, before it prints anything. It takes only a map

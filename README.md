@@ -121,6 +121,11 @@ either copy, but a map that's there belongs to the copy. Collect again to get bo
 that saves the same MAP waits for the first. A run without `--map` leaves any old map where it is,
 and that no longer belongs to the copy.
 
+If MAP's folder is moved during a run and OUT's isn't, a second run to the same names has a new MAP,
+and doesn't wait. If it saves OUT before the first has finished writing, the first exits with 2, and
+leaves that pair alone. Two such runs that name their copies at the same moment can still be missed,
+so keep the pair in one folder if you rotate it.
+
 `translate MAP IDS` reads ids as `collect` reads ROOTS, and prints a line for each, in order and
 with repeats. Either input may be a pipe, and both may be far larger than memory. It takes
 `--memory` and `--scratch` as `collect` does, and uses one core. Ten million ids and as many records

@@ -68,6 +68,7 @@ pub fn save_with_map<E>(
   // If a folder moved between those two steps, they could belong to different collections.
   if copy_place.has_moved() { fail io.error(copy_path, :changed) }
   if copy_place.is_same_file(map_place) { fail MapIsCopy {} }
+  old_copy = copy_place.version()
 
   // The turn lasts until the map is named, so another run's steps can't come between these. It's
   // taken first: on a disk that ignores case, a copy by the same name is then refused as busy.
@@ -78,6 +79,13 @@ pub fn save_with_map<E>(
       fill(copy_draft, map_draft)
       copy_draft.sync()
       map_draft.sync()
+
+      // If just the map's folder has moved, another run can save by the same names out of turn.
+      // Its map would be left with this copy.
+      if copy_place.version() != old_copy and map_place.has_moved() and not copy_place.has_moved() {
+        fail io.error(copy_path, :changed)
+      }
+
       map_place.clear()
     })
 
@@ -124,6 +132,9 @@ fn Place.file(self) -> unix.Metadata? {
     :failed(reason) => fail io.error(@path, reason)
   }
 }
+
+// This changes when a file is saved here.
+fn Place.version(self) -> (Int, system.FileTime)? { @file().map(it => (it.inode, it.modified)) }
 
 fn Place.has_same_name(self, other: Place) -> Bool {
   @name == other.name and metadata_of(@folder).is_same_file(metadata_of(other.folder))
