@@ -1098,3 +1098,34 @@ test "no id that's kept leads to a record, in this collection or the next" (
     expect saved("again") == saved("out") and saved("zeroed") == saved("plain")
   })
 }
+
+fn unfinished_input(name: Str) -> CommandResult {
+  refusal("saving would remove the input \"{name}\" as an unfinished file, so rename it first")
+}
+
+test "what a killed run left can be rescued, but not to the name that it was for" with scenarios {
+  left_copy = ".o.obj.90d5f67ea9861295.saving~"
+  left_roots = ".o.map.8205847ea1d82646.saving~"
+  left_listing = ".b.obj.dab1efa5e561df86.saving~"
+  counts = "missing references: 0\nrounds: 1\nblocks read: 2 (survey 1, marking 0, copy 1)\n"
+  with_tool(() => {
+    write_file("l.txt", "1:\n2: | a\n3: | b\n")
+    write_file("roots", "2 3\n")
+    write_file(left_roots, "2\n")
+    write_file(left_listing, "7: | c\n")
+    expect run_command("pack l.txt {left_copy}") == CommandResult {}
+
+    ran = run_command("collect {left_copy} roots ./o.obj --rounds")
+    expect run_command("dump {left_copy}") == CommandResult { stdout: "1:\n2: | a\n3: | b\n" }
+    expect ran == unfinished_input(left_copy)
+    expect collected("{left_copy} roots p.obj") == (0, "records kept: 2 of 3\n{counts}")
+
+    expect run_command("collect p.obj {left_roots} q.obj --map o.map")
+      == unfinished_input(left_roots)
+    expect collected("p.obj {left_roots} q.obj --map q.map")
+      == (0, "records kept: 1 of 2\n{counts}")
+
+    expect run_command("pack {left_listing} b.obj") == unfinished_input(left_listing)
+    expect run_command("pack {left_listing} c.obj") == CommandResult {}
+  })
+}

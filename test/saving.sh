@@ -71,3 +71,21 @@ expect_exit 2 finish 3
 cmp both.obj copies/o.obj
 cmp both.map maps/o.map
 test -z "$(ls -A old-maps)"
+
+# What a killed run left is refused as an input, even as standard input, and is otherwise removed.
+mkdir killed
+"$PROGRAM" pack slow killed/o.obj &
+until test -n "$(ls -A killed)"; do sleep 0.05; done
+kill -KILL $!
+wait $! || true
+left=killed/$(ls -A killed)
+cat l.obj > "$left"
+expect_exit 2 "$PROGRAM" collect "$left" roots killed/o.obj 2> err
+grep -q rename err
+expect_exit 2 "$PROGRAM" collect /dev/stdin roots killed/o.obj < "$left" 2> err
+grep -q rename err
+"$PROGRAM" collect "$left" roots killed/rescued.obj > /dev/null 2> err
+test "$(wc -l < err)" = 1
+cmp l.obj "$left"
+"$PROGRAM" collect l.obj roots killed/o.obj > /dev/null
+test ! -e "$left"
