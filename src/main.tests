@@ -3,6 +3,7 @@ import file_details
 import io
 import random
 import sim
+import system
 import server/scenarios {
   check_all_or_nothing, check_concurrent, start_command, CommandResult, read_file, read_file_bytes,
   run_command, write_file,
@@ -1127,5 +1128,58 @@ test "what a killed run left can be rescued, but not to the name that it was for
 
     expect run_command("pack {left_listing} b.obj") == unfinished_input(left_listing)
     expect run_command("pack {left_listing} c.obj") == CommandResult {}
+  })
+}
+
+// Leaves what killed runs would have, if they'd been saving this name at once. Returns the last.
+fn leave_drafts(name: Str, count: Size) -> Text {
+  :ok(folder) = Disk.open_to_change(:path("made/{name}")) else panic("the folder exists")
+  var drafts = List<system.OpenFile>(), newest = ""
+  for _ in 0..count {
+    before = io.list_names("made")
+    :ok(draft) = Disk.draft(folder, name, :writable, none) else panic("the name is free")
+    drafts.push(draft)
+    newest = io.list_names("made").first_where(left => not before.has(left)) else panic("it's new")
+  }
+
+  "made/{newest}"
+}
+
+test "no input is removed as a leftover, and a leftover that's no input still is" with scenarios {
+  set_time_limit(120s)
+  out = each("out", "x".repeat(255))
+  (command, name) = each(
+    ("collect --scratch . INPUT roots made/{out} --map made/map", "in"),
+    ("collect --scratch . in INPUT made/{out} --map made/map", "roots"),
+    ("collect --scratch . INPUT roots to-out", "in"),
+    ("pack INPUT made/{out}", "listing"),
+  )
+
+  // The input is the leftover of a save to this name.
+  left_by = each(out, "map", "ou", "out.old")
+  (way, count) = (each("itself", "link", "hard-link"), each(1, 2))
+  saves: List<Text> = if command.contains("--map") { [out, "map"] } else { [out] }
+  with_tool(() => {
+    set_up(small_graph)
+    write_file("listing", "1:")
+    io.make_folders("made")
+    file_details.make_symlink(system.any_path("made/{out}"), "to-out")
+    others = saves.filter(other => other != left_by).map(other => leave_drafts(other, 1))
+    left = leave_drafts(left_by, count)
+    left_path = system.any_path(left)
+    io.open_to_write(left_path).add(saved(name))
+    file_details.make_symlink(left_path, "link")
+    file_details.make_hard_link(left_path, "hard-link")
+    source = if way == "itself" { left } else { way }
+
+    before = contents_of("made")
+    ran = run_command(command.replace("INPUT", source))
+    expect io.read(system.any_path(source)) == saved(name)
+    if saves.has(left_by) and way != "hard-link" {
+      expect ran == unfinished_input(source) and contents_of("made") == before
+    } else {
+      expect ran.exit_code == 0 and others.all(other => read_file(other) is none)
+      expect ran.stderr.lines().all(line => line.starts_with("scratch blocks"))
+    }
   })
 }
