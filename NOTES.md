@@ -61,6 +61,9 @@
 - A new copy's mode follows the one that the object file has when the run opens it. A `chmod` during
   the run doesn't reach the copy.
 - A run that's killed leaves a hidden, unfinished file beside OUT, which the next run removes.
+- An input that's any of the unfinished files for OUT or MAP is refused, even one from a second run
+  at once, which a save doesn't always remove. A hard link to one by another name is read as usual.
+- `collect` opens both inputs, and `pack` its listing, before looking at OUT or waiting for a turn.
 - When the estimates tie, the round seeks. A record that has no references isn't read in marking.
 - Every command refuses an input that changes while it runs, even ROOTS after it has been read. A
   change is seen by the file's size and time, so one that keeps both isn't.

@@ -65,6 +65,10 @@ OUT that exists keeps its own mode.
 A run saves in the folders where it began. If one is renamed meanwhile, or a link to it is turned,
 the files still appear there, and nothing is saved in whichever folder now has its name.
 
+A run that's killed leaves a hidden file such as `.o.obj.90d5f67ea9861295.saving~`, which the next
+save to that name removes. So `collect` and `pack` refuse to do that if the file is one of their
+inputs. They exit with 2, and change nothing. Rename the input, or save under another name.
+
 The exit code is 0 for a clean copy, 1 for a copy that has missing references, and 2 for a failure.
 A block is 4,096 bytes. The report counts those read from the object file. Scratch blocks depend on
 the allowance and the cores, so they're counted on standard error. Every number is plain digits.
@@ -332,7 +336,8 @@ on which the step ends without a failure. Two gaps are common to them:
   also checked on every run. Only a run that would keep nothing is refused for it.
 - Whenever a folder is moved or a link is turned, a run saves durably where it began, and leaves the
   other folder's files as they were.
-- However OUT and MAP are spelled or linked, they never replace an input or each other.
+- However OUT and MAP are spelled or linked, they never replace an input or each other. An input
+  that a killed run left is never removed.
 - An object file whose structure is damaged is refused. So is any input whose size or time changes
   during the run.
 

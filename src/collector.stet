@@ -29,10 +29,11 @@ pub fn collect(job: Job, print: fn([u8]) fails io.Error) -> Summary {
   var summary = Summary {}
 
   // The mode comes from the file that's read, since another could take its name.
-  objects = io.open(job.objects)
-  save(job, output.mode_for_copy(metadata_of(objects).mode), drafts => {
+  (objects, listed) = (io.open(job.objects), io.open(job.roots))
+  inputs = [output.Input(objects), output.Input(listed)]
+  save(job, inputs, output.mode_for_copy(metadata_of(objects).mode), drafts => {
     with_buffer(budget.report_buffer, print, say => {
-      input.watch(objects, () => input.with_file(job.roots, listed => {
+      input.watch(objects, () => input.watch(listed, () => {
         summary = mark_and_copy(job, objects, read_roots(job, listed), drafts, say)
       }))
 
@@ -46,11 +47,16 @@ pub fn collect(job: Job, print: fn([u8]) fails io.Error) -> Summary {
 // The unfinished files that will become OUT and MAP.
 type Drafts { out: read io.File, map: read io.File? }
 
-fn save<E>(job: Job, new_mode: Int, fill: fn(Drafts) fails E | io.Error) {
+fn save<E>(job: Job, inputs: [output.Input], new_mode: Int, fill: fn(Drafts) fails E | io.Error) {
   match job.map {
-    none => output.save(job.output, new_mode, out => fill(Drafts { out, map: none }))
-    some(path) =>
-      output.save_with_map(job.output, path, new_mode, (out, map) => fill(Drafts { out, map }))
+    none => output.save(job.output, inputs, new_mode, out => fill(Drafts { out, map: none }))
+    some(path) => output.save_with_map(
+      job.output,
+      path,
+      inputs,
+      new_mode,
+      (out, map) => fill(Drafts { out, map }),
+    )
   }
 }
 

@@ -9,6 +9,7 @@ import io
 import ./blocks { Reader }
 import ./input
 import ./object_file { Header, RecordHeader }
+import ./output
 
 pub table Problem | message: LogLine {
   malformed       | "expected `root ID` or `ID: REFERENCES | PAYLOAD`"
@@ -50,9 +51,12 @@ fn parse_line(line: [u8]) -> Line {
 }
 
 // Writes the object file that a listing describes. It holds one line in memory at a time.
-pub fn pack(listing: Path, output: Path) {
-  file_changes.save_by_writer(output, (edit writer) => {
-    input.with_file(listing, file => pack_lines(file, edit writer))
+pub fn pack(listing: Path, out: Path) {
+  file = io.open(listing)
+  output.save(out, [output.Input(file)], 0o666, draft => {
+    file_changes.write_from(draft, 0, (edit writer) => {
+      input.watch(file, () => pack_lines(file, edit writer))
+    })
   })
 }
 

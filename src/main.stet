@@ -61,32 +61,14 @@ Memory is FromText {
 const exit_missing_records: u8 = 1
 const exit_failed: u8 = 2
 
-type OutputIsInput {}
-
-OutputIsInput is Shown {
-  fn text(self) -> LogLine { "the output would replace an input" }
-}
-
-fn refuse_overwrite(source: Path, output: Path) {
-  if io.is_same_file(source, output) { fail OutputIsInput {} }
-}
-
 fn scratch_folder(chosen: cli.File?) -> Path { chosen?.path() else io.temp_folder() }
 
 fn collect(objects: Path, roots: Path, output: Path, options: Options) -> u8 {
-  refuse_overwrite(objects, output)
-  refuse_overwrite(roots, output)
-  map = options.map?.path()
-  if map is some(path) {
-    refuse_overwrite(objects, path)
-    refuse_overwrite(roots, path)
-  }
-
   job = Job {
     objects,
     roots,
     output,
-    map,
+    map: options.map?.path(),
     scratch_folder: scratch_folder(options.scratch),
     allowance: options.memory.bytes,
     seek_cost: options.seek_cost,
@@ -131,10 +113,7 @@ fn run(command: Command) -> u8 {
     :collect(objects, roots, out, options) =>
       return collect(objects.path(), roots.path(), out.path(), options)
     :translate(map, ids, options) => return translate(map.path(), ids.path(), options)
-    :pack(source, out) => {
-      refuse_overwrite(source.path(), out.path())
-      listing.pack(source.path(), out.path())
-    }
+    :pack(source, out) => listing.pack(source.path(), out.path())
     :dump(objects) => input.with_file(objects.path(), listing.dump)
     :roots(objects) => input.with_file(objects.path(), listing.print_roots)
   }

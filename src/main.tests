@@ -1157,7 +1157,7 @@ test "no input is removed as a leftover, and a leftover that's no input still is
 
   // The input is the leftover of a save to this name.
   left_by = each(out, "map", "ou", "out.old")
-  (way, count) = (each("itself", "link", "hard-link"), each(1, 2))
+  (way, count) = each(("itself", 1), ("itself", 2), ("link", 1), ("link", 2), ("hard-link", 1))
   saves: List<Text> = if command.contains("--map") { [out, "map"] } else { [out] }
   with_tool(() => {
     set_up(small_graph)
@@ -1169,14 +1169,14 @@ test "no input is removed as a leftover, and a leftover that's no input still is
     left_path = system.any_path(left)
     io.open_to_write(left_path).add(saved(name))
     file_details.make_symlink(left_path, "link")
-    file_details.make_hard_link(left_path, "hard-link")
+    if way == "hard-link" { file_details.make_hard_link(left_path, "hard-link") }
     source = if way == "itself" { left } else { way }
 
     before = contents_of("made")
     ran = run_command(command.replace("INPUT", source))
     expect io.read(system.any_path(source)) == saved(name)
     if saves.has(left_by) and way != "hard-link" {
-      expect ran == unfinished_input(source) and contents_of("made") == before
+      expect ran == unfinished_input(left.trim_prefix("made/")) and contents_of("made") == before
     } else {
       expect ran.exit_code == 0 and others.all(other => read_file(other) is none)
       expect ran.stderr.lines().all(line => line.starts_with("scratch blocks"))

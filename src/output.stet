@@ -2,6 +2,7 @@
 // take them while the rest are still being made.
 import file_changes
 import file_details { metadata_of }
+import file_trees
 import io
 import system
 import tasks
@@ -19,10 +20,47 @@ pub fn mode_for_copy(original: Int) -> Int {
   0o600 | (original & 0o066)
 }
 
+// A file that the run has open to read, which saving must neither replace nor remove.
+pub type Input { metadata: unix.Metadata, unfinished_name: List<u8>? }
+
+pub fn Input.new(file: io.File) -> Input {
+  metadata = metadata_of(file)
+  unfinished_name = if metadata.kind is :file { unfinished_name_of(file) } else { none }
+  Input { metadata, unfinished_name }
+}
+
+// The file's own name, once links are followed, if it's of the kind that a killed run leaves.
+fn unfinished_name_of(file: io.File) -> List<u8>? {
+  real_path = match FileInfo.real_path_of(file.handle) {
+    :ok(found) => found
+    :failed(:missing) => return none
+    :failed(:unsupported) => io.real_path(system.any_path(file.name))
+    :failed(reason) => fail file.error(reason)
+  }
+
+  name = try system.any_path(real_path).name()
+  if file_trees.is_unfinished(name.bytes) { copy name.bytes } else { none }
+}
+
+pub data OutputIsInput {}
+
+OutputIsInput is Shown {
+  fn text(self) -> LogLine { "the output would replace an input" }
+}
+
+pub data InputIsLeftover { name: Text }
+
+InputIsLeftover is Shown {
+  fn text(self) -> LogLine {
+    "saving would remove the input {@name} as an unfinished file, so rename it first"
+  }
+}
+
 // Passes `fill` an empty file, which replaces `path` once it's complete and durable. From the
 // start, it has the mode of the file that it replaces, or else `new_mode` less the umask.
-pub fn save<E>(path: Path, new_mode: Int, fill: fn(io.File) fails E | io.Error) {
+pub fn save<E>(path: Path, inputs: [Input], new_mode: Int, fill: fn(io.File) fails E | io.Error) {
   place = Place(path)
+  place.spare(inputs)
   draft = place.draft(new_mode)
   discard_on_failure(draft, () => {
     fill(draft)
@@ -44,6 +82,7 @@ MapIsCopy is Shown {
 pub fn save_with_map<E>(
   copy_path: Path,
   map_path: Path,
+  inputs: [Input],
   new_mode: Int,
   fill: fn(io.File, io.File) fails E | io.Error,
 ) {
@@ -67,6 +106,8 @@ pub fn save_with_map<E>(
 
   // If a folder moved between those two steps, they could belong to different collections.
   if copy_place.has_moved() { fail io.error(copy_path, :changed) }
+  copy_place.spare(inputs)
+  map_place.spare(inputs)
   if copy_place.is_same_file(map_place) { fail MapIsCopy {} }
   old_copy = copy_place.version()
 
@@ -125,11 +166,35 @@ fn refuse_special(path: Path) -> never {
 }
 
 // Whatever has the name now.
-fn Place.file(self) -> unix.Metadata? {
-  match FileInfo.stat(@folder.entry(@name.bytes), false) {
+fn Place.file(self) -> unix.Metadata? { @entry(@name.bytes) }
+
+fn Place.entry(self, name: [u8]) -> unix.Metadata? {
+  match FileInfo.stat(@folder.entry(name), false) {
     :ok(found) => found
     :failed(:missing) => none
     :failed(reason) => fail io.error(@path, reason)
+  }
+}
+
+// Returns this place's own draft that has the same tag as .STEM.TAG.saving~, if there is one. A
+// stem is the name that's being saved, cut short if that's very long. A disk may ignore its case.
+fn Place.draft_like(self, name: [u8]) -> unix.Metadata? {
+  stem = name[1..].cut_last('.').0.cut_last('.').0
+  if not stem.first_items(100).equals_no_case_ascii(@name.bytes.first_items(100)) { return none }
+
+  // The folder is open for no other tags, so it denies them.
+  own_name = concat([".", @name.bytes.first_items(stem.size), name[1 + stem.size..]])
+  @entry(own_name) catch io.Error { reason: :denied, .. } { none }
+}
+
+// Fails if saving here would harm an input. Making a draft removes one that a killed run left.
+fn Place.spare(self, inputs: [Input]) {
+  for input in inputs {
+    if @file() is some(old_file) and old_file.is_same_file(input.metadata) { fail OutputIsInput {} }
+    name = input.unfinished_name else continue
+    if @draft_like(name) is some(left) and left.is_same_file(input.metadata) {
+      fail InputIsLeftover { name: system.decode_file_name(name) }
+    }
   }
 }
 

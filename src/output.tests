@@ -5,7 +5,7 @@ with Fs, Disk, FileInfo, FileControl = FakeDisk.new()
 
 test "a file that's written out of order appears only when it's whole" {
   io.save("out", "old")
-  save("out", 0o666, file => {
+  save("out", [], 0o666, file => {
     file.write_at(3, "def")
     file.write_at(0, "abc")
     expect io.read_text("out") == "old"
@@ -17,13 +17,13 @@ test "a file that's written out of order appears only when it's whole" {
 
 test "a failure leaves the old file, and no draft" {
   io.save("out", "old")
-  expect save("out", 0o666, file => fail file.error(:full)) fails io.Error { reason: :full, .. }
+  expect save("out", [], 0o666, file => fail file.error(:full)) fails io.Error { reason: :full, .. }
   expect io.read_text("out") == "old" and io.list_names(".") == ["out"]
 }
 
 // The two are in different folders, so syncing one's name does nothing for the other's.
 fn save_pair(version: Str) {
-  save_with_map("copies/out", "maps/out", 0o666, (copied, map) => {
+  save_with_map("copies/out", "maps/out", [], 0o666, (copied, map) => {
     copied.write_at(0, "{version} copy")
     map.write_at(0, "{version} map")
   })
@@ -99,7 +99,7 @@ test "if the folders move, a failure or a power cut still leaves a map only with
   for changes in 0..20 {
     save_old_pair()
     is_saved = {
-      save_with_map("copies/out", "maps/out", 0o666, (copied, map) => {
+      save_with_map("copies/out", "maps/out", [], 0o666, (copied, map) => {
         copied.write_at(0, "new copy")
         map.write_at(0, "new map")
         for folder in ["copies", "maps"] { io.rename("./{folder}", "./moved-{folder}") }
@@ -131,7 +131,7 @@ test "whichever folders move, a pair that's saved by the same names meanwhile st
   if each(false, true) { save_old_pair() }
   for folder in ["copies", "maps"] { io.make_folders("./{folder}") }
   is_saved = {
-    save_with_map("copies/out", "maps/out", 0o666, (copied, map) => {
+    save_with_map("copies/out", "maps/out", [], 0o666, (copied, map) => {
       copied.write_at(0, "slow copy")
       map.write_at(0, "slow map")
       for folder in moved {
@@ -163,8 +163,21 @@ test "a pair is saved even where the folder can't be synced" {
 
 test "on a disk that ignores case, a map can't take the copy's name in capitals" {
   Fs.ignores_case = true
-  expect save_with_map("out", "OUT", 0o666, (_, _) => {}) fails io.Error { reason: :busy, .. }
+  expect save_with_map("out", "OUT", [], 0o666, (_, _) => {}) fails io.Error { reason: :busy, .. }
   expect io.list_names(".").is_empty()
+}
+
+test "on a disk that ignores case, an input that's a leftover in other letters is spared" {
+  Fs.ignores_case = true
+  (left_by, name) = each(("out", "OUT"), ("OUT", "out"), ("é", "É"))
+  place = Place("./{left_by}")
+  _ = place.draft(0o666)
+  [left] = io.list_names(".") else panic("a draft that's dropped stays")
+  _ = save("./{name}", [Input(io.open("./{left}"))], 0o666, _ => {}) catch e {
+    expect e is InputIsLeftover { .. }
+  }
+
+  expect io.list_names(".").has(left)
 }
 
 test "a writer fills its range, and nothing else" (start: u8, pieces: List<(List<u8>, u64)>) {
