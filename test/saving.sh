@@ -89,3 +89,18 @@ test "$(wc -l < err)" = 1
 cmp l.obj "$left"
 "$PROGRAM" collect l.obj roots killed/o.obj > /dev/null
 test ! -e "$left"
+
+# What's printed can't go to a file that the command reads or saves, but may go to any other.
+cp l.obj db.obj
+expect_exit 2 "$PROGRAM" collect db.obj roots new.obj >> db.obj
+expect_exit 2 "$PROGRAM" dump /dev/stdin < db.obj >> db.obj
+cmp l.obj db.obj
+expect_exit 2 "$PROGRAM" translate both.map few-roots >> few-roots
+test "$(cat few-roots)" = 3
+expect_exit 2 "$PROGRAM" collect db.obj roots new.obj --map m > m
+test ! -s m
+test ! -e new.obj
+"$PROGRAM" translate both.map /dev/null > /dev/null
+"$PROGRAM" dump db.obj > m 2>> db.obj
+cmp l.txt m
+{ rm m; "$PROGRAM" dump db.obj; } > m
