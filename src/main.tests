@@ -1183,3 +1183,40 @@ test "no input is removed as a leftover, and a leftover that's no input still is
     }
   })
 }
+
+// The simulated machine has no /dev/stdout. On a real one it's a link like this.
+fn redirect_output(to: Path) {
+  io.make_folders("/dev")
+  file_details.make_symlink(to, "/dev/stdout")
+}
+
+test "a command that prints is refused just if that would go to one of its own files"
+    with scenarios {
+  (command, own_files) = each(
+    ("collect in roots out --scratch .", "in roots out"),
+    ("collect to-in roots out --map map --scratch . --rounds", "in roots out map"),
+    ("translate map roots", "map roots"),
+    ("dump in", "in"),
+    ("roots hard-link", "in"),
+    ("pack listing out", ""),
+  )
+
+  printed_to = each("in", "roots", "out", "map", "listing")
+  with_tool(() => {
+    pack_library()
+    expect collected("in roots out --map map").0 == 1
+    make_links()
+    usual = run_command(command)
+    expect usual.exit_code < 2
+
+    before = folder_contents()
+    redirect_output(system.any_path("/here/{printed_to}"))
+    ran = run_command(command)
+    if own_files.words().has(printed_to) {
+      expect ran == refusal("standard output is a file that this command reads or saves")
+      expect folder_contents() == before
+    } else {
+      expect ran == usual
+    }
+  })
+}
