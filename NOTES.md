@@ -63,6 +63,7 @@
 - A run that's killed leaves a hidden, unfinished file beside OUT, which the next run removes.
 - An input that's any of the unfinished files for OUT or MAP is refused, even one from a second run
   at once, which a save doesn't always remove. A hard link to one by another name is read as usual.
+- Standard output is found through /dev/stdout. Where that can't be followed, it isn't checked.
 - `collect` opens both inputs, and `pack` its listing, before looking at OUT or waiting for a turn.
 - When the estimates tie, the round seeks. A record that has no references isn't read in marking.
 - Every command refuses an input that changes while it runs, even ROOTS after it has been read. A

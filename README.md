@@ -69,6 +69,10 @@ A run that's killed leaves a hidden file such as `.o.obj.90d5f67ea9861295.saving
 save to that name removes. So `collect` and `pack` refuse to do that if the file is one of their
 inputs. They exit with 2, and change nothing. Rename the input, or save under another name.
 
+A command that prints is refused, before it writes anything, if standard output is a regular file
+that's also one of its inputs, OUT or MAP. That saves an input from `>>`, but with `>` the shell has
+already emptied it. Standard error isn't checked.
+
 The exit code is 0 for a clean copy, 1 for a copy that has missing references, and 2 for a failure.
 A block is 4,096 bytes. The report counts those read from the object file. Scratch blocks depend on
 the allowance and the cores, so they're counted on standard error. Every number is plain digits.
@@ -338,6 +342,7 @@ on which the step ends without a failure. Two gaps are common to them:
   other folder's files as they were.
 - However OUT and MAP are spelled or linked, they never replace an input or each other. An input
   that a killed run left is never removed.
+- A command that prints is refused just if standard output is a file that it reads or saves.
 - An object file whose structure is damaged is refused. So is any input whose size or time changes
   during the run.
 

@@ -1220,3 +1220,14 @@ test "a command that prints is refused just if that would go to one of its own f
     }
   })
 }
+
+test "output may be redirected to a folder that the run can't look in" with scenarios {
+  with_tool(() => {
+    pack_library()
+    usual = run_command("dump in")
+    write_file("locked/report", "")
+    redirect_output("/here/locked/report")
+    file_details.chmod("locked", 0)
+    expect run_command("dump in") == usual
+  })
+}
