@@ -104,3 +104,17 @@ test ! -e new.obj
 "$PROGRAM" dump db.obj > m 2>> db.obj
 cmp l.txt m
 { rm m; "$PROGRAM" dump db.obj; } > m
+
+# Files that are made private during a run stay private.
+chmod 644 today/o.obj today/o.map
+start today/o.obj collect l.obj slow today/o.obj --map today/o.map
+chmod 600 today/o.obj today/o.map
+finish 3
+expect_pair today one
+test "$(stat -c %a today/o.obj) $(stat -c %a today/o.map)" = '600 600'
+
+chmod 644 db.obj
+start db.obj pack slow db.obj
+chmod 600 db.obj
+finish 1:
+test "$(stat -c %a db.obj)" = 600
