@@ -1231,3 +1231,58 @@ test "output may be redirected to a folder that the run can't look in" with scen
     expect run_command("dump in") == usual
   })
 }
+
+test "whenever a file loses a permission while its replacement is written, that lacks it too"
+    with scenarios {
+  set_time_limit(120s)
+  (command, name) = each(
+    ("{collect_command} made/out", "out"),
+    ("{collect_command} made/out --map made/map", "out"),
+    ("{collect_command} made/out --map made/map", "map"),
+    ("{pack_command} made/out", "out"),
+  )
+
+  // The file's mode at the start, if it exists, and the one that it's given during the run.
+  (first, later) = each((some(0o644), 0o600), (some(0o750), 0o466), (none, 0o640), (none, 0o200))
+  path: Path = "made/{name}"
+  with_tool(() => {
+    set_up_for(if command.starts_with("pack") { pack_command } else { collect_command })
+    io.make_folders("made")
+    expect run_command(command).exit_code == 0
+    finished = contents_of("made").map(file => file.1)
+    var operation = 0, narrowings = 0
+    loop {
+      operation += 1
+      for old_name in ["out", "map"] { io.remove("made/{old_name}") }
+      if first is some(mode) {
+        io.save(path, "old")
+        file_details.chmod(path, mode)
+      }
+
+      (ran, change) = sim.pause_at_file_operation(
+        operation,
+        1m,
+        () => run_command(command),
+        _ => {
+          files = contents_of("made")
+          is_writing = files.any(file => file.0.starts_with(".{name}"))
+            and not finished.all(bytes => files.any(file => file.1 == bytes))
+          if is_writing {
+            write_file("made/{name}", "old")
+            file_details.chmod(path, later)
+          }
+
+          is_writing
+        },
+      )
+
+      is_changed = change else break
+      narrowings += Int(is_changed)
+      scenarios.power_loss()
+      expect ran.exit_code == 0
+      expect mode_of(path) == (first else 0o644) & if is_changed { later } else { 0o777 }
+    }
+
+    expect narrowings > 0
+  })
+}
