@@ -21,8 +21,9 @@
    leaves part of a copy or a map.
 7. Without `--allow-empty`, an object file that has records never gives a copy that has none.
 8. A new copy's mode gives the group and others no permission that the object file's denies them.
-   The unfinished file beside OUT is never more open than the finished one will be. The same goes
-   for a map.
+   No saved file has a permission that the file it replaces lacks once the run has finished
+   writing. But for that, the unfinished file beside OUT is never more open than the finished one
+   will be. The same goes for a map.
 9. An id that `translate` prints names the same record in the copy as the old id did in the object
    file. It's 0 just if the copy has no such record.
 10. However a run with `--map` ends, it never leaves its new map with the old copy, or the old map

@@ -62,6 +62,11 @@ object file lacks. So under umask 022, 600 gives 600, 640 gives 640 and 444 give
 a link, the mode is that of the file it leads to. The object file's group and ACL aren't copied. An
 OUT that exists keeps its own mode.
 
+A file that `collect` or `pack` saves also loses any permission that the file it replaces lacks once
+the run has finished writing. So a `chmod 600` of OUT during a run lasts, with two limits. One that
+comes later still, while the files are being named, may be missed. And until the run has finished
+writing, the hidden, unfinished file keeps the mode that it began with.
+
 A run saves in the folders where it began. If one is renamed meanwhile, or a link to it is turned,
 the files still appear there, and nothing is saved in whichever folder now has its name.
 
@@ -286,11 +291,12 @@ on which the step ends without a failure. Two gaps are common to them:
   accepting every good map, looking in the right list, picking out the missing ids, and printing.
 
 **A copy and its map are saved in a safe order.**
-- Proved: a save syncs twice, then removes a file durably, and then takes two steps to name files.
-  Neither the removal nor a naming begins unless the steps before it have succeeded.
+- Proved: a save syncs twice and takes two steps to check modes. It then removes a file and takes a
+  step to sync its folder, and then takes two steps to name files. Neither the removal nor a naming
+  begins unless the steps before it have succeeded.
 - Only tested: which file each step acts on. That is, the two new files are synced, the old map is
-  removed, and the copy is named before the new map. It's also only tested that each name is durable
-  before the next, and that runs take turns.
+  removed, and the copy is named before the new map. It's also only tested that each change is
+  durable before the next, and that runs take turns.
 
 **The buffers fit in the allowance.**
 - Proved: the shares that are worked out for a number of cores, with any shared table, add up to no
@@ -313,7 +319,8 @@ on which the step ends without a failure. Two gaps are common to them:
 - Proved: the mode that's worked out for a new copy is 666, less just the permissions for the group
   and others that the object file's mode lacks.
 - Only tested: reading that mode from the right file, creating the copy with it less the umask,
-  keeping an old copy's mode, and that no file on the way is more open than the copy.
+  keeping an old copy's mode, taking off what that loses during the run, and that no file on the way
+  is otherwise more open than the copy.
 
 **Also tested, and not proved:**
 - The copy and the whole report match a plain version's, on generated graphs and 1 to 8 cores. The

@@ -57,7 +57,8 @@ InputIsLeftover is Shown {
 }
 
 // Passes `fill` an empty file, which replaces `path` once it's complete and durable. From the
-// start, it has the mode of the file that it replaces, or else `new_mode` less the umask.
+// start, it has the mode of the file that it replaces, or else `new_mode` less the umask. At the
+// end, it loses any permission that the file it replaces lacks by then.
 pub fn save<E>(path: Path, inputs: [Input], new_mode: Int, fill: fn(io.File) fails E | io.Error) {
   place = Place(path)
   place.spare(inputs)
@@ -65,6 +66,7 @@ pub fn save<E>(path: Path, inputs: [Input], new_mode: Int, fill: fn(io.File) fai
   discard_on_failure(draft, () => {
     fill(draft)
     draft.sync()
+    place.narrow(draft)
   })
 
   place.publish(draft)
@@ -86,9 +88,13 @@ pub fn save_with_map<E>(
   new_mode: Int,
   fill: fn(io.File, io.File) fails E | io.Error,
 ) {
-  // The old map is removed only once both drafts have been filled and synced.
+  // Both drafts are filled and synced, and then given their modes, before the old map is removed.
+  claim before Place.narrow(_, _) {
+    Place.narrow.calls.size > 0 or io.File.sync.calls.size == 2
+  } except [fill]
+
   claim before Place.clear(_) {
-    io.File.sync.calls.size == 2 and io.File.sync never failed
+    Place.narrow.calls.size == 2 and Place.narrow never failed and io.File.sync never failed
   } except [fill]
 
   // Nothing is named until that removal is durable. The copy is named first, and the map only once
@@ -120,6 +126,8 @@ pub fn save_with_map<E>(
       fill(copy_draft, map_draft)
       copy_draft.sync()
       map_draft.sync()
+      copy_place.narrow(copy_draft)
+      map_place.narrow(map_draft)
 
       // If just the map's folder has moved, another run can save by the same names out of turn.
       // Its map would be left with this copy.
@@ -240,6 +248,16 @@ fn Place.draft_in_turn(self, new_mode: Int) -> io.File {
     has_waited = true
     if tasks.sleep(50ms) is not :woke { fail io.error(@path, :canceled) }
   }
+}
+
+// Takes from the draft, durably, any permission that the file it will replace lacks.
+fn Place.narrow(self, draft: io.File) {
+  replaced = @file() else return
+  mode = metadata_of(draft).mode
+  if mode & replaced.mode == mode { return }
+
+  file_details.set_metadata(draft, mode: mode & replaced.mode)
+  draft.sync()
 }
 
 // Removes any file that has the name, durably.
