@@ -172,6 +172,21 @@ test "roots that are still being written give no copy" {
   expect io.list_names(".") == ["in", "roots"]
 }
 
+test "a report that's cut short by a change to the roots doesn't end in half an id" {
+  save_graph(Graph {
+    roots: [7],
+    nodes: [Node { id: 7, references: List.filled(99, u64(123456)) }],
+  })
+
+  var printed = List<u8>()
+  expect collect(job(), piece => {
+    printed.extend(piece)
+    io.open_to_write("roots").add("7\n")
+  }) fails io.Error { reason: :changed, .. }
+
+  expect printed.ends_with("\nmissing record 123456: referred to by record 7 (now 1)\n")
+}
+
 test "a full disk fails the run, and leaves nothing behind" {
   save_chain(2000)
   for room in 0..200_000 by 5000 {
