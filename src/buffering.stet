@@ -34,3 +34,20 @@ test "all that's written is flushed, in order" (writes: List<List<u8>>) {
   expect pieces.flatten() == writes.flatten()
   expect pieces.all(piece => 0 < piece.size <= size)
 }
+
+test "whenever it stops, just the first few writes have been flushed" (writes: List<List<u8>>) {
+  var ends = Set.of([0]), written = 0, flushed = 0
+  for bytes in writes {
+    written += bytes.size
+    ends.add(written)
+  }
+
+  with_buffer(
+    each(1, 3, 100),
+    piece => {
+      flushed += piece.size
+      expect ends.has(flushed)
+    },
+    write => for bytes in writes { write(bytes) },
+  )
+}

@@ -187,6 +187,25 @@ test "a report that's cut short by a change to the roots doesn't end in half an 
   expect printed.ends_with("\nmissing record 123456: referred to by record 7 (now 1)\n")
 }
 
+test "whichever call to the disk fails, what has been printed is the report's first lines" {
+  set_time_limit(120s)
+  nodes = List.filled_by(50, i => Node { id: u64(i + 1), references: [u64(i + 2), 100, 200] })
+  report = collect_graph(Graph { roots: [1], nodes }, job())
+  var calls = 0, cut_reports = Set<List<u8>>()
+  loop {
+    var printed = List<u8>()
+    Fs.failing_calls = [calls]
+    { _ = collect(job(), piece => printed.extend(piece)) } catch _ {}
+    cut_reports.add(printed)
+    if not Fs.failing_calls.is_empty() { break }
+    calls += 1
+  }
+
+  expect cut_reports.all(cut => report.bytes.starts_with(cut))
+  expect cut_reports.all(cut => cut.is_empty() or cut.ends_with("\n"))
+  expect cut_reports.any(cut => 0 < cut.size < report.size)
+}
+
 test "a full disk fails the run, and leaves nothing behind" {
   save_chain(2000)
   for room in 0..200_000 by 5000 {

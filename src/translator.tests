@@ -63,6 +63,19 @@ test "a full disk fails the run before anything is printed" {
   panic("no amount of room was enough")
 }
 
+test "however far a translation gets, each stream has been given whole lines" {
+  ids = List.filled_by(40_000, i => u64(1 + i * 7919 % 3000))
+  _ = save_inputs(ids[..2000], ids[..1500], ids)
+  var printed = List<Bool>(), warned = List<Bool>()
+  _ = translate(
+    request(),
+    piece => printed.push(piece.ends_with("\n")),
+    piece => warned.push(piece.ends_with("\n")),
+  )
+
+  for pieces in [printed, warned] { expect pieces.size > 1 and not pieces.has(false) }
+}
+
 // Writes to a file while the ids are being renumbered.
 type Meddler { file: io.File }
 
