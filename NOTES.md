@@ -30,6 +30,8 @@
     with its new copy, even if its folders move.
 11. A copy made with `--keep-missing` differs from one made without it only in references and roots
     whose records are missing. The report, the map and the exit code don't differ.
+12. After a failure, what `collect` or `translate` has printed is whole lines, unless it was killed,
+    ran out of memory, or couldn't write to standard output.
 
 ## Other rules
 - The owner has settled that a missing record doesn't stop the copy, and the exit code is 1. The

@@ -79,6 +79,9 @@ that's also one of its inputs, OUT or MAP. That saves an input from `>>`, but wi
 already emptied it. Standard error isn't checked.
 
 The exit code is 0 for a clean copy, 1 for a copy that has missing references, and 2 for a failure.
+After a failure, what `collect` or `translate` has printed may stop early, but is whole lines, unless
+it was killed, ran out of memory, or couldn't write to standard output.
+
 A block is 4,096 bytes. The report counts those read from the object file. Scratch blocks depend on
 the allowance and the cores, so they're counted on standard error. Every number is plain digits.
 
@@ -333,7 +336,8 @@ on which the step ends without a failure. Two gaps are common to them:
 - With `--keep-missing`, the copy matches the plain version's in every way of renumbering, and the
   report and the map don't change. Collecting that copy again gives the same copy with the option,
   and the usual one without it. The count of ids that couldn't be kept is tested by examples.
-- Every number in the report is plain digits, whatever its size.
+- Every number in the report is plain digits, whatever its size. Wherever `collect` or `translate`
+  fails, it has printed only whole lines.
 - The report's count of blocks is what was really read from the object file, on 1 to 8 cores. That's
   seen by watching the disk's calls, and by `strace` where it can run.
 - What 1 to 8 cores could hold at the same time fits in the allowance, from 128K to 64M. Below 4M,

@@ -1,8 +1,9 @@
 // Gathers small writes into large ones, in a buffer whose size the caller chooses.
 import io
 
-// Calls `fill` with a function that writes. `flush` gets all that's written, in pieces of at most
-// `size` bytes, by the time that this returns.
+// Calls `fill` with a function that writes. `flush` gets all that's written by the time that this
+// returns. No write is split, so if each is whole lines, a failure never leaves half of one. A
+// piece has at most `size` bytes, unless it's a single write.
 pub fn with_buffer<E>(
   size: Size,
   flush: fn([u8]) fails io.Error,
@@ -12,16 +13,15 @@ pub fn with_buffer<E>(
 
   var buffer = List.filled(size, u8(0)), filled = 0
   fill(bytes => {
-    var rest = bytes
-    while rest.size > size - filled {
-      buffer[filled..].copy_from(rest[..size - filled])
-      flush(buffer)
-      rest = rest[size - filled..]
+    if filled > 0 and bytes.size > size - filled {
+      flush(buffer[..filled])
       filled = 0
     }
 
-    buffer[filled..filled + rest.size].copy_from(rest)
-    filled += rest.size
+    if bytes.size > size { return flush(bytes) }
+
+    buffer[filled..filled + bytes.size].copy_from(bytes)
+    filled += bytes.size
   })
 
   if filled > 0 { flush(buffer[..filled]) }
@@ -32,7 +32,7 @@ test "all that's written is flushed, in order" (writes: List<List<u8>>) {
   var pieces = List<List<u8>>()
   with_buffer(size, piece => pieces.push(copy piece), write => for bytes in writes { write(bytes) })
   expect pieces.flatten() == writes.flatten()
-  expect pieces.all(piece => 0 < piece.size <= size)
+  expect pieces.all(piece => 0 < piece.size <= size or (piece.size > size and writes.has(piece)))
 }
 
 test "whenever it stops, just the first few writes have been flushed" (writes: List<List<u8>>) {
