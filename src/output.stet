@@ -163,12 +163,16 @@ fn Place.new(path: Path) -> Place {
   }
 
   place = Place { path, folder, name: target.name() else fail io.error(path, :invalid) }
-  if place.file()?.kind is some(:char_device | :block_device | :link) { refuse_special(path) }
+  if target.display().starts_with("/dev/")
+      and place.file()?.kind is some(:char_device | :block_device | :link) {
+    refuse_device(path)
+  }
+
   place
 }
 
-// Fails with the library's reason for not saving to a device, or by a link that it won't follow.
-fn refuse_special(path: Path) -> never {
+// Fails with the library's reason for not saving to a device, beside which it makes no draft.
+fn refuse_device(path: Path) -> never {
   file_changes.save_by_writer(path, (edit _writer) => fail io.error(path, :busy))
   panic("a save whose contents failed has failed")
 }
