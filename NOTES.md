@@ -1,11 +1,10 @@
 # Notes
 
 ## Open questions
-- Is 0 right for a missing id that the copy has given to another record? The ticket for
-  `--keep-missing` says that any id is kept, but the copy's records are numbered from 1. So in a copy
-  of 3 records, a missing 2 that was kept would lead to an unrelated record, and no later run could
-  tell. SPEC.md and rule 2 forbid that, so such an id still becomes 0. Keeping those too would take
-  other new ids, or a new format.
+- Should a run also follow its object file and its scratch folder when they move? Only OUT and MAP
+  do. Until the survey ends, the other two are found by name. So if either has gone by then, the run
+  exits with 2 and changes nothing, and a folder that has taken the scratch folder's name gets the
+  nameless scratch files.
 
 ## Rules that must always hold
 1. Every record that the roots lead to is in the copy, with its payload, and no other record is.
@@ -37,6 +36,8 @@
 - The owner has settled that a missing record doesn't stop the copy, and the exit code is 1. The
   reference or root becomes 0. With `--keep-missing` it keeps its old id, if that's above the number
   of records kept. Standard error counts those that couldn't, apart from any that were 0 already.
+- The owner has settled that 0 is right for a missing id that the copy gives to another record, and
+  that the new ids stay as they are.
 - The owner has settled that the format stays as README.md gives it, with no checksum.
 - The owner has settled that the rule on permissions covers modes alone. A group or an ACL isn't
   copied.
@@ -61,9 +62,10 @@
   that `collect` could have written, so it refuses CR LF, blank lines and leading zeros there.
 - `translate` prints all its answers, and then reports the missing ids. If either can't be written,
   the exit code is 2.
-- A new copy's mode follows the one that the object file has when the run opens it. A `chmod` during
-  the run doesn't reach the copy.
-- A run that's killed leaves a hidden, unfinished file beside OUT, which the next run removes.
+- A new copy's mode follows the one that the object file has when the run opens it. A `chmod` of the
+  object file during the run doesn't reach the copy.
+- A run that's killed leaves a hidden, unfinished file beside OUT, which the next run removes, unless
+  it's that run's input.
 - An input that's any of the unfinished files for OUT or MAP is refused, even one from a second run
   at once, which a save doesn't always remove. A hard link to one by another name is read as usual.
 - Standard output is found through /dev/stdout. Where that can't be followed, it isn't checked.

@@ -68,7 +68,9 @@ comes later still, while the files are being named, may be missed. And until the
 writing, the hidden, unfinished file keeps the mode that it began with.
 
 A run saves in the folders where it began. If one is renamed meanwhile, or a link to it is turned,
-the files still appear there, and nothing is saved in whichever folder now has its name.
+the files still appear there, and nothing is saved in whichever folder now has its name. The
+object file and the scratch folder have to keep their names until the survey ends, or the run may
+exit with 2.
 
 A run that's killed leaves a hidden file such as `.o.obj.90d5f67ea9861295.saving~`, which the next
 save to that name removes. So `collect` and `pack` refuse to do that if the file is one of their
