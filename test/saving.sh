@@ -75,7 +75,10 @@ test -z "$(ls -A old-maps)"
 # What a killed run left is refused as an input, even as standard input, and is otherwise removed.
 mkdir killed
 "$PROGRAM" pack slow killed/o.obj &
-until test -n "$(ls -A killed)"; do sleep 0.05; done
+until test -n "$(ls -A killed)"; do
+  kill -0 $!
+  sleep 0.05
+done
 kill -KILL $!
 wait $! || true
 left=killed/$(ls -A killed)
