@@ -133,6 +133,61 @@ test "the report is the model's, to the last block" (roots: List<SmallId>, sketc
   })
 }
 
+// Record 30 is dropped, and its payload puts a whole block between records 20 and 40.
+test "a sweep, a tie, stored and repeated roots, escapes and refusals, worked by hand"
+    with scenarios {
+  listed = """
+    root 30
+
+    10: 20 40 | 50%25 of%0Acases
+    20: 20 | a|%62
+    30: 77 | {"x".repeat(8200)}
+    40: 10 | caf%c3%a9
+
+    """
+  swept = """
+    round 1: 1 new record; costs: seek 33, sweep 33; seek read 1 block
+    round 2: 2 new records; costs: seek 66, sweep 35; sweep read 3 blocks
+    records kept: 3 of 4
+    missing references: 0
+    rounds: 2
+    blocks read: 10 (survey 3, marking 4, copy 3)
+
+    """
+  tied = """
+    round 1: 1 new record; costs: seek 2, sweep 2; seek read 1 block
+    round 2: 2 new records; costs: seek 4, sweep 4; seek read 2 blocks
+    records kept: 3 of 4
+    missing references: 0
+    rounds: 2
+    blocks read: 8 (survey 3, marking 3, copy 2)
+
+    """
+  with_tool(() => {
+    expect pack(listed) == CommandResult {}
+    write_file("roots", "10 10\n")
+    expect collected("in roots out --rounds") == (0, swept)
+    expect collected("in roots out --rounds --seek-cost 1 -m 128K") == (0, tied)
+
+    write_file("bad", "10\n18446744073709551616\n")
+    write_file("unsorted", "5:\n\n5: | again\n")
+    for (command, message) in [
+      (
+        "collect in roots out -m 131071",
+        "--memory must be a size of at least 128K, such as 500K, 64M or 2G (see --help)",
+      ),
+      ("collect in bad out", "line 2 of the roots: an id must be a whole number below 2^64"),
+      ("collect listing roots out", "the input isn't an object file"),
+      ("pack unsorted out", "line 3: the records' ids must be above 0 and ascending"),
+    ] {
+      expect run_command(command) == refusal(message)
+    }
+
+    dumped = "root 1\nroot 1\n1: 2 3 | 50%25 of%0Acases\n2: 2 | a|b\n3: 1 | caf%C3%A9\n"
+    expect run_command("dump out") == CommandResult { stdout: dumped }
+  })
+}
+
 // At the least allowance, this has too many references for one merge, and its first record has more
 // references and more payload than the whole allowance could hold.
 fn tangled_graph() -> Graph {
