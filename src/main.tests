@@ -23,6 +23,26 @@ fn pack(text: Str) -> CommandResult {
   run_command("pack listing in")
 }
 
+// Runs a command again and again, pausing it at a later file operation each time to call
+// `interrupt`. `check` gets both results. The last run ends before its pause, so there the second
+// is none. Returns the number of runs.
+fn at_each_file_operation<T>(
+  command: Str,
+  prepare: fn(),
+  interrupt: concurrent fn() -> T,
+  check: fn(CommandResult, T?),
+) -> Int {
+  var runs = 0
+  loop {
+    runs += 1
+    prepare()
+    (ran, seen) =
+      sim.pause_at_file_operation(runs, 1m, () => run_command(command), _ => interrupt())
+    check(ran, seen)
+    if seen is none { return runs }
+  }
+}
+
 test "the format, worked by hand" with scenarios {
   with_tool(() => {
     expect pack("root 7\n\n7: 258 | a%0A\n") == CommandResult {}
@@ -439,36 +459,36 @@ test "the copy of a private database is private" with scenarios {
   })
 }
 
-test "no file that a run makes is at any moment more open than the finished copy" with scenarios {
-  (objects, old_copy, finished) =
+test "no file that a run makes is at any moment more open than the finished copy or map"
+    with scenarios {
+  (name, outputs) = each(("out", "made/out"), ("map", "out --map made/map"))
+  (objects, old_file, finished) =
     each((0o600, none, 0o600), (0o751, none, 0o640), (0o644, some(0o600), 0o600))
   with_tool(() => {
     set_up(small_graph)
     file_details.chmod("in", objects)
     io.make_folders("made")
-    var operation = 0, has_seen_draft = false
-    loop {
-      operation += 1
-      io.remove("made/out")
-      if old_copy is some(mode) {
-        write_file("made/out", "old")
-        file_details.chmod("made/out", mode)
-      }
-
-      (ran, seen) = sim.pause_at_file_operation(
-        operation,
-        1m,
-        () => run_command("collect in roots made/out --scratch made"),
-        _ => io.list_names("made").map(name => (copy name, mode_of("made/{name}"))),
-      )
-
-      for (name, mode) in seen else break {
-        expect mode is some(bits) and bits & ~finished == 0
-        if name.starts_with(".out") { has_seen_draft = true }
-      }
-
-      expect ran.exit_code == 0 and mode_of("made/out") == finished
-    }
+    var has_seen_draft = false
+    _ = at_each_file_operation(
+      "collect in roots {outputs} --scratch made",
+      prepare: () => {
+        io.remove("made/{name}")
+        if old_file is some(mode) {
+          write_file("made/{name}", "old")
+          file_details.chmod("made/{name}", mode)
+        }
+      },
+      interrupt: () => io.list_names("made").map(file => (copy file, mode_of("made/{file}"))),
+      check: (ran, seen) => {
+        expect ran.exit_code == 0 and mode_of("made/{name}") == finished
+        for (file, mode) in seen else return {
+          expect mode is some(bits) and bits & ~finished == 0
+          is_draft = file.starts_with(".{name}")
+          if is_draft or file == name { expect mode == finished }
+          if is_draft { has_seen_draft = true }
+        }
+      },
+    )
 
     expect has_seen_draft
   })
@@ -482,30 +502,24 @@ test "whenever a private database takes a public one's name, its records stay pr
   }
 
   with_tool(() => {
-    var operation = 0, private_copies = 0
-    loop {
-      operation += 1
-      for name in ["in", "out"] { io.remove("./{name}") }
-      set_up(small_graph)
-      write_file("private", secret.encoded())
-      file_details.chmod("private", 0o600)
-      (_, swap) = sim.pause_at_file_operation(
-        operation,
-        1m,
-        () => collected("in roots out"),
-        _ => io.rename("private", "in"),
-      )
-
-      if read_file_bytes("out") is some(bytes) {
+    var private_copies = 0
+    runs = at_each_file_operation(
+      "{collect_command} out",
+      prepare: () => {
+        for name in ["in", "out"] { io.remove("./{name}") }
+        set_up(small_graph)
+        write_file("private", secret.encoded())
+        file_details.chmod("private", 0o600)
+      },
+      interrupt: () => io.rename("private", "in"),
+      check: (_, _) => if read_file_bytes("out") is some(bytes) {
         is_secret = bytes.contains("secret")
         private_copies += Int(is_secret)
         expect mode_of("out") == if is_secret { 0o600 } else { 0o644 }
-      }
+      },
+    )
 
-      if swap is none { break }
-    }
-
-    expect 0 < private_copies < operation
+    expect 0 < private_copies < runs
   })
 }
 
@@ -538,10 +552,41 @@ fn long_input(name: Str, root: u64, extra: Size) -> List<u8> {
   }
 }
 
-// The exit code, what's printed, and what's saved.
-fn outcome_of(command: Str) -> (CommandResult, List<u8>) {
-  write_file("out", "old")
-  (run_command(command), saved("out"))
+// A command's result for each version of an input, and what it printed each time it was refused.
+data Rewrites { undisturbed: List<CommandResult>, refused_outputs: List<Text> }
+
+// Rewrites the input that has this name at each step of a command, which has to be refused, or else
+// be right for one version.
+fn check_rewrites(command: Str, name: Str, first: [u8], second: [u8]) -> Rewrites {
+  right = [first, second].map(version => {
+    write_file(name, version)
+    write_file("out", "old")
+    (run_command(command), saved("out"))
+  })
+
+  var refused_outputs = List<Text>()
+  runs = at_each_file_operation(
+    command,
+    prepare: () => {
+      write_file(name, first)
+      write_file("out", "old")
+    },
+    interrupt: () => {
+      file = io.open_to_write("./{name}")
+      file.write_at(0, second)
+      file.resize(second.size)
+    },
+    check: (ran, _) => if ran.exit_code == 2 {
+      refused_outputs.push(ran.stdout)
+      expect ran.stderr == "collector: \"{name}\": it has changed since it was read\n"
+      expect read_file("out") == "old"
+    } else {
+      expect right.has((ran, saved("out")))
+    },
+  )
+
+  expect 0 < refused_outputs.size < runs
+  Rewrites { undisturbed: right.map(((ran, _)) => ran), refused_outputs }
 }
 
 test "whenever an input is rewritten, the run is refused or is right for one version"
@@ -559,40 +604,7 @@ test "whenever an input is rewritten, the run is refused or is right for one ver
   (first, second) = (long_input(name, 5, 1), long_input(name, 2, each(0, 1, 2)))
   with_tool(() => {
     set_up(small_graph)
-    right = [first, second].map(version => {
-      write_file(name, version)
-      outcome_of(command)
-    })
-
-    expect right.all(((ran, _)) => ran.exit_code == 0)
-    var operation = 0, refusals = 0
-    loop {
-      operation += 1
-      write_file(name, first)
-      write_file("out", "old")
-      (ran, rewrite) = sim.pause_at_file_operation(
-        operation,
-        1m,
-        () => run_command(command),
-        _ => {
-          file = io.open_to_write("./{name}")
-          file.write_at(0, second)
-          file.resize(second.size)
-        },
-      )
-
-      if ran.exit_code == 2 {
-        refusals += 1
-        expect ran.stderr == "collector: \"{name}\": it has changed since it was read\n"
-        expect read_file("out") == "old"
-      } else {
-        expect right.has((ran, saved("out")))
-      }
-
-      if rewrite is none { break }
-    }
-
-    expect 0 < refusals < operation
+    expect check_rewrites(command, name, first, second).undisturbed.all(ran => ran.exit_code == 0)
   })
 }
 
@@ -807,67 +819,40 @@ test "whenever another folder takes its folder's name, a run saves durably in ju
   with_tool(() => {
     set_up(small_graph)
     new_pair = save_pair_in("ours", 5)
-    var operation = 0, late_moves = 0
-    loop {
-      operation += 1
-      (ours, theirs) = (save_pair_in("ours", 9), save_pair_in("theirs", 2))
-      io.remove("current")
-      file_details.make_symlink("ours", "current")
-      (ran, move) = sim.pause_at_file_operation(
-        operation,
-        1m,
-        () => collected("in roots {folder}/out --map {folder}/map"),
-        _ => {
-          has_begun = contents_of("ours") != ours
-          if is_link {
-            io.remove("current")
-            file_details.make_symlink("theirs", "current")
-          } else {
-            _ = io.swap("ours", "theirs")
-          }
+    (ours, theirs) = (save_pair_in("ours", 9), save_pair_in("theirs", 2))
+    var late_moves = 0
+    _ = at_each_file_operation(
+      "{collect_command} {folder}/out --map {folder}/map",
+      prepare: () => {
+        expect (save_pair_in("ours", 9), save_pair_in("theirs", 2)) == (ours, theirs)
+        io.remove("current")
+        file_details.make_symlink("ours", "current")
+      },
+      interrupt: () => {
+        has_begun = contents_of("ours") != ours
+        if is_link {
+          io.remove("current")
+          file_details.make_symlink("theirs", "current")
+        } else {
+          _ = io.swap("ours", "theirs")
+        }
 
-          has_begun
-        },
-      )
+        has_begun
+      },
+      check: (ran, move) => {
+        has_begun = move else return
+        if not is_link { _ = io.swap("ours", "theirs") }
+        if ran.exit_code == 0 { scenarios.power_loss() }
+        left = (ran.exit_code, contents_of("ours"), contents_of("theirs"))
+        late_moves += Int(has_begun)
 
-      has_begun = move else break
-      if not is_link { _ = io.swap("ours", "theirs") }
-      if ran.0 == 0 { scenarios.power_loss() }
-      left = (ran.0, contents_of("ours"), contents_of("theirs"))
-      late_moves += Int(has_begun)
-
-      // Until the run has begun to save, the name may still mean either folder.
-      expect left == (0, new_pair, theirs)
-        or (not has_begun and [(0, ours, new_pair), (2, ours, theirs)].has(left))
-    }
+        // Until the run has begun to save, the name may still mean either folder.
+        expect left == (0, new_pair, theirs)
+          or (not has_begun and [(0, ours, new_pair), (2, ours, theirs)].has(left))
+      },
+    )
 
     expect late_moves > 0
-  })
-}
-
-test "a private database's map is private at every moment" with scenarios {
-  with_tool(() => {
-    set_up(small_graph)
-    file_details.chmod("in", 0o600)
-    io.make_folders("maps")
-    var operation = 0, has_seen_draft = false
-    loop {
-      operation += 1
-      io.remove("maps/map")
-      (_, seen) = sim.pause_at_file_operation(
-        operation,
-        1m,
-        () => collected("in roots out --map maps/map"),
-        _ => io.list_names("maps").map(name => (copy name, mode_of("maps/{name}"))),
-      )
-
-      for (name, mode) in seen else break {
-        expect mode == 0o600
-        if name.starts_with(".map") { has_seen_draft = true }
-      }
-    }
-
-    expect has_seen_draft and mode_of("maps/map") == 0o600
   })
 }
 
@@ -961,39 +946,11 @@ test "whenever MAP or IDS is rewritten, translate is refused or is right for one
   with_tool(() => {
     write_file("map", library_map)
     write_file("ids", "10 30")
-    right = [first, second].map(version => {
-      write_file(name, version)
-      run_command("translate map ids")
-    })
-
-    var operation = 0, refused_outputs = List<Text>()
-    loop {
-      operation += 1
-      write_file(name, first)
-      (ran, rewrite) = sim.pause_at_file_operation(
-        operation,
-        1m,
-        () => run_command("translate map ids"),
-        _ => {
-          file = io.open_to_write("./{name}")
-          file.write_at(0, second)
-          file.resize(second.size)
-        },
-      )
-
-      if ran.exit_code == 2 {
-        refused_outputs.push(ran.stdout)
-        expect ran.stderr == "collector: \"{name}\": it has changed since it was read\n"
-      } else {
-        expect right.has(ran)
-      }
-
-      if rewrite is none { break }
-    }
+    var seen = check_rewrites("translate map ids", name, first, second)
 
     // An early change is refused with nothing printed, and a late one after the first's answers.
-    refused_outputs.dedup()
-    expect refused_outputs == ["", right[0].stdout]
+    seen.refused_outputs.dedup()
+    expect seen.refused_outputs == ["", seen.undisturbed[0].stdout]
   })
 }
 
@@ -1305,38 +1262,35 @@ test "whenever a file loses a permission while its replacement is written, that 
     io.make_folders("made")
     expect run_command(command).exit_code == 0
     finished = contents_of("made").map(file => file.1)
-    var operation = 0, narrowings = 0
-    loop {
-      operation += 1
-      for old_name in ["out", "map"] { io.remove("made/{old_name}") }
-      if first is some(mode) {
-        io.save(path, "old")
-        file_details.chmod(path, mode)
-      }
+    var narrowings = 0
+    _ = at_each_file_operation(
+      command,
+      prepare: () => {
+        for old_name in ["out", "map"] { io.remove("made/{old_name}") }
+        if first is some(mode) {
+          io.save(path, "old")
+          file_details.chmod(path, mode)
+        }
+      },
+      interrupt: () => {
+        files = contents_of("made")
+        is_writing = files.any(file => file.0.starts_with(".{name}"))
+          and not finished.all(bytes => files.any(file => file.1 == bytes))
+        if is_writing {
+          write_file("made/{name}", "old")
+          file_details.chmod(path, later)
+        }
 
-      (ran, change) = sim.pause_at_file_operation(
-        operation,
-        1m,
-        () => run_command(command),
-        _ => {
-          files = contents_of("made")
-          is_writing = files.any(file => file.0.starts_with(".{name}"))
-            and not finished.all(bytes => files.any(file => file.1 == bytes))
-          if is_writing {
-            write_file("made/{name}", "old")
-            file_details.chmod(path, later)
-          }
-
-          is_writing
-        },
-      )
-
-      is_changed = change else break
-      narrowings += Int(is_changed)
-      scenarios.power_loss()
-      expect ran.exit_code == 0
-      expect mode_of(path) == (first else 0o644) & if is_changed { later } else { 0o777 }
-    }
+        is_writing
+      },
+      check: (ran, change) => {
+        is_changed = change else return
+        narrowings += Int(is_changed)
+        scenarios.power_loss()
+        expect ran.exit_code == 0
+        expect mode_of(path) == (first else 0o644) & if is_changed { later } else { 0o777 }
+      },
+    )
 
     expect narrowings > 0
   })
