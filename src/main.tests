@@ -402,7 +402,7 @@ const pack_command = "pack in"
 
 fn set_up_for(command: Str) {
   set_up(small_graph)
-  if command == pack_command { write_file("in", "root 1\n1: 1\n") }
+  if command.starts_with(pack_command) { write_file("in", "root 1\n1: 1\n") }
   write_file("old", "old")
 }
 
@@ -415,9 +415,18 @@ fn make_links() {
   file_details.make_symlink("new/", "to-new-slash")
 }
 
-test "however OUT is spelled, a run changes the file that it opens as, and never an input"
+test "however OUT or MAP is spelled, a run changes the file that it opens as, and never an input"
     with scenarios {
-  command = each(collect_command, pack_command)
+  map_command = "{collect_command} out --map"
+  copied = small_graph.collected().encoded()
+
+  // With each command is what it saves by the name that comes after it.
+  (command, contents) = each(
+    (map_command, copy small_graph.map_text().bytes),
+    (collect_command, copied),
+    (pack_command, Graph { roots: [1], nodes: [Node { id: 1, references: [1] }] }.encoded()),
+  )
+
   (prefix, suffix) = (each("", "folder/../", "in/../"), each("", "/", "//", "/."))
 
   // With each name is the file that a run may save by it.
@@ -425,6 +434,7 @@ test "however OUT is spelled, a run changes the file that it opens as, and never
     ("old", "old"),
     ("new", "new"),
     ("to-new", "new"),
+    ("folder/out", "folder/out"),
     ("roots", if command == pack_command { "roots" } else { "" }),
     ("in", ""),
     ("hard-link", ""),
@@ -438,9 +448,10 @@ test "however OUT is spelled, a run changes the file that it opens as, and never
   with_tool(() => {
     set_up_for(command)
     make_links()
-    expect run_command("{command} expected").exit_code == 0
-    var files = Map.of(["in", "roots", "old", "new"], path => (copy path, read_file_bytes(path)))
-    if is_saved { files[file] = saved("expected") }
+    watched = ["in", "roots", "old", "new", "out", "folder/out"]
+    var files = Map.of(watched, path => (copy path, read_file_bytes(path)))
+    if is_saved { files[file] = contents }
+    if is_saved and command == map_command { files["out"] = copied }
 
     ran = run_command("{command} {prefix}{name}{suffix}")
     for path, bytes in files { expect read_file_bytes(path) == bytes }
@@ -666,42 +677,6 @@ test "a map lists every record, and changes nothing else about the run" with sce
     expect read_file("map") == library_map
     expect collected("in roots plain --rounds") == (1, report)
     expect saved("plain") == saved("out")
-  })
-}
-
-test "however MAP is spelled, a run changes the file that it opens as, and never an input"
-    with scenarios {
-  (prefix, suffix) = (each("", "folder/../", "in/../"), each("", "/", "/."))
-
-  // With each name is the file that a run may save by it.
-  (name, file) = each(
-    ("old", "old"),
-    ("new", "new"),
-    ("to-new", "new"),
-    ("folder/out", "folder/out"),
-    ("roots", ""),
-    ("in", ""),
-    ("hard-link", ""),
-    ("to-in", ""),
-    ("to-in-slash", ""),
-    ("to-new-slash", ""),
-    ("folder", ""),
-  )
-
-  is_saved = file != "" and prefix != "in/../" and suffix == ""
-  with_tool(() => {
-    set_up_for(collect_command)
-    make_links()
-    watched = ["in", "roots", "old", "new", "out", "folder/out"]
-    var files = Map.of(watched, path => (copy path, read_file_bytes(path)))
-    if is_saved {
-      files["out"] = small_graph.collected().encoded()
-      files[file] = copy small_graph.map_text().bytes
-    }
-
-    ran = run_command("{collect_command} out --map {prefix}{name}{suffix}")
-    for path, bytes in files { expect read_file_bytes(path) == bytes }
-    expect ran.exit_code == if is_saved { 0 } else { 2 }
   })
 }
 
@@ -1258,7 +1233,7 @@ test "whenever a file loses a permission while its replacement is written, that 
   (first, later) = each((some(0o644), 0o600), (some(0o750), 0o466), (none, 0o640), (none, 0o200))
   path: Path = "made/{name}"
   with_tool(() => {
-    set_up_for(if command.starts_with("pack") { pack_command } else { collect_command })
+    set_up_for(command)
     io.make_folders("made")
     expect run_command(command).exit_code == 0
     finished = contents_of("made").map(file => file.1)
