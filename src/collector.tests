@@ -48,43 +48,36 @@ fn collect_graph(graph: Graph, asked: Job) -> Text {
   printed.utf8_lossy()
 }
 
-test "any allowance and cores give the model's copy and report" (
-  seed: u32,
-  shape: (u8, u8, u8, u8),
-) {
-  set_time_limit(120s)
-  graph = any_graph(seed, 600, [0, 2, 9, 50][shape.0 % 4])
-  seek_cost = [u32(0), 1, 32][shape.1 % 3]
-  allowance: budget.Allowance = [budget.min_allowance, 4 << 20, 250_000][shape.3 % 3]
-  expect collect_graph(graph, Job { ..job_with(seek_cost, 1 + shape.2 % 8), allowance })
-    == graph.report(seek_cost)
-  expect io.read("out") == graph.collected().encoded()
+// Generated numbers, which choose a graph and a way to collect it.
+data Trial { seed: u32, spacing: u8, seek_cost: u8, cores: u8, allowance: u8 }
+
+fn check_against_model(trial: Trial, map: Path? = none, keeps_missing: Bool = false) {
+  graph = any_graph(trial.seed, 600, [0, 2, 9, 50][trial.spacing % 4])
+  seek_cost = [u32(0), 1, 32][trial.seek_cost % 3]
+  allowance: budget.Allowance = [budget.min_allowance, 4 << 20, 250_000][trial.allowance % 3]
+  asked = Job { ..job_with(seek_cost, 1 + trial.cores % 8), allowance, map, keeps_missing }
+  expect collect_graph(graph, asked) == graph.report(seek_cost)
+
+  copied = if keeps_missing { graph.collected_keeping_missing() } else { graph.collected() }
+  expect io.read("out") == copied.encoded()
+  if map is some(path) { expect io.read_text(path) == graph.map_text() }
 }
 
-test "any allowance and cores give the model's map, with the same copy and report" (
-  seed: u32,
-  shape: (u8, u8, u8),
-) {
+test "any allowance and cores give the model's copy and report" (trial: Trial) {
   set_time_limit(120s)
-  graph = any_graph(seed, 600, [0, 2, 9, 50][shape.0 % 4])
-  allowance: budget.Allowance = [budget.min_allowance, 4 << 20, 250_000][shape.1 % 3]
-  expect collect_graph(graph, Job { ..job_with(cores: 1 + shape.2 % 8), allowance, map: "map" })
-    == graph.report(32)
-  expect io.read("out") == graph.collected().encoded()
-  expect io.read_text("map") == graph.map_text()
+  check_against_model(trial)
+}
+
+test "any allowance and cores give the model's map, with the same copy and report" (trial: Trial) {
+  set_time_limit(120s)
+  check_against_model(trial, map: "map")
 }
 
 test "any allowance and cores keep the model's missing ids, with the same report and map" (
-  seed: u32,
-  shape: (u8, u8, u8),
+  trial: Trial,
 ) {
   set_time_limit(120s)
-  graph = any_graph(seed, 600, [0, 2, 9, 50][shape.0 % 4])
-  allowance: budget.Allowance = [budget.min_allowance, 4 << 20, 250_000][shape.1 % 3]
-  asked = Job { ..job_with(cores: 1 + shape.2 % 8), allowance, map: "map", keeps_missing: true }
-  expect collect_graph(graph, asked) == graph.report(32)
-  expect io.read("out") == graph.collected_keeping_missing().encoded()
-  expect io.read_text("map") == graph.map_text()
+  check_against_model(trial, map: "map", keeps_missing: true)
 }
 
 type BlockList { blocks: List<Int> = [] }

@@ -21,12 +21,26 @@ test "a failure leaves the old file, and no draft" {
   expect io.read_text("out") == "old" and io.list_names(".") == ["out"]
 }
 
-// The two are in different folders, so syncing one's name does nothing for the other's.
-fn save_pair(version: Str) {
+// Returns whether it succeeded. The two are in different folders, so syncing one's name does
+// nothing for the other's. `meanwhile` is called once both drafts have been written.
+fn try_saving_pair(version: Str, meanwhile: fn() fails io.Error) -> Bool {
   save_with_map("copies/out", "maps/out", [], 0o666, (copied, map) => {
     copied.write_at(0, "{version} copy")
     map.write_at(0, "{version} map")
-  })
+    meanwhile()
+  }) catch _ {
+    return false
+  }
+
+  true
+}
+
+fn save_pair(version: Str) {
+  expect try_saving_pair(version, () => {})
+}
+
+fn has_no_drafts() -> Bool {
+  (io.list_names("copies") + io.list_names("maps")).all(name => name == "out")
 }
 
 fn save_old_pair() {
@@ -53,13 +67,7 @@ test "wherever the power is cut, a map that's there is the copy's" {
   var seen = Set<(Text, Text)>()
   for changes in 0..20 {
     Disk.power_loss_after = changes
-    is_saved = {
-      save_pair("new")
-      true
-    } catch _ {
-      false
-    }
-
+    is_saved = try_saving_pair("new", () => {})
     Disk.restart(loss)
     Disk.power_loss_after = -1
     seen.add(saved_pair())
@@ -75,17 +83,11 @@ test "whichever change fails, a map that's there is the copy's, and no draft is 
   var seen = Set<(Text, Text)>()
   for changes in 0..20 {
     Fs.failing_changes = [changes]
-    is_saved = {
-      save_pair("new")
-      true
-    } catch _ {
-      false
-    }
-
+    is_saved = try_saving_pair("new", () => {})
     Fs.failing_changes = []
     seen.add(saved_pair())
     if is_saved { expect saved_pair() == ("new copy", "new map") }
-    expect (io.list_names("copies") + io.list_names("maps")).all(name => name == "out")
+    expect has_no_drafts()
     save_pair("old")
   }
 
@@ -98,18 +100,10 @@ test "if the folders move, a failure or a power cut still leaves a map only with
   var seen = Set<(Text, Text)>()
   for changes in 0..20 {
     save_old_pair()
-    is_saved = {
-      save_with_map("copies/out", "maps/out", [], 0o666, (copied, map) => {
-        copied.write_at(0, "new copy")
-        map.write_at(0, "new map")
-        for folder in ["copies", "maps"] { io.rename("./{folder}", "./moved-{folder}") }
-        if is_power_cut { Disk.power_loss_after = changes } else { Fs.failing_changes = [changes] }
-      })
-
-      true
-    } catch _ {
-      false
-    }
+    is_saved = try_saving_pair("new", () => {
+      for folder in ["copies", "maps"] { io.rename("./{folder}", "./moved-{folder}") }
+      if is_power_cut { Disk.power_loss_after = changes } else { Fs.failing_changes = [changes] }
+    })
 
     Fs.failing_changes = []
     if is_power_cut { Disk.restart(loss) }
@@ -117,9 +111,7 @@ test "if the folders move, a failure or a power cut still leaves a map only with
     for folder in ["copies", "maps"] { io.rename("./moved-{folder}", "./{folder}") }
     seen.add(saved_pair())
     if is_saved { expect saved_pair() == ("new copy", "new map") }
-    if not is_power_cut {
-      expect (io.list_names("copies") + io.list_names("maps")).all(name => name == "out")
-    }
+    if not is_power_cut { expect has_no_drafts() }
   }
 
   expect seen == Set.of(stages)
@@ -130,22 +122,14 @@ test "whichever folders move, a pair that's saved by the same names meanwhile st
   has_second_run = each(false, true)
   if each(false, true) { save_old_pair() }
   for folder in ["copies", "maps"] { io.make_folders("./{folder}") }
-  is_saved = {
-    save_with_map("copies/out", "maps/out", [], 0o666, (copied, map) => {
-      copied.write_at(0, "slow copy")
-      map.write_at(0, "slow map")
-      for folder in moved {
-        io.rename("./{folder}", "./moved-{folder}")
-        io.make_folders("./{folder}")
-      }
+  is_saved = try_saving_pair("slow", () => {
+    for folder in moved {
+      io.rename("./{folder}", "./moved-{folder}")
+      io.make_folders("./{folder}")
+    }
 
-      if has_second_run { save_pair("new") }
-    })
-
-    true
-  } catch _ {
-    false
-  }
+    if has_second_run { save_pair("new") }
+  })
 
   if has_second_run { expect saved_pair() == ("new copy", "new map") }
 
