@@ -1,7 +1,7 @@
 import file_details
 import random
 import system { FakeDisk, OpenFile }
-import ./helpers { job_with }
+import ./helpers { job_with, mode_of, save_graph }
 import /test/model { Graph, Node }
 
 with Fs, Disk, FileInfo, FileControl = FakeDisk.new()
@@ -33,11 +33,6 @@ fn any_graph(seed: u32, count: Size, id_bits: Int) -> Graph {
   })
 
   Graph { roots: List.filled_by(1 + rng.below(9), _ => rng.choice(ids) else 0), nodes }
-}
-
-fn save_graph(graph: Graph) {
-  io.save("in", Graph { ..graph, roots: [] }.encoded())
-  io.save("roots", graph.roots.map(id => "{id}\n").join(""))
 }
 
 // Returns the report.
@@ -247,10 +242,6 @@ test "a disk that fills leaves the old copy and the old map, and nothing else" {
 }
 
 type Mode = Int where 0 <= it <= 0o777
-
-fn mode_of(path: Path) -> Int {
-  file_details.metadata(path, true)?.mode else panic("it exists")
-}
 
 // What any new file gets, less each permission for the group or others that the object file lacks.
 fn expected_mode(objects: Int) -> Int {

@@ -1,3 +1,4 @@
+import file_details
 import io
 import random
 import ./budget
@@ -5,6 +6,7 @@ import ./gauge { Way }
 import ./job { Job }
 import ./scratch
 import ./spool { Spool, Stretch }
+import /test/model { Graph }
 
 // Returns an open file that has these bytes. The test has to provide a fake disk.
 pub fn file_with(bytes: [u8]) -> io.File {
@@ -65,4 +67,14 @@ pub fn keys_up_to(largest: u64, count: Size) -> List<u64> {
 pub fn blocks_moved(source: Spool, reading: scratch.Traffic) -> (Int, Int) {
   total = reading.plus(source.traffic())
   (total.blocks_read, total.blocks_written)
+}
+
+// Saves the records as `in`, and the roots as `roots`.
+pub fn save_graph(graph: Graph) {
+  io.save("in", Graph { ..graph, roots: [] }.encoded())
+  io.save("roots", graph.roots.map(id => "{id}\n").join(""))
+}
+
+pub fn mode_of(path: Path) -> Int {
+  file_details.metadata(path, true)?.mode else panic("it exists")
 }

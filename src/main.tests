@@ -8,6 +8,7 @@ import server/scenarios {
   check_all_or_nothing, check_concurrent, start_command, CommandResult, read_file, read_file_bytes,
   run_command, write_file,
 }
+import ./helpers { mode_of, save_graph }
 import /test/model { Graph, Node, Sketch, SmallId }
 
 fn with_tool(scene: fn()) { scenarios.run(main, autostart: false, scene) }
@@ -111,11 +112,6 @@ fn with_byte(bytes: [u8], at: Size, byte: u8) -> List<u8> {
   changed
 }
 
-fn set_up(graph: Graph) {
-  write_file("in", Graph { ..graph, roots: [] }.encoded())
-  write_file("roots", graph.roots.map(id => "{id}\n").join(""))
-}
-
 test "collect writes the model's copy, and reports each missing target" (
   roots: List<SmallId>,
   sketches: List<Sketch>,
@@ -132,7 +128,7 @@ test "collect writes the model's copy, and reports each missing target" (
 
   counts = "records kept: {survivors.size} of {ids.size}\nmissing references: {lines.size}\n"
   with_tool(() => {
-    set_up(graph)
+    save_graph(graph)
     ran = run_command("collect in roots out --scratch . --allow-empty")
     expect ran.exit_code == Int(lines.size > 0)
     expect ran.stdout.cut_text("rounds: ").0 == lines.join("") + counts
@@ -145,7 +141,7 @@ test "the report is the model's, to the last block" (roots: List<SmallId>, sketc
   graph = model.sketched(roots, sketches)
   seek_cost = each(0, 1, 32)
   with_tool(() => {
-    set_up(graph)
+    save_graph(graph)
     ran = run_command(
       "collect in roots out --scratch . --allow-empty --rounds --seek-cost {seek_cost}"
     )
@@ -229,7 +225,7 @@ test "the copy and the report are the same at any allowance" with scenarios {
   set_time_limit(120s)
   graph = tangled_graph()
   with_tool(() => {
-    set_up(graph)
+    save_graph(graph)
     var reports = Set<Text>()
     for memory in ["128K", "131073", "200K", "1M", "1000G"] {
       ran = run_command("collect in roots out-{memory} --scratch . --rounds --memory {memory}")
@@ -253,7 +249,7 @@ const small_graph = Graph {
 
 test "collecting a copy changes nothing" with scenarios {
   with_tool(() => {
-    set_up(small_graph)
+    save_graph(small_graph)
     expect run_command("collect in roots out --scratch .").exit_code == 0
     write_file("new-roots", run_command("roots out").stdout)
     expect run_command("collect out new-roots again --scratch .").exit_code == 0
@@ -263,7 +259,7 @@ test "collecting a copy changes nothing" with scenarios {
 
 test "a refused run leaves the inputs and the old output as they were" with scenarios {
   with_tool(() => {
-    set_up(small_graph)
+    save_graph(small_graph)
     write_file("out", "old")
     write_file("bad", "5\nfive\n")
     before = saved("in")
@@ -292,17 +288,13 @@ fn nothing_kept() -> CommandResult {
 
 test "roots that are empty, blank or another database's don't wipe the last copy" with scenarios {
   with_tool(() => {
-    set_up(small_graph)
+    save_graph(small_graph)
     write_file("roots", each("", " \n\n", "7 0 99\n"))
     write_file("out", "old")
     ran = run_command("collect in roots out --scratch . --rounds")
     expect read_file("out") == "old"
     expect ran == nothing_kept()
   })
-}
-
-fn folder_contents() -> List<(Text, List<u8>?)> {
-  io.list_names(".").map(name => (copy name, read_file_bytes(name)))
 }
 
 test "a database that has records gives a copy that has some, or else nothing changes" (
@@ -312,12 +304,12 @@ test "a database that has records gives a copy that has some, or else nothing ch
 ) with scenarios {
   graph = model.sketched(roots, sketches)
   with_tool(() => {
-    set_up(graph)
+    save_graph(graph)
     if has_old_copy { write_file("out", small_graph.encoded()) }
-    before = folder_contents()
+    before = contents_of(".")
     ran = run_command("collect in roots out --scratch . --rounds")
     if ran.exit_code == 2 {
-      expect ran == nothing_kept() and folder_contents() == before
+      expect ran == nothing_kept() and contents_of(".") == before
       expect not graph.nodes.is_empty() and graph.nodes.all(node => not graph.roots.has(node.id))
     } else {
       has_records = run_command("dump out").stdout.contains(":")
@@ -388,7 +380,7 @@ test "a round of a thousand records is printed without a comma" with scenarios {
 
 test "an input's name with a slash after it isn't taken for a new file" with scenarios {
   with_tool(() => {
-    set_up(small_graph)
+    save_graph(small_graph)
     before = saved("in")
     ran = run_command("collect in roots in/ --scratch .")
     expect saved("in") == before
@@ -401,7 +393,7 @@ const collect_command = "collect --scratch . in roots"
 const pack_command = "pack in"
 
 fn set_up_for(command: Str) {
-  set_up(small_graph)
+  save_graph(small_graph)
   if command.starts_with(pack_command) { write_file("in", "root 1\n1: 1\n") }
   write_file("old", "old")
 }
@@ -459,11 +451,9 @@ test "however OUT or MAP is spelled, a run changes the file that it opens as, an
   })
 }
 
-fn mode_of(path: Path) -> Int? { file_details.metadata(path, true)?.mode }
-
 test "the copy of a private database is private" with scenarios {
   with_tool(() => {
-    set_up(small_graph)
+    save_graph(small_graph)
     file_details.chmod("in", 0o600)
     expect collected("in roots out").0 == 0
     expect mode_of("out") == 0o600
@@ -476,7 +466,7 @@ test "no file that a run makes is at any moment more open than the finished copy
   (objects, old_file, finished) =
     each((0o600, none, 0o600), (0o751, none, 0o640), (0o644, some(0o600), 0o600))
   with_tool(() => {
-    set_up(small_graph)
+    save_graph(small_graph)
     file_details.chmod("in", objects)
     io.make_folders("made")
     var has_seen_draft = false
@@ -493,7 +483,7 @@ test "no file that a run makes is at any moment more open than the finished copy
       check: (ran, seen) => {
         expect ran.exit_code == 0 and mode_of("made/{name}") == finished
         for (file, mode) in seen else return {
-          expect mode is some(bits) and bits & ~finished == 0
+          expect mode & ~finished == 0
           is_draft = file.starts_with(".{name}")
           if is_draft or file == name { expect mode == finished }
           if is_draft { has_seen_draft = true }
@@ -518,7 +508,7 @@ test "whenever a private database takes a public one's name, its records stay pr
       "{collect_command} out",
       prepare: () => {
         for name in ["in", "out"] { io.remove("./{name}") }
-        set_up(small_graph)
+        save_graph(small_graph)
         write_file("private", secret.encoded())
         file_details.chmod("private", 0o600)
       },
@@ -537,7 +527,7 @@ test "whenever a private database takes a public one's name, its records stay pr
 test "a damaged file is refused, or else gives a well-formed copy" (position: u8, new_byte: u8?)
     with scenarios {
   with_tool(() => {
-    set_up(small_graph)
+    save_graph(small_graph)
     good = saved("in")
     at = position % good.size
     write_file("in", if new_byte is some(byte) { with_byte(good, at, byte) } else { good[..at] })
@@ -614,14 +604,14 @@ test "whenever an input is rewritten, the run is refused or is right for one ver
   // The second version is shorter, as long, or longer.
   (first, second) = (long_input(name, 5, 1), long_input(name, 2, each(0, 1, 2)))
   with_tool(() => {
-    set_up(small_graph)
+    save_graph(small_graph)
     expect check_rewrites(command, name, first, second).undisturbed.all(ran => ran.exit_code == 0)
   })
 }
 
 test "no copy appears if the report can't be printed" with scenarios {
   with_tool(() => {
-    set_up(Graph { ..small_graph, roots: [5, 6] })
+    save_graph(Graph { ..small_graph, roots: [5, 6] })
     process = start_command("collect in roots out --scratch .")
     process.close_output()
     expect process.wait_for_exit(1m) == 2
@@ -631,7 +621,7 @@ test "no copy appears if the report can't be printed" with scenarios {
 
 test "whatever fails, the output is the old one or the whole copy" with scenarios {
   with_tool(() => {
-    set_up(small_graph)
+    save_graph(small_graph)
     write_file("out", Graph { roots: [], nodes: [] }.encoded())
     check_all_or_nothing("collect in roots out --scratch .", reads: ["dump out", "dump in"])
   })
@@ -639,7 +629,7 @@ test "whatever fails, the output is the old one or the whole copy" with scenario
 
 test "two collections at once act as if one ran after the other" with scenarios {
   with_tool(() => {
-    set_up(small_graph)
+    save_graph(small_graph)
     write_file("other-roots", "2")
     check_concurrent("collect in roots out --scratch .", "collect in other-roots out --scratch .")
   })
@@ -685,15 +675,15 @@ test "MAP may not be OUT, however they're spelled or linked, and whether or not 
   spellings = ["new", "./new", "/here/new", "folder/../new", "to-new", "to-to-new", "to-here/new"]
   (out, map, exists) = (each(spellings), each(spellings), each(false, true))
   with_tool(() => {
-    set_up(small_graph)
+    save_graph(small_graph)
     make_links()
     file_details.make_symlink("to-new", "to-to-new")
     file_details.make_symlink(".", "to-here")
     if exists { write_file("new", "old") }
-    before = folder_contents()
+    before = contents_of(".")
     expect run_command("{collect_command} {out} --map {map}")
       == refusal("the map and the copy would be the same file")
-    expect folder_contents() == before
+    expect contents_of(".") == before
   })
 }
 
@@ -705,7 +695,7 @@ test "a refused run leaves the old copy and the old map as they were" with scena
     write_file("other", "50\n")
     write_file("blank", "\n")
     write_file("bad", "fifty\n")
-    before = folder_contents()
+    before = contents_of(".")
     for (arguments, message) in [
       ("in other next --map ./next", "the map and the copy would be the same file"),
       ("in other out --map hard-link", "the map and the copy would be the same file"),
@@ -722,7 +712,7 @@ test "a refused run leaves the old copy and the old map as they were" with scena
     process = start_command("collect in other out --map map --scratch .")
     process.close_output()
     expect process.wait_for_exit(1m) == 2
-    expect folder_contents() == before
+    expect contents_of(".") == before
   })
 }
 
@@ -737,7 +727,7 @@ fn saved_pair() -> (List<u8>?, Text?) { (read_file_bytes("out"), read_file("maps
 // The saved pair is for the root 9, and ROOTS holds 5.
 fn set_up_old_pair() {
   io.make_folders("maps")
-  set_up(small_graph)
+  save_graph(small_graph)
   write_file("old-roots", "9")
   expect collected("in old-roots out --map maps/map").0 == 0
 }
@@ -773,8 +763,8 @@ test "two collections that save one map act as if one ran after the other" with 
   })
 }
 
-fn contents_of(folder: Str) -> List<(Text, List<u8>?)> {
-  io.list_names("./{folder}").map(name => (copy name, read_file_bytes("{folder}/{name}")))
+fn contents_of(folder: Path) -> List<(Text, List<u8>?)> {
+  io.list_names(folder).map(name => (copy name, read_file_bytes("{folder.display()}/{name}")))
 }
 
 // Leaves the folder with just the pair for this root, and returns its contents.
@@ -783,7 +773,7 @@ fn save_pair_in(folder: Str, root: u64) -> List<(Text, List<u8>?)> {
   io.make_folders("./{folder}")
   write_file("pair-roots", "{root}")
   expect collected("in pair-roots {folder}/out --map {folder}/map").0 == 0
-  contents_of(folder)
+  contents_of("./{folder}")
 }
 
 test "whenever another folder takes its folder's name, a run saves durably in just one of them"
@@ -792,7 +782,7 @@ test "whenever another folder takes its folder's name, a run saves durably in ju
   is_link = each(false, true)
   folder = if is_link { "current" } else { "ours" }
   with_tool(() => {
-    set_up(small_graph)
+    save_graph(small_graph)
     new_pair = save_pair_in("ours", 5)
     (ours, theirs) = (save_pair_in("ours", 9), save_pair_in("theirs", 2))
     var late_moves = 0
@@ -895,7 +885,7 @@ test "a translated id names the same record in the copy, and is 0 just if the co
   for edit node in graph.nodes { node.payload = copy "was-{node.id}".bytes }
   ids = graph.nodes.flat_map(node => [node.id, node.id - 1]).reversed() + graph.roots
   with_tool(() => {
-    set_up(graph)
+    save_graph(graph)
     expect collected("in roots out --map map --allow-empty").0 < 2
     dumped = run_command("dump out").stdout
     ran = translated(ids.map(id => "{id}").join(" "))
@@ -1066,7 +1056,7 @@ test "no id that's kept leads to a record, in this collection or the next" (
 ) with scenarios {
   graph = model.sketched_with(roots, sketches, id => u64(id))
   with_tool(() => {
-    set_up(graph)
+    save_graph(graph)
     first = collected("in roots out --allow-empty --keep-missing")
     expect collected("in roots plain --allow-empty") == first
     expect saved("out") == graph.collected_keeping_missing().encoded()
@@ -1147,7 +1137,7 @@ test "no input is removed as a leftover, and a leftover that's no input still is
   (way, count) = each(("itself", 1), ("itself", 2), ("link", 1), ("link", 2), ("hard-link", 1))
   saves: List<Text> = if command.contains("--map") { [out, "map"] } else { [out] }
   with_tool(() => {
-    set_up(small_graph)
+    save_graph(small_graph)
     write_file("listing", "1:")
     io.make_folders("made")
     file_details.make_symlink(system.any_path("made/{out}"), "to-out")
@@ -1196,12 +1186,12 @@ test "a command that prints is refused just if that would go to one of its own f
     usual = run_command(command)
     expect usual.exit_code < 2
 
-    before = folder_contents()
+    before = contents_of(".")
     redirect_output(system.any_path("/here/{printed_to}"))
     ran = run_command(command)
     if own_files.words().has(printed_to) {
       expect ran == refusal("standard output is a file that this command reads or saves")
-      expect folder_contents() == before
+      expect contents_of(".") == before
     } else {
       expect ran == usual
     }

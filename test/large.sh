@@ -2,6 +2,7 @@
 # Collects a file over a thousand times the size of the least allowance, and compares the copy with
 # one that's worked out by formula.
 set -e
+. "$(dirname "$0")/helpers.sh"
 
 # Live record k has the id 10k, and is followed by a dead one that refers to it. The live ones make
 # a binary tree with scattered cross-references, and each 100,000th refers to a missing record.
@@ -35,25 +36,20 @@ awk 'BEGIN {
 # At 1500K one core has no room for a table of new ids, but enough to renumber in slices.
 for run in 128K:4 1500K:1 3M:3 1G:8; do
   memory=${run%:*}
-  code=0
-  STET_CORES=${run#*:} "$PROGRAM" collect objects roots copy --memory $memory \
-    --scratch scratch --rounds > report.$memory || code=$?
-  test $code = 1
+  export STET_CORES=${run#*:}
+  expect_exit 1 "$PROGRAM" collect objects roots copy --memory $memory \
+    --scratch scratch --rounds > report.$memory
   cmp expected copy
   cmp report.128K report.$memory
 
-  code=0
-  STET_CORES=${run#*:} "$PROGRAM" collect objects roots mapped --memory $memory \
-    --scratch scratch --rounds --map map > report.mapped || code=$?
-  test $code = 1
+  expect_exit 1 "$PROGRAM" collect objects roots mapped --memory $memory \
+    --scratch scratch --rounds --map map > report.mapped
   cmp expected mapped
   cmp report.128K report.mapped
   cmp expected.map map
 
-  code=0
-  STET_CORES=${run#*:} "$PROGRAM" collect objects roots kept --memory $memory \
-    --scratch scratch --rounds --keep-missing > report.kept || code=$?
-  test $code = 1
+  expect_exit 1 "$PROGRAM" collect objects roots kept --memory $memory \
+    --scratch scratch --rounds --keep-missing > report.kept
   cmp expected.kept kept
   cmp report.128K report.kept
 done

@@ -1,18 +1,7 @@
 #!/bin/sh
 # Tests the output and exit codes of the built program, $PROGRAM. It runs in an empty folder.
 set -eu
-
-# Runs a command, saves what it prints in the files out and err, and checks its exit code.
-expect_exit() {
-  expected_code=$1
-  shift
-  code=0
-  "$@" > out 2> err || code=$?
-  if [ "$code" != "$expected_code" ]; then
-    echo "$*: expected exit code $expected_code, but got $code: $(cat err)"
-    exit 1
-  fi
-}
+. "$(dirname "$0")/helpers.sh"
 
 expect_text() {
   grep -qF -- "$2" "$1" || { echo "expected '$2' in $1, but got: $(cat "$1")"; exit 1; }
@@ -26,11 +15,12 @@ cat > library.txt <<'END'
 50: 50 20 | Abandoned abstract
 END
 expect_exit 0 "$PROGRAM" pack library.txt library.obj
-expect_exit 0 "$PROGRAM" dump library.obj
+expect_exit 0 "$PROGRAM" dump library.obj > out
 diff library.txt out
 
 echo 10 > roots.txt
-expect_exit 1 "$PROGRAM" collect library.obj roots.txt clean.obj --memory 128K --rounds
+expect_exit 1 "$PROGRAM" collect library.obj roots.txt clean.obj --memory 128K --rounds > out 2> err
+expect_text err 'scratch blocks: '
 diff - out <<'END'
 round 1: 1 new record; costs: seek 33, sweep 33; seek read 1 block
 round 2: 2 new records; costs: seek 33, sweep 33; seek read 1 block
@@ -40,7 +30,7 @@ missing references: 1
 rounds: 2
 blocks read: 4 (survey 1, marking 2, copy 1)
 END
-expect_exit 0 "$PROGRAM" dump clean.obj
+expect_exit 0 "$PROGRAM" dump clean.obj > out
 diff - out <<'END'
 root 1
 1: 2 3 | Aspirin after stroke
@@ -51,16 +41,16 @@ END
 # A failed export of the roots leaves the last copy, and nothing beside it.
 cp clean.obj last.obj
 names=$(ls -A)
-false | expect_exit 2 "$PROGRAM" collect library.obj /dev/stdin clean.obj --rounds
+false | expect_exit 2 "$PROGRAM" collect library.obj /dev/stdin clean.obj --rounds > out 2> err
 expect_text err --allow-empty
 test ! -s out
 cmp last.obj clean.obj
 test "$(ls -A)" = "$names"
 
-expect_exit 2 "$PROGRAM" pack missing other.obj
+expect_exit 2 "$PROGRAM" pack missing other.obj 2> err
 expect_text err 'no such file or folder'
 
-expect_exit 0 "$PROGRAM" --help
+expect_exit 0 "$PROGRAM" --help > out
 expect_text out usage
 
 # A link is followed and stays, and what can't be replaced is refused.
@@ -69,9 +59,9 @@ ln -s elsewhere/copy.obj link.obj
 expect_exit 1 "$PROGRAM" collect library.obj roots.txt link.obj
 test -L link.obj
 cmp clean.obj elsewhere/copy.obj
-expect_exit 2 "$PROGRAM" collect library.obj roots.txt elsewhere
+expect_exit 2 "$PROGRAM" collect library.obj roots.txt elsewhere 2> err
 expect_text err "it's a folder"
-expect_exit 2 "$PROGRAM" collect library.obj roots.txt /dev/null
+expect_exit 2 "$PROGRAM" collect library.obj roots.txt /dev/null 2> err
 expect_text err "it's a pipe or a device"
 
 # The umask, the object file's mode, and the mode of a new copy, which an old one doesn't take.

@@ -1,6 +1,7 @@
 #!/bin/sh
 # Changes real files and folders around a run, which a named pipe holds up meanwhile.
 set -eu
+. "$(dirname "$0")/helpers.sh"
 
 printf '1:\n2: | a\n3: | b\n' > l.txt
 "$PROGRAM" pack l.txt l.obj
@@ -26,14 +27,6 @@ start() {
 finish() {
   timeout 60 sh -c "echo '$1' > slow"
   wait $run
-}
-
-expect_exit() {
-  expected=$1
-  shift
-  code=0
-  "$@" || code=$?
-  test $code = "$expected" || { echo "$*: expected exit code $expected, but got $code" >&2; exit 1; }
 }
 
 # The folder has just this pair.

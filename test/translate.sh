@@ -1,6 +1,7 @@
 #!/bin/sh
-# Runs `collect --map` and `translate` on real files and pipes, and then at the ticket's full size.
+# Runs `collect --map` and `translate` on real files and pipes, and then on ten million ids.
 set -eu
+. "$(dirname "$0")/helpers.sh"
 
 cat > library.txt <<'END'
 10: 30 40 | Aspirin after stroke
@@ -46,14 +47,10 @@ wait
   "$PROGRAM" translate /dev/stdin old-ids | cmp - new-ids
 
 # A map whose writer died, and a report of missing ids that's lost, are failures.
-code=0
-head -n 5 clean.map | "$PROGRAM" translate /dev/stdin old-ids > out 2> err || code=$?
-test $code = 2
+head -n 5 clean.map | expect_exit 2 "$PROGRAM" translate /dev/stdin old-ids > out 2> err
 test ! -s out
 grep -q '/dev/stdin.*cut short' err
-code=0
-echo 99 | "$PROGRAM" translate clean.map /dev/stdin > out 2> /dev/full || code=$?
-test $code = 2
+echo 99 | expect_exit 2 "$PROGRAM" translate clean.map /dev/stdin > out 2> /dev/full
 
 # Record k has the id k * 10^9 + 7, and is kept if k is even. The ids ask for each record once, in
 # no order, and for a missing one after each millionth.
@@ -75,10 +72,9 @@ awk 'BEGIN {
 
 mkdir scratch
 for run in 128K:1 1G:8; do
-  code=0
-  cat large.ids | STET_CORES=${run#*:} timeout 60 "$PROGRAM" translate large.map /dev/stdin \
-    --memory ${run%:*} --scratch scratch > out 2> err || code=$?
-  test $code = 1
+  export STET_CORES=${run#*:}
+  cat large.ids | expect_exit 1 timeout 60 "$PROGRAM" translate large.map /dev/stdin \
+    --memory ${run%:*} --scratch scratch > out 2> err
   cmp expected.out out
   cmp expected.err err
 done
