@@ -7,8 +7,8 @@ import server/scenarios {
   CommandResult, check_all_or_nothing, check_concurrent, read_file, read_file_bytes, run_command,
   start_command, write_file,
 }
-import ./helpers { mode_of, save_graph }
-import /test/model { Graph, Node, Sketch, SmallId }
+import ./helpers { save_graph }
+import /test/model { Graph, Node }
 
 pub fn with_tool(scene: fn()) { scenarios.run(main, autostart: false, scene) }
 
@@ -26,7 +26,7 @@ pub fn pack(text: Str) -> CommandResult {
 // Runs a command again and again, pausing it at a later file operation each time to call
 // `interrupt`. `check` gets both results. The last run ends before its pause, so there the second
 // is none. Returns the number of runs.
-fn at_each_file_operation<T>(
+pub fn at_each_file_operation<T>(
   command: Str,
   prepare: fn(),
   interrupt: concurrent fn() -> T,
@@ -98,11 +98,11 @@ test "an input's name with a slash after it isn't taken for a new file" with sce
 }
 
 // The commands that save a file, apart from their last operand, which is OUT.
-const collect_command = "collect --scratch . in roots"
+pub const collect_command = "collect --scratch . in roots"
 
-const pack_command = "pack in"
+pub const pack_command = "pack in"
 
-fn set_up_for(command: Str) {
+pub fn set_up_for(command: Str) {
   save_graph(small_graph)
   if command.starts_with(pack_command) { write_file("in", "root 1\n1: 1\n") }
   write_file("old", "old")
@@ -158,79 +158,6 @@ test "however OUT or MAP is spelled, a run changes the file that it opens as, an
     ran = run_command("{command} {prefix}{name}{suffix}")
     for path, bytes in files { expect read_file_bytes(path) == bytes }
     expect ran.exit_code == if is_saved { 0 } else { 2 }
-  })
-}
-
-test "the copy of a private database is private" with scenarios {
-  with_tool(() => {
-    save_graph(small_graph)
-    file_details.chmod("in", 0o600)
-    expect collected("in roots out").0 == 0
-    expect mode_of("out") == 0o600
-  })
-}
-
-test "no file that a run makes is at any moment more open than the finished copy or map"
-    with scenarios {
-  (name, outputs) = each(("out", "made/out"), ("map", "out --map made/map"))
-  (objects, old_file, finished) =
-    each((0o600, none, 0o600), (0o751, none, 0o640), (0o644, some(0o600), 0o600))
-  with_tool(() => {
-    save_graph(small_graph)
-    file_details.chmod("in", objects)
-    io.make_folders("made")
-    var has_seen_draft = false
-    _ = at_each_file_operation(
-      "collect in roots {outputs} --scratch made",
-      prepare: () => {
-        io.remove("made/{name}")
-        if old_file is some(mode) {
-          write_file("made/{name}", "old")
-          file_details.chmod("made/{name}", mode)
-        }
-      },
-      interrupt: () => io.list_names("made").map(file => (copy file, mode_of("made/{file}"))),
-      check: (ran, seen) => {
-        expect ran.exit_code == 0 and mode_of("made/{name}") == finished
-        for (file, mode) in seen else return {
-          expect mode & ~finished == 0
-          is_draft = file.starts_with(".{name}")
-          if is_draft or file == name { expect mode == finished }
-          if is_draft { has_seen_draft = true }
-        }
-      },
-    )
-
-    expect has_seen_draft
-  })
-}
-
-test "whenever a private database takes a public one's name, its records stay private"
-    with scenarios {
-  secret = Graph {
-    roots: [],
-    nodes: [Node { id: 5, references: [], payload: copy "secret".bytes }],
-  }
-
-  with_tool(() => {
-    var private_copies = 0
-    runs = at_each_file_operation(
-      "{collect_command} out",
-      prepare: () => {
-        for name in ["in", "out"] { io.remove("./{name}") }
-        save_graph(small_graph)
-        write_file("private", secret.encoded())
-        file_details.chmod("private", 0o600)
-      },
-      interrupt: () => io.rename("private", "in"),
-      check: (_, _) => if read_file_bytes("out") is some(bytes) {
-        is_secret = bytes.contains("secret")
-        private_copies += Int(is_secret)
-        expect mode_of("out") == if is_secret { 0o600 } else { 0o644 }
-      },
-    )
-
-    expect 0 < private_copies < runs
   })
 }
 
@@ -491,83 +418,9 @@ test "whenever another folder takes its folder's name, a run saves durably in ju
   })
 }
 
-fn translated(ids: Str, options: Str = "") -> CommandResult {
+pub fn translated(ids: Str, options: Str = "") -> CommandResult {
   write_file("ids", ids)
   run_command("translate map ids {options}")
-}
-
-test "translate answers each id in order, and reports those that the map doesn't list"
-    with scenarios {
-  with_tool(() => {
-    pack_library()
-    expect collected("in roots out --map map").0 == 1
-    expect translated("40 20\n10\t40\n0\n30 50")
-      == CommandResult { stdout: "3\n0\n1\n3\n0\n2\n0\n" }
-    expect translated("") == CommandResult {} and translated(" \r\n") == CommandResult {}
-    expect translated("30\n99\n3\n50\n99\n10\n", "--memory 128K --scratch .") == CommandResult {
-      exit_code: 1,
-      stdout: "2\n0\n0\n0\n0\n1\n",
-      stderr: "missing record 99\nmissing record 3\nmissing record 99\n",
-    }
-
-    // This is record 10 in its lowest byte, which is all that the map's ids need.
-    expect translated("266")
-      == CommandResult { exit_code: 1, stdout: "0\n", stderr: "missing record 266\n" }
-
-    write_file("map", "records kept: 3 of 4\n1 0\n2 1\n4294967296 2\n18446744073709551615 3\n")
-    expect translated("18446744073709551615\n2\n1\n4294967296\n")
-      == CommandResult { stdout: "3\n1\n0\n2\n" }
-  })
-}
-
-test "translate prints nothing unless both inputs are right to their ends" with scenarios {
-  with_tool(() => {
-    write_file("cut.map", "records kept: 3 of 5\n10 1\n20 0\n30 2\n40 3\n")
-    write_file("ids.txt", "10\n30\n")
-    write_file("map", library_map)
-    write_file("bad.txt", "{"10 99\n".repeat(20_000)}-1")
-    for (arguments, message) in [
-      ("cut.map ids.txt", "line 6 of the map cut.map: the map is cut short"),
-      ("map bad.txt", "line 20001 of the ids bad.txt: an id must be a whole number below 2^64"),
-      (
-        "ids.txt map",
-        "line 1 of the map ids.txt: a map must begin with its counts, as in `records kept: 3 of 5`",
-      ),
-      ("nothing ids.txt", "\"nothing\": no such file or folder"),
-      ("map nothing", "\"nothing\": no such file or folder"),
-      ("map ids.txt --scratch nothing", "\"nothing\": no such file or folder"),
-      (
-        "map ids.txt --memory 131071",
-        "--memory must be a size of at least 128K, such as 500K, 64M or 2G (see --help)",
-      ),
-    ] {
-      expect run_command("translate {arguments}") == refusal(message)
-    }
-  })
-}
-
-test "a translated id names the same record in the copy, and is 0 just if the copy lacks it" (
-  roots: List<SmallId>,
-  sketches: List<Sketch>,
-) with scenarios {
-  // Each record's payload says which it is.
-  var graph = model.sketched(roots, sketches)
-  for edit node in graph.nodes { node.payload = copy "was-{node.id}".bytes }
-  ids = graph.nodes.flat_map(node => [node.id, node.id - 1]).reversed() + graph.roots
-  with_tool(() => {
-    save_graph(graph)
-    expect collected("in roots out --map map --allow-empty").0 < 2
-    dumped = run_command("dump out").stdout
-    ran = translated(ids.map(id => "{id}").join(" "))
-    answers = ids.map(id => {
-      record = dumped.lines().first_where(line => line.ends_with("| was-{id}")) else return "0\n"
-      "{record.cut(':').0}\n"
-    })
-
-    expect ran.stdout == answers.join("")
-    expect (ran.stdout, ran.stderr) == graph.translation(ids)
-    expect ran.exit_code == Int(ran.stderr != "")
-  })
 }
 
 test "whenever MAP or IDS is rewritten, translate is refused or is right for one version"
@@ -586,164 +439,6 @@ test "whenever MAP or IDS is rewritten, translate is refused or is right for one
     // An early change is refused with nothing printed, and a late one after the first's answers.
     seen.refused_outputs.dedup()
     expect seen.refused_outputs == ["", seen.undisturbed[0].stdout]
-  })
-}
-
-test "if the disk or the output fails, translate gives every answer or exits with 2"
-    with scenarios {
-  with_tool(() => {
-    write_file("map", library_map)
-    write_file("ids", "40 20 99")
-    ran = simulate(only: [:error], () => run_command("translate map ids"))
-    if ran.exit_code != 2 {
-      expect ran
-        == CommandResult { exit_code: 1, stdout: "3\n0\n0\n", stderr: "missing record 99\n" }
-    }
-
-    process = start_command("translate map ids")
-    process.close_output()
-    expect process.wait_for_exit(1m) == 2
-  })
-}
-
-test "--keep-missing keeps an id through later collections, until one is without it"
-    with scenarios {
-  with_tool(() => {
-    listed = """
-      10: 30 40 | Aspirin after stroke
-      20: 88 | Abandoned author list
-      30: 18446744073709551615 0 | Okafor N, Lindqvist E
-      40: 10 99 35 99 | Citations
-      50: 50 20 | Abandoned abstract
-      """
-    expect pack(listed) == CommandResult {}
-    write_file("roots", "77\n10\n")
-    report = """
-      missing record 77: a root
-      missing record 18446744073709551615: referred to by record 30 (now 2)
-      missing record 0: referred to by record 30 (now 2)
-      missing record 99: referred to by record 40 (now 3)
-      missing record 35: referred to by record 40 (now 3)
-      missing record 99: referred to by record 40 (now 3)
-      records kept: 3 of 5
-      missing references: 6
-      rounds: 2
-      blocks read: 4 (survey 1, marking 2, copy 1)
-
-      """
-    expect collected("in roots clean --keep-missing --map map") == (1, report)
-    kept = """
-      root 77
-      root 1
-      1: 2 3 | Aspirin after stroke
-      2: 18446744073709551615 0 | Okafor N, Lindqvist E
-      3: 1 99 35 99 | Citations
-
-      """
-    expect run_command("dump clean") == CommandResult { stdout: kept }
-    expect translated("40 99 20\n")
-      == CommandResult { exit_code: 1, stdout: "3\n0\n0\n", stderr: "missing record 99\n" }
-
-    write_file("next", "77\n1\n")
-    later_report = """
-      missing record 77: a root
-      missing record 18446744073709551615: referred to by record 2 (now 2)
-      missing record 0: referred to by record 2 (now 2)
-      missing record 99: referred to by record 3 (now 3)
-      missing record 35: referred to by record 3 (now 3)
-      missing record 99: referred to by record 3 (now 3)
-      records kept: 3 of 3
-      missing references: 6
-      rounds: 2
-      blocks read: 4 (survey 1, marking 2, copy 1)
-
-      """
-    expect collected("clean next again --keep-missing --memory 128K") == (1, later_report)
-    expect run_command("roots again") == CommandResult { stdout: "77\n1\n" }
-    expect saved("again") == saved("clean")
-
-    expect collected("again next plain") == (1, later_report)
-    zeroed = """
-      root 0
-      root 1
-      1: 2 3 | Aspirin after stroke
-      2: 0 0 | Okafor N, Lindqvist E
-      3: 1 0 0 0 | Citations
-
-      """
-    expect run_command("dump plain") == CommandResult { stdout: zeroed }
-  })
-}
-
-test "--keep-missing doesn't keep an id that the copy gives to another record" with scenarios {
-  with_tool(() => {
-    expect pack("10: 0 1 3 4 20 | a\n20: 30 2 | b\n30: | c\n40: 1 | dropped") == CommandResult {}
-    write_file("roots", "3 10 4")
-    ran = run_command("collect in roots out --scratch . --keep-missing")
-    expect (ran.exit_code, ran.stdout) == collected("in roots plain")
-    expect run_command("dump out").stdout
-      == "root 0\nroot 1\nroot 4\n1: 0 0 0 4 2 | a\n2: 3 0 | b\n3: | c\n"
-
-    // The 0 isn't counted, and neither is the reference in the record that's dropped.
-    expect ran.stderr.lines()[0] == "missing references made 0, since the copy reuses their ids: 4"
-  })
-}
-
-test "a run that loses no id that it was asked to keep says nothing about that" with scenarios {
-  with_tool(() => {
-    (references, option) = each(("0 2", "--keep-missing"), ("0 1 2", ""))
-    expect pack("10: {references}") == CommandResult {}
-    write_file("roots", "10")
-    ran = run_command("collect in roots out --scratch . {option}")
-    expect ran.exit_code == 1 and ran.stderr.lines().size == 1
-    expect ran.stderr.starts_with("scratch blocks: ")
-  })
-}
-
-test "--keep-missing saves a copy that has only missing roots just if that's allowed"
-    with scenarios {
-  with_tool(() => {
-    pack_library()
-    write_file("roots", "1 0 99")
-    expect run_command("collect in roots out --scratch . --keep-missing") == nothing_kept()
-    expect read_file("out") is none
-    expect collected("in roots out --keep-missing --allow-empty").0 == 1
-    expect run_command("dump out") == CommandResult { stdout: "root 1\nroot 0\nroot 99\n" }
-  })
-}
-
-// Each root and reference of the object file that has this name, in order.
-fn targets_in(name: Str) -> List<u64> {
-  run_command("dump {name}").stdout
-    .lines()
-    .flat_map(line => { line.cut('|').0.words().filter_map(word => word.to_u64()) })
-}
-
-// The ids are as small as the new ones, so a missing one is often in use in the copy.
-test "no id that's kept leads to a record, in this collection or the next" (
-  roots: List<SmallId>,
-  sketches: List<Sketch>,
-) with scenarios {
-  graph = model.sketched_with(roots, sketches, id => u64(id))
-  with_tool(() => {
-    save_graph(graph)
-    first = collected("in roots out --allow-empty --keep-missing")
-    expect collected("in roots plain --allow-empty") == first
-    expect saved("out") == graph.collected_keeping_missing().encoded()
-
-    // Where the copies differ, the plain one has 0, and the other names none of its own records.
-    (kept, plain) = (targets_in("out"), targets_in("plain"))
-    dumped = run_command("dump out").stdout.lines().map(line => copy line)
-    expect kept.size == plain.size
-    for i, id in kept {
-      expect id == plain[i] or (plain[i] == 0 and not dumped.any(line => line.starts_with("{id}:")))
-    }
-
-    // So the next run finds the same ones missing, and can keep them or make them 0.
-    write_file("next", run_command("roots out").stdout)
-    expect collected("out next again --keep-missing").0 == first.0
-    expect collected("out next zeroed").0 == first.0
-    expect saved("again") == saved("out") and saved("zeroed") == saved("plain")
   })
 }
 
@@ -876,57 +571,5 @@ test "output may be redirected to a folder that the run can't look in" with scen
     redirect_output("/here/locked/report")
     file_details.chmod("locked", 0)
     expect run_command("dump in") == usual
-  })
-}
-
-test "whenever a file loses a permission while its replacement is written, that lacks it too"
-    with scenarios {
-  set_time_limit(120s)
-  (command, name) = each(
-    ("{collect_command} made/out", "out"),
-    ("{collect_command} made/out --map made/map", "out"),
-    ("{collect_command} made/out --map made/map", "map"),
-    ("{pack_command} made/out", "out"),
-  )
-
-  // The file's mode at the start, if it exists, and the one that it's given during the run.
-  (first, later) = each((some(0o644), 0o600), (some(0o750), 0o466), (none, 0o640), (none, 0o200))
-  path: Path = "made/{name}"
-  with_tool(() => {
-    set_up_for(command)
-    io.make_folders("made")
-    expect run_command(command).exit_code == 0
-    finished = contents_of("made").map(file => file.1)
-    var narrowings = 0
-    _ = at_each_file_operation(
-      command,
-      prepare: () => {
-        for old_name in ["out", "map"] { io.remove("made/{old_name}") }
-        if first is some(mode) {
-          io.save(path, "old")
-          file_details.chmod(path, mode)
-        }
-      },
-      interrupt: () => {
-        files = contents_of("made")
-        is_writing = files.any(file => file.0.starts_with(".{name}"))
-          and not finished.all(bytes => files.any(file => file.1 == bytes))
-        if is_writing {
-          write_file("made/{name}", "old")
-          file_details.chmod(path, later)
-        }
-
-        is_writing
-      },
-      check: (ran, change) => {
-        is_changed = change else return
-        narrowings += Int(is_changed)
-        scenarios.power_loss()
-        expect ran.exit_code == 0
-        expect mode_of(path) == (first else 0o644) & if is_changed { later } else { 0o777 }
-      },
-    )
-
-    expect narrowings > 0
   })
 }
