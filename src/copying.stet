@@ -7,7 +7,6 @@ import ./directory { Directory }
 import ./gauge { Gauge }
 import ./job { Job }
 import ./object_file { Header, no_record }
-import ./output { Writer }
 import ./parts { Part }
 import ./plan { Demand, Plan }
 import ./ranking
@@ -17,6 +16,7 @@ import ./spool { Cursor, Spool, Stretch }
 import ./survey { Survey }
 import ./survivors { Survivors, Table, are_old_ids, ids_in, is_new_id, table_size }
 import ./trail { Trail }
+import ./writing { Writer }
 
 // A reference whose target isn't in the object file. For a root, the other two are `no_record`.
 pub data Missing { target: u64, source: u64, new_source: u64 }
@@ -97,7 +97,7 @@ pub fn write_copy(
     keeps_missing: job.keeps_missing,
   }
 
-  counts = output.streaming(draft, layout.offset_of(censuses.size), () => {
+  counts = writing.streaming(draft, layout.offset_of(censuses.size), () => {
     parts.with_runs(edit all, (edit lent, survivors) => match method {
       :table(least, spread) => {
         Gauge.took(:share_a_table)
@@ -201,9 +201,9 @@ fn copy_by_trail(
   first_renumbering = memory - spool.min_cursor
   must_fit(new_ids.cursor.memory() + first_renumbering, memory)
   new_ids.renumber_slice(edit part.trail, first_renumbering)
-  writing = memory - cursor_size - renumbering
-  must_fit(cursor_size + renumbering + writing, memory)
-  share = Share { layout, index, file: part.file, range: part.range, memory: writing }
+  for_writing = memory - cursor_size - renumbering
+  must_fit(cursor_size + renumbering + for_writing, memory)
+  share = Share { layout, index, file: part.file, range: part.range, memory: for_writing }
   blocks_read = share.write(edit part.directory, edit part.missing, edit part.reading, _ => {
     if new_ids.cursor.is_done() { new_ids.renumber_slice(edit part.trail, renumbering) }
     new_ids.cursor.next(part.trail.targets, edit new_ids.traffic)

@@ -10,13 +10,13 @@ import io
 import ./budget { must_fit, resting_buffer }
 import ./directory
 import ./object_file { no_record }
-import ./output { Writer }
 import ./parts { Part }
 import ./ranking { none_above }
 import ./report { Summary }
 import ./splitting { max_window }
 import ./spool { Spool }
 import ./survivors { are_old_ids }
+import ./writing { Writer }
 
 // Call this once marking has ended, and the directories have been released.
 pub fn write(edit parts: List<Part>, summary: Summary, draft: io.File, memory: Size) {
