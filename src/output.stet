@@ -1,6 +1,9 @@
 // Saves a copy, a map or the file that `pack` makes. Like `io.save`, it never leaves part of a file
 // under that name. Unlike it, it lets the parts be written in any order, never harms an input, and
 // keeps a copy and its map a pair.
+//
+// A file is written as a draft, which has a hidden name until it's complete. A run that's killed
+// leaves its drafts behind. Messages for the user call a draft an unfinished file.
 import file_changes
 import file_details { metadata_of }
 import file_trees
@@ -21,16 +24,16 @@ pub fn mode_for_copy(original: Int) -> Int {
 }
 
 // A file that the run has open to read, which saving must neither replace nor remove.
-pub type Input { metadata: unix.Metadata, unfinished_name: List<u8>? }
+pub type Input { metadata: unix.Metadata, draft_name: List<u8>? }
 
 pub fn Input.new(file: io.File) -> Input {
   metadata = metadata_of(file)
-  unfinished_name = if metadata.kind is :file { unfinished_name_of(file) } else { none }
-  Input { metadata, unfinished_name }
+  draft_name = if metadata.kind is :file { draft_name_of(file) } else { none }
+  Input { metadata, draft_name }
 }
 
-// The file's own name, once links are followed, if it's of the kind that a killed run leaves.
-fn unfinished_name_of(file: io.File) -> List<u8>? {
+// The file's own name, once links are followed, if it's of the kind that a draft has.
+fn draft_name_of(file: io.File) -> List<u8>? {
   real_path = match FileInfo.real_path_of(file.handle) {
     :ok(found) => found
     :failed(:missing) => return none
@@ -48,9 +51,9 @@ OutputIsInput is Shown {
   fn text(self) -> LogLine { "the output would replace an input" }
 }
 
-pub data InputIsLeftover { name: Text }
+pub data InputIsDraft { name: Text }
 
-InputIsLeftover is Shown {
+InputIsDraft is Shown {
   fn text(self) -> LogLine {
     "saving would remove the input {@name} as an unfinished file, so rename it first"
   }
@@ -60,16 +63,16 @@ InputIsLeftover is Shown {
 // start, it has the mode of the file that it replaces, or else `new_mode` less the umask. At the
 // end, it loses any permission that the file it replaces lacks by then.
 pub fn save<E>(path: Path, inputs: [Input], new_mode: Int, fill: fn(io.File) fails E | io.Error) {
-  place = Place(path)
-  place.spare(inputs)
-  draft = place.draft(new_mode)
+  destination = Destination(path)
+  destination.spare(inputs)
+  draft = destination.draft(new_mode)
   discard_on_failure(draft, () => {
     fill(draft)
     draft.sync()
-    place.narrow(draft)
+    destination.narrow(draft)
   })
 
-  place.publish(draft)
+  destination.publish(draft)
 }
 
 pub data MapIsCopy {}
@@ -82,73 +85,77 @@ MapIsCopy is Shown {
 // can't change in one step, so the old map is removed first, and the new one is named last. Each of
 // those steps is durable before the next. So wherever this stops, a map that's there is the copy's.
 pub fn save_with_map<E>(
-  copy_path: Path,
+  out_path: Path,
   map_path: Path,
   inputs: [Input],
   new_mode: Int,
   fill: fn(io.File, io.File) fails E | io.Error,
 ) {
   // Both drafts are filled and synced, and then given their modes, before the old map is removed.
-  claim before Place.narrow(_, _) {
-    Place.narrow.calls.size > 0 or io.File.sync.calls.size == 2
+  claim before Destination.narrow(_, _) {
+    Destination.narrow.calls.size > 0 or io.File.sync.calls.size == 2
   } except [fill]
 
-  claim before Place.clear(_) {
-    Place.narrow.calls.size == 2 and Place.narrow never failed and io.File.sync never failed
+  claim before Destination.clear(_) {
+    Destination.narrow.calls.size == 2
+      and Destination.narrow never failed
+      and io.File.sync never failed
   } except [fill]
 
   // Nothing is named until that removal is durable. The copy is named first, and the map only once
   // that has succeeded.
-  claim before Place.publish(place, _) {
-    Place.clear returned _
-      and Place.publish never failed
-      and place.path.bytes
-        == if Place.publish.calls.size == 0 { copy_path.bytes } else { map_path.bytes }
+  claim before Destination.publish(destination, _) {
+    Destination.clear returned _
+      and Destination.publish never failed
+      and destination.path.bytes
+        == if Destination.publish.calls.size == 0 { out_path.bytes } else { map_path.bytes }
   } except [fill]
 
-  claim if succeeds { Place.publish.calls.size == 2 and Place.publish never failed } except [fill]
+  claim if succeeds {
+    Destination.publish.calls.size == 2 and Destination.publish never failed
+  } except [fill]
 
-  (copy_place, map_place) = (Place(copy_path), Place(map_path))
+  (out, map) = (Destination(out_path), Destination(map_path))
 
   // If a folder moved between those two steps, they could belong to different collections.
-  if copy_place.has_moved() { fail io.error(copy_path, :changed) }
-  copy_place.spare(inputs)
-  map_place.spare(inputs)
-  if copy_place.is_same_file(map_place) { fail MapIsCopy {} }
-  old_copy = copy_place.version()
+  if out.has_moved() { fail io.error(out_path, :changed) }
+  out.spare(inputs)
+  map.spare(inputs)
+  if out.is_same_file(map) { fail MapIsCopy {} }
+  old_copy = out.version()
 
   // The turn lasts until the map is named, so another run's steps can't come between these. It's
   // taken first: on a disk that ignores case, a copy by the same name is then refused as busy.
-  map_draft = map_place.draft_in_turn(new_mode)
+  map_draft = map.draft_in_turn(new_mode)
   discard_on_failure(map_draft, () => {
-    copy_draft = copy_place.draft(new_mode)
-    discard_on_failure(copy_draft, () => {
-      fill(copy_draft, map_draft)
-      copy_draft.sync()
+    out_draft = out.draft(new_mode)
+    discard_on_failure(out_draft, () => {
+      fill(out_draft, map_draft)
+      out_draft.sync()
       map_draft.sync()
-      copy_place.narrow(copy_draft)
-      map_place.narrow(map_draft)
+      out.narrow(out_draft)
+      map.narrow(map_draft)
 
       // If just the map's folder has moved, another run can save by the same names out of turn.
       // Its map would be left with this copy.
-      if copy_place.version() != old_copy and map_place.has_moved() and not copy_place.has_moved() {
-        fail io.error(copy_path, :changed)
+      if out.version() != old_copy and map.has_moved() and not out.has_moved() {
+        fail io.error(out_path, :changed)
       }
 
-      map_place.clear()
+      map.clear()
     })
 
-    copy_place.publish(copy_draft)
+    out.publish(out_draft)
   })
 
-  map_place.publish(map_draft)
+  map.publish(map_draft)
 }
 
 // Where a path is saved, once any link has been followed. The file needn't exist. Every step goes
 // through the open folder, since the path may come to lead to another.
-type Place { path: Path, folder: system.OpenFile, name: system.FileName }
+type Destination { path: Path, folder: system.OpenFile, name: system.FileName }
 
-fn Place.new(path: Path) -> Place {
+fn Destination.new(path: Path) -> Destination {
   target = match Disk.save_target(path) {
     :same => copy path
     :other(linked) => system.any_path(linked)
@@ -162,13 +169,13 @@ fn Place.new(path: Path) -> Place {
     :failed(reason) => fail io.error(path, reason)
   }
 
-  place = Place { path, folder, name: target.name() else fail io.error(path, :invalid) }
+  destination = Destination { path, folder, name: target.name() else fail io.error(path, :invalid) }
   if target.display().starts_with("/dev/")
-      and place.file()?.kind is some(:char_device | :block_device | :link) {
+      and destination.file()?.kind is some(:char_device | :block_device | :link) {
     refuse_device(path)
   }
 
-  place
+  destination
 }
 
 // Fails with the library's reason for not saving to a device, beside which it makes no draft.
@@ -178,9 +185,9 @@ fn refuse_device(path: Path) -> never {
 }
 
 // Whatever has the name now.
-fn Place.file(self) -> unix.Metadata? { @entry(@name.bytes) }
+fn Destination.file(self) -> unix.Metadata? { @entry(@name.bytes) }
 
-fn Place.entry(self, name: [u8]) -> unix.Metadata? {
+fn Destination.entry(self, name: [u8]) -> unix.Metadata? {
   match FileInfo.stat(@folder.entry(name), false) {
     :ok(found) => found
     :failed(:missing) => none
@@ -188,9 +195,9 @@ fn Place.entry(self, name: [u8]) -> unix.Metadata? {
   }
 }
 
-// Returns this place's own draft that has the same tag as .STEM.TAG.saving~, if there is one. A
-// stem is the name that's being saved, cut short if that's very long. A disk may ignore its case.
-fn Place.draft_like(self, name: [u8]) -> unix.Metadata? {
+// Returns this destination's own draft that has the same tag as .STEM.TAG.saving~, if there is one.
+// A stem is the name that's being saved, cut short if that's very long. A disk may ignore its case.
+fn Destination.draft_like(self, name: [u8]) -> unix.Metadata? {
   stem = name[1..].cut_last('.').0.cut_last('.').0
   if not stem.first_items(100).equals_no_case_ascii(@name.bytes.first_items(100)) { return none }
 
@@ -200,43 +207,48 @@ fn Place.draft_like(self, name: [u8]) -> unix.Metadata? {
 }
 
 // Fails if saving here would harm an input. Making a draft removes one that a killed run left.
-fn Place.spare(self, inputs: [Input]) {
+fn Destination.spare(self, inputs: [Input]) {
   for input in inputs {
     if @file() is some(old_file) and old_file.is_same_file(input.metadata) { fail OutputIsInput {} }
-    name = input.unfinished_name else continue
-    if @draft_like(name) is some(left) and left.is_same_file(input.metadata) {
-      fail InputIsLeftover { name: system.decode_file_name(name) }
+    name = input.draft_name else continue
+    if @draft_like(name) is some(draft) and draft.is_same_file(input.metadata) {
+      fail InputIsDraft { name: system.decode_file_name(name) }
     }
   }
 }
 
 // This changes when a file is saved here.
-fn Place.version(self) -> (Int, system.FileTime)? { @file().map(it => (it.inode, it.modified)) }
+fn Destination.version(self) -> (Int, system.FileTime)? {
+  @file().map(it => (it.inode, it.modified))
+}
 
-fn Place.has_same_name(self, other: Place) -> Bool {
+fn Destination.has_same_name(self, other: Destination) -> Bool {
   @name == other.name and metadata_of(@folder).is_same_file(metadata_of(other.folder))
 }
 
-fn Place.is_same_file(self, other: Place) -> Bool {
+fn Destination.is_same_file(self, other: Destination) -> Bool {
   @has_same_name(other)
     or @file() is some(ours) and other.file() is some(theirs) and ours.is_same_file(theirs)
 }
 
 // Whether the path has stopped leading here.
-fn Place.has_moved(self) -> Bool {
-  now = Place(@path) catch io.Error { reason: :missing | :not_folder | :denied, .. } { return true }
+fn Destination.has_moved(self) -> Bool {
+  now = Destination(@path) catch io.Error { reason: :missing | :not_folder | :denied, .. } {
+    return true
+  }
+
   not @has_same_name(now)
 }
 
-fn Place.draft(self, new_mode: Int) -> io.File {
+fn Destination.draft(self, new_mode: Int) -> io.File {
   match Disk.draft(@folder, @name.bytes, :writable, new_mode) {
     :ok(handle) => io.File.of(handle, @path.display())
     :failed(reason) => fail io.error(@path, reason)
   }
 }
 
-// Waits until no other run has a draft for this place.
-fn Place.draft_in_turn(self, new_mode: Int) -> io.File {
+// Waits until no other run has a draft for this destination.
+fn Destination.draft_in_turn(self, new_mode: Int) -> io.File {
   var has_waited = false
   loop {
     match Disk.draft_in_turn(@folder, @name.bytes, :writable, new_mode) {
@@ -255,7 +267,7 @@ fn Place.draft_in_turn(self, new_mode: Int) -> io.File {
 }
 
 // Takes from the draft, durably, any permission that the file it will replace lacks.
-fn Place.narrow(self, draft: io.File) {
+fn Destination.narrow(self, draft: io.File) {
   replaced = @file() else return
   mode = metadata_of(draft).mode
   if mode & replaced.mode == mode { return }
@@ -265,9 +277,9 @@ fn Place.narrow(self, draft: io.File) {
 }
 
 // Removes any file that has the name, durably.
-fn Place.clear(self) {
-  claim if succeeds { Place.sync_names returned _ }
-  claim before Place.sync_names(_) {
+fn Destination.clear(self) {
+  claim if succeeds { Destination.sync_names returned _ }
+  claim before Destination.sync_names(_) {
     FileControl.remove_in returned :done or FileControl.remove_in returned :failed(:missing)
   }
 
@@ -278,7 +290,7 @@ fn Place.clear(self) {
 }
 
 // Gives the draft its name, durably.
-fn Place.publish(self, draft: io.File) {
+fn Destination.publish(self, draft: io.File) {
   match Disk.publish(draft.handle, false, false) {
     :done => @sync_names()
     :failed(reason) => fail draft.error(reason)
@@ -287,7 +299,7 @@ fn Place.publish(self, draft: io.File) {
 }
 
 // Like `io.sync_parent`, this does nothing if the disk or this user can't sync the folder.
-fn Place.sync_names(self) {
+fn Destination.sync_names(self) {
   match Disk.sync(@folder, true) {
     :done | :failed(:invalid | :unsupported) => {}
     :failed(reason) => fail io.error(@path, reason)

@@ -151,14 +151,13 @@ test "on a disk that ignores case, a map can't take the copy's name in capitals"
   expect io.list_names(".").is_empty()
 }
 
-test "on a disk that ignores case, an input that's a leftover in other letters is spared" {
+test "on a disk that ignores case, an input that's a draft in other letters is spared" {
   Fs.ignores_case = true
   (left_by, name) = each(("out", "OUT"), ("OUT", "out"), ("é", "É"))
-  place = Place("./{left_by}")
-  _ = place.draft(0o666)
+  _ = Destination("./{left_by}").draft(0o666)
   [left] = io.list_names(".") else panic("a draft that's dropped stays")
   _ = save("./{name}", [Input(io.open("./{left}"))], 0o666, _ => {}) catch e {
-    expect e is InputIsLeftover { .. }
+    expect e is InputIsDraft { .. }
   }
 
   expect io.list_names(".").has(left)

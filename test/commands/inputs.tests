@@ -94,7 +94,7 @@ test "whenever MAP or IDS is rewritten, translate is refused or is right for one
   })
 }
 
-fn unfinished_input(name: Str) -> CommandResult {
+fn input_is_draft(name: Str) -> CommandResult {
   refusal("saving would remove the input \"{name}\" as an unfinished file, so rename it first")
 }
 
@@ -112,15 +112,14 @@ test "what a killed run left can be rescued, but not to the name that it was for
 
     ran = run_command("collect {left_copy} roots ./o.obj --rounds")
     expect run_command("dump {left_copy}") == CommandResult { stdout: "1:\n2: | a\n3: | b\n" }
-    expect ran == unfinished_input(left_copy)
+    expect ran == input_is_draft(left_copy)
     expect collected("{left_copy} roots p.obj") == (0, "records kept: 2 of 3\n{counts}")
 
-    expect run_command("collect p.obj {left_roots} q.obj --map o.map")
-      == unfinished_input(left_roots)
+    expect run_command("collect p.obj {left_roots} q.obj --map o.map") == input_is_draft(left_roots)
     expect collected("p.obj {left_roots} q.obj --map q.map")
       == (0, "records kept: 1 of 2\n{counts}")
 
-    expect run_command("pack {left_listing} b.obj") == unfinished_input(left_listing)
+    expect run_command("pack {left_listing} b.obj") == input_is_draft(left_listing)
     expect run_command("pack {left_listing} c.obj") == CommandResult {}
   })
 }
@@ -139,7 +138,8 @@ fn leave_drafts(name: Str, count: Size) -> Text {
   "made/{newest}"
 }
 
-test "no input is removed as a leftover, and a leftover that's no input still is" with scenarios {
+test "no input is removed as a killed run's draft, and a draft that's no input still is"
+    with scenarios {
   set_time_limit(120s)
   out = each("out", "x".repeat(255))
   (command, name) = each(
@@ -149,7 +149,7 @@ test "no input is removed as a leftover, and a leftover that's no input still is
     ("pack INPUT made/{out}", "listing"),
   )
 
-  // The input is the leftover of a save to this name.
+  // The input is the draft of a save to this name.
   left_by = each(out, "map", "ou", "out.old")
   (way, count) = each(("itself", 1), ("itself", 2), ("link", 1), ("link", 2), ("hard-link", 1))
   saves: List<Text> = if command.contains("--map") { [out, "map"] } else { [out] }
@@ -170,7 +170,7 @@ test "no input is removed as a leftover, and a leftover that's no input still is
     ran = run_command(command.replace("INPUT", source))
     expect io.read(system.any_path(source)) == saved(name)
     if saves.has(left_by) and way != "hard-link" {
-      expect ran == unfinished_input(left.trim_prefix("made/")) and contents_of("made") == before
+      expect ran == input_is_draft(left.trim_prefix("made/")) and contents_of("made") == before
     } else {
       expect ran.exit_code == 0 and others.all(other => read_file(other) is none)
       expect ran.stderr.lines().all(line => line.starts_with("scratch blocks"))
