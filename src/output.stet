@@ -115,14 +115,8 @@ pub fn save_with_map<E>(
     Destination.publish.calls.size == 2 and Destination.publish never failed
   } except [fill]
 
-  (out, map) = (Destination(out_path), Destination(map_path))
-
-  // If a folder moved between those two steps, they could belong to different collections.
-  if out.has_moved() { fail io.error(out_path, :changed) }
-  out.spare(inputs)
-  map.spare(inputs)
-  if out.is_same_file(map) { fail MapIsCopy {} }
-  old_copy = out.version()
+  pair = Pair(out_path, map_path, inputs)
+  Pair { out, map, .. } = pair
 
   // The turn lasts until the map is named, so another run's steps can't come between these. It's
   // taken first: on a disk that ignores case, a copy by the same name is then refused as busy.
@@ -135,13 +129,7 @@ pub fn save_with_map<E>(
       map_draft.sync()
       out.narrow(out_draft)
       map.narrow(map_draft)
-
-      // If just the map's folder has moved, another run can save by the same names out of turn.
-      // Its map would be left with this copy.
-      if out.version() != old_copy and map.has_moved() and not out.has_moved() {
-        fail io.error(out_path, :changed)
-      }
-
+      pair.refuse_if_overtaken()
       map.clear()
     })
 
@@ -149,6 +137,29 @@ pub fn save_with_map<E>(
   })
 
   map.publish(map_draft)
+}
+
+// Where a copy and its map are saved, and which copy was there at first.
+type Pair { out: Destination, map: Destination, old_copy: Version? }
+
+// Fails unless both can be saved without harm to an input or to each other.
+fn Pair.new(out_path: Path, map_path: Path, inputs: [Input]) -> Pair {
+  (out, map) = (Destination(out_path), Destination(map_path))
+
+  // If a folder moved between those two steps, they could belong to different collections.
+  if out.has_moved() { fail io.error(out_path, :changed) }
+  out.spare(inputs)
+  map.spare(inputs)
+  if out.is_same_file(map) { fail MapIsCopy {} }
+  Pair { old_copy: out.version(), out, map }
+}
+
+// If just the map's folder has moved, another run can save by the same names out of turn. Its map
+// would be left with this run's copy.
+fn Pair.refuse_if_overtaken(self) {
+  if @out.version() != @old_copy and @map.has_moved() and not @out.has_moved() {
+    fail io.error(@out.path, :changed)
+  }
 }
 
 // Where a path is saved, once any link has been followed. The file needn't exist. Every step goes
@@ -217,9 +228,11 @@ fn Destination.spare(self, inputs: [Input]) {
   }
 }
 
+data Version { inode: Int, modified: system.FileTime }
+
 // This changes when a file is saved here.
-fn Destination.version(self) -> (Int, system.FileTime)? {
-  @file().map(it => (it.inode, it.modified))
+fn Destination.version(self) -> Version? {
+  @file().map(file => Version { inode: file.inode, modified: file.modified })
 }
 
 fn Destination.has_same_name(self, other: Destination) -> Bool {
