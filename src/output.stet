@@ -4,7 +4,6 @@
 //
 // A file is written as a draft, which has a hidden name until it's complete. A run that's killed
 // leaves its drafts behind. Messages for the user call a draft an unfinished file.
-import file_changes
 import file_details { metadata_of }
 import file_trees
 import io
@@ -164,7 +163,7 @@ fn Pair.refuse_if_overtaken(self) {
 
 // Where a path is saved, once any link has been followed. The file needn't exist. Every step goes
 // through the open folder, since the path may come to lead to another.
-type Destination { path: Path, folder: system.OpenFile, name: system.FileName }
+type Destination { path: Path, folder: system.OpenFile, name: system.FileName, is_in_dev: Bool }
 
 fn Destination.new(path: Path) -> Destination {
   target = match Disk.save_target(path) {
@@ -180,19 +179,27 @@ fn Destination.new(path: Path) -> Destination {
     :failed(reason) => fail io.error(path, reason)
   }
 
-  destination = Destination { path, folder, name: target.name() else fail io.error(path, :invalid) }
-  if target.display().starts_with("/dev/")
-      and destination.file()?.kind is some(:char_device | :block_device | :link) {
-    refuse_device(path)
+  name = target.name() else fail io.error(path, :invalid)
+  destination = Destination { path, folder, name, is_in_dev: target.display().starts_with("/dev/") }
+
+  // A path that has .. in it may lead out of /dev again.
+  if destination.is_in_dev and not target.display().contains("/../") and destination.is_device() {
+    fail error_with_note(target, "it's a pipe or a device", :invalid)
   }
 
   destination
 }
 
-// Fails with the library's reason for not saving to a device, beside which it makes no draft.
-fn refuse_device(path: Path) -> never {
-  file_changes.save_by_writer(path, (edit _writer) => fail io.error(path, :busy))
-  panic("a save whose contents failed has failed")
+// In /dev, the standard streams are links.
+fn Destination.is_device(self) -> Bool {
+  kind = @file()?.kind else return false
+  kind is :char_device | :block_device
+    or (kind is :link and ["stdin", "stdout", "stderr"].any(name => name.bytes == @name.bytes))
+}
+
+// A refusal to save in /dev says why, in the words that the library uses.
+fn error_with_note(path: Path, note: Str, reason: system.FsError) -> io.Error {
+  io.Error { path: "{path.display()} ({note})", reason }
 }
 
 // Whatever has the name now.
@@ -206,11 +213,18 @@ fn Destination.entry(self, name: [u8]) -> unix.Metadata? {
   }
 }
 
-// Returns this destination's own draft that has the same tag as .STEM.TAG.saving~, if there is one.
-// A stem is the name that's being saved, cut short if that's very long. A disk may ignore its case.
+// A draft is named .STEM.TAG.saving~, whose stem is the name that's being saved. The library cuts a
+// stem short at about 220 bytes, but doesn't promise where. So only this many are compared, which
+// is well short of that.
+const compared_stem_size = 100
+
+// Returns this destination's own draft that has the same tag as the named one, if there is one.
 fn Destination.draft_like(self, name: [u8]) -> unix.Metadata? {
   stem = name[1..].cut_last('.').0.cut_last('.').0
-  if not stem.first_items(100).equals_no_case_ascii(@name.bytes.first_items(100)) { return none }
+  own_start = @name.bytes.first_items(compared_stem_size)
+
+  // A disk may ignore case.
+  if not stem.first_items(compared_stem_size).equals_no_case_ascii(own_start) { return none }
 
   // The folder is open for no other tags, so it denies them.
   own_name = concat([".", @name.bytes.first_items(stem.size), name[1 + stem.size..]])
@@ -253,10 +267,18 @@ fn Destination.has_moved(self) -> Bool {
   not @has_same_name(now)
 }
 
+fn Destination.draft_error(self, reason: system.FsError) -> io.Error {
+  if @is_in_dev and @file()?.kind is some(:link) {
+    return error_with_note(@path, "it's a link that this program can't follow", reason)
+  }
+
+  io.error(@path, reason)
+}
+
 fn Destination.draft(self, new_mode: Int) -> io.File {
   match Disk.draft(@folder, @name.bytes, :writable, new_mode) {
     :ok(handle) => io.File.of(handle, @path.display())
-    :failed(reason) => fail io.error(@path, reason)
+    :failed(reason) => fail @draft_error(reason)
   }
 }
 
@@ -267,7 +289,7 @@ fn Destination.draft_in_turn(self, new_mode: Int) -> io.File {
     match Disk.draft_in_turn(@folder, @name.bytes, :writable, new_mode) {
       :ok(handle) => return io.File.of(handle, @path.display())
       :failed(:busy) => {}
-      :failed(reason) => fail io.error(@path, reason)
+      :failed(reason) => fail @draft_error(reason)
     }
 
     if not has_waited {

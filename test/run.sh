@@ -63,6 +63,8 @@ expect_exit 2 "$PROGRAM" collect library.obj roots.txt elsewhere 2> err
 expect_text err "it's a folder"
 expect_exit 2 "$PROGRAM" collect library.obj roots.txt /dev/null 2> err
 expect_text err "it's a pipe or a device"
+expect_exit 2 "$PROGRAM" pack library.txt /dev/stdout > out 2> err
+expect_text err "/dev/stdout (it's a pipe or a device)"
 
 # The umask, the object file's mode, and the mode of a new copy, which an old one doesn't take.
 ln -s library.obj to-library.obj
