@@ -5,7 +5,7 @@ import ./blocks { block_size }
 import ./budget
 import ./buffering { with_buffer }
 import ./copying
-import ./input
+import ./input { Input }
 import ./job { Job }
 import ./map_file
 import ./marking
@@ -26,19 +26,13 @@ NothingKept is Shown {
 // The copy and any map get their names only once they're complete, and the whole report has been
 // printed. So a copy never appears whose missing references went unreported.
 pub fn collect(job: Job, print: fn([u8]) fails io.Error) -> Summary {
-  var summary = Summary {}
+  (objects, listed) = (input.open(job.objects), input.open(job.roots))
 
   // The mode comes from the file that's read, since another could take its name.
-  (objects, listed) = (io.open(job.objects), io.open(job.roots))
-  inputs = [output.Input(objects), output.Input(listed)]
-  save(job, inputs, output.mode_for_copy(metadata_of(objects).mode), drafts => {
-    with_buffer(budget.report_buffer, print, say => {
-      input.watch(objects, () => input.watch(listed, () => {
-        summary = mark_and_copy(job, objects, read_roots(job, listed), drafts, say)
-      }))
-
-      say(summary.lines())
-    })
+  new_mode = output.mode_for_copy(metadata_of(objects.file).mode)
+  var summary = Summary {}
+  save(job, [objects, listed], new_mode, drafts => {
+    summary = fill_and_report(job, objects, listed, drafts, print)
   })
 
   summary
@@ -47,7 +41,7 @@ pub fn collect(job: Job, print: fn([u8]) fails io.Error) -> Summary {
 // The unfinished files that will become OUT and MAP.
 type Drafts { out: read io.File, map: read io.File? }
 
-fn save<E>(job: Job, inputs: [output.Input], new_mode: Int, fill: fn(Drafts) fails E | io.Error) {
+fn save<E>(job: Job, inputs: [read Input], new_mode: Int, fill: fn(Drafts) fails E | io.Error) {
   match job.map {
     none => output.save(job.output, inputs, new_mode, out => fill(Drafts { out, map: none }))
     some(path) => output.save_with_map(
@@ -58,6 +52,26 @@ fn save<E>(job: Job, inputs: [output.Input], new_mode: Int, fill: fn(Drafts) fai
       (out, map) => fill(Drafts { out, map }),
     )
   }
+}
+
+// The report's last lines are printed only once the inputs are known not to have changed.
+fn fill_and_report(
+  job: Job,
+  objects: Input,
+  listed: Input,
+  drafts: Drafts,
+  print: fn([u8]) fails io.Error,
+) -> Summary {
+  var summary = Summary {}
+  with_buffer(budget.report_buffer, print, say => {
+    summary = input.watch([objects, listed], _ => {
+      mark_and_copy(job, objects.file, read_roots(job, listed.file), drafts, say)
+    })
+
+    say(summary.lines())
+  })
+
+  summary
 }
 
 fn read_roots(job: Job, file: io.File) -> Spool {

@@ -52,10 +52,10 @@ fn parse_line(line: [u8]) -> Line {
 
 // Writes the object file that a listing describes. It holds one line in memory at a time.
 pub fn pack(listing: Path, out: Path) {
-  file = io.open(listing)
-  output.save(out, [output.Input(file)], 0o666, draft => {
+  source = input.open(listing)
+  output.save(out, [source], 0o666, draft => {
     file_changes.write_from(draft, 0, (edit writer) => {
-      input.watch(file, () => pack_lines(file, edit writer))
+      input.watch([source], _ => pack_lines(source.file, edit writer))
     })
   })
 }
@@ -90,11 +90,19 @@ fn pack_lines(listing: io.File, edit writer: file_changes.Writer) {
 const dump_buffer_size = 16 * blocks.block_size
 const unescaped = ascii_set_where(c => c is ' '..='~' and c != '%')
 
+// Passes `use` an object file's header and a reader for the rest, and watches the file meanwhile.
+fn with_objects<E>(path: Path, use: fn(edit Reader, Header) fails E | io.Error) {
+  objects = input.open(path)
+  input.watch([objects], _ => {
+    var reader = Reader(objects.file, objects.file.size(), dump_buffer_size)
+    header = object_file.read_header(edit reader)
+    use(edit reader, header)
+  })
+}
+
 // Prints an object file as a listing that `pack` would turn back into the same bytes.
-pub fn dump(file: io.File) {
-  var reader = Reader(file, file.size(), dump_buffer_size)
-  header = object_file.read_header(edit reader)
-  io.with_stdout(print => {
+pub fn dump(objects: Path) {
+  with_objects(objects, (edit reader, header) => io.with_stdout(print => {
     for i in 0..header.root_count { print("root {reader.word(object_file.root_offset(i))}\n") }
 
     object_file.each_record(edit reader, header, (edit source, record) => {
@@ -110,14 +118,12 @@ pub fn dump(file: io.File) {
 
       print("\n")
     })
-  })
+  }))
 }
 
 // Prints the roots that an object file holds, one on each line.
-pub fn print_roots(file: io.File) {
-  var reader = Reader(file, file.size(), dump_buffer_size)
-  header = object_file.read_header(edit reader)
-  io.with_stdout(print => {
+pub fn print_roots(objects: Path) {
+  with_objects(objects, (edit reader, header) => io.with_stdout(print => {
     for i in 0..header.root_count { print("{reader.word(object_file.root_offset(i))}\n") }
-  })
+  }))
 }

@@ -3,7 +3,6 @@ import cli
 import cores
 import io
 import settings
-import unix
 import ./budget
 import ./collector
 import ./input
@@ -61,12 +60,6 @@ Memory is FromText {
 const exit_missing_records: u8 = 1
 const exit_failed: u8 = 2
 
-type PrintsToOwnFile {}
-
-PrintsToOwnFile is Shown {
-  fn text(self) -> LogLine { "standard output is a file that this command reads or saves" }
-}
-
 // The files that what a command prints would damage, or be lost with.
 fn files_at_risk(command: Command) -> List<Path> {
   match command {
@@ -75,19 +68,6 @@ fn files_at_risk(command: Command) -> List<Path> {
     :translate(map, ids, _) => [map.path(), ids.path()]
     :dump(objects) | :roots(objects) => [objects.path()]
     :pack(_, _) => []
-  }
-}
-
-fn refuse_printing_to(paths: [Path]) {
-  if paths.is_empty() { return }
-
-  // Output may be redirected to a place that this run can't reach, and so can't have named.
-  found = io.stat("/dev/stdout") catch io.Error { reason: :denied, .. } { none }
-  printed_to = found else return
-  if printed_to.kind is not :file { return }
-
-  for path in paths {
-    if io.stat(path) is some(own) and own.is_same_file(printed_to) { fail PrintsToOwnFile {} }
   }
 }
 
@@ -139,14 +119,14 @@ fn write_stderr(bytes: [u8]) {
 }
 
 fn run(command: Command) -> u8 {
-  refuse_printing_to(files_at_risk(command))
+  input.refuse_printing_to(files_at_risk(command))
   match command {
     :collect(objects, roots, out, options) =>
       return collect(objects.path(), roots.path(), out.path(), options)
     :translate(map, ids, options) => return translate(map.path(), ids.path(), options)
     :pack(source, out) => listing.pack(source.path(), out.path())
-    :dump(objects) => input.with_file(objects.path(), listing.dump)
-    :roots(objects) => input.with_file(objects.path(), listing.print_roots)
+    :dump(objects) => listing.dump(objects.path())
+    :roots(objects) => listing.print_roots(objects.path())
   }
 
   0

@@ -10,6 +10,7 @@ import io
 import system
 import tasks
 import unix
+import ./input { Input }
 
 // The mode for a new copy of a file that has this one, before the umask is taken off.
 pub fn mode_for_copy(original: Int) -> Int {
@@ -20,28 +21,6 @@ pub fn mode_for_copy(original: Int) -> Int {
   claim result | (0o066 & ~original) == 0o666
 
   0o600 | (original & 0o066)
-}
-
-// A file that the run has open to read, which saving must neither replace nor remove.
-pub type Input { metadata: unix.Metadata, draft_name: List<u8>? }
-
-pub fn Input.new(file: io.File) -> Input {
-  metadata = metadata_of(file)
-  draft_name = if metadata.kind is :file { draft_name_of(file) } else { none }
-  Input { metadata, draft_name }
-}
-
-// The file's own name, once links are followed, if it's of the kind that a draft has.
-fn draft_name_of(file: io.File) -> List<u8>? {
-  real_path = match FileInfo.real_path_of(file.handle) {
-    :ok(found) => found
-    :failed(:missing) => return none
-    :failed(:unsupported) => io.real_path(system.any_path(file.name))
-    :failed(reason) => fail file.error(reason)
-  }
-
-  name = try system.any_path(real_path).name()
-  if file_trees.is_unfinished(name.bytes) { copy name.bytes } else { none }
 }
 
 pub data OutputIsInput {}
@@ -61,7 +40,12 @@ InputIsDraft is Shown {
 // Passes `fill` an empty file, which replaces `path` once it's complete and durable. From the
 // start, it has the mode of the file that it replaces, or else `new_mode` less the umask. At the
 // end, it loses any permission that the file it replaces lacks by then.
-pub fn save<E>(path: Path, inputs: [Input], new_mode: Int, fill: fn(io.File) fails E | io.Error) {
+pub fn save<E>(
+  path: Path,
+  inputs: [read Input],
+  new_mode: Int,
+  fill: fn(io.File) fails E | io.Error,
+) {
   destination = Destination(path)
   destination.spare(inputs)
   draft = destination.draft(new_mode)
@@ -86,7 +70,7 @@ MapIsCopy is Shown {
 pub fn save_with_map<E>(
   out_path: Path,
   map_path: Path,
-  inputs: [Input],
+  inputs: [read Input],
   new_mode: Int,
   fill: fn(io.File, io.File) fails E | io.Error,
 ) {
@@ -142,7 +126,7 @@ pub fn save_with_map<E>(
 type Pair { out: Destination, map: Destination, old_copy: Version? }
 
 // Fails unless both can be saved without harm to an input or to each other.
-fn Pair.new(out_path: Path, map_path: Path, inputs: [Input]) -> Pair {
+fn Pair.new(out_path: Path, map_path: Path, inputs: [read Input]) -> Pair {
   (out, map) = (Destination(out_path), Destination(map_path))
 
   // If a folder moved between those two steps, they could belong to different collections.
@@ -232,11 +216,14 @@ fn Destination.draft_like(self, name: [u8]) -> unix.Metadata? {
 }
 
 // Fails if saving here would harm an input. Making a draft removes one that a killed run left.
-fn Destination.spare(self, inputs: [Input]) {
-  for input in inputs {
-    if @file() is some(old_file) and old_file.is_same_file(input.metadata) { fail OutputIsInput {} }
-    name = input.draft_name else continue
-    if @draft_like(name) is some(draft) and draft.is_same_file(input.metadata) {
+fn Destination.spare(self, inputs: [read Input]) {
+  for source in inputs {
+    metadata = metadata_of(source.file)
+    if @file() is some(old_file) and old_file.is_same_file(metadata) { fail OutputIsInput {} }
+
+    name = source.real_name() else continue
+    if not file_trees.is_unfinished(name) { continue }
+    if @draft_like(name) is some(draft) and draft.is_same_file(metadata) {
       fail InputIsDraft { name: system.decode_file_name(name) }
     }
   }

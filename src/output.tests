@@ -156,7 +156,7 @@ test "on a disk that ignores case, an input that's a draft in other letters is s
   (left_by, name) = each(("out", "OUT"), ("OUT", "out"), ("é", "É"))
   _ = Destination("./{left_by}").draft(0o666)
   [left] = io.list_names(".") else panic("a draft that's dropped stays")
-  _ = save("./{name}", [Input(io.open("./{left}"))], 0o666, _ => {}) catch e {
+  _ = save("./{name}", [input.open("./{left}")], 0o666, _ => {}) catch e {
     expect e is InputIsDraft { .. }
   }
 

@@ -37,22 +37,21 @@ pub fn translate(
   }
 
   // The map is read before the ids are opened, since one program may be filling two pipes in turn.
-  var missing_count = 0
-  input.with_checked_file(request.map, (map, check_map) => {
-    listed = map_file.read(map, translator.folder, translator.memory)
-    input.with_checked_file(request.ids, (file, check_ids) => {
-      ids = translator.read_ids(file)
+  map = input.open(request.map)
+  input.watch([map], check_map => {
+    listed = map_file.read(map.file, translator.folder, translator.memory)
+    asked = input.open(request.ids)
+    input.watch([asked], check_ids => {
+      ids = translator.read_ids(asked.file)
       new_ids = translator.ranks(ids, listed.kept, listed.last_id)
       missing = translator.missing(ids, new_ids, listed)
       check_map()
       check_ids()
       translator.print_each("", new_ids, print)
       translator.print_each("missing record ", missing, warn)
-      missing_count = missing.since(0).count
+      missing.since(0).count
     })
   })
-
-  missing_count
 }
 
 // It works on one core. Between its steps, it has no more spools than a part does.
