@@ -10,8 +10,10 @@ import ./job { Job }
 import ./map_file
 import ./marking
 import ./output
+import ./parts { Part }
 import ./report { Summary }
 import ./roots
+import ./scratch { Traffic }
 import ./spool { Spool }
 import ./survey
 
@@ -65,7 +67,7 @@ fn fill_and_report(
   var summary = Summary {}
   with_buffer(budget.report_buffer, print, say => {
     summary = input.watch([objects, listed], _ => {
-      mark_and_copy(job, objects.file, read_roots(job, listed.file), drafts, say)
+      run_steps(job, objects.file, read_roots(job, listed.file), drafts, say)
     })
 
     say(summary.lines())
@@ -81,7 +83,8 @@ fn read_roots(job: Job, file: io.File) -> Spool {
   ids
 }
 
-fn mark_and_copy(
+// The steps of a collection, in order.
+fn run_steps(
   job: Job,
   file: io.File,
   root_ids: Spool,
@@ -95,6 +98,24 @@ fn mark_and_copy(
   for edit part in parts { part.keeps_trail = method is :trails }
   memory = budget.work_memory(job.allowance, parts.size)
 
+  mark(job, edit parts, root_ids, memory, edit summary, say)
+  refuse_empty_copy(job, summary)
+  summary.copy_blocks = copying.write_copy(job, edit parts, root_ids, method, drafts.out)
+  if drafts.map is some(draft) { map_file.write(edit parts, summary, draft, memory) }
+  for edit part in parts { report_missing(job, edit part, memory, edit summary, say) }
+  summary.scratch_traffic = total_traffic(root_ids, parts)
+  summary
+}
+
+// Takes rounds until nothing is new, and counts the records that they reach.
+fn mark(
+  job: Job,
+  edit parts: List<Part>,
+  root_ids: Spool,
+  memory: Size,
+  edit summary: Summary,
+  say: fn([u8]) fails io.Error,
+) {
   marking.begin(edit parts[0], root_ids, memory)
   while marking.next_round(job, edit parts, memory) is some(round) {
     summary.rounds += 1
@@ -102,26 +123,30 @@ fn mark_and_copy(
     if job.lists_rounds { say(report.round_line(summary.rounds, round)) }
   }
 
-  // If nothing is kept, there was no round, so nothing has been printed.
   summary.kept = parts.sum(part => part.directory.visited_count)
+}
+
+// If nothing is kept, there was no round, so nothing has been printed.
+fn refuse_empty_copy(job: Job, summary: Summary) {
   if summary.kept == 0 and summary.record_count > 0 and not job.allows_empty { fail NothingKept {} }
+}
 
-  summary.copy_blocks = copying.write_copy(job, edit parts, root_ids, method, drafts.out)
-  if drafts.map is some(draft) { map_file.write(edit parts, summary, draft, memory) }
-  summary.scratch_traffic = root_ids.traffic()
-  for edit part in parts {
-    copying.each_missing(edit part, memory, link => {
-      summary.missing += 1
-      if job.keeps_missing
-          and copying.id_for_missing(link.target, summary.kept, true) != link.target {
-        summary.lost_ids += 1
-      }
+fn report_missing(
+  job: Job,
+  edit part: Part,
+  memory: Size,
+  edit summary: Summary,
+  say: fn([u8]) fails io.Error,
+) {
+  copying.each_missing(edit part, memory, link => {
+    summary.missing += 1
+    if job.keeps_missing and copying.is_reused(link.target, summary.kept) { summary.lost_ids += 1 }
+    say(report.missing_line(link))
+  })
+}
 
-      say(report.missing_line(link))
-    })
-
-    summary.scratch_traffic = summary.scratch_traffic.plus(part.traffic())
-  }
-
-  summary
+fn total_traffic(root_ids: Spool, parts: [Part]) -> Traffic {
+  var total = root_ids.traffic()
+  for part in parts { total = total.plus(part.traffic()) }
+  total
 }

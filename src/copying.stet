@@ -21,8 +21,11 @@ import ./writing { Writer }
 // A reference whose target isn't in the object file. For a root, the other two are `no_record`.
 pub data Missing { target: u64, source: u64, new_source: u64 }
 
-// What the copy holds for a reference or a root whose record is missing. The copy's records have
-// the ids from 1 to `kept`, so an old id among those would lead to an unrelated record.
+// The copy's records have the ids from 1 to `kept`, so a missing record's old id that's among those
+// would lead to an unrelated record.
+pub fn is_reused(old_id: u64, kept: Size) -> Bool { 1 <= old_id <= u64(kept) }
+
+// What the copy holds for a reference or a root whose record is missing.
 pub fn id_for_missing(old_id: u64, kept: Size, keeps_missing: Bool) -> u64 {
   // It never leads to a record of the copy, and never names another missing record.
   claim not (1 <= result <= kept)
@@ -32,7 +35,7 @@ pub fn id_for_missing(old_id: u64, kept: Size, keeps_missing: Bool) -> u64 {
   claim keeps_missing or result == no_record
   claim if keeps_missing { result == old_id or 1 <= old_id <= kept }
 
-  if keeps_missing and old_id > u64(kept) { old_id } else { no_record }
+  if keeps_missing and not is_reused(old_id, kept) { old_id } else { no_record }
 }
 
 // How the references get their new ids.
