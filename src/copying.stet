@@ -18,8 +18,9 @@ import ./survivors { Survivors, Table, are_old_ids, ids_in, is_new_id, table_siz
 import ./trail { Trail }
 import ./writing { Writer }
 
-// A reference whose target isn't in the object file. For a root, the other two are `no_record`.
-pub data Missing { target: u64, source: u64, new_source: u64 }
+// A reference, with the old and new ids of the record that has it. For a root, both are
+// `no_record`.
+pub data Link { target: u64, source: u64, new_source: u64 }
 
 // The copy's records have the ids from 1 to `kept`, so a missing record's old id that's among those
 // would lead to an unrelated record.
@@ -63,6 +64,7 @@ type Layout {
   draft: read io.File,
   roots: read Spool,
   censuses: [Census],
+  kept: Size,
   demand: Demand,
   plan: Plan,
   grain: Size,
@@ -94,6 +96,7 @@ pub fn write_copy(
     draft,
     roots,
     censuses,
+    kept: censuses.sum(census => census.kept),
     demand,
     plan: chosen,
     grain: job.grain,
@@ -257,15 +260,12 @@ inline fn Share.write(
   var writer =
     Writer(layout.draft, if index == 0 { 0 } else { layout.offset_of(index) }, write_size)
   must_fit(directory.max_memory + writer.memory() + read_size, memory)
-  kept = layout.kept_before(layout.censuses.size)
   if index == 0 {
     roots = layout.roots.since(0)
-    writer.add(Header { root_count: roots.count, record_count: kept }.encode())
+    writer.add(Header { root_count: roots.count, record_count: layout.kept }.encode())
     layout.roots.each(roots, read_size, edit traffic, target => {
-      new_target = new_id_of(target)
-      if new_target != no_record { return writer.add_word(new_target) }
-      note_missing(edit missing, target, no_record, no_record)
-      writer.add_word(id_for_missing(target, kept, layout.keeps_missing))
+      link = Link { target, source: no_record, new_source: no_record }
+      writer.add_word(layout.copied_target(link, new_id_of(target), edit missing))
     })
   }
 
@@ -281,10 +281,8 @@ inline fn Share.write(
     chosen.approach(edit reader, body)
     reader.each_words(body.start, record.payload_offset(), words => {
       writer.add_changed_words(words, target => {
-        new_target = new_id_of(target)
-        if new_target != no_record { return new_target }
-        note_missing(edit missing, target, record.header.id, new_id)
-        id_for_missing(target, kept, layout.keeps_missing)
+        link = Link { target, source: record.header.id, new_source: new_id }
+        layout.copied_target(link, new_id_of(target), edit missing)
       })
     })
 
@@ -296,17 +294,24 @@ inline fn Share.write(
   reader.finish()
 }
 
-fn note_missing(edit missing: Spool, target: u64, source: u64, new_source: u64) {
-  for number in [target, source, new_source] { missing.add(number) }
+// What the copy holds for a root or a reference, given its target's new id.
+inline fn Layout.copied_target(self, link: Link, new_target: u64, edit missing: Spool) -> u64 {
+  if new_target != no_record { new_target } else { @note_missing(link, edit missing) }
+}
+
+// Keeps a link for the report, and returns the id that stands for its missing target.
+fn Layout.note_missing(self, link: Link, edit missing: Spool) -> u64 {
+  for number in [link.target, link.source, link.new_source] { missing.add(number) }
+  id_for_missing(link.target, @kept, @keeps_missing)
 }
 
 // Passes on the references to missing records that `write_copy` met in this part, in order.
-pub fn each_missing<E>(edit part: Part, memory: Size, visit: fn(Missing) fails E | io.Error) {
+pub fn each_missing<E>(edit part: Part, memory: Size, visit: fn(Link) fails E | io.Error) {
   var cursor = Cursor(part.missing.since(0), min(memory, max_window))
   must_fit(cursor.memory(), memory)
   while not cursor.is_done() {
     target = cursor.next(part.missing, edit part.reading)
     source = cursor.next(part.missing, edit part.reading)
-    visit(Missing { target, source, new_source: cursor.next(part.missing, edit part.reading) })
+    visit(Link { target, source, new_source: cursor.next(part.missing, edit part.reading) })
   }
 }

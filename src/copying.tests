@@ -7,10 +7,10 @@ import /test/model { Graph, Node, Sketch, SmallId }
 
 with Fs, Disk, FileInfo, FileControl = FakeDisk.new()
 
-fn copy_of(graph: Graph, seek_cost: u32) -> (List<u8>, List<Missing>) {
+fn copy_of(graph: Graph, seek_cost: u32) -> (List<u8>, List<Link>) {
   file = file_with(graph.encoded())
   job = job_with(seek_cost)
-  var roots = Spool(".", 8, 16), missing = List<Missing>()
+  var roots = Spool(".", 8, 16), missing = List<Link>()
   for root in graph.roots { roots.add(root) }
   var found = survey.survey(job, file, graph.roots.size)
   method = each(:trails, choose_method(job, found))

@@ -26,7 +26,7 @@ pub type Part {
   // Ascending ids that the other parts will read. It's none while they do.
   run: Spool?,
 
-  // Three numbers for each reference to a missing record: the fields of a `copying.Missing`.
+  // Three numbers for each reference to a missing record: the fields of a `copying.Link`.
   pub missing: Spool,
 
   // Reads of scratch files. Each spool counts its own writes.

@@ -1,5 +1,5 @@
 // The lines that `collect` prints.
-import ./copying { Missing }
+import ./copying { Link }
 import ./marking { Round }
 import ./object_file
 import ./scratch
@@ -34,8 +34,8 @@ pub fn round_line(number: Int, round: Round) -> Text {
   "round {number}: {records}; costs: {costs}; {round.plan} read {blocks}\n"
 }
 
-pub fn missing_line(missing: Missing) -> Text {
-  Missing { target, source, new_source } = missing
+pub fn missing_line(missing: Link) -> Text {
+  Link { target, source, new_source } = missing
   if source == object_file.no_record { return "missing record {target}: a root\n" }
 
   "missing record {target}: referred to by record {source} (now {new_source})\n"

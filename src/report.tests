@@ -19,8 +19,8 @@ test "a script can read back every number in a round's line" (
   expect numbers_in(line) == ["{number}", "{new_records}", "{seek}", "{sweep}", "{blocks_read}"]
 }
 
-test "a script can read back every number in a missing record's line" (missing: Missing) {
-  Missing { target, source, new_source } = missing
+test "a script can read back every number in a missing record's line" (missing: Link) {
+  Link { target, source, new_source } = missing
   referrer: List<Text> = if source == 0 { [] } else { ["{source}", "{new_source}"] }
   expect numbers_in(missing_line(missing)) == ["{target}"] + referrer
 }
