@@ -5,6 +5,7 @@ import ./blocks { block_size }
 import ./budget
 import ./buffering { with_buffer }
 import ./copying
+import ./id_list
 import ./input { Input }
 import ./job { Job }
 import ./map_file
@@ -12,7 +13,6 @@ import ./marking
 import ./output
 import ./parts { Part }
 import ./report { Summary }
-import ./roots
 import ./scratch { Traffic }
 import ./spool { Spool }
 import ./survey
@@ -28,13 +28,13 @@ NothingKept is Shown {
 // The copy and any map get their names only once they're complete, and the whole report has been
 // printed. So a copy never appears whose missing references went unreported.
 pub fn collect(job: Job, print: fn([u8]) fails io.Error) -> Summary {
-  (objects, listed) = (input.open(job.objects), input.open(job.roots))
+  (objects, roots) = (input.open(job.objects), input.open(job.roots))
 
   // The mode comes from the file that's read, since another could take its name.
   new_mode = output.mode_for_copy(metadata_of(objects.file).mode)
   var summary = Summary {}
-  save(job, [objects, listed], new_mode, drafts => {
-    summary = fill_and_report(job, objects, listed, drafts, print)
+  save(job, [objects, roots], new_mode, drafts => {
+    summary = fill_and_report(job, objects, roots, drafts, print)
   })
 
   summary
@@ -56,31 +56,28 @@ fn save<E>(job: Job, inputs: [read Input], new_mode: Int, fill: fn(Drafts) fails
   }
 }
 
+// ROOTS is read before the allowance is divided, and this much fits in any.
+const roots_memory = 4 * block_size
+
 // The report's last lines are printed only once the inputs are known not to have changed.
 fn fill_and_report(
   job: Job,
   objects: Input,
-  listed: Input,
+  roots: Input,
   drafts: Drafts,
   print: fn([u8]) fails io.Error,
 ) -> Summary {
   var summary = Summary {}
   with_buffer(budget.report_buffer, print, say => {
-    summary = input.watch([objects, listed], _ => {
-      run_steps(job, objects.file, read_roots(job, listed.file), drafts, say)
+    summary = input.watch([objects, roots], _ => {
+      root_ids = id_list.read(roots.file, :roots, job.scratch_folder, roots_memory)
+      run_steps(job, objects.file, root_ids, drafts, say)
     })
 
     say(summary.lines())
   })
 
   summary
-}
-
-fn read_roots(job: Job, file: io.File) -> Spool {
-  var ids = Spool(job.scratch_folder, 8, 2 * block_size)
-  roots.read_into(edit ids, file, 2 * block_size)
-  ids.resize_buffer(budget.resting_buffer)
-  ids
 }
 
 // The steps of a collection, in order.

@@ -3,12 +3,12 @@
 import io
 import ./budget { Allowance, must_fit, resting_buffer }
 import ./buffering { with_buffer }
+import ./id_list
 import ./input
 import ./map_file { Listed }
 import ./object_file { no_record }
 import ./packed { numbers_in }
 import ./ranking { is_renumbered, none_above }
-import ./roots
 import ./scratch { Traffic }
 import ./splitting { max_window }
 import ./spool { Cursor, Spool }
@@ -61,14 +61,9 @@ type Translator { folder: Path, memory: Size, traffic: Traffic = Traffic {} }
 fn Translator.window(self) -> Size { min(@memory / 3, max_window) }
 
 fn Translator.read_ids(self, file: io.File) -> Spool {
-  var ids = Spool(@folder, 8, @window())
-  must_fit(ids.buffer_size() + @window(), @memory)
-  roots.read_into(edit ids, file, @window()) catch roots.BadRoot { line_number } {
-    fail BadId { name: file.name, line_number }
-  }
-
-  ids.resize_buffer(resting_buffer)
-  ids
+  reading = 2 * @window()
+  must_fit(reading, @memory)
+  id_list.read(file, :ids(file.name), @folder, reading)
 }
 
 // Returns each id's rank in the list, or 0 if it isn't there. The list has none above `largest`.

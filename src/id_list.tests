@@ -5,7 +5,7 @@ with Fs, Disk, FileInfo, FileControl = FakeDisk.new()
 
 fn parse(text: Str, buffer_size: Size = 3) -> List<u64> {
   var ids = Spool(".", 8, 16)
-  read_into(edit ids, file_with(text), buffer_size)
+  read_into(edit ids, file_with(text), :roots, buffer_size)
   read_numbers(ids, ids.since(0))
 }
 
@@ -16,7 +16,8 @@ test "ids are read wherever the buffer ends" (ids: List<u64>) {
 
 test "anything but an id is refused" {
   expect parse("18446744073709551615\n") == [u64.max_value()]
-  expect parse("1\n\n{each("18446744073709551616", "-1", "2x", "1,2")}\n") fails BadRoot {
+  expect parse("1\n\n{each("18446744073709551616", "-1", "2x", "1,2")}\n") fails BadId {
+    role: :roots,
     line_number: 3,
   }
 }
