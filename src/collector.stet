@@ -98,7 +98,11 @@ fn run_steps(
   mark(job, edit parts, root_ids, memory, edit summary, say)
   refuse_empty_copy(job, summary)
   summary.copy_blocks = copying.write_copy(job, edit parts, root_ids, method, drafts.out)
-  if drafts.map is some(draft) { map_file.write(edit parts, summary, draft, memory) }
+  if drafts.map is some(draft) {
+    counts = map_file.Counts { kept: u64(summary.kept), records: u64(summary.record_count) }
+    map_file.write(edit parts, counts, draft, memory)
+  }
+
   for edit part in parts { report_missing(job, edit part, memory, edit summary, say) }
   summary.scratch_traffic = total_traffic(root_ids, parts)
   summary

@@ -12,17 +12,26 @@ import ./directory
 import ./object_file { no_record }
 import ./parts { Part }
 import ./ranking { none_above }
-import ./report { Summary }
 import ./splitting { max_window }
 import ./spool { Spool }
 import ./survivors { are_old_ids }
 import ./writing { Writer }
 
+// What a map's first line says.
+pub data Counts { kept: u64, records: u64 }
+
+fn Counts.line(self) -> Text { "records kept: {@kept} of {@records}\n" }
+
+fn Counts.parse(line: [u8]) -> Counts? {
+  (kept, records) = try parse_pair(try line.strip_prefix("records kept: "), " of ")
+  Counts { kept, records }
+}
+
 // Call this once marking has ended, and the directories have been released.
-pub fn write(edit parts: List<Part>, summary: Summary, draft: io.File, memory: Size) {
+pub fn write(edit parts: List<Part>, counts: Counts, draft: io.File, memory: Size) {
   var writer = Writer(draft, 0, budget.stream_size(memory - directory.max_memory - spool.slack))
   must_fit(directory.max_memory + writer.memory(), memory)
-  writer.add(summary.kept_line())
+  writer.add(counts.line())
   var kept: u64 = 0, line = ""
   for edit part in parts {
     part.directory.each((record, is_visited) => {
@@ -56,18 +65,23 @@ BadMap is Shown {
 
 // The old ids that a map lists. A kept record's new id is its rank, so that isn't stored.
 pub type Listed {
-  // Renumbering takes its ids as a list of spools.
-  pub readonly kept: [Spool; 1],
-  pub readonly dropped: [Spool; 1],
+  pub readonly kept: Spool,
+  pub readonly dropped: Spool,
   pub readonly last_id: u64 = no_record,
   kept_count: u64 = 0,
 }
 
+// Returns the kept ids and the dropped ones as renumbering takes them, each as a list of spools.
+pub fn Listed.into_lists(take self) -> ([Spool; 1], [Spool; 1]) {
+  Listed { kept, dropped, .. } = take self
+  ([kept], [dropped])
+}
+
 // Whether both lists are fit to be renumbered against.
 pub spec fn Listed.is_sound(self) -> Bool {
-  @kept_count == @kept[0].added().size
-    and is_list_up_to(@kept[0], @last_id)
-    and is_list_up_to(@dropped[0], @last_id)
+  @kept_count == @kept.added().size
+    and is_list_up_to(@kept, @last_id)
+    and is_list_up_to(@dropped, @last_id)
 }
 
 spec fn is_list_up_to(list: Spool, last_id: u64) -> Bool {
@@ -75,8 +89,8 @@ spec fn is_list_up_to(list: Spool, last_id: u64) -> Bool {
 }
 
 fn Listed.add(edit self, old_id: u64, new_id: u64) {
-  spec kept = (old self).kept[0].added()
-  spec dropped = (old self).dropped[0].added()
+  spec kept = (old self).kept.added()
+  spec dropped = (old self).dropped.added()
   proved require @is_sound()
 
   // A line is taken just as it's written: the old id joins the dropped ones if its new id is 0, and
@@ -84,20 +98,18 @@ fn Listed.add(edit self, old_id: u64, new_id: u64) {
   claim if succeeds {
     @is_sound()
       and if new_id == no_record {
-        @kept[0].added() == kept and @dropped[0].added() == dropped + [old_id]
+        @kept.added() == kept and @dropped.added() == dropped + [old_id]
       } else {
-        @kept[0].added() == kept + [old_id]
-          and new_id == kept.size + 1
-          and @dropped[0].added() == dropped
+        @kept.added() == kept + [old_id] and new_id == kept.size + 1 and @dropped.added() == dropped
       }
   }
 
   if old_id <= @last_id { fail Problem.out_of_order }
   @last_id = old_id
-  if new_id == no_record { return @dropped[0].add(old_id) }
+  if new_id == no_record { return @dropped.add(old_id) }
 
   if new_id - 1 != @kept_count { fail Problem.wrong_new_id }
-  @kept[0].add(old_id)
+  @kept.add(old_id)
   @kept_count = new_id
 }
 
@@ -107,15 +119,12 @@ pub fn read(file: io.File, scratch_folder: Path, memory: Size) -> Listed {
 
   size = min(memory / 3, max_window)
   var listed = Listed {
-    kept: [Spool(scratch_folder, 8, size)],
-    dropped: [Spool(scratch_folder, 8, size)],
+    kept: Spool(scratch_folder, 8, size),
+    dropped: Spool(scratch_folder, 8, size),
   }
 
   var lines = Lines { file, buffer: List.filled(size, u8(0)) }
-  must_fit(
-    listed.kept[0].buffer_size() + listed.dropped[0].buffer_size() + lines.buffer.size,
-    memory,
-  )
+  must_fit(listed.kept.buffer_size() + listed.dropped.buffer_size() + lines.buffer.size, memory)
   read_lines(edit lines, edit listed) catch Problem(problem) {
     fail BadMap {
       name: file.name,
@@ -124,8 +133,8 @@ pub fn read(file: io.File, scratch_folder: Path, memory: Size) -> Listed {
     }
   }
 
-  listed.kept[0].resize_buffer(resting_buffer)
-  listed.dropped[0].resize_buffer(resting_buffer)
+  listed.kept.resize_buffer(resting_buffer)
+  listed.dropped.resize_buffer(resting_buffer)
   listed
 }
 
@@ -133,18 +142,14 @@ fn read_lines(edit lines: Lines, edit listed: Listed) {
   proved require listed.is_sound()
   claim if succeeds { listed.is_sound() }
 
-  (kept, record_count) = parse_counts(lines.next()) else fail Problem.bad_counts
-  for _ in 0..record_count {
+  counts = Counts.parse(lines.next()) else fail Problem.bad_counts
+  for _ in 0..counts.records {
     (old_id, new_id) = parse_pair(lines.next(), " ") else fail Problem.malformed
     listed.add(old_id, new_id)
   }
 
   if lines.has_more() { fail Problem.extra_record }
-  if listed.kept_count != kept { fail Problem.wrong_kept }
-}
-
-fn parse_counts(line: [u8]) -> (u64, u64)? {
-  parse_pair(try line.strip_prefix("records kept: "), " of ")
+  if listed.kept_count != counts.kept { fail Problem.wrong_kept }
 }
 
 inline fn parse_pair(text: [u8], separator: [u8]) -> (u64, u64)? {

@@ -10,8 +10,8 @@ const least_memory = 3 * max_line
 fn parse(text: [u8], memory: Size = least_memory) -> (List<u64>, List<u64>) {
   listed = read(file_with(text), ".", memory)
   (
-    read_numbers(listed.kept[0], listed.kept[0].since(0)),
-    read_numbers(listed.dropped[0], listed.dropped[0].since(0)),
+    read_numbers(listed.kept, listed.kept.since(0)),
+    read_numbers(listed.dropped, listed.dropped.since(0)),
   )
 }
 

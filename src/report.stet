@@ -41,12 +41,10 @@ pub fn missing_line(missing: Link) -> Text {
   "missing record {target}: referred to by record {source} (now {new_source})\n"
 }
 
-// This is also the first line of a map.
-pub fn Summary.kept_line(self) -> Text { "records kept: {@kept} of {@record_count}\n" }
-
 pub fn Summary.lines(self) -> Text {
   total = @survey_blocks + @marking_blocks + @copy_blocks
-  @kept_line() + """
+  """
+    records kept: {@kept} of {@record_count}
     missing references: {@missing}
     rounds: {@rounds}
     blocks read: {total} (survey {@survey_blocks}, marking {@marking_blocks}, copy {@copy_blocks})

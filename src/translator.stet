@@ -5,7 +5,7 @@ import ./budget { Allowance, must_fit, resting_buffer }
 import ./buffering { with_buffer }
 import ./id_list
 import ./input
-import ./map_file { Listed }
+import ./map_file
 import ./object_file { no_record }
 import ./packed { numbers_in }
 import ./ranking { is_renumbered, none_above }
@@ -40,11 +40,13 @@ pub fn translate(
   map = input.open(request.map)
   input.watch([map], check_map => {
     listed = map_file.read(map.file, translator.folder, translator.memory)
+    largest = listed.last_id
+    (kept, dropped) = listed.into_lists()
     asked = input.open(request.ids)
     input.watch([asked], check_ids => {
       ids = translator.read_ids(asked.file)
-      new_ids = translator.ranks(ids, listed.kept, listed.last_id)
-      missing = translator.missing(ids, new_ids, listed)
+      new_ids = translator.ranks(ids, kept, largest)
+      missing = translator.missing(ids, new_ids, dropped, largest)
       check_map()
       check_ids()
       translator.print_each("", new_ids, print)
@@ -100,9 +102,15 @@ fn Translator.ranks(edit self, ids: Spool, list: [Spool], largest: u64) -> Spool
 }
 
 // Returns the ids, other than 0, that are neither kept nor dropped.
-fn Translator.missing(edit self, ids: Spool, new_ids: Spool, listed: Listed) -> Spool {
+fn Translator.missing(
+  edit self,
+  ids: Spool,
+  new_ids: Spool,
+  dropped: [Spool],
+  largest: u64,
+) -> Spool {
   not_kept = @unranked(ids, new_ids)
-  @unranked(not_kept, @ranks(not_kept, listed.dropped, listed.last_id))
+  @unranked(not_kept, @ranks(not_kept, dropped, largest))
 }
 
 // Returns the ids, other than 0, whose rank is 0.
