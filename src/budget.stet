@@ -62,6 +62,9 @@ pub inline fn must_fit(_held: Int, _memory: Int) {
   proved require _held <= _memory
 }
 
+// Larger reads and writes of a scratch file are no faster.
+pub const max_window = 64 * 1024
+
 // Larger reads and writes of the object file and the copy are no faster.
 const max_stream = 64 * block_size
 

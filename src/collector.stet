@@ -88,7 +88,7 @@ fn run_steps(
   drafts: Drafts,
   say: fn([u8]) fails io.Error,
 ) -> Summary {
-  var found = survey.survey(job, file, root_ids.since(0).count)
+  var found = survey.survey(job, file, root_ids.count())
   var summary = Summary { record_count: found.record_count, survey_blocks: found.blocks_read }
   method = copying.choose_method(job, found)
   edit parts = found.parts

@@ -2,7 +2,7 @@
 // survivors, each knows its own place in the copy.
 import io
 import ./blocks { Extent, Reader, block_size }
-import ./budget { must_fit }
+import ./budget { max_window, must_fit }
 import ./directory { Directory }
 import ./gauge { Gauge }
 import ./job { Job }
@@ -11,7 +11,6 @@ import ./parts { Part }
 import ./plan { Demand, Plan }
 import ./ranking
 import ./scratch { Traffic }
-import ./splitting { max_window }
 import ./spool { Cursor, Spool, Stretch }
 import ./survey { Survey }
 import ./survivors { Survivors, Table, are_old_ids, ids_in, is_new_id, table_size }
@@ -76,7 +75,7 @@ fn Layout.kept_before(self, index: Size) -> Size { @censuses[..index].sum(census
 
 // Where this part's records begin in the copy.
 fn Layout.offset_of(self, index: Size) -> Size {
-  object_file.root_offset(@roots.since(0).count) + @censuses[..index].sum(census => census.bytes)
+  object_file.root_offset(@roots.count()) + @censuses[..index].sum(census => census.bytes)
 }
 
 // Returns the number of blocks that it read from the object file.
@@ -261,7 +260,7 @@ inline fn Share.write(
     Writer(layout.draft, if index == 0 { 0 } else { layout.offset_of(index) }, write_size)
   must_fit(directory.max_memory + writer.memory() + read_size, memory)
   if index == 0 {
-    roots = layout.roots.since(0)
+    roots = layout.roots.all()
     writer.add(Header { root_count: roots.count, record_count: layout.kept }.encode())
     layout.roots.each(roots, read_size, edit traffic, target => {
       link = Link { target, source: no_record, new_source: no_record }
@@ -307,7 +306,7 @@ fn Layout.note_missing(self, link: Link, edit missing: Spool) -> u64 {
 
 // Passes on the references to missing records that `write_copy` met in this part, in order.
 pub fn each_missing<E>(edit part: Part, memory: Size, visit: fn(Link) fails E | io.Error) {
-  var cursor = Cursor(part.missing.since(0), min(memory, max_window))
+  var cursor = Cursor(part.missing.all(), min(memory, max_window))
   must_fit(cursor.memory(), memory)
   while not cursor.is_done() {
     target = cursor.next(part.missing, edit part.reading)

@@ -1,5 +1,6 @@
 import system { FakeDisk }
 import ./helpers { file_with, job_with }
+import ./object_file { id_size }
 import ./marking
 import ./survey
 import ./budget
@@ -10,7 +11,7 @@ with Fs, Disk, FileInfo, FileControl = FakeDisk.new()
 fn copy_of(graph: Graph, seek_cost: u32) -> (List<u8>, List<Link>) {
   file = file_with(graph.encoded())
   job = job_with(seek_cost)
-  var roots = Spool(".", 8, 16), missing = List<Link>()
+  var roots = Spool(".", id_size, 16), missing = List<Link>()
   for root in graph.roots { roots.add(root) }
   var found = survey.survey(job, file, graph.roots.size)
   method = each(:trails, choose_method(job, found))

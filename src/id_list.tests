@@ -4,9 +4,9 @@ import ./helpers { file_with, read_numbers }
 with Fs, Disk, FileInfo, FileControl = FakeDisk.new()
 
 fn parse(text: Str, buffer_size: Size = 3) -> List<u64> {
-  var ids = Spool(".", 8, 16)
+  var ids = Spool(".", id_size, 16)
   read_into(edit ids, file_with(text), :roots, buffer_size)
-  read_numbers(ids, ids.since(0))
+  read_numbers(ids, ids.all())
 }
 
 test "ids are read wherever the buffer ends" (ids: List<u64>) {

@@ -7,12 +7,11 @@
 //   20 0
 //   30 2
 import io
-import ./budget { must_fit, resting_buffer }
+import ./budget { max_window, must_fit, resting_buffer }
 import ./directory
-import ./object_file { no_record }
+import ./object_file { id_size, no_record }
 import ./parts { Part }
 import ./ranking { none_above }
-import ./splitting { max_window }
 import ./spool { Spool }
 import ./survivors { are_old_ids }
 import ./writing { Writer }
@@ -85,7 +84,7 @@ pub spec fn Listed.is_sound(self) -> Bool {
 }
 
 spec fn is_list_up_to(list: Spool, last_id: u64) -> Bool {
-  list.width == 8 and are_old_ids(list.added()) and none_above(list.added(), last_id)
+  list.width == id_size and are_old_ids(list.added()) and none_above(list.added(), last_id)
 }
 
 fn Listed.add(edit self, old_id: u64, new_id: u64) {
@@ -119,8 +118,8 @@ pub fn read(file: io.File, scratch_folder: Path, memory: Size) -> Listed {
 
   size = min(memory / 3, max_window)
   var listed = Listed {
-    kept: Spool(scratch_folder, 8, size),
-    dropped: Spool(scratch_folder, 8, size),
+    kept: Spool(scratch_folder, id_size, size),
+    dropped: Spool(scratch_folder, id_size, size),
   }
 
   var lines = Lines { file, buffer: List.filled(size, u8(0)) }

@@ -9,10 +9,7 @@ const least_memory = 3 * max_line
 // The old ids that are kept, and those that are dropped.
 fn parse(text: [u8], memory: Size = least_memory) -> (List<u64>, List<u64>) {
   listed = read(file_with(text), ".", memory)
-  (
-    read_numbers(listed.kept, listed.kept.since(0)),
-    read_numbers(listed.dropped, listed.dropped.since(0)),
-  )
+  (read_numbers(listed.kept, listed.kept.all()), read_numbers(listed.dropped, listed.dropped.all()))
 }
 
 // The one map that has these old ids.

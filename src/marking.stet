@@ -1,13 +1,12 @@
 // Finds the records that the roots lead to, breadth first, reading the object file only forward.
 import ./blocks { Extent, Reader, block_size }
-import ./budget { must_fit, resting_buffer }
+import ./budget { max_window, must_fit, resting_buffer }
 import ./directory
 import ./job { Job }
 import ./parts { Part }
 import ./plan { Demand, Estimate, Plan }
 import ./runs
 import ./sorting
-import ./splitting { max_window }
 import ./spool { Spool }
 
 pub data Round { new_records: Size, estimate: Estimate, plan: Plan, blocks_read: Int }
@@ -21,7 +20,7 @@ const bytes_per_reference = 128
 
 // Sorts the roots into a run, as if a round had found them.
 pub fn begin(edit first: Part, roots: Spool, memory: Size) {
-  room = make_room(edit first, roots.since(0).count > few_ids, memory)
+  room = make_room(edit first, roots.count() > few_ids, memory)
   must_fit(first.directory.memory() + room, memory)
   first.trail.add_roots(roots, room, edit first.reading)
   sort_found(edit first, room)
@@ -118,7 +117,7 @@ fn sort_found(edit part: Part, memory: Size) {
   found = if part.keeps_trail {
     part.trail.end_round(memory, edit part.reading)
   } else {
-    part.trail.targets.since(0)
+    part.trail.targets.all()
   }
 
   buffer_size = if found.count > few_ids { min(memory / 10, max_window) } else { resting_buffer }

@@ -1,5 +1,6 @@
 import system { FakeDisk }
 import ./helpers { file_with, job_with, read_numbers }
+import ./object_file { id_size }
 import /test/model { Graph, Node, Sketch, SmallId }
 import ./survey
 import ./trail
@@ -11,7 +12,7 @@ data Marked { ids: List<u64> = [], targets: List<u64> = [], rounds: List<Round> 
 fn mark(graph: Graph, seek_cost: u32) -> Marked {
   file = file_with(graph.encoded())
   job = job_with(seek_cost)
-  var roots = Spool(".", 8, 16), marked = Marked {}
+  var roots = Spool(".", id_size, 16), marked = Marked {}
   for root in graph.roots { roots.add(root) }
   var all = survey.survey(job, file, graph.roots.size).parts
   begin(edit all[0], roots, budget.min_work)

@@ -32,8 +32,8 @@ pub data RecordHeader { id: u64, reference_count: u32, payload_size: u32 }
 pub fn RecordHeader.encode(self) -> [u8; record_header_size] {
   var bytes = [u8(0); record_header_size]
   bytes.store_le64(0, @id)
-  bytes.store_le32(8, @reference_count)
-  bytes.store_le32(12, @payload_size)
+  bytes.store_le32(id_size, @reference_count)
+  bytes.store_le32(id_size + 4, @payload_size)
   bytes
 }
 

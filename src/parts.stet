@@ -7,6 +7,7 @@ import ./blocks { Extent }
 import ./budget { resting_buffer }
 import ./directory { Directory }
 import ./gauge { Gauge }
+import ./object_file { id_size }
 import ./scratch { Traffic }
 import ./spool { Spool }
 import ./trail { Trail }
@@ -41,7 +42,7 @@ pub fn Part.new(
   take trail: Trail,
 ) -> Part {
   run = Spool(folder, trail.targets.width, resting_buffer)
-  Part { file, range, directory, trail, run, missing: Spool(folder, 8, resting_buffer) }
+  Part { file, range, directory, trail, run, missing: Spool(folder, id_size, resting_buffer) }
 }
 
 pub fn Part.traffic(self) -> Traffic {
@@ -68,7 +69,7 @@ pub fn Part.clear_run(edit self) {
 }
 
 pub fn Part.run_size(self) -> Size {
-  if @run is some(run) and not run.is_empty() { run.since(0).count } else { 0 }
+  if @run is some(run) and not run.is_empty() { run.count() } else { 0 }
 }
 
 // Lends every part's run to `f`, which can then share them among the cores.

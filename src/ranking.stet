@@ -6,7 +6,7 @@
 part proofs/ranking
 
 import tasks
-import ./budget { must_fit }
+import ./budget { max_window, must_fit }
 import ./gauge { Gauge }
 import ./packed { all_fit, limit_for, same_around, same_below }
 import ./radix
@@ -64,7 +64,7 @@ pub fn renumber(
     ids.width,
   )
   proof if are_old_ids(old_ids) and none_above(old_ids, largest) { few_enough(old_ids, largest) }
-  listing = min(memory / 10, splitting.max_window)
+  listing = min(memory / 10, max_window)
   var job = Renumberer {
     survivors: Survivors(survivor_lists, listing, edit traffic),
     new_id_width: spool.width_for(u64(count_of(survivor_lists))),
@@ -84,7 +84,7 @@ fn count_of(lists: [Spool]) -> Size {
   claim result == ids_in(lists).size
 
   var count = 0
-  for list in lists { count += list.since(0).count }
+  for list in lists { count += list.count() }
 
   count
 }

@@ -22,7 +22,7 @@ fn check(ids: [u64], kept: [u64], memory: Size) {
 
   var new_ids = Map<u64, u64>()
   for i, id in survivors { new_ids[id] = u64(i + 1) }
-  expect read_numbers(source, source.since(0)) == [7] + ids.map(id => new_ids.get(id) else 0)
+  expect read_numbers(source, source.all()) == [7] + ids.map(id => new_ids.get(id) else 0)
 
   least = survivors.first() else return
   if largest - least < 1 << 20 {

@@ -1,10 +1,9 @@
 // Merges the sorted runs of ids that the parts have written.
 import io
 import ./bitmap
-import ./budget { must_fit }
+import ./budget { max_window, must_fit }
 import ./packed { ascend }
 import ./scratch { Traffic }
-import ./splitting { max_window }
 import ./spool { Cursor, Spool, Stretch }
 
 spec fn has_id_between(run: Spool, before: u64, last: u64) -> Bool {
@@ -23,7 +22,7 @@ pub inline fn overlap(runs: [Spool], before: u64, last: u64, edit traffic: Traff
   for run in runs {
     if not run.is_empty()
         and id_at(run, 0, edit traffic) <= last
-        and id_at(run, run.since(0).count - 1, edit traffic) > before {
+        and id_at(run, run.count() - 1, edit traffic) > before {
       return true
     }
   }
@@ -63,7 +62,7 @@ fn stretch_within(run: Spool, before: u64, last: u64, edit traffic: Traffic) -> 
 
   if run.is_empty() { return Stretch { start: 0, count: 0, width: run.width } }
   (from, to) = (count_up_to(run, before, edit traffic), count_up_to(run, last, edit traffic))
-  stretch = run.since(0).slice(from, to)
+  stretch = run.all().slice(from, to)
   proof packed.numbers_slice(run.bytes(), 0, run.added().size, run.width, from, to)
   stretch
 }
@@ -76,7 +75,7 @@ fn count_up_to(run: Spool, id: u64, edit traffic: Traffic) -> Size {
       and (not ascend(ids) or every i in 0..ids.size { (ids[i] <= id) == (i < result) })
   }
 
-  var low = 0, high = run.since(0).count
+  var low = 0, high = run.count()
   while low < high {
     invariant 0 <= low <= high <= ids.size
     invariant if traffic.is_intact and ascend(ids) {

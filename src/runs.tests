@@ -1,5 +1,6 @@
 import system { FakeDisk }
 import ./helpers { clustered_keys }
+import ./object_file { id_size }
 
 with Fs, Disk, FileInfo, FileControl = FakeDisk.new()
 
@@ -7,7 +8,7 @@ test "the ids in a range come out once each, in order" (seed: u32, centers: List
   keys = clustered_keys(seed, 150, centers, bits % 20)
   var traffic = Traffic {}, merged = List<u64>()
   spools = [keys[..100], [], keys[50..], keys[70..71]].map(ids => {
-    var run = Spool(".", 8, 100)
+    var run = Spool(".", id_size, 100)
     for id in Set.of(ids).keys().sorted() { run.add(id) }
     run
   })

@@ -13,8 +13,8 @@ fn sorted_run(keys: [u64], memory: Size) -> (List<u64>, (Int, Int)) {
   for key in keys { source.add(key) }
   stretch = source.since(source.width)
   sort_distinct(edit source, stretch, largest, edit run, memory, edit traffic)
-  expect read_numbers(source, source.since(0)) == [7] + keys
-  (read_numbers(run, run.since(0)), blocks_moved(source, traffic))
+  expect read_numbers(source, source.all()) == [7] + keys
+  (read_numbers(run, run.all()), blocks_moved(source, traffic))
 }
 
 fn distinct(keys: [u64]) -> List<u64> { Set.of(keys).keys().sorted() }

@@ -2,7 +2,7 @@
 // group keeps the order in which its keys came. Repeated, this is a radix sort from the top down.
 part proofs/splitting
 
-import ./budget { must_fit }
+import ./budget { max_window, must_fit }
 import ./gauge { Gauge }
 import ./packed {
   all_fit, holds, limit_for, number_in, numbers_in, same_below, same_bytes, same_outside,
@@ -30,9 +30,6 @@ pub const min_group_memory = 5 * spool.min_cursor
 const min_window = 480
 
 const max_fan_bits = 8
-
-// Larger reads and writes than this are no faster.
-pub const max_window = 64 * 1024
 
 fn fan_bits(memory: Size) -> Int {
   claim 2 <= result <= max_fan_bits and 1 << result <= max(4, memory / min_window)

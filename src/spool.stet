@@ -111,6 +111,11 @@ pub fn Spool.between(self, start: Size, end: Size) -> Stretch {
 // The numbers that have been added since the spool ended at `start`.
 pub fn Spool.since(self, start: Size) -> Stretch { @between(start, @end()) }
 
+pub fn Spool.all(self) -> Stretch { @since(0) }
+
+// How many numbers have been added.
+pub fn Spool.count(self) -> Size { @all().count }
+
 // The number has to fit the spool's width.
 pub inline fn Spool.add(edit self, number: u64) {
   claim if succeeds and number < limit_for(@width) { @added() == old @added() + [number] }

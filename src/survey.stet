@@ -6,7 +6,7 @@ import ./blocks { Extent, block_size }
 import ./budget { must_fit, resting_buffer }
 import ./directory { Directory }
 import ./job { Job }
-import ./object_file { Damaged, Header, Record, Walk, no_record, record_header_size }
+import ./object_file { Damaged, Header, Record, Walk, id_size, no_record, record_header_size }
 import ./parts { Part }
 import ./trail { Trail }
 import ./turns
@@ -73,7 +73,7 @@ fn Lister.scan(edit self, start: Size, piece: [u8]) fails Damaged | io.Error {
     begun = start - walk.offset
     header[..begun].copy_from(@tail[record_header_size - begun..])
     header[begun..].copy_from(piece[..record_header_size - begun])
-    @add(walk.step(header.load_le64(0), header.load_le64(8)))
+    @add(walk.step(header.load_le64(0), header.load_le64(id_size)))
   }
 
   while walk.has_header_before(end) {
@@ -81,7 +81,7 @@ fn Lister.scan(edit self, start: Size, piece: [u8]) fails Damaged | io.Error {
 
     // Each header's place depends on the one before, so don't wait for that to fetch what's near.
     for ahead in [64, 128, 192, 256] { piece.prefetch(at + ahead) }
-    @add(walk.step(piece.load_le64(at), piece.load_le64(at + 8)))
+    @add(walk.step(piece.load_le64(at), piece.load_le64(at + id_size)))
   }
 
   @walk = walk

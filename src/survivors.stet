@@ -84,7 +84,7 @@ fn Survivors.start_next_list(edit self) -> Bool {
 
   while @cursor.is_done() and @started_lists < @lists.size {
     prove @lists[@started_lists..] == [@lists[@started_lists]] + @lists[@started_lists + 1..]
-    @cursor.restart(@lists[@started_lists].since(0), @memory)
+    @cursor.restart(@lists[@started_lists].all(), @memory)
     @started_lists += 1
   }
 

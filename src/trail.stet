@@ -1,12 +1,11 @@
 // The references that marking has read, a round after another. The latest round's are what the next
 // one sorts, and the copy needs all of them, merged into the order of the file.
 import ./blocks
-import ./budget { must_fit }
+import ./budget { max_window, must_fit }
 import ./gauge { Gauge }
 import ./plan { Plan }
 import ./object_file { id_size, no_record }
 import ./scratch { Traffic }
-import ./splitting { max_window }
 import ./spool { Cursor, Spool, Stretch, width_for }
 
 // Some records in the order of the file, and their references.
@@ -41,7 +40,7 @@ pub fn Trail.new(folder: Path, largest_place: Size, largest_id: u64, buffer_size
     places: Spool(folder, width_for(u64(largest_place)), buffer_size),
     targets: Spool(folder, width_for(largest_id), buffer_size),
     largest_id,
-    legs: Spool(folder, 8, buffer_size),
+    legs: Spool(folder, leg_number_size, buffer_size),
   }
 }
 
@@ -59,7 +58,7 @@ pub inline fn Trail.add_place(edit self, offset: Size, reference_count: Size) {
 
 // Begins the trail with the roots, which come before every record.
 pub fn Trail.add_roots(edit self, roots: Spool, memory: Size, edit traffic: Traffic) {
-  ids = roots.since(0)
+  ids = roots.all()
   if ids.count > 0 { @add_place(0, ids.count) }
   resting = @widen_targets(ids.count, memory / 2)
   reading = min(memory / 2, max_window)
@@ -193,7 +192,8 @@ fn Trail.add_leg(edit self, leg: Leg) {
   }
 }
 
-const leg_size = 32
+const leg_number_size = 8
+const leg_size = 4 * leg_number_size
 
 fn Trail.leg_count(self) -> Size { @legs.end() / leg_size }
 

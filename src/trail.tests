@@ -19,7 +19,7 @@ fn check(round_of_record: [Int]) {
 
   file = file_with(bytes)
   var traffic = Traffic {}
-  var trail = Trail(".", bytes.size, largest_id, 40), roots = Spool(".", 8, 40)
+  var trail = Trail(".", bytes.size, largest_id, 40), roots = Spool(".", id_size, 40)
   for id in [u64(5), 1 << 40, 5] { roots.add(id) }
   trail.add_roots(roots, 2 * spool.min_cursor, edit traffic)
   found_roots = trail.end_round(memory, edit traffic)

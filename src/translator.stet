@@ -1,16 +1,15 @@
 // Looks up a list of old ids in a map. Both may be far larger than memory, so the ids are
 // renumbered on disk, just as a trail of references is.
 import io
-import ./budget { Allowance, must_fit, resting_buffer }
+import ./budget { Allowance, max_window, must_fit, resting_buffer }
 import ./buffering { with_buffer }
 import ./id_list
 import ./input
 import ./map_file
-import ./object_file { no_record }
+import ./object_file { id_size, no_record }
 import ./packed { numbers_in }
 import ./ranking { is_renumbered, none_above }
 import ./scratch { Traffic }
-import ./splitting { max_window }
 import ./spool { Cursor, Spool }
 import ./survivors { are_old_ids, ids_in }
 
@@ -51,7 +50,7 @@ pub fn translate(
       check_ids()
       translator.print_each("", new_ids, print)
       translator.print_each("missing record ", missing, warn)
-      missing.since(0).count
+      missing.count()
     })
   })
 }
@@ -80,7 +79,7 @@ fn Translator.ranks(edit self, ids: Spool, list: [Spool], largest: u64) -> Spool
 
   var ranks = Spool(@folder, spool.width_for(largest), @window())
   {
-    var cursor = Cursor(ids.since(0), @window())
+    var cursor = Cursor(ids.all(), @window())
     must_fit(ranks.buffer_size() + cursor.memory(), @memory)
     while not cursor.is_done() {
       spec done = ranks.added().size
@@ -97,7 +96,7 @@ fn Translator.ranks(edit self, ids: Spool, list: [Spool], largest: u64) -> Spool
   }
 
   ranks.resize_buffer(resting_buffer)
-  ranking.renumber(edit ranks, ranks.since(0), largest, list, @memory, edit @traffic)
+  ranking.renumber(edit ranks, ranks.all(), largest, list, @memory, edit @traffic)
   ranks
 }
 
@@ -115,8 +114,8 @@ fn Translator.missing(
 
 // Returns the ids, other than 0, whose rank is 0.
 fn Translator.unranked(edit self, ids: Spool, ranks: Spool) -> Spool {
-  var left = Spool(@folder, 8, @window())
-  var id_cursor = Cursor(ids.since(0), @window()), rank_cursor = Cursor(ranks.since(0), @window())
+  var left = Spool(@folder, id_size, @window())
+  var id_cursor = Cursor(ids.all(), @window()), rank_cursor = Cursor(ranks.all(), @window())
   must_fit(left.buffer_size() + id_cursor.memory() + rank_cursor.memory(), @memory)
   while not id_cursor.is_done() {
     id = id_cursor.next(ids, edit @traffic)
@@ -132,13 +131,9 @@ fn Translator.print_each(edit self, prefix: Str, numbers: Spool, print: fn([u8])
   window = @window()
   must_fit(2 * window, @memory)
   var line = ""
-  with_buffer(
-    window,
-    print,
-    say => numbers.each(numbers.since(0), window, edit @traffic, number => {
-      line.clear()
-      line.add("{prefix}{number}\n")
-      say(line)
-    }),
-  )
+  with_buffer(window, print, say => numbers.each(numbers.all(), window, edit @traffic, number => {
+    line.clear()
+    line.add("{prefix}{number}\n")
+    say(line)
+  }))
 }
