@@ -14,6 +14,9 @@ pub data Round { new_records: Size, estimate: Estimate, plan: Plan, blocks_read:
 // With no more ids than this, a step leaves its spools' buffers as they are.
 const few_ids = 256
 
+// Reading more blocks than this is worth giving up the directory's page, for a larger buffer.
+const few_blocks = 256
+
 // Visiting an id or sorting a reference takes about as long as reading this many bytes.
 const bytes_per_visit = 2048
 const bytes_per_reference = 128
@@ -97,7 +100,7 @@ fn make_room(edit part: Part, is_large: Bool, memory: Size) -> Size {
 // Does this part's share of a round's reading, and returns the number of blocks that it read.
 fn follow(edit part: Part, frontier: Frontier, chosen: Plan, swept: Extent?, memory: Size) -> Int {
   wanted = if swept is some(extent) { extent.block_count() } else { frontier.demand.blocks }
-  room = make_room(edit part, frontier.references > few_ids or wanted > few_ids, memory)
+  room = make_room(edit part, frontier.references > few_ids or wanted > few_blocks, memory)
   blocks_read = {
     stream = min(budget.stream_size(room / 4 * 3), spool.common_size(wanted * block_size))
     var reader = Reader(part.file, part.range.end, stream)

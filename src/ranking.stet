@@ -21,6 +21,12 @@ const max_table_bits = 20
 // More ids than this are renumbered faster by splitting them first.
 const max_listed = 8 * 1024
 
+// Each word of a table covers 32 ids.
+const table_ids_per_byte = 4
+
+// An id and its position take two words, and the radix sort needs two more to move them to.
+const bytes_per_listed_id = 32
+
 // Whether each of `after` is the new id for the key in its place. A key's old id is `base` more.
 pub spec fn is_renumbered(after: [u64], keys: [u64], base: Int, old_ids: [u64]) -> Bool {
   after.size == keys.size and every i, key in keys { is_new_id(old_ids, base + key, after[i]) }
@@ -118,6 +124,14 @@ spec fn keeps_the_rest(source: Spool, before: Spool, keys: Stretch, free: Int) -
     and same_around(source.bytes(), before.bytes(), keys.start, end_of(keys), free)
 }
 
+// The groups that can be renumbered in this much room without a split.
+fn goal_for(room: Size) -> Goal {
+  // A table's range is rounded down to a power of two.
+  table_bits = (table_ids_per_byte * room).bit_width() - 1
+  listed = spool.common_size_within(room) / bytes_per_listed_id
+  Goal { spread_bits: min(table_bits, max_table_bits), count: min(listed, max_listed) }
+}
+
 fn Renumberer.renumber(edit self, edit source: Spool, loose: Group, free: Size, memory: Size) {
   require splitting.min_group_memory <= memory <= budget.max_work
   spec keys = (old source).numbers(loose.keys)
@@ -135,12 +149,7 @@ fn Renumberer.renumber(edit self, edit source: Spool, loose: Group, free: Size, 
   // This lets a sync of the copy begin.
   _ = tasks.yield_now()
 
-  room = memory - reading_memory(memory)
-  goal = Goal {
-    spread_bits: min((4 * room).bit_width() - 1, max_table_bits),
-    count: min(spool.common_size(room + 1) / 64, max_listed),
-  }
-
+  goal = goal_for(memory - reading_memory(memory))
   group = loose.tightened(source, goal, memory, edit @traffic)
   if group.spread().bit_width() <= goal.spread_bits {
     Gauge.took(:renumber_by_table)
@@ -268,7 +277,8 @@ type Pair = [u64; 2]
 
 // This is for ids that are too far apart for a table. Each is sorted along with its position.
 fn Renumberer.renumber_by_sorting(edit self, edit source: Spool, group: Group, memory: Size) {
-  proved require spool.common_size(32 * group.keys.count) <= memory - reading_memory(memory)
+  proved require spool.common_size(bytes_per_listed_id * group.keys.count)
+    <= memory - reading_memory(memory)
   spec keys = (old source).numbers(group.keys)
   proved require source.is_on_disk()
   claim if succeeds {
@@ -280,7 +290,7 @@ fn Renumberer.renumber_by_sorting(edit self, edit source: Spool, group: Group, m
   }
 
   count = group.keys.count
-  var pairs = List.filled(spool.common_size(32 * count) / 16, [u64(0), 0])
+  var pairs = List.filled(spool.common_size(bytes_per_listed_id * count) / 16, [u64(0), 0])
   reading = reading_memory(memory)
   must_fit(16 * pairs.size + reading, memory)
   radix.load(edit pairs[..count], source, group.keys, reading, edit @traffic)

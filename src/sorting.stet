@@ -19,6 +19,9 @@ const max_bitmap_bits = 26
 // More keys than this are sorted faster by splitting them first.
 const max_listed = 16 * 1024
 
+// A key takes a word, and the radix sort needs another to move it to.
+const bytes_per_listed_key = 16
+
 // Whether `after` is `before` and then the ids of these keys, each once and in ascending order. An
 // id is `base` plus a key.
 pub spec fn adds_sorted(after: [u64], before: [u64], keys: [u64], base: Int) -> Bool {
@@ -69,6 +72,14 @@ spec fn can_sort(group: Group, keys: [u64], run_width: Int) -> Bool {
   group.bounds(keys) and group.base + group.most < limit_for(run_width)
 }
 
+// The groups that can be sorted in this much room without a split.
+fn goal_for(room: Size) -> Goal {
+  // A bitmap has a bit for each key in its range, and that range is rounded down to a power of two.
+  bitmap_bits = (8 * room).bit_width() - 1
+  listed = spool.common_size_within(room) / bytes_per_listed_key
+  Goal { spread_bits: min(bitmap_bits, cached_bitmap_bits), count: min(listed, max_listed) }
+}
+
 fn sort_group(
   edit source: Spool,
   loose: Group,
@@ -95,11 +106,7 @@ fn sort_group(
   if loose.keys.count == 0 { return }
 
   room = memory - reading_memory(memory)
-  goal = Goal {
-    spread_bits: min((8 * room).bit_width() - 1, cached_bitmap_bits),
-    count: min(spool.common_size(room + 1) / 32, max_listed),
-  }
-
+  goal = goal_for(room)
   group = loose.tightened(source, goal, memory, edit traffic)
   is_few = group.keys.count <= goal.count
   is_close = group.spread().bit_width() <= goal.spread_bits
@@ -171,7 +178,8 @@ fn sort_subgroups(
 }
 
 fn sort_as_list(source: Spool, group: Group, edit run: Spool, memory: Size, edit traffic: Traffic) {
-  proved require spool.common_size(16 * group.keys.count) <= memory - reading_memory(memory)
+  proved require spool.common_size(bytes_per_listed_key * group.keys.count)
+    <= memory - reading_memory(memory)
   spec keys = source.numbers(group.keys)
   claim if succeeds and traffic.is_intact { old traffic.is_intact }
   claim if succeeds and traffic.is_intact and can_sort(group, keys, run.width) {
@@ -179,7 +187,7 @@ fn sort_as_list(source: Spool, group: Group, edit run: Spool, memory: Size, edit
   }
 
   count = group.keys.count
-  var items = List.filled(spool.common_size(16 * count) / 8, [u64(0)])
+  var items = List.filled(spool.common_size(bytes_per_listed_key * count) / 8, [u64(0)])
   reading = reading_memory(memory)
   must_fit(8 * items.size + reading, memory)
   radix.load(edit items[..count], source, group.keys, reading, edit traffic)

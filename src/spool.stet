@@ -299,6 +299,9 @@ const max_small_block = 1024
 // it has seen, so buffers of all sizes would take far more than is in use at any time.
 pub fn common_size(size: Size) -> Int { 1 << max(size - 1, 63).bit_width() }
 
+// The largest common size that fits in this room, which has to hold the least of them.
+pub fn common_size_within(room: Size) -> Int { common_size(room + 1) / 2 }
+
 pub fn Cursor.new(numbers: Stretch, memory: Size) -> Cursor {
   require memory >= min_cursor
   claim result.memory() <= memory

@@ -1,5 +1,6 @@
 // The references that marking has read, a round after another. The latest round's are what the next
-// one sorts, and the copy needs all of them, merged into the order of the file.
+// one sorts. If the copy will use a shared table of new ids, each round's are then forgotten. If
+// not, they're all kept, and merged into the order of the file to be renumbered on disk.
 import ./blocks
 import ./budget { max_window, must_fit }
 import ./gauge { Gauge }
