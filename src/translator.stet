@@ -15,14 +15,6 @@ import ./survivors { are_old_ids, ids_in }
 
 pub data Request { map: Path, ids: Path, scratch_folder: Path, allowance: Allowance }
 
-pub data BadId { name: Text, line_number: Int }
-
-BadId is Shown {
-  fn text(self) -> LogLine {
-    "line {@line_number} of the ids {@name}: an id must be a whole number below 2^64"
-  }
-}
-
 // Prints a line for each id, and then passes `warn` a line for each that the map doesn't list.
 // Returns how many of those there were.
 pub fn translate(
