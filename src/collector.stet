@@ -40,7 +40,7 @@ pub fn collect(job: Job, print: fn([u8]) fails io.Error) -> Summary {
   summary
 }
 
-// The unfinished files that will become OUT and MAP.
+// The drafts that will become OUT and MAP.
 type Drafts { out: read io.File, map: read io.File? }
 
 fn save<E>(job: Job, inputs: [read Input], new_mode: Int, fill: fn(Drafts) fails E | io.Error) {

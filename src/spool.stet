@@ -299,7 +299,7 @@ const max_small_block = 1024
 // it has seen, so buffers of all sizes would take far more than is in use at any time.
 pub fn common_size(size: Size) -> Int { 1 << max(size - 1, 63).bit_width() }
 
-// The largest common size that fits in this room, which has to hold the least of them.
+// Rounds the room for a buffer down to a power of two, for the same reason as `common_size`.
 pub fn common_size_within(room: Size) -> Int { common_size(room + 1) / 2 }
 
 pub fn Cursor.new(numbers: Stretch, memory: Size) -> Cursor {
