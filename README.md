@@ -1,11 +1,31 @@
 # collector
 
-Removes the records that nothing leads to from an object file that's far larger than memory, and
-writes a renumbered copy of the rest.
+`collector` clears the abandoned records out of a database, even one that's far larger than memory.
+It writes a clean copy, and never changes the original.
+
+The database is a single file, called the **object file**, which is made of records.
+- A **record** is one item, such as a paper or an author list. It has a number, which is its **id**,
+  and some bytes of data, which are its **payload**.
+- A **reference** is an id that one record holds in order to point to another, as a paper points to
+  its author list. If no record has that id, we say that the record is **missing**.
+- A **root** is the id of a record that you know is still in use.
+
+A **collection** keeps the roots' records, and every record that can be reached from them by
+following references. Those are the **survivors**, and the rest are dropped. In the copy, the
+survivors keep their order but are numbered from 1, and the references are changed to match. You
+choose how much memory it may use for this work, which is called the **allowance**.
+
+Its central steps, such as sorting ids, renumbering them and dividing the allowance, are proved
+correct. That they fit together into a right copy is only tested. The last section has the details.
+
+## A first collection
+
+Build the program in this folder, and put it on your path:
 
     stet build -o tmp/collector && PATH="$PWD/tmp:$PATH"
 
-Try it in an empty folder:
+Then go to an empty folder, and make a small object file from a text **listing**. Each line gives a
+record's id, its references and its payload.
 
     cat > library.txt <<'END'
     10: 30 40 | Aspirin after stroke
@@ -15,11 +35,14 @@ Try it in an empty folder:
     50: 50 20 | Abandoned abstract
     END
     collector pack library.txt library.obj
+
+Collect it, with record 10 as the only root:
+
     echo 10 > roots.txt
     collector collect library.obj roots.txt clean.obj --memory 128K --rounds
-    collector dump clean.obj
 
-`collect` prints this report, and `dump` shows the copy:
+That prints the report below. Each **round** follows the references one step further from the roots,
+and a **block** is 4,096 bytes of a file.
 
     round 1: 1 new record; costs: seek 33, sweep 33; seek read 1 block
     round 2: 2 new records; costs: seek 33, sweep 33; seek read 1 block
@@ -29,27 +52,61 @@ Try it in an empty folder:
     rounds: 2
     blocks read: 4 (survey 1, marking 2, copy 1)
 
+It also prints a line on standard error, which counts the use of its temporary **scratch** files:
+
+    scratch blocks: 4 read, 3 written
+
+**This run exits with 1**, because record 40 refers to record 99, which is missing. The copy is
+saved all the same. Look at it:
+
+    collector dump clean.obj
+
+Records 20 and 50 are gone, the others have new ids, and the reference to 99 has become 0:
+
     root 1
     1: 2 3 | Aspirin after stroke
     2: | Okafor N, Lindqvist E
     3: 1 0 | Citations
 
-## Commands
+## Exit codes
 
-`collect OBJECTS ROOTS OUT` takes the roots as decimal ids with whitespace between them. The
-survivors keep their order, and are numbered from 1. A root or a reference whose record is missing is
-reported, and by default becomes 0, which no record can have. The copy holds the renumbered roots,
-in the order they were given, and `roots OUT` prints them ready for the next run.
+| Code | Meaning |
+|-|-|
+| 0 | The command succeeded. |
+| 1 | `collect` saved its copy, or `translate` printed its answers, but some records were missing. |
+| 2 | The command was refused or it failed, and standard error says why. |
+| 101 or 102 | The run couldn't get memory or a thread. It may leave its unfinished files. |
 
-| Option | Default | |
+**So a script should take any code above 1 for a failure.** After a failure, what `collect` or
+`translate` has printed may stop early. It's still whole lines, unless the run was killed, ran out
+of memory, or couldn't write to standard output.
+
+## Everyday use
+
+| Command | What it does |
+|-|-|
+| `collect OBJECTS ROOTS OUT` | Saves a clean copy of the object file OBJECTS as OUT. |
+| `roots OBJECTS` | Prints the roots that an object file holds. |
+| `translate MAP IDS` | Prints the new id for each old one. |
+| `pack LISTING OUT` | Makes an object file from a listing. |
+| `dump OBJECTS` | Prints an object file as a listing. |
+
+### Collecting
+
+ROOTS is a file of decimal ids with whitespace between them. A root or a reference whose record is
+missing is reported, and by default becomes 0, which no record can have. OUT is replaced if it
+exists, but it may not be an input. The copy holds the renumbered roots, in the order they were
+given, and `roots OUT` prints them ready for the next run.
+
+| Option | Default | What it's for |
 |-|-|-|
-| `-m`, `--memory SIZE` | 64M | The allowance for working buffers, from 128K up. The process is larger: see Memory, below. |
-| `--scratch DIR` | $TMPDIR, or /tmp | Choose a real disk, with room for about 40 bytes a record and 48 a live reference. Very unevenly spread ids have taken 75 a reference. |
-| `--seek-cost N` | 32 | How many blocks could be read in the time of one seek. Try 300 for a spinning disk. |
-| `--rounds` | | Print each round's estimates and plan. |
-| `--allow-empty` | | Save the copy even if no record would be kept. |
-| `--keep-missing` | | Keep a missing record's id in place of 0, unless the copy reuses it. See Keeping missing ids, below. |
-| `--map MAP` | | Also save each record's old and new id. See Keeping outside ids working, below. |
+| `-m`, `--memory SIZE` | 64M | Sets the allowance for working buffers, from 128K up. The process is larger: see Memory, below. |
+| `--scratch DIR` | $TMPDIR, or /tmp | Puts the scratch files in this folder. |
+| `--seek-cost N` | 32 | Says how many blocks could be read in the time of one seek. Try 300 for a spinning disk. |
+| `--rounds` | | Prints each round's estimates and plan. |
+| `--allow-empty` | | Saves the copy even if no record would be kept. |
+| `--keep-missing` | | Keeps a missing record's id in place of 0, unless the copy reuses it. See Keeping missing ids, below. |
+| `--map MAP` | | Also saves each record's old and new id. See Keeping outside ids working, below. |
 
 If the object file has records and no root names one, as after a failed export or with another
 database's roots, the run is refused unless you pass `--allow-empty`. It exits with 2, prints no
@@ -57,43 +114,26 @@ report, and leaves OUT as it was. One root that names a record is enough to go a
 were cut short before the run can't be told from a true list, and the records that only the lost
 ones lead to are dropped. Check that the export succeeded before you collect.
 
-A new OUT gets the mode of any new file, less each permission for the group or for others that the
-object file lacks. So under umask 022, 600 gives 600, 640 gives 640 and 444 gives 644. If OBJECTS is
-a link, the mode is that of the file it leads to. The object file's group and ACL aren't copied. An
-OUT that exists keeps its own mode.
+Choose a real disk for the scratch files, with room for about 40 bytes a record, and 48 for each
+reference in a survivor. Very unevenly spread ids have taken 75 a reference. That figure leaves out
+the roots. Two million records with skewed ids, all of them roots, took 165 MB where it gives 80.
 
-A file that `collect` or `pack` saves also loses any permission that the file it replaces lacks once
-the run has finished writing. So a `chmod 600` of OUT during a run lasts, with two limits. One that
-comes later still, while the files are being named, may be missed. And until the run has finished
-writing, the hidden, unfinished file keeps the mode that it began with.
+The report counts the blocks that were read from the object file. Scratch blocks depend on the
+allowance and the cores, which is why they're counted on standard error. Every number is plain
+digits.
 
-A run saves in the folders where it began. If one is renamed meanwhile, or a link to it is turned,
-the files still appear there, and nothing is saved in whichever folder now has its name. The
-object file and the scratch folder have to keep their names until the survey ends, or the run may
-exit with 2.
+A collection uses up to 8 cores, or 4 at the least allowance, and each reads its own part of the
+file. Set `STET_CORES=1` for a disk that's slow to seek between them, or for the smallest process.
 
-A run that's killed leaves a hidden file such as `.o.obj.90d5f67ea9861295.saving~`, which the next
-save to that name removes. So `collect` and `pack` refuse to do that if the file is one of their
-inputs. They exit with 2, and change nothing. Rename the input, or save under another name.
+### Listings
 
-A command that prints is refused, before it writes anything, if standard output is a regular file
-that's also one of its inputs, OUT or MAP. That saves an input from `>>`, but with `>` the shell has
-already emptied it. Standard error isn't checked.
+`pack` reads a listing like the one above, and `dump` prints one. Any roots come first, on lines
+such as `root 1`. A payload is percent-encoded, so a newline is `%0A` and a percent sign is `%25`.
 
-The exit code is 0 for a clean copy, 1 for a copy that has missing references, and 2 for a failure.
-After a failure, what `collect` or `translate` has printed may stop early, but is whole lines, unless
-it was killed, ran out of memory, or couldn't write to standard output.
+**`pack` can't tell that a listing was cut short.** Piping a damaged file's `dump` into it can save
+a sound file that lacks records, and only `dump` fails. So check `dump`'s exit code too.
 
-A block is 4,096 bytes. The report counts those read from the object file. Scratch blocks depend on
-the allowance and the cores, so they're counted on standard error. Every number is plain digits.
-
-It uses up to 8 cores, or 4 at the least allowance, and each reads its own part of the file. Set
-`STET_CORES=1` for a disk that's slow to seek between them, or for the smallest process.
-
-`pack LISTING OUT` and `dump OBJECTS` convert from and to the text above, in which a payload is
-percent-encoded.
-
-## Keeping missing ids
+### Keeping missing ids
 
 With `--keep-missing`, a reference or a root whose record is missing keeps its old id, so the copy
 still says which record was meant. In the example above, the last line of the dump becomes:
@@ -113,7 +153,7 @@ or 3. The report gives each old id as usual, so save it if standard error has a 
 A kept id leads to whichever record is later added to the copy under that id. So don't give it to
 any record but the one that was meant.
 
-## Keeping outside ids working
+### Keeping outside ids working
 
 A collection changes nearly every id. To follow those that other tables hold, without keeping their
 records alive, save a map and translate them:
@@ -121,8 +161,9 @@ records alive, save a map and translate them:
     collector collect library.obj roots.txt clean.obj --map clean.map
     echo 40 20 10 | collector translate clean.map /dev/stdin
 
-That prints 3, 0 and 1, each on its own line. After its counts, the map has a line for each record
-of the object file, with its old id and its new one, or 0 if it was dropped:
+The collection exits with 1 as before, and `translate` prints 3, 0 and 1, each on its own line.
+After its counts, the map has a line for each record of the object file, with its old id and its new
+one, or 0 if it was dropped:
 
     records kept: 3 of 5
     10 1
@@ -131,18 +172,8 @@ of the object file, with its old id and its new one, or 0 if it was dropped:
     40 3
     50 0
 
-The copy, the report and the exit code are the same as without `--map`. MAP follows OUT's rules for
-its mode and its name, and may not be OUT or an input. Neither file is replaced until both are
-complete and the report has been printed. Then the old map is removed, the copy is named, and the
-new map is named last. So after a kill, a power cut or a disk failure, MAP may be absent, beside
-either copy, but a map that's there belongs to the copy. Collect again to get both. A second run
-that saves the same MAP waits for the first. A run without `--map` leaves any old map where it is,
-and that no longer belongs to the copy.
-
-If MAP's folder is moved during a run and OUT's isn't, a second run to the same names has a new MAP,
-and doesn't wait. If it saves OUT before the first has finished writing, the first exits with 2, and
-leaves that pair alone. Two such runs that name their copies at the same moment can still be missed,
-so keep the pair in one folder if you rotate it.
+The copy, the report and the exit code are the same as without `--map`. MAP may not be OUT or an
+input. A run without `--map` leaves any old map where it is, and that no longer belongs to the copy.
 
 `translate MAP IDS` reads ids as `collect` reads ROOTS, and prints a line for each, in order and
 with repeats. Either input may be a pipe, and both may be far larger than memory. It takes
@@ -172,6 +203,55 @@ This updates the second column of a table that has tabs between its columns, and
 
 Each row needs exactly one id there, so write 0 for none. A blank would get no answer and shift all
 those after it, which is why the lines are counted.
+
+## The fine points of saving
+
+### Runs that stop, or overlap
+
+Neither OUT nor MAP is replaced until both are complete and the report has been printed. Then the
+old map is removed, the copy is named, and the new map is named last. So after a kill, a power cut
+or a disk failure, MAP may be absent, beside either copy, but a map that's there belongs to the
+copy. Collect again to get both. A second run that saves the same MAP waits for the first.
+
+Until it's complete, a file is a **draft**, with a hidden name such as
+`.o.obj.90d5f67ea9861295.saving~`. Messages call it an unfinished file. A run that's killed leaves
+its drafts behind, and the next save to the same name removes them. If such a draft is one of their
+inputs, `collect` and `pack` exit with 2 instead, and change nothing. Rename the input, or save
+under another name.
+
+### Modes
+
+A new OUT gets the mode of any new file, less each permission for the group or for others that the
+object file lacks. So under umask 022, 600 gives 600, 640 gives 640 and 444 gives 644. If OBJECTS is
+a link, the mode is that of the file it leads to. The object file's group and ACL aren't copied. An
+OUT that exists keeps its own mode. MAP follows OUT's rules for its mode and its name.
+
+A new file from `pack` doesn't follow the listing's mode, and gets that of any new file. So a
+private database that goes through `dump` and `pack` doesn't stay private.
+
+A file that `collect` or `pack` saves also loses any permission that the file it replaces lacks once
+the run has finished writing. So a `chmod 600` of OUT during a run lasts, with two limits. One that
+comes later still, while the files are being named, may be missed. And until the run has finished
+writing, the draft keeps the mode that it began with.
+
+### Folders that move
+
+A run saves in the folders where it began. If one is renamed meanwhile, or a link to it is turned,
+the files still appear there, and nothing is saved in whichever folder now has its name. The
+object file and the scratch folder have to keep their names until the survey ends, which is the
+run's first pass over the file. Otherwise the run may exit with 2 and change nothing, and a folder
+that has taken the scratch folder's name gets the scratch files.
+
+If MAP's folder is moved during a run and OUT's isn't, a second run to the same names has a new MAP,
+and doesn't wait. If it saves OUT before the first has finished writing, the first exits with 2, and
+leaves that pair alone. Two such runs that name their copies at the same moment can still be missed,
+so keep the pair in one folder if you rotate it.
+
+### Redirected output
+
+A command that prints is refused, before it writes anything, if standard output is a regular file
+that's also one of its inputs, OUT or MAP. That saves an input from `>>`, but with `>` the shell has
+already emptied it. Standard error isn't checked.
 
 ## The object file
 
@@ -208,8 +288,9 @@ into the copy unnoticed:
    in order. The parts are written side by side, and synced as they go.
 4. **Map.** If one is asked for, it's written from the directories.
 
-`translate` divides the map's old ids into a list of the kept and a list of the dropped. It renumbers
-the ids against the first, as the copy does its references, and looks for the rest in the second.
+`translate` divides the map's old ids into a list of the kept and a list of the dropped. It
+renumbers the ids against the first, as the copy does its references, and looks for the rest in the
+second.
 
 ## Times
 
@@ -239,7 +320,8 @@ The allowance covers the working buffers that are in use. It doesn't cover freed
 empty part of the allocator's pages.
 
 The program's code is 2.3 MB of the peaks above. The rest can be over the allowance too, because
-each core's allocator keeps memory that the core has freed. For the same file at 4M, which is 4.2 MB:
+each core's allocator keeps memory that the core has freed. For the same file at 4M, which is 4.2
+MB:
 
 | Cores | In use, if every core peaks at once | The process's anonymous memory, at its peak |
 |-|-|-|
@@ -258,76 +340,81 @@ that are partly empty. The most that was measured is 89 KB above 215 KB, on 7 co
 To measure what's in use for other files, name them `objects` and `roots`, build
 `test/memory.stet`, and run it beside them with a number of bytes and a number of cores.
 
-## What's proved, and what's tested
+## What's proved, and what's only tested
 
-No rule below is proved from end to end. Under each are the steps that are proved, for every input
-on which the step ends without a failure. Two gaps are common to them:
-- That the program takes each step, hands it the right input and uses its answer is only tested.
+A proof covers every input, while a test tries only some. No rule below is proved from end to end.
+Under each are the steps that are proved, for every input on which the step ends without a failure,
+and then the steps that are only tested. Two gaps are common to all the rules:
+- It's only tested that the program takes each step, hands it the right input and uses its answer.
 - The proofs suppose that a scratch file gives back what was written. That rests on the disk, and on
   the program reading the right places, which is only tested.
 
-**No live record is lost.**
-- Proved: a record reads back from its directory page as it was written. A search of the page finds
-  any id from its starting place on, and never another id's record. It returns a record on the first
-  visit only, and marks no other.
-- Proved: sorting a round's references gives each id once, in order, and no other, if none is above
-  the file's last id. Merging the sorted runs does the same for the ids in a part's range. The check
-  for skipping a part never misses an id in its range.
-- Only tested: reading the roots and the references, listing every record in a directory, choosing
-  the page and the starting place, saving and loading pages, visiting each merged id, and going on
-  until nothing is new.
+**No survivor is lost.**
+- It's proved that a record reads back from its page of the directory as it was written. A search of
+  the page finds any id from its starting place on, and never another id's record. It returns a
+  record on the first visit only, and marks no other.
+- It's proved that sorting a round's references gives each id once, in order, and no other, if none
+  is above the file's last id. Merging the sorted runs does the same for the ids in a part's range.
+  The check for skipping a part never misses an id in its range.
+- It's only tested that the roots and the references are read, that every record is listed in a
+  directory, and that the right page and starting place are chosen. So are saving and loading pages,
+  visiting each merged id, and going on until nothing is new.
 
 **No reference is redirected.**
-- Proved: given the survivors' ids in order, the first becomes 1, the second 2, and so on, and any
-  other id becomes 0. That holds for the shared table, if its range covers the survivors, and for
-  renumbering on disk, if no id is above the file's last.
-- Proved: given the number of records kept, the id that's chosen for a missing record is none of
-  their new ids. Without `--keep-missing` it's 0. With it, it's the old id, or 0 if the copy reuses
-  that.
-- Only tested: listing and counting the survivors, choosing the table's range, treating an id above
-  the file's last as missing, matching each new id to its reference, writing the copy, and reporting
-  the missing records.
+- It's proved that, given the survivors' ids in order, the first becomes 1, the second 2, and so on,
+  and any other id becomes 0. That holds for the shared table, if its range covers the survivors,
+  and for renumbering on disk, if no id is above the file's last.
+- It's proved that, given the number of records kept, the id that's chosen for a missing record is
+  none of their new ids. Without `--keep-missing` it's 0. With it, it's the old id, or 0 if the copy
+  reuses that.
+- Listing and counting the survivors, choosing the table's range, and treating an id above the
+  file's last as missing are only tested. So are matching each new id to its reference, writing the
+  copy, and reporting the missing records.
 
 **A translated id is the map's.**
-- Proved: a map's line that's taken in puts its old id in a list of the dropped if its new id is 0.
-  Otherwise it goes in a list of the kept, at the position of its new id. Both lists stay in order.
-- Proved: looking an id up in such a list gives its position, or 0 just if it isn't there.
-- Only tested: writing the map, reading both inputs, taking in every line, checking the map's counts,
-  accepting every good map, looking in the right list, picking out the missing ids, and printing.
+- It's proved that taking in a map's line puts its old id in a list of the dropped if its new id
+  is 0. Otherwise it goes in a list of the kept, at the position of its new id. Both lists stay in
+  order.
+- It's proved that looking an id up in such a list gives its position, or 0 just if it isn't there.
+- Writing the map, reading both inputs, taking in every line, checking the map's counts and
+  accepting every good map are only tested. So are looking in the right list, picking out the
+  missing ids, and printing.
 
 **A copy and its map are saved in a safe order.**
-- Proved: a save syncs twice and takes two steps to check modes. It then removes a file and takes a
-  step to sync its folder, and then takes two steps to name files. Neither the removal nor a naming
-  begins unless the steps before it have succeeded.
-- Only tested: which file each step acts on. That is, the two new files are synced, the old map is
+- It's proved that a save syncs twice and takes two steps to check modes. It then removes a file and
+  takes a step to sync its folder, and then takes two steps to name files. Neither the removal nor a
+  naming begins unless the steps before it have succeeded.
+- Which file each step acts on is only tested. That is, the two new files are synced, the old map is
   removed, and the copy is named before the new map. It's also only tested that each change is
   durable before the next, and that runs take turns.
 
 **The buffers fit in the allowance.**
-- Proved: the shares that are worked out for a number of cores, with any shared table, add up to no
-  more than the allowance.
-- Proved: in the survey, marking, sorting, merging, renumbering, the copy, the map and `translate`,
-  the buffers that a step counts, and the memory that it passes on, fit in what it was given.
-- Only tested: that each core is given just its share, and that a step counts all its buffers. So is
-  the memory for putting small rounds in the file's order, for reading ROOTS, and for small things
-  such as open files. That a share is large enough for each step is checked at run time.
+- It's proved that the shares that are worked out for a number of cores, with any shared table, add
+  up to no more than the allowance.
+- It's proved that the buffers that a step counts, and the memory that it passes on, fit in what it
+  was given. That covers the survey, marking, sorting, merging, renumbering, the copy, the map and
+  `translate`.
+- It's only tested that each core is given just its share, and that a step counts all its buffers.
+  So is the memory for putting small rounds in the file's order, for reading ROOTS, and for small
+  things such as open files. That a share is large enough for each step is checked at run time.
 
 **The cheaper plan is chosen.**
-- Proved: given the ranges of bytes that a round wants, an estimate counts each block that they touch
-  once, and a request for each range that needs a new block. Its sweep runs from the first range to
-  the last.
-- Proved: the costs follow the formulas above, and the plan picked from them is never the dearer.
-- Only tested: that a round wants the right bytes, follows the plan picked from its estimate, and
-  reads just that plan's blocks.
+- It's proved that, given the ranges of bytes that a round wants, an estimate counts each block that
+  they touch once, and a request for each range that needs a new block. Its sweep runs from the
+  first range to the last.
+- It's proved that the costs follow the formulas above, and that the plan picked from them is never
+  the dearer.
+- It's only tested that a round wants the right bytes, follows the plan picked from its estimate,
+  and reads just that plan's blocks.
 
 **A new copy's mode is no more open to others than the object file's.**
-- Proved: the mode that's worked out for a new copy is 666, less just the permissions for the group
-  and others that the object file's mode lacks.
-- Only tested: reading that mode from the right file, creating the copy with it less the umask,
-  keeping an old copy's mode, taking off what that loses during the run, and that no file on the way
-  is otherwise more open than the copy.
+- It's proved that the mode that's worked out for a new copy is 666, less just the permissions for
+  the group and others that the object file's mode lacks.
+- Reading that mode from the right file, creating the copy with it less the umask, keeping an old
+  copy's mode, and taking off what that loses during the run are only tested. So is the rule that no
+  file on the way is otherwise more open than the copy.
 
-**Also tested, and not proved:**
+**These are tested too, and not proved.**
 - The copy and the whole report match a plain version's, on generated graphs and 1 to 8 cores. The
   tests fail unless they reach every way of sorting and renumbering. They also try both sides of the
   edges between the ways, and between the numbers of cores.
@@ -361,3 +448,12 @@ on which the step ends without a failure. Two gaps are common to them:
 
 Indexes and arithmetic that aren't proved safe are checked at run time. So is that each part writes
 just the bytes that it counted, and uses up just its trail.
+
+### Running the checks
+
+    stet prove --thorough
+    stet test --thorough --scripts
+
+A module's tests are beside it in `src/`. Those in `test/commands/` run whole commands on a
+simulated machine, with a file for each subject, and the scripts in `test/` use the real one. The
+plain version is `test/model.stet`, which shares no code with the program.
